@@ -21,3 +21,73 @@ pub fn gain(window: [Sample]) -> Int? {
   if energy < 2500 * window.size { return none }
   (8000.0 * 32_768.0 / F64(energy).sqrt()).to_int()
 }
+
+pub fn levels(window: [Sample]) -> Levels? {
+  centre = means(window)
+  factor = try gain(window)
+  window.map(sample => {
+    var level = [0; 6]
+    for channel in 0..6 {
+      level[channel] = ((sample[channel] - centre[channel]) * factor + 16_384).floor_div(32_768)
+    }
+
+    level
+  })
+}
+
+pub fn gap(a: [Int; 6], b: [Int; 6]) -> Int {
+  var sum = 0
+  for channel in 0..6 { sum += (a[channel] - b[channel]) * (a[channel] - b[channel]) }
+  sum
+}
+
+// Fills in the whole table. A cell outside the band stays none.
+pub fn cost(window: Levels, example: Levels, band: Int) -> Int {
+  size = window.size
+  var best = List.filled(size + 1, List<Int?>.filled(size + 1, none))
+  best[0][0] = 0
+  for i in 0..size {
+    for j in 0..size {
+      if (i - j).abs() > band { continue }
+      ways = [best[i][j], best[i][j + 1], best[i + 1][j]].filter_map(way => way)
+      best[i + 1][j + 1] = ways.min().map(way => way + gap(window[i], example[j]))
+    }
+  }
+
+  best[size][size] else panic("the diagonal is always in the band")
+}
+
+// Returns the start and distance of every window that's within the threshold.
+pub fn hits(samples: [Sample], example: [Sample], band: Int, threshold: Int) -> List<(Int, Int)> {
+  wanted = levels(example) else panic("the example has to move")
+  var found = List<(Int, Int)>()
+  for start in 0..samples.size - example.size + 1 {
+    window = levels(samples[start..start + example.size]) else continue
+    distance = (F64(cost(window, wanted, band)).sqrt() / 8.0).ceil().to_int() else panic("finite")
+    if distance <= threshold { found.push((start, distance)) }
+  }
+
+  found
+}
+
+fn real_levels(window: [Sample]) -> List<List<F64>> {
+  centre = List.filled_by(6, c => F64(window.sum(sample => Int(sample[c]))) / F64(window.size))
+  centred = window.map(sample => List.filled_by(6, c => F64(sample[c]) - centre[c]))
+  size = centred.sum(row => row.sum(x => x * x)).sqrt()
+  centred.map(row => row.map(x => x / size))
+}
+
+// The same distance with nothing rounded, where the mirror image is at 2.
+pub fn real_distance(window: [Sample], example: [Sample], band: Int) -> F64 {
+  (a, b) = (real_levels(window), real_levels(example))
+  var best = List.filled(a.size + 1, List.filled(a.size + 1, F64.infinity()))
+  best[0][0] = 0.0
+  for i in 0..a.size {
+    for j in max(i - band, 0)..min(i + band + 1, a.size) {
+      step = List.filled_by(6, c => (a[i][c] - b[j][c]).powi(2)).sum()
+      best[i + 1][j + 1] = step + min(best[i][j], min(best[i][j + 1], best[i + 1][j]))
+    }
+  }
+
+  best[a.size][a.size].sqrt()
+}

@@ -1,0 +1,95 @@
+// Slides the example along some samples, and finds every window that's within the threshold.
+import ./distance { Distance, cost_limit, distance_of }
+import ./lanes { Costs, Frame, Mask, Planes, Scales, blank_frame, lanes, no_costs }
+import ./lanes { spread_first_lane, within }
+import ./motion { Sample }
+import ./normalise { Length, Window }
+import ./warp { warp }
+
+// `band` is how many samples a window may run ahead of the example, or behind it.
+pub data Tolerance { band: Size, threshold: Distance }
+
+// An example that's ready to be searched for.
+pub type Query {
+  pub readonly length: Length,
+  pub readonly tolerance: Tolerance,
+  example: List<Frame>,
+}
+
+// Returns none if the example is motionless, since it then has no shape to look for.
+pub fn Query.new(samples: [Sample], tolerance: Tolerance) -> Query? {
+  length = Length(samples.size)
+  var scales = Scales.new()
+  scales.set(0, try Window.new(samples, length).scale())
+  planes = Planes.new(samples)
+  example = List.filled_by(length, at => spread_first_lane(planes.levels(at, scales)))
+  Query { length, tolerance, example }
+}
+
+pub data Hit { start: Size, distance: Distance }
+
+// What became of a window, in the order of the stages.
+pub type Fate = motionless | too_far | hit
+
+// How many windows met each fate.
+pub type Tally { counts: [Int; Fate.all.size] }
+
+pub fn Tally.new() -> Tally { Tally { counts: [0; Fate.all.size] } }
+
+pub fn Tally.count(self, fate: Fate) -> Int { @counts[Int(fate)] }
+
+pub fn Tally.windows(self) -> Int { @counts.sum() }
+
+// Counts the lanes that a stage has removed, and returns those that go on.
+inline fn Tally.sift(edit self, fate: Fate, alive: Mask, passed: Mask) -> Mask {
+  @counts[Int(fate)] += (alive & ~passed).count_ones()
+  alive & passed
+}
+
+// The hits are in order of their starts.
+pub data Findings { hits: List<Hit>, tally: Tally }
+
+// Space that each group of windows uses in turn.
+type Scratch { window: List<Frame>, row: List<Costs> }
+
+// Judges every window that fits in `samples`, which begin at sample `origin` of their session.
+pub simd fn Query.scan(self, samples: [Sample], origin: Size) -> Findings {
+  var findings = Findings { hits: [], tally: Tally.new() }
+  if samples.size < @length { return findings }
+
+  planes = Planes.new(samples)
+  window_count = samples.size - @length + 1
+  var window = Window.new(samples, @length)
+  var scratch = Scratch {
+    window: List.filled(@length, blank_frame),
+    row: List.filled(@length + 1, no_costs),
+  }
+
+  for first in 0..window_count by lanes {
+    var scales = Scales.new(), present: Mask = 0, moving: Mask = 0
+    for lane in 0..min(lanes, window_count - first) {
+      if first + lane > 0 { window.slide() }
+      present |= u32(1) << lane
+      if window.scale() is some(scale) {
+        scales.set(lane, scale)
+        moving |= u32(1) << lane
+      }
+    }
+
+    var alive = findings.tally.sift(:motionless, present, moving)
+    if alive == 0 { continue }
+
+    for at, edit frame in scratch.window { frame = planes.levels(first + at, scales) }
+    costs = warp(scratch.window, @example, @tolerance.band, edit scratch.row)
+    alive = findings.tally.sift(:too_far, alive, within(costs, cost_limit(@tolerance.threshold)))
+
+    _ = findings.tally.sift(:hit, alive, 0)
+    for lane in 0..lanes {
+      if (alive >> lane) & 1 == 1 {
+        findings.hits.push(Hit { start: origin + first + lane, distance: distance_of(costs[lane]) })
+      }
+    }
+  }
+
+  findings
+}

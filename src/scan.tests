@@ -1,0 +1,95 @@
+import random
+import ./distance { max_distance }
+import ./motion { Reading, max_reading }
+import ./normalise { max_length }
+import ./plain
+import ./recordings { Stretch, near, recording }
+
+type ShortLength = Int where 2 <= it <= 12
+type ShortBand = Int where 0 <= it <= 13
+
+fn query_for(example: [Sample], band: Size, threshold: Distance) -> Query {
+  Query.new(example, Tolerance { band, threshold }) else panic("the example has to move")
+}
+
+fn hits_of(
+  samples: [Sample],
+  example: [Sample],
+  band: Size,
+  threshold: Distance,
+) -> List<(Int, Int)> {
+  findings = query_for(example, band, threshold).scan(samples, 0)
+  expect findings.tally.windows() == max(samples.size - example.size + 1, 0)
+  expect findings.tally.count(:hit) == findings.hits.size
+  findings.hits.map(hit => (Int(hit.start), Int(hit.distance)))
+}
+
+// A rise and fall on one channel, with its top at `peak`.
+fn bump(length: Int, peak: Int, height: Int) -> List<Sample> {
+  List.filled_by(length, at => [Reading(height * max(4 - (at - peak).abs(), 0)), 0, 0, 0, 0, 0])
+}
+
+test "the hits are those from fully warping every window" (
+  stretches: List<Stretch>,
+  seed: u16,
+  length: ShortLength,
+  band: ShortBand,
+  threshold: Distance,
+) {
+  samples = recording(stretches, seed)
+  example = samples[..length]
+  expect hits_of(samples, example, band, threshold) == plain.hits(samples, example, band, threshold)
+}
+
+test "a softer stroke on a tilted racket has the same shape" {
+  softer: List<Sample> =
+    bump(20, 10, 500).map(sample => [Reading(sample[0] + 300), -512, 0, 7, 0, 0])
+  [(0, distance)] = hits_of(softer, bump(20, 10, 2000), 0, 100) else panic("expected one hit")
+  expect distance <= 2
+}
+
+test "a late stroke only matches if the band reaches it" {
+  expect hits_of(bump(20, 13, 1000), bump(20, 10, 1000), 3, 0) == [(0, 0)]
+  expect hits_of(bump(20, 13, 1000), bump(20, 10, 1000), 2, 200) == []
+}
+
+test "a stroke is as far as can be from its mirror image" {
+  expect hits_of(bump(16, 8, -1000), bump(16, 8, 1000), 0, max_distance - 1) == []
+}
+
+// The plain version rounds as the real one does, so this checks that rounding against real numbers.
+test "a distance is within two thousandths of the textbook's" (seed: u16, band: ShortBand) {
+  var rng = random.new(seed)
+  example = List.filled_by(30, _ => near(edit rng, [0; 6], 8000))
+  window = example.map(sample => near(edit rng, sample, 1 + Int(seed) % 8000))
+  [(0, distance)] = hits_of(window, example, band, max_distance) else panic("expected one hit")
+  expect (F64(distance) - 1000.0 * plain.real_distance(window, example, band)).abs() <= 2.0
+}
+
+test "a motionless racket matches nothing at any threshold" (rest: Sample, seed: u16) {
+  var rng = random.new(seed)
+  samples = List.filled_by(60, _ => near(edit rng, rest, 20))
+  expect hits_of(samples, bump(20, 10, 1000), 20, max_distance) == []
+  expect Query.new(samples, Tolerance { band: 2, threshold: 100 }) is none
+}
+
+test "samples that are shorter than the example have no windows" {
+  expect hits_of(bump(each(0, 19), 10, 1000), bump(20, 10, 1000), 2, max_distance) == []
+}
+
+// Each of these puts a whole window's energy in one reading, which gives the largest levels.
+test "lone spikes don't overflow the sums" {
+  var samples: List<Sample> = List.filled(70, [-max_reading; 6])
+  samples[20][0] = max_reading
+  var example: List<Sample> = List.filled(20, [max_reading; 6])
+  example[each(0, 9, 19)][0] = -max_reading
+  band = each(0, 3, 20)
+  expect hits_of(samples, example, band, max_distance)
+    == plain.hits(samples, example, band, max_distance)
+}
+
+test "the longest example finds itself" {
+  var rng = random.new(2)
+  samples = List.filled_by(max_length + 3, _ => near(edit rng, [0; 6], 1_000_000))
+  expect hits_of(samples, samples[2..2 + max_length], 0, 100) == [(2, 0)]
+}
