@@ -70,6 +70,34 @@ pub fn hits(samples: [Sample], example: [Sample], band: Int, threshold: Int) -> 
   found
 }
 
+// Returns how far each of the series's samples is outside the other's envelope, squared.
+fn outside_envelope(series: Levels, other: Levels, band: Int) -> List<Int> {
+  List.filled_by(series.size, at => {
+    reach = other[max(at - band, 0)..min(at + band + 1, other.size)]
+    var sum = 0
+    for channel in 0..6 {
+      gaps = reach.map(level => level[channel] - series[at][channel])
+      if gaps.all(each => each > 0) or gaps.all(each => each < 0) {
+        sum += gaps.map(each => each * each).min() else panic("a reach isn't empty")
+      }
+    }
+
+    sum
+  })
+}
+
+// Names the first stage that removes a window.
+pub fn fate(samples: [Sample], example: [Sample], band: Int, threshold: Int) -> Text {
+  wanted = levels(example) else panic("the example has to move")
+  window = levels(samples) else return "motionless"
+  limit = 64 * threshold * threshold
+  last = window.size - 1
+  if gap(window[0], wanted[0]) + gap(window[last], wanted[last]) > limit { return "endpoints" }
+  if outside_envelope(window, wanted, band).sum() > limit { return "example_envelope" }
+  if outside_envelope(wanted, window, band).sum() > limit { return "window_envelope" }
+  if cost(window, wanted, band) > limit { "too_far" } else { "hit" }
+}
+
 fn real_levels(window: [Sample]) -> List<List<F64>> {
   centre = List.filled_by(6, c => F64(window.sum(sample => Int(sample[c]))) / F64(window.size))
   centred = window.map(sample => List.filled_by(6, c => F64(sample[c]) - centre[c]))

@@ -1,5 +1,9 @@
 // Slides the example along some samples, and finds every window that's within the threshold.
+import ./bounds {
+  Probe, endpoint_bound, probes_for, window_envelope_bound, within_example_envelope,
+}
 import ./distance { Distance, cost_limit, distance_of }
+import ./envelope { Span, blank_span }
 import ./lanes { Costs, Frame, Mask, Planes, Scales, blank_frame, lanes, no_costs }
 import ./lanes { spread_first_lane, within }
 import ./motion { Sample }
@@ -9,27 +13,32 @@ import ./warp { warp }
 // `band` is how many samples a window may run ahead of the example, or behind it.
 pub data Tolerance { band: Size, threshold: Distance }
 
+// An exhaustive search warps every moving window in full. It finds the same hits, more slowly.
+pub type Method = pruned | exhaustive
+
 // An example that's ready to be searched for.
 pub type Query {
   pub readonly length: Length,
   pub readonly tolerance: Tolerance,
+  method: Method,
   example: List<Frame>,
+  probes: List<Probe>,
 }
 
 // Returns none if the example is motionless, since it then has no shape to look for.
-pub fn Query.new(samples: [Sample], tolerance: Tolerance) -> Query? {
+pub fn Query.new(samples: [Sample], tolerance: Tolerance, method: Method = :pruned) -> Query? {
   length = Length(samples.size)
   var scales = Scales.new()
   scales.set(0, try Window.new(samples, length).scale())
   planes = Planes.new(samples)
   example = List.filled_by(length, at => spread_first_lane(planes.levels(at, scales)))
-  Query { length, tolerance, example }
+  Query { length, tolerance, method, probes: probes_for(example, tolerance.band), example }
 }
 
 pub data Hit { start: Size, distance: Distance }
 
 // What became of a window, in the order of the stages.
-pub type Fate = motionless | too_far | hit
+pub type Fate = motionless | endpoints | example_envelope | window_envelope | too_far | hit
 
 // How many windows met each fate.
 pub type Tally { counts: [Int; Fate.all.size] }
@@ -50,7 +59,35 @@ inline fn Tally.sift(edit self, fate: Fate, alive: Mask, passed: Mask) -> Mask {
 pub data Findings { hits: List<Hit>, tally: Tally }
 
 // Space that each group of windows uses in turn.
-type Scratch { window: List<Frame>, row: List<Costs> }
+type Scratch { window: List<Frame>, suffixes: List<Span>, row: List<Costs> }
+
+// Sixteen windows, of which the first starts at sample `first` of the planes.
+type Group { planes: read Planes, first: Size, scales: read Scales }
+
+inline fn Group.levels(self, at: Size) -> Frame { @planes.levels(@first + at, @scales) }
+
+// Returns the lanes that no bound rules out. If there are any, the scratch window has their levels.
+inline fn Query.prune(
+  self,
+  group: Group,
+  moving: Mask,
+  edit scratch: Scratch,
+  edit tally: Tally,
+) -> Mask {
+  limit = cost_limit(@tolerance.threshold)
+
+  ends = endpoint_bound(group.levels(0), group.levels(@length - 1), @example)
+  var alive = tally.sift(:endpoints, moving, within(ends, limit))
+  if alive == 0 { return 0 }
+
+  passed =
+    within_example_envelope(@probes, alive, limit, edit scratch.window, at => group.levels(at))
+  alive = tally.sift(:example_envelope, alive, passed)
+  if alive == 0 { return 0 }
+
+  bound = window_envelope_bound(scratch.window, @example, @tolerance.band, edit scratch.suffixes)
+  tally.sift(:window_envelope, alive, within(bound, limit))
+}
 
 // Judges every window that fits in `samples`, which begin at sample `origin` of their session.
 pub simd fn Query.scan(self, samples: [Sample], origin: Size) -> Findings {
@@ -62,6 +99,7 @@ pub simd fn Query.scan(self, samples: [Sample], origin: Size) -> Findings {
   var window = Window.new(samples, @length)
   var scratch = Scratch {
     window: List.filled(@length, blank_frame),
+    suffixes: List.filled(2 * @tolerance.band + 1, blank_span),
     row: List.filled(@length + 1, no_costs),
   }
 
@@ -79,7 +117,13 @@ pub simd fn Query.scan(self, samples: [Sample], origin: Size) -> Findings {
     var alive = findings.tally.sift(:motionless, present, moving)
     if alive == 0 { continue }
 
-    for at, edit frame in scratch.window { frame = planes.levels(first + at, scales) }
+    group = Group { planes, first, scales }
+    match @method {
+      :pruned => alive = @prune(group, alive, edit scratch, edit findings.tally)
+      :exhaustive => for at, edit frame in scratch.window { frame = group.levels(at) }
+    }
+
+    if alive == 0 { continue }
     costs = warp(scratch.window, @example, @tolerance.band, edit scratch.row)
     alive = findings.tally.sift(:too_far, alive, within(costs, cost_limit(@tolerance.threshold)))
 

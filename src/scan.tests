@@ -21,6 +21,8 @@ fn hits_of(
   findings = query_for(example, band, threshold).scan(samples, 0)
   expect findings.tally.windows() == max(samples.size - example.size + 1, 0)
   expect findings.tally.count(:hit) == findings.hits.size
+  exhaustive = Query.new(example, Tolerance { band, threshold }, :exhaustive)
+  expect exhaustive.map(query => query.scan(samples, 0).hits) == findings.hits
   findings.hits.map(hit => (Int(hit.start), Int(hit.distance)))
 }
 
@@ -39,6 +41,42 @@ test "the hits are those from fully warping every window" (
   samples = recording(stretches, seed)
   example = samples[..length]
   expect hits_of(samples, example, band, threshold) == plain.hits(samples, example, band, threshold)
+}
+
+// With no band, both envelope bounds equal the cost, so the slightest excess would lose a hit.
+test "a window that's exactly at the threshold is kept" (
+  stretches: List<Stretch>,
+  seed: u16,
+  length: ShortLength,
+  band: ShortBand,
+) {
+  samples = recording(stretches.first_items(4), seed)
+  example = samples[..length]
+  all_hits = plain.hits(samples, example, band, max_distance)
+  for (_, distance) in all_hits {
+    expected = all_hits.filter(((_, other)) => other <= distance)
+    expect hits_of(samples, example, band, Distance(distance)) == expected
+  }
+}
+
+test "each stage removes the windows that its plain bound rules out" (
+  stretches: List<Stretch>,
+  seed: u16,
+  length: ShortLength,
+  band: ShortBand,
+  tenths: u8,
+) {
+  samples = recording(stretches, seed)
+  example = samples[..length]
+  threshold = Int(tenths) % 12 * 100
+  fates = List.filled_by(samples.size - length + 1, start => {
+    plain.fate(samples[start..start + length], example, band, threshold)
+  })
+
+  tally = query_for(example, band, threshold).scan(samples, 0).tally
+  for fate in Fate.all {
+    expect tally.count(fate) == fates.count(name => name == fate.name)
+  }
 }
 
 test "a softer stroke on a tilted racket has the same shape" {
