@@ -28,12 +28,13 @@ const probes_between_checks = 8
 //
 // Returns the lanes of `alive` that are within the limit, and stops as soon as there are none. The
 // window is normalised on the way, so most of it usually never is. If any lane is left, `window`
-// has all of its levels.
+// has all of its levels, and `floors` all of the bound's terms.
 pub inline fn within_example_envelope(
   probes: [Probe],
   alive: Mask,
   limit: i32,
   edit window: [Frame],
+  edit floors: [Costs],
   levels: fn(Size) -> Frame,
 ) -> Mask {
   var bound = no_costs, left = alive
@@ -41,7 +42,9 @@ pub inline fn within_example_envelope(
     for probe in batch {
       frame = levels(probe.at)
       window[probe.at] = frame
-      bound = plus(bound, probe.span.cost_to(frame))
+      floor = probe.span.cost_to(frame)
+      floors[probe.at] = floor
+      bound = plus(bound, floor)
     }
 
     left &= within(bound, limit)
@@ -57,10 +60,13 @@ pub simd fn window_envelope_bound(
   example: [Frame],
   band: Size,
   edit suffixes: [Span],
+  edit floors: [Costs],
 ) -> Costs {
   var bound = no_costs
   each_span(window, band, edit suffixes, (at, span) => {
-    bound = plus(bound, span.cost_to(example[at]))
+    floor = span.cost_to(example[at])
+    floors[at] = floor
+    bound = plus(bound, floor)
   })
 
   bound

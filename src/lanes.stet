@@ -115,6 +115,18 @@ pub inline fn plus(a: Costs, b: Costs) -> Costs {
   sums
 }
 
+pub inline fn minus(a: Costs, b: Costs) -> Costs {
+  var differences = no_costs
+  for k in 0..lanes { differences[k] = a[k] -% b[k] }
+  differences
+}
+
+pub inline fn greatest(a: Costs, b: Costs) -> Costs {
+  var higher = no_costs
+  for k in 0..lanes { higher[k] = max(a[k], b[k]) }
+  higher
+}
+
 pub inline fn least(a: Costs, b: Costs) -> Costs {
   var lower = no_costs
   for k in 0..lanes { lower[k] = min(a[k], b[k]) }

@@ -42,7 +42,7 @@ pub fn gap(a: [Int; 6], b: [Int; 6]) -> Int {
 }
 
 // Fills in the whole table. A cell outside the band stays none.
-pub fn cost(window: Levels, example: Levels, band: Int) -> Int {
+fn path_costs(window: Levels, example: Levels, band: Int) -> List<List<Int?>> {
   size = window.size
   var best = List.filled(size + 1, List<Int?>.filled(size + 1, none))
   best[0][0] = 0
@@ -54,7 +54,11 @@ pub fn cost(window: Levels, example: Levels, band: Int) -> Int {
     }
   }
 
-  best[size][size] else panic("the diagonal is always in the band")
+  best
+}
+
+pub fn cost(window: Levels, example: Levels, band: Int) -> Int {
+  path_costs(window, example, band)[window.size][window.size] else panic("there's a diagonal")
 }
 
 // Returns the start and distance of every window that's within the threshold.
@@ -93,8 +97,18 @@ pub fn fate(samples: [Sample], example: [Sample], band: Int, threshold: Int) -> 
   limit = 64 * threshold * threshold
   last = window.size - 1
   if gap(window[0], wanted[0]) + gap(window[last], wanted[last]) > limit { return "endpoints" }
-  if outside_envelope(window, wanted, band).sum() > limit { return "example_envelope" }
-  if outside_envelope(wanted, window, band).sum() > limit { return "window_envelope" }
+  by_window = outside_envelope(window, wanted, band)
+  if by_window.sum() > limit { return "example_envelope" }
+  by_example = outside_envelope(wanted, window, band)
+  if by_example.sum() > limit { return "window_envelope" }
+
+  best = path_costs(window, wanted, band)
+  for done in 1..window.size {
+    so_far = best[done].filter_map(each => each).min() else panic("there's a diagonal")
+    to_come = max(by_window[done..].sum(), by_example[min(done + band, window.size)..].sum())
+    if so_far + to_come > limit { return "abandoned" }
+  }
+
   if cost(window, wanted, band) > limit { "too_far" } else { "hit" }
 }
 

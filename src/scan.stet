@@ -8,7 +8,7 @@ import ./lanes { Costs, Frame, Mask, Planes, Scales, blank_frame, lanes, no_cost
 import ./lanes { spread_first_lane, within }
 import ./motion { Sample }
 import ./normalise { Length, Window }
-import ./warp { warp }
+import ./warp { Floors, warp }
 
 // `band` is how many samples a window may run ahead of the example, or behind it.
 pub data Tolerance { band: Size, threshold: Distance }
@@ -38,7 +38,14 @@ pub fn Query.new(samples: [Sample], tolerance: Tolerance, method: Method = :prun
 pub data Hit { start: Size, distance: Distance }
 
 // What became of a window, in the order of the stages.
-pub type Fate = motionless | endpoints | example_envelope | window_envelope | too_far | hit
+pub type Fate =
+  | motionless
+  | endpoints
+  | example_envelope
+  | window_envelope
+  | abandoned
+  | too_far
+  | hit
 
 // How many windows met each fate.
 pub type Tally { counts: [Int; Fate.all.size] }
@@ -59,14 +66,15 @@ inline fn Tally.sift(edit self, fate: Fate, alive: Mask, passed: Mask) -> Mask {
 pub data Findings { hits: List<Hit>, tally: Tally }
 
 // Space that each group of windows uses in turn.
-type Scratch { window: List<Frame>, suffixes: List<Span>, row: List<Costs> }
+type Scratch { window: List<Frame>, suffixes: List<Span>, floors: Floors, row: List<Costs> }
 
 // Sixteen windows, of which the first starts at sample `first` of the planes.
 type Group { planes: read Planes, first: Size, scales: read Scales }
 
 inline fn Group.levels(self, at: Size) -> Frame { @planes.levels(@first + at, @scales) }
 
-// Returns the lanes that no bound rules out. If there are any, the scratch window has their levels.
+// Returns the lanes that no bound rules out. If there are any, the scratch space has their levels
+// and floors.
 inline fn Query.prune(
   self,
   group: Group,
@@ -80,12 +88,24 @@ inline fn Query.prune(
   var alive = tally.sift(:endpoints, moving, within(ends, limit))
   if alive == 0 { return 0 }
 
-  passed =
-    within_example_envelope(@probes, alive, limit, edit scratch.window, at => group.levels(at))
+  passed = within_example_envelope(
+    @probes,
+    alive,
+    limit,
+    edit scratch.window,
+    edit scratch.floors.window,
+    at => group.levels(at),
+  )
   alive = tally.sift(:example_envelope, alive, passed)
   if alive == 0 { return 0 }
 
-  bound = window_envelope_bound(scratch.window, @example, @tolerance.band, edit scratch.suffixes)
+  bound = window_envelope_bound(
+    scratch.window,
+    @example,
+    @tolerance.band,
+    edit scratch.suffixes,
+    edit scratch.floors.example,
+  )
   tally.sift(:window_envelope, alive, within(bound, limit))
 }
 
@@ -94,12 +114,15 @@ pub simd fn Query.scan(self, samples: [Sample], origin: Size) -> Findings {
   var findings = Findings { hits: [], tally: Tally.new() }
   if samples.size < @length { return findings }
 
+  limit = cost_limit(@tolerance.threshold)
+  abandon_above = if @method is :pruned { limit } else { i32.max_value() }
   planes = Planes.new(samples)
   window_count = samples.size - @length + 1
   var window = Window.new(samples, @length)
   var scratch = Scratch {
     window: List.filled(@length, blank_frame),
     suffixes: List.filled(2 * @tolerance.band + 1, blank_span),
+    floors: Floors.new(@length),
     row: List.filled(@length + 1, no_costs),
   }
 
@@ -124,13 +147,25 @@ pub simd fn Query.scan(self, samples: [Sample], origin: Size) -> Findings {
     }
 
     if alive == 0 { continue }
-    costs = warp(scratch.window, @example, @tolerance.band, edit scratch.row)
-    alive = findings.tally.sift(:too_far, alive, within(costs, cost_limit(@tolerance.threshold)))
+    warped = warp(
+      scratch.window,
+      @example,
+      @tolerance.band,
+      scratch.floors,
+      alive,
+      abandon_above,
+      edit scratch.row,
+    )
+    alive = findings.tally.sift(:abandoned, alive, warped.finished)
+    alive = findings.tally.sift(:too_far, alive, within(warped.costs, limit))
 
     _ = findings.tally.sift(:hit, alive, 0)
     for lane in 0..lanes {
       if (alive >> lane) & 1 == 1 {
-        findings.hits.push(Hit { start: origin + first + lane, distance: distance_of(costs[lane]) })
+        findings.hits.push(Hit {
+          start: origin + first + lane,
+          distance: distance_of(warped.costs[lane]),
+        })
       }
     }
   }

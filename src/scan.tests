@@ -79,6 +79,15 @@ test "each stage removes the windows that its plain bound rules out" (
   }
 }
 
+// Without this, the tests above could pass although some stage never had anything to do.
+test "every stage removes some windows of a mixed recording" {
+  samples = recording(List.filled_by(150, at => Stretch.all[at % Stretch.all.size]), 3)
+  example = samples[..8]
+  tally = query_for(example, 2, 600).scan(samples, 0).tally
+  for fate in Fate.all { expect tally.count(fate) > 0 }
+  expect hits_of(samples, example, 2, 600) == plain.hits(samples, example, 2, 600)
+}
+
 test "a softer stroke on a tilted racket has the same shape" {
   softer: List<Sample> =
     bump(20, 10, 500).map(sample => [Reading(sample[0] + 300), -512, 0, 7, 0, 0])
