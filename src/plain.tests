@@ -133,3 +133,13 @@ pub fn real_distance(window: [Sample], example: [Sample], band: Int) -> F64 {
 
   best[a.size][a.size].sqrt()
 }
+
+// Takes the closest hit that's left, again and again. Each is a start and a distance.
+pub fn strokes(all_hits: [(Int, Int)], length: Int) -> List<(Int, Int)> {
+  var chosen = List<(Int, Int)>()
+  for (start, distance) in all_hits.sorted_by(hit => (hit.1, hit.0)) {
+    if chosen.all(stroke => (stroke.0 - start).abs() >= length) { chosen.push((start, distance)) }
+  }
+
+  chosen.sorted()
+}

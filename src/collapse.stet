@@ -1,0 +1,118 @@
+// Collapses the hits of one session into strokes.
+//
+// The closest hit is a stroke, or the earliest of the closest. It rules out the hits that overlap
+// it, and the same is done with those that are left. That rule looks at a whole session, but it's
+// followed here as the hits arrive, in bounded memory.
+import ./distance { max_distance }
+import ./normalise { Length }
+import ./scan { Hit }
+
+// `pending` has the hits that may yet turn out to be strokes. Each overlaps the one before it and
+// is closer, so which of them are strokes depends on where that chain ends. Any other hit that has
+// arrived since the first of them is ruled out by whichever stroke settles the one before it.
+pub type Collapser {
+  pub readonly length: Length,
+  pub readonly pending: List<Hit> = [],
+  pub readonly next_start: Int = 0,  // No hit may start before this.
+  pub readonly hits: ProofOnly<List<Hit>> = proof_only([]),
+  pub readonly strokes: ProofOnly<List<Hit>> = proof_only([]),
+}
+  claim is_chain(@pending)
+  claim @pending.size <= max_distance + 1
+  claim every at, hit in @pending {
+    hit.distance <= max_distance - at and hit.start < @next_start
+  }
+
+  // The strokes are real hits, in order, and no two of them overlap.
+  claim every stroke in @strokes { @hits.has(stroke) }
+  claim are_apart(@strokes, @length)
+  claim every hit in @pending { @hits.has(hit) }
+  claim every stroke in @strokes {
+    stroke.start + @length <= @next_start
+      and @pending.all(hit => stroke.start + @length <= hit.start)
+  }
+
+  // No hit is lost.
+  claim every hit in @hits {
+    (any stroke in @strokes { stands_for(stroke, hit, @length) })
+      or (any held in @pending { held.start <= hit.start and stands_for(held, hit, @length) })
+  }
+
+spec fn stands_for(stroke: Hit, hit: Hit, length: Int) -> Bool {
+  (stroke.start - hit.start).abs() < length and stroke.distance <= hit.distance
+}
+
+spec fn are_apart(strokes: [Hit], length: Int) -> Bool {
+  every i in 0..strokes.size {
+    every j in i + 1..strokes.size { strokes[i].start + length <= strokes[j].start }
+  }
+}
+
+spec fn is_chain(hits: [Hit]) -> Bool {
+  every i in 0..hits.size {
+    every j in i + 1..hits.size {
+      hits[i].start < hits[j].start and hits[i].distance > hits[j].distance
+    }
+  }
+}
+
+pub fn Collapser.new(length: Length) -> Collapser { Collapser { length } }
+
+// Takes the next hit, and returns the strokes that no later hit can change.
+pub fn Collapser.add(edit self, hit: Hit) -> List<Hit> {
+  require hit.start >= @next_start
+  claim @hits == old @hits + [hit]
+  claim @strokes == old @strokes + result
+
+  var settled = List<Hit>()
+  if @pending.last() is some(closest) and hit.start >= closest.start + @length {
+    settled = settle(@pending, @length)
+    @pending.clear()
+  }
+
+  is_closer = @pending.last().map(closest => hit.distance < closest.distance) else true
+  if is_closer { @pending.push(hit) }
+  @next_start = hit.start + 1
+  @hits = proof_only(@hits + [hit])
+  @strokes = proof_only(@strokes + settled)
+  settled
+}
+
+// Returns the session's last strokes.
+pub fn Collapser.finish(self) -> List<Hit> {
+  claim every stroke in @strokes + result { @hits.has(stroke) }
+  claim are_apart(@strokes + result, @length)
+  claim every hit in @hits {
+    any stroke in @strokes + result { stands_for(stroke, hit, @length) }
+  }
+
+  settle(@pending, @length)
+}
+
+// The chain's last hit is its closest, so working backward takes them from the closest down.
+fn settle(chain: [Hit], length: Length) -> List<Hit> {
+  proved require is_chain(chain)
+  claim every stroke in result { chain.has(stroke) }
+  claim are_apart(result, length)
+  claim every hit in chain {
+    any stroke in result {
+      hit.start <= stroke.start and stands_for(stroke, hit, length)
+    }
+  }
+
+  var strokes = List<Hit>()
+  for at, hit in reverse chain {
+    invariant every stroke in strokes { chain[at..].has(stroke) }
+    invariant are_apart(strokes, length)
+    invariant every done in chain[at..] {
+      any stroke in strokes {
+        done.start <= stroke.start and stands_for(stroke, done, length)
+      }
+    }
+
+    if strokes.first() is some(next) and hit.start + length > next.start { continue }
+    strokes.insert(0, hit)
+  }
+
+  strokes
+}
