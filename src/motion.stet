@@ -10,3 +10,24 @@ pub const max_reading = 16_383
 
 pub type Reading = i16 where -max_reading <= it <= max_reading
 pub type Sample = [Reading; channels]
+
+pub const samples_per_second = 100
+pub const samples_per_minute = 60 * samples_per_second
+
+// A session is simulated, stored and read in blocks of ten seconds.
+pub const block_samples = 10 * samples_per_second
+pub const blocks_per_minute = samples_per_minute / block_samples
+
+// Swings are at least two seconds apart.
+pub const max_block_swings = 5
+
+pub type Kind = forehand | backhand | slice | volley | serve
+
+// A swing that the simulator played. `contact` is the sample of its session at which it met the
+// ball. `tempo` and `power` are percentages of the player's usual ones.
+pub data Swing { kind: Kind, contact: Size, tempo: u8, power: u8 }
+
+// `swings` are those that met the ball during the block. They let a coach pick an example and check
+// a search, but the search itself never looks at them.
+pub data Block { samples: List<Sample>, swings: List<Swing> }
+  where samples.size == block_samples and swings.size <= max_block_swings

@@ -1,0 +1,59 @@
+import ./normalise { Window }
+import ./scan { Query, Tolerance }
+
+fn session(seed: Int, number: Int, blocks: Size) -> (List<Sample>, List<Swing>) {
+  var simulator = Simulator.new(seed, number, blocks)
+  var samples = List<Sample>()
+  var swings = List<Swing>()
+  for _ in 0..blocks {
+    block = simulator.next_block()
+    samples.extend(block.samples)
+    swings.extend(block.swings)
+  }
+
+  (samples, swings)
+}
+
+fn around(samples: [Sample], swing: Swing) -> [Sample] {
+  samples[swing.contact - 60..swing.contact + 60]
+}
+
+test "a seed and a session number decide the motion" {
+  expect session(1, 1, 2) == session(1, 1, 2)
+  expect session(1, 1, 2) != session(2, 1, 2)
+  expect session(1, 1, 2) != session(1, 2, 2)
+}
+
+test "swings are two seconds apart or more, and lie inside their session" {
+  (samples, swings) = session(each(1, 2, 3), 1, 12)
+  expect swings.size > 0
+  for at, swing in swings {
+    expect swing_reach <= swing.contact <= samples.size - swing_reach
+    if at > 0 { expect swing.contact - swings[at - 1].contact >= 2 * second }
+  }
+}
+
+test "a swing's pulses end within its reach" (seed: u16, kind: Kind) {
+  var rng = random.new(seed)
+  for pulse in play(edit rng, kind, 500).pulses {
+    expect (pulse.peak.abs() + pulse.reach) * F64(second) < F64(swing_reach)
+  }
+}
+
+test "the racket is motionless on the bench, and never in a swing" {
+  (samples, swings) = session(1, 1, 60)
+  expect samples.chunks(200).any(part => Window.new(part, 200).scale() is none)
+  expect swings.all(swing => Window.new(around(samples, swing), 120).scale() is not none)
+}
+
+test "a swing resembles those of its kind, and no others" {
+  (samples, swings) = session(1, 1, 60)
+  for kind in Kind.all {
+    example = swings.first_where(swing => swing.kind == kind) else panic("no {kind} was played")
+    query = Query.new(around(samples, example), Tolerance { band: 12, threshold: 450 })
+      else panic("a swing moves")
+    for swing in swings {
+      expect query.scan(around(samples, swing), 0).hits.size == Int(swing.kind == kind)
+    }
+  }
+}
