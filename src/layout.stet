@@ -1,0 +1,133 @@
+// The bytes of an archive. Numbers are little-endian, and checksums are CRC-32C.
+//
+//   header  "RACKET01", the number of sessions (u16), the sessions, and a checksum (u32)
+//   session its date in days from 1970 (u32), and its minutes (u16)
+//   block   1,000 samples of six i16s, the number of swings (u8), five swings, and a checksum (u32)
+//   swing   its kind (u8), its contact as a sample of the block (u16), its tempo and power (u8 each)
+//
+// Every session's blocks follow the header, in order. They're all one size, so any of them can be
+// read directly. A block's checksum also covers its number, so one in the wrong place is noticed.
+must not panic
+
+import crc
+import time { Date, DayNumber }
+import ./motion { Block, Kind, Reading, Sample, Swing, block_samples, channels }
+import ./motion { max_block_swings }
+
+const magic = "RACKET01"
+
+pub const max_sessions = 65_535
+pub const max_minutes = 60_000
+
+pub type Minutes = Int where 1 <= it <= max_minutes
+pub data Session { date: Date, minutes: Minutes }
+
+const checksum_bytes = 4
+const session_bytes = 6
+const sample_bytes = 2 * channels
+const swing_bytes = 5
+
+// This much of a header says how long the whole of it is.
+pub const preamble_bytes = magic.size + 2
+
+const swings_at = block_samples * sample_bytes
+const checksum_at = swings_at + 1 + max_block_swings * swing_bytes
+pub const block_bytes = checksum_at + checksum_bytes
+
+pub fn encode_header(sessions: [Session]) -> List<u8> {
+  require sessions.size <= max_sessions
+
+  var bytes = copy magic.bytes
+  bytes.put_le16(u16(sessions.size))
+  for session in sessions {
+    bytes.put_le32(u32.wrap(session.date.day_number()))
+    bytes.put_le16(u16(session.minutes))
+  }
+
+  bytes.put_le32(crc.crc32c(0, bytes))
+  bytes
+}
+
+// Returns none if the bytes don't begin as an archive does.
+pub fn header_bytes(start: [u8]) -> Size? {
+  if not start.starts_with(magic) { return none }
+  preamble_bytes + Int(try start.le16(magic.size)) * session_bytes + checksum_bytes
+}
+
+// Returns none if the header is damaged.
+pub fn decode_header(bytes: [u8]) -> List<Session>? {
+  if header_bytes(bytes) != bytes.size { return none }
+  end = bytes.size - checksum_bytes
+  if crc.crc32c(0, bytes[..end]) != bytes.load_le32(end) { return none }
+
+  var sessions = List<Session>()
+  for entry in bytes[preamble_bytes..end].chunks(session_bytes) {
+    day = try DayNumber.of(i32.wrap(try entry.le32(0)))
+    minutes = try Minutes.of(try entry.le16(4))
+    sessions.push(Session { date: Date.from_day_number(day), minutes })
+  }
+
+  sessions
+}
+
+fn block_checksum(contents: [u8], number: Size) -> u32 {
+  crc.crc32c(crc.crc32c(0, u64(number).le_bytes()), contents)
+}
+
+// `number` counts the archive's blocks from 0.
+pub fn encode_block(block: Block, number: Size) -> List<u8> {
+  var bytes = List<u8>.filled(block_bytes, 0)
+  for at, sample in block.samples {
+    for channel, reading in sample {
+      bytes.store_le16(at * sample_bytes + 2 * channel, u16.wrap(reading))
+    }
+  }
+
+  bytes[swings_at] = u8(block.swings.size)
+  for slot, swing in block.swings {
+    at = swings_at + 1 + slot * swing_bytes
+    bytes[at] = u8(Int(swing.kind))
+    bytes.store_le16(at + 1, u16(swing.contact % block_samples))
+    bytes[at + 3] = swing.tempo
+    bytes[at + 4] = swing.power
+  }
+
+  bytes.store_le32(checksum_at, block_checksum(bytes[..checksum_at], number))
+  bytes
+}
+
+// Returns none if the block is damaged. It begins at sample `origin` of its session.
+pub fn decode_block(bytes: [u8], number: Size, origin: u32) -> Block? {
+  claim if result is not none {
+    bytes.size == block_bytes
+      and bytes.load_le32(checksum_at) == block_checksum(bytes[..checksum_at], number)
+  }
+
+  if bytes.size != block_bytes { return none }
+  if bytes.load_le32(checksum_at) != block_checksum(bytes[..checksum_at], number) { return none }
+
+  var samples = List<Sample>.filled(block_samples, [0; channels])
+  for at, edit sample in samples {
+    for channel in 0..channels {
+      sample[channel] = try Reading.of(i16.wrap(bytes.load_le16(at * sample_bytes + 2 * channel)))
+    }
+  }
+
+  swing_count = bytes[swings_at]
+  if swing_count > max_block_swings { return none }
+  var swings = List<Swing>()
+  for slot in 0..Int(swing_count) {
+    at = swings_at + 1 + slot * swing_bytes
+    kind = try Kind.all.get(bytes[at])
+    offset = Int(bytes.load_le16(at + 1))
+    if offset >= block_samples { return none }
+    swings.push(Swing {
+      kind,
+      contact: origin + offset,
+      tempo: bytes[at + 3],
+      power: bytes[at + 4],
+    })
+  }
+
+  Block { samples, swings }
+}
