@@ -1,0 +1,78 @@
+// An archive of practice sessions, in one file.
+import io
+import ./layout { Session, block_bytes, decode_block, decode_header, encode_block, encode_header }
+import ./layout { header_bytes, preamble_bytes }
+import ./motion { Block, Sample, block_samples, blocks_per_minute }
+
+// Sessions are counted from 0 here. Reports count them from 1.
+pub type Damage = not_an_archive | bad_header | wrong_size | bad_block(session: Size, start: Size)
+
+pub fn blocks_in(session: Session) -> Size { session.minutes * blocks_per_minute }
+
+pub fn samples_in(session: Session) -> Size { session.minutes * blocks_per_minute * block_samples }
+
+// Replaces the file, all at once. `next_block` is called for each block in turn, with its session
+// and its place in that session.
+pub fn save(path: Path, sessions: [Session], next_block: fn(Size, Size) -> Block) {
+  io.save_with(path, add => {
+    add(encode_header(sessions))
+    var number: Size = 0
+    for index, session in sessions {
+      for place in 0..blocks_in(session) {
+        add(encode_block(next_block(index, place), number))
+        number += 1
+      }
+    }
+  })
+}
+
+pub type Archive {
+  pub readonly sessions: List<Session>,
+  file: io.File,
+  header_size: Size,
+  first_blocks: List<Size>,  // The number of each session's first block.
+}
+
+// Checks the header and the file's size. Each block is checked when it's read.
+pub fn Archive.open(path: Path) -> Archive {
+  file = io.open(path)
+  preamble = file.read_exact(0, preamble_bytes) else fail Damage.not_an_archive
+  header_size = header_bytes(preamble) else fail Damage.not_an_archive
+  header = file.read_exact(0, header_size) else fail Damage.bad_header
+  sessions = decode_header(header) else fail Damage.bad_header
+
+  var first_blocks = List<Size>(), block_count: Size = 0
+  for session in sessions {
+    first_blocks.push(block_count)
+    block_count += blocks_in(session)
+  }
+
+  if file.size() != header_size + block_count * block_bytes { fail Damage.wrong_size }
+  Archive { sessions, file, header_size, first_blocks }
+}
+
+pub fn Archive.block(self, session: Size, place: Size) -> Block {
+  require session < @sessions.size, place < blocks_in(@sessions[session])
+
+  number = @first_blocks[session] + place
+  start = place * block_samples
+  bytes =
+    @file.read_exact(@header_size + number * block_bytes, block_bytes) else fail Damage.wrong_size
+  decode_block(bytes, number, u32(start)) else fail Damage.bad_block(session, start)
+}
+
+// Returns a session's samples from `from` up to `to`.
+pub fn Archive.samples(self, session: Size, from: Size, to: Size) -> List<Sample> {
+  require from <= to
+
+  var samples = List<Sample>()
+  samples.reserve(to - from)
+  for place in from / block_samples..to.ceil_div(block_samples) {
+    start = place * block_samples
+    samples.extend(
+      @block(session, place).samples[max(from - start, 0)..min(to - start, block_samples)]
+    )
+  }
+
+  samples
+}

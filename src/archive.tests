@@ -1,0 +1,48 @@
+import system { FakeDisk }
+import ./motion { Reading }
+import ./practice
+
+with Fs, Disk, FileInfo, FileControl = FakeDisk.new()
+
+// Each sample says where it belongs.
+fn marked(session: Int, at: Int) -> Sample {
+  [Reading(session), Reading(at), 0, 0, 0, Reading(-at)]
+}
+
+fn marked_archive() -> Archive {
+  save("a", practice.schedule(1, 3, 1), (session, place) => {
+    samples = List.filled_by(block_samples, at => marked(session, place * block_samples + at))
+    Block { samples, swings: [] }
+  })
+
+  Archive.open("a")
+}
+
+test "any stretch of any session reads back" {
+  stored = marked_archive()
+  for session in 0..3 {
+    for (from, to) in [
+      (0, 0),
+      (0, 1),
+      (0, 6000),
+      (999, 1001),
+      (1000, 2000),
+      (1500, 4001),
+      (5999, 6000),
+    ] {
+      expect stored.samples(session, from, to)
+        == List.filled_by(to - from, at => marked(session, from + at))
+    }
+  }
+}
+
+test "a damaged block is reported by any read that touches it" {
+  _ = marked_archive()
+  edit bytes = Fs.files.get("a") else panic("the archive was saved")
+  bytes[bytes.size - 4 * block_bytes] ^= 1
+
+  stored = Archive.open("a")
+  expect stored.samples(2, 0, 2000).size == 2000
+  expect stored.samples(2, 0, 2001) fails Damage.bad_block(2, 2000)
+  expect stored.samples(2, 2999, 6000) fails Damage.bad_block(2, 2000)
+}
