@@ -56,6 +56,10 @@ pub fn Tally.count(self, fate: Fate) -> Int { @counts[Int(fate)] }
 
 pub fn Tally.windows(self) -> Int { @counts.sum() }
 
+pub fn Tally.add(edit self, other: Tally) {
+  for at, count in other.counts { @counts[at] += count }
+}
+
 // Counts the lanes that a stage has removed, and returns those that go on.
 inline fn Tally.sift(edit self, fate: Fate, alive: Mask, passed: Mask) -> Mask {
   @counts[Int(fate)] += (alive & ~passed).count_ones()

@@ -1,0 +1,77 @@
+// Searches a whole archive, a piece at a time on every core.
+//
+// Each window belongs to exactly one piece, and its fate depends only on its own samples. The hits
+// are then collapsed in order, in one place, so the way that the work was divided can't show.
+import cores
+import ./archive { Archive, samples_in }
+import ./collapse { Collapser }
+import ./motion { block_samples }
+import ./scan { Findings, Hit, Query, Tally }
+
+pub type PieceSize = Size where it >= 1
+
+// A piece this size stays in a core's cache, and reads only one block in 25 twice.
+const usual_piece_size = 24 * block_samples
+
+// The windows of a session that start from `from` up to `to`.
+data Piece { session: Size, from: Size, to: Size, ends_session: Bool }
+
+type Pieces { window_counts: List<Size>, size: PieceSize, session: Size = 0, from: Size = 0 }
+
+fn Pieces.next(edit self) -> Piece? {
+  window_count = try @window_counts.get(@session)
+  to = min(@from + @size, window_count)
+  piece = Piece { session: @session, from: @from, to, ends_session: to == window_count }
+  (@session, @from) = if piece.ends_session { (@session + 1, 0) } else { (@session, to) }
+  piece
+}
+
+pub data Stroke { session: Size, hit: Hit }
+
+pub data Outcome<S> { listing: S, tally: Tally, strokes: Int }
+
+// Passes each stroke to `list` as soon as it's settled, in order of session and time.
+pub fn search<S: Owned>(
+  stored: Archive,
+  query: Query,
+  take listing: S,
+  list: concurrent fn(edit S, Stroke),
+  piece_size: PieceSize = usual_piece_size,
+) -> Outcome<S> {
+  // No window is longer than the shortest session, so each session has a piece.
+  window_counts = stored.sessions.map(session => Size(samples_in(session) - query.length + 1))
+
+  ((outcome, _), _) = cores.fold_stream(
+    Pieces { window_counts, size: piece_size },
+    Pieces.next,
+    :in_order,
+    (Outcome { listing, tally: Tally.new(), strokes: 0 }, Collapser.new(query.length)),
+    piece => (piece, scan_piece(stored, query, piece)),
+    (edit state, take scanned) => {
+      (piece, findings) = scanned
+      state.0.tally.add(findings.tally)
+      for hit in settled_by(edit state.1, findings.hits, piece.ends_session) {
+        list(edit state.0.listing, Stroke { session: piece.session, hit })
+        state.0.strokes += 1
+      }
+    },
+  )
+
+  outcome
+}
+
+fn scan_piece(stored: Archive, query: Query, piece: Piece) -> Findings {
+  query.scan(stored.samples(piece.session, piece.from, piece.to + query.length - 1), piece.from)
+}
+
+// Returns the strokes that a piece's hits settle. Each session starts afresh.
+fn settled_by(edit collapser: Collapser, hits: [Hit], ends_session: Bool) -> List<Hit> {
+  var strokes = List<Hit>()
+  for hit in hits { strokes.append(collapser.add(hit)) }
+  if ends_session {
+    strokes.append(collapser.finish())
+    collapser = Collapser.new(collapser.length)
+  }
+
+  strokes
+}

@@ -1,0 +1,86 @@
+import system { FakeDisk }
+import ./distance { Distance }
+import ./motion { Block, Sample }
+import ./plain
+import ./practice
+import ./recordings { Stretch, recording }
+import ./scan { Tolerance }
+
+with Fs, Disk, FileInfo, FileControl = FakeDisk.new()
+
+// Saves sessions of one minute.
+fn archive_of(sessions: [List<Sample>]) -> Archive {
+  schedule = practice.schedule(1, practice.SessionCount(sessions.size), 1)
+  archive.save("a", schedule, (session, place) => {
+    Block { samples: copy sessions[session][1000 * place..1000 * (place + 1)], swings: [] }
+  })
+
+  Archive.open("a")
+}
+
+fn busy_minute(seed: Int) -> List<Sample> {
+  copy recording(List.filled_by(1200, at => Stretch.all[at % Stretch.all.size]), seed)[..6000]
+}
+
+fn outcome_of(
+  stored: Archive,
+  example: [Sample],
+  threshold: Distance,
+  piece_size: PieceSize,
+) -> Outcome<List<(Int, Int, Int)>> {
+  query = Query.new(example, Tolerance { band: 2, threshold }) else panic("the example has to move")
+  search(stored, query, List<(Int, Int, Int)>(), (edit found, stroke) => {
+    found.push((stroke.session, stroke.hit.start, stroke.hit.distance))
+  }, piece_size)
+}
+
+test "the strokes are the plain search's, however the work is divided" {
+  set_time_limit(120s)
+  sessions = [busy_minute(1), busy_minute(2)]
+  stored = archive_of(sessions)
+  example = sessions[0][..8]
+  threshold = each(900, 2000)
+
+  var expected = List<(Int, Int, Int)>()
+  for session, samples in sessions {
+    for (start, distance) in plain.strokes(plain.hits(samples, example, 2, threshold), 8) {
+      expected.push((session, start, distance))
+    }
+  }
+
+  whole = outcome_of(stored, example, threshold, 6000)
+  expect whole.listing == expected
+  expect whole.strokes == expected.size > 50
+  expect whole.tally.windows() == 2 * 5993
+  for piece_size in [37, 999, 1000, 5992, 5993] {
+    expect outcome_of(stored, example, threshold, PieceSize(piece_size)) == whole
+  }
+}
+
+test "a stroke is found at either end of a session, but never across two" {
+  example = recording([], 1)
+  gap = List<Sample>.filled(6000 - 18, [0; 6])
+  stored = archive_of([example + gap + example[..6], example[6..] + gap + example])
+  expect outcome_of(stored, example, 300, 1000).listing == [(0, 0, 0), (1, 5988, 0)]
+}
+
+test "the pieces hold each window once" (counts: List<u8>, size: u8) {
+  var pieces = Pieces {
+    window_counts: counts.map(count => Size(Int(count) + 1)),
+    size: Int(size) + 1,
+  }
+
+  for session, last in counts {
+    var next = 0
+    while next <= last {
+      piece = pieces.next() else panic("some windows are left")
+      expect piece.session == session and piece.from == next and piece.to > next
+      next = piece.to
+      expect piece.ends_session == (next > last)
+    }
+
+    expect next == Int(last) + 1
+  }
+
+  expect pieces.next() is none
+}
