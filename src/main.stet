@@ -6,11 +6,14 @@ import ./archive { Archive, Damage }
 import ./layout { Minutes }
 import ./practice { SessionCount }
 import ./report
+import ./request { Percent, Refusal, Request, Span, Threshold, Time }
+import ./search { search }
 
 // Finds every tennis stroke that resembles an example, in years of simulated racket motion.
 type Command =
   | generate(file: cli.File, Generate)  // simulate practice, and save it as an archive
   | sessions(file: cli.File)            // list an archive's sessions
+  | search(file: cli.File, Search)      // list the strokes that resemble an example
 
 data Generate {
   sessions: SessionCount = 167,  // how many sessions, about a week apart
@@ -18,7 +21,23 @@ data Generate {
   seed: Int = 1,                 // the same seed gives the same archive
 }
 
+data Search {
+  session: Int,                // the session that has the example
+  at: Time,                    // the middle of the example, such as 2:07.35
+  length: Span = 1.2,          // how long the example lasts
+  band: Percent = 10,          // how far a stroke may run ahead or behind, as a share of the length
+  threshold: Threshold = 0.3,  // the greatest distance to list, from 0 to 2
+  exhaustive: Bool,            // warp every window in full, which only takes longer
+}
+
 Command is cli.Cli
+
+Search is cli.Cli {
+  at as "--at TIME",
+  length as "--length SECONDS",
+  band as "--band PERCENT",
+  threshold as "--threshold DISTANCE"
+}
 
 fn generate(path: Path, options: Generate) {
   sessions = practice.schedule(options.seed, options.sessions, options.minutes)
@@ -32,10 +51,32 @@ fn list_sessions(stored: Archive) {
   Console.print("\n{report.contents(stored.sessions)}")
 }
 
+fn list_strokes(stored: Archive, options: Search) {
+  query = Request {
+    session: options.session,
+    at: options.at,
+    length: options.length,
+    band: options.band,
+    threshold: options.threshold,
+    method: if options.exhaustive { :exhaustive } else { :pruned },
+  }.query(stored)
+
+  Console.print(report.strokes_heading)
+  outcome = search(stored, query, (), (edit _, stroke) => {
+    Console.print(report.stroke_line(stroke, stored.sessions, query.length))
+  })
+
+  Console.print("\n{report.stages(outcome.tally, outcome.strokes)}")
+  Console.print(
+    "{outcome.strokes.with_noun("stroke", "strokes")} in {report.contents(stored.sessions)}"
+  )
+}
+
 fn run(command: Command) {
   match command {
     :generate(file, options) => generate(file.path(), options)
     :sessions(file) => list_sessions(Archive.open(file.path()))
+    :search(file, options) => list_strokes(Archive.open(file.path()), options)
   }
 }
 
@@ -48,6 +89,7 @@ fn main() -> u8 {
   run(command) catch failure {
     return match failure {
       io.Error(error) => stop(1, "{error}")
+      Refusal(reason) => stop(2, report.refusal(reason))
       Damage(damage) => stop(1, "can't use the archive: {report.damage(damage)}")
     }
   }

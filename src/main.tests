@@ -80,3 +80,97 @@ table Concurrent | arguments: Str {
 test "two commands at once act as if one ran after the other" with scenarios {
   with_archive(() => check_concurrent(Concurrent.replace.arguments, each(Concurrent.all).arguments))
 }
+
+// Session 1 has a backhand at 0:22.60, and the racket lies on the bench at 0:58.
+const backhands = "search a --session 1 --at 0:22.60"
+
+fn listing(report: Str) -> Str { report.cut_text("\n\n").0 }
+
+test "a search lists its strokes, and what each stage removed" with scenarios {
+  with_archive(() => {
+    stdout = """
+      session  date            time  distance
+            1  2021-01-04   0:22.60     0.000
+            1  2021-01-04   0:25.12     0.142
+            1  2021-01-04   0:28.39     0.211
+            1  2021-01-04   0:44.60     0.198
+            1  2021-01-04   0:46.74     0.209
+            1  2021-01-04   0:48.77     0.160
+            2  2021-01-12   0:12.90     0.220
+            2  2021-01-12   0:16.00     0.202
+            2  2021-01-12   0:18.46     0.108
+            2  2021-01-12   0:29.49     0.143
+            2  2021-01-12   0:32.49     0.208
+            2  2021-01-12   0:43.88     0.185
+            2  2021-01-12   0:49.32     0.225
+
+      stage                  removed   share    left
+      every window                            11,762
+      motionless racket          396   3.37%  11,366
+      endpoint bound           1,769  15.04%   9,597
+      example's envelope       9,195  78.18%     402
+      window's envelope           13   0.11%     389
+      warp, abandoned early       35   0.30%     354
+      warp, run to the end         1   0.01%     353
+      overlap with a stroke      340   2.89%      13
+
+      13 strokes in 2 sessions, 12,000 samples
+
+      """
+    expect run_command(backhands) == CommandResult { stdout }
+  })
+}
+
+test "an exhaustive search lists the same strokes" with scenarios {
+  with_archive(() => {
+    short = "{backhands} --length 0.3 --threshold 0.2"
+    exhaustive = run_command("{short} --exhaustive").stdout
+    expect listing(exhaustive) == listing(run_command(short).stdout)
+    expect exhaustive.lines().any(
+      line => line.words().list()[..min(3, line.words().count())] == ["endpoint", "bound", "0"]
+    )
+  })
+}
+
+test "an example matches itself exactly, up to either end of its session" with scenarios {
+  with_archive(() => {
+    for (example, time) in [("--at 0.6", "0:00.60"), ("--at 59.39 --length 1.21", "0:59.39")] {
+      expect listing(run_command("search a --session 2 {example} --threshold 0").stdout)
+        == "session  date            time  distance\n      2  2021-01-12   {time}     0.000"
+    }
+  })
+}
+
+test "an example that's missing or motionless is refused" with scenarios {
+  with_archive(() => {
+    no_session = "there's no such session, as the archive has 2 sessions"
+    outside = "the example doesn't fit in its session, which runs from 0:00.00 to 1:00.00"
+    motionless = "the racket is motionless in the example, so there's no stroke to look for"
+    for (example, message) in [
+      ("--session 0 --at 5", no_session),
+      ("--session 3 --at 5", no_session),
+      ("--session 1 --at 0.59", outside),
+      ("--session 1 --at 59.41", outside),
+      ("--session 1 --at 99999999:00", outside),
+      ("--session 1 --at 58", motionless),
+    ] {
+      expect run_command("search a {example}") == refusal(2, message)
+    }
+
+    for option in ["--length 0.01", "--length 60.01", "--band 101", "--threshold 2.001"] {
+      expect run_command("{backhands} {option}").exit_code == 2
+    }
+  })
+}
+
+test "a search stops at a damaged block, and gives no summary" with scenarios {
+  with_archive(() => {
+    var bytes = saved("a")
+    bytes[bytes.size - 100] ^= 1
+    write_file("a", bytes)
+    ended = run_command(backhands)
+    expect ended.exit_code == 1 and not ended.stdout.contains("stage")
+    expect ended.stderr
+      == "strokes: can't use the archive: session 2 is damaged in the ten seconds from 0:50.00\n"
+  })
+}

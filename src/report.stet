@@ -1,16 +1,11 @@
 // The text that the commands print.
+import unicode
 import ./archive { Damage, samples_in }
 import ./layout { Session }
-import ./motion { samples_per_minute, samples_per_second }
-
-// Returns a sample's time in its session, as minutes and seconds, such as 2:07.35.
-pub fn clock(sample: Size) -> Text {
-  seconds = sample % samples_per_minute / samples_per_second
-  "{sample / samples_per_minute}:{seconds.zero_pad(2)}.{(sample % samples_per_second).zero_pad(2)}"
-}
-
-expect clock(0) == "0:00.00"
-expect clock(12_735) == "2:07.35"
+import ./normalise { Length }
+import ./request { Refusal, Thousandths, Time, middle_of }
+import ./scan { Fate, Tally }
+import ./search { Stroke }
 
 fn column(value: Int, width: Size) -> Text { "{value}".pad_start(width) }
 
@@ -25,12 +20,62 @@ pub fn contents(sessions: [Session]) -> Text {
   "{sessions.size.with_noun("session", "sessions")}, {samples.with_commas()} samples"
 }
 
+pub const strokes_heading = "session  date            time  distance"
+
+pub fn stroke_line(stroke: Stroke, sessions: [Session], length: Length) -> Text {
+  time = "{middle_of(stroke.hit.start, length)}".pad_start(8)
+  distance = "{Thousandths.units(stroke.hit.distance)}".pad_start(8)
+  "{column(stroke.session + 1, 7)}  {sessions[stroke.session].date}  {time}  {distance}"
+}
+
+// Names the stage that removes the windows with this fate. Nothing removes a hit.
+table stage_name(fate: Fate) -> Str? {
+  :motionless       => "motionless racket"
+  :endpoints        => "endpoint bound"
+  :example_envelope => "example's envelope"
+  :window_envelope  => "window's envelope"
+  :abandoned        => "warp, abandoned early"
+  :too_far          => "warp, run to the end"
+  :hit              => none
+}
+
+// Shows how many candidates each stage removed, and how many that left.
+pub fn stages(tally: Tally, strokes: Int) -> Text {
+  var removals =
+    Fate.all.filter_map(fate => stage_name(fate).map(name => (name, tally.count(fate))))
+  removals.push(("overlap with a stroke", tally.count(:hit) - strokes))
+
+  var left = tally.windows()
+  var rows: List<List<Text>> = [
+    ["stage", "removed", "share", "left"],
+    ["every window", "", "", left.with_commas()],
+  ]
+  for (name, removed) in removals {
+    left -= removed
+    share = 100.0 * F64(removed) / F64(tally.windows())
+    rows.push([name, removed.with_commas(), "{share.to_fixed(2)}%", left.with_commas()])
+  }
+
+  unicode.format_table(rows, [:left, :right, :right, :right])
+}
+
+pub fn refusal(reason: Refusal) -> Text {
+  match reason {
+    :no_such_session(count) =>
+      "there's no such session, as the archive has {count.with_noun("session", "sessions")}"
+    :outside_session(end) =>
+      "the example doesn't fit in its session, which runs from 0:00.00 to {end}"
+    :motionless_example =>
+      "the racket is motionless in the example, so there's no stroke to look for"
+  }
+}
+
 pub fn damage(problem: Damage) -> Text {
   match problem {
     :not_an_archive => "it isn't an archive of strokes"
     :bad_header => "its list of sessions is damaged"
     :wrong_size => "it's been cut short or added to"
     :bad_block(session, start) =>
-      "session {session + 1} is damaged in the ten seconds from {clock(start)}"
+      "session {session + 1} is damaged in the ten seconds from {Time { sample: start }}"
   }
 }
