@@ -2,7 +2,7 @@
 import cli
 import io
 import system
-import ./archive { Archive, Damage }
+import ./archive { Archive, Damage, blocks_in }
 import ./layout { Minutes }
 import ./practice { SessionCount }
 import ./report
@@ -13,12 +13,17 @@ import ./search { search }
 type Command =
   | generate(file: cli.File, Generate)  // simulate practice, and save it as an archive
   | sessions(file: cli.File)            // list an archive's sessions
+  | swings(file: cli.File, Swings)      // list what was played in a session, to pick an example
   | search(file: cli.File, Search)      // list the strokes that resemble an example
 
 data Generate {
   sessions: SessionCount = 167,  // how many sessions, about a week apart
   minutes: Minutes = 10,         // how long each one lasts
   seed: Int = 1,                 // the same seed gives the same archive
+}
+
+data Swings {
+  session: Int,  // the session to list
 }
 
 data Search {
@@ -51,6 +56,14 @@ fn list_sessions(stored: Archive) {
   Console.print("\n{report.contents(stored.sessions)}")
 }
 
+fn list_swings(stored: Archive, options: Swings) {
+  session = request.session_index(stored, options.session)
+  Console.print(report.swings_heading)
+  for place in 0..blocks_in(stored.sessions[session]) {
+    for swing in stored.block(session, place).swings { Console.print(report.swing_line(swing)) }
+  }
+}
+
 fn list_strokes(stored: Archive, options: Search) {
   query = Request {
     session: options.session,
@@ -76,6 +89,7 @@ fn run(command: Command) {
   match command {
     :generate(file, options) => generate(file.path(), options)
     :sessions(file) => list_sessions(Archive.open(file.path()))
+    :swings(file, options) => list_swings(Archive.open(file.path()), options)
     :search(file, options) => list_strokes(Archive.open(file.path()), options)
   }
 }

@@ -174,3 +174,14 @@ test "a search stops at a damaged block, and gives no summary" with scenarios {
       == "strokes: can't use the archive: session 2 is damaged in the ten seconds from 0:50.00\n"
   })
 }
+
+test "a session lists its swings" with scenarios {
+  with_archive(() => {
+    lines = run_command("swings a --session 1").stdout.lines().map(line => copy line)
+    expect lines.size == 18
+    expect lines[0] == "    time  stroke    tempo  power"
+    expect lines[8] == " 0:22.60  backhand    93%    84%"
+    expect run_command("swings a --session 3")
+      == refusal(2, "there's no such session, as the archive has 2 sessions")
+  })
+}

@@ -2,6 +2,7 @@
 import unicode
 import ./archive { Damage, samples_in }
 import ./layout { Session }
+import ./motion { Swing }
 import ./normalise { Length }
 import ./request { Refusal, Thousandths, Time, middle_of }
 import ./scan { Fate, Tally }
@@ -18,6 +19,13 @@ pub fn session_line(index: Size, session: Session) -> Text {
 pub fn contents(sessions: [Session]) -> Text {
   samples = sessions.sum(session => samples_in(session))
   "{sessions.size.with_noun("session", "sessions")}, {samples.with_commas()} samples"
+}
+
+pub const swings_heading = "    time  stroke    tempo  power"
+
+pub fn swing_line(swing: Swing) -> Text {
+  time = "{Time { sample: swing.contact }}".pad_start(8)
+  "{time}  {swing.kind.name.pad_end(8)}  {column(swing.tempo, 4)}%  {column(swing.power, 4)}%"
 }
 
 pub const strokes_heading = "session  date            time  distance"
