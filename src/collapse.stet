@@ -4,8 +4,8 @@
 // it, and the same is done with those that are left. That rule looks at a whole session, but it's
 // followed here as the hits arrive, in bounded memory.
 import ./distance { max_distance }
-import ./normalise { Length }
 import ./scan { Hit }
+import ./sums { Length }
 
 // `pending` has the hits that may yet turn out to be strokes. Each overlaps the one before it and
 // is closer, so which of them are strokes depends on where that chain ends. Any other hit that has

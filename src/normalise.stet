@@ -1,89 +1,138 @@
 // Puts every window on the same scale, so that a soft stroke looks like a hard one.
 //
 // Each channel has its mean taken away, and the whole window is then stretched until its squares
-// add up to `unit` squared. The sums are integers, so no error builds up as the window slides. The
-// results are integers too, so a lower bound can't be rounded to more than the cost that it bounds.
+// add up to `unit` squared. The results, which are called levels, are integers. So costs are exact,
+// and a lower bound can't be rounded to more than the cost that it bounds.
+import ./lanes { Frame, Mask, Row, blank_frame, lanes, pairs }
 import ./motion { Sample, channels }
+import ./sums { Length, Window }
 
 pub const unit = 8000
-pub const gain_bits = 15
+const gain_bits = 15
 
 // A window that strays from its mean by less than this many counts, as a root mean square, is
 // motionless. Stretching it would turn the sensor's noise into a stroke.
 const still_counts = 50
 
-// The longest window is a minute, which keeps the total of a channel within 32 bits.
-pub const max_length = 6000
+// The running sums of each lane's window. A lane that's never set is motionless.
+//
+// They're floats because vectors can divide those. Each is a whole number far below 2^53, as are
+// the means and energies that are made from them, so nothing is rounded.
+pub type Sums { totals: [[F64; lanes]; channels], squares: [F64; lanes] }
 
-pub type Length = Int where 2 <= it <= max_length
+pub inline fn Sums.new() -> Sums {
+  Sums { totals: [[0.0; lanes]; channels], squares: [0.0; lanes] }
+}
+
+pub inline fn Sums.set(edit self, lane: Int, window: Window) {
+  require 0 <= lane < lanes
+
+  for channel in 0..channels { @totals[channel][lane] = F64(window.totals[channel]) }
+  @squares[lane] = F64(window.squares)
+}
 
 // A reading's level is (reading - mean) * gain / 2^gain_bits, to the nearest integer. No reading is
 // further from its mean than the root of the window's energy, so a level is within `unit` of zero.
-pub data Scale { means: Sample, gain: i32 }
+// The gain is kept in two parts that fit in 16 bits. A motionless lane has none.
+pub type Scales { pub readonly moving: Mask, means: Frame, whole: Row, fraction: Row }
 
-// A window that slides along some samples, with its running sums.
-pub type Window {
-  pub readonly samples: [Sample],
-  pub readonly length: Length,
-  pub readonly start: Size,
-  totals: [Int; channels],
-  squares: Int,
-}
-  claim @start + @length <= @samples.size
-  // However far the window has slid, the sums are those of the samples that are in it now.
-  claim every channel in 0..channels { @totals[channel] == total_of(@inside(), channel) }
-  claim @squares == squares_of(@inside())
+pub inline fn Sums.scales(self, length: Length) -> Scales {
+  // The extra half keeps a quotient well clear of a whole number, so its floor is exact.
+  rounding = F64(length / 2) + 0.5
+  reciprocal = 1.0 / F64(length)
 
-spec fn Window.inside(self) -> [Sample] { @samples[@start..@start + @length] }
-
-spec fn total_of(samples: [Sample], channel: Int) -> Int {
-  samples.sum(sample => Int(sample[channel]))
-}
-
-spec fn squares_of(samples: [Sample]) -> Int { samples.sum(sample => power(sample)) }
-
-inline fn power(sample: Sample) -> Int {
-  var sum = 0
-  for reading in sample { sum += Int(reading) * Int(reading) }
-  sum
-}
-
-pub fn Window.new(samples: [Sample], length: Length) -> Window {
-  require length <= samples.size
-
-  var totals = [0; channels], squares = 0
-  for sample in samples[..length] {
-    for channel in 0..channels { totals[channel] += sample[channel] }
-    squares += power(sample)
-  }
-
-  Window { samples, length, start: 0, totals, squares }
-}
-
-// Moves the window on by one sample.
-pub inline fn Window.slide(edit self) {
-  require @start + @length < @samples.size
-
-  leaving = @samples[@start]
-  entering = @samples[@start + @length]
+  var means = [[i32(0); lanes]; channels], energies = copy @squares
   for channel in 0..channels {
-    @totals[channel] += Int(entering[channel]) - leaving[channel]
+    for k in 0..lanes {
+      total = @totals[channel][k]
+      mean = ((total + rounding) * reciprocal).floor()
+      energies[k] += mean * (mean * F64(length) - 2.0 * total)
+      means[channel][k] = to_i32(mean)
+    }
   }
 
-  @squares += power(entering) - power(leaving)
-  @start += 1
+  least_energy = F64(still_counts * still_counts * length)
+  var gains = [i32(0); lanes], moving: Mask = 0
+  for k in 0..lanes {
+    gain = F64(unit << gain_bits) / energies[k].sqrt()
+    gains[k] = to_i32(if energies[k] >= least_energy { gain } else { 0.0 })
+  }
+
+  for k in 0..lanes {
+    moving |= if gains[k] > 0 { u32(1) << k } else { 0 }
+  }
+
+  var scales = Scales {
+    moving,
+    means: blank_frame,
+    whole: [0; 2 * lanes],
+    fraction: [0; 2 * lanes],
+  }
+
+  for pair in 0..pairs {
+    scales.means[pair] = paired(means[2 * pair], means[2 * pair + 1])
+  }
+
+  var whole = [i32(0); lanes], fraction = [i32(0); lanes]
+  for k in 0..lanes {
+    whole[k] = gains[k] >> gain_bits
+    fraction[k] = gains[k] & ((1 << gain_bits) - 1)
+  }
+
+  scales.whole = paired(whole, whole)
+  scales.fraction = paired(fraction, fraction)
+  scales
 }
 
-// Returns none if the racket is motionless.
-pub inline fn Window.scale(self) -> Scale? {
-  var means: Sample = [0; channels], energy = @squares
-  for channel in 0..channels {
-    mean = (@totals[channel] + @length / 2).floor_div(@length)
-    means[channel] = i16(mean)
-    energy += mean * (mean * @length - 2 * @totals[channel])
+// Means and gains are well inside this range. The clamped conversion is the one that vectors have.
+inline fn to_i32(x: F64) -> i32 { i32(x.to_int_clamped(i32.min_value(), i32.max_value())) }
+
+// Every number fits in 16 bits.
+inline fn paired(first: [i32; lanes], second: [i32; lanes]) -> Row {
+  var row: Row = [0; 2 * lanes]
+  for k in 0..lanes {
+    row[2 * k] = i16.wrap(first[k])
+    row[2 * k + 1] = i16.wrap(second[k])
   }
 
-  if energy < still_counts * still_counts * @length { return none }
-  gain = F64(unit << gain_bits) / F64(energy).sqrt()
-  Scale { means, gain: i32(gain.to_int() else panic("a moving window has some energy")) }
+  row
+}
+
+// A recording's samples, in one list for each pair of channels, so that a Row is a single load.
+pub type Planes { by_pair: [List<i16>; pairs] }
+
+pub fn Planes.new(samples: [Sample]) -> Planes {
+  Planes { by_pair: [plane(samples, 0), plane(samples, 1), plane(samples, 2)] }
+}
+
+fn plane(samples: [Sample], pair: Int) -> List<i16> {
+  require 0 <= pair < pairs
+
+  // The padding is for the last group's empty lanes.
+  var readings = List<i16>.filled(2 * (samples.size + lanes), 0)
+  for at, sample in samples {
+    readings[2 * at] = sample[2 * pair]
+    readings[2 * at + 1] = sample[2 * pair + 1]
+  }
+
+  readings
+}
+
+// Returns the levels of sample `at` in the first lane, of the next sample in the second, and so on.
+pub inline fn Planes.levels(self, at: Size, scales: Scales) -> Frame {
+  tested claim every row in result {
+    every level in row { -unit <= level <= unit }
+  }
+
+  var frame = blank_frame
+  for pair in 0..pairs {
+    readings = @by_pair[pair][2 * at..2 * at + 2 * lanes]
+    for k in 0..2 * lanes {
+      centred = readings[k] -% scales.means[pair][k]
+      part = (i32(centred) * i32(scales.fraction[k]) + (1 << (gain_bits - 1))) >> gain_bits
+      frame[pair][k] = centred *% scales.whole[k] +% i16.wrap(part)
+    }
+  }
+
+  frame
 }

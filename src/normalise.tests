@@ -1,14 +1,26 @@
 import random
 import ./motion { Reading, max_reading }
 import ./plain
+import ./sums { max_length }
+
+// Returns the window's gain and means, or none if it's motionless. Each start tries another lane.
+fn scale_of(window: Window) -> (Int, List<Int>)? {
+  lane = window.start % lanes
+  var sums = Sums.new()
+  sums.set(lane, window)
+  scales = sums.scales(window.length)
+  if scales.moving == 0 { return none }
+  expect scales.moving == u32(1) << lane
+  gain = (Int(scales.whole[2 * lane]) << gain_bits) + scales.fraction[2 * lane + 1]
+  (
+    gain,
+    List.filled_by(channels, channel => Int(scales.means[channel / 2][2 * lane + channel % 2])),
+  )
+}
 
 fn expect_plain_scale(window: Window) {
   inside = window.samples[window.start..window.start + window.length]
-  scale = window.scale()
-  expect scale.map(found => Int(found.gain)) == plain.gain(inside)
-  if scale is some(found) {
-    expect found.means.map(mean => Int(mean)) == plain.means(inside)
-  }
+  expect scale_of(window) == plain.gain(inside).map(gain => (gain, plain.means(inside)))
 }
 
 fn noise(edit rng: random.Rng, rest: Int, counts: Int) -> Sample {
@@ -39,10 +51,10 @@ test "a long and violent recording leaves no trace in the sums" {
 
   var window = Window.new(samples, 100)
   for _ in 0..200_000 { window.slide() }
-  expect window.scale() is not none
+  expect scale_of(window) is not none
   expect_plain_scale(window)
   for _ in 0..100 { window.slide() }
-  expect window.scale() is none
+  expect scale_of(window) is none
 }
 
 test "the longest window can hold the largest readings" {
@@ -55,6 +67,22 @@ test "the longest window can hold the largest readings" {
 }
 
 test "motion begins at 50 counts" {
-  expect Window.new([[49, 0, 0, 0, 0, 9], [-49, 0, 0, 0, 0, 9]], 2).scale() is none
-  expect Window.new([[50, 0, 0, 0, 0, 9], [-50, 0, 0, 0, 0, 9]], 2).scale() is not none
+  expect scale_of(Window.new([[49, 0, 0, 0, 0, 9], [-49, 0, 0, 0, 0, 9]], 2)) is none
+  expect scale_of(Window.new([[50, 0, 0, 0, 0, 9], [-50, 0, 0, 0, 0, 9]], 2)) is not none
+}
+
+test "a mean that's on the edge of rounding is exact at any length" (
+  length: Length,
+  base: Reading,
+) {
+  low = Reading(min(base, max_reading - 1))
+  var samples: List<Sample> = List.filled(length, [low; channels])
+  samples[0][5] = if low < 0 { max_reading } else { -max_reading }
+
+  // Each channel has another number of samples that are one count higher.
+  for channel, higher in [0, (length - 1) / 2, length / 2, (length + 1) / 2, length - 1] {
+    for at in 0..higher { samples[at][channel] = low + 1 }
+  }
+
+  expect_plain_scale(Window.new(samples, length))
 }

@@ -3,10 +3,10 @@ import unicode
 import ./archive { Damage, samples_in }
 import ./layout { Session }
 import ./motion { Swing }
-import ./normalise { Length }
 import ./request { Refusal, Thousandths, Time, middle_of }
 import ./scan { Fate, Tally }
 import ./search { Stroke }
+import ./sums { Length }
 
 fn column(value: Int, width: Size) -> Text { "{value}".pad_start(width) }
 

@@ -2,8 +2,8 @@
 import ./archive { Archive, samples_in }
 import ./distance { Distance }
 import ./motion { samples_per_minute, samples_per_second }
-import ./normalise { Length }
 import ./scan { Method, Query, Tolerance }
+import ./sums { Length }
 
 // A hundredth of a second is one sample.
 pub type Seconds = Decimal(2)

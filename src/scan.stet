@@ -4,10 +4,10 @@ import ./bounds {
 }
 import ./distance { Distance, cost_limit, distance_of }
 import ./envelope { Span, blank_span }
-import ./lanes { Costs, Frame, Mask, Planes, Scales, blank_frame, lanes, no_costs }
-import ./lanes { spread_first_lane, within }
+import ./lanes { Costs, Frame, Mask, blank_frame, lanes, no_costs, spread_first_lane, within }
 import ./motion { Sample }
-import ./normalise { Length, Window }
+import ./normalise { Planes, Scales, Sums }
+import ./sums { Length, Window }
 import ./warp { Floors, warp }
 
 // `band` is how many samples a window may run ahead of the example, or behind it.
@@ -28,8 +28,11 @@ pub type Query {
 // Returns none if the example is motionless, since it then has no shape to look for.
 pub fn Query.new(samples: [Sample], tolerance: Tolerance, method: Method = :pruned) -> Query? {
   length = Length(samples.size)
-  var scales = Scales.new()
-  scales.set(0, try Window.new(samples, length).scale())
+  var sums = Sums.new()
+  sums.set(0, Window.new(samples, length))
+  scales = sums.scales(length)
+  if scales.moving == 0 { return none }
+
   planes = Planes.new(samples)
   example = List.filled_by(length, at => spread_first_lane(planes.levels(at, scales)))
   Query { length, tolerance, method, probes: probes_for(example, tolerance.band), example }
@@ -131,17 +134,15 @@ pub simd fn Query.scan(self, samples: [Sample], origin: Size) -> Findings {
   }
 
   for first in 0..window_count by lanes {
-    var scales = Scales.new(), present: Mask = 0, moving: Mask = 0
-    for lane in 0..min(lanes, window_count - first) {
+    var sums = Sums.new()
+    count = min(lanes, window_count - first)
+    for lane in 0..count {
       if first + lane > 0 { window.slide() }
-      present |= u32(1) << lane
-      if window.scale() is some(scale) {
-        scales.set(lane, scale)
-        moving |= u32(1) << lane
-      }
+      sums.set(lane, window)
     }
 
-    var alive = findings.tally.sift(:motionless, present, moving)
+    scales = sums.scales(@length)
+    var alive = findings.tally.sift(:motionless, (u32(1) << count) - 1, scales.moving)
     if alive == 0 { continue }
 
     group = Group { planes, first, scales }

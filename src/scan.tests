@@ -1,9 +1,9 @@
 import random
 import ./distance { max_distance }
 import ./motion { Reading, max_reading }
-import ./normalise { max_length }
 import ./plain
 import ./recordings { Stretch, near, recording }
+import ./sums { max_length }
 
 type ShortLength = Int where 2 <= it <= 12
 type ShortBand = Int where 0 <= it <= 13

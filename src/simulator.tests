@@ -1,4 +1,3 @@
-import ./normalise { Window }
 import ./scan { Query, Tolerance }
 
 fn session(seed: Int, number: Int, blocks: Size) -> (List<Sample>, List<Swing>) {
@@ -16,6 +15,10 @@ fn session(seed: Int, number: Int, blocks: Size) -> (List<Sample>, List<Swing>) 
 
 fn around(samples: [Sample], swing: Swing) -> [Sample] {
   samples[swing.contact - 60..swing.contact + 60]
+}
+
+fn is_moving(samples: [Sample]) -> Bool {
+  Query.new(samples, Tolerance { band: 0, threshold: 0 }) is not none
 }
 
 test "a seed and a session number decide the motion" {
@@ -42,8 +45,8 @@ test "a swing's pulses end within its reach" (seed: u16, kind: Kind) {
 
 test "the racket is motionless on the bench, and never in a swing" {
   (samples, swings) = session(1, 1, 60)
-  expect samples.chunks(200).any(part => Window.new(part, 200).scale() is none)
-  expect swings.all(swing => Window.new(around(samples, swing), 120).scale() is not none)
+  expect samples.chunks(200).any(part => not is_moving(part))
+  expect swings.all(swing => is_moving(around(samples, swing)))
 }
 
 test "a swing resembles those of its kind, and no others" {
