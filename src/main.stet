@@ -31,7 +31,7 @@ data Search {
   at: Time,                    // the middle of the example, such as 2:07.35
   length: Span = 1.2,          // how long the example lasts
   band: Percent = 10,          // how far a stroke may run ahead or behind, as a share of the length
-  threshold: Threshold = 0.3,  // the greatest distance to list, from 0 to 2
+  threshold: Threshold = 0.4,  // the greatest distance to list, from 0 to 2
   exhaustive: Bool,            // warp every window in full, which only takes longer
 }
 

@@ -117,7 +117,8 @@ test "a search lists its strokes, and what each stage removed" with scenarios {
       13 strokes in 2 sessions, 12,000 samples
 
       """
-    expect run_command(backhands) == CommandResult { stdout }
+    expect run_command("{backhands} --threshold 0.3") == CommandResult { stdout }
+    expect listing(run_command(backhands).stdout) == listing(stdout)
   })
 }
 
