@@ -89,20 +89,20 @@ fn listing(report: Str) -> Str { report.cut_text("\n\n").0 }
 test "a search lists its strokes, and what each stage removed" with scenarios {
   with_archive(() => {
     stdout = """
-      session  date            time  distance
-            1  2021-01-04   0:22.60     0.000
-            1  2021-01-04   0:25.12     0.142
-            1  2021-01-04   0:28.39     0.211
-            1  2021-01-04   0:44.60     0.198
-            1  2021-01-04   0:46.74     0.209
-            1  2021-01-04   0:48.77     0.160
-            2  2021-01-12   0:12.90     0.220
-            2  2021-01-12   0:16.00     0.202
-            2  2021-01-12   0:18.46     0.108
-            2  2021-01-12   0:29.49     0.143
-            2  2021-01-12   0:32.49     0.208
-            2  2021-01-12   0:43.88     0.185
-            2  2021-01-12   0:49.32     0.225
+      session  date               time  distance
+            1  2021-01-04      0:22.60     0.000
+            1  2021-01-04      0:25.12     0.142
+            1  2021-01-04      0:28.39     0.211
+            1  2021-01-04      0:44.60     0.198
+            1  2021-01-04      0:46.74     0.209
+            1  2021-01-04      0:48.77     0.160
+            2  2021-01-12      0:12.90     0.220
+            2  2021-01-12      0:16.00     0.202
+            2  2021-01-12      0:18.46     0.108
+            2  2021-01-12      0:29.49     0.143
+            2  2021-01-12      0:32.49     0.208
+            2  2021-01-12      0:43.88     0.185
+            2  2021-01-12      0:49.32     0.225
 
       stage                  removed   share    left
       every window                            11,762
@@ -137,7 +137,7 @@ test "an example matches itself exactly, up to either end of its session" with s
   with_archive(() => {
     for (example, time) in [("--at 0.6", "0:00.60"), ("--at 59.39 --length 1.21", "0:59.39")] {
       expect listing(run_command("search a --session 2 {example} --threshold 0").stdout)
-        == "session  date            time  distance\n      2  2021-01-12   {time}     0.000"
+        == "session  date               time  distance\n      2  2021-01-12      {time}     0.000"
     }
   })
 }
@@ -180,8 +180,8 @@ test "a session lists its swings" with scenarios {
   with_archive(() => {
     lines = run_command("swings a --session 1").stdout.lines().map(line => copy line)
     expect lines.size == 18
-    expect lines[0] == "    time  stroke    tempo  power"
-    expect lines[8] == " 0:22.60  backhand    93%    84%"
+    expect lines[0] == "       time  stroke    tempo  power"
+    expect lines[8] == "    0:22.60  backhand    93%    84%"
     expect run_command("swings a --session 3")
       == refusal(2, "there's no such session, as the archive has 2 sessions")
   })

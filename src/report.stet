@@ -10,6 +10,9 @@ import ./sums { Length }
 
 fn column(value: Int, width: Size) -> Text { "{value}".pad_start(width) }
 
+// Lines are printed as they're found, so this has room for the end of the longest session.
+fn time_column(time: Time) -> Text { "{time}".pad_start("59999:59.99".size) }
+
 pub const sessions_heading = "session  date        minutes"
 
 pub fn session_line(index: Size, session: Session) -> Text {
@@ -21,17 +24,17 @@ pub fn contents(sessions: [Session]) -> Text {
   "{sessions.size.with_noun("session", "sessions")}, {samples.with_commas()} samples"
 }
 
-pub const swings_heading = "    time  stroke    tempo  power"
+pub const swings_heading = "       time  stroke    tempo  power"
 
 pub fn swing_line(swing: Swing) -> Text {
-  time = "{Time { sample: swing.contact }}".pad_start(8)
+  time = time_column(Time { sample: swing.contact })
   "{time}  {swing.kind.name.pad_end(8)}  {column(swing.tempo, 4)}%  {column(swing.power, 4)}%"
 }
 
-pub const strokes_heading = "session  date            time  distance"
+pub const strokes_heading = "session  date               time  distance"
 
 pub fn stroke_line(stroke: Stroke, sessions: [Session], length: Length) -> Text {
-  time = "{middle_of(stroke.hit.start, length)}".pad_start(8)
+  time = time_column(middle_of(stroke.hit.start, length))
   distance = "{Thousandths.units(stroke.hit.distance)}".pad_start(8)
   "{column(stroke.session + 1, 7)}  {sessions[stroke.session].date}  {time}  {distance}"
 }
