@@ -3,6 +3,7 @@ import ./distance { max_distance }
 import ./motion { Reading, max_reading }
 import ./plain
 import ./recordings { Stretch, near, recording }
+import ./simulator { Simulator }
 import ./sums { max_length }
 
 type ShortLength = Int where 2 <= it <= 12
@@ -86,6 +87,23 @@ test "every stage removes some windows of a mixed recording" {
   tally = query_for(example, 2, 600).scan(samples, 0).tally
   for fate in Fate.all { expect tally.count(fate) > 0 }
   expect hits_of(samples, example, 2, 600) == plain.hits(samples, example, 2, 600)
+}
+
+test "simulated strokes of full length get the plain version's hits" {
+  set_time_limit(120s)
+
+  // This block has backhands at samples 260 and 522.
+  var simulator = Simulator.new(1, 1, 3)
+  for _ in 0..2 { _ = simulator.next_block() }
+  samples = simulator.next_block().samples
+  example = samples[200..320]
+  all_hits = plain.hits(samples[400..620], example, 12, max_distance)
+  closest = all_hits.map(hit => hit.1).min() else panic("the racket moves")
+  expect 0 < closest < 200
+  for threshold in [closest, 300, 700, max_distance] {
+    expected = all_hits.filter(((_, distance)) => distance <= threshold)
+    expect hits_of(samples[400..620], example, 12, Distance(threshold)) == expected
+  }
 }
 
 test "a softer stroke on a tilted racket has the same shape" {

@@ -22,6 +22,13 @@ expect_exit 0 "$PROGRAM" generate practice --sessions 3 --minutes 2
 expect_exit 0 "$PROGRAM" sessions practice
 expect_text out '3 sessions, 36,000 samples'
 
+expect_exit 0 "$PROGRAM" swings practice --session 1
+expect_text out '0:22.60  backhand'
+expect_exit 0 "$PROGRAM" search practice --session 1 --at 0:22.60
+expect_text out '0:22.60     0.000'
+
+expect_exit 2 "$PROGRAM" search practice --session 4 --at 0:22.60
+expect_text err 'no such session'
 expect_exit 1 "$PROGRAM" sessions missing
 expect_text err 'no such file or folder'
 

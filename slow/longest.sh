@@ -1,0 +1,15 @@
+#!/bin/sh
+# Searches the longest session that an archive can hold: 1,000 hours, in a file of 4.3 GB.
+# Run it in an empty folder, with the built program's path in PROGRAM.
+set -e
+trap 'rm -f longest' EXIT
+
+"$PROGRAM" generate longest --sessions 1 --minutes 60000
+"$PROGRAM" swings longest --session 1 | awk '$2 == "backhand" { print $1 }' > played
+last=$(tail -n 1 played)
+
+# The very last backhand matches itself exactly, and finds as many strokes as were played.
+"$PROGRAM" search longest --session 1 --at "$last" > report
+grep -q " $last  *0.000$" report
+[ "$(sed '1d; /^$/,$d' report | wc -l)" -eq "$(wc -l < played)" ]
+tail -n 11 report
