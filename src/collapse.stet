@@ -8,8 +8,9 @@ import ./scan { Hit }
 import ./sums { Length }
 
 // `pending` has the hits that may yet turn out to be strokes. Each overlaps the one before it and
-// is closer, so which of them are strokes depends on where that chain ends. Any other hit that has
-// arrived since the first of them is ruled out by whichever stroke settles the one before it.
+// is closer, so which of them are strokes depends on where that chain ends. A hit that's no closer
+// than the chain's last, and overlaps it, can be dropped at once: either that last hit becomes a
+// stroke, or a later stroke rules out both.
 pub type Collapser {
   pub readonly length: Length,
   pub readonly pending: List<Hit> = [],

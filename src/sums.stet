@@ -1,7 +1,8 @@
 // The running sums of a sliding window. They're integers, so no error builds up as it slides.
 import ./motion { Sample, channels }
 
-// The longest window is a minute, which keeps the total of a channel within 32 bits.
+// The longest window is a minute, which is the shortest session. Its energy is then shared by
+// 36,000 levels, and rounding more of them than that would blur the distances.
 pub const max_length = 6000
 
 pub type Length = Int where 2 <= it <= max_length
@@ -28,6 +29,9 @@ spec fn total_of(samples: [Sample], channel: Int) -> Int {
 spec fn squares_of(samples: [Sample]) -> Int { samples.sum(sample => power(sample)) }
 
 inline fn power(sample: Sample) -> Int {
+  // The window's claim shares this function with the code, so it has a claim of its own.
+  claim result == sample.sum(reading => Int(reading) * Int(reading))
+
   var sum = 0
   for reading in sample { sum += Int(reading) * Int(reading) }
   sum
