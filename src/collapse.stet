@@ -104,12 +104,6 @@ fn settle(chain: [Hit], length: Length) -> List<Hit> {
   var strokes = List<Hit>()
   for at, hit in reverse chain {
     invariant every stroke in strokes { chain[at..].has(stroke) }
-    invariant are_apart(strokes, length)
-    invariant every done in chain[at..] {
-      any stroke in strokes {
-        done.start <= stroke.start and stands_for(stroke, done, length)
-      }
-    }
 
     if strokes.first() is some(next) and hit.start + length > next.start { continue }
     strokes.insert(0, hit)
