@@ -12,6 +12,8 @@ The spec leaves these open. Each says what the program does today.
   counted as much as the swing.
 - **When is a racket motionless?** When its window strays from its mean by less than 50 counts, as a
   root mean square with the six channels added together. That's about 0.1 g, or 12 degrees a second.
+- **How long can things be?** An example lasts up to a minute, a session up to 1,000 hours, and an
+  archive has up to 65,535 sessions. The format and the 16-bit arithmetic need some limit.
 
 ## Rules that must always hold
 1. The shortcuts never cost me a match. I get the same strokes, at the same distances, as if every
@@ -23,3 +25,20 @@ The spec leaves these open. Each says what the program does today.
 5. A racket that's lying still never matches anything, at any threshold.
 6. A damaged archive is reported, and is never searched as if it were sound.
 7. A longer recording doesn't need more memory.
+
+## Other rules
+- A window is as long as the example, and never spans two sessions. Two windows overlap if they share
+  a sample.
+- A distance is the root of the least sum of squared differences along a path, with both windows
+  scaled to size 1. It's rounded up to three places, and a window at the threshold is a hit.
+- Levels are rounded to 1/8,000 of that size, with or without `--exhaustive`. That moves a distance
+  by about 0.001 for a stroke, and by up to about 0.02 for a minute-long example.
+- The band is rounded down to whole samples.
+- An example that's motionless, or runs past either end of its session, is refused.
+- The example is listed among the matches, at distance 0.
+- A window is counted at the first stage that rules it out. "Abandoned early" means before its last
+  sample.
+- Strokes are printed as they're found. If a block is damaged, the search stops there with exit code
+  1, and prints no table of stages. `sessions` checks only the header and the file's size.
+- `generate` replaces a file that's already there. Sessions start on 2021-01-04, 4 to 10 days apart,
+  or further if they last longer than that.
