@@ -32,7 +32,7 @@ The spec leaves these open. Each says what the program does today.
 - A distance is the root of the least sum of squared differences along a path, with both windows
   scaled to size 1. It's rounded up to three places, and a window at the threshold is a hit.
 - Levels are rounded to 1/8,000 of that size, with or without `--exhaustive`. That moves a distance
-  by about 0.001 for a stroke, and by up to about 0.02 for a minute-long example.
+  by about 0.001 for a stroke, and by up to about 0.02 for a minute-long or barely moving window.
 - The band is rounded down to whole samples.
 - An example that's motionless, or runs past either end of its session, is refused.
 - The example is listed among the matches, at distance 0.

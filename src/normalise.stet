@@ -119,11 +119,8 @@ fn plane(samples: [Sample], pair: Int) -> List<i16> {
 }
 
 // Returns the levels of sample `at` in the first lane, of the next sample in the second, and so on.
+// Each of those samples has to be in the window that its lane's scale was made from.
 pub inline fn Planes.levels(self, at: Size, scales: Scales) -> Frame {
-  tested claim every row in result {
-    every level in row { -unit <= level <= unit }
-  }
-
   var frame = blank_frame
   for pair in 0..pairs {
     readings = @by_pair[pair][2 * at..2 * at + 2 * lanes]

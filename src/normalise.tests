@@ -86,3 +86,45 @@ test "a mean that's on the edge of rounding is exact at any length" (
 
   expect_plain_scale(Window.new(samples, length))
 }
+
+// The wrapping arithmetic of every later stage relies on this limit.
+fn expect_plain_levels(samples: [Sample], length: Length) {
+  count = min(lanes, samples.size - length + 1)
+  var window = Window.new(samples, length), sums = Sums.new()
+  for lane in 0..count {
+    if lane > 0 { window.slide() }
+    sums.set(lane, window)
+  }
+
+  planes = Planes.new(samples)
+  scales = sums.scales(length)
+  frames = List.filled_by(length, at => planes.levels(at, scales))
+  for lane in 0..lanes {
+    moving = if lane < count { plain.levels(samples[lane..lane + length]) } else { none }
+    expected = moving else List.filled(length, [0; channels])
+    for at, frame in frames {
+      for channel in 0..channels {
+        level = frame[channel / 2][2 * lane + channel % 2]
+        expect level == expected[at][channel]
+        expect -unit <= level <= unit
+      }
+    }
+  }
+}
+
+test "levels are the plain version's, and within `unit` of zero" (
+  samples: List<Sample>,
+  extra: u8,
+) {
+  length = 2 + Int(extra) % 8
+  if samples.size >= length { expect_plain_levels(samples, length) }
+}
+
+test "a lone spike's level is within `unit` of zero, however faint or large it is" {
+  (length, height) =
+    each((2, 100), (2, 32_766), (120, 551), (120, 32_766), (max_length, 3874), (max_length, 32_766))
+  var samples: List<Sample> = List.filled(length + 1, [-max_reading; channels])
+  samples[1][3] = Reading(height - max_reading)
+  expect plain.levels(samples[..length]) is not none
+  expect_plain_levels(samples, Length(length))
+}
