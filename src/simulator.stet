@@ -1,150 +1,218 @@
-// Simulates a practice session: rallies, walks between them, and rests with the racket on a bench.
+// Simulates what the racket's sensor reads during a session.
+//
+// Each block is first planned, which is quick and has to be done in order. Performing the plan is
+// nearly all of the work.
 import random
-import ./motion { Block, Kind, Reading, Sample, Swing, block_samples, channels, max_reading }
+import ./draws { Draws, block_draws, normal_pair, words_size }
+import ./motion { Block, Reading, Sample, block_samples, channels, max_reading }
 import ./motion { samples_per_second }
-import ./technique { Channel, Pulse, pulses }
+import ./schedule { Events, Played, Schedule, swing_reach }
 
-const second = samples_per_second
+// A vector has room for eight floats. The two after the channels are never used.
+const width = 8
 
-// No swing moves the racket for longer than this before contact, or after it.
-const swing_reach = second
+type Counts = [F64; width]
 
 // What the sensor reads at rest, in counts: gravity, with the racket in the hand and on the bench.
-const held: [F64; channels] = [-330.0, 380.0, 90.0, 0.0, 0.0, 0.0]
-const lying: [F64; channels] = [0.0, 0.0, 512.0, 0.0, 0.0, 0.0]
+const held: Counts = [-330.0, 380.0, 90.0, 0.0, 0.0, 0.0, 0.0, 0.0]
+const lying: Counts = [0.0, 0.0, 512.0, 0.0, 0.0, 0.0, 0.0, 0.0]
 
 const sensor_noise = 6.0  // The standard deviation, in counts.
 const footwork_push = 2.8
 
-// A swing with its own small departures from the player's technique.
-data Played { swing: Swing, pulses: List<Pulse> }
+// All that decides a block's motion, apart from the footwork so far. `grip` is as the block begins.
+pub type Plan { events: Events, draws: Draws, grip: F64 }
 
-data Rest { from: Int, to: Int }
-
-pub type Simulator {
-  rng: random.Rng,
-  end: Int,
-  now: Int = 0,
-  planned_until: Int = 0,
-  swings: List<Played> = [],
-  rests: List<Rest> = [],
-  grip: F64 = 1.0,  // This eases from 1 in the hand to 0 on the bench.
-  sway: [F64; channels] = [0.0; channels],
-  sway_speed: [F64; channels] = [0.0; channels],
-}
+pub type Planner { rng: random.Rng, schedule: Schedule, grip: F64 = 1.0 }
 
 // The same seed and session number always give the same motion.
-pub fn Simulator.new(seed: Int, session: Int, blocks: Size) -> Simulator {
-  Simulator { rng: random.stream(seed, session), end: blocks * block_samples }
+pub fn Planner.new(seed: Int, session: Int, blocks: Size) -> Planner {
+  Planner { rng: random.stream(seed, session), schedule: Schedule.new(blocks) }
 }
 
-pub fn Simulator.next_block(edit self) -> Block {
-  block_end = @now + block_samples
-  while @planned_until < block_end + swing_reach { @plan_rally() }
-
-  var motion = List.filled_by(block_samples, offset => @background(@now + offset))
-  var swings = List<Swing>()
-  for played in @swings {
-    add_swing(edit motion, @now, played)
-    if @now <= played.swing.contact < block_end { swings.push(played.swing) }
+pub fn Planner.next_plan(edit self) -> Plan {
+  events = @schedule.next_block(edit @rng)
+  grip = @grip
+  for at in events.start..events.start + block_samples {
+    next = eased(@grip, if events.is_resting(at) { 0.0 } else { 1.0 })
+    if next == @grip and events.rests.is_empty() { break }
+    @grip = next
   }
 
-  @now = block_end
-  @swings.retain(played => played.swing.contact + swing_reach > block_end)
-  @rests.retain(rest => rest.to > block_end)
-  Block { samples: motion.map(sensed), swings }
+  Plan { events, draws: Draws.reserve(edit @rng), grip }
 }
 
-// Plans a walk to the baseline, a rally, and sometimes a rest.
-fn Simulator.plan_rally(edit self) {
-  var contact = @planned_until + @rng.between(3 * second, 7 * second)
-  for shot in 0..@rng.between(2, 12) {
-    kind: Kind = match @rng.below(10) {
-      0..=5 if shot == 0 => :serve
-      0..=3 => :forehand
-      4..=6 => :backhand
-      7..=8 => :slice
-      else => :volley
-    }
+// The grip eases from 1 in the hand to 0 on the bench.
+inline fn eased(grip: F64, hold: F64) -> F64 { grip + 0.04 * (hold - grip) }
 
-    if contact + swing_reach <= @end { @swings.push(play(edit @rng, kind, Size(contact))) }
-    contact += @rng.between(2 * second, 7 * second / 2)
-  }
+// Footwork is a damped spring that's pushed at random, and sways about once a second.
+pub data Footwork {
+  sway: [F64; channels] = [0.0; channels],
+  speed: [F64; channels] = [0.0; channels],
+}
 
-  @planned_until = contact
-  if @rng.below(5) == 0 {
-    @planned_until += @rng.between(10 * second, 50 * second)
-    @rests.push(Rest { from: contact, to: @planned_until })
+// Space that each block uses in turn. `counts` has a float for each reading, and `holds` has the
+// grip that the player is easing toward at each sample.
+pub type Stage { words: List<u64>, holds: List<F64>, counts: List<F64> }
+
+pub fn Stage.new() -> Stage {
+  Stage {
+    words: List.filled(words_size, 0),
+    holds: List.filled(block_samples, 0.0),
+    counts: List.filled(block_draws + width - channels, 0.0),
   }
 }
 
-fn play(edit rng: random.Rng, kind: Kind, contact: Size) -> Played {
-  swing = Swing { kind, contact, tempo: u8(rng.between(85, 115)), power: u8(rng.between(55, 120)) }
-
-  // The backswing has a tempo of its own, so no even stretch lines two swings up.
-  stretch = 100.0 / F64(swing.tempo)
-  backswing_stretch = stretch * about(edit rng, 0.1)
-  shaped = pulses(kind).map(pulse => {
-    slowness = if pulse.peak < -0.1 { backswing_stretch } else { stretch }
-    Pulse {
-      channel: pulse.channel,
-      peak: pulse.peak * slowness + 0.016 * (rng.float() - 0.5),
-      reach: pulse.reach * slowness,
-      height: pulse.height * F64(swing.power) / 100.0 * about(edit rng, 0.15),
-    }
-  })
-
-  // The ball knocks the strings back, and the frame rebounds.
-  knock = 2.0 * F64(swing.power) / 100.0 * about(edit rng, 0.5)
-  impact = [
-    Pulse { channel: :through, peak: 0.0, reach: 0.02, height: -knock },
-    Pulse { channel: :through, peak: 0.02, reach: 0.02, height: knock / 2.0 },
-  ]
-
-  Played { swing, pulses: shaped + impact }
-}
-
-// Returns a factor that's within `spread` of 1.
-fn about(edit rng: random.Rng, spread: F64) -> F64 { 1.0 + spread * (2.0 * rng.float() - 1.0) }
-
-// Returns gravity, footwork and the sensor's noise at the next sample, in counts.
-fn Simulator.background(edit self, at: Int) -> [F64; channels] {
-  is_resting = @rests.any(rest => rest.from <= at < rest.to)
-  @grip += 0.04 * ((if is_resting { 0.0 } else { 1.0 }) - @grip)
-
-  // Footwork is a damped spring that's pushed at random, and sways about once a second.
-  var counts = [0.0; channels]
-  for channel in 0..channels {
-    (push, noise) = @rng.normal32_pair()
-    spring = 0.004 * @sway[channel] + 0.08 * @sway_speed[channel]
-    @sway_speed[channel] += footwork_push * F64(push) - spring
-    @sway[channel] += @sway_speed[channel]
-    in_hand = held[channel] + @sway[channel]
-    counts[channel] = @grip * in_hand + (1.0 - @grip) * lying[channel] + sensor_noise * F64(noise)
+// Replaces the block's contents, and moves the footwork on to its end.
+pub simd fn Stage.perform(edit self, plan: Plan, edit footwork: Footwork, edit block: Block) {
+  start = plan.events.start
+  @holds.fill(1.0)
+  for rest in plan.events.rests {
+    @holds[max(rest.from - start, 0)..min(rest.to - start, block_samples)].fill(0.0)
   }
 
-  counts
+  plan.draws.write_words(edit @words)
+  background(@words, @holds, plan.grip, edit footwork, edit @counts)
+  for played in plan.events.swings { add_swing(edit @counts, start, played) }
+  sense(@counts, edit block.samples)
+  block.swings = plan.events.contacts()
 }
 
-// `motion` begins at sample `origin` of the session.
-fn add_swing(edit motion: [[F64; channels]], origin: Int, played: Played) {
-  contact = played.swing.contact - origin
-  for at in max(contact - swing_reach, 0)..min(contact + swing_reach, motion.size) {
-    seconds = F64(at - contact) / F64(second)
-    for pulse in played.pulses {
-      if (seconds - pulse.peak).abs() >= pulse.reach { continue }
-      shape = (1.0 - ((seconds - pulse.peak) / pulse.reach).powi(2)).powi(3)
-      motion[at][Int(pulse.channel)] += shape * pulse.height * pulse.channel.counts_per_unit
+// This many samples have a whole number of vectors' worth of draws.
+const batch_samples = 8
+const batch_draws = batch_samples * channels
+const batches = block_samples / batch_samples
+
+// Writes the counts that come from gravity, footwork and the sensor's noise.
+simd fn background(
+  words: [u64],
+  holds: [F64],
+  first_grip: F64,
+  edit footwork: Footwork,
+  edit counts: [F64],
+) {
+  require words.size == words_size, holds.size == block_samples
+  require counts.size == block_draws + width - channels
+
+  var sway: Counts = [0.0; width], speed: Counts = [0.0; width], grip = first_grip
+  for k in 0..channels { (sway[k], speed[k]) = (footwork.sway[k], footwork.speed[k]) }
+
+  // Each sample waits for the one before, so the next batch's numbers are made meanwhile.
+  var next = Normals.of(words[..batch_draws])
+  for batch in 0..batches {
+    normals = next
+    next = Normals.of(words[min(batch + 1, batches - 1) * batch_draws..][..batch_draws])
+    for step in 0..batch_samples {
+      at = batch * batch_samples + step
+      grip = eased(grip, holds[at])
+      pushes = sample_of(normals.pushes, step)
+      noises = sample_of(normals.noises, step)
+      var sample: Counts = [0.0; width]
+      for k in 0..width {
+        spring = 0.004 * sway[k] + 0.08 * speed[k]
+        speed[k] += footwork_push * F64(pushes[k]) - spring
+        sway[k] += speed[k]
+        gravity = grip * (held[k] + sway[k]) + (1.0 - grip) * lying[k]
+        sample[k] = gravity + sensor_noise * F64(noises[k])
+      }
+
+      // The next sample overwrites the unused floats.
+      for k in 0..width { counts[at * channels + k] = sample[k] }
     }
   }
+
+  for k in 0..channels { (footwork.sway[k], footwork.speed[k]) = (sway[k], speed[k]) }
 }
 
-// A real sensor saturates too.
-fn sensed(counts: [F64; channels]) -> Sample {
-  var sample: Sample = [0; channels]
-  for channel in 0..channels {
-    sample[channel] = Reading(counts[channel].round().to_int_clamped(-max_reading, max_reading))
+// A batch's normal numbers, sixteen to a vector.
+type Numbers = [[F32; 16]; batch_draws / 16]
+type Normals { pushes: Numbers, noises: Numbers }
+
+inline fn Normals.of(words: [u64]) -> Normals {
+  require words.size == batch_draws
+
+  var pushes: Numbers = [[0.0; 16]; batch_draws / 16]
+  var noises: Numbers = [[0.0; 16]; batch_draws / 16]
+  for row in 0..batch_draws / 16 {
+    for k in 0..16 {
+      (pushes[row][k], noises[row][k]) = normal_pair(words[16 * row + k])
+    }
+  }
+
+  Normals { pushes, noises }
+}
+
+inline fn sample_of(numbers: Numbers, step: Int) -> [F32; width] {
+  var sample = [F32(0); width]
+  for k in 0..width {
+    draw = min(step * channels + k, batch_draws - 1)
+    sample[k] = numbers[draw / 16][draw % 16]
   }
 
   sample
+}
+
+// The time of each sample that a swing reaches, in seconds from contact, and a few more.
+const swing_times: List<F64> =
+  List.filled_by(2 * swing_reach + width, at => F64(at - swing_reach) / F64(samples_per_second))
+
+// `counts` begin at sample `origin` of the session.
+simd fn add_swing(edit counts: [F64], origin: Int, played: Played) {
+  first = played.swing.contact - swing_reach - origin
+  for pulse in played.pulses {
+    from = max(swing_sample(pulse.peak - pulse.reach), -first)
+    to = min(swing_sample(pulse.peak + pulse.reach) + 1, block_samples - first)
+    var at = from
+    while at < to {
+      times = swing_times[at..at + width]
+      var heights: Counts = [0.0; width]
+      for k in 0..width {
+        shape = (1.0 - ((times[k] - pulse.peak) / pulse.reach).powi(2)).powi(3)
+        height = shape * pulse.height * pulse.channel.counts_per_unit
+        heights[k] = if (times[k] - pulse.peak).abs() >= pulse.reach { 0.0 } else { height }
+      }
+
+      for k in 0..min(width, to - at) {
+        counts[(first + at + k) * channels + Int(pulse.channel)] += heights[k]
+      }
+
+      at += width
+    }
+  }
+}
+
+// Returns the place in `swing_times` that's nearest to a time.
+inline fn swing_sample(seconds: F64) -> Int {
+  (seconds * F64(samples_per_second) + F64(swing_reach) + 0.5).to_int()
+    else panic("a pulse is within its swing's reach")
+}
+
+// A real sensor saturates too.
+simd fn sense(counts: [F64], edit samples: [Sample]) {
+  require counts.size >= block_draws, samples.size == block_samples
+
+  for batch in 0..batches {
+    var readings: [Reading; batch_draws] = [0; batch_draws]
+    for k in 0..batch_draws {
+      count = counts[batch * batch_draws + k].round()
+      readings[k] = Reading(count.to_int_clamped(-max_reading, max_reading))
+    }
+
+    for k in 0..batch_draws {
+      samples[batch * batch_samples + k / channels][k % channels] = readings[k]
+    }
+  }
+}
+
+// Plans and performs a session's blocks in turn.
+pub type Simulator { planner: Planner, footwork: Footwork = Footwork {}, stage: Stage }
+
+pub fn Simulator.new(seed: Int, session: Int, blocks: Size) -> Simulator {
+  Simulator { planner: Planner.new(seed, session, blocks), stage: Stage.new() }
+}
+
+pub fn Simulator.next_block(edit self) -> Block {
+  var block = Block { samples: List.filled(block_samples, [0; channels]), swings: [] }
+  @stage.perform(@planner.next_plan(), edit @footwork, edit block)
+  block
 }

@@ -1,3 +1,5 @@
+import ./motion { Kind, Swing }
+import ./plain_simulator
 import ./scan { Query, Tolerance }
 
 fn session(seed: Int, number: Int, blocks: Size) -> (List<Sample>, List<Swing>) {
@@ -27,19 +29,20 @@ test "a seed and a session number decide the motion" {
   expect session(1, 1, 2) != session(1, 2, 2)
 }
 
+test "the motion is the plain simulator's" {
+  (seed, blocks) = each((1, 14), (-7, 14), (3, 1))
+  var simulator = Simulator.new(seed, 2, blocks)
+  for block in plain_simulator.session(seed, 2, blocks) { expect simulator.next_block() == block }
+}
+
 test "swings are two seconds apart or more, and lie inside their session" {
   (samples, swings) = session(each(1, 2, 3), 1, 12)
   expect swings.size > 0
   for at, swing in swings {
     expect swing_reach <= swing.contact <= samples.size - swing_reach
-    if at > 0 { expect swing.contact - swings[at - 1].contact >= 2 * second }
-  }
-}
-
-test "a swing's pulses end within its reach" (seed: u16, kind: Kind) {
-  var rng = random.new(seed)
-  for pulse in play(edit rng, kind, 500).pulses {
-    expect (pulse.peak.abs() + pulse.reach) * F64(second) < F64(swing_reach)
+    if at > 0 {
+      expect swing.contact - swings[at - 1].contact >= 2 * samples_per_second
+    }
   }
 }
 

@@ -34,3 +34,8 @@ expect_text err 'no such file or folder'
 
 expect_exit 0 "$PROGRAM" --help
 expect_text out usage
+
+# A seed's archive never changes. This is the checksum of the one that the first release wrote.
+expect_exit 0 "$PROGRAM" generate practice --sessions 3 --minutes 30 --seed 5
+cksum < practice > out
+expect_text out '639596035 6496232'
