@@ -1,6 +1,7 @@
 // An archive of practice sessions, in one file.
+import file_changes
 import io
-import ./layout { Session, block_bytes, decode_block, decode_header, encode_block, encode_header }
+import ./layout { Session, block_bytes, decode_block, decode_header, encode_header }
 import ./layout { header_bytes, preamble_bytes }
 import ./motion { Block, Sample, block_samples, blocks_per_minute }
 
@@ -11,18 +12,22 @@ pub fn blocks_in(session: Session) -> Size { session.minutes * blocks_per_minute
 
 pub fn samples_in(session: Session) -> Size { session.minutes * blocks_per_minute * block_samples }
 
-// Replaces the file, all at once. `next_block` is called for each block in turn, with its session
-// and its place in that session.
-pub fn save(path: Path, sessions: [Session], next_block: fn(Size, Size) -> Block) {
-  io.save_with(path, add => {
-    add(encode_header(sessions))
-    var number: Size = 0
-    for index, session in sessions {
-      for place in 0..blocks_in(session) {
-        add(encode_block(next_block(index, place), number))
-        number += 1
-      }
-    }
+// An archive whose header has been written. It needs all of its blocks, in order.
+pub type Draft { writer: file_changes.Writer }
+
+pub fn Draft.add(edit self, blocks: [u8]) { @writer.add(blocks) }
+
+// Replaces the file, all at once, with the draft that `fill` hands back.
+pub fn save<E>(path: Path, sessions: [Session], fill: fn(take Draft) -> Draft fails E | io.Error) {
+  // A Writer refuses every device, but /dev/null has to be accepted. It keeps nothing.
+  if io.stat(path)?.kind == :char_device {
+    return io.save_with(path, _ => {})
+  }
+
+  file_changes.save_by_writer(path, (edit writer) => {
+    writer.add(encode_header(sessions))
+    draft = fill(Draft { writer: writer.take() })
+    writer = take draft.writer
   })
 }
 
@@ -70,7 +75,7 @@ pub fn Archive.samples(self, session: Size, from: Size, to: Size) -> List<Sample
   for place in from / block_samples..to.ceil_div(block_samples) {
     start = place * block_samples
     samples.extend(
-      @block(session, place).samples[max(from - start, 0)..min(to - start, block_samples)]
+      @block(session, place).samples()[max(from - start, 0)..min(to - start, block_samples)]
     )
   }
 

@@ -1,6 +1,6 @@
 import system { FakeDisk }
+import ./archives { archive_of }
 import ./motion { Reading }
-import ./practice
 
 with Fs, Disk, FileInfo, FileControl = FakeDisk.new()
 
@@ -10,12 +10,7 @@ fn marked(session: Int, at: Int) -> Sample {
 }
 
 fn marked_archive() -> Archive {
-  save("a", practice.schedule(1, 3, 1), (session, place) => {
-    samples = List.filled_by(block_samples, at => marked(session, place * block_samples + at))
-    Block { samples, swings: [] }
-  })
-
-  Archive.open("a")
+  archive_of(List.filled_by(3, session => List.filled_by(6000, at => marked(session, at))))
 }
 
 test "any stretch of any session reads back" {

@@ -11,7 +11,7 @@ must not panic
 
 import crc
 import time { Date, DayNumber }
-import ./motion { Block, Kind, Reading, Sample, Swing, block_samples, channels }
+import ./motion { Block, Kind, Reading, Swing, block_readings, block_samples, channels }
 import ./motion { max_block_swings }
 
 const magic = "RACKET01"
@@ -75,14 +75,12 @@ fn block_checksum(contents: [u8], number: Size) -> u32 {
 }
 
 // `number` counts the archive's blocks from 0.
-pub fn encode_block(block: Block, number: Size) -> List<u8> {
-  var bytes = List<u8>.filled(block_bytes, 0)
-  for at, sample in block.samples {
-    for channel, reading in sample {
-      bytes.store_le16(at * sample_bytes + 2 * channel, u16.wrap(reading))
-    }
-  }
+pub simd fn encode_block(block: Block, number: Size, edit bytes: [u8]) {
+  require bytes.size == block_bytes
 
+  for at, reading in block.readings { bytes.store_le16(2 * at, u16.wrap(reading)) }
+
+  bytes[swings_at..].fill(0)
   bytes[swings_at] = u8(block.swings.size)
   for slot, swing in block.swings {
     at = swings_at + 1 + slot * swing_bytes
@@ -93,7 +91,6 @@ pub fn encode_block(block: Block, number: Size) -> List<u8> {
   }
 
   bytes.store_le32(checksum_at, block_checksum(bytes[..checksum_at], number))
-  bytes
 }
 
 // Returns none if the block is damaged. It begins at sample `origin` of its session.
@@ -106,12 +103,8 @@ pub fn decode_block(bytes: [u8], number: Size, origin: u32) -> Block? {
   if bytes.size != block_bytes { return none }
   if bytes.load_le32(checksum_at) != block_checksum(bytes[..checksum_at], number) { return none }
 
-  var samples = List<Sample>.filled(block_samples, [0; channels])
-  for at, edit sample in samples {
-    for channel in 0..channels {
-      sample[channel] = try Reading.of(i16.wrap(bytes.load_le16(at * sample_bytes + 2 * channel)))
-    }
-  }
+  var readings = List<Reading>.filled(block_readings, 0)
+  for at, edit reading in readings { reading = try Reading.of(i16.wrap(bytes.load_le16(2 * at))) }
 
   swing_count = bytes[swings_at]
   if swing_count > max_block_swings { return none }
@@ -129,5 +122,5 @@ pub fn decode_block(bytes: [u8], number: Size, origin: u32) -> Block? {
     })
   }
 
-  Block { samples, swings }
+  Block { readings, swings }
 }

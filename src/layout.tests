@@ -1,12 +1,17 @@
-import ./motion { max_reading }
-import ./simulator { Simulator }
+import ./motion { Sample, max_reading }
+import ./plain_simulator
 
 fn a_block() -> Block {
-  var simulator = Simulator.new(1, 1, 6)
-  _ = simulator.next_block()
-  block = simulator.next_block()
+  block = copy plain_simulator.session(1, 1, 3)[1]
   expect block.swings.size > 0
   block
+}
+
+// The space isn't blank to begin with, since a caller's needn't be.
+fn encoded(block: Block, number: Size) -> List<u8> {
+  var bytes = List<u8>.filled(block_bytes, 0xff)
+  encode_block(block, number, edit bytes)
+  bytes
 }
 
 fn a_header() -> List<u8> {
@@ -26,17 +31,17 @@ test "a header's bytes stay as they are" {
 }
 
 test "a block reads back" {
-  expect decode_block(encode_block(a_block(), 7), 7, 1000) == a_block()
+  expect decode_block(encoded(a_block(), 7), 7, 1000) == a_block()
 }
 
 test "any readings and swings read back" (sample: Sample, kind: Kind, offset: u16, tempo: u8) {
   swing = Swing { kind, contact: 3000 + offset % 1000, tempo, power: 255 - tempo }
-  block = Block {
-    samples: List.filled(block_samples, sample),
-    swings: List.filled(Int(tempo) % (max_block_swings + 1), swing),
-  }
+  block = Block.of(
+    List.filled(block_samples, sample),
+    List.filled(Int(tempo) % (max_block_swings + 1), swing),
+  )
 
-  expect decode_block(encode_block(block, 3), 3, 3000) == block
+  expect decode_block(encoded(block, 3), 3, 3000) == block
 }
 
 test "a header with any bit flipped, or cut short anywhere, is refused" {
@@ -51,13 +56,13 @@ test "a header with any bit flipped, or cut short anywhere, is refused" {
 }
 
 test "a block with a changed byte is refused" {
-  var bytes = encode_block(a_block(), 7)
+  var bytes = encoded(a_block(), 7)
   bytes[each(0, 5001, swings_at - 1, swings_at, checksum_at - 1, block_bytes - 1)] ^= each(1, 128)
   expect decode_block(bytes, 7, 1000) is none
 }
 
 test "a block in the wrong place is refused" {
-  expect decode_block(encode_block(a_block(), 7), 8, 1000) is none
+  expect decode_block(encoded(a_block(), 7), 8, 1000) is none
 }
 
 test "an impossible value is refused even under a good checksum" {
@@ -69,7 +74,7 @@ test "an impossible value is refused even under a good checksum" {
     (swings_at + 2, block_samples),
   )
 
-  var bytes = encode_block(a_block(), 7)
+  var bytes = encoded(a_block(), 7)
   bytes.store_le16(at, u16.wrap(value))
   bytes.store_le32(checksum_at, block_checksum(bytes[..checksum_at], 7))
   expect decode_block(bytes, 7, 1000) is none

@@ -27,7 +27,27 @@ pub type Kind = forehand | backhand | slice | volley | serve
 // ball. `tempo` and `power` are percentages of the player's usual ones.
 pub data Swing { kind: Kind, contact: Size, tempo: u8, power: u8 }
 
-// `swings` are those that met the ball during the block. They let a coach pick an example and check
-// a search, but the search itself never looks at them.
-pub data Block { samples: List<Sample>, swings: List<Swing> }
-  where samples.size == block_samples and swings.size <= max_block_swings
+pub const block_readings = block_samples * channels
+
+// `readings` has each sample's in turn. `swings` are those that met the ball during the block. They
+// let a coach pick an example and check a search, but the search itself never looks at them.
+pub data Block { readings: List<Reading>, swings: List<Swing> }
+  where readings.size == block_readings and swings.size <= max_block_swings
+
+pub fn Block.blank() -> Block {
+  Block { readings: List.filled(block_readings, 0), swings: [] }
+}
+
+pub fn Block.of(samples: [Sample], take swings: List<Swing> = []) -> Block {
+  require samples.size == block_samples, swings.size <= max_block_swings
+
+  Block { readings: samples.flat_map(sample => sample.list()), swings }
+}
+
+pub fn Block.samples(self) -> List<Sample> {
+  List.filled_by(block_samples, at => {
+    var sample: Sample = [0; channels]
+    sample.copy_from(@readings.chunk(at, channels))
+    sample
+  })
+}

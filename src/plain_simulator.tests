@@ -20,7 +20,7 @@ pub fn session(seed: Int, number: Int, blocks: Size) -> List<Block> {
       sensed(counts)
     })
 
-    Block { samples, swings: events.contacts() }
+    Block.of(samples, events.contacts())
   })
 }
 

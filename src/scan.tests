@@ -2,8 +2,8 @@ import random
 import ./distance { max_distance }
 import ./motion { Reading, max_reading }
 import ./plain
+import ./plain_simulator
 import ./recordings { Stretch, near, recording }
-import ./simulator { Simulator }
 import ./sums { max_length }
 
 type ShortLength = Int where 2 <= it <= 12
@@ -93,9 +93,7 @@ test "simulated strokes of full length get the plain version's hits" {
   set_time_limit(120s)
 
   // This block has backhands at samples 260 and 522.
-  var simulator = Simulator.new(1, 1, 3)
-  for _ in 0..2 { _ = simulator.next_block() }
-  samples = simulator.next_block().samples
+  samples = plain_simulator.session(1, 1, 3)[2].samples()
   example = samples[200..320]
   all_hits = plain.hits(samples[400..620], example, 12, max_distance)
   closest = all_hits.map(hit => hit.1).min() else panic("the racket moves")

@@ -1,22 +1,12 @@
 import system { FakeDisk }
+import ./archives { archive_of }
 import ./distance { Distance }
-import ./motion { Block, Sample }
+import ./motion { Sample }
 import ./plain
-import ./practice
 import ./recordings { Stretch, recording }
 import ./scan { Tolerance }
 
 with Fs, Disk, FileInfo, FileControl = FakeDisk.new()
-
-// Saves sessions of one minute.
-fn archive_of(sessions: [List<Sample>]) -> Archive {
-  schedule = practice.schedule(1, practice.SessionCount(sessions.size), 1)
-  archive.save("a", schedule, (session, place) => {
-    Block { samples: copy sessions[session][1000 * place..1000 * (place + 1)], swings: [] }
-  })
-
-  Archive.open("a")
-}
 
 fn busy_minute(seed: Int) -> List<Sample> {
   copy recording(List.filled_by(1200, at => Stretch.all[at % Stretch.all.size]), seed)[..6000]

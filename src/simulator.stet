@@ -4,7 +4,7 @@
 // nearly all of the work.
 import random
 import ./draws { Draws, block_draws, normal_pair, words_size }
-import ./motion { Block, Reading, Sample, block_samples, channels, max_reading }
+import ./motion { Block, Reading, block_samples, channels, max_reading }
 import ./motion { samples_per_second }
 import ./schedule { Events, Played, Schedule, swing_reach }
 
@@ -63,8 +63,8 @@ pub fn Stage.new() -> Stage {
   }
 }
 
-// Replaces the block's contents, and moves the footwork on to its end.
-pub simd fn Stage.perform(edit self, plan: Plan, edit footwork: Footwork, edit block: Block) {
+// Moves the footwork on to the block's end.
+pub simd fn Stage.rehearse(edit self, plan: Plan, edit footwork: Footwork) {
   start = plan.events.start
   @holds.fill(1.0)
   for rest in plan.events.rests {
@@ -73,8 +73,13 @@ pub simd fn Stage.perform(edit self, plan: Plan, edit footwork: Footwork, edit b
 
   plan.draws.write_words(edit @words)
   background(@words, @holds, plan.grip, edit footwork, edit @counts)
-  for played in plan.events.swings { add_swing(edit @counts, start, played) }
-  sense(@counts, edit block.samples)
+}
+
+// Also replaces the block's contents.
+pub fn Stage.perform(edit self, plan: Plan, edit footwork: Footwork, edit block: Block) {
+  @rehearse(plan, edit footwork)
+  for played in plan.events.swings { add_swing(edit @counts, plan.events.start, played) }
+  sense(@counts, edit block.readings)
   block.swings = plan.events.contacts()
 }
 
@@ -188,31 +193,15 @@ inline fn swing_sample(seconds: F64) -> Int {
 }
 
 // A real sensor saturates too.
-simd fn sense(counts: [F64], edit samples: [Sample]) {
-  require counts.size >= block_draws, samples.size == block_samples
+simd fn sense(counts: [F64], edit readings: [Reading]) {
+  require counts.size >= block_draws, readings.size == block_draws
 
-  for batch in 0..batches {
-    var readings: [Reading; batch_draws] = [0; batch_draws]
-    for k in 0..batch_draws {
-      count = counts[batch * batch_draws + k].round()
-      readings[k] = Reading(count.to_int_clamped(-max_reading, max_reading))
+  for at in 0..block_draws by 16 {
+    var row: [Reading; 16] = [0; 16]
+    for k in 0..16 {
+      row[k] = Reading(counts[at + k].round().to_int_clamped(-max_reading, max_reading))
     }
 
-    for k in 0..batch_draws {
-      samples[batch * batch_samples + k / channels][k % channels] = readings[k]
-    }
+    for k in 0..16 { readings[at + k] = row[k] }
   }
-}
-
-// Plans and performs a session's blocks in turn.
-pub type Simulator { planner: Planner, footwork: Footwork = Footwork {}, stage: Stage }
-
-pub fn Simulator.new(seed: Int, session: Int, blocks: Size) -> Simulator {
-  Simulator { planner: Planner.new(seed, session, blocks), stage: Stage.new() }
-}
-
-pub fn Simulator.next_block(edit self) -> Block {
-  var block = Block { samples: List.filled(block_samples, [0; channels]), swings: [] }
-  @stage.perform(@planner.next_plan(), edit @footwork, edit block)
-  block
 }

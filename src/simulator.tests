@@ -1,14 +1,21 @@
-import ./motion { Kind, Swing }
+import ./motion { Kind, Sample, Swing }
 import ./plain_simulator
 import ./scan { Query, Tolerance }
 
+fn performed(seed: Int, number: Int, blocks: Size) -> List<Block> {
+  var planner = Planner.new(seed, number, blocks), stage = Stage.new(), footwork = Footwork {}
+  List.filled_by(blocks, _ => {
+    var block = Block.blank()
+    stage.perform(planner.next_plan(), edit footwork, edit block)
+    block
+  })
+}
+
 fn session(seed: Int, number: Int, blocks: Size) -> (List<Sample>, List<Swing>) {
-  var simulator = Simulator.new(seed, number, blocks)
   var samples = List<Sample>()
   var swings = List<Swing>()
-  for _ in 0..blocks {
-    block = simulator.next_block()
-    samples.extend(block.samples)
+  for block in performed(seed, number, blocks) {
+    samples.extend(block.samples())
     swings.extend(block.swings)
   }
 
@@ -31,8 +38,7 @@ test "a seed and a session number decide the motion" {
 
 test "the motion is the plain simulator's" {
   (seed, blocks) = each((1, 14), (-7, 14), (3, 1))
-  var simulator = Simulator.new(seed, 2, blocks)
-  for block in plain_simulator.session(seed, 2, blocks) { expect simulator.next_block() == block }
+  expect performed(seed, 2, blocks) == plain_simulator.session(seed, 2, blocks)
 }
 
 test "swings are two seconds apart or more, and lie inside their session" {

@@ -9,6 +9,12 @@ sessions=${SESSIONS:-2}
 find_backhands() { "$PROGRAM" search practice --session 1 --at 0:22.60 "$@"; }
 listing() { sed '1d; /^$/,$d' "$1"; }
 
+# The archive is the same on any number of threads.
+for threads in 1 3 8; do
+  STET_CORES=$threads "$PROGRAM" generate again --sessions "$sessions" --minutes "${MINUTES:-5}"
+  cmp again practice
+done
+
 # The whole report, with its counts, is the same on any number of threads.
 find_backhands > report
 for threads in 1 3 8; do

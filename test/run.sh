@@ -32,6 +32,7 @@ expect_text err 'no such session'
 expect_exit 1 "$PROGRAM" sessions missing
 expect_text err 'no such file or folder'
 
+expect_exit 0 "$PROGRAM" generate /dev/null --sessions 1
 expect_exit 0 "$PROGRAM" --help
 expect_text out usage
 
