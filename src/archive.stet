@@ -2,8 +2,9 @@
 import file_changes
 import io
 import ./layout { Session, block_bytes, decode_block, decode_header, encode_header }
-import ./layout { header_bytes, preamble_bytes }
-import ./motion { Block, Sample, block_samples, blocks_per_minute }
+import ./layout { header_bytes, preamble_bytes, sound_readings }
+import ./motion { Block, block_samples, blocks_per_minute }
+import ./planes { Loader, Planes }
 
 // Sessions are counted from 0 here. Reports count them from 1.
 pub type Damage = not_an_archive | bad_header | wrong_size | bad_block(session: Size, start: Size)
@@ -66,18 +67,27 @@ pub fn Archive.block(self, session: Size, place: Size) -> Block {
   decode_block(bytes, number, u32(start)) else fail Damage.bad_block(session, start)
 }
 
-// Returns a session's samples from `from` up to `to`.
-pub fn Archive.samples(self, session: Size, from: Size, to: Size) -> List<Sample> {
-  require from <= to
+// Fewer would mean more calls to the system, and more would push the planes out of a core's cache.
+const blocks_per_read = 5
 
-  var samples = List<Sample>()
-  samples.reserve(to - from)
-  for place in from / block_samples..to.ceil_div(block_samples) {
-    start = place * block_samples
-    samples.extend(
-      @block(session, place).samples()[max(from - start, 0)..min(to - start, block_samples)]
-    )
+// Returns a session's samples from `from` up to `to`.
+pub fn Archive.planes(self, session: Size, from: Size, to: Size) -> Planes {
+  require session < @sessions.size, from <= to <= samples_in(@sessions[session])
+
+  (first, end) = (from / block_samples, to.ceil_div(block_samples))
+  var loader = Loader.new((end - first) * block_samples)
+  var buffer = List<u8>.filled(min(end - first, blocks_per_read) * block_bytes, 0)
+  for place in first..end by blocks_per_read {
+    number = @first_blocks[session] + place
+    count = min(end - place, blocks_per_read)
+    size = @file.read_at(@header_size + number * block_bytes, edit buffer[..count * block_bytes])
+    for k in 0..count {
+      if size < (k + 1) * block_bytes { fail Damage.wrong_size }
+      readings = sound_readings(buffer.chunk(k, block_bytes), number + k)
+        else fail Damage.bad_block(session, (place + k) * block_samples)
+      loader.add_block(readings)
+    }
   }
 
-  samples
+  loader.into_planes(from - first * block_samples, to - first * block_samples)
 }

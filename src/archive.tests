@@ -1,6 +1,7 @@
 import system { FakeDisk }
 import ./archives { archive_of }
-import ./motion { Reading }
+import ./motion { Reading, Sample }
+import ./recordings { samples_of }
 
 with Fs, Disk, FileInfo, FileControl = FakeDisk.new()
 
@@ -25,7 +26,7 @@ test "any stretch of any session reads back" {
       (1500, 4001),
       (5999, 6000),
     ] {
-      expect stored.samples(session, from, to)
+      expect samples_of(stored.planes(session, from, to))
         == List.filled_by(to - from, at => marked(session, from + at))
     }
   }
@@ -37,7 +38,7 @@ test "a damaged block is reported by any read that touches it" {
   bytes[bytes.size - 4 * block_bytes] ^= 1
 
   stored = Archive.open("a")
-  expect stored.samples(2, 0, 2000).size == 2000
-  expect stored.samples(2, 0, 2001) fails Damage.bad_block(2, 2000)
-  expect stored.samples(2, 2999, 6000) fails Damage.bad_block(2, 2000)
+  expect stored.planes(2, 0, 2000).size == 2000
+  expect stored.planes(2, 0, 2001) fails Damage.bad_block(2, 2000)
+  expect stored.planes(2, 2999, 6000) fails Damage.bad_block(2, 2000)
 }

@@ -13,6 +13,29 @@ pub const pairs = channels / 2
 // Two channels of each lane. Processors square and add such a pair in one instruction.
 pub type Row = [i16; 2 * lanes]
 
+// Two channels of one sample, with the first in the low half.
+pub type Pair = u32
+pub type Pairs = [Pair; lanes]
+
+pub inline fn pair_of(first: i16, second: i16) -> Pair {
+  u32(u16.wrap(first)) | u32(u16.wrap(second)) << 16
+}
+
+pub inline fn first_of(pair: Pair) -> i16 { i16.wrap(pair) }
+
+pub inline fn second_of(pair: Pair) -> i16 { i16.wrap(pair >> 16) }
+
+// A Row has the same bits as its Pairs, so this takes no instructions.
+pub inline fn row_of(column: Pairs) -> Row {
+  var row: Row = [0; 2 * lanes]
+  for k in 0..lanes {
+    row[2 * k] = first_of(column[k])
+    row[2 * k + 1] = second_of(column[k])
+  }
+
+  row
+}
+
 // One moment of each lane's window.
 pub type Frame = [Row; pairs]
 

@@ -12,7 +12,7 @@ must not panic
 import crc
 import time { Date, DayNumber }
 import ./motion { Block, Kind, Reading, Swing, block_readings, block_samples, channels }
-import ./motion { max_block_swings }
+import ./motion { max_block_swings, max_reading }
 
 const magic = "RACKET01"
 
@@ -93,34 +93,64 @@ pub simd fn encode_block(block: Block, number: Size, edit bytes: [u8]) {
   bytes.store_le32(checksum_at, block_checksum(bytes[..checksum_at], number))
 }
 
-// Returns none if the block is damaged. It begins at sample `origin` of its session.
-pub fn decode_block(bytes: [u8], number: Size, origin: u32) -> Block? {
-  claim if result is not none {
-    bytes.size == block_bytes
-      and bytes.load_le32(checksum_at) == block_checksum(bytes[..checksum_at], number)
-  }
+// Returns the bytes of the block's readings, or none if any of the block is damaged.
+pub simd fn sound_readings(bytes: [u8], number: Size) -> [u8]? {
+  claim if result is not none { has_checksum(bytes, number) }
+  claim if result is some(readings) { readings.size == swings_at }
 
   if bytes.size != block_bytes { return none }
   if bytes.load_le32(checksum_at) != block_checksum(bytes[..checksum_at], number) { return none }
+  if not are_in_range(bytes[..swings_at]) { return none }
 
+  swing_count = bytes[swings_at]
+  if swing_count > max_block_swings { return none }
+  for slot in 0..Int(swing_count) { _ = try decode_swing(bytes, slot, 0) }
+  bytes[..swings_at]
+}
+
+spec fn has_checksum(bytes: [u8], number: Size) -> Bool {
+  bytes.size == block_bytes
+    and bytes.load_le32(checksum_at) == block_checksum(bytes[..checksum_at], number)
+}
+
+inline fn are_in_range(readings: [u8]) -> Bool {
+  require readings.size == swings_at
+
+  // The last row overlaps the one before it.
+  var furthest = [u16(0); 32]
+  for row in 0..swings_at.ceil_div(64) {
+    at = min(64 * row, swings_at - 64)
+    for k in 0..32 {
+      furthest[k] = max(furthest[k], i16.wrap(readings.load_le16(at + 2 * k)).abs())
+    }
+  }
+
+  var greatest: u16 = 0
+  for k in 0..32 { greatest = max(greatest, furthest[k]) }
+  greatest <= max_reading
+}
+
+fn decode_swing(bytes: [u8], slot: Int, origin: u32) -> Swing? {
+  require bytes.size == block_bytes, 0 <= slot < max_block_swings
+
+  at = swings_at + 1 + slot * swing_bytes
+  kind = try Kind.all.get(bytes[at])
+  offset = Int(bytes.load_le16(at + 1))
+  if offset >= block_samples { return none }
+  Swing { kind, contact: origin + offset, tempo: bytes[at + 3], power: bytes[at + 4] }
+}
+
+// Returns none if the block is damaged. It begins at sample `origin` of its session.
+pub fn decode_block(bytes: [u8], number: Size, origin: u32) -> Block? {
+  claim if result is not none { has_checksum(bytes, number) }
+
+  _ = try sound_readings(bytes, number)
   var readings = List<Reading>.filled(block_readings, 0)
   for at, edit reading in readings { reading = try Reading.of(i16.wrap(bytes.load_le16(2 * at))) }
 
   swing_count = bytes[swings_at]
   if swing_count > max_block_swings { return none }
   var swings = List<Swing>()
-  for slot in 0..Int(swing_count) {
-    at = swings_at + 1 + slot * swing_bytes
-    kind = try Kind.all.get(bytes[at])
-    offset = Int(bytes.load_le16(at + 1))
-    if offset >= block_samples { return none }
-    swings.push(Swing {
-      kind,
-      contact: origin + offset,
-      tempo: bytes[at + 3],
-      power: bytes[at + 4],
-    })
-  }
-
+  for slot in 0..Int(swing_count) { swings.push(try decode_swing(bytes, slot, origin)) }
   Block { readings, swings }
 }

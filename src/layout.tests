@@ -69,6 +69,8 @@ test "an impossible value is refused even under a good checksum" {
   (at, value) = each(
     (40, max_reading + 1),
     (42, -max_reading - 1),
+    (6000, -32_768),
+    (swings_at - 2, max_reading + 1),
     (swings_at, max_block_swings + 1),
     (swings_at + 1, Kind.all.size),
     (swings_at + 2, block_samples),
@@ -77,5 +79,6 @@ test "an impossible value is refused even under a good checksum" {
   var bytes = encoded(a_block(), 7)
   bytes.store_le16(at, u16.wrap(value))
   bytes.store_le32(checksum_at, block_checksum(bytes[..checksum_at], 7))
+  expect sound_readings(bytes, 7) is none
   expect decode_block(bytes, 7, 1000) is none
 }

@@ -4,7 +4,7 @@
 // add up to `unit` squared. The results, which are called levels, are integers. So costs are exact,
 // and a lower bound can't be rounded to more than the cost that it bounds.
 import ./lanes { Frame, Mask, Row, blank_frame, lanes, pairs }
-import ./motion { Sample, channels }
+import ./motion { channels }
 import ./sums { Length, Window }
 
 pub const unit = 8000
@@ -98,36 +98,14 @@ inline fn paired(first: [i32; lanes], second: [i32; lanes]) -> Row {
   row
 }
 
-// A recording's samples, in one list for each pair of channels, so that a Row is a single load.
-pub type Planes { by_pair: [List<i16>; pairs] }
-
-pub fn Planes.new(samples: [Sample]) -> Planes {
-  Planes { by_pair: [plane(samples, 0), plane(samples, 1), plane(samples, 2)] }
-}
-
-fn plane(samples: [Sample], pair: Int) -> List<i16> {
-  require 0 <= pair < pairs
-
-  // The padding is for the last group's empty lanes.
-  var readings = List<i16>.filled(2 * (samples.size + lanes), 0)
-  for at, sample in samples {
-    readings[2 * at] = sample[2 * pair]
-    readings[2 * at + 1] = sample[2 * pair + 1]
-  }
-
-  readings
-}
-
-// Returns the levels of sample `at` in the first lane, of the next sample in the second, and so on.
-// Each of those samples has to be in the window that its lane's scale was made from.
-pub inline fn Planes.levels(self, at: Size, scales: Scales) -> Frame {
+// Each lane's sample has to be in the window that the lane's scale was made from.
+pub inline fn Scales.levels(self, readings: Frame) -> Frame {
   var frame = blank_frame
   for pair in 0..pairs {
-    readings = @by_pair[pair][2 * at..2 * at + 2 * lanes]
     for k in 0..2 * lanes {
-      centred = readings[k] -% scales.means[pair][k]
-      part = (i32(centred) * i32(scales.fraction[k]) + (1 << (gain_bits - 1))) >> gain_bits
-      frame[pair][k] = centred *% scales.whole[k] +% i16.wrap(part)
+      centred = readings[pair][k] -% @means[pair][k]
+      part = (i32(centred) * i32(@fraction[k]) + (1 << (gain_bits - 1))) >> gain_bits
+      frame[pair][k] = centred *% @whole[k] +% i16.wrap(part)
     }
   }
 

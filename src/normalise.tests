@@ -1,6 +1,7 @@
 import random
-import ./motion { Reading, max_reading }
+import ./motion { Reading, Sample, max_reading }
 import ./plain
+import ./planes { Planes }
 import ./sums { max_length }
 
 // Returns the window's gain and means, or none if it's motionless. Each start tries another lane.
@@ -18,8 +19,8 @@ fn scale_of(window: Window) -> (Int, List<Int>)? {
   )
 }
 
-fn expect_plain_scale(window: Window) {
-  inside = window.samples[window.start..window.start + window.length]
+fn expect_plain_scale(samples: [Sample], window: Window) {
+  inside = samples[window.start..window.start + window.length]
   expect scale_of(window) == plain.gain(inside).map(gain => (gain, plain.means(inside)))
 }
 
@@ -35,11 +36,12 @@ test "a window that has slid has the scale of one that's worked out afresh" (
 ) {
   length = 2 + Int(extra) % 8
   if samples.size < length { return }
-  var window = Window.new(samples, length)
-  expect_plain_scale(window)
+  planes = Planes.of(samples)
+  var window = Window.new(planes, 0, length)
+  expect_plain_scale(samples, window)
   while window.start + length < samples.size {
     window.slide()
-    expect_plain_scale(window)
+    expect_plain_scale(samples, window)
   }
 }
 
@@ -49,10 +51,11 @@ test "a long and violent recording leaves no trace in the sums" {
   samples.append(List.filled_by(100, _ => noise(edit rng, 16_000, 60)))
   samples.grow_by(100, [-max_reading; channels])
 
-  var window = Window.new(samples, 100)
+  planes = Planes.of(samples)
+  var window = Window.new(planes, 0, 100)
   for _ in 0..200_000 { window.slide() }
   expect scale_of(window) is not none
-  expect_plain_scale(window)
+  expect_plain_scale(samples, window)
   for _ in 0..100 { window.slide() }
   expect scale_of(window) is none
 }
@@ -63,12 +66,13 @@ test "the longest window can hold the largest readings" {
     if at < low_count { [-max_reading; channels] } else { [max_reading; channels] }
   })
 
-  expect_plain_scale(Window.new(samples, max_length))
+  expect_plain_scale(samples, Window.new(Planes.of(samples), 0, max_length))
 }
 
 test "motion begins at 50 counts" {
-  expect scale_of(Window.new([[49, 0, 0, 0, 0, 9], [-49, 0, 0, 0, 0, 9]], 2)) is none
-  expect scale_of(Window.new([[50, 0, 0, 0, 0, 9], [-50, 0, 0, 0, 0, 9]], 2)) is not none
+  expect scale_of(Window.new(Planes.of([[49, 0, 0, 0, 0, 9], [-49, 0, 0, 0, 0, 9]]), 0, 2)) is none
+  expect scale_of(Window.new(Planes.of([[50, 0, 0, 0, 0, 9], [-50, 0, 0, 0, 0, 9]]), 0, 2))
+    is not none
 }
 
 test "a mean that's on the edge of rounding is exact at any length" (
@@ -84,21 +88,21 @@ test "a mean that's on the edge of rounding is exact at any length" (
     for at in 0..higher { samples[at][channel] = low + 1 }
   }
 
-  expect_plain_scale(Window.new(samples, length))
+  expect_plain_scale(samples, Window.new(Planes.of(samples), 0, length))
 }
 
 // The wrapping arithmetic of every later stage relies on this limit.
 fn expect_plain_levels(samples: [Sample], length: Length) {
   count = min(lanes, samples.size - length + 1)
-  var window = Window.new(samples, length), sums = Sums.new()
+  planes = Planes.of(samples)
+  var window = Window.new(planes, 0, length), sums = Sums.new()
   for lane in 0..count {
     if lane > 0 { window.slide() }
     sums.set(lane, window)
   }
 
-  planes = Planes.new(samples)
   scales = sums.scales(length)
-  frames = List.filled_by(length, at => planes.levels(at, scales))
+  frames = List.filled_by(length, at => scales.levels(planes.frame(at)))
   for lane in 0..lanes {
     moving = if lane < count { plain.levels(samples[lane..lane + length]) } else { none }
     expected = moving else List.filled(length, [0; channels])

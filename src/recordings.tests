@@ -1,6 +1,8 @@
 // Small made-up recordings for the tests.
 import random
+import ./lanes { first_of, second_of }
 import ./motion { Reading, Sample, max_reading }
+import ./planes { Planes }
 
 // Ways for a stretch of a recording to go.
 pub type Stretch = still | faint | drifting | jagged | extreme | spike | echo
@@ -31,6 +33,18 @@ pub fn recording(stretches: [Stretch], seed: Int) -> List<Sample> {
   }
 
   samples
+}
+
+pub fn samples_of(planes: Planes) -> List<Sample> {
+  List.filled_by(planes.size, at => {
+    var sample: Sample = [0; 6]
+    for pair in 0..3 {
+      sample[2 * pair] = Reading(first_of(planes.plane(pair)[at]))
+      sample[2 * pair + 1] = Reading(second_of(planes.plane(pair)[at]))
+    }
+
+    sample
+  })
 }
 
 // Like the sensor, this saturates.

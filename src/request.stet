@@ -71,7 +71,7 @@ pub fn Request.query(self, stored: Archive) -> Query {
   if start < 0 or start + length > end { fail Refusal.outside_session(Time { sample: end }) }
 
   tolerance = Tolerance { band: length * @band / 100, threshold: Distance(@threshold.units) }
-  Query.new(stored.samples(session, start, start + length), tolerance, @method)
+  Query.new(stored.planes(session, start, start + length), tolerance, @method)
     else fail Refusal.motionless_example
 }
 

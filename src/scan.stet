@@ -5,8 +5,8 @@ import ./bounds {
 import ./distance { Distance, cost_limit, distance_of }
 import ./envelope { Span, blank_span }
 import ./lanes { Costs, Frame, Mask, blank_frame, lanes, no_costs, spread_first_lane, within }
-import ./motion { Sample }
-import ./normalise { Planes, Scales, Sums }
+import ./normalise { Scales, Sums }
+import ./planes { Planes }
 import ./sums { Length, Window }
 import ./warp { Floors, warp }
 
@@ -26,15 +26,14 @@ pub type Query {
 }
 
 // Returns none if the example is motionless, since it then has no shape to look for.
-pub fn Query.new(samples: [Sample], tolerance: Tolerance, method: Method = :pruned) -> Query? {
-  length = Length(samples.size)
+pub fn Query.new(planes: Planes, tolerance: Tolerance, method: Method = :pruned) -> Query? {
+  length = Length(planes.size)
   var sums = Sums.new()
-  sums.set(0, Window.new(samples, length))
+  sums.set(0, Window.new(planes, 0, length))
   scales = sums.scales(length)
   if scales.moving == 0 { return none }
 
-  planes = Planes.new(samples)
-  example = List.filled_by(length, at => spread_first_lane(planes.levels(at, scales)))
+  example = List.filled_by(length, at => spread_first_lane(scales.levels(planes.frame(at))))
   Query { length, tolerance, method, probes: probes_for(example, tolerance.band), example }
 }
 
@@ -78,7 +77,7 @@ type Scratch { window: List<Frame>, suffixes: List<Span>, floors: Floors, row: L
 // Sixteen windows, of which the first starts at sample `first` of the planes.
 type Group { planes: read Planes, first: Size, scales: read Scales }
 
-inline fn Group.levels(self, at: Size) -> Frame { @planes.levels(@first + at, @scales) }
+inline fn Group.levels(self, at: Size) -> Frame { @scales.levels(@planes.frame(@first + at)) }
 
 // Returns the lanes that no bound rules out. If there are any, the scratch space has their levels
 // and floors.
@@ -116,16 +115,15 @@ inline fn Query.prune(
   tally.sift(:window_envelope, alive, within(bound, limit))
 }
 
-// Judges every window that fits in `samples`, which begin at sample `origin` of their session.
-pub simd fn Query.scan(self, samples: [Sample], origin: Size) -> Findings {
+// Judges every window that fits in `planes`, which begin at sample `origin` of their session.
+pub simd fn Query.scan(self, planes: Planes, origin: Size) -> Findings {
   var findings = Findings { hits: [], tally: Tally.new() }
-  if samples.size < @length { return findings }
+  if planes.size < @length { return findings }
 
   limit = cost_limit(@tolerance.threshold)
   abandon_above = if @method is :pruned { limit } else { i32.max_value() }
-  planes = Planes.new(samples)
-  window_count = samples.size - @length + 1
-  var window = Window.new(samples, @length)
+  window_count = planes.size - @length + 1
+  var window = Window.new(planes, 0, @length)
   var scratch = Scratch {
     window: List.filled(@length, blank_frame),
     suffixes: List.filled(2 * @tolerance.band + 1, blank_span),

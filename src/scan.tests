@@ -1,6 +1,6 @@
 import random
 import ./distance { max_distance }
-import ./motion { Reading, max_reading }
+import ./motion { Reading, Sample, max_reading }
 import ./plain
 import ./plain_simulator
 import ./recordings { Stretch, near, recording }
@@ -10,7 +10,7 @@ type ShortLength = Int where 2 <= it <= 12
 type ShortBand = Int where 0 <= it <= 13
 
 fn query_for(example: [Sample], band: Size, threshold: Distance) -> Query {
-  Query.new(example, Tolerance { band, threshold }) else panic("the example has to move")
+  Query.new(Planes.of(example), Tolerance { band, threshold }) else panic("the example has to move")
 }
 
 fn hits_of(
@@ -19,11 +19,11 @@ fn hits_of(
   band: Size,
   threshold: Distance,
 ) -> List<(Int, Int)> {
-  findings = query_for(example, band, threshold).scan(samples, 0)
+  findings = query_for(example, band, threshold).scan(Planes.of(samples), 0)
   expect findings.tally.windows() == max(samples.size - example.size + 1, 0)
   expect findings.tally.count(:hit) == findings.hits.size
-  exhaustive = Query.new(example, Tolerance { band, threshold }, :exhaustive)
-  expect exhaustive.map(query => query.scan(samples, 0).hits) == findings.hits
+  exhaustive = Query.new(Planes.of(example), Tolerance { band, threshold }, :exhaustive)
+  expect exhaustive.map(query => query.scan(Planes.of(samples), 0).hits) == findings.hits
   findings.hits.map(hit => (Int(hit.start), Int(hit.distance)))
 }
 
@@ -74,7 +74,7 @@ test "each stage removes the windows that its plain bound rules out" (
     plain.fate(samples[start..start + length], example, band, threshold)
   })
 
-  tally = query_for(example, band, threshold).scan(samples, 0).tally
+  tally = query_for(example, band, threshold).scan(Planes.of(samples), 0).tally
   for fate in Fate.all {
     expect tally.count(fate) == fates.count(name => name == fate.name)
   }
@@ -84,7 +84,7 @@ test "each stage removes the windows that its plain bound rules out" (
 test "every stage removes some windows of a mixed recording" {
   samples = recording(List.filled_by(150, at => Stretch.all[at % Stretch.all.size]), 3)
   example = samples[..8]
-  tally = query_for(example, 2, 600).scan(samples, 0).tally
+  tally = query_for(example, 2, 600).scan(Planes.of(samples), 0).tally
   for fate in Fate.all { expect tally.count(fate) > 0 }
   expect hits_of(samples, example, 2, 600) == plain.hits(samples, example, 2, 600)
 }
@@ -133,7 +133,7 @@ test "a motionless racket matches nothing at any threshold" (rest: Sample, seed:
   var rng = random.new(seed)
   samples = List.filled_by(60, _ => near(edit rng, rest, 20))
   expect hits_of(samples, bump(20, 10, 1000), 20, max_distance) == []
-  expect Query.new(samples, Tolerance { band: 2, threshold: 100 }) is none
+  expect Query.new(Planes.of(samples), Tolerance { band: 2, threshold: 100 }) is none
 }
 
 test "samples that are shorter than the example have no windows" {

@@ -61,7 +61,7 @@ pub fn search<S: Owned>(
 }
 
 fn scan_piece(stored: Archive, query: Query, piece: Piece) -> Findings {
-  query.scan(stored.samples(piece.session, piece.from, piece.to + query.length - 1), piece.from)
+  query.scan(stored.planes(piece.session, piece.from, piece.to + query.length - 1), piece.from)
 }
 
 // Returns the strokes that a piece's hits settle. Each session starts afresh.

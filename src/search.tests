@@ -4,6 +4,7 @@ import ./distance { Distance }
 import ./motion { Sample }
 import ./plain
 import ./recordings { Stretch, recording }
+import ./planes { Planes }
 import ./scan { Tolerance }
 
 with Fs, Disk, FileInfo, FileControl = FakeDisk.new()
@@ -18,7 +19,8 @@ fn outcome_of(
   threshold: Distance,
   piece_size: PieceSize,
 ) -> Outcome<List<(Int, Int, Int)>> {
-  query = Query.new(example, Tolerance { band: 2, threshold }) else panic("the example has to move")
+  query = Query.new(Planes.of(example), Tolerance { band: 2, threshold })
+    else panic("the example has to move")
   search(stored, query, List<(Int, Int, Int)>(), (edit found, stroke) => {
     found.push((stroke.session, stroke.hit.start, stroke.hit.distance))
   }, piece_size)

@@ -1,5 +1,6 @@
 import ./motion { Kind, Sample, Swing }
 import ./plain_simulator
+import ./planes { Planes }
 import ./scan { Query, Tolerance }
 
 fn performed(seed: Int, number: Int, blocks: Size) -> List<Block> {
@@ -27,7 +28,7 @@ fn around(samples: [Sample], swing: Swing) -> [Sample] {
 }
 
 fn is_moving(samples: [Sample]) -> Bool {
-  Query.new(samples, Tolerance { band: 0, threshold: 0 }) is not none
+  Query.new(Planes.of(samples), Tolerance { band: 0, threshold: 0 }) is not none
 }
 
 test "a seed and a session number decide the motion" {
@@ -62,10 +63,10 @@ test "a swing resembles those of its kind, and no others" {
   (samples, swings) = session(1, 1, 60)
   for kind in Kind.all {
     example = swings.first_where(swing => swing.kind == kind) else panic("no {kind} was played")
-    query = Query.new(around(samples, example), Tolerance { band: 12, threshold: 450 })
+    query = Query.new(Planes.of(around(samples, example)), Tolerance { band: 12, threshold: 450 })
       else panic("a swing moves")
     for swing in swings {
-      expect query.scan(around(samples, swing), 0).hits.size == Int(swing.kind == kind)
+      expect query.scan(Planes.of(around(samples, swing)), 0).hits.size == Int(swing.kind == kind)
     }
   }
 }

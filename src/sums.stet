@@ -1,5 +1,7 @@
 // The running sums of a sliding window. They're integers, so no error builds up as it slides.
-import ./motion { Sample, channels }
+import ./lanes { Pair, first_of, pairs, second_of }
+import ./motion { channels }
+import ./planes { Planes }
 
 // The longest window is a minute, which is the shortest session. Its energy is then shared by
 // 36,000 levels, and rounding more of them than that would blur the distances.
@@ -9,56 +11,56 @@ pub type Length = Int where 2 <= it <= max_length
 
 // A window that slides along some samples, with its running sums.
 pub type Window {
-  pub readonly samples: [Sample],
+  pub readonly planes: read Planes,
   pub readonly length: Length,
   pub readonly start: Size,
   pub readonly totals: [Int; channels],
   pub readonly squares: Int,
 }
-  claim @start + @length <= @samples.size
+  tested claim @start + @length <= @planes.size
   // However far the window has slid, the sums are those of the samples that are in it now.
-  claim every channel in 0..channels { @totals[channel] == total_of(@inside(), channel) }
-  claim @squares == squares_of(@inside())
+  tested claim every pair in 0..pairs {
+    @totals[2 * pair] == @inside(pair).sum(both => Int(first_of(both)))
+      and @totals[2 * pair + 1] == @inside(pair).sum(both => Int(second_of(both)))
+  }
+  tested claim @squares == squares_of(@inside(0)) + squares_of(@inside(1)) + squares_of(@inside(2))
 
-spec fn Window.inside(self) -> [Sample] { @samples[@start..@start + @length] }
+spec fn Window.inside(self, pair: Int) -> [Pair] { @planes.plane(pair)[@start..@start + @length] }
 
-spec fn total_of(samples: [Sample], channel: Int) -> Int {
-  samples.sum(sample => Int(sample[channel]))
+spec fn squares_of(plane: [Pair]) -> Int {
+  plane.sum(both => Int(first_of(both)).pow(2) + Int(second_of(both)).pow(2))
 }
 
-spec fn squares_of(samples: [Sample]) -> Int { samples.sum(sample => power(sample)) }
-
-inline fn power(sample: Sample) -> Int {
-  // The window's claim shares this function with the code, so it has a claim of its own.
-  claim result == sample.sum(reading => Int(reading) * Int(reading))
-
-  var sum = 0
-  for reading in sample { sum += Int(reading) * Int(reading) }
-  sum
+inline fn power(both: Pair) -> Int {
+  Int(first_of(both)) * Int(first_of(both)) + Int(second_of(both)) * Int(second_of(both))
 }
 
-pub fn Window.new(samples: [Sample], length: Length) -> Window {
-  require length <= samples.size
+pub inline fn Window.new(planes: Planes, start: Size, length: Length) -> Window {
+  require start + length <= planes.size
 
   var totals = [0; channels], squares = 0
-  for sample in samples[..length] {
-    for channel in 0..channels { totals[channel] += sample[channel] }
-    squares += power(sample)
+  for pair in 0..pairs {
+    for both in planes.plane(pair)[start..start + length] {
+      totals[2 * pair] += first_of(both)
+      totals[2 * pair + 1] += second_of(both)
+      squares += power(both)
+    }
   }
 
-  Window { samples, length, start: 0, totals, squares }
+  Window { planes, length, start, totals, squares }
 }
 
 // Moves the window on by one sample.
 pub inline fn Window.slide(edit self) {
-  require @start + @length < @samples.size
+  require @start + @length < @planes.size
 
-  leaving = @samples[@start]
-  entering = @samples[@start + @length]
-  for channel in 0..channels {
-    @totals[channel] += Int(entering[channel]) - leaving[channel]
+  for pair in 0..pairs {
+    leaving = @planes.plane(pair)[@start]
+    entering = @planes.plane(pair)[@start + @length]
+    @totals[2 * pair] += Int(first_of(entering)) - first_of(leaving)
+    @totals[2 * pair + 1] += Int(second_of(entering)) - second_of(leaving)
+    @squares += power(entering) - power(leaving)
   }
 
-  @squares += power(entering) - power(leaving)
   @start += 1
 }

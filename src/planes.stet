@@ -1,0 +1,76 @@
+// A stretch of a recording, in one list for each pair of channels, so that the same pair of
+// sixteen neighbouring samples is a single load.
+import ./lanes { Frame, Pair, Pairs, blank_frame, lanes, pair_of, pairs, row_of }
+import ./motion { Sample, block_readings, block_samples }
+
+// Each list has at least this many spare pairs before the first sample, and after the last.
+const margin = lanes
+
+pub type Planes { pub readonly size: Size, first: Size, by_pair: [List<Pair>; pairs] }
+
+// Takes whole blocks, and then gives the planes of some of their samples.
+pub type Loader { by_pair: [List<Pair>; pairs] }
+
+pub fn Loader.new(samples: Size) -> Loader {
+  var loader = Loader { by_pair: [[], [], []] }
+  for edit plane in loader.by_pair {
+    plane.reserve_exact(samples + 2 * margin)
+    plane.grow_by(margin, 0)
+  }
+
+  loader
+}
+
+// `bytes` are a block's readings, as an archive stores them.
+pub simd fn Loader.add_block(edit self, bytes: [u8]) {
+  require bytes.size == 2 * block_readings
+
+  for at in 0..block_samples / lanes { @add_samples(bytes[4 * pairs * lanes * at..], 0) }
+  @add_samples(bytes[4 * pairs * (block_samples - lanes)..], lanes - block_samples % lanes)
+}
+
+// Adds the first sixteen samples, apart from those that it's told to skip.
+inline fn Loader.add_samples(edit self, bytes: [u8], skipped: Size) {
+  require bytes.size >= 4 * pairs * lanes, skipped < lanes
+
+  var stored: [Pair; pairs * lanes] = [0; pairs * lanes]
+  for k in 0..pairs * lanes { stored[k] = bytes.load_le32(4 * k) }
+  for pair in 0..pairs {
+    var column: Pairs = [0; lanes]
+    for k in 0..lanes { column[k] = stored[pairs * k + pair] }
+    @by_pair[pair].extend(column[skipped..])
+  }
+}
+
+pub fn Loader.into_planes(take self, from: Size, to: Size) -> Planes {
+  require from <= to, margin + to <= @by_pair[0].size
+
+  for edit plane in @by_pair { plane.grow_by(margin, 0) }
+  Planes { size: to - from, first: margin + from, by_pair: take @by_pair }
+}
+
+pub fn Planes.of(samples: [Sample]) -> Planes {
+  var loader = Loader.new(samples.size)
+  for pair, edit plane in loader.by_pair {
+    for sample in samples { plane.push(pair_of(sample[2 * pair], sample[2 * pair + 1])) }
+  }
+
+  loader.into_planes(0, samples.size)
+}
+
+// Returns one pair of channels of every sample.
+pub inline fn Planes.plane(self, pair: Int) -> [Pair] { @by_pair[pair][@first..@first + @size] }
+
+// Returns sample `at` in the first lane, the next sample in the second, and so on. Lanes that are
+// before the first sample or after the last hold readings that mean nothing.
+pub inline fn Planes.frame(self, at: Int) -> Frame {
+  var frame = blank_frame
+  for pair in 0..pairs {
+    stored = @by_pair[pair][@first + at..@first + at + lanes]
+    var column: Pairs = [0; lanes]
+    for k in 0..lanes { column[k] = stored[k] }
+    frame[pair] = row_of(column)
+  }
+
+  frame
+}
