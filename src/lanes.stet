@@ -1,7 +1,5 @@
-// Sixteen neighbouring windows side by side, one in each lane of a vector.
-//
-// Neighbours read almost the same samples, and usually meet the same fate, so they go through every
-// stage together. No lane's numbers depend on another's.
+// Sixteen windows side by side, one in each lane of a vector. No lane's numbers depend on
+// another's.
 //
 // The arithmetic here uses wrapping operators, which need no guards, but nothing wraps. A level is
 // within `unit` of zero, and two windows' squared differences add up to about (2 * unit)^2 at most.
@@ -36,6 +34,12 @@ pub inline fn row_of(column: Pairs) -> Row {
   row
 }
 
+pub inline fn pairs_of(row: Row) -> Pairs {
+  var column: Pairs = [0; lanes]
+  for k in 0..lanes { column[k] = pair_of(row[2 * k], row[2 * k + 1]) }
+  column
+}
+
 // One moment of each lane's window.
 pub type Frame = [Row; pairs]
 
@@ -48,30 +52,49 @@ pub type Mask = u32
 pub const blank_frame: Frame = [[0; 2 * lanes]; pairs]
 pub const no_costs: Costs = [0; lanes]
 
-// Returns a frame that has the first lane's levels in every lane.
-pub fn spread_first_lane(frame: Frame) -> Frame {
-  var spread = blank_frame
+// One lane of a Frame.
+pub type Point = [Pair; pairs]
+
+pub fn first_lane(frame: Frame) -> Point {
+  var point: Point = [0; pairs]
+  for pair in 0..pairs { point[pair] = pair_of(frame[pair][0], frame[pair][1]) }
+  point
+}
+
+// Returns a frame that has the point in every lane.
+pub inline fn spread(point: Point) -> Frame {
+  var frame = blank_frame
+  for pair in 0..pairs { frame[pair] = row_of([point[pair]; lanes]) }
+  frame
+}
+
+// Multiplies two frames channel by channel, and adds each lane's products to its sum.
+pub inline fn products(sums: Costs, a: Frame, b: Frame) -> Costs {
+  var totals = sums
   for pair in 0..pairs {
-    for k in 0..2 * lanes { spread[pair][k] = frame[pair][k % 2] }
+    for k in 0..lanes {
+      first = i32(a[pair][2 * k]) * i32(b[pair][2 * k])
+      second = i32(a[pair][2 * k + 1]) * i32(b[pair][2 * k + 1])
+      totals[k] = totals[k] +% (first +% second)
+    }
   }
 
-  spread
+  totals
+}
+
+pub inline fn differences(a: Frame, b: Frame) -> Frame {
+  var gaps = blank_frame
+  for pair in 0..pairs {
+    for k in 0..2 * lanes { gaps[pair][k] = a[pair][k] -% b[pair][k] }
+  }
+
+  gaps
 }
 
 // Returns the squared distance between two frames, over all channels.
 pub inline fn cost_between(a: Frame, b: Frame) -> Costs {
-  var costs = no_costs
-  for pair in 0..pairs {
-    var gaps: Row = [0; 2 * lanes]
-    for k in 0..2 * lanes { gaps[k] = a[pair][k] -% b[pair][k] }
-    for k in 0..lanes {
-      first = i32(gaps[2 * k])
-      second = i32(gaps[2 * k + 1])
-      costs[k] = costs[k] +% (first * first +% second * second)
-    }
-  }
-
-  costs
+  gaps = differences(a, b)
+  products(no_costs, gaps, gaps)
 }
 
 pub inline fn plus(a: Costs, b: Costs) -> Costs {
@@ -81,9 +104,9 @@ pub inline fn plus(a: Costs, b: Costs) -> Costs {
 }
 
 pub inline fn minus(a: Costs, b: Costs) -> Costs {
-  var differences = no_costs
-  for k in 0..lanes { differences[k] = a[k] -% b[k] }
-  differences
+  var gaps = no_costs
+  for k in 0..lanes { gaps[k] = a[k] -% b[k] }
+  gaps
 }
 
 pub inline fn greatest(a: Costs, b: Costs) -> Costs {
@@ -96,6 +119,14 @@ pub inline fn least(a: Costs, b: Costs) -> Costs {
   var lower = no_costs
   for k in 0..lanes { lower[k] = min(a[k], b[k]) }
   lower
+}
+
+pub inline fn each_lane(mask: Mask, visit: fn(Int)) {
+  var left = mask
+  while left != 0 {
+    visit(left.trailing_zeros())
+    left &= left - 1
+  }
 }
 
 // Returns the lanes whose cost is no more than the limit.

@@ -3,7 +3,7 @@
 // Each channel has its mean taken away, and the whole window is then stretched until its squares
 // add up to `unit` squared. The results, which are called levels, are integers. So costs are exact,
 // and a lower bound can't be rounded to more than the cost that it bounds.
-import ./lanes { Frame, Mask, Row, blank_frame, lanes, pairs }
+import ./lanes { Frame, Mask, Pair, Pairs, Point, differences, lanes, pair_of, pairs, row_of }
 import ./motion { channels }
 import ./sums { Length, Window }
 
@@ -34,7 +34,37 @@ pub inline fn Sums.set(edit self, lane: Int, window: Window) {
 // A reading's level is (reading - mean) * gain / 2^gain_bits, to the nearest integer. No reading is
 // further from its mean than the root of the window's energy, so a level is within `unit` of zero.
 // The gain is kept in two parts that fit in 16 bits. A motionless lane has none.
-pub type Scales { pub readonly moving: Mask, means: Frame, whole: Row, fraction: Row }
+pub type Scales { means: [Pairs; pairs], whole: Pairs, fraction: Pairs }
+
+// One lane of some Scales.
+pub type Scale { means: Point, whole: Pair, fraction: Pair }
+
+pub inline fn Scales.new() -> Scales {
+  Scales { means: [[0; lanes]; pairs], whole: [0; lanes], fraction: [0; lanes] }
+}
+
+pub inline fn Scales.get(self, lane: Int) -> Scale {
+  Scale {
+    means: [@means[0][lane], @means[1][lane], @means[2][lane]],
+    whole: @whole[lane],
+    fraction: @fraction[lane],
+  }
+}
+
+pub inline fn Scales.set(edit self, lane: Int, scale: Scale) {
+  for pair in 0..pairs { @means[pair][lane] = scale.means[pair] }
+  @whole[lane] = scale.whole
+  @fraction[lane] = scale.fraction
+}
+
+pub inline fn Scales.moving(self) -> Mask {
+  var moving: Mask = 0
+  for k in 0..lanes {
+    moving |= if @whole[k] | @fraction[k] != 0 { u32(1) << k } else { 0 }
+  }
+
+  moving
+}
 
 pub inline fn Sums.scales(self, length: Length) -> Scales {
   // The extra half keeps a quotient well clear of a whole number, so its floor is exact.
@@ -52,23 +82,13 @@ pub inline fn Sums.scales(self, length: Length) -> Scales {
   }
 
   least_energy = F64(still_counts * still_counts * length)
-  var gains = [i32(0); lanes], moving: Mask = 0
+  var gains = [i32(0); lanes]
   for k in 0..lanes {
     gain = F64(unit << gain_bits) / energies[k].sqrt()
     gains[k] = to_i32(if energies[k] >= least_energy { gain } else { 0.0 })
   }
 
-  for k in 0..lanes {
-    moving |= if gains[k] > 0 { u32(1) << k } else { 0 }
-  }
-
-  var scales = Scales {
-    moving,
-    means: blank_frame,
-    whole: [0; 2 * lanes],
-    fraction: [0; 2 * lanes],
-  }
-
+  var scales = Scales.new()
   for pair in 0..pairs {
     scales.means[pair] = paired(means[2 * pair], means[2 * pair + 1])
   }
@@ -88,26 +108,47 @@ pub inline fn Sums.scales(self, length: Length) -> Scales {
 inline fn to_i32(x: F64) -> i32 { i32(x.to_int_clamped(i32.min_value(), i32.max_value())) }
 
 // Every number fits in 16 bits.
-inline fn paired(first: [i32; lanes], second: [i32; lanes]) -> Row {
-  var row: Row = [0; 2 * lanes]
-  for k in 0..lanes {
-    row[2 * k] = i16.wrap(first[k])
-    row[2 * k + 1] = i16.wrap(second[k])
-  }
-
-  row
+inline fn paired(first: [i32; lanes], second: [i32; lanes]) -> Pairs {
+  var column: Pairs = [0; lanes]
+  for k in 0..lanes { column[k] = pair_of(i16.wrap(first[k]), i16.wrap(second[k])) }
+  column
 }
 
 // Each lane's sample has to be in the window that the lane's scale was made from.
 pub inline fn Scales.levels(self, readings: Frame) -> Frame {
-  var frame = blank_frame
+  whole = row_of(@whole)
+  centred = @centred(readings)
+  var frame = @shrunk_levels(readings)
   for pair in 0..pairs {
     for k in 0..2 * lanes {
-      centred = readings[pair][k] -% @means[pair][k]
-      part = (i32(centred) * i32(@fraction[k]) + (1 << (gain_bits - 1))) >> gain_bits
-      frame[pair][k] = centred *% @whole[k] +% i16.wrap(part)
+      frame[pair][k] = centred[pair][k] *% whole[k] +% frame[pair][k]
     }
   }
 
   frame
+}
+
+// Whether every gain is below 1, as a stroke's usually is.
+pub inline fn Scales.only_shrink(self) -> Bool {
+  var any_whole: Pair = 0
+  for k in 0..lanes { any_whole |= @whole[k] }
+  any_whole == 0
+}
+
+// If every gain is below 1, this gives the same as `levels` for half the work.
+pub inline fn Scales.shrunk_levels(self, readings: Frame) -> Frame {
+  fraction = row_of(@fraction)
+  var frame = @centred(readings)
+  for pair in 0..pairs {
+    for k in 0..2 * lanes {
+      part = (i32(frame[pair][k]) * i32(fraction[k]) + (1 << (gain_bits - 1))) >> gain_bits
+      frame[pair][k] = i16.wrap(part)
+    }
+  }
+
+  frame
+}
+
+inline fn Scales.centred(self, readings: Frame) -> Frame {
+  differences(readings, [row_of(@means[0]), row_of(@means[1]), row_of(@means[2])])
 }

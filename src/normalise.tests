@@ -1,4 +1,6 @@
 import random
+import ./batch { Batch }
+import ./lanes { blank_frame, first_of, second_of }
 import ./motion { Reading, Sample, max_reading }
 import ./plain
 import ./planes { Planes }
@@ -10,13 +12,11 @@ fn scale_of(window: Window) -> (Int, List<Int>)? {
   var sums = Sums.new()
   sums.set(lane, window)
   scales = sums.scales(window.length)
-  if scales.moving == 0 { return none }
-  expect scales.moving == u32(1) << lane
-  gain = (Int(scales.whole[2 * lane]) << gain_bits) + scales.fraction[2 * lane + 1]
-  (
-    gain,
-    List.filled_by(channels, channel => Int(scales.means[channel / 2][2 * lane + channel % 2])),
-  )
+  if scales.moving() == 0 { return none }
+  expect scales.moving() == u32(1) << lane
+  scale = scales.get(lane)
+  gain = (Int(first_of(scale.whole)) << gain_bits) + second_of(scale.fraction)
+  (gain, scale.means.flat_map(both => [Int(first_of(both)), Int(second_of(both))]))
 }
 
 fn expect_plain_scale(samples: [Sample], window: Window) {
@@ -102,7 +102,8 @@ fn expect_plain_levels(samples: [Sample], length: Length) {
   }
 
   scales = sums.scales(length)
-  frames = List.filled_by(length, at => scales.levels(planes.frame(at)))
+  var frames = List.filled(length, blank_frame)
+  Batch.new(planes, count, lane => lane, scales).write_levels(0, edit frames)
   for lane in 0..lanes {
     moving = if lane < count { plain.levels(samples[lane..lane + length]) } else { none }
     expected = moving else List.filled(length, [0; channels])

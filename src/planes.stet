@@ -1,6 +1,6 @@
 // A stretch of a recording, in one list for each pair of channels, so that the same pair of
 // sixteen neighbouring samples is a single load.
-import ./lanes { Frame, Pair, Pairs, blank_frame, lanes, pair_of, pairs, row_of }
+import ./lanes { Pair, Pairs, lanes, pair_of, pairs }
 import ./motion { Sample, block_readings, block_samples }
 
 // Each list has at least this many spare pairs before the first sample, and after the last.
@@ -61,16 +61,23 @@ pub fn Planes.of(samples: [Sample]) -> Planes {
 // Returns one pair of channels of every sample.
 pub inline fn Planes.plane(self, pair: Int) -> [Pair] { @by_pair[pair][@first..@first + @size] }
 
-// Returns sample `at` in the first lane, the next sample in the second, and so on. Lanes that are
-// before the first sample or after the last hold readings that mean nothing.
-pub inline fn Planes.frame(self, at: Int) -> Frame {
-  var frame = blank_frame
-  for pair in 0..pairs {
-    stored = @by_pair[pair][@first + at..@first + at + lanes]
-    var column: Pairs = [0; lanes]
-    for k in 0..lanes { column[k] = stored[k] }
-    frame[pair] = row_of(column)
+// Calls `visit` `count` times. The first call has sample `from` in the first lane, the next sample
+// in the second, and so on, and each call moves on by one. Lanes that are before the first sample
+// or after the last hold readings that mean nothing.
+pub inline fn Planes.each_column(self, from: Int, count: Size, visit: fn(Size, [Pairs; pairs])) {
+  start = @first + from
+  a = @by_pair[0][start..][..count + lanes - 1]
+  b = @by_pair[1][start..][..count + lanes - 1]
+  c = @by_pair[2][start..][..count + lanes - 1]
+  for at in 0..count {
+    visit(at, [column_at(a, at), column_at(b, at), column_at(c, at)])
   }
+}
 
-  frame
+inline fn column_at(plane: [Pair], at: Size) -> Pairs {
+  require at + lanes <= plane.size
+
+  var column: Pairs = [0; lanes]
+  for k in 0..lanes { column[k] = plane[at + k] }
+  column
 }

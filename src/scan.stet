@@ -1,14 +1,15 @@
 // Slides the example along some samples, and finds every window that's within the threshold.
-import ./bounds {
-  Probe, endpoint_bound, probes_for, window_envelope_bound, within_example_envelope,
-}
+import ./batch { Batch, Candidate }
+import ./bounds { endpoint_bound, window_envelope_bound, within_example_envelope }
 import ./distance { Distance, cost_limit, distance_of }
 import ./envelope { Span, blank_span }
-import ./lanes { Costs, Frame, Mask, blank_frame, lanes, no_costs, spread_first_lane, within }
-import ./normalise { Scales, Sums }
+import ./example { Example }
+import ./lanes { Costs, Frame, Mask, blank_frame, each_lane, lanes, no_costs, within }
+import ./normalise { Sums }
 import ./planes { Planes }
+import ./quick_warp { can_warp_quickly, quick_warp }
 import ./sums { Length, Window }
-import ./warp { Floors, warp }
+import ./warp { warp }
 
 // `band` is how many samples a window may run ahead of the example, or behind it.
 pub data Tolerance { band: Size, threshold: Distance }
@@ -17,24 +18,12 @@ pub data Tolerance { band: Size, threshold: Distance }
 pub type Method = pruned | exhaustive
 
 // An example that's ready to be searched for.
-pub type Query {
-  pub readonly length: Length,
-  pub readonly tolerance: Tolerance,
-  method: Method,
-  example: List<Frame>,
-  probes: List<Probe>,
-}
+pub type Query { pub readonly length: Length, example: Example, limit: i32, method: Method }
 
-// Returns none if the example is motionless, since it then has no shape to look for.
+// Returns none if the example is motionless.
 pub fn Query.new(planes: Planes, tolerance: Tolerance, method: Method = :pruned) -> Query? {
-  length = Length(planes.size)
-  var sums = Sums.new()
-  sums.set(0, Window.new(planes, 0, length))
-  scales = sums.scales(length)
-  if scales.moving == 0 { return none }
-
-  example = List.filled_by(length, at => spread_first_lane(scales.levels(planes.frame(at))))
-  Query { length, tolerance, method, probes: probes_for(example, tolerance.band), example }
+  example = try Example.new(planes, tolerance.band)
+  Query { length: example.length, limit: cost_limit(tolerance.threshold), method, example }
 }
 
 pub data Hit { start: Size, distance: Distance }
@@ -71,107 +60,111 @@ inline fn Tally.sift(edit self, fate: Fate, alive: Mask, passed: Mask) -> Mask {
 // The hits are in order of their starts.
 pub data Findings { hits: List<Hit>, tally: Tally }
 
-// Space that each group of windows uses in turn.
-type Scratch { window: List<Frame>, suffixes: List<Span>, floors: Floors, row: List<Costs> }
-
-// Sixteen windows, of which the first starts at sample `first` of the planes.
-type Group { planes: read Planes, first: Size, scales: read Scales }
-
-inline fn Group.levels(self, at: Size) -> Frame { @scales.levels(@planes.frame(@first + at)) }
-
-// Returns the lanes that no bound rules out. If there are any, the scratch space has their levels
-// and floors.
-inline fn Query.prune(
-  self,
-  group: Group,
-  moving: Mask,
-  edit scratch: Scratch,
-  edit tally: Tally,
-) -> Mask {
-  limit = cost_limit(@tolerance.threshold)
-
-  ends = endpoint_bound(group.levels(0), group.levels(@length - 1), @example)
-  var alive = tally.sift(:endpoints, moving, within(ends, limit))
-  if alive == 0 { return 0 }
-
-  passed = within_example_envelope(
-    @probes,
-    alive,
-    limit,
-    edit scratch.window,
-    edit scratch.floors.window,
-    at => group.levels(at),
-  )
-  alive = tally.sift(:example_envelope, alive, passed)
-  if alive == 0 { return 0 }
-
-  bound = window_envelope_bound(
-    scratch.window,
-    @example,
-    @tolerance.band,
-    edit scratch.suffixes,
-    edit scratch.floors.example,
-  )
-  tally.sift(:window_envelope, alive, within(bound, limit))
+// The work on one stretch of samples. `window`, `suffixes` and `row` are space that each batch
+// uses in turn.
+type Scan {
+  query: read Query,
+  planes: read Planes,
+  tally: Tally = Tally.new(),
+  window: List<Frame>,
+  suffixes: List<Span>,
+  row: List<Costs>,
 }
 
 // Judges every window that fits in `planes`, which begin at sample `origin` of their session.
-pub simd fn Query.scan(self, planes: Planes, origin: Size) -> Findings {
-  var findings = Findings { hits: [], tally: Tally.new() }
-  if planes.size < @length { return findings }
+pub fn Query.scan(self, planes: Planes, origin: Size) -> Findings {
+  if planes.size < @length { return Findings { hits: [], tally: Tally.new() } }
 
-  limit = cost_limit(@tolerance.threshold)
-  abandon_above = if @method is :pruned { limit } else { i32.max_value() }
-  window_count = planes.size - @length + 1
-  var window = Window.new(planes, 0, @length)
-  var scratch = Scratch {
+  var scan = Scan {
+    query: self,
+    planes,
     window: List.filled(@length, blank_frame),
-    suffixes: List.filled(2 * @tolerance.band + 1, blank_span),
-    floors: Floors.new(@length),
+    suffixes: List.filled(2 * @example.band + 1, blank_span),
     row: List.filled(@length + 1, no_costs),
   }
 
-  for first in 0..window_count by lanes {
+  candidates = scan.bound(List.filled_by(planes.size - @length + 1, start => Size(start)))
+  hits = scan.warp(candidates, origin)
+  Findings { hits, tally: scan.tally }
+}
+
+// Returns the windows that no bound rules out, of those with these starts.
+simd fn Scan.bound(edit self, starts: [Size]) -> List<Candidate> {
+  var candidates = List<Candidate>()
+  var window = Window.new(@planes, starts.first() else return candidates, @query.length)
+  for group in starts.chunks(lanes) {
     var sums = Sums.new()
-    count = min(lanes, window_count - first)
-    for lane in 0..count {
-      if first + lane > 0 { window.slide() }
+    for lane, start in group {
+      window.move_to(start)
       sums.set(lane, window)
     }
 
-    scales = sums.scales(@length)
-    var alive = findings.tally.sift(:motionless, (u32(1) << count) - 1, scales.moving)
-    if alive == 0 { continue }
+    batch = Batch.new(@planes, group.size, lane => group[lane], sums.scales(@query.length))
+    var alive = @tally.sift(:motionless, batch.occupied, batch.scales.moving())
+    if alive != 0 and @query.method is :pruned { alive = @prune(batch, alive) }
+    each_lane(alive, lane => {
+      candidates.push(Candidate { start: group[lane], scale: batch.scales.get(lane) })
+    })
+  }
 
-    group = Group { planes, first, scales }
-    match @method {
-      :pruned => alive = @prune(group, alive, edit scratch, edit findings.tally)
-      :exhaustive => for at, edit frame in scratch.window { frame = group.levels(at) }
+  candidates
+}
+
+// Returns the lanes that no bound rules out.
+inline fn Scan.prune(edit self, batch: Batch, moving: Mask) -> Mask {
+  example = @query.example
+  limit = @query.limit
+
+  ends = endpoint_bound(batch.levels(0), batch.levels(example.length - 1), example)
+  var alive = @tally.sift(:endpoints, moving, within(ends, limit))
+  if alive == 0 { return 0 }
+
+  passed = within_example_envelope(batch, example, alive, limit, edit @window)
+  alive = @tally.sift(:example_envelope, alive, passed)
+  if alive == 0 { return 0 }
+
+  bound = window_envelope_bound(@window, example, edit @suffixes)
+  @tally.sift(:window_envelope, alive, within(bound, limit))
+}
+
+// Returns the candidates that are hits.
+simd fn Scan.warp(edit self, candidates: [Candidate], origin: Size) -> List<Hit> {
+  is_pruned = @query.method is :pruned
+  abandon_above = if is_pruned { @query.limit } else { i32.max_value() }
+  var hits = List<Hit>(), near_misses = List<Candidate>()
+  for group in candidates.chunks(lanes) {
+    batch = Batch.of(@planes, group)
+    batch.write_levels(0, edit @window)
+    warped = if can_warp_quickly(@window[0], @query.example, batch.occupied) {
+      quick_warp(@window, @query.example, batch.occupied, abandon_above, edit @row)
+    } else {
+      warp(@window, @query.example, batch.occupied, abandon_above, edit @suffixes, edit @row)
     }
 
-    if alive == 0 { continue }
-    warped = warp(
-      scratch.window,
-      @example,
-      @tolerance.band,
-      scratch.floors,
-      alive,
-      abandon_above,
-      edit scratch.row,
-    )
-    alive = findings.tally.sift(:abandoned, alive, warped.finished)
-    alive = findings.tally.sift(:too_far, alive, within(warped.costs, limit))
+    finished = @tally.sift(:abandoned, batch.occupied, warped.finished)
+    close = finished & within(warped.costs, @query.limit)
+    _ = @tally.sift(:hit, close, 0)
+    each_lane(close, lane => {
+      hits.push(Hit {
+        start: origin + group[lane].start,
+        distance: distance_of(warped.costs[lane]),
+      })
+    })
 
-    _ = findings.tally.sift(:hit, alive, 0)
-    for lane in 0..lanes {
-      if (alive >> lane) & 1 == 1 {
-        findings.hits.push(Hit {
-          start: origin + first + lane,
-          distance: distance_of(warped.costs[lane]),
-        })
-      }
+    if is_pruned {
+      each_lane(finished & ~close, lane => near_misses.push(group[lane]))
+    } else {
+      _ = @tally.sift(:too_far, finished, close)
     }
   }
 
-  findings
+  // Only the slow warp can tell which stage these are to be counted at.
+  for group in near_misses.chunks(lanes) {
+    batch = Batch.of(@planes, group)
+    batch.write_levels(0, edit @window)
+    warped = warp(@window, @query.example, batch.occupied, abandon_above, edit @suffixes, edit @row)
+    _ = @tally.sift(:too_far, @tally.sift(:abandoned, batch.occupied, warped.finished), 0)
+  }
+
+  hits
 }

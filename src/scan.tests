@@ -151,6 +151,15 @@ test "lone spikes don't overflow the sums" {
     == plain.hits(samples, example, band, max_distance)
 }
 
+// The quick warp's sums would overflow here, with all of a window's power in its first sample.
+test "a spike at the start of a window doesn't overflow a wide band" {
+  var samples: List<Sample> = List.filled(84, [0; 6])
+  samples[2][0] = max_reading
+  example = bump(80, each(0, 40), 1000)
+  expect hits_of(samples, example, 80, max_distance)
+    == plain.hits(samples, example, 80, max_distance)
+}
+
 test "the longest example finds itself" {
   var rng = random.new(2)
   samples = List.filled_by(max_length + 3, _ => near(edit rng, [0; 6], 1_000_000))

@@ -64,3 +64,16 @@ pub inline fn Window.slide(edit self) {
 
   @start += 1
 }
+
+// Slides the window on to a start that's near, and adds it up afresh at any other.
+pub inline fn Window.move_to(edit self, start: Size) {
+  require start + @length <= @planes.size
+
+  if @start <= start <= @start + longest_slide {
+    while @start < start { @slide() }
+  } else {
+    self = Window.new(@planes, start, @length)
+  }
+}
+
+const longest_slide = 8

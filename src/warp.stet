@@ -3,8 +3,11 @@
 // A path pairs the first samples of the window and the example, steps on in one or both, and ends
 // by pairing their last samples. It never pairs samples that are more than `band` apart. The
 // window's cost is the least sum of squared distances along any path.
+import ./bounds { each_window_envelope_term }
+import ./envelope { Span }
+import ./example { Example }
 import ./lanes { Costs, Frame, Mask, cost_between, greatest, lanes, least, minus, no_costs }
-import ./lanes { plus, within }
+import ./lanes { plus, spread, within }
 
 // This is above every threshold's limit. A path that costs more is only known to cost at least this
 // much, which keeps the sums within 32 bits.
@@ -12,10 +15,18 @@ const out_of_reach: Costs = [1 << 28; lanes]
 
 // The least that any path pays for each sample of the window, and for each sample of the example.
 // These are the terms of the two envelope bounds.
-pub data Floors { window: List<Costs>, example: List<Costs> }
+data Floors { window: List<Costs>, example: List<Costs> }
 
-pub fn Floors.new(length: Size) -> Floors {
-  Floors { window: List.filled(length, no_costs), example: List.filled(length, no_costs) }
+inline fn Floors.of(window: [Frame], example: Example, edit suffixes: [Span]) -> Floors {
+  var floors = Floors { window: [], example: [] }
+  floors.window.reserve(window.size)
+  floors.example.reserve(window.size)
+  for at, frame in window {
+    floors.window.push(example.envelope[at].span().cost_to(frame))
+  }
+
+  each_window_envelope_term(window, example, edit suffixes, (_, term) => floors.example.push(term))
+  floors
 }
 
 // Only the lanes that were warped to the end have a cost.
@@ -28,21 +39,23 @@ inline fn total(terms: [Costs]) -> Costs {
 }
 
 // Warps the lanes of `alive`. A lane is abandoned once its best path so far, plus the floors of the
-// samples that no path has reached yet, is over the limit. `row` is scratch space.
+// samples that no path has reached yet, is over the limit. `suffixes` and `row` are scratch
+// space.
 pub simd fn warp(
   window: [Frame],
-  example: [Frame],
-  band: Size,
-  floors: Floors,
+  example: Example,
   alive: Mask,
   limit: i32,
+  edit suffixes: [Span],
   edit row: [Costs],
 ) -> Warped {
-  require window.size == example.size, row.size == example.size + 1
+  require window.size == example.length, row.size == example.length + 1
 
+  band = example.band
+  floors = Floors.of(window, example, edit suffixes)
   var finished = alive
   var window_to_come = total(floors.window)
-  var example_to_come = total(floors.example[min(band, example.size)..])
+  var example_to_come = total(floors.example[min(band, example.length)..])
 
   // row[j + 1] is the cost of the best path to the example's sample j and the window's latest one.
   row.fill(out_of_reach)
@@ -50,10 +63,10 @@ pub simd fn warp(
     first = max(i - band, 0)
     var left = out_of_reach, best = out_of_reach
     var diagonal = if i == 0 { no_costs } else { row[first] }
-    for j in first..min(i + band + 1, example.size) {
+    for j in first..min(i + band + 1, example.length) {
       above = row[j + 1]
       before = least(least(least(above, diagonal), out_of_reach), left)
-      left = plus(before, cost_between(frame, example[j]))
+      left = plus(before, cost_between(frame, spread(example.levels[j])))
       best = least(best, left)
       row[j + 1] = left
       diagonal = above
@@ -70,5 +83,5 @@ pub simd fn warp(
     if finished == 0 { break }
   }
 
-  Warped { finished, costs: row[example.size] }
+  Warped { finished, costs: row[example.length] }
 }
