@@ -55,6 +55,10 @@ pub const no_costs: Costs = [0; lanes]
 // One lane of a Frame.
 pub type Point = [Pair; pairs]
 
+pub fn channel_of(point: Point, channel: Int) -> i16 {
+  if channel % 2 == 0 { first_of(point[channel / 2]) } else { second_of(point[channel / 2]) }
+}
+
 pub fn first_lane(frame: Frame) -> Point {
   var point: Point = [0; pairs]
   for pair in 0..pairs { point[pair] = pair_of(frame[pair][0], frame[pair][1]) }
@@ -80,6 +84,15 @@ pub inline fn products(sums: Costs, a: Frame, b: Frame) -> Costs {
   }
 
   totals
+}
+
+pub inline fn sum_of(a: Frame, b: Frame) -> Frame {
+  var sums = blank_frame
+  for pair in 0..pairs {
+    for k in 0..2 * lanes { sums[pair][k] = a[pair][k] +% b[pair][k] }
+  }
+
+  sums
 }
 
 pub inline fn differences(a: Frame, b: Frame) -> Frame {

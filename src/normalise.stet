@@ -5,14 +5,17 @@
 // and a lower bound can't be rounded to more than the cost that it bounds.
 import ./lanes { Frame, Mask, Pair, Pairs, Point, differences, lanes, pair_of, pairs, row_of }
 import ./motion { channels }
+import ./strips { Running }
 import ./sums { Length, Window }
 
 pub const unit = 8000
-const gain_bits = 15
+pub const gain_bits = 15
 
 // A window that strays from its mean by less than this many counts, as a root mean square, is
 // motionless. Stretching it would turn the sensor's noise into a stroke.
 const still_counts = 50
+
+pub inline fn least_energy(length: Length) -> Int { still_counts * still_counts * length }
 
 // The running sums of each lane's window. A lane that's never set is motionless.
 //
@@ -22,6 +25,19 @@ pub type Sums { totals: [[F64; lanes]; channels], squares: [F64; lanes] }
 
 pub inline fn Sums.new() -> Sums {
   Sums { totals: [[0.0; lanes]; channels], squares: [0.0; lanes] }
+}
+
+pub inline fn Sums.of(running: Running) -> Sums {
+  var sums = Sums.new()
+  for channel in 0..channels {
+    for k in 0..lanes { sums.totals[channel][k] = F64(running.totals[channel][k]) }
+  }
+
+  for k in 0..lanes {
+    sums.squares[k] = F64(running.high[k]) * 65_536.0 + F64(running.low[k])
+  }
+
+  sums
 }
 
 pub inline fn Sums.set(edit self, lane: Int, window: Window) {
@@ -81,11 +97,11 @@ pub inline fn Sums.scales(self, length: Length) -> Scales {
     }
   }
 
-  least_energy = F64(still_counts * still_counts * length)
+  least = F64(least_energy(length))
   var gains = [i32(0); lanes]
   for k in 0..lanes {
     gain = F64(unit << gain_bits) / energies[k].sqrt()
-    gains[k] = to_i32(if energies[k] >= least_energy { gain } else { 0.0 })
+    gains[k] = to_i32(if energies[k] >= least { gain } else { 0.0 })
   }
 
   var scales = Scales.new()

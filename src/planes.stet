@@ -74,6 +74,11 @@ pub inline fn Planes.each_column(self, from: Int, count: Size, visit: fn(Size, [
   }
 }
 
+// Returns one pair of channels of sixteen samples. Any after the last sample mean nothing.
+pub inline fn Planes.column(self, pair: Int, at: Size) -> Pairs {
+  column_at(@by_pair[pair], @first + min(at, @size))
+}
+
 inline fn column_at(plane: [Pair], at: Size) -> Pairs {
   require at + lanes <= plane.size
 

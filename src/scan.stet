@@ -8,6 +8,7 @@ import ./lanes { Costs, Frame, Mask, blank_frame, each_lane, lanes, no_costs, wi
 import ./normalise { Sums }
 import ./planes { Planes }
 import ./quick_warp { can_warp_quickly, quick_warp }
+import ./screen { Screen }
 import ./sums { Length, Window }
 import ./warp { warp }
 
@@ -18,12 +19,24 @@ pub data Tolerance { band: Size, threshold: Distance }
 pub type Method = pruned | exhaustive
 
 // An example that's ready to be searched for.
-pub type Query { pub readonly length: Length, example: Example, limit: i32, method: Method }
+pub type Query {
+  pub readonly length: Length,
+  example: Example,
+  screen: Screen,
+  limit: i32,
+  method: Method,
+}
 
 // Returns none if the example is motionless.
 pub fn Query.new(planes: Planes, tolerance: Tolerance, method: Method = :pruned) -> Query? {
   example = try Example.new(planes, tolerance.band)
-  Query { length: example.length, limit: cost_limit(tolerance.threshold), method, example }
+  Query {
+    length: example.length,
+    limit: cost_limit(tolerance.threshold),
+    method,
+    screen: Screen.new(example),
+    example,
+  }
 }
 
 pub data Hit { start: Size, distance: Distance }
@@ -71,21 +84,38 @@ type Scan {
   row: List<Costs>,
 }
 
+fn Scan.new(query: Query, planes: Planes) -> Scan {
+  Scan {
+    query,
+    planes,
+    window: List.filled(query.length, blank_frame),
+    suffixes: List.filled(2 * query.example.band + 1, blank_span),
+    row: List.filled(query.length + 1, no_costs),
+  }
+}
+
 // Judges every window that fits in `planes`, which begin at sample `origin` of their session.
 pub fn Query.scan(self, planes: Planes, origin: Size) -> Findings {
   if planes.size < @length { return Findings { hits: [], tally: Tally.new() } }
 
-  var scan = Scan {
-    query: self,
-    planes,
-    window: List.filled(@length, blank_frame),
-    suffixes: List.filled(2 * @example.band + 1, blank_span),
-    row: List.filled(@length + 1, no_costs),
+  var scan = Scan.new(self, planes)
+  starts = match @method {
+    :pruned => scan.screen()
+    :exhaustive => List.filled_by(planes.size - @length + 1, start => Size(start))
   }
 
-  candidates = scan.bound(List.filled_by(planes.size - @length + 1, start => Size(start)))
+  candidates = scan.bound(starts)
   hits = scan.warp(candidates, origin)
   Findings { hits, tally: scan.tally }
+}
+
+// Returns the starts of the windows that the screen doesn't settle.
+fn Scan.screen(edit self) -> List<Size> {
+  screened = @query.screen.run(@planes, @query.example, @query.limit)
+  @tally.counts[Int(Fate.motionless)] += screened.settled - screened.moving
+  @tally.counts[Int(Fate.endpoints)] += screened.moving - screened.near
+  @tally.counts[Int(Fate.example_envelope)] += screened.near
+  take screened.starts
 }
 
 // Returns the windows that no bound rules out, of those with these starts.

@@ -80,6 +80,99 @@ test "each stage removes the windows that its plain bound rules out" (
   }
 }
 
+// Each window that the screen settles has to be counted as the exact stages would count it.
+// Returns how many it settled.
+fn expect_exact_screen(samples: [Sample], query: Query) -> Int {
+  planes = Planes.of(samples)
+  var screened = Scan.new(query, planes), exact = Scan.new(query, planes)
+  starts = screened.screen()
+  settled = List
+    .filled_by(samples.size - query.length + 1, start => Size(start))
+    .filter(start => not starts.has(start))
+  expect exact.bound(settled).is_empty()
+  expect screened.tally == exact.tally
+  settled.size
+}
+
+// A large offset leaves the floats few digits for the motion, and a faint recording is near the
+// edge of being motionless.
+type Distortion = plain | offset | faint | faint_and_offset
+
+fn distorted(samples: [Sample], distortion: Distortion) -> List<Sample> {
+  (divisor, offset) = match distortion {
+    :plain => (1, 0)
+    :offset => (2, 8000)
+    :faint => (250, 0)
+    :faint_and_offset => (250, -16_000)
+  }
+
+  samples.map(sample => {
+    var changed = sample
+    for edit reading in changed { reading = Reading(Int(reading) / divisor + offset) }
+    changed
+  })
+}
+
+test "the screen settles windows as the exact stages would" (
+  stretches: List<Stretch>,
+  seed: u16,
+  extra: u8,
+  band: ShortBand,
+  threshold: Distance,
+  distortion: Distortion,
+) {
+  samples = recording(stretches, seed)
+  length = 2 + Int(extra) % min(samples.size - 1, 100)
+  _ = expect_exact_screen(
+    distorted(samples, distortion),
+    query_for(samples[..length], band, threshold),
+  )
+}
+
+test "the screen is exact on simulated practice, and settles most of it" {
+  set_time_limit(120s)
+  samples = plain_simulator.session(1, 1, 3).flat_map(block => block.samples())
+  for (length, band, threshold) in [(120, 12, 400), (120, 12, 170), (61, 6, 400), (200, 40, 300)] {
+    query = query_for(samples[2260 - length / 2..][..length], band, Distance(threshold))
+    expect expect_exact_screen(samples, query) > samples.size * 2 / 3
+  }
+}
+
+test "the screen keeps a window whose ends are exactly at the limit" (
+  seed: u16,
+  extra: u8,
+  distortion: Distortion,
+) {
+  length = 2 + Int(extra) % 40
+  samples = recording(List.filled(60, :jagged), seed).first_items(length + 8).list()
+  example = plain.levels(samples[..length]) else panic("the opening moves")
+  changed = distorted(samples, distortion)
+  window = plain.levels(changed[5..5 + length]) else return
+  cost = plain.gap(window[0], example[0]) + plain.gap(window[length - 1], example[length - 1])
+  for limit in [cost - 1, cost] {
+    _ = expect_exact_screen(changed, Query {
+      ..query_for(samples[..length], length, 0),
+      limit: i32(max(limit, 0)),
+    })
+  }
+}
+
+// With no band and blocks of one sample, the screen's bound is nearly the whole cost.
+test "the screen keeps a window that's exactly at the envelope's limit" (
+  seed: u16,
+  length: ShortLength,
+  distortion: Distortion,
+) {
+  samples = recording(List.filled(12, :jagged), seed)
+  example = plain.levels(samples[..length]) else panic("the opening moves")
+  changed = distorted(samples, distortion)
+  for start in 0..8 {
+    window = plain.levels(changed[start..start + length]) else continue
+    limit = i32(min(plain.cost(window, example, 0), cost_limit(max_distance)))
+    _ = expect_exact_screen(changed, Query { ..query_for(samples[..length], 0, 0), limit })
+  }
+}
+
 // Without this, the tests above could pass although some stage never had anything to do.
 test "every stage removes some windows of a mixed recording" {
   samples = recording(List.filled_by(150, at => Stretch.all[at % Stretch.all.size]), 3)

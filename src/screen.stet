@@ -1,0 +1,223 @@
+// Settles most windows cheaply, at the same stage that would settle each of them alone.
+//
+// Neighbouring windows are taken in groups. The first two stages judge each window. The third, the
+// example's envelope, is tried on the whole group at once, by a bound that's below each window's:
+// - It has only the samples that all of the windows share, in blocks, and only each block's mean.
+// - A block may be anywhere in the envelope for any of the windows.
+// - It may take any of their means, and it takes the greatest of their energies. That can only
+//   bring it nearer, because the envelope is stretched to take in zero.
+import ./estimate { Estimator, Floats, Verdict, gain_error }
+import ./example { Example }
+import ./lanes { Costs, Mask, blank_frame, channel_of, lanes, minus, no_costs, pairs }
+import ./lanes { plus, products }
+import ./motion { channels }
+import ./normalise { unit }
+import ./planes { Planes }
+import ./strips { Running, Strips, add_frame, no_totals }
+
+// Where the mean of a block's levels can be at no cost, with levels divided by `unit`.
+data Probe { low: [F32; channels], high: [F32; channels] }
+
+// A group has `width` windows, and a block has `width` samples. The first probe is for the block
+// that begins just after the group's last window does.
+pub type Screen { width: Size, probes: List<Probe> } where width > 0
+
+// More blocks would cost more than the few windows that they'd settle.
+const blocks_per_window = 20
+
+pub fn Screen.new(example: Example) -> Screen {
+  width = max(example.length / blocks_per_window, (example.length / 8).clamp(1, 4))
+  probes = List.filled_by(
+    example.length / width - 1,
+    block => probe_at(example, (block + 1) * width, width),
+  )
+  Screen { width, probes }
+}
+
+fn probe_at(example: Example, start: Size, width: Size) -> Probe {
+  var probe = Probe { low: [0.0; channels], high: [0.0; channels] }
+  for window in 0..width {
+    ranges = example.envelope[start - window..][..width]
+    for channel in 0..channels {
+      low = F32(ranges.sum(range => Int(channel_of(range.low, channel)))) / F32(width * unit)
+      high = F32(ranges.sum(range => Int(channel_of(range.high, channel)))) / F32(width * unit)
+      probe.low[channel] = min(probe.low[channel], low)
+      probe.high[channel] = max(probe.high[channel], high)
+    }
+  }
+
+  probe
+}
+
+// Of the `settled` windows, `moving` passed the first stage and `near` passed the second too. None
+// of them would pass the third. `starts` has all the other windows, in order.
+pub data Screened { settled: Int, moving: Int, near: Int, starts: List<Size> }
+
+// A number for each channel of each lane.
+type Table = [Floats; channels]
+
+// The extremes of a group's windows, and how many of them passed each stage.
+data Group {
+  lowest: Table = [[F32.max_value(); lanes]; channels],
+  highest: Table = [[F32.min_value(); lanes]; channels],
+  most_energy: Floats = [0.0; lanes],
+  moving: Costs = no_costs,
+  near: Costs = no_costs,
+}
+
+pub simd fn Screen.run(self, planes: Planes, example: Example, limit: i32) -> Screened {
+  require planes.size >= example.length
+
+  (length, width) = (example.length, @width)
+  window_count = planes.size - length + 1
+  groups = window_count.ceil_div(lanes * width)
+  var strips = Strips.new(planes, groups * width, length + width)
+  estimator = Estimator.new(example, limit)
+
+  // Each slide adds a window's last sample, and takes away the one before its first.
+  strips.load(length)
+  var sums = Running {}, firsts = strips.cursor(0), lasts = strips.cursor(0)
+  for _ in 0..length - 1 {
+    frame = strips.next(edit lasts)
+    sums.slide(frame, blank_frame, products(no_costs, frame, frame))
+  }
+
+  // This is a ring, whose oldest block is at `oldest`.
+  var blocks = List<Table>.filled(@probes.size, [[0.0; lanes]; channels]), oldest = 0
+  for block in 1..blocks.size {
+    blocks[block] = block_totals(strips, block * width, width, length)
+  }
+
+  var leaving = blank_frame, leaving_power = no_costs
+  var moving = no_costs, near = no_costs, unsettled = List<Mask>()
+  for first in 0..groups * width by width {
+    strips.load(first + length + width - 1)
+    sums.carry()
+    var group = Group {}
+    for _ in 0..width {
+      (head, tail) = (strips.next(edit firsts), strips.next(edit lasts))
+      (head_power, tail_power) = (products(no_costs, head, head), products(no_costs, tail, tail))
+      sums.slide(tail, leaving, minus(tail_power, leaving_power))
+      (leaving, leaving_power) = (head, head_power)
+      group.add(estimator.judge(sums, head, tail, head_power, tail_power))
+    }
+
+    blocks[oldest] = block_totals(strips, first + blocks.size * width, width, length)
+    oldest = if oldest + 1 == blocks.size { 0 } else { oldest + 1 }
+    bound = @bound(group, blocks, oldest, length)
+
+    // Rounding its levels moves a window by at most half a level in each of them.
+    reach = (F32(limit).sqrt() + 0.5 * F32(channels * length).sqrt() + 2.0) / F32(unit)
+    var left: Mask = 0
+    for k in 0..lanes {
+      size = group.most_energy[k].sqrt()
+      allowed = size * size.mul_add(gain_error, reach)
+      is_whole = i32(k) *% i32.wrap(groups * width) <= i32.wrap(window_count - width - first)
+      is_settled = is_whole & ((group.near[k] == 0) | (bound[k] > allowed * allowed))
+      left |= if is_settled { 0 } else { u32(1) << k }
+      moving[k] = moving[k] +% if is_settled { group.moving[k] } else { 0 }
+      near[k] = near[k] +% if is_settled { group.near[k] } else { 0 }
+    }
+
+    unsettled.push(left)
+  }
+
+  starts = starts_of(unsettled, width, window_count)
+  Screened {
+    settled: window_count - starts.size,
+    moving: moving.sum(count => Int(count)),
+    near: near.sum(count => Int(count)),
+    starts,
+  }
+}
+
+inline fn Group.add(edit self, verdict: Verdict) {
+  for channel in 0..channels {
+    for k in 0..lanes {
+      @lowest[channel][k] = lesser(@lowest[channel][k], verdict.totals[channel][k])
+      @highest[channel][k] = greater(@highest[channel][k], verdict.totals[channel][k])
+    }
+  }
+
+  for k in 0..lanes {
+    @most_energy[k] = greater(@most_energy[k], verdict.most_energy[k])
+  }
+
+  @moving = plus(@moving, verdict.moving)
+  @near = plus(@near, verdict.near)
+}
+
+// No float here is ever NaN, and these take one instruction.
+inline fn lesser(a: F32, b: F32) -> F32 {
+  if a < b { a } else { b }
+}
+
+inline fn greater(a: F32, b: F32) -> F32 {
+  if a > b { a } else { b }
+}
+
+// Returns the totals that a window would have if all of it had this block's mean.
+inline fn block_totals(strips: Strips, start: Size, width: Size, length: Size) -> Table {
+  var totals = no_totals, cursor = strips.cursor(start)
+  for _ in 0..width { totals = add_frame(totals, strips.next(edit cursor)) }
+
+  var stretched: Table = [[0.0; lanes]; channels]
+  for channel in 0..channels {
+    for k in 0..lanes {
+      stretched[channel][k] = F32(totals[channel][k]) * (F32(length) / F32(width))
+    }
+  }
+
+  stretched
+}
+
+// Returns the squared distance from the group's blocks to the envelope, in counts, where the
+// envelope is stretched to the group's greatest energy.
+inline fn Screen.bound(self, group: Group, blocks: [Table], oldest: Size, length: Size) -> Floats {
+  var stretch = [F32(0); lanes]
+  for k in 0..lanes { stretch[k] = group.most_energy[k].sqrt() * F32(length) }
+
+  // A mean is rounded by up to half a count.
+  var lowest = copy group.lowest, highest = copy group.highest
+  for channel in 0..channels {
+    for k in 0..lanes {
+      lowest[channel][k] -= 0.6 * F32(length)
+      highest[channel][k] += 0.6 * F32(length)
+    }
+  }
+
+  var sums = [[F32(0); lanes]; pairs], slot = oldest
+  for probe in @probes {
+    block = blocks[slot]
+    slot = if slot + 1 == blocks.size { 0 } else { slot + 1 }
+    for channel in 0..channels {
+      for k in 0..lanes {
+        low = stretch[k].mul_add(probe.low[channel], lowest[channel][k])
+        high = stretch[k].mul_add(probe.high[channel], highest[channel][k])
+        gap = lesser(greater(low, block[channel][k]), high) - block[channel][k]
+        sums[channel / 2][k] = gap.mul_add(gap, sums[channel / 2][k])
+      }
+    }
+  }
+
+  var bound = [F32(0); lanes]
+  for k in 0..lanes {
+    bound[k] = (sums[0][k] + sums[1][k] + sums[2][k]) * (F32(@width) / F32(length * length))
+  }
+
+  bound
+}
+
+// `unsettled` has a mask for each group of a strip, with a bit for each strip.
+fn starts_of(unsettled: [Mask], width: Size, window_count: Size) -> List<Size> {
+  var starts = List<Size>()
+  for strip in 0..lanes {
+    for group, mask in unsettled {
+      if (mask >> strip) & 1 == 0 { continue }
+      first = (strip * unsettled.size + group) * width
+      for start in first..min(first + width, window_count) { starts.push(start) }
+    }
+  }
+
+  starts
+}
