@@ -2,7 +2,7 @@
 //
 // The windows that a stage leaves come in runs of neighbours. Packing the runs end to end keeps
 // every lane busy, and each run still takes only one load for each pair of channels.
-import ./lanes { Frame, Mask, blank_frame, lanes, pairs, pairs_of, row_of }
+import ./lanes { Frame, Mask, blank_frame, frame_of, lanes, pairs_of, row_of, store }
 import ./normalise { Scale, Scales }
 import ./planes { Planes }
 
@@ -79,16 +79,15 @@ inline fn Batch.lay_run(
 ) {
   first_lane = run.first_lane
   @planes.each_column(run.offset + from, frames.size, (at, columns) => {
-    var readings = blank_frame
-    for pair in 0..pairs {
+    readings = frame_of(pair => {
       var column = pairs_of(frames[at][pair])
       for k in 0..lanes {
         column[k] = if i32(k) >= first_lane { columns[pair][k] } else { column[k] }
       }
 
-      readings[pair] = row_of(column)
-    }
+      row_of(column)
+    })
 
-    frames[at] = finish(readings)
+    store(edit frames[at], finish(readings))
   })
 }

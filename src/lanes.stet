@@ -65,12 +65,25 @@ pub fn first_lane(frame: Frame) -> Point {
   point
 }
 
-// Returns a frame that has the point in every lane.
-pub inline fn spread(point: Point) -> Frame {
-  var frame = blank_frame
-  for pair in 0..pairs { frame[pair] = row_of([point[pair]; lanes]) }
-  frame
+// A frame that's built this way stays in registers.
+pub inline fn frame_of(row: fn(Int) -> Row) -> Frame { [row(0), row(1), row(2)] }
+
+// Assigning a whole frame would copy it by way of the stack.
+pub inline fn store(edit place: Frame, frame: Frame) {
+  for pair in 0..pairs { place[pair] = frame[pair] }
 }
+
+// Applies `f` to each level of `a` and the same level of `b`.
+pub inline fn zip(a: Frame, b: Frame, f: fn(i16, i16) -> i16) -> Frame {
+  frame_of(pair => {
+    var row: Row = [0; 2 * lanes]
+    for k in 0..2 * lanes { row[k] = f(a[pair][k], b[pair][k]) }
+    row
+  })
+}
+
+// Returns a frame that has the point in every lane.
+pub inline fn spread(point: Point) -> Frame { frame_of(pair => row_of([point[pair]; lanes])) }
 
 // Multiplies two frames channel by channel, and adds each lane's products to its sum.
 pub inline fn products(sums: Costs, a: Frame, b: Frame) -> Costs {
@@ -86,23 +99,13 @@ pub inline fn products(sums: Costs, a: Frame, b: Frame) -> Costs {
   totals
 }
 
-pub inline fn sum_of(a: Frame, b: Frame) -> Frame {
-  var sums = blank_frame
-  for pair in 0..pairs {
-    for k in 0..2 * lanes { sums[pair][k] = a[pair][k] +% b[pair][k] }
-  }
+pub inline fn sum_of(a: Frame, b: Frame) -> Frame { zip(a, b, (x, y) => x +% y) }
 
-  sums
-}
+pub inline fn differences(a: Frame, b: Frame) -> Frame { zip(a, b, (x, y) => x -% y) }
 
-pub inline fn differences(a: Frame, b: Frame) -> Frame {
-  var gaps = blank_frame
-  for pair in 0..pairs {
-    for k in 0..2 * lanes { gaps[pair][k] = a[pair][k] -% b[pair][k] }
-  }
+pub inline fn lower(a: Frame, b: Frame) -> Frame { zip(a, b, (x, y) => min(x, y)) }
 
-  gaps
-}
+pub inline fn higher(a: Frame, b: Frame) -> Frame { zip(a, b, (x, y) => max(x, y)) }
 
 // Returns the squared distance between two frames, over all channels.
 pub inline fn cost_between(a: Frame, b: Frame) -> Costs {
@@ -123,15 +126,15 @@ pub inline fn minus(a: Costs, b: Costs) -> Costs {
 }
 
 pub inline fn greatest(a: Costs, b: Costs) -> Costs {
-  var higher = no_costs
-  for k in 0..lanes { higher[k] = max(a[k], b[k]) }
-  higher
+  var costs = no_costs
+  for k in 0..lanes { costs[k] = max(a[k], b[k]) }
+  costs
 }
 
 pub inline fn least(a: Costs, b: Costs) -> Costs {
-  var lower = no_costs
-  for k in 0..lanes { lower[k] = min(a[k], b[k]) }
-  lower
+  var costs = no_costs
+  for k in 0..lanes { costs[k] = min(a[k], b[k]) }
+  costs
 }
 
 pub inline fn each_lane(mask: Mask, visit: fn(Int)) {

@@ -4,6 +4,7 @@
 // add up to `unit` squared. The results, which are called levels, are integers. So costs are exact,
 // and a lower bound can't be rounded to more than the cost that it bounds.
 import ./lanes { Frame, Mask, Pair, Pairs, Point, differences, lanes, pair_of, pairs, row_of }
+import ./lanes { frame_of, sum_of, zip }
 import ./motion { channels }
 import ./strips { Running }
 import ./sums { Length, Window }
@@ -132,16 +133,9 @@ inline fn paired(first: [i32; lanes], second: [i32; lanes]) -> Pairs {
 
 // Each lane's sample has to be in the window that the lane's scale was made from.
 pub inline fn Scales.levels(self, readings: Frame) -> Frame {
-  whole = row_of(@whole)
-  centred = @centred(readings)
-  var frame = @shrunk_levels(readings)
-  for pair in 0..pairs {
-    for k in 0..2 * lanes {
-      frame[pair][k] = centred[pair][k] *% whole[k] +% frame[pair][k]
-    }
-  }
-
-  frame
+  wholes =
+    zip(@centred(readings), frame_of(_ => row_of(@whole)), (centred, whole) => centred *% whole)
+  sum_of(wholes, @shrunk_levels(readings))
 }
 
 // Whether every gain is below 1, as a stroke's usually is.
@@ -153,18 +147,11 @@ pub inline fn Scales.only_shrink(self) -> Bool {
 
 // If every gain is below 1, this gives the same as `levels` for half the work.
 pub inline fn Scales.shrunk_levels(self, readings: Frame) -> Frame {
-  fraction = row_of(@fraction)
-  var frame = @centred(readings)
-  for pair in 0..pairs {
-    for k in 0..2 * lanes {
-      part = (i32(frame[pair][k]) * i32(fraction[k]) + (1 << (gain_bits - 1))) >> gain_bits
-      frame[pair][k] = i16.wrap(part)
-    }
-  }
-
-  frame
+  zip(@centred(readings), frame_of(_ => row_of(@fraction)), (centred, fraction) => {
+    i16.wrap((i32(centred) * i32(fraction) + (1 << (gain_bits - 1))) >> gain_bits)
+  })
 }
 
 inline fn Scales.centred(self, readings: Frame) -> Frame {
-  differences(readings, [row_of(@means[0]), row_of(@means[1]), row_of(@means[2])])
+  differences(readings, frame_of(pair => row_of(@means[pair])))
 }

@@ -2,8 +2,10 @@
 //
 // A hit gets exactly the same cost here. But this looks only now and then at whether a window can
 // be abandoned, so it can't always tell which stage a miss is to be counted at.
-import ./example { Example }
-import ./lanes { Costs, Frame, Mask, lanes, least, no_costs, plus, products, spread, within }
+import ./example { Column, Example }
+import ./lanes {
+  Costs, Frame, Mask, lanes, least, no_costs, pairs, plus, products, spread, store, within,
+}
 import ./warp { Warped }
 
 // Nothing here caps a cost, so this says for which windows none can overflow.
@@ -17,12 +19,21 @@ pub inline fn can_warp_quickly(first: Frame, example: Example, alive: Mask) -> B
     and alive & ~within(products(no_costs, first, first), most_power) == 0
 }
 
-const outside_band: Costs = [i32.max_value(); lanes]
+// This is above the cost of any cell, and has room for a sample's power to be added to it.
+const outside_band: Costs = [(1 << 31) - (1 << 27); lanes]
 
-const samples_between_checks = 16
+// This many of the window's samples go across the band together, and share each column's loads.
+const rows_together = 4
+
+const rows_between_checks = 4 * rows_together
 
 // A lane that isn't finished is one that `warp` abandons. It may also abandon a finished one whose
 // cost is over the limit. `row` is scratch space.
+//
+// Every path pays at least once for the power of each of the window's samples. So those are added
+// up in `powers`, and a cell has only the powers of steps that stay on the same sample. Then
+// row[j + 1] + powers is the cost of the best path to the example's sample j and the window's
+// latest one.
 pub simd fn quick_warp(
   window: [Frame],
   example: Example,
@@ -32,37 +43,26 @@ pub simd fn quick_warp(
 ) -> Warped {
   require window.size == example.length, row.size == example.length + 1
 
-  // Every path pays at least once for the power of each of the window's samples. So those are
-  // added up in `powers`, and only a step that stays on the same sample pays for it in `row`.
-  // row[j + 1] + powers is the cost of the best path to the example's sample j and the window's
-  // latest one.
-  var finished = alive, powers = no_costs
+  var finished = alive, powers = no_costs, done = 0
   last = example.length - 1
+  row.fill(outside_band)
   row[0] = no_costs
-  row[1..min(example.band, last) + 2].fill(outside_band)
-  for i, frame in window {
-    power = products(no_costs, frame, frame)
-    powers = plus(powers, power)
-
-    (first, end) = (max(i - example.band, 0), min(i + example.band, last) + 1)
-    if i + example.band <= last { row[end] = outside_band }
-    var diagonal = copy row[first], staying = outside_band
-    row[0] = outside_band
-    columns = example.columns[first..end]
-    edit cells = row[first + 1..end + 1]
-    for j, column in columns {
-      above = copy cells[j]
-      step = products([column.power; lanes], frame, spread(column.doubled))
-      cell = plus(least(least(above, diagonal), staying), step)
-      cells[j] = cell
-      staying = plus(cell, power)
-      diagonal = above
+  while done <= last {
+    if done + rows_together <= last and 2 * example.band + 1 >= rows_together {
+      powers = plus(powers, advance<rows_together>(window, example, done, edit row))
+      done += rows_together
+    } else {
+      powers = plus(powers, advance<1>(window, example, done, edit row))
+      done += 1
     }
 
-    if i == last - 1 or (i % samples_between_checks == samples_between_checks - 1 and i < last) {
+    if done == last or (done % rows_between_checks == 0 and done < last) {
       var best = outside_band
-      for cell in cells { best = least(best, cell) }
-      if i == last - 1 {
+      for cell in row[max(done - example.band, 1)..min(done + example.band, last + 1) + 1] {
+        best = least(best, cell)
+      }
+
+      if done == last {
         best = plus(best, example.envelope[last].span().cost_to(window[last]))
       }
 
@@ -72,4 +72,84 @@ pub simd fn quick_warp(
   }
 
   Warped { finished, costs: plus(row[example.length], powers) }
+}
+
+// Moves `row` on by the n samples of the window from `first` on, and returns their total power.
+inline fn advance<n>(window: [Frame], example: Example, first: Size, edit row: [Costs]) -> Costs {
+  require row.size == example.length + 1
+
+  var rows = Rows<n>.new(window[first..first + n])
+  (from, to) = (first - example.band, first + example.band + 1)
+  var corner = copy row[max(from, 0)]
+  row[0] = outside_band
+
+  // Each sample's band begins and ends one column after that of the sample before.
+  for k in 0..n - 1 {
+    if from + k >= 0 {
+      rows.cross(example.columns[from + k], 0, k + 1, edit corner, edit row[from + k + 1])
+    }
+  }
+
+  (start, end) = (max(from + n - 1, 0), min(to, example.length))
+  edit cells = row[start + 1..end + 1]
+  for j, column in example.columns[start..end] {
+    rows.cross(column, 0, n, edit corner, edit cells[j])
+  }
+
+  for k in 0..n - 1 {
+    if to + k < example.length {
+      rows.cross(example.columns[to + k], k + 1, n, edit corner, edit row[to + k + 1])
+    }
+  }
+
+  var total = no_costs
+  for r in 0..n { total = plus(total, rows.powers[r]) }
+  total
+}
+
+// Some of the window's samples, and the latest cell of each.
+type Rows<n> { frames: [Frame; n], powers: [Costs; n], cells: [Costs; n] }
+
+inline fn Rows.new<n>(window: [Frame]) -> Rows<n> {
+  require window.size == n
+
+  var rows = Rows<n> {
+    frames: [[[0; 2 * lanes]; pairs]; n],
+    powers: [[0; lanes]; n],
+    cells: [outside_band; n],
+  }
+
+  for r in 0..n {
+    store(edit rows.frames[r], window[r])
+    rows.powers[r] = products(no_costs, window[r], window[r])
+  }
+
+  rows
+}
+
+// Works out a column's cells in the rows from `top` up to `bottom`. `cell` begins as the one above
+// the first row, and ends as the last that was worked out. `corner` is the one to its left.
+inline fn Rows.cross(
+  edit self,
+  column: Column,
+  top: Int,
+  bottom: Int,
+  edit corner: Costs,
+  edit cell: Costs,
+) {
+  doubled = spread(column.doubled)
+  var above = copy cell, diagonal = copy corner
+  corner = above
+  for r in 0..n {
+    left = copy @cells[r]
+    if top <= r < bottom {
+      step = products([column.power; lanes], @frames[r], doubled)
+      above = plus(least(least(plus(left, @powers[r]), diagonal), above), step)
+      @cells[r] = above
+    }
+
+    diagonal = left
+  }
+
+  cell = above
 }
