@@ -61,6 +61,12 @@ pub fn cost(window: Levels, example: Levels, band: Int) -> Int {
   path_costs(window, example, band)[window.size][window.size] else panic("there's a diagonal")
 }
 
+// Returns the cost of the best path to the window's last sample but one.
+pub fn cost_before_last(window: Levels, example: Levels, band: Int) -> Int {
+  best = path_costs(window, example, band)[window.size - 1]
+  best.filter_map(each => each).min() else panic("there's a diagonal")
+}
+
 // Returns the start and distance of every window that's within the threshold.
 pub fn hits(samples: [Sample], example: [Sample], band: Int, threshold: Int) -> List<(Int, Int)> {
   wanted = levels(example) else panic("the example has to move")

@@ -6,6 +6,7 @@ import ./envelope { Span, blank_span }
 import ./example { Example }
 import ./lanes { Costs, Frame, Mask, blank_frame, each_lane, lanes, no_costs, within }
 import ./normalise { Sums }
+import ./peaks { Peak, peaks_of, within_peaks }
 import ./planes { Planes }
 import ./quick_warp { can_warp_quickly, quick_warp }
 import ./screen { Screen }
@@ -23,6 +24,7 @@ pub type Query {
   pub readonly length: Length,
   example: Example,
   screen: Screen,
+  peaks: List<Peak>,
   limit: i32,
   method: Method,
 }
@@ -35,6 +37,7 @@ pub fn Query.new(planes: Planes, tolerance: Tolerance, method: Method = :pruned)
     limit: cost_limit(tolerance.threshold),
     method,
     screen: Screen.new(example),
+    peaks: peaks_of(example),
     example,
   }
 }
@@ -154,7 +157,10 @@ inline fn Scan.prune(edit self, batch: Batch, moving: Mask) -> Mask {
   if alive == 0 { return 0 }
 
   bound = window_envelope_bound(@window, example, edit @suffixes)
-  @tally.sift(:window_envelope, alive, within(bound, limit))
+  alive = @tally.sift(:window_envelope, alive, within(bound, limit))
+  if alive == 0 { return 0 }
+
+  @tally.sift(:abandoned, alive, within_peaks(@window, example, @query.peaks, alive, limit))
 }
 
 // Returns the candidates that are hits.

@@ -173,6 +173,24 @@ test "the screen keeps a window that's exactly at the envelope's limit" (
   }
 }
 
+// Here the peaks rule out the forehands, and several windows just miss.
+test "simulated strokes of other kinds are counted at their plain stages" {
+  set_time_limit(120s)
+
+  // This has a backhand at sample 380, and a forehand at sample 40.
+  samples = plain_simulator.session(1, 1, 3).flat_map(block => block.samples())[1880..2320].list()
+  example = samples[360..400]
+  threshold = each(250, 600)
+  fates = List.filled_by(
+    samples.size - 39,
+    start => plain.fate(samples[start..start + 40], example, 10, threshold),
+  )
+  tally = query_for(example, 10, Distance(threshold)).scan(Planes.of(samples), 0).tally
+  for fate in Fate.all {
+    expect tally.count(fate) == fates.count(name => name == fate.name)
+  }
+}
+
 // Without this, the tests above could pass although some stage never had anything to do.
 test "every stage removes some windows of a mixed recording" {
   samples = recording(List.filled_by(150, at => Stretch.all[at % Stretch.all.size]), 3)
