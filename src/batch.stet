@@ -5,12 +5,23 @@
 import ./lanes { Frame, Mask, blank_frame, frame_of, lanes, pairs_of, row_of, store }
 import ./normalise { Scale, Scales }
 import ./planes { Planes }
+import ./sums { Length, Sums }
 
 // A moving window that starts at sample `start` of its planes.
 pub data Candidate { start: Size, scale: Scale }
 
 // From `first_lane` on, lane k has the window that starts at sample `offset + k`.
 data Run { first_lane: i32 = 0, offset: Int = 0 }
+
+// Returns the run's own numbers, after those of the lanes before it.
+inline fn Run.over<T: Plain>(self, earlier: [T; lanes], own: [T; lanes]) -> [T; lanes] {
+  var both = own
+  for k in 0..lanes {
+    both[k] = if i32(k) >= @first_lane { own[k] } else { earlier[k] }
+  }
+
+  both
+}
 
 pub type Batch {
   pub readonly occupied: Mask,
@@ -21,13 +32,7 @@ pub type Batch {
 } where 1 <= run_count <= lanes
 
 // Lane k gets the window that starts at `start_of(k)`, for each k below `count`.
-pub inline fn Batch.new(
-  planes: Planes,
-  count: Int,
-  start_of: fn(Int) -> Int,
-  scales: Scales,
-) -> Batch {
-  from planes
+inline fn Batch.new(planes: Planes, count: Int, start_of: fn(Int) -> Int) -> Batch {
   require 1 <= count <= lanes
 
   var runs = [Run { offset: start_of(0) }; lanes], run_count = 1
@@ -38,15 +43,33 @@ pub inline fn Batch.new(
     run_count += 1
   }
 
-  Batch { occupied: (u32(1) << count) - 1, scales, planes, runs, run_count }
+  Batch { occupied: (u32(1) << count) - 1, scales: Scales.new(), planes, runs, run_count }
+}
+
+// Works out the scales of the windows that have these starts.
+pub inline fn Batch.starting_at(planes: Planes, starts: [Size], length: Length) -> Batch {
+  from planes
+  require 1 <= starts.size <= lanes
+
+  var batch = Batch.new(planes, starts.size, lane => starts[lane]), sums = Sums.new()
+  for run in batch.runs[..batch.run_count] {
+    sums = sums.zip(
+      Sums.of_windows(planes, run.offset, length),
+      (earlier, own) => run.over(earlier, own),
+    )
+  }
+
+  batch.scales = Scales.of(sums, length)
+  batch
 }
 
 pub inline fn Batch.of(planes: Planes, candidates: [Candidate]) -> Batch {
+  from planes
   require 1 <= candidates.size <= lanes
 
-  var scales = Scales.new()
-  for lane, candidate in candidates { scales.set(lane, candidate.scale) }
-  Batch.new(planes, candidates.size, lane => candidates[lane].start, scales)
+  var batch = Batch.new(planes, candidates.size, lane => candidates[lane].start)
+  for lane, candidate in candidates { batch.scales.set(lane, candidate.scale) }
+  batch
 }
 
 // Returns the levels of each window's sample `at`.
@@ -58,36 +81,46 @@ pub inline fn Batch.levels(self, at: Size) -> Frame {
 
 // Writes the levels of each window's samples, from sample `from` on.
 pub inline fn Batch.write_levels(self, from: Size, edit frames: [Frame]) {
-  for run in @runs[..@run_count - 1] { @lay_run(run, from, edit frames, readings => readings) }
+  @visit_levels(from, edit frames, (_, _) => {})
+}
+
+// Also calls `visit` with each frame's place and levels.
+pub inline fn Batch.visit_levels(self, from: Size, edit frames: [Frame], visit: fn(Size, Frame)) {
+  for run in @runs[..@run_count - 1] { @lay(run, from, edit frames, (_, readings) => readings) }
 
   scales = copy @scales
   last = @runs[@run_count - 1]
   if scales.only_shrink() {
-    @lay_run(last, from, edit frames, readings => scales.shrunk_levels(readings))
+    @lay(last, from, edit frames, (at, readings) => {
+      levels = scales.shrunk_levels(readings)
+      visit(at, levels)
+      levels
+    })
   } else {
-    @lay_run(last, from, edit frames, readings => scales.levels(readings))
+    @lay(last, from, edit frames, (at, readings) => {
+      levels = scales.levels(readings)
+      visit(at, levels)
+      levels
+    })
   }
 }
 
 // Puts a run's readings in its lanes and those after it, and passes each frame through `finish`.
-inline fn Batch.lay_run(
+inline fn Batch.lay(
   self,
   run: Run,
   from: Size,
   edit frames: [Frame],
-  finish: fn(Frame) -> Frame,
+  finish: fn(Size, Frame) -> Frame,
 ) {
-  first_lane = run.first_lane
-  @planes.each_column(run.offset + from, frames.size, (at, columns) => {
-    readings = frame_of(pair => {
-      var column = pairs_of(frames[at][pair])
-      for k in 0..lanes {
-        column[k] = if i32(k) >= first_lane { columns[pair][k] } else { column[k] }
-      }
-
-      row_of(column)
+  if run.first_lane == 0 {
+    @planes.each_column(run.offset + from, frames.size, (at, columns) => {
+      store(edit frames[at], finish(at, frame_of(pair => row_of(columns[pair]))))
     })
-
-    store(edit frames[at], finish(readings))
-  })
+  } else {
+    @planes.each_column(run.offset + from, frames.size, (at, columns) => {
+      readings = frame_of(pair => row_of(run.over(pairs_of(frames[at][pair]), columns[pair])))
+      store(edit frames[at], finish(at, readings))
+    })
+  }
 }

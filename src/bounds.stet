@@ -13,7 +13,7 @@ pub inline fn endpoint_bound(first: Frame, last: Frame, example: Example) -> Cos
   )
 }
 
-const samples_between_checks = 16
+const samples_between_checks = 32
 
 // Every path pairs each of the window's samples with something in the example's envelope there.
 //
@@ -31,11 +31,10 @@ pub simd fn within_example_envelope(
   var bound = no_costs, left = alive
   for from in 0..window.size by samples_between_checks {
     to = min(from + samples_between_checks, window.size)
-    edit frames = window[from..to]
-    batch.write_levels(from, edit frames)
-    for at, range in example.envelope[from..to] {
-      bound = plus(bound, range.span().cost_to(frames[at]))
-    }
+    ranges = example.envelope[from..to]
+    batch.visit_levels(from, edit window[from..to], (at, frame) => {
+      bound = plus(bound, ranges[at].span().cost_to(frame))
+    })
 
     left &= within(bound, limit)
     if left == 0 { break }

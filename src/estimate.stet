@@ -8,8 +8,8 @@ import ./example { Example }
 import ./lanes { Costs, Frame, Mask, Point, first_of, lanes, no_costs, pairs, products, second_of }
 import ./lanes { spread, sum_of, within }
 import ./motion { channels }
-import ./normalise { Sums, gain_bits, least_energy, unit }
-import ./strips { Running, add_frame, no_totals }
+import ./normalise { Scales, gain_bits, least_energy, unit }
+import ./sums { Sums, add_frame }
 
 pub type Floats = [F32; lanes]
 
@@ -68,13 +68,13 @@ pub data Verdict { moving: Costs, near: Costs, totals: [Floats; channels], most_
 // The window's first and last samples are `first` and `last`. Each power is a sample's squares.
 pub inline fn Estimator.judge(
   self,
-  sums: Running,
+  sums: Sums,
   first: Frame,
   last: Frame,
   first_power: Costs,
   last_power: Costs,
 ) -> Verdict {
-  ends = add_frame(no_totals, sum_of(first, last))
+  ends = add_frame(Sums.new().totals, sum_of(first, last))
   agreement = products(products(no_costs, first, spread(@first)), last, spread(@last))
 
   var totals = [[F32(0); lanes]; channels]
@@ -127,8 +127,8 @@ pub inline fn Estimator.judge(
   Verdict { moving, near, totals, most_energy }
 }
 
-inline fn Estimator.judge_exactly(self, sums: Running, first: Frame, last: Frame) -> (Mask, Mask) {
-  scales = Sums.of(sums).scales(@example.length)
+inline fn Estimator.judge_exactly(self, sums: Sums, first: Frame, last: Frame) -> (Mask, Mask) {
+  scales = Scales.of(sums, @example.length)
   ends = endpoint_bound(scales.levels(first), scales.levels(last), @example)
   (scales.moving(), scales.moving() & within(ends, @limit))
 }

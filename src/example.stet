@@ -3,9 +3,8 @@ import ./batch { Batch }
 import ./envelope { Span, blank_span, each_span }
 import ./lanes { Frame, Point, first_lane, first_of, pair_of, pairs, products, second_of, spread }
 import ./lanes { blank_frame, no_costs }
-import ./normalise { Sums }
 import ./planes { Planes }
-import ./sums { Length, Window }
+import ./sums { Length }
 
 // One lane of a Span.
 pub data Range { low: Point, high: Point }
@@ -28,13 +27,11 @@ pub type Example {
 // Returns none if the example is motionless, since it then has no shape to look for.
 pub fn Example.new(planes: Planes, band: Size) -> Example? {
   length = Length(planes.size)
-  var sums = Sums.new()
-  sums.set(0, Window.new(planes, 0, length))
-  scales = sums.scales(length)
-  if scales.moving() == 0 { return none }
+  batch = Batch.starting_at(planes, [0], length)
+  if batch.scales.moving() & batch.occupied == 0 { return none }
 
   var frames = List.filled(length, blank_frame)
-  Batch.new(planes, 1, _ => 0, scales).write_levels(0, edit frames)
+  batch.write_levels(0, edit frames)
 
   var envelope = List<Range>(), suffixes = List.filled(2 * band + 1, blank_span)
   each_span(frames, band, edit suffixes, (_, span) => {

@@ -6,8 +6,7 @@
 import ./lanes { Frame, Mask, Pair, Pairs, Point, differences, lanes, pair_of, pairs, row_of }
 import ./lanes { frame_of, sum_of, zip }
 import ./motion { channels }
-import ./strips { Running }
-import ./sums { Length, Window }
+import ./sums { Length, Sums }
 
 pub const unit = 8000
 pub const gain_bits = 15
@@ -17,36 +16,6 @@ pub const gain_bits = 15
 const still_counts = 50
 
 pub inline fn least_energy(length: Length) -> Int { still_counts * still_counts * length }
-
-// The running sums of each lane's window. A lane that's never set is motionless.
-//
-// They're floats because vectors can divide those. Each is a whole number far below 2^53, as are
-// the means and energies that are made from them, so nothing is rounded.
-pub type Sums { totals: [[F64; lanes]; channels], squares: [F64; lanes] }
-
-pub inline fn Sums.new() -> Sums {
-  Sums { totals: [[0.0; lanes]; channels], squares: [0.0; lanes] }
-}
-
-pub inline fn Sums.of(running: Running) -> Sums {
-  var sums = Sums.new()
-  for channel in 0..channels {
-    for k in 0..lanes { sums.totals[channel][k] = F64(running.totals[channel][k]) }
-  }
-
-  for k in 0..lanes {
-    sums.squares[k] = F64(running.high[k]) * 65_536.0 + F64(running.low[k])
-  }
-
-  sums
-}
-
-pub inline fn Sums.set(edit self, lane: Int, window: Window) {
-  require 0 <= lane < lanes
-
-  for channel in 0..channels { @totals[channel][lane] = F64(window.totals[channel]) }
-  @squares[lane] = F64(window.squares)
-}
 
 // A reading's level is (reading - mean) * gain / 2^gain_bits, to the nearest integer. No reading is
 // further from its mean than the root of the window's energy, so a level is within `unit` of zero.
@@ -83,17 +52,19 @@ pub inline fn Scales.moving(self) -> Mask {
   moving
 }
 
-pub inline fn Sums.scales(self, length: Length) -> Scales {
+// This works in floats because vectors can divide those. Each sum is a whole number far below 2^53,
+// as are the means and energies that are made from them, so nothing is rounded.
+pub inline fn Scales.of(sums: Sums, length: Length) -> Scales {
   // The extra half keeps a quotient well clear of a whole number, so its floor is exact.
   rounding = F64(length / 2) + 0.5
   reciprocal = 1.0 / F64(length)
 
-  var means = [[i32(0); lanes]; channels], energies = copy @squares
+  var means = [[i32(0); lanes]; channels], changes = [0.0; lanes]
   for channel in 0..channels {
     for k in 0..lanes {
-      total = @totals[channel][k]
+      total = F64(sums.totals[channel][k])
       mean = ((total + rounding) * reciprocal).floor()
-      energies[k] += mean * (mean * F64(length) - 2.0 * total)
+      changes[k] += mean * (mean * F64(length) - 2.0 * total)
       means[channel][k] = to_i32(mean)
     }
   }
@@ -101,8 +72,9 @@ pub inline fn Sums.scales(self, length: Length) -> Scales {
   least = F64(least_energy(length))
   var gains = [i32(0); lanes]
   for k in 0..lanes {
-    gain = F64(unit << gain_bits) / energies[k].sqrt()
-    gains[k] = to_i32(if energies[k] >= least { gain } else { 0.0 })
+    energy = F64(sums.high[k]) * 65_536.0 + F64(sums.low[k]) + changes[k]
+    gain = F64(unit << gain_bits) / energy.sqrt()
+    gains[k] = to_i32(if energy >= least { gain } else { 0.0 })
   }
 
   var scales = Scales.new()

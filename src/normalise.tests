@@ -1,27 +1,27 @@
 import random
 import ./batch { Batch }
-import ./lanes { blank_frame, first_of, second_of }
+import ./lanes { blank_frame, first_of, minus, second_of }
 import ./motion { Reading, Sample, max_reading }
 import ./plain
 import ./planes { Planes }
-import ./sums { max_length }
+import ./sums { max_length, power_of }
 
-// Returns the window's gain and means, or none if it's motionless. Each start tries another lane.
-fn scale_of(window: Window) -> (Int, List<Int>)? {
-  lane = window.start % lanes
-  var sums = Sums.new()
-  sums.set(lane, window)
-  scales = sums.scales(window.length)
-  if scales.moving() == 0 { return none }
-  expect scales.moving() == u32(1) << lane
+// Returns the gain and means of a lane's window, or none if it's motionless.
+fn scale_in(sums: Sums, lane: Int, length: Length) -> (Int, List<Int>)? {
+  scales = Scales.of(sums, length)
+  if (scales.moving() >> lane) & 1 == 0 { return none }
   scale = scales.get(lane)
   gain = (Int(first_of(scale.whole)) << gain_bits) + second_of(scale.fraction)
   (gain, scale.means.flat_map(both => [Int(first_of(both)), Int(second_of(both))]))
 }
 
-fn expect_plain_scale(samples: [Sample], window: Window) {
-  inside = samples[window.start..window.start + window.length]
-  expect scale_of(window) == plain.gain(inside).map(gain => (gain, plain.means(inside)))
+fn scale_of(window: [Sample], lane: Int = 0) -> (Int, List<Int>)? {
+  length = Length(window.size)
+  scale_in(Sums.of_windows(Planes.of(window), -lane, length), lane, length)
+}
+
+fn plain_scale(window: [Sample]) -> (Int, List<Int>)? {
+  plain.gain(window).map(gain => (gain, plain.means(window)))
 }
 
 fn noise(edit rng: random.Rng, rest: Int, counts: Int) -> Sample {
@@ -37,11 +37,10 @@ test "a window that has slid has the scale of one that's worked out afresh" (
   length = 2 + Int(extra) % 8
   if samples.size < length { return }
   planes = Planes.of(samples)
-  var window = Window.new(planes, 0, length)
-  expect_plain_scale(samples, window)
-  while window.start + length < samples.size {
-    window.slide()
-    expect_plain_scale(samples, window)
+  for start in 0..samples.size - length + 1 {
+    lane = start % lanes
+    expect scale_in(Sums.of_windows(planes, start - lane, length), lane, length)
+      == plain_scale(samples[start..start + length])
   }
 }
 
@@ -52,12 +51,19 @@ test "a long and violent recording leaves no trace in the sums" {
   samples.grow_by(100, [-max_reading; channels])
 
   planes = Planes.of(samples)
-  var window = Window.new(planes, 0, 100)
-  for _ in 0..200_000 { window.slide() }
-  expect scale_of(window) is not none
-  expect_plain_scale(samples, window)
-  for _ in 0..100 { window.slide() }
-  expect scale_of(window) is none
+  var sums = Sums.of_windows(planes, 0, 100)
+  for start in 1..=200_100 {
+    leaving = frame_of(pair => row_of(planes.column(pair, start - 1)))
+    entering = frame_of(pair => row_of(planes.column(pair, start + 99)))
+    sums.add(differences(entering, leaving), minus(power_of(entering), power_of(leaving)))
+    if start % 300 == 0 { sums.carry() }
+    if start == 200_000 {
+      expect scale_in(sums, 0, 100) is not none
+      expect scale_in(sums, 0, 100) == plain_scale(samples[start..start + 100])
+    }
+  }
+
+  expect scale_in(sums, 0, 100) is none
 }
 
 test "the longest window can hold the largest readings" {
@@ -66,13 +72,12 @@ test "the longest window can hold the largest readings" {
     if at < low_count { [-max_reading; channels] } else { [max_reading; channels] }
   })
 
-  expect_plain_scale(samples, Window.new(Planes.of(samples), 0, max_length))
+  expect scale_of(samples, 15) == plain_scale(samples)
 }
 
 test "motion begins at 50 counts" {
-  expect scale_of(Window.new(Planes.of([[49, 0, 0, 0, 0, 9], [-49, 0, 0, 0, 0, 9]]), 0, 2)) is none
-  expect scale_of(Window.new(Planes.of([[50, 0, 0, 0, 0, 9], [-50, 0, 0, 0, 0, 9]]), 0, 2))
-    is not none
+  expect scale_of([[49, 0, 0, 0, 0, 9], [-49, 0, 0, 0, 0, 9]]) is none
+  expect scale_of([[50, 0, 0, 0, 0, 9], [-50, 0, 0, 0, 0, 9]]) is not none
 }
 
 test "a mean that's on the edge of rounding is exact at any length" (
@@ -88,24 +93,18 @@ test "a mean that's on the edge of rounding is exact at any length" (
     for at in 0..higher { samples[at][channel] = low + 1 }
   }
 
-  expect_plain_scale(samples, Window.new(Planes.of(samples), 0, length))
+  expect scale_of(samples, 15) == plain_scale(samples)
 }
 
 // The wrapping arithmetic of every later stage relies on this limit.
 fn expect_plain_levels(samples: [Sample], length: Length) {
   count = min(lanes, samples.size - length + 1)
   planes = Planes.of(samples)
-  var window = Window.new(planes, 0, length), sums = Sums.new()
-  for lane in 0..count {
-    if lane > 0 { window.slide() }
-    sums.set(lane, window)
-  }
-
-  scales = sums.scales(length)
   var frames = List.filled(length, blank_frame)
-  Batch.new(planes, count, lane => lane, scales).write_levels(0, edit frames)
-  for lane in 0..lanes {
-    moving = if lane < count { plain.levels(samples[lane..lane + length]) } else { none }
+  Batch.starting_at(planes, List.filled_by(count, lane => Size(lane)), length)
+    .write_levels(0, edit frames)
+  for lane in 0..count {
+    moving = plain.levels(samples[lane..lane + length])
     expected = moving else List.filled(length, [0; channels])
     for at, frame in frames {
       for channel in 0..channels {

@@ -1,17 +1,14 @@
 import ./batch { Batch }
 import ./lanes { blank_frame }
 import ./motion
-import ./normalise { Sums }
 import ./plain
 import ./planes { Planes }
 import ./recordings { Stretch, recording }
-import ./sums { Length, Window }
 
 // Returns whether the peaks leave the window that starts at `start`, if it moves.
 fn leaves(planes: Planes, start: Size, example: Example, limit: Int) -> Bool {
-  var sums = Sums.new(), window = List.filled(example.length, blank_frame)
-  sums.set(0, Window.new(planes, start, example.length))
-  Batch.new(planes, 1, _ => start, sums.scales(example.length)).write_levels(0, edit window)
+  var window = List.filled(example.length, blank_frame)
+  Batch.starting_at(planes, [start], example.length).write_levels(0, edit window)
 
   // With no share to be on course for, it tries every peak.
   peaks = peaks_of(example).map(peak => Peak { ..peak, share: 0.0 })

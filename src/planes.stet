@@ -25,20 +25,23 @@ pub fn Loader.new(samples: Size) -> Loader {
 pub simd fn Loader.add_block(edit self, bytes: [u8]) {
   require bytes.size == 2 * block_readings
 
-  for at in 0..block_samples / lanes { @add_samples(bytes[4 * pairs * lanes * at..], 0) }
-  @add_samples(bytes[4 * pairs * (block_samples - lanes)..], lanes - block_samples % lanes)
+  start = @by_pair[0].size
+  for edit plane in @by_pair { plane.grow_by(block_samples, 0) }
+  split(bytes, edit @by_pair[0][start..], edit @by_pair[1][start..], edit @by_pair[2][start..])
 }
 
-// Adds the first sixteen samples, apart from those that it's told to skip.
-inline fn Loader.add_samples(edit self, bytes: [u8], skipped: Size) {
-  require bytes.size >= 4 * pairs * lanes, skipped < lanes
+inline fn split(bytes: [u8], edit a: [Pair], edit b: [Pair], edit c: [Pair]) {
+  require bytes.size == 2 * block_readings
+  require a.size == block_samples, b.size == block_samples, c.size == block_samples
 
-  var stored: [Pair; pairs * lanes] = [0; pairs * lanes]
-  for k in 0..pairs * lanes { stored[k] = bytes.load_le32(4 * k) }
-  for pair in 0..pairs {
-    var column: Pairs = [0; lanes]
-    for k in 0..lanes { column[k] = stored[pairs * k + pair] }
-    @by_pair[pair].extend(column[skipped..])
+  // The last sixteen samples overlap those before them.
+  for step in 0..block_samples.ceil_div(lanes) {
+    at = min(step * lanes, block_samples - lanes)
+    var stored: [Pair; pairs * lanes] = [0; pairs * lanes]
+    for k in 0..pairs * lanes { stored[k] = bytes.load_le32(4 * (pairs * at + k)) }
+    for k in 0..lanes { a[at + k] = stored[pairs * k] }
+    for k in 0..lanes { b[at + k] = stored[pairs * k + 1] }
+    for k in 0..lanes { c[at + k] = stored[pairs * k + 2] }
   }
 }
 
@@ -74,9 +77,9 @@ pub inline fn Planes.each_column(self, from: Int, count: Size, visit: fn(Size, [
   }
 }
 
-// Returns one pair of channels of sixteen samples. Any after the last sample mean nothing.
-pub inline fn Planes.column(self, pair: Int, at: Size) -> Pairs {
-  column_at(@by_pair[pair], @first + min(at, @size))
+// Returns one pair of channels of sixteen samples. Any outside the planes mean nothing.
+pub inline fn Planes.column(self, pair: Int, at: Int) -> Pairs {
+  column_at(@by_pair[pair], @first + at)
 }
 
 inline fn column_at(plane: [Pair], at: Size) -> Pairs {

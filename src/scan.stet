@@ -5,12 +5,11 @@ import ./distance { Distance, cost_limit, distance_of }
 import ./envelope { Span, blank_span }
 import ./example { Example }
 import ./lanes { Costs, Frame, Mask, blank_frame, each_lane, lanes, no_costs, within }
-import ./normalise { Sums }
 import ./peaks { Peak, peaks_of, within_peaks }
 import ./planes { Planes }
 import ./quick_warp { can_warp_quickly, quick_warp }
 import ./screen { Screen }
-import ./sums { Length, Window }
+import ./sums { Length }
 import ./warp { warp }
 
 // `band` is how many samples a window may run ahead of the example, or behind it.
@@ -124,15 +123,8 @@ fn Scan.screen(edit self) -> List<Size> {
 // Returns the windows that no bound rules out, of those with these starts.
 simd fn Scan.bound(edit self, starts: [Size]) -> List<Candidate> {
   var candidates = List<Candidate>()
-  var window = Window.new(@planes, starts.first() else return candidates, @query.length)
   for group in starts.chunks(lanes) {
-    var sums = Sums.new()
-    for lane, start in group {
-      window.move_to(start)
-      sums.set(lane, window)
-    }
-
-    batch = Batch.new(@planes, group.size, lane => group[lane], sums.scales(@query.length))
+    batch = Batch.starting_at(@planes, group, @query.length)
     var alive = @tally.sift(:motionless, batch.occupied, batch.scales.moving())
     if alive != 0 and @query.method is :pruned { alive = @prune(batch, alive) }
     each_lane(alive, lane => {

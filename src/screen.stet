@@ -9,11 +9,12 @@
 import ./estimate { Estimator, Floats, Verdict, gain_error }
 import ./example { Example }
 import ./lanes { Costs, Mask, blank_frame, channel_of, lanes, minus, no_costs, pairs }
-import ./lanes { plus, products }
+import ./lanes { differences, plus }
 import ./motion { channels }
 import ./normalise { unit }
 import ./planes { Planes }
-import ./strips { Running, Strips, add_frame, no_totals }
+import ./strips { Strips }
+import ./sums { Sums, add_frame, power_of }
 
 // Where the mean of a block's levels can be at no cost, with levels divided by `unit`.
 data Probe { low: [F32; channels], high: [F32; channels] }
@@ -76,10 +77,10 @@ pub simd fn Screen.run(self, planes: Planes, example: Example, limit: i32) -> Sc
 
   // Each slide adds a window's last sample, and takes away the one before its first.
   strips.load(length)
-  var sums = Running {}, firsts = strips.cursor(0), lasts = strips.cursor(0)
+  var sums = Sums.new(), firsts = strips.cursor(0), lasts = strips.cursor(0)
   for _ in 0..length - 1 {
     frame = strips.next(edit lasts)
-    sums.slide(frame, blank_frame, products(no_costs, frame, frame))
+    sums.add(frame, power_of(frame))
   }
 
   // This is a ring, whose oldest block is at `oldest`.
@@ -96,8 +97,8 @@ pub simd fn Screen.run(self, planes: Planes, example: Example, limit: i32) -> Sc
     var group = Group {}
     for _ in 0..width {
       (head, tail) = (strips.next(edit firsts), strips.next(edit lasts))
-      (head_power, tail_power) = (products(no_costs, head, head), products(no_costs, tail, tail))
-      sums.slide(tail, leaving, minus(tail_power, leaving_power))
+      (head_power, tail_power) = (power_of(head), power_of(tail))
+      sums.add(differences(tail, leaving), minus(tail_power, leaving_power))
       (leaving, leaving_power) = (head, head_power)
       group.add(estimator.judge(sums, head, tail, head_power, tail_power))
     }
@@ -158,7 +159,7 @@ inline fn greater(a: F32, b: F32) -> F32 {
 
 // Returns the totals that a window would have if all of it had this block's mean.
 inline fn block_totals(strips: Strips, start: Size, width: Size, length: Size) -> Table {
-  var totals = no_totals, cursor = strips.cursor(start)
+  var totals = Sums.new().totals, cursor = strips.cursor(start)
   for _ in 0..width { totals = add_frame(totals, strips.next(edit cursor)) }
 
   var stretched: Table = [[0.0; lanes]; channels]
