@@ -3,7 +3,10 @@
 import ./batch { Batch }
 import ./envelope { Span, each_span }
 import ./example { Example }
-import ./lanes { Costs, Frame, Mask, cost_between, no_costs, plus, spread, within }
+import ./lanes {
+  Costs, Frame, Mask, Row, cost_between, lanes, no_costs, plus, row_of, row_products,
+}
+import ./lanes { spread, within }
 
 // Every path pairs the two first samples, and the two last ones.
 pub inline fn endpoint_bound(first: Frame, last: Frame, example: Example) -> Costs {
@@ -33,7 +36,7 @@ pub simd fn within_example_envelope(
     to = min(from + samples_between_checks, window.size)
     ranges = example.envelope[from..to]
     batch.visit_levels(from, edit window[from..to], (at, frame) => {
-      bound = plus(bound, ranges[at].span().cost_to(frame))
+      bound = plus(bound, ranges[at].cost_to(frame))
     })
 
     left &= within(bound, limit)
@@ -50,20 +53,22 @@ pub simd fn window_envelope_bound(
   edit suffixes: [Span],
 ) -> Costs {
   var bound = no_costs
-  each_window_envelope_term(window, example, edit suffixes, (_, term) => {
-    bound = plus(bound, term)
+  each_window_envelope_gap(window, example, edit suffixes, (_, gaps) => {
+    bound = row_products(bound, gaps, gaps)
   })
 
   bound
 }
 
-pub inline fn each_window_envelope_term(
+// Calls `visit` with each of the example's samples, once for each pair of channels.
+pub inline fn each_window_envelope_gap(
   window: [Frame],
   example: Example,
   edit suffixes: [Span],
-  visit: fn(Int, Costs),
+  visit: fn(Int, Row),
 ) {
-  each_span(window, example.band, edit suffixes, (at, span) => {
-    visit(at, span.cost_to(spread(example.levels[at])))
+  levels = example.levels[..window.size]
+  each_span(window, example.band, edit suffixes, (pair, at, span) => {
+    visit(at, span.gaps_to(row_of([levels[at][pair]; lanes])))
   })
 }

@@ -2,14 +2,19 @@
 import ./batch { Batch }
 import ./envelope { Span, blank_span, each_span }
 import ./lanes { Frame, Point, first_lane, first_of, pair_of, pairs, products, second_of, spread }
-import ./lanes { blank_frame, no_costs }
+import ./lanes { Costs, blank_frame, frame_of, no_costs, pairs, pairs_of }
 import ./planes { Planes }
 import ./sums { Length }
 
-// One lane of a Span.
+// The example's envelope at one position.
 pub data Range { low: Point, high: Point }
 
-pub inline fn Range.span(self) -> Span { Span { low: spread(@low), high: spread(@high) } }
+// Returns the squared distance from the frame to the nearest point of the range.
+pub inline fn Range.cost_to(self, frame: Frame) -> Costs {
+  (low, high) = (spread(@low), spread(@high))
+  gaps = frame_of(pair => Span { low: low[pair], high: high[pair] }.gaps_to(frame[pair]))
+  products(no_costs, gaps, gaps)
+}
 
 // The squared distance from levels w to this sample's is |w|^2 + w . `doubled` + `power`.
 // `doubled` is the sample's levels times -2.
@@ -33,9 +38,11 @@ pub fn Example.new(planes: Planes, band: Size) -> Example? {
   var frames = List.filled(length, blank_frame)
   batch.write_levels(0, edit frames)
 
-  var envelope = List<Range>(), suffixes = List.filled(2 * band + 1, blank_span)
-  each_span(frames, band, edit suffixes, (_, span) => {
-    envelope.push(Range { low: first_lane(span.low), high: first_lane(span.high) })
+  var envelope = List.filled(length, Range { low: [0; pairs], high: [0; pairs] })
+  var suffixes = List.filled(2 * band + 1, blank_span)
+  each_span(frames, band, edit suffixes, (pair, at, span) => {
+    envelope[at].low[pair] = pairs_of(span.low)[0]
+    envelope[at].high[pair] = pairs_of(span.high)[0]
   })
 
   Example { length, band, levels: frames.map(first_lane), envelope, columns: frames.map(column_of) }

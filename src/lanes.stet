@@ -74,38 +74,42 @@ pub inline fn store(edit place: Frame, frame: Frame) {
 }
 
 // Applies `f` to each level of `a` and the same level of `b`.
+pub inline fn zip_rows(a: Row, b: Row, f: fn(i16, i16) -> i16) -> Row {
+  var row: Row = [0; 2 * lanes]
+  for k in 0..2 * lanes { row[k] = f(a[k], b[k]) }
+  row
+}
+
 pub inline fn zip(a: Frame, b: Frame, f: fn(i16, i16) -> i16) -> Frame {
-  frame_of(pair => {
-    var row: Row = [0; 2 * lanes]
-    for k in 0..2 * lanes { row[k] = f(a[pair][k], b[pair][k]) }
-    row
-  })
+  frame_of(pair => zip_rows(a[pair], b[pair], f))
 }
 
 // Returns a frame that has the point in every lane.
 pub inline fn spread(point: Point) -> Frame { frame_of(pair => row_of([point[pair]; lanes])) }
 
-// Multiplies two frames channel by channel, and adds each lane's products to its sum.
-pub inline fn products(sums: Costs, a: Frame, b: Frame) -> Costs {
-  var totals = sums
-  for pair in 0..pairs {
-    for k in 0..lanes {
-      first = i32(a[pair][2 * k]) * i32(b[pair][2 * k])
-      second = i32(a[pair][2 * k + 1]) * i32(b[pair][2 * k + 1])
-      totals[k] = totals[k] +% (first +% second)
-    }
+// Multiplies two rows channel by channel, and adds each lane's products to its sum.
+pub inline fn row_products(sums: Costs, a: Row, b: Row) -> Costs {
+  var totals = no_costs
+  for k in 0..lanes {
+    first = i32(a[2 * k]) * i32(b[2 * k])
+    second = i32(a[2 * k + 1]) * i32(b[2 * k + 1])
+    totals[k] = sums[k] +% (first +% second)
   }
 
   totals
+}
+
+pub inline fn products(sums: Costs, a: Frame, b: Frame) -> Costs {
+  row_products(row_products(row_products(sums, a[0], b[0]), a[1], b[1]), a[2], b[2])
 }
 
 pub inline fn sum_of(a: Frame, b: Frame) -> Frame { zip(a, b, (x, y) => x +% y) }
 
 pub inline fn differences(a: Frame, b: Frame) -> Frame { zip(a, b, (x, y) => x -% y) }
 
-pub inline fn lower(a: Frame, b: Frame) -> Frame { zip(a, b, (x, y) => min(x, y)) }
+pub inline fn lower(a: Row, b: Row) -> Row { zip_rows(a, b, (x, y) => min(x, y)) }
 
-pub inline fn higher(a: Frame, b: Frame) -> Frame { zip(a, b, (x, y) => max(x, y)) }
+pub inline fn higher(a: Row, b: Row) -> Row { zip_rows(a, b, (x, y) => max(x, y)) }
 
 // Returns the squared distance between two frames, over all channels.
 pub inline fn cost_between(a: Frame, b: Frame) -> Costs {

@@ -63,7 +63,7 @@ pub simd fn quick_warp(
       }
 
       if done == last {
-        best = plus(best, example.envelope[last].span().cost_to(window[last]))
+        best = plus(best, example.envelope[last].cost_to(window[last]))
       }
 
       finished &= within(plus(best, powers), limit)

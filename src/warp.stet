@@ -3,11 +3,11 @@
 // A path pairs the first samples of the window and the example, steps on in one or both, and ends
 // by pairing their last samples. It never pairs samples that are more than `band` apart. The
 // window's cost is the least sum of squared distances along any path.
-import ./bounds { each_window_envelope_term }
+import ./bounds { each_window_envelope_gap }
 import ./envelope { Span }
 import ./example { Example }
 import ./lanes { Costs, Frame, Mask, cost_between, greatest, lanes, least, minus, no_costs }
-import ./lanes { plus, spread, within }
+import ./lanes { plus, row_products, spread, within }
 
 // This is above every threshold's limit. A path that costs more is only known to cost at least this
 // much, which keeps the sums within 32 bits.
@@ -18,14 +18,13 @@ const out_of_reach: Costs = [1 << 28; lanes]
 data Floors { window: List<Costs>, example: List<Costs> }
 
 inline fn Floors.of(window: [Frame], example: Example, edit suffixes: [Span]) -> Floors {
-  var floors = Floors { window: [], example: [] }
+  var floors = Floors { window: [], example: List.filled(window.size, no_costs) }
   floors.window.reserve(window.size)
-  floors.example.reserve(window.size)
-  for at, frame in window {
-    floors.window.push(example.envelope[at].span().cost_to(frame))
-  }
+  for at, frame in window { floors.window.push(example.envelope[at].cost_to(frame)) }
+  each_window_envelope_gap(window, example, edit suffixes, (at, gaps) => {
+    floors.example[at] = row_products(floors.example[at], gaps, gaps)
+  })
 
-  each_window_envelope_term(window, example, edit suffixes, (_, term) => floors.example.push(term))
   floors
 }
 
