@@ -15,7 +15,9 @@ const stretch_draws = block_draws / stretches
 
 // A stretch is made in whole squares of 8 by 8, so it runs a little way into the next.
 const squares = stretch_draws.ceil_div(stretches)
-pub const words_size = block_draws + squares * stretches - stretch_draws
+
+// This has room for the last square, and is a whole number of any vector.
+pub const padded_draws = block_draws.round_up(32)
 
 type State = [u64; 4]
 
@@ -72,7 +74,7 @@ pub simd fn Draws.reserve(edit rng: random.Rng) -> Draws {
 
 // Writes the word that decides each draw, in order.
 pub simd fn Draws.write_words(self, edit words: [u64]) {
-  require words.size == words_size
+  require words.size == padded_draws
 
   var a = copy @starts[0], b = copy @starts[1], c = copy @starts[2], d = copy @starts[3]
   for square in 0..squares {
@@ -105,7 +107,7 @@ pub inline fn normal_pair(word: u64) -> (F32, F32) {
 
 test "the draws are those of one generator, which is left just after them" (seed: Int) {
   var plain = random.new(seed), leaping = random.new(seed)
-  var words = List<u64>.filled(words_size, 0)
+  var words = List<u64>.filled(padded_draws, 0)
   Draws.reserve(edit leaping).write_words(edit words)
   for word in words[..block_draws] { expect normal_pair(word) == plain.normal32_pair() }
   expect state_of(leaping) == state_of(plain)

@@ -25,7 +25,7 @@ pub fn schedule(seed: Int, count: SessionCount, minutes: Minutes) -> List<Sessio
 }
 
 // Each core simulates this many blocks at a time.
-const usual_stint_blocks = 24
+const usual_stint_blocks = 45
 
 // After this many blocks, footwork has nearly always forgotten how it began, down to its last bit.
 const usual_warm_up_blocks = 2

@@ -3,7 +3,7 @@
 // Each block is first planned, which is quick and has to be done in order. Performing the plan is
 // nearly all of the work.
 import random
-import ./draws { Draws, block_draws, normal_pair, words_size }
+import ./draws { Draws, block_draws, normal_pair, padded_draws }
 import ./motion { Block, Reading, block_samples, channels, max_reading }
 import ./motion { samples_per_second }
 import ./schedule { Events, Played, Schedule, swing_reach }
@@ -42,7 +42,7 @@ pub fn Planner.next_plan(edit self) -> Plan {
   Plan { events, draws: Draws.reserve(edit @rng), grip }
 }
 
-// The grip eases from 1 in the hand to 0 on the bench.
+// The grip eases toward its hold, which is 1 in the hand and 0 on the bench.
 inline fn eased(grip: F64, hold: F64) -> F64 { grip + 0.04 * (hold - grip) }
 
 // Footwork is a damped spring that's pushed at random, and sways about once a second.
@@ -51,28 +51,34 @@ pub data Footwork {
   speed: [F64; channels] = [0.0; channels],
 }
 
-// Space that each block uses in turn. `counts` has a float for each reading, and `holds` has the
-// grip that the player is easing toward at each sample.
-pub type Stage { words: List<u64>, holds: List<F64>, counts: List<F64> }
+// Space that each block uses in turn. Each list has a number for each reading.
+pub type Stage { words: List<u64>, pushes: List<F32>, noises: List<F32>, counts: List<F64> }
 
 pub fn Stage.new() -> Stage {
   Stage {
-    words: List.filled(words_size, 0),
-    holds: List.filled(block_samples, 0.0),
-    counts: List.filled(block_draws + width - channels, 0.0),
+    words: List.filled(padded_draws, 0),
+    pushes: List.filled(padded_draws, 0.0),
+    noises: List.filled(padded_draws, 0.0),
+    counts: List.filled(padded_draws, 0.0),
   }
 }
 
 // Moves the footwork on to the block's end.
 pub simd fn Stage.rehearse(edit self, plan: Plan, edit footwork: Footwork) {
-  start = plan.events.start
-  @holds.fill(1.0)
-  for rest in plan.events.rests {
-    @holds[max(rest.from - start, 0)..min(rest.to - start, block_samples)].fill(0.0)
+  plan.draws.write_words(edit @words)
+
+  // In most blocks the grip has settled in the hand, and needn't be worked out for each sample.
+  if plan.events.rests.is_empty() and eased(plan.grip, 1.0) == plan.grip {
+    return @background(plan.grip, edit footwork, (grip, _) => grip)
   }
 
-  plan.draws.write_words(edit @words)
-  background(@words, @holds, plan.grip, edit footwork, edit @counts)
+  start = plan.events.start
+  var holds = [1.0; block_samples]
+  for rest in plan.events.rests {
+    holds[max(rest.from - start, 0)..min(rest.to - start, block_samples)].fill(0.0)
+  }
+
+  @background(plan.grip, edit footwork, (grip, at) => eased(grip, holds[at]))
 }
 
 // Also replaces the block's contents.
@@ -83,42 +89,49 @@ pub fn Stage.perform(edit self, plan: Plan, edit footwork: Footwork, edit block:
   block.swings = plan.events.contacts()
 }
 
-// This many samples have a whole number of vectors' worth of draws.
+// Normal numbers are made two vectors at a time, so that one can go on while the other waits.
+const row_draws = 32
+
+// The samples of a batch are unrolled, and their numbers are made this far ahead of them.
 const batch_samples = 8
-const batch_draws = batch_samples * channels
-const batches = block_samples / batch_samples
+const draws_ahead = 3 * batch_samples * channels
 
 // Writes the counts that come from gravity, footwork and the sensor's noise.
-simd fn background(
-  words: [u64],
-  holds: [F64],
+inline fn Stage.background(
+  edit self,
   first_grip: F64,
   edit footwork: Footwork,
-  edit counts: [F64],
+  next_grip: fn(F64, Int) -> F64,
 ) {
-  require words.size == words_size, holds.size == block_samples
-  require counts.size == block_draws + width - channels
+  words = @words[..padded_draws]
+  edit pushes = @pushes[..padded_draws]
+  edit noises = @noises[..padded_draws]
+  edit counts = @counts[..padded_draws]
 
-  var sway: Counts = [0.0; width], speed: Counts = [0.0; width], grip = first_grip
+  var sway: Counts = [0.0; width], speed: Counts = [0.0; width], grip: Counts = [first_grip; width]
   for k in 0..channels { (sway[k], speed[k]) = (footwork.sway[k], footwork.speed[k]) }
 
-  // Each sample waits for the one before, so the next batch's numbers are made meanwhile.
-  var next = Normals.of(words[..batch_draws])
-  for batch in 0..batches {
-    normals = next
-    next = Normals.of(words[min(batch + 1, batches - 1) * batch_draws..][..batch_draws])
+  var drawn: Size = 0
+  for batch in 0..block_samples / batch_samples {
+    // Each sample waits for the one before, which leaves the processor time for this.
+    while drawn < min(batch * batch_samples * channels + draws_ahead, block_draws) {
+      var push = [F32(0); row_draws], noise = [F32(0); row_draws]
+      for k in 0..row_draws { (push[k], noise[k]) = normal_pair(words[drawn + k]) }
+      for k in 0..row_draws { pushes[drawn + k] = push[k] }
+      for k in 0..row_draws { noises[drawn + k] = noise[k] }
+      drawn += row_draws
+    }
+
     for step in 0..batch_samples {
       at = batch * batch_samples + step
-      grip = eased(grip, holds[at])
-      pushes = sample_of(normals.pushes, step)
-      noises = sample_of(normals.noises, step)
       var sample: Counts = [0.0; width]
       for k in 0..width {
+        grip[k] = next_grip(grip[k], at)
         spring = 0.004 * sway[k] + 0.08 * speed[k]
-        speed[k] += footwork_push * F64(pushes[k]) - spring
+        speed[k] += footwork_push * F64(pushes[at * channels + k]) - spring
         sway[k] += speed[k]
-        gravity = grip * (held[k] + sway[k]) + (1.0 - grip) * lying[k]
-        sample[k] = gravity + sensor_noise * F64(noises[k])
+        gravity = grip[k] * (held[k] + sway[k]) + (1.0 - grip[k]) * lying[k]
+        sample[k] = gravity + sensor_noise * F64(noises[at * channels + k])
       }
 
       // The next sample overwrites the unused floats.
@@ -127,34 +140,6 @@ simd fn background(
   }
 
   for k in 0..channels { (footwork.sway[k], footwork.speed[k]) = (sway[k], speed[k]) }
-}
-
-// A batch's normal numbers, sixteen to a vector.
-type Numbers = [[F32; 16]; batch_draws / 16]
-type Normals { pushes: Numbers, noises: Numbers }
-
-inline fn Normals.of(words: [u64]) -> Normals {
-  require words.size == batch_draws
-
-  var pushes: Numbers = [[0.0; 16]; batch_draws / 16]
-  var noises: Numbers = [[0.0; 16]; batch_draws / 16]
-  for row in 0..batch_draws / 16 {
-    for k in 0..16 {
-      (pushes[row][k], noises[row][k]) = normal_pair(words[16 * row + k])
-    }
-  }
-
-  Normals { pushes, noises }
-}
-
-inline fn sample_of(numbers: Numbers, step: Int) -> [F32; width] {
-  var sample = [F32(0); width]
-  for k in 0..width {
-    draw = min(step * channels + k, batch_draws - 1)
-    sample[k] = numbers[draw / 16][draw % 16]
-  }
-
-  sample
 }
 
 // The time of each sample that a swing reaches, in seconds from contact, and a few more.
@@ -196,12 +181,14 @@ inline fn swing_sample(seconds: F64) -> Int {
 simd fn sense(counts: [F64], edit readings: [Reading]) {
   require counts.size >= block_draws, readings.size == block_draws
 
-  for at in 0..block_draws by 16 {
-    var row: [Reading; 16] = [0; 16]
-    for k in 0..16 {
+  // The last row overlaps the one before it.
+  for step in 0..block_draws.ceil_div(32) {
+    at = min(32 * step, block_draws - 32)
+    var row: [Reading; 32] = [0; 32]
+    for k in 0..32 {
       row[k] = Reading(counts[at + k].round().to_int_clamped(-max_reading, max_reading))
     }
 
-    for k in 0..16 { readings[at + k] = row[k] }
+    for k in 0..32 { readings[at + k] = row[k] }
   }
 }
