@@ -1,5 +1,5 @@
 // An archive of practice sessions, in one file.
-import file_changes
+import file_changes { Writer }
 import io
 import ./layout { Session, block_bytes, decode_block, decode_header, encode_header }
 import ./layout { header_bytes, preamble_bytes, sound_readings }
@@ -13,13 +13,13 @@ pub fn blocks_in(session: Session) -> Size { session.minutes * blocks_per_minute
 
 pub fn samples_in(session: Session) -> Size { session.minutes * blocks_per_minute * block_samples }
 
-// An archive whose header has been written. It needs all of its blocks, in order.
-pub type Draft { writer: file_changes.Writer }
+// An archive whose header has been written.
+pub type Draft { writer: Writer }
 
 pub fn Draft.add(edit self, blocks: [u8]) { @writer.add(blocks) }
 
-// Replaces the file, all at once, with the draft that `fill` hands back.
-pub fn save<E>(path: Path, sessions: [Session], fill: fn(take Draft) -> Draft fails E | io.Error) {
+// Replaces the file, all at once. `add_blocks` has to add every block's bytes, in order.
+pub fn save(path: Path, sessions: [Session], add_blocks: fn(edit Draft) fails io.Error) {
   // A Writer refuses every device, but /dev/null has to be accepted. It keeps nothing.
   if io.stat(path)?.kind == :char_device {
     return io.save_with(path, _ => {})
@@ -27,7 +27,8 @@ pub fn save<E>(path: Path, sessions: [Session], fill: fn(take Draft) -> Draft fa
 
   file_changes.save_by_writer(path, (edit writer) => {
     writer.add(encode_header(sessions))
-    draft = fill(Draft { writer: writer.take() })
+    var draft = Draft { writer: writer.take() }
+    add_blocks(edit draft)
     writer = take draft.writer
   })
 }

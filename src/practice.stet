@@ -1,5 +1,6 @@
 // Fills an archive with simulated practice.
 import cores
+import parallel
 import random
 import time { Date }
 import ./archive { blocks_in }
@@ -30,38 +31,45 @@ const usual_stint_blocks = 45
 // After this many blocks, footwork has nearly always forgotten how it began, down to its last bit.
 const usual_warm_up_blocks = 2
 
+// The core that writes and plans can't keep up with more than this many.
+const most_performers = 6
+
 // Some consecutive blocks of one session, which a core can simulate by itself.
 //
 // The footwork at their start depends on all that went before, so it's guessed, by rehearsing the
 // blocks in `warm_up` from a standstill. The guess is checked before the bytes are written.
-type Stint { first_number: Size, begins_session: Bool, warm_up: List<Plan>, plans: List<Plan> }
-
-type Performance {
-  stint: Stint,
-  first_footwork: Footwork,
-  last_footwork: Footwork,
-  bytes: List<u8>,
+type Stint {
+  first_number: Size = 0,
+  begins_session: Bool = true,
+  warm_up: List<Plan> = [],
+  plans: List<Plan> = [],
 }
 
-fn Stint.perform(take self, known_footwork: Footwork?) -> Performance {
+// A stint, with the space to perform it in and what came of it. Each is used for one after another.
+type Slot {
+  stint: Stint = Stint {},
+  first_footwork: Footwork = Footwork {},
+  last_footwork: Footwork = Footwork {},
+  bytes: List<u8> = [],
+}
+
+fn Slot.perform(edit self, known_footwork: Footwork?) {
+  @bytes.grow_to(@stint.plans.size * block_bytes, 0)
+  @bytes.truncate(@stint.plans.size * block_bytes)
+  if @stint.plans.is_empty() { return }
+
   var stage = Stage.new(), block = Block.blank(), footwork = known_footwork else Footwork {}
   if known_footwork is none {
-    for plan in @warm_up { stage.rehearse(plan, edit footwork) }
+    for plan in @stint.warm_up { stage.rehearse(plan, edit footwork) }
   }
 
-  first_footwork = footwork
-  var bytes = List<u8>.filled(@plans.size * block_bytes, 0)
-  for place, plan in @plans {
+  @first_footwork = footwork
+  for place, plan in @stint.plans {
     stage.perform(plan, edit footwork, edit block)
-    encode_block(block, @first_number + place, edit bytes.chunk(place, block_bytes))
+    encode_block(block, @stint.first_number + place, edit @bytes.chunk(place, block_bytes))
   }
 
-  Performance { stint: self, first_footwork, last_footwork: footwork, bytes }
-}
-
-// Performs the stint again if it didn't begin with the footwork that the one before it ended with.
-fn Performance.following(take self, footwork: Footwork) -> Performance {
-  if @stint.begins_session or @first_footwork == footwork { self } else { @stint.perform(footwork) }
+  @last_footwork = footwork
 }
 
 pub data Division {
@@ -98,23 +106,30 @@ fn Stints.next(edit self) -> Stint? {
   Stint { first_number, begins_session, warm_up, plans }
 }
 
-// The archive is the same however the work is divided.
+// The archive is the same however the work is divided. One core writes a set of stints and plans
+// their successors, while the others perform a second set.
 pub fn generate(path: Path, seed: Int, sessions: [Session], division: Division = Division {}) {
-  archive.save(path, sessions, (take draft) => {
-    ((full_draft, _), _) = cores.fold_stream(
-      Stints { seed, block_counts: sessions.map(blocks_in), division },
-      Stints.next,
-      :in_order,
-      (draft, Footwork {}),
-      (take stint) => stint.perform(none),
-      (edit state, take guessed) => {
-        performance = guessed.following(state.1)
-        state.0.add(performance.bytes)
-        state.1 = performance.last_footwork
-      },
-    )
+  var stints = Stints { seed, block_counts: sessions.map(blocks_in), division }
+  performers = (cores.count() - 1).clamp(3, most_performers)
+  var planned = List.filled_by(performers, _ => Slot { stint: stints.next() else Stint {} })
+  var performed = List.filled(performers, Slot {}), footwork = Footwork {}
+  archive.save(path, sessions, (edit draft) => {
+    while not (planned[0].stint.plans.is_empty() and performed[0].stint.plans.is_empty()) {
+      _ = parallel.both_complete(
+        () => for edit slot in performed {
+          if not slot.stint.begins_session and slot.first_footwork != footwork {
+            slot.perform(footwork)
+          }
 
-    full_draft
+          footwork = slot.last_footwork
+          draft.add(slot.bytes)
+          slot.stint = stints.next() else Stint {}
+        },
+        () => planned.parallel_each((_, edit slot) => slot.perform(none)),
+      )
+
+      swap(edit planned, edit performed)
+    }
   })
 }
 

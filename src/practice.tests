@@ -20,5 +20,8 @@ test "an archive is the plain simulator's, however the work is divided" {
 test "the usual warm-up guesses the footwork, so a stint isn't performed twice" {
   var stints = Stints { seed: 1, block_counts: [6], division: Division { stint_blocks: 5 } }
   (some(first), some(second)) = (stints.next(), stints.next()) else panic("there are two stints")
-  expect second.perform(none).first_footwork == first.perform(none).last_footwork
+  var earlier = Slot { stint: first }, later = Slot { stint: second }
+  earlier.perform(none)
+  later.perform(none)
+  expect later.first_footwork == earlier.last_footwork
 }
