@@ -1,39 +1,36 @@
-// Dynamic time warping in seven instructions a cell, where src/warp.stet takes eleven.
+// Dynamic time warping in seven instructions a cell, where src/warp.stet takes eleven. It also
+// skips the cells that are over the limit in every lane, at either side of the band.
 //
-// A hit gets exactly the same cost here. But this looks only now and then at whether a window can
-// be abandoned, so it can't always tell which stage a miss is to be counted at.
+// A hit gets exactly the same cost here. But this doesn't weigh what's to come at each sample, so
+// it can't always tell which stage a miss is to be counted at.
 import ./example { Column, Example }
-import ./lanes {
-  Costs, Frame, Mask, lanes, least, no_costs, pairs, plus, products, spread, store, within,
-}
-import ./warp { Warped }
-
-// Nothing here caps a cost, so this says for which windows none can overflow.
-//
-// Any cell can be reached by pairing one series's first sample with up to `band` of the other's,
-// and then stepping on in both. A pairing costs at most twice the powers of its two samples, and a
-// series's powers add up to about 2^26. So with this limit, a cell costs under 2^30 + 2^29.
-pub inline fn can_warp_quickly(first: Frame, example: Example, alive: Mask) -> Bool {
-  most_power = i32((1 << 29) / (example.band + 1))
-  example.columns[0].power <= most_power
-    and alive & ~within(products(no_costs, first, first), most_power) == 0
-}
-
-// This is above the cost of any cell, and has room for a sample's power to be added to it.
-const outside_band: Costs = [(1 << 31) - (1 << 27); lanes]
+import ./lanes { Costs, Frame, Mask, lanes, least, no_costs, pairs, plus, products, spread, store }
+import ./lanes { within }
+import ./sums { power_of }
+import ./warp { Warped, out_of_reach }
 
 // This many of the window's samples go across the band together, and share each column's loads.
+// A cell is capped once for all of them, and each step costs under 2^28, so the sums fit in 32
+// bits.
 const rows_together = 4
 
-const rows_between_checks = 4 * rows_together
+// How far the paths have come, after `done` of the window's samples.
+//
+// Every path pays at least once for the power of each of those samples. So those are added up in
+// `powers`, and a cell has only the powers of steps that stay on the same sample. Then the best
+// path to the example's sample j costs row[j + 1] + powers. Only samples from `from` up to `to` are
+// still in reach.
+type Front {
+  alive: Mask,
+  limit: i32,
+  done: Size = 0,
+  powers: Costs = no_costs,
+  from: Int = 0,
+  to: Int = 0,
+}
 
 // A lane that isn't finished is one that `warp` abandons. It may also abandon a finished one whose
 // cost is over the limit. `row` is scratch space.
-//
-// Every path pays at least once for the power of each of the window's samples. So those are added
-// up in `powers`, and a cell has only the powers of steps that stay on the same sample. Then
-// row[j + 1] + powers is the cost of the best path to the example's sample j and the window's
-// latest one.
 pub simd fn quick_warp(
   window: [Frame],
   example: Example,
@@ -43,68 +40,91 @@ pub simd fn quick_warp(
 ) -> Warped {
   require window.size == example.length, row.size == example.length + 1
 
-  var finished = alive, powers = no_costs, done = 0
+  var front = Front { alive, limit }, finished = alive
   last = example.length - 1
-  row.fill(outside_band)
+  row.fill(out_of_reach)
   row[0] = no_costs
-  while done <= last {
-    if done + rows_together <= last and 2 * example.band + 1 >= rows_together {
-      powers = plus(powers, advance<rows_together>(window, example, done, edit row))
-      done += rows_together
-    } else {
-      powers = plus(powers, advance<1>(window, example, done, edit row))
-      done += 1
+  while front.done <= last {
+    if front.done == last {
+      var best = out_of_reach
+      for cell in row[front.from + 1..front.to + 1] { best = least(best, cell) }
+      finished = front.in_reach(plus(best, example.envelope[last].cost_to(window[last])))
     }
 
-    if done == last or (done % rows_between_checks == 0 and done < last) {
-      var best = outside_band
-      for cell in row[max(done - example.band, 1)..min(done + example.band, last + 1) + 1] {
-        best = least(best, cell)
-      }
+    if front.done + rows_together <= last and 2 * example.band + 1 >= rows_together {
+      front.advance<rows_together>(window, example, edit row)
+    } else {
+      front.advance<1>(window, example, edit row)
+    }
 
-      if done == last {
-        best = plus(best, example.envelope[last].cost_to(window[last]))
-      }
-
-      finished &= within(plus(best, powers), limit)
-      if finished == 0 { break }
+    front.narrow(edit row)
+    if front.from == front.to and front.done <= last {
+      return Warped { finished: 0, costs: out_of_reach }
     }
   }
 
-  Warped { finished, costs: plus(row[example.length], powers) }
+  Warped { finished, costs: plus(row[example.length], front.powers) }
 }
 
-// Moves `row` on by the n samples of the window from `first` on, and returns their total power.
-inline fn advance<n>(window: [Frame], example: Example, first: Size, edit row: [Costs]) -> Costs {
+inline fn Front.in_reach(self, cell: Costs) -> Mask { @alive & within(plus(cell, @powers), @limit) }
+
+inline fn Front.narrow(edit self, edit row: [Costs]) {
+  while @from < @to and @in_reach(row[@from + 1]) == 0 {
+    @from += 1
+    row[@from] = out_of_reach
+  }
+
+  while @from < @to and @in_reach(row[@to]) == 0 {
+    row[@to] = out_of_reach
+    @to -= 1
+  }
+}
+
+// Moves on by n of the window's samples.
+inline fn Front.advance<n>(edit self, window: [Frame], example: Example, edit row: [Costs]) {
   require row.size == example.length + 1
 
-  var rows = Rows<n>.new(window[first..first + n])
-  (from, to) = (first - example.band, first + example.band + 1)
-  var corner = copy row[max(from, 0)]
-  row[0] = outside_band
+  var rows = Rows<n>.new(window[@done..@done + n])
+  (band_from, band_to) = (@done - example.band, @done + example.band + 1)
+  var corner = copy row[max(band_from, @from)]
+  row[0] = out_of_reach
 
   // Each sample's band begins and ends one column after that of the sample before.
   for k in 0..n - 1 {
-    if from + k >= 0 {
-      rows.cross(example.columns[from + k], 0, k + 1, edit corner, edit row[from + k + 1])
+    j = band_from + k
+    if j >= @from {
+      rows.cross(example.columns[j], 0, k + 1, edit corner, edit row[j + 1])
     }
   }
 
-  (start, end) = (max(from + n - 1, 0), min(to, example.length))
-  edit cells = row[start + 1..end + 1]
-  for j, column in example.columns[start..end] {
-    rows.cross(column, 0, n, edit corner, edit cells[j])
-  }
-
-  for k in 0..n - 1 {
-    if to + k < example.length {
-      rows.cross(example.columns[to + k], k + 1, n, edit corner, edit row[to + k + 1])
+  @from = max(band_from + n - 1, @from)
+  end = min(band_to, example.length)
+  var next = @from
+  @to = min(@to + n, end)
+  loop {
+    edit cells = row[next + 1..@to + 1]
+    for j, column in example.columns[next..@to] {
+      rows.cross(column, 0, n, edit corner, edit cells[j])
     }
+
+    // Beyond the earlier sample's reach, a path can only come from the left.
+    if @to == end or @in_reach(rows.best()) == 0 { break }
+    (next, @to) = (@to, min(@to + n, end))
   }
 
-  var total = no_costs
-  for r in 0..n { total = plus(total, rows.powers[r]) }
-  total
+  if @to == band_to {
+    for k in 0..n - 1 {
+      j = band_to + k
+      if j < example.length {
+        rows.cross(example.columns[j], k + 1, n, edit corner, edit row[j + 1])
+      }
+    }
+
+    @to = min(band_to + n - 1, example.length)
+  }
+
+  for r in 0..n { @powers = plus(@powers, rows.powers[r]) }
+  @done += n
 }
 
 // Some of the window's samples, and the latest cell of each.
@@ -116,15 +136,22 @@ inline fn Rows.new<n>(window: [Frame]) -> Rows<n> {
   var rows = Rows<n> {
     frames: [[[0; 2 * lanes]; pairs]; n],
     powers: [[0; lanes]; n],
-    cells: [outside_band; n],
+    cells: [out_of_reach; n],
   }
 
   for r in 0..n {
     store(edit rows.frames[r], window[r])
-    rows.powers[r] = products(no_costs, window[r], window[r])
+    rows.powers[r] = power_of(window[r])
   }
 
   rows
+}
+
+// Returns the least of the latest cells, with the powers of these samples added back.
+inline fn Rows.best(self) -> Costs {
+  var best = plus(@cells[n - 1], @powers[n - 1])
+  for r in reverse 0..n - 1 { best = plus(least(best, @cells[r]), @powers[r]) }
+  best
 }
 
 // Works out a column's cells in the rows from `top` up to `bottom`. `cell` begins as the one above
@@ -151,5 +178,5 @@ inline fn Rows.cross(
     diagonal = left
   }
 
-  cell = above
+  cell = least(above, out_of_reach)
 }

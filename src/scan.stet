@@ -7,7 +7,7 @@ import ./example { Example }
 import ./lanes { Costs, Frame, Mask, blank_frame, each_lane, lanes, no_costs, within }
 import ./peaks { Peak, peaks_of, within_peaks }
 import ./planes { Planes }
-import ./quick_warp { can_warp_quickly, quick_warp }
+import ./quick_warp { quick_warp }
 import ./screen { Screen }
 import ./sums { Length }
 import ./warp { warp }
@@ -163,12 +163,7 @@ simd fn Scan.warp(edit self, candidates: [Candidate], origin: Size) -> List<Hit>
   for group in candidates.chunks(lanes) {
     batch = Batch.of(@planes, group)
     batch.write_levels(0, edit @window)
-    warped = if can_warp_quickly(@window[0], @query.example, batch.occupied) {
-      quick_warp(@window, @query.example, batch.occupied, abandon_above, edit @row)
-    } else {
-      warp(@window, @query.example, batch.occupied, abandon_above, edit @suffixes, edit @row)
-    }
-
+    warped = quick_warp(@window, @query.example, batch.occupied, abandon_above, edit @row)
     finished = @tally.sift(:abandoned, batch.occupied, warped.finished)
     close = finished & within(warped.costs, @query.limit)
     _ = @tally.sift(:hit, close, 0)

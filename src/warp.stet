@@ -11,7 +11,7 @@ import ./lanes { plus, row_products, spread, within }
 
 // This is above every threshold's limit. A path that costs more is only known to cost at least this
 // much, which keeps the sums within 32 bits.
-const out_of_reach: Costs = [1 << 28; lanes]
+pub const out_of_reach: Costs = [1 << 28; lanes]
 
 // The least that any path pays for each sample of the window, and for each sample of the example.
 // These are the terms of the two envelope bounds.
