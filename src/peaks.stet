@@ -35,6 +35,9 @@ fn power_at(example: Example, start: Size) -> Int {
   example.columns[start..start + peak_samples].sum(column => Int(column.power))
 }
 
+// A lane is on course if its share of the limit is at least this times the peaks' share.
+const least_pace = 0.6
+
 // Returns the lanes of `alive` that aren't ruled out. It gives up once none is on course to be.
 pub simd fn within_peaks(
   window: [Frame],
@@ -49,7 +52,7 @@ pub simd fn within_peaks(
   for peak in peaks {
     bound = plus(bound, peak_cost(window, example, peak.start))
     left &= within(bound, limit)
-    on_course = i32((F64(limit) * min(peak.share, 1.0)).to_int_clamped(0, limit))
+    on_course = i32((F64(limit) * peak.share * least_pace).to_int_clamped(0, limit))
     if left & ~within(bound, on_course) == 0 { break }
   }
 

@@ -23,11 +23,11 @@ data Probe { low: [F32; channels], high: [F32; channels] }
 // that begins just after the group's last window does.
 pub type Screen { width: Size, probes: List<Probe> } where width > 0
 
-// More blocks would cost more than the few windows that they'd settle.
-const blocks_per_window = 20
+// Narrower blocks would cost more than the few extra windows that they'd settle.
+const probes_per_window = 3
 
 pub fn Screen.new(example: Example) -> Screen {
-  width = max(example.length / blocks_per_window, (example.length / 8).clamp(1, 4))
+  width = max((example.length / probes_per_window).isqrt(), 1)
   probes = List.filled_by(
     example.length / width - 1,
     block => probe_at(example, (block + 1) * width, width),
