@@ -2,7 +2,7 @@
 //
 // The windows that a stage leaves come in runs of neighbours. Packing the runs end to end keeps
 // every lane busy, and each run still takes only one load for each pair of channels.
-import ./lanes { Frame, Mask, blank_frame, frame_of, lanes, pairs_of, row_of, store }
+import ./lanes { Frame, Mask, Pairs, blank_frame, frame_of, lanes, pairs, pairs_of, row_of, store }
 import ./normalise { Scale, Scales }
 import ./planes { Planes }
 import ./sums { Length, Sums }
@@ -21,6 +21,10 @@ inline fn Run.over<T: Plain>(self, earlier: [T; lanes], own: [T; lanes]) -> [T; 
   }
 
   both
+}
+
+inline fn Run.lay_over(self, earlier: Frame, columns: [Pairs; pairs]) -> Frame {
+  frame_of(pair => row_of(@over(pairs_of(earlier[pair]), columns[pair])))
 }
 
 pub type Batch {
@@ -86,18 +90,23 @@ pub inline fn Batch.write_levels(self, from: Size, edit frames: [Frame]) {
 
 // Also calls `visit` with each frame's place and levels.
 pub inline fn Batch.visit_levels(self, from: Size, edit frames: [Frame], visit: fn(Size, Frame)) {
-  for run in @runs[..@run_count - 1] { @lay(run, from, edit frames, (_, readings) => readings) }
+  // The last pass lays two runs, which is usually all that there are.
+  for run in @runs[..max(@run_count - 2, 0)] {
+    columns = @planes.columns(run.offset + from, frames.size)
+    for at in 0..frames.size {
+      store(edit frames[at], run.lay_over(frames[at], columns.get(at)))
+    }
+  }
 
   scales = copy @scales
-  last = @runs[@run_count - 1]
   if scales.only_shrink() {
-    @lay(last, from, edit frames, (at, readings) => {
+    @lay_last_runs(from, edit frames, (at, readings) => {
       levels = scales.shrunk_levels(readings)
       visit(at, levels)
       levels
     })
   } else {
-    @lay(last, from, edit frames, (at, readings) => {
+    @lay_last_runs(from, edit frames, (at, readings) => {
       levels = scales.levels(readings)
       visit(at, levels)
       levels
@@ -105,22 +114,34 @@ pub inline fn Batch.visit_levels(self, from: Size, edit frames: [Frame], visit: 
   }
 }
 
-// Puts a run's readings in its lanes and those after it, and passes each frame through `finish`.
-inline fn Batch.lay(
+// Passes each frame's readings through `finish`.
+inline fn Batch.lay_last_runs(
   self,
-  run: Run,
   from: Size,
   edit frames: [Frame],
   finish: fn(Size, Frame) -> Frame,
 ) {
-  if run.first_lane == 0 {
-    @planes.each_column(run.offset + from, frames.size, (at, columns) => {
-      store(edit frames[at], finish(at, frame_of(pair => row_of(columns[pair]))))
-    })
+  last = copy @runs[@run_count - 1]
+  lasts = @planes.columns(last.offset + from, frames.size)
+  if @run_count == 1 {
+    for at in 0..frames.size {
+      store(edit frames[at], finish(at, frame_of(pair => row_of(lasts.get(at)[pair]))))
+    }
+
+    return
+  }
+
+  other = copy @runs[@run_count - 2]
+  others = @planes.columns(other.offset + from, frames.size)
+  if @run_count == 2 {
+    for at in 0..frames.size {
+      earlier = frame_of(pair => row_of(others.get(at)[pair]))
+      store(edit frames[at], finish(at, last.lay_over(earlier, lasts.get(at))))
+    }
   } else {
-    @planes.each_column(run.offset + from, frames.size, (at, columns) => {
-      readings = frame_of(pair => row_of(run.over(pairs_of(frames[at][pair]), columns[pair])))
-      store(edit frames[at], finish(at, readings))
-    })
+    for at in 0..frames.size {
+      earlier = other.lay_over(frames[at], others.get(at))
+      store(edit frames[at], finish(at, last.lay_over(earlier, lasts.get(at))))
+    }
   }
 }

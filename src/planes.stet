@@ -64,17 +64,23 @@ pub fn Planes.of(samples: [Sample]) -> Planes {
 // Returns one pair of channels of every sample.
 pub inline fn Planes.plane(self, pair: Int) -> [Pair] { @by_pair[pair][@first..@first + @size] }
 
-// Calls `visit` `count` times. The first call has sample `from` in the first lane, the next sample
-// in the second, and so on, and each call moves on by one. Lanes that are before the first sample
-// or after the last hold readings that mean nothing.
-pub inline fn Planes.each_column(self, from: Int, count: Size, visit: fn(Size, [Pairs; pairs])) {
+// Some samples, with sixteen in view at a time.
+pub type Columns { a: [Pair], b: [Pair], c: [Pair] }
+
+// The first of the `count` views has sample `from` in its first lane, the next sample in the
+// second, and so on, and each view moves on by one. Lanes that are before the first sample or after
+// the last hold readings that mean nothing.
+pub inline fn Planes.columns(self, from: Int, count: Size) -> Columns {
   start = @first + from
-  a = @by_pair[0][start..][..count + lanes - 1]
-  b = @by_pair[1][start..][..count + lanes - 1]
-  c = @by_pair[2][start..][..count + lanes - 1]
-  for at in 0..count {
-    visit(at, [column_at(a, at), column_at(b, at), column_at(c, at)])
+  Columns {
+    a: @by_pair[0][start..][..count + lanes - 1],
+    b: @by_pair[1][start..][..count + lanes - 1],
+    c: @by_pair[2][start..][..count + lanes - 1],
   }
+}
+
+pub inline fn Columns.get(self, at: Size) -> [Pairs; pairs] {
+  [column_at(@a, at), column_at(@b, at), column_at(@c, at)]
 }
 
 // Returns one pair of channels of sixteen samples. Any outside the planes mean nothing.

@@ -123,6 +123,7 @@ fn Scan.screen(edit self) -> List<Size> {
 // Returns the windows that no bound rules out, of those with these starts.
 simd fn Scan.bound(edit self, starts: [Size]) -> List<Candidate> {
   var candidates = List<Candidate>()
+  candidates.reserve_exact(starts.size)
   for group in starts.chunks(lanes) {
     batch = Batch.starting_at(@planes, group, @query.length)
     var alive = @tally.sift(:motionless, batch.occupied, batch.scales.moving())
@@ -160,6 +161,7 @@ simd fn Scan.warp(edit self, candidates: [Candidate], origin: Size) -> List<Hit>
   is_pruned = @query.method is :pruned
   abandon_above = if is_pruned { @query.limit } else { i32.max_value() }
   var hits = List<Hit>(), near_misses = List<Candidate>()
+  hits.reserve_exact(candidates.size)
   for group in candidates.chunks(lanes) {
     batch = Batch.of(@planes, group)
     batch.write_levels(0, edit @window)

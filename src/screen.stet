@@ -91,6 +91,7 @@ pub simd fn Screen.run(self, planes: Planes, example: Example, limit: i32) -> Sc
 
   var leaving = blank_frame, leaving_power = no_costs
   var moving = no_costs, near = no_costs, unsettled = List<Mask>()
+  unsettled.reserve_exact(groups)
   for first in 0..groups * width by width {
     strips.load(first + length + width - 1)
     sums.carry()
@@ -212,6 +213,7 @@ inline fn Screen.bound(self, group: Group, blocks: [Table], oldest: Size, length
 // `unsettled` has a mask for each group of a strip, with a bit for each strip.
 fn starts_of(unsettled: [Mask], width: Size, window_count: Size) -> List<Size> {
   var starts = List<Size>()
+  starts.reserve_exact(width * unsettled.sum(mask => mask.count_ones()))
   for strip in 0..lanes {
     for group, mask in unsettled {
       if (mask >> strip) & 1 == 0 { continue }

@@ -1,6 +1,6 @@
 // The running sums of sliding windows. They're integers, so no error builds up as they slide.
 import ./lanes { Costs, Frame, Pairs, differences, first_of, frame_of, lanes, no_costs, pairs }
-import ./lanes { minus, pairs_of, plus, products, row_of, second_of }
+import ./lanes { minus, pair_of, plus, products, row_of, row_products, second_of }
 import ./motion { channels }
 import ./planes { Planes }
 
@@ -17,16 +17,11 @@ pub inline fn totals_of(channel: fn(Int) -> Costs) -> Totals {
   [channel(0), channel(1), channel(2), channel(3), channel(4), channel(5)]
 }
 
+// Multiplying a pair by 1 and 0 picks out a channel and adds it, in one instruction.
 pub inline fn add_frame(totals: Totals, frame: Frame) -> Totals {
   totals_of(channel => {
-    column = pairs_of(frame[channel / 2])
-    var sums = no_costs
-    for k in 0..lanes {
-      sums[k] = totals[channel][k]
-        +% if channel % 2 == 0 { first_of(column[k]) } else { second_of(column[k]) }
-    }
-
-    sums
+    picker = if channel % 2 == 0 { pair_of(1, 0) } else { pair_of(0, 1) }
+    row_products(totals[channel], frame[channel / 2], row_of([picker; lanes]))
   })
 }
 
