@@ -2,7 +2,6 @@
 //
 // An estimate is only used where it's further from the limit than all of the rounding could have
 // moved it. Anywhere else the exact stages decide, so the verdicts are always theirs.
-import hint
 import ./bounds { endpoint_bound }
 import ./example { Example }
 import ./lanes { Costs, Frame, Mask, Point, first_of, lanes, no_costs, pairs, products, second_of }
@@ -116,7 +115,6 @@ pub inline fn Estimator.judge(
   }
 
   if unsure != 0 {
-    hint.cold_path()
     (is_moving, is_near) = @judge_exactly(sums, first, last)
     for k in 0..lanes {
       moving[k] = i32((is_moving >> k) & 1)

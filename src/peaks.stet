@@ -52,8 +52,8 @@ pub simd fn within_peaks(
   for peak in peaks {
     bound = plus(bound, peak_cost(window, example, peak.start))
     left &= within(bound, limit)
-    on_course = i32((F64(limit) * peak.share * least_pace).to_int_clamped(0, limit))
-    if left & ~within(bound, on_course) == 0 { break }
+    on_course = (F64(limit) * peak.share * least_pace).to_int() else panic("a share is finite")
+    if left & ~within(bound, i32(on_course)) == 0 { break }
   }
 
   left

@@ -73,6 +73,8 @@ pub simd fn Screen.run(self, planes: Planes, example: Example, limit: i32) -> Sc
   window_count = planes.size - length + 1
   groups = window_count.ceil_div(lanes * width)
   var strips = Strips.new(planes, groups * width, length + width)
+  var strip_starts = no_costs
+  for k in 0..lanes { strip_starts[k] = i32(k * groups * width) }
   estimator = Estimator.new(example, limit)
 
   // Each slide adds a window's last sample, and takes away the one before its first.
@@ -110,15 +112,16 @@ pub simd fn Screen.run(self, planes: Planes, example: Example, limit: i32) -> Sc
 
     // Rounding its levels moves a window by at most half a level in each of them.
     reach = (F32(limit).sqrt() + 0.5 * F32(channels * length).sqrt() + 2.0) / F32(unit)
+    last_whole = i32(window_count - width - first)
     var left: Mask = 0
     for k in 0..lanes {
       size = group.most_energy[k].sqrt()
       allowed = size * size.mul_add(gain_error, reach)
-      is_whole = i32(k) *% i32.wrap(groups * width) <= i32.wrap(window_count - width - first)
+      is_whole = strip_starts[k] <= last_whole
       is_settled = is_whole & ((group.near[k] == 0) | (bound[k] > allowed * allowed))
       left |= if is_settled { 0 } else { u32(1) << k }
-      moving[k] = moving[k] +% if is_settled { group.moving[k] } else { 0 }
-      near[k] = near[k] +% if is_settled { group.near[k] } else { 0 }
+      moving[k] += if is_settled { group.moving[k] } else { 0 }
+      near[k] += if is_settled { group.near[k] } else { 0 }
     }
 
     unsettled.push(left)

@@ -1,5 +1,5 @@
 // The running sums of sliding windows. They're integers, so no error builds up as they slide.
-import ./lanes { Costs, Frame, Pairs, differences, first_of, frame_of, lanes, no_costs, pairs }
+import ./lanes { Costs, Frame, Pair, differences, first_of, frame_of, lanes, no_costs, pairs }
 import ./lanes { minus, pair_of, plus, products, row_of, row_products, second_of }
 import ./motion { channels }
 import ./planes { Planes }
@@ -47,7 +47,7 @@ pub inline fn Sums.add(edit self, readings: Frame, power: Costs) {
 
 pub inline fn Sums.carry(edit self) {
   for k in 0..lanes {
-    @high[k] = @high[k] +% (@low[k] >> 16)
+    @high[k] += @low[k] >> 16
     @low[k] &= 0xffff
   }
 }
@@ -128,6 +128,6 @@ spec fn Sums.are_true_of(self, lane: Int, planes: Planes, start: Int, length: In
       == [0, 1, 2].sum(pair => squares_of(planes.plane(pair)[start..start + length]))
 }
 
-spec fn squares_of(plane: [u32]) -> Int {
+spec fn squares_of(plane: [Pair]) -> Int {
   plane.sum(both => Int(first_of(both)).pow(2) + Int(second_of(both)).pow(2))
 }
