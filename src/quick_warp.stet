@@ -3,15 +3,16 @@
 //
 // A hit gets exactly the same cost here. But this doesn't weigh what's to come at each sample, so
 // it can't always tell which stage a miss is to be counted at.
+//
+// No cell needs a cap. It costs no more than the diagonal that leads to it from one that's
+// `out_of_reach`, and a diagonal takes each sample once, so that's under 2^30.
 import ./example { Column, Example }
-import ./lanes { Costs, Frame, Mask, lanes, least, no_costs, pairs, plus, products, spread, store }
-import ./lanes { within }
+import ./lanes { Costs, Frame, Mask, lanes, least, no_costs, pairs, plus, products, spread }
+import ./lanes { store, within }
 import ./sums { power_of }
 import ./warp { Warped, out_of_reach }
 
 // This many of the window's samples go across the band together, and share each column's loads.
-// A cell is capped once for all of them, and each step costs under 2^28, so the sums fit in 32
-// bits.
 const rows_together = 4
 
 // How far the paths have come, after `done` of the window's samples.
@@ -178,5 +179,5 @@ inline fn Rows.cross(
     diagonal = left
   }
 
-  cell = least(above, out_of_reach)
+  cell = above
 }

@@ -262,7 +262,7 @@ test "lone spikes don't overflow the sums" {
     == plain.hits(samples, example, band, max_distance)
 }
 
-// The quick warp's sums would overflow here, with all of a window's power in its first sample.
+// A path that stays on the spike would cost more than 32 bits can hold.
 test "a spike at the start of a window doesn't overflow a wide band" {
   var samples: List<Sample> = List.filled(84, [0; 6])
   samples[2][0] = max_reading
