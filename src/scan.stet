@@ -191,5 +191,6 @@ simd fn Scan.warp(edit self, candidates: [Candidate], origin: Size) -> List<Hit>
     _ = @tally.sift(:too_far, @tally.sift(:abandoned, batch.occupied, warped.finished), 0)
   }
 
+  hits.shrink_to_fit()
   hits
 }
