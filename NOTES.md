@@ -25,6 +25,7 @@ The spec leaves these open. Each says what the program does today.
 5. A racket that's lying still never matches anything, at any threshold.
 6. A damaged archive is reported, and is never searched as if it were sound.
 7. A longer recording doesn't need more memory.
+8. The same seed gives the same archive, however many threads run.
 
 ## Other rules
 - A window is as long as the example, and never spans two sessions. Two windows overlap if they share

@@ -42,33 +42,49 @@ That example is a backhand, and the search lists all of the archive's backhands 
 is 1 if a file can't be used, and 2 for a request that makes no sense. To limit the threads, set
 `STET_CORES`.
 
-On four cores the search above takes about 0.2 s, or 1.1 s with `--exhaustive`. One session of 1,000
-hours takes 5 s. Both need under 15 MB. Warping costs the length times the band, so a minute-long
-example takes about a minute, and far longer with a wide band.
+On four cores with AVX-512 the search above takes about 0.06 s, or 0.6 s with `--exhaustive`. Ten
+years of practice (520 sessions of 90 minutes, 3.4 GB) take 3 to 5 s to generate and under 2 s to
+search, or 4 s for a two-second example with a band of 20. Each of those needs about 10 MB or less.
+With only AVX2 a search takes about twice as long. Warping costs the length times the band, so a
+minute-long example takes 14 s and 20 MB on ten million samples, and far longer with a wide band.
 
 ## How it works
 The racket has six channels, sampled 100 times a second (src/motion.stet), and stored in blocks with
 checksums (src/layout.stet). Each core takes four minutes of a session at a time (src/search.stet).
 Running sums normalise each window to integer levels (src/sums.stet, src/normalise.stet), so costs
-and bounds are exact. Sixteen neighbouring windows then go through the stages together, in the lanes
-of a vector (src/scan.stet). Of hits that overlap, the closest is the stroke (src/collapse.stet).
+and bounds are exact. Windows go through the stages sixteen at a time, in the lanes of a vector
+(src/scan.stet):
+
+1. A screen settles nearly all of them, by estimates in floats and a bound on a group of neighbours
+   (src/screen.stet). It leaves to the exact stages whatever rounding could change.
+2. The rest face the endpoint bound and both envelopes (src/bounds.stet), and then a bound from the
+   example's strongest samples, which counts as abandoning the warp (src/peaks.stet).
+3. Survivors are warped (src/quick_warp.stet). A near miss is warped again, more slowly, to see
+   which stage it's counted at (src/warp.stet).
+
+Of hits that overlap, the closest is the stroke (src/collapse.stet).
+
+`generate` simulates stretches of a session on several cores at once (src/practice.stet). It makes
+the same random draws as one generator would (src/draws.stet), so a seed always gives the same file.
 
 ## What's proved
-- However far a window slides, its running sums are exactly those of the samples in it. Turning them
-  into levels is only tested.
 - Collapsing a session's hits gives strokes that are real hits, in order, and never overlap. Every
   hit overlaps a stroke that's at least as close, and at most 2,001 hits are held meanwhile. Which
   of two equally close hits wins, and handing over every piece's hits, are only tested.
-- No bytes can make the decoder of a header or a block panic, and a block is only accepted if its
-  checksum matches.
+- No bytes can make the checks of a header or a block panic, and a block only passes if its checksum
+  matches. That a search checks every block, and unpacks its readings rightly, is only tested.
 
 ## What's only tested
 - **Pruning loses no match.** The hits, and each stage's count, are compared with a plain version
-  (src/plain.tests), including at thresholds that a window only just meets. The built program is
-  compared with `--exhaustive`.
+  (src/plain.tests), including at thresholds that a window only just meets. The screen is compared
+  with the exact stages, and the built program with `--exhaustive`.
+- However far a window slides, its running sums are exactly those of the samples in it, and its
+  levels are the plain version's.
 - The results are the same for any number of threads and any size of piece.
 - A motionless racket matches nothing, at any threshold.
 - The vector arithmetic doesn't overflow, and distances agree with unrounded ones.
+- A generated archive is that of a plain simulator (src/plain_simulator.tests), however the work is
+  divided.
 - An archive reads back as it was written, damage is reported, and a failed `generate` leaves the
   old file or the new one.
 
