@@ -96,7 +96,7 @@ pub simd fn encode_block(block: Block, number: Size, edit bytes: [u8]) {
 // Returns the bytes of the block's readings, or none if any of the block is damaged.
 pub simd fn sound_readings(bytes: [u8], number: Size) -> [u8]? {
   claim if result is not none { has_checksum(bytes, number) }
-  claim if result is some(readings) { readings.size == swings_at }
+  claim if result is some(readings) { readings.size == swings_at and holds_readings(readings) }
 
   if bytes.size != block_bytes { return none }
   if bytes.load_le32(checksum_at) != block_checksum(bytes[..checksum_at], number) { return none }
@@ -113,8 +113,14 @@ spec fn has_checksum(bytes: [u8], number: Size) -> Bool {
     and bytes.load_le32(checksum_at) == block_checksum(bytes[..checksum_at], number)
 }
 
+// Whether each two bytes are a number in the sensor's range.
+pub spec fn holds_readings(bytes: [u8]) -> Bool {
+  every at in 0..bytes.size / 2 { i16.wrap(bytes.load_le16(2 * at)).abs() <= max_reading }
+}
+
 inline fn are_in_range(readings: [u8]) -> Bool {
   require readings.size == swings_at
+  claim if result { holds_readings(readings) }
 
   // The last row overlaps the one before it.
   var furthest = [u16(0); 32]

@@ -1,15 +1,23 @@
 // A stretch of a recording, in one list for each pair of channels, so that the same pair of
 // sixteen neighbouring samples is a single load.
-import ./lanes { Pair, Pairs, lanes, pair_of, pairs }
-import ./motion { Sample, block_readings, block_samples }
+import ./layout { holds_readings }
+import ./lanes { Pair, Pairs, first_of, lanes, pair_of, pairs, second_of }
+import ./motion { Sample, block_readings, block_samples, max_reading }
 
 // Each list has at least this many spare pairs before the first sample, and after the last.
 const margin = lanes
 
+// A Pair's type doesn't limit its readings, but the 16-bit arithmetic needs the sensor's range.
 pub type Planes { pub readonly size: Size, first: Size, by_pair: [List<Pair>; pairs] }
+  claim @by_pair.all(plane => plane.all(is_in_range))
+
+fn is_in_range(both: Pair) -> Bool {
+  first_of(both).abs() <= max_reading and second_of(both).abs() <= max_reading
+}
 
 // Takes whole blocks, and then gives the planes of some of their samples.
 pub type Loader { by_pair: [List<Pair>; pairs] }
+  claim @by_pair.all(plane => plane.all(is_in_range))
 
 pub fn Loader.new(samples: Size) -> Loader {
   var loader = Loader { by_pair: [[], [], []] }
@@ -24,6 +32,7 @@ pub fn Loader.new(samples: Size) -> Loader {
 // `bytes` are a block's readings, as an archive stores them.
 pub simd fn Loader.add_block(edit self, bytes: [u8]) {
   require bytes.size == 2 * block_readings
+  proved require holds_readings(bytes)
 
   start = @by_pair[0].size
   for edit plane in @by_pair { plane.grow_by(block_samples, 0) }
