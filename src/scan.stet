@@ -77,10 +77,16 @@ pub data Findings { hits: List<Hit>, tally: Tally }
 
 // The work on one stretch of samples. `window`, `suffixes` and `row` are space that each batch
 // uses in turn.
+//
+// Every hit passes the bound from its own envelope, so that stage is put off until a window is
+// known to be a miss. Until then it isn't counted. The warp would abandon the `far_misses`, and may
+// not abandon the `near_misses`.
 type Scan {
   query: read Query,
   planes: read Planes,
   tally: Tally = Tally.new(),
+  far_misses: List<Candidate> = [],
+  near_misses: List<Candidate> = [],
   window: List<Frame>,
   suffixes: List<Span>,
   row: List<Costs>,
@@ -108,6 +114,7 @@ pub fn Query.scan(self, planes: Planes, origin: Size) -> Findings {
 
   candidates = scan.bound(starts)
   hits = scan.warp(candidates, origin)
+  scan.count_misses()
   Findings { hits, tally: scan.tally }
 }
 
@@ -127,47 +134,60 @@ simd fn Scan.bound(edit self, starts: [Size]) -> List<Candidate> {
   for group in starts.chunks(lanes) {
     batch = Batch.starting_at(@planes, group, @query.length)
     var alive = @tally.sift(:motionless, batch.occupied, batch.scales.moving())
-    if alive != 0 and @query.method is :pruned { alive = @prune(batch, alive) }
+    var missed: Mask = 0
+    if alive != 0 and @query.method is :pruned { (alive, missed) = @prune(batch, alive) }
     each_lane(alive, lane => {
       candidates.push(Candidate { start: group[lane], scale: batch.scales.get(lane) })
     })
+
+    each_lane(missed, lane => {
+      @far_misses.push(Candidate { start: group[lane], scale: batch.scales.get(lane) })
+    })
+
+    if @has_enough_misses() { @count_misses() }
   }
 
   candidates
 }
 
-// Returns the lanes that no bound rules out.
-inline fn Scan.prune(edit self, batch: Batch, moving: Mask) -> Mask {
+// Returns the lanes that no bound rules out, and the far misses that are still to be counted.
+inline fn Scan.prune(edit self, batch: Batch, moving: Mask) -> (Mask, Mask) {
   example = @query.example
   limit = @query.limit
 
   ends = endpoint_bound(batch.levels(0), batch.levels(example.length - 1), example)
   var alive = @tally.sift(:endpoints, moving, within(ends, limit))
-  if alive == 0 { return 0 }
+  if alive == 0 { return (0, 0) }
 
   passed = within_example_envelope(batch, example, alive, limit, edit @window)
   alive = @tally.sift(:example_envelope, alive, passed)
-  if alive == 0 { return 0 }
+  if alive == 0 { return (0, 0) }
 
-  bound = window_envelope_bound(@window, example, edit @suffixes)
-  alive = @tally.sift(:window_envelope, alive, within(bound, limit))
-  if alive == 0 { return 0 }
+  likely = within_peaks(@window, example, @query.peaks, alive, limit)
+  missed = alive & ~likely
+  if missed.count_ones() < many_misses { return (likely, missed) }
+  (@tally.sift(:abandoned, @sift_by_own_envelope(alive), likely), 0)
+}
 
-  @tally.sift(:abandoned, alive, within_peaks(@window, example, @query.peaks, alive, limit))
+// With this many misses in a batch, it's quicker to count them while their levels are at hand.
+const many_misses = 10
+
+inline fn Scan.sift_by_own_envelope(edit self, alive: Mask) -> Mask {
+  bound = window_envelope_bound(@window, @query.example, edit @suffixes)
+  @tally.sift(:window_envelope, alive, within(bound, @query.limit))
 }
 
 // Returns the candidates that are hits.
 simd fn Scan.warp(edit self, candidates: [Candidate], origin: Size) -> List<Hit> {
   is_pruned = @query.method is :pruned
   abandon_above = if is_pruned { @query.limit } else { i32.max_value() }
-  var hits = List<Hit>(), near_misses = List<Candidate>()
+  var hits = List<Hit>()
   hits.reserve_exact(candidates.size)
   for group in candidates.chunks(lanes) {
     batch = Batch.of(@planes, group)
     batch.write_levels(0, edit @window)
     warped = quick_warp(@window, @query.example, batch.occupied, abandon_above, edit @row)
-    finished = @tally.sift(:abandoned, batch.occupied, warped.finished)
-    close = finished & within(warped.costs, @query.limit)
+    close = warped.finished & within(warped.costs, @query.limit)
     _ = @tally.sift(:hit, close, 0)
     each_lane(close, lane => {
       hits.push(Hit {
@@ -177,20 +197,40 @@ simd fn Scan.warp(edit self, candidates: [Candidate], origin: Size) -> List<Hit>
     })
 
     if is_pruned {
-      each_lane(finished & ~close, lane => near_misses.push(group[lane]))
+      each_lane(batch.occupied & ~warped.finished, lane => @far_misses.push(group[lane]))
+      each_lane(warped.finished & ~close, lane => @near_misses.push(group[lane]))
+      if @has_enough_misses() { @count_misses() }
     } else {
-      _ = @tally.sift(:too_far, finished, close)
+      _ = @tally.sift(:too_far, batch.occupied, close)
     }
-  }
-
-  // Only the slow warp can tell which stage these are to be counted at.
-  for group in near_misses.chunks(lanes) {
-    batch = Batch.of(@planes, group)
-    batch.write_levels(0, edit @window)
-    warped = warp(@window, @query.example, batch.occupied, abandon_above, edit @suffixes, edit @row)
-    _ = @tally.sift(:too_far, @tally.sift(:abandoned, batch.occupied, warped.finished), 0)
   }
 
   hits.shrink_to_fit()
   hits
+}
+
+// Fewer would leave more lanes empty, and more would only take memory.
+const most_waiting_misses = 32 * lanes
+
+inline fn Scan.has_enough_misses(self) -> Bool {
+  @far_misses.size + @near_misses.size >= most_waiting_misses
+}
+
+// Counts each miss at the first stage that rules it out.
+simd fn Scan.count_misses(edit self) {
+  (far_misses, near_misses) = (replace(edit @far_misses, []), replace(edit @near_misses, []))
+  for group in far_misses.chunks(lanes) {
+    batch = Batch.of(@planes, group)
+    batch.write_levels(0, edit @window)
+    _ = @tally.sift(:abandoned, @sift_by_own_envelope(batch.occupied), 0)
+  }
+
+  // Only the slow warp can tell whether these are abandoned.
+  for group in near_misses.chunks(lanes) {
+    batch = Batch.of(@planes, group)
+    batch.write_levels(0, edit @window)
+    alive = @sift_by_own_envelope(batch.occupied)
+    warped = warp(@window, @query.example, alive, @query.limit, edit @suffixes, edit @row)
+    _ = @tally.sift(:too_far, @tally.sift(:abandoned, alive, warped.finished), 0)
+  }
 }

@@ -60,6 +60,17 @@ test "a window that's exactly at the threshold is kept" (
   }
 }
 
+fn expect_plain_tally(samples: [Sample], example: [Sample], band: Size, threshold: Distance) {
+  fates = List.filled_by(samples.size - example.size + 1, start => {
+    plain.fate(samples[start..start + example.size], example, band, threshold)
+  })
+
+  tally = query_for(example, band, threshold).scan(Planes.of(samples), 0).tally
+  for fate in Fate.all {
+    expect tally.count(fate) == fates.count(name => name == fate.name)
+  }
+}
+
 test "each stage removes the windows that its plain bound rules out" (
   stretches: List<Stretch>,
   seed: u16,
@@ -68,16 +79,27 @@ test "each stage removes the windows that its plain bound rules out" (
   tenths: u8,
 ) {
   samples = recording(stretches, seed)
-  example = samples[..length]
-  threshold = Int(tenths) % 12 * 100
-  fates = List.filled_by(samples.size - length + 1, start => {
-    plain.fate(samples[start..start + length], example, band, threshold)
-  })
+  expect_plain_tally(samples, samples[..length], band, Int(tenths) % 12 * 100)
+}
 
-  tally = query_for(example, band, threshold).scan(Planes.of(samples), 0).tally
-  for fate in Fate.all {
-    expect tally.count(fate) == fates.count(name => name == fate.name)
+// The peaks rule out whole batches of noise, some of which is outside its own envelope as well.
+test "a miss is counted at its plain stage, whether its batch has few misses or many" {
+  set_time_limit(120s)
+  samples = recording(List.filled(16, :jagged) + List.filled(8, :drifting), 1)
+  var example = copy samples[20..52]
+  for at in 0..example.size {
+    if at % 8 > 1 { example[at] = [0; 6] }
   }
+
+  expect_plain_tally(samples, example, 6, each(400, 500, 600, 700, 900))
+}
+
+test "misses that are counted partway through a long recording are counted once" {
+  set_time_limit(120s)
+  samples = recording(List.filled(500, :jagged), 2)
+  tally = query_for(samples[..6], 5, 900).scan(Planes.of(samples), 0).tally
+  expect tally.count(:abandoned) + tally.count(:too_far) > 2 * most_waiting_misses
+  expect_plain_tally(samples, samples[..6], 5, 900)
 }
 
 // Each window that the screen settles has to be counted as the exact stages would count it.
@@ -179,16 +201,7 @@ test "simulated strokes of other kinds are counted at their plain stages" {
 
   // This has a backhand at sample 380, and a forehand at sample 40.
   samples = plain_simulator.session(1, 1, 3).flat_map(block => block.samples())[1880..2320].list()
-  example = samples[360..400]
-  threshold = each(250, 600)
-  fates = List.filled_by(
-    samples.size - 39,
-    start => plain.fate(samples[start..start + 40], example, 10, threshold),
-  )
-  tally = query_for(example, 10, Distance(threshold)).scan(Planes.of(samples), 0).tally
-  for fate in Fate.all {
-    expect tally.count(fate) == fates.count(name => name == fate.name)
-  }
+  expect_plain_tally(samples, samples[360..400], 10, each(250, 600))
 }
 
 // Without this, the tests above could pass although some stage never had anything to do.
