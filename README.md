@@ -42,11 +42,12 @@ That example is a backhand, and the search lists all of the archive's backhands 
 is 1 if a file can't be used, and 2 for a request that makes no sense. To limit the threads, set
 `STET_CORES`.
 
-On four cores with AVX-512 the search above takes about 0.06 s, or 0.6 s with `--exhaustive`. Ten
-years of practice (520 sessions of 90 minutes, 3.4 GB) take 3 to 5 s to generate and under 2 s to
-search, or 4 s for a two-second example with a band of 20. Each of those needs about 10 MB or less.
-With only AVX2 a search takes about twice as long. Warping costs the length times the band, so a
-minute-long example takes 14 s and 20 MB on ten million samples, and far longer with a wide band.
+On four cores with AVX-512 the search above takes about 0.06 s, or 0.7 s with `--exhaustive`. Ten
+years of practice (520 sessions of 90 minutes, 3.4 GB) take 3 to 5 s to generate and 1 to 2.5 s to
+search, or 5 s for a two-second example with a band of 20. Each of those needs less than 10 MB, and
+the loosest threshold about 20 MB. With only AVX2 a search takes about twice as long. Warping costs
+the length times the band, so a minute-long example can take a minute and 20 MB on ten million
+samples, and far longer with a wide band.
 
 ## How it works
 The racket has six channels, sampled 100 times a second (src/motion.stet), and stored in blocks with
@@ -57,10 +58,12 @@ and bounds are exact. Windows go through the stages sixteen at a time, in the la
 
 1. A screen settles nearly all of them, by estimates in floats and a bound on a group of neighbours
    (src/screen.stet). It leaves to the exact stages whatever rounding could change.
-2. The rest face the endpoint bound and both envelopes (src/bounds.stet), and then a bound from the
-   example's strongest samples, which counts as abandoning the warp (src/peaks.stet).
-3. Survivors are warped (src/quick_warp.stet). A near miss is warped again, more slowly, to see
-   which stage it's counted at (src/warp.stet).
+2. The rest face the endpoint bound and the example's envelope (src/bounds.stet), and then a bound
+   from the example's strongest samples, which counts as abandoning the warp (src/peaks.stet).
+3. Survivors are warped (src/quick_warp.stet).
+4. A miss is counted at the first stage in the table that rules it out. So it faces the window's
+   envelope, which every hit would pass, and a near miss is warped again, more slowly
+   (src/warp.stet).
 
 Of hits that overlap, the closest is the stroke (src/collapse.stet).
 
@@ -73,6 +76,7 @@ the same random draws as one generator would (src/draws.stet), so a seed always 
   of two equally close hits wins, and handing over every piece's hits, are only tested.
 - No bytes can make the checks of a header or a block panic, and a block only passes if its checksum
   matches. That a search checks every block, and unpacks its readings rightly, is only tested.
+- Every reading that a search is given is in the sensor's range, whatever the file holds.
 
 ## What's only tested
 - **Pruning loses no match.** The hits, and each stage's count, are compared with a plain version
