@@ -39,8 +39,34 @@ pub type Collapser {
       or (any held in @pending { held.start <= hit.start and stands_for(held, hit, @length) })
   }
 
+// Whether the stroke overlaps the hit, and is closer, or as close and no later.
 spec fn stands_for(stroke: Hit, hit: Hit, length: Int) -> Bool {
-  (stroke.start - hit.start).abs() < length and stroke.distance <= hit.distance
+  (stroke.start - hit.start).abs() < length
+    and stroke.distance <= hit.distance
+    and (stroke.distance < hit.distance or stroke.start <= hit.start)
+}
+
+// The whole rule, for one session's hits.
+pub spec fn are_strokes_of(strokes: [Hit], hits: [Hit], length: Int) -> Bool {
+  (every stroke in strokes { hits.has(stroke) })
+    and are_apart(strokes, length)
+    and every hit in hits {
+      any stroke in strokes { stands_for(stroke, hit, length) }
+    }
+}
+
+// The rule leaves no choice: a stroke in one answer is in any other.
+pub proof fn strokes_are_fixed(hits: [Hit], length: Int, ours: [Hit], theirs: [Hit], stroke: Hit) {
+  require are_strokes_of(ours, hits, length), are_strokes_of(theirs, hits, length)
+  require ours.has(stroke)
+  decreases (stroke.distance, stroke.start)
+  claim theirs.has(stroke)
+
+  prove hits.has(stroke)
+
+  if theirs.find_where(other => stands_for(other, stroke, length)) is some(at) {
+    if theirs[at] != stroke { strokes_are_fixed(hits, length, theirs, ours, theirs[at]) }
+  }
 }
 
 spec fn are_apart(strokes: [Hit], length: Int) -> Bool {
@@ -81,11 +107,7 @@ pub fn Collapser.add(edit self, hit: Hit) -> List<Hit> {
 
 // Returns the session's last strokes.
 pub fn Collapser.finish(self) -> List<Hit> {
-  claim every stroke in @strokes + result { @hits.has(stroke) }
-  claim are_apart(@strokes + result, @length)
-  claim every hit in @hits {
-    any stroke in @strokes + result { stands_for(stroke, hit, @length) }
-  }
+  claim are_strokes_of(@strokes + result, @hits, @length)
 
   settle(@pending, @length)
 }

@@ -4,7 +4,7 @@
 // are then collapsed in order, in one place, so the way that the work was divided can't show.
 import cores
 import ./archive { Archive, samples_in }
-import ./collapse { Collapser }
+import ./collapse { Collapser, are_strokes_of }
 import ./motion { block_samples }
 import ./scan { Findings, Hit, Query, Tally }
 
@@ -17,8 +17,44 @@ const usual_piece_size = 24 * block_samples
 data Piece { session: Size, from: Size, to: Size, ends_session: Bool }
 
 type Pieces { window_counts: List<Size>, size: PieceSize, session: Size = 0, from: Size = 0 }
+  claim if @session < @window_counts.size { @from <= @window_counts[@session] }
+
+spec fn Piece.holds(self, session: Int, start: Int) -> Bool {
+  session == @session and @from <= start < @to
+}
+
+// Whether this is a window of the archive that no piece has held yet.
+spec fn Pieces.has_left(self, session: Int, start: Int) -> Bool {
+  @session <= session < @window_counts.size
+    and (if session == @session { @from } else { 0 }) <= start < @window_counts[session]
+}
 
 fn Pieces.next(edit self) -> Piece? {
+  // A piece takes its windows from those that are left, and leaves all the others, which are later.
+  claim if result is some(piece) {
+    every session: Int {
+      every start: Int {
+        (old self).has_left(session, start)
+            == (piece.holds(session, start) or @has_left(session, start))
+          and if @has_left(session, start) {
+            session > piece.session or (session == piece.session and start >= piece.to)
+          }
+      }
+    }
+  }
+
+  // It stops only when no window is left, and says when a session has none.
+  claim if result is none {
+    every session: Int {
+      every start: Int { not (old self).has_left(session, start) }
+    }
+  }
+
+  claim if result is some(piece) {
+    piece.ends_session == not @has_left(piece.session, piece.to)
+      and (piece.ends_session or piece.from < piece.to)
+  }
+
   window_count = try @window_counts.get(@session)
   to = min(@from + @size, window_count)
   piece = Piece { session: @session, from: @from, to, ends_session: to == window_count }
@@ -66,8 +102,26 @@ fn scan_piece(stored: Archive, query: Query, piece: Piece) -> Findings {
 
 // Returns the strokes that a piece's hits settle. Each session starts afresh.
 fn settled_by(edit collapser: Collapser, hits: [Hit], ends_session: Bool) -> List<Hit> {
+  // Wherever its pieces were cut, a session's strokes are those of all of its hits.
+  claim if ends_session {
+    are_strokes_of(old collapser.strokes + result, old collapser.hits + hits, collapser.length)
+      and collapser.hits == []
+      and collapser.strokes == []
+  } else {
+    collapser.hits == old collapser.hits + hits
+      and collapser.strokes == old collapser.strokes + result
+  }
+
+  claim collapser.length == old collapser.length
+
   var strokes = List<Hit>()
-  for hit in hits { strokes.append(collapser.add(hit)) }
+  for at, hit in hits {
+    invariant collapser.hits == old collapser.hits + hits[..at]
+    invariant collapser.strokes == old collapser.strokes + strokes
+
+    strokes.append(collapser.add(hit))
+  }
+
   if ends_session {
     strokes.append(collapser.finish())
     collapser = Collapser.new(collapser.length)
