@@ -8,6 +8,7 @@ import ./lanes { Costs, Frame, Mask, Point, first_of, lanes, no_costs, pairs, pr
 import ./lanes { spread, sum_of, within }
 import ./motion { channels }
 import ./normalise { Scales, gain_bits, least_energy, unit }
+import ./slider { Ends }
 import ./sums { Sums, add_frame }
 
 pub type Floats = [F32; lanes]
@@ -64,16 +65,9 @@ pub const gain_error: F32 = 1.0 / F32(unit << gain_bits)
 // otherwise 0. No window's energy is above `most_energy`.
 pub data Verdict { moving: Costs, near: Costs, totals: [Floats; channels], most_energy: Floats }
 
-// The window's first and last samples are `first` and `last`. Each power is a sample's squares.
-pub inline fn Estimator.judge(
-  self,
-  sums: Sums,
-  first: Frame,
-  last: Frame,
-  first_power: Costs,
-  last_power: Costs,
-) -> Verdict {
-  ends = add_frame(Sums.new().totals, sum_of(first, last))
+pub inline fn Estimator.judge(self, sums: Sums, ends: Ends) -> Verdict {
+  Ends { first, last, first_power, last_power } = ends
+  both = add_frame(Sums.new().totals, sum_of(first, last))
   agreement = products(products(no_costs, first, spread(@first)), last, spread(@last))
 
   var totals = [[F32(0); lanes]; channels]
@@ -83,7 +77,7 @@ pub inline fn Estimator.judge(
       total = F32(sums.totals[channel][k])
       totals[channel][k] = total
       totals_squared[k] = total.mul_add(total, totals_squared[k])
-      with_ends[k] = total.mul_add(F32(ends[channel][k]), with_ends[k])
+      with_ends[k] = total.mul_add(F32(both[channel][k]), with_ends[k])
       with_example[k] = total.mul_add(@ends_sum[channel], with_example[k])
     }
   }

@@ -3,6 +3,7 @@
 //
 // The arithmetic here uses wrapping operators, which need no guards, but nothing wraps. A level is
 // within `unit` of zero, and two windows' squared differences add up to about (2 * unit)^2 at most.
+import ./model { Vector, dot }
 import ./motion { channels }
 
 pub const lanes = 16
@@ -16,6 +17,8 @@ pub type Pair = u32
 pub type Pairs = [Pair; lanes]
 
 pub inline fn pair_of(first: i16, second: i16) -> Pair {
+  claim first_of(result) == first and second_of(result) == second
+
   u32(u16.wrap(first)) | u32(u16.wrap(second)) << 16
 }
 
@@ -25,6 +28,10 @@ pub inline fn second_of(pair: Pair) -> i16 { i16.wrap(pair >> 16) }
 
 // A Row has the same bits as its Pairs, so this takes no instructions.
 pub inline fn row_of(column: Pairs) -> Row {
+  claim every k in 0..lanes {
+    result[2 * k] == first_of(column[k]) and result[2 * k + 1] == second_of(column[k])
+  }
+
   var row: Row = [0; 2 * lanes]
   for k in 0..lanes {
     row[2 * k] = first_of(column[k])
@@ -54,6 +61,34 @@ pub const no_costs: Costs = [0; lanes]
 
 // One lane of a Frame.
 pub type Point = [Pair; pairs]
+
+pub type Lane = Int where 0 <= it < lanes
+
+pub spec fn lane_of(frame: Frame, k: Lane) -> Vector {
+  Vector {
+    a: frame[0][2 * k],
+    b: frame[0][2 * k + 1],
+    c: frame[1][2 * k],
+    d: frame[1][2 * k + 1],
+    e: frame[2][2 * k],
+    f: frame[2][2 * k + 1],
+  }
+}
+
+pub spec fn unpacked(ab: Pair, cd: Pair, ef: Pair) -> Vector {
+  Vector {
+    a: first_of(ab),
+    b: second_of(ab),
+    c: first_of(cd),
+    d: second_of(cd),
+    e: first_of(ef),
+    f: second_of(ef),
+  }
+}
+
+pub spec fn vector_of(point: Point) -> Vector { unpacked(point[0], point[1], point[2]) }
+
+pub spec fn fits(cost: Int) -> Bool { i32.min_value() <= cost <= i32.max_value() }
 
 pub fn channel_of(point: Point, channel: Int) -> i16 {
   if channel % 2 == 0 { first_of(point[channel / 2]) } else { second_of(point[channel / 2]) }
@@ -87,8 +122,16 @@ pub inline fn zip(a: Frame, b: Frame, f: fn(i16, i16) -> i16) -> Frame {
 // Returns a frame that has the point in every lane.
 pub inline fn spread(point: Point) -> Frame { frame_of(pair => row_of([point[pair]; lanes])) }
 
+spec fn wrapped(exact: Int) -> Int { (exact + (1 << 31)).floor_mod(1 << 32) - (1 << 31) }
+
+spec fn row_dot(a: Row, b: Row, k: Lane) -> Int {
+  a[2 * k] * b[2 * k] + a[2 * k + 1] * b[2 * k + 1]
+}
+
 // Multiplies two rows channel by channel, and adds each lane's products to its sum.
 pub inline fn row_products(sums: Costs, a: Row, b: Row) -> Costs {
+  claim every k in 0..lanes { result[k] == wrapped(sums[k] + row_dot(a, b, k)) }
+
   var totals = no_costs
   for k in 0..lanes {
     first = i32(a[2 * k]) * i32(b[2 * k])
@@ -100,12 +143,26 @@ pub inline fn row_products(sums: Costs, a: Row, b: Row) -> Costs {
 }
 
 pub inline fn products(sums: Costs, a: Frame, b: Frame) -> Costs {
+  claim every k in 0..lanes {
+    exact = sums[k] + dot(lane_of(a, k), lane_of(b, k))
+    if fits(exact) { result[k] == exact }
+  } by {
+    unfold dot(lane_of(a, k), lane_of(b, k))
+  }
+
   row_products(row_products(row_products(sums, a[0], b[0]), a[1], b[1]), a[2], b[2])
 }
 
 pub inline fn sum_of(a: Frame, b: Frame) -> Frame { zip(a, b, (x, y) => x +% y) }
 
-pub inline fn differences(a: Frame, b: Frame) -> Frame { zip(a, b, (x, y) => x -% y) }
+pub inline fn differences(a: Frame, b: Frame) -> Frame {
+  claim every k in 0..lanes {
+    exact = lane_of(a, k).minus(lane_of(b, k))
+    if exact.is_within(i16.max_value()) { lane_of(result, k) == exact }
+  }
+
+  zip(a, b, (x, y) => x -% y)
+}
 
 pub inline fn lower(a: Row, b: Row) -> Row { zip_rows(a, b, (x, y) => min(x, y)) }
 
@@ -118,12 +175,20 @@ pub inline fn cost_between(a: Frame, b: Frame) -> Costs {
 }
 
 pub inline fn plus(a: Costs, b: Costs) -> Costs {
+  claim every k in 0..lanes {
+    if fits(a[k] + b[k]) { result[k] == a[k] + b[k] }
+  }
+
   var sums = no_costs
   for k in 0..lanes { sums[k] = a[k] +% b[k] }
   sums
 }
 
 pub inline fn minus(a: Costs, b: Costs) -> Costs {
+  claim every k in 0..lanes {
+    if fits(a[k] - b[k]) { result[k] == a[k] - b[k] }
+  }
+
   var gaps = no_costs
   for k in 0..lanes { gaps[k] = a[k] -% b[k] }
   gaps

@@ -1,7 +1,9 @@
 // A stretch of a recording, in one list for each pair of channels, so that the same pair of
 // sixteen neighbouring samples is a single load.
 import ./layout { holds_readings }
-import ./lanes { Pair, Pairs, first_of, lanes, pair_of, pairs, second_of }
+import ./lanes { Frame, Pair, Pairs, first_of, frame_of, lanes, pair_of, pairs, row_of, second_of }
+import ./lanes { lane_of, unpacked }
+import ./model { Moments, Vector, moments_of, no_moments, power_is_limited }
 import ./motion { Sample, block_readings, block_samples, max_reading }
 
 // Each list has at least this many spare pairs before the first sample, and after the last.
@@ -10,6 +12,11 @@ const margin = lanes
 // A Pair's type doesn't limit its readings, but the 16-bit arithmetic needs the sensor's range.
 pub type Planes { pub readonly size: Size, first: Size, by_pair: [List<Pair>; pairs] }
   claim @by_pair.all(plane => plane.all(is_in_range))
+  claim every pair in 0..pairs { ends_in_zeros(@by_pair[pair]) }
+
+spec fn ends_in_zeros(plane: [Pair]) -> Bool {
+  plane.size >= margin and every at in plane.size - margin..plane.size { plane[at] == 0 }
+}
 
 fn is_in_range(both: Pair) -> Bool {
   first_of(both).abs() <= max_reading and second_of(both).abs() <= max_reading
@@ -70,6 +77,67 @@ pub fn Planes.of(samples: [Sample]) -> Planes {
   loader.into_planes(0, samples.size)
 }
 
+// The margins count as samples too, and beyond them are zeros.
+pub spec fn Planes.pair_at(self, pair: Int, at: Int) -> Pair {
+  opaque
+
+  require 0 <= pair < pairs
+  claim is_in_range(result)
+
+  @by_pair[pair].get(@first + at) else 0
+}
+
+pub spec fn Planes.sample(self, at: Int) -> Vector {
+  opaque
+
+  claim result.moments().suit(1) by { power_is_limited(result) }
+
+  unpacked(@pair_at(0, at), @pair_at(1, at), @pair_at(2, at))
+}
+
+pub spec fn Planes.window(self, start: Int, length: Int) -> [Vector] {
+  decreases length
+  claim result.size == max(length, 0)
+  claim every at in 0..length { result[at] == @sample(start + at) }
+
+  if length <= 0 { [] } else { @window(start, length - 1) + [@sample(start + length - 1)] }
+}
+
+pub spec fn Planes.moments(self, start: Int, length: Int) -> Moments {
+  decreases length
+  claim result.suit(max(length, 0))
+
+  if length <= 0 { return no_moments() }
+  @moments(start, length - 1).plus(@sample(start + length - 1).moments())
+}
+
+pub proof fn moments_are_the_windows(planes: Planes, start: Int, length: Int) {
+  decreases length
+  claim planes.moments(start, length) == moments_of(planes.window(start, length))
+
+  if length > 0 {
+    moments_are_the_windows(planes, start, length - 1)
+    prove planes.window(start, length)[..length - 1] == planes.window(start, length - 1)
+  }
+}
+
+pub proof fn moments_join(planes: Planes, start: Int, length: Int, more: Int) {
+  require length >= 0, more >= 0
+  decreases more
+  claim planes.moments(start, length + more)
+    == planes.moments(start, length).plus(planes.moments(start + length, more))
+
+  if more > 0 { moments_join(planes, start, length, more - 1) }
+}
+
+pub proof fn moments_slide(planes: Planes, start: Int, length: Int) {
+  require length >= 0
+  claim planes.moments(start, length + 1)
+    == planes.sample(start).moments().plus(planes.moments(start + 1, length))
+
+  moments_join(planes, start, 1, length)
+}
+
 // Returns one pair of channels of every sample.
 pub inline fn Planes.plane(self, pair: Int) -> [Pair] { @by_pair[pair][@first..@first + @size] }
 
@@ -94,11 +162,28 @@ pub inline fn Columns.get(self, at: Size) -> [Pairs; pairs] {
 
 // Returns one pair of channels of sixteen samples. Any outside the planes mean nothing.
 pub inline fn Planes.column(self, pair: Int, at: Int) -> Pairs {
+  claim 0 <= pair < pairs and every k in 0..lanes { result[k] == @pair_at(pair, at + k) }
+
   column_at(@by_pair[pair], @first + at)
+}
+
+// The same, but `at` can be any distance past the last sample.
+pub inline fn Planes.far_column(self, pair: Int, at: Size) -> Pairs {
+  claim 0 <= pair < pairs and every k in 0..lanes { result[k] == @pair_at(pair, at + k) }
+
+  column_at(@by_pair[pair], min(@first + at, @by_pair[pair].size - margin))
+}
+
+// Lane k gets sample `at + k`.
+pub inline fn Planes.frame(self, at: Int) -> Frame {
+  claim every k in 0..lanes { lane_of(result, k) == @sample(at + k) } by { unfold @sample(at + k) }
+
+  frame_of(pair => row_of(@column(pair, at)))
 }
 
 inline fn column_at(plane: [Pair], at: Size) -> Pairs {
   require at + lanes <= plane.size
+  claim every k in 0..lanes { result[k] == plane[at + k] }
 
   var column: Pairs = [0; lanes]
   for k in 0..lanes { column[k] = plane[at + k] }

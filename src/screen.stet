@@ -8,13 +8,14 @@
 //   bring it nearer, because the envelope is stretched to take in zero.
 import ./estimate { Estimator, Floats, Verdict, gain_error }
 import ./example { Example }
-import ./lanes { Costs, Mask, blank_frame, channel_of, lanes, minus, no_costs, pairs }
-import ./lanes { differences, plus }
+import ./lanes { Costs, Mask, channel_of, lanes, no_costs, pairs }
+import ./lanes { plus }
 import ./motion { channels }
 import ./normalise { unit }
 import ./planes { Planes }
+import ./slider { Slider }
 import ./strips { Strips }
-import ./sums { Sums, add_frame, power_of }
+import ./sums { Sums, add_frame }
 
 // Where the mean of a block's levels can be at no cost, with levels divided by `unit`.
 data Probe { low: [F32; channels], high: [F32; channels] }
@@ -67,7 +68,7 @@ data Group {
 }
 
 pub simd fn Screen.run(self, planes: Planes, example: Example, limit: i32) -> Screened {
-  require planes.size >= example.length
+  require planes.size >= example.length, (@probes.size + 1) * @width <= example.length
 
   (length, width) = (example.length, @width)
   window_count = planes.size - length + 1
@@ -77,13 +78,8 @@ pub simd fn Screen.run(self, planes: Planes, example: Example, limit: i32) -> Sc
   for k in 0..lanes { strip_starts[k] = i32(k * groups * width) }
   estimator = Estimator.new(example, limit)
 
-  // Each slide adds a window's last sample, and takes away the one before its first.
   strips.load(length)
-  var sums = Sums.new(), firsts = strips.cursor(0), lasts = strips.cursor(0)
-  for _ in 0..length - 1 {
-    frame = strips.next(edit lasts)
-    sums.add(frame, power_of(frame))
-  }
+  var slider = Slider.new(strips, length)
 
   // This is a ring, whose oldest block is at `oldest`.
   var blocks = List<Table>.filled(@probes.size, [[0.0; lanes]; channels]), oldest = 0
@@ -91,19 +87,23 @@ pub simd fn Screen.run(self, planes: Planes, example: Example, limit: i32) -> Sc
     blocks[block] = block_totals(strips, block * width, width, length)
   }
 
-  var leaving = blank_frame, leaving_power = no_costs
   var moving = no_costs, near = no_costs, unsettled = List<Mask>()
   unsettled.reserve_exact(groups)
-  for first in 0..groups * width by width {
+  for number in 0..groups {
+    invariant identical(strips.planes, planes), strips.stride == groups * width
+    invariant strips.ring.size >= length + width + lanes,
+      strips.loaded < number * width + length + lanes
+    invariant slider.follows(strips, length, number * width)
+
+    first = number * width
     strips.load(first + length + width - 1)
-    sums.carry()
+    slider.carry()
     var group = Group {}
-    for _ in 0..width {
-      (head, tail) = (strips.next(edit firsts), strips.next(edit lasts))
-      (head_power, tail_power) = (power_of(head), power_of(tail))
-      sums.add(differences(tail, leaving), minus(tail_power, leaving_power))
-      (leaving, leaving_power) = (head, head_power)
-      group.add(estimator.judge(sums, head, tail, head_power, tail_power))
+    for start in first..first + width {
+      invariant slider.follows(strips, length, start), slider.sums.has_uncarried(1 + start - first)
+
+      ends = slider.slide(strips)
+      group.add(estimator.judge(slider.sums, ends))
     }
 
     blocks[oldest] = block_totals(strips, first + blocks.size * width, width, length)
@@ -163,8 +163,14 @@ inline fn greater(a: F32, b: F32) -> F32 {
 
 // Returns the totals that a window would have if all of it had this block's mean.
 inline fn block_totals(strips: Strips, start: Size, width: Size, length: Size) -> Table {
+  proved require strips.hold(start, start + width)
+
   var totals = Sums.new().totals, cursor = strips.cursor(start)
-  for _ in 0..width { totals = add_frame(totals, strips.next(edit cursor)) }
+  for at in start..start + width {
+    invariant cursor.is_at(strips, at)
+
+    totals = add_frame(totals, strips.next(edit cursor))
+  }
 
   var stretched: Table = [[0.0; lanes]; channels]
   for channel in 0..channels {
