@@ -15,7 +15,7 @@ pub type Floats = [F32; lanes]
 
 // What a window's verdict needs to know of the example. Levels are divided by `unit` here.
 pub type Estimator {
-  example: read Example,
+  pub readonly example: read Example,
   limit: i32,
   first: Point,
   last: Point,
@@ -28,6 +28,8 @@ pub type Estimator {
 }
 
 pub fn Estimator.new(example: Example, limit: i32) -> Estimator {
+  claim identical(result.example, example)
+
   (first, last) = (example.levels[0], example.levels[example.length - 1])
   var ends_sum = [F32(0); channels]
   for pair in 0..pairs {
@@ -66,6 +68,8 @@ pub const gain_error: F32 = 1.0 / F32(unit << gain_bits)
 pub data Verdict { moving: Costs, near: Costs, totals: [Floats; channels], most_energy: Floats }
 
 pub inline fn Estimator.judge(self, sums: Sums, ends: Ends) -> Verdict {
+  proved require every k in 0..lanes { sums.lane(k).suit(@example.length) }
+
   Ends { first, last, first_power, last_power } = ends
   both = add_frame(Sums.new().totals, sum_of(first, last))
   agreement = products(products(no_costs, first, spread(@first)), last, spread(@last))
@@ -120,6 +124,8 @@ pub inline fn Estimator.judge(self, sums: Sums, ends: Ends) -> Verdict {
 }
 
 inline fn Estimator.judge_exactly(self, sums: Sums, first: Frame, last: Frame) -> (Mask, Mask) {
+  proved require every k in 0..lanes { sums.lane(k).suit(@example.length) }
+
   scales = Scales.of(sums, @example.length)
   ends = endpoint_bound(scales.levels(first), scales.levels(last), @example)
   (scales.moving(), scales.moving() & within(ends, @limit))

@@ -88,6 +88,8 @@ pub spec fn unpacked(ab: Pair, cd: Pair, ef: Pair) -> Vector {
 
 pub spec fn vector_of(point: Point) -> Vector { unpacked(point[0], point[1], point[2]) }
 
+pub spec fn has_lane(mask: Mask, k: Lane) -> Bool { (mask >> k) & 1 == 1 }
+
 pub spec fn fits(cost: Int) -> Bool { i32.min_value() <= cost <= i32.max_value() }
 
 pub fn channel_of(point: Point, channel: Int) -> i16 {

@@ -1,6 +1,8 @@
 // What a search means, in exact arithmetic. Claims compare the code with this. None of it is built,
 // and it shares nothing with the code, not even a constant.
 
+part proofs/scaling
+
 // One sample's readings, or its levels.
 pub spec data Vector { a: Int, b: Int, c: Int, d: Int, e: Int, f: Int }
 
@@ -16,6 +18,8 @@ pub spec fn Vector.zip(self, other: Vector, op: fn(Int, Int) -> Int) -> Vector {
     f: op(@f, other.f),
   }
 }
+
+pub spec fn Vector.map(self, op: fn(Int) -> Int) -> Vector { @zip(self, (x, _) => op(x)) }
 
 pub spec fn Vector.plus(self, other: Vector) -> Vector { @zip(other, (x, y) => x + y) }
 
@@ -66,7 +70,76 @@ pub spec fn moments_of(window: [Vector]) -> Moments {
   moments_of(window[..window.size - 1]).plus(last.moments())
 }
 
-pub proof fn power_is_limited(sample: Vector) {
-  require sample.is_within(16_383)
-  claim sample.moments().suit(1)
+pub spec fn gap(x: Vector, y: Vector) -> Int {
+  opaque
+
+  claim result >= 0
+
+  x.minus(y).power()
+}
+
+// Halves round up.
+pub spec fn rounded(total: Int, count: Int) -> Int {
+  (2 * total + count).floor_div(2 * max(count, 1))
+}
+
+pub spec fn mean_of(window: [Vector]) -> Vector {
+  moments_of(window).total.map(total => rounded(total, window.size))
+}
+
+pub spec fn energy_about(window: [Vector], centre: Vector) -> Int {
+  claim result >= 0
+
+  last = window.last() else return 0
+  energy_about(window[..window.size - 1], centre) + gap(last, centre)
+}
+
+pub spec fn energy_of(window: [Vector]) -> Int { energy_about(window, mean_of(window)) }
+
+// A racket moves if it strays from its mean by 50 counts, as a root mean square.
+pub spec fn is_moving(window: [Vector]) -> Bool { energy_of(window) >= 50 * 50 * window.size }
+
+// The gain, in 32,768ths, that stretches a moving window to a size of 8,000.
+pub spec fn gain_for(energy: Int) -> Int {
+  opaque
+
+  exact = energy.clamp(0, Int.max_value())
+  (8000.0 * 32_768.0 / F64(exact).sqrt()).to_int_clamped(i32.min_value(), i32.max_value())
+}
+
+pub spec data Scaling { mean: Vector, gain: Int }
+
+pub spec fn scaling_of(window: [Vector]) -> Scaling {
+  opaque
+
+  Scaling {
+    mean: mean_of(window),
+    gain: if is_moving(window) { gain_for(energy_of(window)) } else { 0 },
+  }
+}
+
+pub spec fn level(centred: Int, gain: Int) -> Int { (centred * gain + 16_384).floor_div(32_768) }
+
+pub spec fn Scaling.levels(self, sample: Vector) -> Vector {
+  opaque
+
+  sample.minus(@mean).map(centred => level(centred, @gain))
+}
+
+pub spec fn scaled(window: [Vector], scaling: Scaling) -> [Vector] {
+  opaque
+
+  claim result.size == window.size
+  claim every at in 0..window.size { result[at] == scaling.levels(window[at]) }
+
+  window.map(sample => scaling.levels(sample))
+}
+
+pub spec fn levels_of(window: [Vector]) -> [Vector] { scaled(window, scaling_of(window)) }
+
+// Rounding leaves a window's power only a little above 8,000 squared. That's why nothing overflows.
+pub spec fn is_normal(levels: [Vector]) -> Bool {
+  opaque
+
+  moments_of(levels).power <= 66_000_000
 }

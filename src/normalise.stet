@@ -3,10 +3,16 @@
 // Each channel has its mean taken away, and the whole window is then stretched until its squares
 // add up to `unit` squared. The results, which are called levels, are integers. So costs are exact,
 // and a lower bound can't be rounded to more than the cost that it bounds.
-import ./lanes { Frame, Mask, Pair, Pairs, Point, differences, lanes, pair_of, pairs, row_of }
-import ./lanes { frame_of, sum_of, zip }
-import ./motion { channels }
-import ./sums { Length, Sums }
+part proofs/normalise
+
+import ./lanes { Frame, Mask, Pair, Pairs, Point, Row, differences, lanes, pair_of, pairs, row_of }
+import ./lanes { Lane, first_of, frame_of, has_lane, lane_of, second_of, unpacked }
+import ./model {
+  Scaling, Vector, centring, energy_for, gain_for, gain_is_limited, level, mean_for, rounded,
+  scaling_for,
+}
+import ./motion { channels, max_reading }
+import ./sums { Length, Sums, Totals, totals_in }
 
 pub const unit = 8000
 pub const gain_bits = 15
@@ -21,15 +27,37 @@ pub inline fn least_energy(length: Length) -> Int { still_counts * still_counts 
 // further from its mean than the root of the window's energy, so a level is within `unit` of zero.
 // The gain is kept in two parts that fit in 16 bits. A motionless lane has none.
 pub type Scales { means: [Pairs; pairs], whole: Pairs, fraction: Pairs }
+  claim every k in 0..lanes { is_twice(@whole[k]) and is_twice(@fraction[k]) }
 
 // One lane of some Scales.
 pub type Scale { means: Point, whole: Pair, fraction: Pair }
+  claim is_twice(@whole) and is_twice(@fraction)
+
+// Both channels of a pair have the same gain.
+spec fn is_twice(part: Pair) -> Bool { first_of(part) == second_of(part) and first_of(part) >= 0 }
+
+spec fn gain_of(whole: Pair, fraction: Pair) -> Int {
+  first_of(whole) * 32_768 + first_of(fraction)
+}
+
+pub spec fn Scales.lane(self, k: Lane) -> Scaling {
+  Scaling {
+    mean: unpacked(@means[0][k], @means[1][k], @means[2][k]),
+    gain: gain_of(@whole[k], @fraction[k]),
+  }
+}
+
+pub spec fn Scale.scaling(self) -> Scaling {
+  Scaling { mean: unpacked(@means[0], @means[1], @means[2]), gain: gain_of(@whole, @fraction) }
+}
 
 pub inline fn Scales.new() -> Scales {
   Scales { means: [[0; lanes]; pairs], whole: [0; lanes], fraction: [0; lanes] }
 }
 
 pub inline fn Scales.get(self, lane: Int) -> Scale {
+  claim 0 <= lane < lanes and result.scaling() == @lane(lane)
+
   Scale {
     means: [@means[0][lane], @means[1][lane], @means[2][lane]],
     whole: @whole[lane],
@@ -38,12 +66,18 @@ pub inline fn Scales.get(self, lane: Int) -> Scale {
 }
 
 pub inline fn Scales.set(edit self, lane: Int, scale: Scale) {
+  claim every k in 0..lanes {
+    @lane(k) == if k == lane { scale.scaling() } else { (old self).lane(k) }
+  }
+
   for pair in 0..pairs { @means[pair][lane] = scale.means[pair] }
   @whole[lane] = scale.whole
   @fraction[lane] = scale.fraction
 }
 
 pub inline fn Scales.moving(self) -> Mask {
+  claim every k in 0..lanes { has_lane(result, k) == (@lane(k).gain > 0) }
+
   var moving: Mask = 0
   for k in 0..lanes {
     moving |= if @whole[k] | @fraction[k] != 0 { u32(1) << k } else { 0 }
@@ -52,34 +86,101 @@ pub inline fn Scales.moving(self) -> Mask {
   moving
 }
 
-// This works in floats because vectors can divide those. Each sum is a whole number far below 2^53,
-// as are the means and energies that are made from them, so nothing is rounded.
 pub inline fn Scales.of(sums: Sums, length: Length) -> Scales {
-  // The extra half keeps a quotient well clear of a whole number, so its floor is exact.
-  rounding = F64(length / 2) + 0.5
-  reciprocal = 1.0 / F64(length)
+  proved require every k in 0..lanes { sums.lane(k).suit(length) }
+  claim every k in 0..lanes { result.lane(k) == scaling_for(sums.lane(k), length) }
 
-  var means = [[i32(0); lanes]; channels], changes = [0.0; lanes]
-  for channel in 0..channels {
-    for k in 0..lanes {
-      total = F64(sums.totals[channel][k])
-      mean = ((total + rounding) * reciprocal).floor()
-      changes[k] += mean * (mean * F64(length) - 2.0 * total)
-      means[channel][k] = to_i32(mean)
-    }
+  means = means_of(sums, length)
+  Scales.packed(means, gains_of(energies_of(sums, means, length), length))
+}
+
+inline fn means_of(sums: Sums, length: Length) -> Totals {
+  proved require every k in 0..lanes { sums.lane(k).suit(length) }
+  claim every k in 0..lanes {
+    totals_in(result, k) == mean_for(sums.lane(k), length)
+      and totals_in(result, k).is_within(max_reading)
   }
 
-  least = F64(least_energy(length))
+  var means = [[i32(0); lanes]; channels]
+  for channel in 0..channels {
+    for k in 0..lanes { means[channel][k] = mean_of(sums.totals[channel][k], length) }
+  }
+
+  means
+}
+
+// This works in floats because vectors can divide those.
+inline fn mean_of(total: i32, length: Length) -> i32 {
+  proved require -max_reading * length <= total <= max_reading * length
+  claim result == rounded(total, length) and result.abs() <= max_reading
+
+  // The extra half keeps a quotient well clear of a whole number, so its floor is exact.
+  mean = to_i32(((F64(total) + (F64(length / 2) + 0.5)) * (1.0 / F64(length))).floor())
+  prove mean * length <= total + length / 2 < (mean + 1) * length
+  mean
+}
+
+inline fn energies_of(sums: Sums, means: Totals, length: Length) -> [Int; lanes] {
+  proved require every k in 0..lanes {
+    sums.lane(k).suit(length)
+      and totals_in(means, k) == mean_for(sums.lane(k), length)
+      and totals_in(means, k).is_within(max_reading)
+  }
+
+  claim every k in 0..lanes {
+    result[k] == energy_for(sums.lane(k), length) and result[k] <= 1 << 46
+  }
+
+  var energies = [0; lanes]
+  for k in 0..lanes {
+    energies[k] = Int(sums.high[k]) * 65_536
+      + sums.low[k]
+      + over_channels(channel => change_of(sums.totals[channel][k], means[channel][k], length))
+  }
+
+  energies
+}
+
+inline fn over_channels(term: fn(Int) -> Int) -> Int {
+  term(0) + term(1) + term(2) + term(3) + term(4) + term(5)
+}
+
+// Returns what a channel's squares gain when its mean is taken away.
+inline fn change_of(total: i32, mean: i32, length: Length) -> Int {
+  claim result.abs() <= 1 << 46
+  claim if total.abs() <= max_reading * length and mean.abs() <= max_reading {
+    result == centring(total, mean, length) and result <= 5_000_000_000_000
+  }
+
+  Int(i16.wrap(mean)) * Int(mean *% i32(length) -% total -% total)
+}
+
+inline fn gains_of(energies: [Int; lanes], length: Length) -> [i32; lanes] {
+  proved require every k in 0..lanes { energies[k] <= 1 << 46 }
+  claim every k in 0..lanes {
+    result[k] == if energies[k] >= 2500 * length { gain_for(energies[k]) } else { 0 }
+  }
+
+  claim every k in 0..lanes { 0 <= result[k] <= 4_000_000 } by {
+    if energies[k] >= 2500 * length { gain_is_limited(energies[k]) }
+  }
+
   var gains = [i32(0); lanes]
   for k in 0..lanes {
-    energy = F64(sums.high[k]) * 65_536.0 + F64(sums.low[k]) + changes[k]
-    gain = F64(unit << gain_bits) / energy.sqrt()
-    gains[k] = to_i32(if energy >= least { gain } else { 0.0 })
+    gain = F64(unit << gain_bits) / F64(energies[k]).sqrt()
+    gains[k] = to_i32(if energies[k] >= least_energy(length) { gain } else { 0.0 })
   }
 
-  var scales = Scales.new()
-  for pair in 0..pairs {
-    scales.means[pair] = paired(means[2 * pair], means[2 * pair + 1])
+  gains
+}
+
+inline fn Scales.packed(means: Totals, gains: [i32; lanes]) -> Scales {
+  proved require every k in 0..lanes {
+    totals_in(means, k).is_within(max_reading) and 0 <= gains[k] < 1 << 30
+  }
+
+  claim every k in 0..lanes {
+    result.lane(k) == Scaling { mean: totals_in(means, k), gain: gains[k] }
   }
 
   var whole = [i32(0); lanes], fraction = [i32(0); lanes]
@@ -88,9 +189,11 @@ pub inline fn Scales.of(sums: Sums, length: Length) -> Scales {
     fraction[k] = gains[k] & ((1 << gain_bits) - 1)
   }
 
-  scales.whole = paired(whole, whole)
-  scales.fraction = paired(fraction, fraction)
-  scales
+  Scales {
+    means: [paired(means[0], means[1]), paired(means[2], means[3]), paired(means[4], means[5])],
+    whole: paired(whole, whole),
+    fraction: paired(fraction, fraction),
+  }
 }
 
 // Means and gains are well inside this range. The clamped conversion is the one that vectors have.
@@ -98,20 +201,42 @@ inline fn to_i32(x: F64) -> i32 { i32(x.to_int_clamped(i32.min_value(), i32.max_
 
 // Every number fits in 16 bits.
 inline fn paired(first: [i32; lanes], second: [i32; lanes]) -> Pairs {
+  claim every k in 0..lanes {
+    first_of(result[k]) == i16.wrap(first[k]) and second_of(result[k]) == i16.wrap(second[k])
+  }
+
   var column: Pairs = [0; lanes]
   for k in 0..lanes { column[k] = pair_of(i16.wrap(first[k]), i16.wrap(second[k])) }
   column
 }
 
+// Whether these are the sample's levels, provided that 16 bits can hold them.
+pub spec fn gives(scaling: Scaling, sample: Vector, levels: Vector) -> Bool {
+  opaque
+
+  exact = scaling.levels(sample)
+  levels == exact or not (sample.minus(scaling.mean).is_within(32_767) and exact.is_within(32_767))
+}
+
 // Each lane's sample has to be in the window that the lane's scale was made from.
 pub inline fn Scales.levels(self, readings: Frame) -> Frame {
-  wholes =
-    zip(@centred(readings), frame_of(_ => row_of(@whole)), (centred, whole) => centred *% whole)
-  sum_of(wholes, @shrunk_levels(readings))
+  claim every k in 0..lanes { gives(@lane(k), lane_of(readings, k), lane_of(result, k)) }
+
+  centred = @centred(readings)
+  levels = frame_of(pair => level_row(centred[pair], @whole, @fraction))
+  prove every k in 0..lanes { gives(@lane(k), lane_of(readings, k), lane_of(levels, k)) } by {
+    channels_give(@lane(k), lane_of(readings, k), lane_of(centred, k), lane_of(levels, k))
+  }
+
+  levels
 }
 
 // Whether every gain is below 1, as a stroke's usually is.
 pub inline fn Scales.only_shrink(self) -> Bool {
+  claim if result {
+    every k in 0..lanes { @lane(k).gain < 1 << gain_bits }
+  }
+
   var any_whole: Pair = 0
   for k in 0..lanes { any_whole |= @whole[k] }
   any_whole == 0
@@ -119,11 +244,62 @@ pub inline fn Scales.only_shrink(self) -> Bool {
 
 // If every gain is below 1, this gives the same as `levels` for half the work.
 pub inline fn Scales.shrunk_levels(self, readings: Frame) -> Frame {
-  zip(@centred(readings), frame_of(_ => row_of(@fraction)), (centred, fraction) => {
-    i16.wrap((i32(centred) * i32(fraction) + (1 << (gain_bits - 1))) >> gain_bits)
-  })
+  claim every k in 0..lanes {
+    if @lane(k).gain < 1 << gain_bits { gives(@lane(k), lane_of(readings, k), lane_of(result, k)) }
+  }
+
+  centred = @centred(readings)
+  levels = frame_of(pair => level_row(centred[pair], [0; lanes], @fraction))
+  prove every k in 0..lanes {
+    if @lane(k).gain < 1 << gain_bits { gives(@lane(k), lane_of(readings, k), lane_of(levels, k)) }
+  } by {
+    channels_give(@lane(k), lane_of(readings, k), lane_of(centred, k), lane_of(levels, k))
+  }
+
+  levels
 }
 
 inline fn Scales.centred(self, readings: Frame) -> Frame {
+  claim every k in 0..lanes {
+    exact = lane_of(readings, k).minus(@lane(k).mean)
+    if exact.is_within(i16.max_value()) { lane_of(result, k) == exact }
+  }
+
   differences(readings, frame_of(pair => row_of(@means[pair])))
+}
+
+inline fn level_row(centred: Row, whole: Pairs, fraction: Pairs) -> Row {
+  proved require every k in 0..lanes { is_twice(whole[k]) and is_twice(fraction[k]) }
+  claim every k in 0..lanes {
+    gain = gain_of(whole[k], fraction[k])
+    is_level(centred[2 * k], gain, result[2 * k])
+      and is_level(centred[2 * k + 1], gain, result[2 * k + 1])
+  }
+
+  (wholes, fractions) = (row_of(whole), row_of(fraction))
+  var row: Row = [0; 2 * lanes]
+  for k in 0..2 * lanes {
+    invariant every done in 0..k {
+      if fractions[done] >= 0 {
+        is_level(centred[done], wholes[done] * 32_768 + fractions[done], row[done])
+      }
+    }
+
+    row[k] = level_of(centred[k], wholes[k], fractions[k])
+  }
+
+  row
+}
+
+inline fn level_of(centred: i16, whole: i16, fraction: i16) -> i16 {
+  claim if fraction >= 0 { is_level(centred, whole * 32_768 + fraction, result) }
+
+  prove level(centred, whole * 32_768 + fraction) == centred * whole + level(centred, fraction)
+  centred *% whole +% shrunk(centred, fraction)
+}
+
+inline fn shrunk(centred: i16, fraction: i16) -> i16 {
+  claim if fraction >= 0 { result == level(centred, fraction) }
+
+  i16.wrap((i32(centred) * i32(fraction) + (1 << (gain_bits - 1))) >> gain_bits)
 }
