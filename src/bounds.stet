@@ -35,10 +35,8 @@ pub simd fn within_example_envelope(
   for from in 0..window.size by samples_between_checks {
     to = min(from + samples_between_checks, window.size)
     ranges = example.envelope[from..to]
-    batch.visit_levels(from, edit window[from..to], (at, frame) => {
-      bound = plus(bound, ranges[at].cost_to(frame))
-    })
-
+    batch.write_levels(from, edit window[from..to])
+    for at, frame in window[from..to] { bound = plus(bound, ranges[at].cost_to(frame)) }
     left &= within(bound, limit)
     if left == 0 { break }
   }

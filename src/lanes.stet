@@ -42,6 +42,10 @@ pub inline fn row_of(column: Pairs) -> Row {
 }
 
 pub inline fn pairs_of(row: Row) -> Pairs {
+  claim every k in 0..lanes {
+    first_of(result[k]) == row[2 * k] and second_of(result[k]) == row[2 * k + 1]
+  }
+
   var column: Pairs = [0; lanes]
   for k in 0..lanes { column[k] = pair_of(row[2 * k], row[2 * k + 1]) }
   column
@@ -107,6 +111,8 @@ pub inline fn frame_of(row: fn(Int) -> Row) -> Frame { [row(0), row(1), row(2)] 
 
 // Assigning a whole frame would copy it by way of the stack.
 pub inline fn store(edit place: Frame, frame: Frame) {
+  claim place == frame
+
   for pair in 0..pairs { place[pair] = frame[pair] }
 }
 
@@ -208,20 +214,42 @@ pub inline fn least(a: Costs, b: Costs) -> Costs {
   costs
 }
 
-pub inline fn each_lane(mask: Mask, visit: fn(Int)) {
-  var left = mask
-  while left != 0 {
-    visit(left.trailing_zeros())
-    left &= left - 1
-  }
+// Takes the first lane out of a mask.
+pub inline fn take_lane(edit mask: Mask) -> Int {
+  proved require 0 < mask < 1 << lanes
+  claim 0 <= result < lanes and has_lane(old mask, result), mask < old mask
+  claim every k in 0..lanes { has_lane(mask, k) == (has_lane(old mask, k) and k != result) }
+
+  lane = mask.trailing_zeros()
+  mask &= mask - 1
+  lane
 }
 
 // Returns the lanes whose cost is no more than the limit.
 pub inline fn within(costs: Costs, limit: i32) -> Mask {
+  claim every k in 0..lanes { has_lane(result, k) == (costs[k] <= limit) }, result < 1 << lanes
+
   var mask: Mask = 0
   for k in 0..lanes {
     mask |= if costs[k] <= limit { u32(1) << k } else { 0 }
   }
 
   mask
+}
+
+pub inline fn common(a: Mask, b: Mask) -> Mask {
+  claim every k in 0..lanes { has_lane(result, k) == (has_lane(a, k) and has_lane(b, k)) }
+  claim result <= a, result <= b
+
+  a & b
+}
+
+pub inline fn without(a: Mask, b: Mask) -> Mask {
+  claim every k in 0..lanes {
+    has_lane(result, k) == (has_lane(a, k) and not has_lane(b, k))
+  }
+
+  claim result <= a
+
+  a & ~b
 }

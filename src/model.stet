@@ -97,7 +97,11 @@ pub spec fn energy_about(window: [Vector], centre: Vector) -> Int {
 pub spec fn energy_of(window: [Vector]) -> Int { energy_about(window, mean_of(window)) }
 
 // A racket moves if it strays from its mean by 50 counts, as a root mean square.
-pub spec fn is_moving(window: [Vector]) -> Bool { energy_of(window) >= 50 * 50 * window.size }
+pub spec fn is_moving(window: [Vector]) -> Bool {
+  opaque
+
+  energy_of(window) >= 50 * 50 * window.size
+}
 
 // The gain, in 32,768ths, that stretches a moving window to a size of 8,000.
 pub spec fn gain_for(energy: Int) -> Int {

@@ -8,7 +8,7 @@ part proofs/normalise
 import ./lanes { Frame, Mask, Pair, Pairs, Point, Row, differences, lanes, pair_of, pairs, row_of }
 import ./lanes { Lane, first_of, frame_of, has_lane, lane_of, second_of, unpacked }
 import ./model {
-  Scaling, Vector, centring, energy_for, gain_for, gain_is_limited, level, mean_for, rounded,
+  Scaling, Vector, zero, centring, energy_for, gain_for, gain_is_limited, level, mean_for, rounded,
   scaling_for,
 }
 import ./motion { channels, max_reading }
@@ -52,6 +52,8 @@ pub spec fn Scale.scaling(self) -> Scaling {
 }
 
 pub inline fn Scales.new() -> Scales {
+  claim every k in 0..lanes { result.lane(k) == Scaling { mean: zero(), gain: 0 } }
+
   Scales { means: [[0; lanes]; pairs], whole: [0; lanes], fraction: [0; lanes] }
 }
 
@@ -218,12 +220,19 @@ pub spec fn gives(scaling: Scaling, sample: Vector, levels: Vector) -> Bool {
   levels == exact or not (sample.minus(scaling.mean).is_within(32_767) and exact.is_within(32_767))
 }
 
-// Each lane's sample has to be in the window that the lane's scale was made from.
-pub inline fn Scales.levels(self, readings: Frame) -> Frame {
+// Each lane's sample has to be in the window that the lane's scale was made from. If every gain is
+// below 1, `only_shrink` gives the same levels for half the work.
+pub inline fn Scales.levels(self, readings: Frame, only_shrink: Bool = false) -> Frame {
+  proved require if only_shrink { @are_below_one() }
   claim every k in 0..lanes { gives(@lane(k), lane_of(readings, k), lane_of(result, k)) }
 
   centred = @centred(readings)
-  levels = frame_of(pair => level_row(centred[pair], @whole, @fraction))
+  whole: Pairs = if only_shrink { [0; lanes] } else { @whole }
+  prove every k in 0..lanes {
+    is_twice(whole[k]) and gain_of(whole[k], @fraction[k]) == @lane(k).gain
+  }
+
+  levels = frame_of(pair => level_row(centred[pair], whole, @fraction))
   prove every k in 0..lanes { gives(@lane(k), lane_of(readings, k), lane_of(levels, k)) } by {
     channels_give(@lane(k), lane_of(readings, k), lane_of(centred, k), lane_of(levels, k))
   }
@@ -231,32 +240,17 @@ pub inline fn Scales.levels(self, readings: Frame) -> Frame {
   levels
 }
 
+pub spec fn Scales.are_below_one(self) -> Bool {
+  every k in 0..lanes { @lane(k).gain < 1 << gain_bits }
+}
+
 // Whether every gain is below 1, as a stroke's usually is.
 pub inline fn Scales.only_shrink(self) -> Bool {
-  claim if result {
-    every k in 0..lanes { @lane(k).gain < 1 << gain_bits }
-  }
+  claim if result { @are_below_one() }
 
   var any_whole: Pair = 0
   for k in 0..lanes { any_whole |= @whole[k] }
   any_whole == 0
-}
-
-// If every gain is below 1, this gives the same as `levels` for half the work.
-pub inline fn Scales.shrunk_levels(self, readings: Frame) -> Frame {
-  claim every k in 0..lanes {
-    if @lane(k).gain < 1 << gain_bits { gives(@lane(k), lane_of(readings, k), lane_of(result, k)) }
-  }
-
-  centred = @centred(readings)
-  levels = frame_of(pair => level_row(centred[pair], [0; lanes], @fraction))
-  prove every k in 0..lanes {
-    if @lane(k).gain < 1 << gain_bits { gives(@lane(k), lane_of(readings, k), lane_of(levels, k)) }
-  } by {
-    channels_give(@lane(k), lane_of(readings, k), lane_of(centred, k), lane_of(levels, k))
-  }
-
-  levels
 }
 
 inline fn Scales.centred(self, readings: Frame) -> Frame {

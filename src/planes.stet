@@ -144,10 +144,20 @@ pub inline fn Planes.plane(self, pair: Int) -> [Pair] { @by_pair[pair][@first..@
 // Some samples, with sixteen in view at a time.
 pub type Columns { a: [Pair], b: [Pair], c: [Pair] }
 
+pub spec fn Columns.sample(self, at: Int) -> Vector {
+  opaque
+
+  unpacked(@a.get(at) else 0, @b.get(at) else 0, @c.get(at) else 0)
+}
+
 // The first of the `count` views has sample `from` in its first lane, the next sample in the
 // second, and so on, and each view moves on by one. Lanes that are before the first sample or after
 // the last hold readings that mean nothing.
 pub inline fn Planes.columns(self, from: Int, count: Size) -> Columns {
+  claim every at in 0..count + lanes - 1 { result.sample(at) == @sample(from + at) } by {
+    unfold @sample(from + at)
+  }
+
   start = @first + from
   Columns {
     a: @by_pair[0][start..][..count + lanes - 1],
@@ -156,8 +166,10 @@ pub inline fn Planes.columns(self, from: Int, count: Size) -> Columns {
   }
 }
 
-pub inline fn Columns.get(self, at: Size) -> [Pairs; pairs] {
-  [column_at(@a, at), column_at(@b, at), column_at(@c, at)]
+pub inline fn Columns.get(self, at: Size) -> Frame {
+  claim every k in 0..lanes { lane_of(result, k) == @sample(at + k) }
+
+  [row_of(column_at(@a, at)), row_of(column_at(@b, at)), row_of(column_at(@c, at))]
 }
 
 // Returns one pair of channels of sixteen samples. Any outside the planes mean nothing.

@@ -8,7 +8,7 @@
 // `out_of_reach`, and a diagonal takes each sample once, so that's under 2^30.
 import ./example { Column, Example }
 import ./lanes { Costs, Frame, Mask, lanes, least, no_costs, pairs, plus, products, spread }
-import ./lanes { store, within }
+import ./lanes { common, store, within }
 import ./sums { power_of }
 import ./warp { Warped, out_of_reach }
 
@@ -40,6 +40,7 @@ pub simd fn quick_warp(
   edit row: [Costs],
 ) -> Warped {
   require window.size == example.length, row.size == example.length + 1
+  claim result.finished <= alive
 
   var front = Front { alive, limit }, finished = alive
   last = example.length - 1
@@ -67,7 +68,9 @@ pub simd fn quick_warp(
   Warped { finished, costs: plus(row[example.length], front.powers) }
 }
 
-inline fn Front.in_reach(self, cell: Costs) -> Mask { @alive & within(plus(cell, @powers), @limit) }
+inline fn Front.in_reach(self, cell: Costs) -> Mask {
+  common(@alive, within(plus(cell, @powers), @limit))
+}
 
 inline fn Front.narrow(edit self, edit row: [Costs]) {
   while @from < @to and @in_reach(row[@from + 1]) == 0 {

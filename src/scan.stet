@@ -1,10 +1,12 @@
 // Slides the example along some samples, and finds every window that's within the threshold.
-import ./batch { Batch, Candidate }
+import ./batch { Batch, Candidate, are_true }
 import ./bounds { endpoint_bound, window_envelope_bound, within_example_envelope }
 import ./distance { Distance, cost_limit, distance_of }
 import ./envelope { Span, blank_span }
 import ./example { Example }
-import ./lanes { Costs, Frame, Mask, blank_frame, each_lane, lanes, no_costs, within }
+import ./lanes { Costs, Frame, Mask, blank_frame, common, has_lane, lanes, no_costs, take_lane }
+import ./lanes { within, without }
+import ./model { is_moving, scaling_of }
 import ./peaks { Peak, peaks_of, within_peaks }
 import ./planes { Planes }
 import ./quick_warp { quick_warp }
@@ -68,8 +70,10 @@ pub fn Tally.add(edit self, other: Tally) {
 
 // Counts the lanes that a stage has removed, and returns those that go on.
 inline fn Tally.sift(edit self, fate: Fate, alive: Mask, passed: Mask) -> Mask {
-  @counts[Int(fate)] += (alive & ~passed).count_ones()
-  alive & passed
+  claim result == common(alive, passed)
+
+  @counts[Int(fate)] += without(alive, passed).count_ones()
+  common(alive, passed)
 }
 
 // The hits are in order of their starts.
@@ -91,6 +95,11 @@ type Scan {
   suffixes: List<Span>,
   row: List<Costs>,
 }
+  claim are_true(@far_misses, @planes, @query.length),
+    are_true(@near_misses, @planes, @query.length)
+  claim every method {
+    identical(@query, old @query) and identical(@planes, old @planes)
+  }
 
 fn Scan.new(query: Query, planes: Planes) -> Scan {
   Scan {
@@ -129,29 +138,60 @@ fn Scan.screen(edit self) -> List<Size> {
 
 // Returns the windows that no bound rules out, of those with these starts.
 simd fn Scan.bound(edit self, starts: [Size]) -> List<Candidate> {
+  claim are_true(result, @planes, @query.length)
+
   var candidates = List<Candidate>()
   candidates.reserve_exact(starts.size)
   for group in starts.chunks(lanes) {
+    invariant are_true(candidates, @planes, @query.length)
+
     batch = Batch.starting_at(@planes, group, @query.length)
     var alive = @tally.sift(:motionless, batch.occupied, batch.scales.moving())
     var missed: Mask = 0
     if alive != 0 and @query.method is :pruned { (alive, missed) = @prune(batch, alive) }
-    each_lane(alive, lane => {
-      candidates.push(Candidate { start: group[lane], scale: batch.scales.get(lane) })
-    })
-
-    each_lane(missed, lane => {
-      @far_misses.push(Candidate { start: group[lane], scale: batch.scales.get(lane) })
-    })
-
+    add_candidates(edit candidates, batch, group, alive)
+    add_candidates(edit @far_misses, batch, group, missed)
     if @has_enough_misses() { @count_misses() }
   }
 
   candidates
 }
 
+// Adds the batch's windows that are in the chosen lanes.
+inline fn add_candidates(
+  edit candidates: List<Candidate>,
+  batch: Batch,
+  starts: [Size],
+  chosen: Mask,
+) {
+  proved require chosen < 1 << lanes
+  claim every candidate in candidates {
+    (old candidates).has(candidate) or any k in 0..min(starts.size, lanes) {
+      has_lane(chosen, k)
+        and candidate.start == starts[k]
+        and candidate.scale.scaling() == batch.scales.lane(k)
+    }
+  }
+
+  var left = chosen
+  while left != 0 {
+    invariant left <= chosen,
+      every k in 0..lanes {
+        if has_lane(left, k) { has_lane(chosen, k) }
+      }
+
+    lane = take_lane(edit left)
+    candidates.push(Candidate { start: starts[lane], scale: batch.scales.get(lane) })
+  }
+}
+
 // Returns the lanes that no bound rules out, and the far misses that are still to be counted.
 inline fn Scan.prune(edit self, batch: Batch, moving: Mask) -> (Mask, Mask) {
+  claim result.0 <= moving, result.1 <= moving
+  claim every k in 0..lanes {
+    if has_lane(result.0, k) or has_lane(result.1, k) { has_lane(moving, k) }
+  }
+
   example = @query.example
   limit = @query.limit
 
@@ -163,8 +203,8 @@ inline fn Scan.prune(edit self, batch: Batch, moving: Mask) -> (Mask, Mask) {
   alive = @tally.sift(:example_envelope, alive, passed)
   if alive == 0 { return (0, 0) }
 
-  likely = within_peaks(@window, example, @query.peaks, alive, limit)
-  missed = alive & ~likely
+  likely = common(alive, within_peaks(@window, example, @query.peaks, alive, limit))
+  missed = without(alive, likely)
   if missed.count_ones() < many_misses { return (likely, missed) }
   (@tally.sift(:abandoned, @sift_by_own_envelope(alive), likely), 0)
 }
@@ -179,26 +219,22 @@ inline fn Scan.sift_by_own_envelope(edit self, alive: Mask) -> Mask {
 
 // Returns the candidates that are hits.
 simd fn Scan.warp(edit self, candidates: [Candidate], origin: Size) -> List<Hit> {
+  proved require are_true(candidates, @planes, @query.length)
+
   is_pruned = @query.method is :pruned
   abandon_above = if is_pruned { @query.limit } else { i32.max_value() }
   var hits = List<Hit>()
   hits.reserve_exact(candidates.size)
   for group in candidates.chunks(lanes) {
-    batch = Batch.of(@planes, group)
+    batch = Batch.of(@planes, group, proof_only(@query.length))
     batch.write_levels(0, edit @window)
     warped = quick_warp(@window, @query.example, batch.occupied, abandon_above, edit @row)
-    close = warped.finished & within(warped.costs, @query.limit)
+    close = common(warped.finished, within(warped.costs, @query.limit))
     _ = @tally.sift(:hit, close, 0)
-    each_lane(close, lane => {
-      hits.push(Hit {
-        start: origin + group[lane].start,
-        distance: distance_of(warped.costs[lane]),
-      })
-    })
-
+    add_hits(edit hits, group, close, warped.costs, origin)
     if is_pruned {
-      each_lane(batch.occupied & ~warped.finished, lane => @far_misses.push(group[lane]))
-      each_lane(warped.finished & ~close, lane => @near_misses.push(group[lane]))
+      add_misses(edit @far_misses, group, without(batch.occupied, warped.finished))
+      add_misses(edit @near_misses, group, without(warped.finished, close))
       if @has_enough_misses() { @count_misses() }
     } else {
       _ = @tally.sift(:too_far, batch.occupied, close)
@@ -207,6 +243,30 @@ simd fn Scan.warp(edit self, candidates: [Candidate], origin: Size) -> List<Hit>
 
   hits.shrink_to_fit()
   hits
+}
+
+inline fn add_misses(edit misses: List<Candidate>, group: [Candidate], chosen: Mask) {
+  proved require chosen < 1 << lanes
+  claim every miss in misses { (old misses).has(miss) or group.has(miss) }
+
+  var left = chosen
+  while left != 0 { misses.push(group[take_lane(edit left)]) }
+}
+
+inline fn add_hits(
+  edit hits: List<Hit>,
+  group: [Candidate],
+  chosen: Mask,
+  costs: Costs,
+  origin: Size,
+) {
+  proved require chosen < 1 << lanes
+
+  var left = chosen
+  while left != 0 {
+    lane = take_lane(edit left)
+    hits.push(Hit { start: origin + group[lane].start, distance: distance_of(costs[lane]) })
+  }
 }
 
 // Fewer would leave more lanes empty, and more would only take memory.
@@ -220,14 +280,14 @@ inline fn Scan.has_enough_misses(self) -> Bool {
 simd fn Scan.count_misses(edit self) {
   (far_misses, near_misses) = (replace(edit @far_misses, []), replace(edit @near_misses, []))
   for group in far_misses.chunks(lanes) {
-    batch = Batch.of(@planes, group)
+    batch = Batch.of(@planes, group, proof_only(@query.length))
     batch.write_levels(0, edit @window)
     _ = @tally.sift(:abandoned, @sift_by_own_envelope(batch.occupied), 0)
   }
 
   // Only the slow warp can tell whether these are abandoned.
   for group in near_misses.chunks(lanes) {
-    batch = Batch.of(@planes, group)
+    batch = Batch.of(@planes, group, proof_only(@query.length))
     batch.write_levels(0, edit @window)
     alive = @sift_by_own_envelope(batch.occupied)
     warped = warp(@window, @query.example, alive, @query.limit, edit @suffixes, edit @row)

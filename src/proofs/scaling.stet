@@ -195,3 +195,10 @@ pub proof fn each_is_small(levels: [Vector], at: Int) {
   part_of_power(levels, at)
   power_limits_each(levels[at])
 }
+
+pub proof fn no_gain_is_normal(window: [Vector], scaling: Scaling) {
+  require window.size <= 6000, scaling.gain == 0
+  claim is_normal(scaled(window, scaling))
+
+  window_is_limited(window, scaling)
+}
