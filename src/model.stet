@@ -1,7 +1,7 @@
 // What a search means, in exact arithmetic. Claims compare the code with this. None of it is built,
 // and it shares nothing with the code, not even a constant.
 
-part proofs/scaling
+part proofs/scaling, proofs/warping
 
 // One sample's readings, or its levels.
 pub spec data Vector { a: Int, b: Int, c: Int, d: Int, e: Int, f: Int }
@@ -147,3 +147,29 @@ pub spec fn is_normal(levels: [Vector]) -> Bool {
 
   moments_of(levels).power <= 66_000_000
 }
+
+// The levels of a window and of the example. A path pairs their first samples, steps on in one or
+// both, and ends by pairing their last. It never pairs samples that are more than `band` apart.
+pub spec data Warping { window: List<Vector>, example: List<Vector>, band: Int }
+
+pub spec fn Warping.allows(self, i: Int, j: Int) -> Bool {
+  0 <= i < @window.size and 0 <= j < @example.size and -@band <= i - j <= @band
+}
+
+// This is far more than any path between normal levels costs.
+pub const no_path = 1 << 60
+
+// The least sum of gaps along a path that ends by pairing the window's sample i with the example's
+// sample j.
+pub spec fn Warping.best(self, i: Int, j: Int) -> Int {
+  opaque
+
+  decreases max(i + j + 2, 0)
+  claim result >= 0
+
+  if i == -1 and j == -1 { return 0 }
+  if not @allows(i, j) { return no_path }
+  gap(@window[i], @example[j]) + min(@best(i - 1, j - 1), min(@best(i - 1, j), @best(i, j - 1)))
+}
+
+pub spec fn Warping.cost(self) -> Int { @best(@window.size - 1, @example.size - 1) }
