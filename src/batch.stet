@@ -4,8 +4,10 @@
 // every lane busy, and each run still takes only one load for each pair of channels.
 part proofs/batch
 
-import ./lanes { Frame, Mask, blank_frame, frame_of, lanes, pairs_of, row_of, store }
-import ./lanes { Lane, has_lane, lane_of }
+import ./lanes {
+  Frame, Lane, Mask, blank_frame, frame_of, has_lane, lane_of, lanes, pairs_of, row_of, series_of,
+  store,
+}
 import ./model {
   Scaling, Vector, each_is_small, is_moving, is_normal, levels_are_normal, levels_of,
 }
@@ -220,6 +222,19 @@ pub inline fn Batch.levels(self, at: Size) -> Frame {
   var frames = [blank_frame]
   @write_levels(at, edit frames)
   frames[0]
+}
+
+// Writes all of each window's levels.
+pub inline fn Batch.write_window(self, edit window: [Frame]) {
+  proved require @suits(window.size)
+  claim @is_in(window)
+
+  @write_levels(0, edit window)
+  proof window_is_exact(self, window)
+}
+
+pub spec fn Batch.is_in(self, window: [Frame]) -> Bool {
+  every k in 0..lanes { series_of(window, k) == @series(k, window.size) }
 }
 
 // Writes the levels of each window's samples, from sample `from` on.

@@ -1,19 +1,51 @@
 // Lower bounds on a window's warping cost, cheapest first. A window whose bound is over the limit
 // can't be a hit, so it needn't be warped.
-import ./batch { Batch }
-import ./envelope { Span, each_span }
-import ./example { Example }
-import ./lanes {
-  Costs, Frame, Mask, Row, cost_between, lanes, no_costs, plus, row_of, row_products,
-}
-import ./lanes { spread, within }
+part proofs/bounds
 
-// Every path pairs the two first samples, and the two last ones.
-pub inline fn endpoint_bound(first: Frame, last: Frame, example: Example) -> Costs {
+import ./batch { Batch, levels_are_exact, window_is_exact }
+import ./envelope { Span, write_spans }
+import ./example { Example, range_is_below_floor }
+import ./lanes {
+  Costs, Frame, Lane, Mask, Row, are_normal, common, cost_between, first_of, has_lane,
+}
+import ./lanes { lane_of, lanes, no_costs, pairs, plus, row_dot, row_of, row_products, second_of }
+import ./lanes { series_of, spread, vector_of, within }
+import ./model { Vector, Warping, dot, each_is_small, floors_are_a_bound, gap, outside }
+import ./model { outside_is_least, paths_pay_for_the_ends }
+
+pub inline fn ends_cost(first: Frame, last: Frame, example: Example) -> Costs {
+  claim every k in 0..lanes {
+    (x, y) = (lane_of(first, k), lane_of(last, k))
+    exact = gap(x, example.series[0]) + gap(y, example.series[example.length - 1])
+    if x.is_small() and y.is_small() and exact <= i32.max_value() { result[k] == exact }
+  }
+
+  proof each_is_small(example.series, 0)
+  proof each_is_small(example.series, example.length - 1)
   plus(
     cost_between(first, spread(example.levels[0])),
     cost_between(last, spread(example.levels[example.length - 1])),
   )
+}
+
+// Every path pairs the two first samples, and the two last ones.
+pub inline fn endpoint_bound(batch: Batch, example: Example) -> Costs {
+  proved require batch.suits(example.length)
+  claim every k in 0..lanes { 0 <= result[k] <= warping_of(batch, example, k).cost() }
+
+  (first, last) = (batch.levels(0), batch.levels(example.length - 1))
+  bound = ends_cost(first, last, example)
+  prove every k in 0..lanes { 0 <= bound[k] <= warping_of(batch, example, k).cost() } by {
+    levels_are_exact(batch, example.length, 0, first, k)
+    levels_are_exact(batch, example.length, example.length - 1, last, k)
+    paths_pay_for_the_ends(warping_of(batch, example, k))
+  }
+
+  bound
+}
+
+pub spec fn warping_of(batch: Batch, example: Example, k: Lane) -> Warping {
+  example.warping(batch.series(k, example.length))
 }
 
 const samples_between_checks = 32
@@ -30,43 +62,135 @@ pub simd fn within_example_envelope(
   edit window: [Frame],
 ) -> Mask {
   require window.size == example.length
-
-  var bound = no_costs, left = alive
-  for from in 0..window.size by samples_between_checks {
-    to = min(from + samples_between_checks, window.size)
-    ranges = example.envelope[from..to]
-    batch.write_levels(from, edit window[from..to])
-    for at, frame in window[from..to] { bound = plus(bound, ranges[at].cost_to(frame)) }
-    left &= within(bound, limit)
-    if left == 0 { break }
+  proved require batch.suits(example.length)
+  claim every k in 0..lanes {
+    if has_lane(alive, k) and warping_of(batch, example, k).cost() <= limit { has_lane(result, k) }
   }
 
+  claim result == 0 or batch.is_in(window)
+
+  var bound = no_costs, left = alive, from: Size = 0
+  while from < window.size {
+    invariant from <= window.size, every at in 0..from { batch.has_levels(at, window[at]) }
+    invariant every k in 0..lanes { 0 <= bound[k] <= warping_of(batch, example, k).floors(from) }
+    invariant every k in 0..lanes {
+      if has_lane(alive, k) and warping_of(batch, example, k).cost() <= limit { has_lane(left, k) }
+    }
+
+    to = min(from + samples_between_checks, window.size)
+    batch.write_levels(from, edit window[from..to])
+    prove every at in 0..to { batch.has_levels(at, window[at]) }
+    for at in from..to {
+      invariant every k in 0..lanes { 0 <= bound[k] <= warping_of(batch, example, k).floors(at) }
+
+      term = example.envelope[at].cost_to(window[at])
+      prove every k in 0..lanes {
+        0 <= term[k] <= warping_of(batch, example, k).floor(at) and bound[k] + term[k] < 1 << 28
+      } by {
+        levels_are_exact(batch, example.length, at, window[at], k)
+        range_is_below_floor(example, batch.series(k, example.length), at)
+        floors_are_a_bound(warping_of(batch, example, k), at + 1)
+      }
+
+      bound = plus(bound, term)
+    }
+
+    prove every k in 0..lanes { bound[k] <= warping_of(batch, example, k).cost() } by {
+      floors_are_a_bound(warping_of(batch, example, k), to)
+    }
+
+    left = common(left, within(bound, limit))
+    if left == 0 { return left }
+    from = to
+  }
+
+  proof window_is_exact(batch, window)
   left
 }
 
 // Likewise, every path pairs each of the example's samples with something in the window's envelope.
-pub simd fn window_envelope_bound(
-  window: [Frame],
-  example: Example,
-  edit suffixes: [Span],
-) -> Costs {
-  var bound = no_costs
-  each_window_envelope_gap(window, example, edit suffixes, (_, gaps) => {
-    bound = row_products(bound, gaps, gaps)
-  })
+// `spans` is scratch space.
+pub simd fn window_envelope_bound(window: [Frame], example: Example, edit spans: [Span]) -> Costs {
+  require window.size == example.length
+  proved require are_normal(window)
+  claim every k in 0..lanes {
+    0 <= result[k] <= example.warping(series_of(window, k)).cost()
+  } by {
+    floors_are_a_bound(example.warping(series_of(window, k)), window.size)
+  }
+
+  var bound = no_costs, middle: Size = 0
+  while middle < window.size {
+    invariant middle <= window.size
+    invariant every k in 0..lanes { 0 <= bound[k] <= flipped(window, example, k).floors(middle) }
+
+    end = min(middle + spans.size, window.size)
+    for pair in 0..pairs {
+      invariant every k in 0..lanes {
+        0 <= bound[k] <= block_floors(flipped(window, example, k), middle, end, pair)
+      }
+
+      prove every k in 0..lanes {
+        block_floors(flipped(window, example, k), middle, end, pairs) < 1 << 28
+      } by {
+        pairs_add_up(flipped(window, example, k), middle, end)
+        floors_are_a_bound(flipped(window, example, k), end)
+      }
+
+      bound = add_block(bound, window, example, pair, middle, edit spans)
+    }
+
+    prove every k in 0..lanes { bound[k] <= flipped(window, example, k).floors(end) } by {
+      pairs_add_up(flipped(window, example, k), middle, end)
+    }
+
+    middle = end
+  }
 
   bound
 }
 
-// Calls `visit` with each of the example's samples, once for each pair of channels.
-pub inline fn each_window_envelope_gap(
+// Adds one pair's terms, for as many positions as there are spans.
+inline fn add_block(
+  earlier: Costs,
   window: [Frame],
   example: Example,
-  edit suffixes: [Span],
-  visit: fn(Int, Row),
-) {
-  levels = example.levels[..window.size]
-  each_span(window, example.band, edit suffixes, (pair, at, span) => {
-    visit(at, span.gaps_to(row_of([levels[at][pair]; lanes])))
-  })
+  pair: Int,
+  middle: Size,
+  edit spans: [Span],
+) -> Costs {
+  spec end = min(middle + (old spans).size, window.size)
+  require window.size == example.length
+  proved require are_normal(window)
+  proved require every k in 0..lanes {
+    earlier[k] + pair_floors(flipped(window, example, k), pair, middle, end) < 1 << 28
+  }
+
+  claim every k in 0..lanes {
+    0 <= result[k] - earlier[k] <= pair_floors(flipped(window, example, k), pair, middle, end)
+  }
+
+  var bound = earlier
+  count = write_spans(window, pair, middle, example.band, edit spans)
+  levels = example.levels[middle..middle + count]
+  for at, span in spans[..count] {
+    invariant every k in 0..lanes {
+      0
+        <= bound[k] - earlier[k]
+        <= pair_floors(flipped(window, example, k), pair, middle, middle + at)
+    }
+
+    gaps = span.gaps_to(levels[at][pair])
+    prove every k in 0..lanes {
+      0 <= row_dot(gaps, gaps, k) <= pair_floor(flipped(window, example, k), pair, middle + at)
+        and bound[k] + row_dot(gaps, gaps, k) < 1 << 28
+    } by {
+      span_is_below_floor(window, example, span, gaps, pair, middle + at, k)
+      pair_floors_grow(flipped(window, example, k), pair, middle, middle + at + 1, end)
+    }
+
+    bound = row_products(bound, gaps, gaps)
+  }
+
+  bound
 }

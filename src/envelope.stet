@@ -1,92 +1,144 @@
 // An envelope holds, for each sample of a series, the lowest and highest levels within the band
 // around it. Whatever a path pairs with that position, it pairs it with something in that span.
-import ./lanes { Frame, Row, higher, lanes, lower, pairs, zip_rows }
+import ./lanes {
+  Frame, Pair, Row, first_of, higher, lanes, lower, pairs, row_of, second_of, zip_rows,
+}
+import ./model { outside }
 
 // The envelope of one pair of channels at one position.
 pub data Span { low: Row, high: Row }
 
 pub const blank_span = Span { low: [0; 2 * lanes], high: [0; 2 * lanes] }
 
-// Returns how far each level is from the nearest point of its span.
-pub inline fn Span.gaps_to(self, levels: Row) -> Row {
+pub spec fn Span.has(self, levels: Row) -> Bool {
+  opaque
+
+  every k in 0..2 * lanes { @low[k] <= levels[k] <= @high[k] }
+}
+
+// Whether it has every sample of the series from `first` to `last`.
+pub spec fn Span.covers(self, series: [Frame], pair: Int, first: Int, last: Int) -> Bool {
+  0 <= pair < pairs
+    and every at in max(first, 0)..min(last + 1, series.size) { @has(series[at][pair]) }
+}
+
+inline fn Span.of(levels: Row) -> Span {
+  claim result.has(levels)
+
+  Span { low: levels, high: levels }
+}
+
+inline fn Span.widen(edit self, other: Span) {
+  claim every levels: Row {
+    if (old self).has(levels) or other.has(levels) { @has(levels) }
+  }
+
+  @low = lower(@low, other.low)
+  @high = higher(@high, other.high)
+}
+
+// Assigning a whole span would copy it by way of the stack.
+inline fn Span.set(edit self, other: Span) {
+  claim self == other
+
+  @low = other.low
+  @high = other.high
+}
+
+// Returns how far the pair's levels are from the nearest point of each lane's span.
+pub inline fn Span.gaps_to(self, pair: Pair) -> Row {
+  claim every k in 0..lanes {
+    @has_gap(2 * k, first_of(pair), result) and @has_gap(2 * k + 1, second_of(pair), result)
+  }
+
+  levels = row_of([pair; lanes])
   zip_rows(levels, lower(higher(levels, @low), @high), (level, nearest) => level -% nearest)
 }
 
-// Calls `visit` with each pair of channels, each position and its span. `suffixes` is scratch
-// space.
+pub spec fn Span.has_gap(self, at: Int, level: Int, gaps: Row) -> Bool {
+  require 0 <= at < 2 * lanes
+
+  exact = outside(level, @low[at], @high[at])
+  gaps[at] == exact or exact.abs() > i16.max_value()
+}
+
+// Writes the spans of one pair of channels, from position `middle` on, and returns how many.
 //
 // This is van Herk's method, whose work doesn't grow with the band. The series is cut into blocks
 // as wide as a span, so each span is the end of one block joined with the start of the next. Taking
-// one pair at a time keeps a wide band's suffixes in the fastest cache.
-pub inline fn each_span(
-  series: [Frame],
-  band: Size,
-  edit suffixes: [Span],
-  visit: fn(Int, Int, Span),
-) {
-  require series.size > 0, suffixes.size == 2 * band + 1
-
-  var middle = 0
-  while middle < series.size {
-    for pair in 0..pairs {
-      each_span_in_block(
-        series,
-        pair,
-        middle,
-        band,
-        edit suffixes,
-        (at, span) => visit(pair, at, span),
-      )
-    }
-
-    middle += suffixes.size
-  }
-}
-
-// Visits the positions whose spans begin in the block around `middle`.
-inline fn each_span_in_block(
+// one pair at a time keeps a wide band's spans in the fastest cache.
+pub inline fn write_spans(
   series: [Frame],
   pair: Int,
   middle: Size,
   band: Size,
-  edit suffixes: [Span],
-  visit: fn(Int, Span),
-) {
-  (first, last) = (max(middle - band, 0), min(middle + band, series.size - 1))
-  missing = first - (middle - band)
-  block = series[first..last + 1]
-  edit stored = suffixes[missing..][..block.size]
-  var low = copy series[last][pair], high = copy series[last][pair]
-  for k, frame in reverse block {
-    low = lower(low, frame[pair])
-    high = higher(high, frame[pair])
-    stored[k].low = low
-    stored[k].high = high
+  edit spans: [Span],
+) -> Size {
+  require 0 <= pair < pairs, middle < series.size, spans.size == 2 * band + 1
+  claim result == min(spans.size, series.size - middle)
+  claim every k in 0..result {
+    spans[k].covers(series, pair, middle + k - band, middle + k + band)
   }
 
-  for edit suffix in suffixes[..missing] {
-    suffix.low = low
-    suffix.high = high
-  }
+  last = min(middle + band, series.size - 1)
+  write_suffixes(series, pair, middle - band, last, edit spans)
 
   // Each span reaches one sample further than the one before, until the series runs out.
-  count = min(suffixes.size, series.size - middle)
+  count = min(spans.size, series.size - middle)
   newest = series[last..min(last + count, series.size)]
-  low = series[last][pair]
-  high = series[last][pair]
+  var prefix = Span.of(series[last][pair])
   for k, frame in newest {
-    low = lower(low, frame[pair])
-    high = higher(high, frame[pair])
-    visit(middle + k, Span {
-      low: lower(low, suffixes[k].low),
-      high: higher(high, suffixes[k].high),
-    })
+    invariant prefix.covers(series, pair, last, last + k - 1)
+    invariant every done in 0..k {
+      spans[done].covers(series, pair, middle + done - band, middle + done + band)
+    }
+
+    invariant every left in k..count {
+      spans[left].covers(series, pair, middle - band + left, last)
+    }
+
+    prefix.widen(Span.of(frame[pair]))
+    spans[k].widen(prefix)
   }
 
   for k in newest.size..count {
-    visit(middle + k, Span {
-      low: lower(low, suffixes[k].low),
-      high: higher(high, suffixes[k].high),
-    })
+    invariant every done in 0..k {
+      spans[done].covers(series, pair, middle + done - band, middle + done + band)
+    }
+
+    invariant every left in k..count {
+      spans[left].covers(series, pair, middle - band + left, last)
+    }
+
+    spans[k].widen(prefix)
+  }
+
+  count
+}
+
+// Writes the span from each position of a block to its last. It may begin before the series does.
+inline fn write_suffixes(series: [Frame], pair: Int, first: Int, last: Size, edit spans: [Span]) {
+  require 0 <= pair < pairs, first <= last < series.size, last - first < spans.size
+  claim every k in 0..last - first + 1 { spans[k].covers(series, pair, first + k, last) }
+
+  missing = max(-first, 0)
+  block = series[first + missing..last + 1]
+  var suffix = Span.of(series[last][pair])
+  for k, frame in reverse block {
+    invariant suffix.covers(series, pair, first + missing + k, last)
+    invariant every done in missing + k..last - first + 1 {
+      spans[done].covers(series, pair, first + done, last)
+    }
+
+    suffix.widen(Span.of(frame[pair]))
+    spans[missing + k].set(suffix)
+  }
+
+  for k in 0..missing {
+    invariant every done in 0..last - first + 1 {
+      k <= done < missing or spans[done].covers(series, pair, first + done, last)
+    }
+
+    spans[k].set(suffix)
   }
 }

@@ -2,7 +2,7 @@
 //
 // An estimate is only used where it's further from the limit than all of the rounding could have
 // moved it. Anywhere else the exact stages decide, so the verdicts are always theirs.
-import ./bounds { endpoint_bound }
+import ./bounds { ends_cost }
 import ./example { Example }
 import ./lanes { Costs, Frame, Mask, Point, first_of, lanes, no_costs, pairs, products, second_of }
 import ./lanes { spread, sum_of, within }
@@ -127,6 +127,6 @@ inline fn Estimator.judge_exactly(self, sums: Sums, first: Frame, last: Frame) -
   proved require every k in 0..lanes { sums.lane(k).suit(@example.length) }
 
   scales = Scales.of(sums, @example.length)
-  ends = endpoint_bound(scales.levels(first), scales.levels(last), @example)
+  ends = ends_cost(scales.levels(first), scales.levels(last), @example)
   (scales.moving(), scales.moving() & within(ends, @limit))
 }

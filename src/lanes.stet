@@ -3,7 +3,7 @@
 //
 // The arithmetic here uses wrapping operators, which need no guards, but nothing wraps. A level is
 // within `unit` of zero, and two windows' squared differences add up to about (2 * unit)^2 at most.
-import ./model { Vector, dot }
+import ./model { Vector, dot, gap, is_normal }
 import ./motion { channels }
 
 pub const lanes = 16
@@ -79,6 +79,19 @@ pub spec fn lane_of(frame: Frame, k: Lane) -> Vector {
   }
 }
 
+pub spec fn series_of(window: [Frame], k: Lane) -> [Vector] {
+  opaque
+
+  claim result.size == window.size,
+    every at in 0..window.size { result[at] == lane_of(window[at], k) }
+
+  window.map(frame => lane_of(frame, k))
+}
+
+pub spec fn are_normal(window: [Frame]) -> Bool {
+  every k in 0..lanes { is_normal(series_of(window, k)) }
+}
+
 pub spec fn unpacked(ab: Pair, cd: Pair, ef: Pair) -> Vector {
   Vector {
     a: first_of(ab),
@@ -101,6 +114,8 @@ pub fn channel_of(point: Point, channel: Int) -> i16 {
 }
 
 pub fn first_lane(frame: Frame) -> Point {
+  claim vector_of(result) == lane_of(frame, 0)
+
   var point: Point = [0; pairs]
   for pair in 0..pairs { point[pair] = pair_of(frame[pair][0], frame[pair][1]) }
   point
@@ -128,11 +143,17 @@ pub inline fn zip(a: Frame, b: Frame, f: fn(i16, i16) -> i16) -> Frame {
 }
 
 // Returns a frame that has the point in every lane.
-pub inline fn spread(point: Point) -> Frame { frame_of(pair => row_of([point[pair]; lanes])) }
+pub inline fn spread(point: Point) -> Frame {
+  claim every k in 0..lanes { lane_of(result, k) == vector_of(point) }
+
+  frame_of(pair => row_of([point[pair]; lanes]))
+}
 
 spec fn wrapped(exact: Int) -> Int { (exact + (1 << 31)).floor_mod(1 << 32) - (1 << 31) }
 
-spec fn row_dot(a: Row, b: Row, k: Lane) -> Int {
+pub spec fn row_dot(a: Row, b: Row, k: Lane) -> Int {
+  opaque
+
   a[2 * k] * b[2 * k] + a[2 * k + 1] * b[2 * k + 1]
 }
 
@@ -172,12 +193,27 @@ pub inline fn differences(a: Frame, b: Frame) -> Frame {
   zip(a, b, (x, y) => x -% y)
 }
 
-pub inline fn lower(a: Row, b: Row) -> Row { zip_rows(a, b, (x, y) => min(x, y)) }
+pub inline fn lower(a: Row, b: Row) -> Row {
+  claim every k in 0..2 * lanes { result[k] == min(a[k], b[k]) }
 
-pub inline fn higher(a: Row, b: Row) -> Row { zip_rows(a, b, (x, y) => max(x, y)) }
+  zip_rows(a, b, (x, y) => min(x, y))
+}
+
+pub inline fn higher(a: Row, b: Row) -> Row {
+  claim every k in 0..2 * lanes { result[k] == max(a[k], b[k]) }
+
+  zip_rows(a, b, (x, y) => max(x, y))
+}
 
 // Returns the squared distance between two frames, over all channels.
 pub inline fn cost_between(a: Frame, b: Frame) -> Costs {
+  claim every k in 0..lanes {
+    (x, y) = (lane_of(a, k), lane_of(b, k))
+    if x.minus(y).is_within(i16.max_value()) and fits(gap(x, y)) { result[k] == gap(x, y) }
+  } by {
+    unfold gap(lane_of(a, k), lane_of(b, k))
+  }
+
   gaps = differences(a, b)
   products(no_costs, gaps, gaps)
 }

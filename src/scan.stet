@@ -4,8 +4,10 @@ import ./bounds { endpoint_bound, window_envelope_bound, within_example_envelope
 import ./distance { Distance, cost_limit, distance_of }
 import ./envelope { Span, blank_span }
 import ./example { Example }
-import ./lanes { Costs, Frame, Mask, blank_frame, common, has_lane, lanes, no_costs, take_lane }
-import ./lanes { within, without }
+import ./lanes {
+  Costs, Frame, Mask, are_normal, blank_frame, common, has_lane, lanes, no_costs, take_lane, within,
+  without,
+}
 import ./model { is_moving, scaling_of }
 import ./peaks { Peak, peaks_of, within_peaks }
 import ./planes { Planes }
@@ -29,6 +31,7 @@ pub type Query {
   limit: i32,
   method: Method,
 }
+  claim @length == @example.length
 
 // Returns none if the example is motionless.
 pub fn Query.new(planes: Planes, tolerance: Tolerance, method: Method = :pruned) -> Query? {
@@ -79,7 +82,7 @@ inline fn Tally.sift(edit self, fate: Fate, alive: Mask, passed: Mask) -> Mask {
 // The hits are in order of their starts.
 pub data Findings { hits: List<Hit>, tally: Tally }
 
-// The work on one stretch of samples. `window`, `suffixes` and `row` are space that each batch
+// The work on one stretch of samples. `window`, `spans` and `row` are space that each batch
 // uses in turn.
 //
 // Every hit passes the bound from its own envelope, so that stage is put off until a window is
@@ -92,11 +95,12 @@ type Scan {
   far_misses: List<Candidate> = [],
   near_misses: List<Candidate> = [],
   window: List<Frame>,
-  suffixes: List<Span>,
+  spans: List<Span>,
   row: List<Costs>,
 }
   claim are_true(@far_misses, @planes, @query.length),
     are_true(@near_misses, @planes, @query.length)
+  claim @window.size == @query.length
   claim every method {
     identical(@query, old @query) and identical(@planes, old @planes)
   }
@@ -106,7 +110,7 @@ fn Scan.new(query: Query, planes: Planes) -> Scan {
     query,
     planes,
     window: List.filled(query.length, blank_frame),
-    suffixes: List.filled(2 * query.example.band + 1, blank_span),
+    spans: List.filled(2 * query.example.band + 1, blank_span),
     row: List.filled(query.length + 1, no_costs),
   }
 }
@@ -187,6 +191,7 @@ inline fn add_candidates(
 
 // Returns the lanes that no bound rules out, and the far misses that are still to be counted.
 inline fn Scan.prune(edit self, batch: Batch, moving: Mask) -> (Mask, Mask) {
+  proved require batch.suits(@query.length)
   claim result.0 <= moving, result.1 <= moving
   claim every k in 0..lanes {
     if has_lane(result.0, k) or has_lane(result.1, k) { has_lane(moving, k) }
@@ -195,7 +200,7 @@ inline fn Scan.prune(edit self, batch: Batch, moving: Mask) -> (Mask, Mask) {
   example = @query.example
   limit = @query.limit
 
-  ends = endpoint_bound(batch.levels(0), batch.levels(example.length - 1), example)
+  ends = endpoint_bound(batch, example)
   var alive = @tally.sift(:endpoints, moving, within(ends, limit))
   if alive == 0 { return (0, 0) }
 
@@ -213,7 +218,9 @@ inline fn Scan.prune(edit self, batch: Batch, moving: Mask) -> (Mask, Mask) {
 const many_misses = 10
 
 inline fn Scan.sift_by_own_envelope(edit self, alive: Mask) -> Mask {
-  bound = window_envelope_bound(@window, @query.example, edit @suffixes)
+  proved require are_normal(@window)
+
+  bound = window_envelope_bound(@window, @query.example, edit @spans)
   @tally.sift(:window_envelope, alive, within(bound, @query.limit))
 }
 
@@ -227,7 +234,7 @@ simd fn Scan.warp(edit self, candidates: [Candidate], origin: Size) -> List<Hit>
   hits.reserve_exact(candidates.size)
   for group in candidates.chunks(lanes) {
     batch = Batch.of(@planes, group, proof_only(@query.length))
-    batch.write_levels(0, edit @window)
+    batch.write_window(edit @window)
     warped = quick_warp(@window, @query.example, batch.occupied, abandon_above, edit @row)
     close = common(warped.finished, within(warped.costs, @query.limit))
     _ = @tally.sift(:hit, close, 0)
@@ -281,16 +288,16 @@ simd fn Scan.count_misses(edit self) {
   (far_misses, near_misses) = (replace(edit @far_misses, []), replace(edit @near_misses, []))
   for group in far_misses.chunks(lanes) {
     batch = Batch.of(@planes, group, proof_only(@query.length))
-    batch.write_levels(0, edit @window)
+    batch.write_window(edit @window)
     _ = @tally.sift(:abandoned, @sift_by_own_envelope(batch.occupied), 0)
   }
 
   // Only the slow warp can tell whether these are abandoned.
   for group in near_misses.chunks(lanes) {
     batch = Batch.of(@planes, group, proof_only(@query.length))
-    batch.write_levels(0, edit @window)
+    batch.write_window(edit @window)
     alive = @sift_by_own_envelope(batch.occupied)
-    warped = warp(@window, @query.example, alive, @query.limit, edit @suffixes, edit @row)
+    warped = warp(@window, @query.example, alive, @query.limit, edit @spans, edit @row)
     _ = @tally.sift(:too_far, @tally.sift(:abandoned, alive, warped.finished), 0)
   }
 }

@@ -3,11 +3,12 @@
 // A path pairs the first samples of the window and the example, steps on in one or both, and ends
 // by pairing their last samples. It never pairs samples that are more than `band` apart. The
 // window's cost is the least sum of squared distances along any path.
-import ./bounds { each_window_envelope_gap }
-import ./envelope { Span }
+import ./envelope { Span, write_spans }
 import ./example { Example }
-import ./lanes { Costs, Frame, Mask, cost_between, greatest, lanes, least, minus, no_costs }
-import ./lanes { plus, row_products, spread, within }
+import ./lanes {
+  Costs, Frame, Mask, cost_between, greatest, lanes, least, minus, no_costs, pairs, plus,
+  row_products, spread, within,
+}
 
 // This is above every threshold's limit. A path that costs more is only known to cost at least this
 // much, which keeps the sums within 32 bits.
@@ -17,13 +18,20 @@ pub const out_of_reach: Costs = [1 << 28; lanes]
 // These are the terms of the two envelope bounds.
 data Floors { window: List<Costs>, example: List<Costs> }
 
-inline fn Floors.of(window: [Frame], example: Example, edit suffixes: [Span]) -> Floors {
+inline fn Floors.of(window: [Frame], example: Example, edit spans: [Span]) -> Floors {
   var floors = Floors { window: [], example: List.filled(window.size, no_costs) }
   floors.window.reserve(window.size)
   for at, frame in window { floors.window.push(example.envelope[at].cost_to(frame)) }
-  each_window_envelope_gap(window, example, edit suffixes, (at, gaps) => {
-    floors.example[at] = row_products(floors.example[at], gaps, gaps)
-  })
+  for block in 0..window.size.ceil_div(spans.size) {
+    middle = block * spans.size
+    for pair in 0..pairs {
+      count = write_spans(window, pair, middle, example.band, edit spans)
+      for k, span in spans[..count] {
+        gaps = span.gaps_to(example.levels[middle + k][pair])
+        floors.example[middle + k] = row_products(floors.example[middle + k], gaps, gaps)
+      }
+    }
+  }
 
   floors
 }
@@ -38,20 +46,20 @@ inline fn total(terms: [Costs]) -> Costs {
 }
 
 // Warps the lanes of `alive`. A lane is abandoned once its best path so far, plus the floors of the
-// samples that no path has reached yet, is over the limit. `suffixes` and `row` are scratch
+// samples that no path has reached yet, is over the limit. `spans` and `row` are scratch
 // space.
 pub simd fn warp(
   window: [Frame],
   example: Example,
   alive: Mask,
   limit: i32,
-  edit suffixes: [Span],
+  edit spans: [Span],
   edit row: [Costs],
 ) -> Warped {
   require window.size == example.length, row.size == example.length + 1
 
   band = example.band
-  floors = Floors.of(window, example, edit suffixes)
+  floors = Floors.of(window, example, edit spans)
   var finished = alive
   var window_to_come = total(floors.window)
   var example_to_come = total(floors.example[min(band, example.length)..])

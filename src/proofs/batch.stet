@@ -65,9 +65,22 @@ proof fn all_runs_give_levels(batch: Batch, at: Int, readings: Frame, levels: Fr
 // A window's own levels always fit in 16 bits.
 pub proof fn levels_are_exact(batch: Batch, length: Int, at: Int, frame: Frame, k: Lane) {
   require batch.suits(length), 0 <= at < length, batch.has_levels(at, frame)
-  claim lane_of(frame, k) == batch.series(k, length)[at]
+  claim lane_of(frame, k) == batch.series(k, length)[at], lane_of(frame, k).is_small()
 
   each_is_small(batch.series(k, length), at)
   unfold batch.has_levels(at, frame)
   unfold gives(batch.scales.lane(k), batch.planes.sample(batch.start(k) + at), lane_of(frame, k))
+}
+
+pub proof fn window_is_exact(batch: Batch, window: [Frame]) {
+  require batch.suits(window.size), every at in 0..window.size { batch.has_levels(at, window[at]) }
+  claim batch.is_in(window)
+
+  prove every k in 0..lanes { series_of(window, k) == batch.series(k, window.size) } by {
+    prove every at in 0..window.size {
+      series_of(window, k)[at] == batch.series(k, window.size)[at]
+    } by {
+      levels_are_exact(batch, window.size, at, window[at], k)
+    }
+  }
 }

@@ -204,3 +204,40 @@ pub proof fn floors_are_a_bound(warping: Warping, count: Int) {
     flipping_keeps_costs(warping, count - 1, count - 1)
   }
 }
+
+pub spec fn Vector.is_between(self, low: Vector, high: Vector) -> Bool {
+  @clamped(low, high) == self
+}
+
+pub spec fn Vector.clamped(self, low: Vector, high: Vector) -> Vector {
+  @zip(low, (x, y) => max(x, y)).zip(high, (x, y) => min(x, y))
+}
+
+// How far x is from the nearest point of a span.
+pub spec fn outside(x: Int, low: Int, high: Int) -> Int { x - min(max(x, low), high) }
+
+pub proof fn outside_is_least(x: Int, low: Int, high: Int, inside: Int) {
+  require outside(inside, low, high) == 0
+
+  spec nearest = outside(x, low, high)
+  claim nearest.abs() <= (x - inside).abs(), 0 <= nearest * nearest <= (x - inside) * (x - inside)
+
+  prove 0 <= nearest <= x - inside or x - inside <= nearest <= 0
+}
+
+pub proof fn clamped_is_nearest(x: Vector, low: Vector, high: Vector, inside: Vector) {
+  require inside.is_between(low, high), x.is_small(), inside.is_small()
+  claim gap(x, x.clamped(low, high)) <= gap(x, inside),
+    x.minus(x.clamped(low, high)).is_within(32_767)
+
+  outside_is_least(x.a, low.a, high.a, inside.a)
+  outside_is_least(x.b, low.b, high.b, inside.b)
+  outside_is_least(x.c, low.c, high.c, inside.c)
+  outside_is_least(x.d, low.d, high.d, inside.d)
+  outside_is_least(x.e, low.e, high.e, inside.e)
+  outside_is_least(x.f, low.f, high.f, inside.f)
+  unfold gap(x, inside)
+  unfold gap(x, x.clamped(low, high))
+  unfold dot(x.minus(inside), x.minus(inside))
+  unfold dot(x.minus(x.clamped(low, high)), x.minus(x.clamped(low, high)))
+}

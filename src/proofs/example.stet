@@ -1,0 +1,34 @@
+// Why the example's envelope is no further from a sample than any path is.
+part of example
+
+spec fn Limits.has(self, levels: Row) -> Bool {
+  first_of(@low) <= levels[0] <= first_of(@high)
+    and second_of(@low) <= levels[1] <= second_of(@high)
+}
+
+spec fn are_limits(limits: [Limits], frames: [Frame], pair: Int, band: Int) -> Bool {
+  require 0 <= pair < pairs
+
+  every at in 0..limits.size {
+    every other in max(at - band, 0)..min(at + band + 1, frames.size) {
+      limits[at].has(frames[other][pair])
+    }
+  }
+}
+
+pub proof fn range_is_below_floor(example: Example, window: [Vector], at: Int) {
+  require is_normal(window), window.size == example.length, 0 <= at < window.size
+
+  spec nearest =
+    window[at].clamped(vector_of(example.envelope[at].low), vector_of(example.envelope[at].high))
+  claim gap(window[at], nearest) <= example.warping(window).floor(at)
+  claim window[at].minus(nearest).is_within(32_767)
+
+  other = example.warping(window).nearest(at, example.length)
+  unfold example.warping(window).floor(at)
+  unfold is_envelope(example.envelope, example.series, example.band)
+  each_is_small(window, at)
+  each_is_small(example.series, other)
+  range = example.envelope[at]
+  clamped_is_nearest(window[at], vector_of(range.low), vector_of(range.high), example.series[other])
+}
