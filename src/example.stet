@@ -9,7 +9,8 @@ import ./lanes {
 }
 import ./lanes { no_costs, series_of, vector_of }
 import ./model {
-  Vector, Warping, clamped_is_nearest, each_is_small, gap, is_moving, is_normal, levels_of,
+  Vector, Warping, clamped_is_nearest, dot, each_is_small, gap, gap_expands, is_moving, is_normal,
+  levels_of,
 }
 import ./planes { Planes }
 import ./sums { Length }

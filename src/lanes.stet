@@ -245,6 +245,8 @@ pub inline fn greatest(a: Costs, b: Costs) -> Costs {
 }
 
 pub inline fn least(a: Costs, b: Costs) -> Costs {
+  claim every k in 0..lanes { result[k] == min(a[k], b[k]) }
+
   var costs = no_costs
   for k in 0..lanes { costs[k] = min(a[k], b[k]) }
   costs

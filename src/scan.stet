@@ -9,7 +9,7 @@ import ./lanes {
   without,
 }
 import ./model { is_moving, scaling_of }
-import ./peaks { Peak, peaks_of, within_peaks }
+import ./peaks { Peak, are_separate, peaks_of, within_peaks }
 import ./planes { Planes }
 import ./quick_warp { quick_warp }
 import ./screen { Screen }
@@ -31,7 +31,7 @@ pub type Query {
   limit: i32,
   method: Method,
 }
-  claim @length == @example.length
+  claim @length == @example.length, are_separate(@peaks)
 
 // Returns none if the example is motionless.
 pub fn Query.new(planes: Planes, tolerance: Tolerance, method: Method = :pruned) -> Query? {

@@ -2,7 +2,7 @@
 // likewise.
 part of bounds
 
-spec fn flipped(window: [Frame], example: Example, k: Lane) -> Warping {
+pub spec fn flipped(window: [Frame], example: Example, k: Lane) -> Warping {
   example.warping(series_of(window, k)).flipped()
 }
 

@@ -32,3 +32,19 @@ pub proof fn range_is_below_floor(example: Example, window: [Vector], at: Int) {
   range = example.envelope[at]
   clamped_is_nearest(window[at], vector_of(range.low), vector_of(range.high), example.series[other])
 }
+
+pub proof fn column_gives_gap(example: Example, at: Int, levels: Vector) {
+  require 0 <= at < example.length
+
+  spec column = example.columns[at]
+  claim column.power == example.series[at].power() <= 66_000_000
+  claim gap(levels, example.series[at])
+    == levels.power() + dot(levels, vector_of(column.doubled)) + column.power
+  claim gap(example.series[at], levels)
+    == gap(levels, example.series[at])
+    <= 2 * levels.power() + 2 * column.power
+
+  unfold are_columns(example.columns, example.series)
+  each_is_small(example.series, at)
+  gap_expands(levels, example.series[at])
+}
