@@ -1,4 +1,5 @@
 // How unlike two windows are, as the coach sees it.
+import ./model { is_distance }
 import ./normalise { unit }
 
 pub const max_distance = 2000
@@ -15,6 +16,7 @@ pub fn cost_limit(threshold: Distance) -> i32 { i32(step * threshold * step * th
 // Rounds up, so a window is a hit exactly when the distance that it shows meets the threshold.
 pub fn distance_of(cost: i32) -> Distance {
   require 0 <= cost <= cost_limit(max_distance)
+  claim is_distance(result, cost)
   claim every threshold: Distance { (result <= threshold) == (cost <= cost_limit(threshold)) }
 
   if cost == 0 { 0 } else { (Int(cost) - 1).isqrt() / step + 1 }

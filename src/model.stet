@@ -173,3 +173,11 @@ pub spec fn Warping.best(self, i: Int, j: Int) -> Int {
 }
 
 pub spec fn Warping.cost(self) -> Int { @best(@window.size - 1, @example.size - 1) }
+
+// A distance is the root of a cost, in thousandths of 8,000, rounded up.
+pub spec fn is_distance(distance: Int, cost: Int) -> Bool {
+  opaque
+
+  cost <= 64 * distance * distance
+    and (distance == 0 or cost > 64 * (distance - 1) * (distance - 1))
+}

@@ -1,14 +1,16 @@
 // Slides the example along some samples, and finds every window that's within the threshold.
+part proofs/scan
+
 import ./batch { Batch, Candidate, are_true }
-import ./bounds { endpoint_bound, window_envelope_bound, within_example_envelope }
+import ./bounds { endpoint_bound, warping_of, window_envelope_bound, within_example_envelope }
 import ./distance { Distance, cost_limit, distance_of }
 import ./envelope { Span, blank_span }
 import ./example { Example }
 import ./lanes {
-  Costs, Frame, Mask, are_normal, blank_frame, common, has_lane, lanes, no_costs, take_lane, within,
-  without,
+  Costs, Frame, Mask, are_normal, blank_frame, common, has_lane, lanes, no_costs, series_of,
+  take_lane, within, without,
 }
-import ./model { is_moving, scaling_of }
+import ./model { is_distance, is_moving, levels_of, scaling_of }
 import ./peaks { Peak, are_separate, peaks_of, within_peaks }
 import ./planes { Planes }
 import ./quick_warp { quick_warp }
@@ -35,6 +37,15 @@ pub type Query {
 
 // Returns none if the example is motionless.
 pub fn Query.new(planes: Planes, tolerance: Tolerance, method: Method = :pruned) -> Query? {
+  claim (result is none) == not is_moving(planes.window(0, planes.size))
+  claim if result is some(query) {
+    query.length == planes.size
+      and query.example.series == levels_of(planes.window(0, planes.size))
+      and query.example.band == tolerance.band
+      and query.limit == 64 * tolerance.threshold * tolerance.threshold
+      and query.method == method
+  }
+
   example = try Example.new(planes, tolerance.band)
   Query {
     length: example.length,
@@ -47,6 +58,26 @@ pub fn Query.new(planes: Planes, tolerance: Tolerance, method: Method = :pruned)
 }
 
 pub data Hit { start: Size, distance: Distance }
+
+spec fn Query.cost_at(self, planes: Planes, start: Int) -> Int {
+  @example.warping(levels_of(planes.window(start, @length))).cost()
+}
+
+// What fully warping a window says of it. That depends on nothing but its own samples.
+spec fn Query.is_hit(self, planes: Planes, start: Int) -> Bool {
+  is_moving(planes.window(start, @length)) and @cost_at(planes, start) <= @limit
+}
+
+spec fn Query.are_hits(self, hits: [Hit], planes: Planes, origin: Int) -> Bool {
+  every hit in hits {
+    @is_hit(planes, hit.start - origin)
+      and is_distance(hit.distance, @cost_at(planes, hit.start - origin))
+  }
+}
+
+spec fn has_hit(hits: [Hit], start: Int) -> Bool {
+  any hit in hits { hit.start == start }
+}
 
 // What became of a window, in the order of the stages.
 pub type Fate =
@@ -106,6 +137,8 @@ type Scan {
   }
 
 fn Scan.new(query: Query, planes: Planes) -> Scan {
+  claim identical(result.query, query), identical(result.planes, planes)
+
   Scan {
     query,
     planes,
@@ -117,6 +150,17 @@ fn Scan.new(query: Query, planes: Planes) -> Scan {
 
 // Judges every window that fits in `planes`, which begin at sample `origin` of their session.
 pub fn Query.scan(self, planes: Planes, origin: Size) -> Findings {
+  // Every hit is a moving window within the threshold, at the distance that a full warp gives.
+  claim @are_hits(result.hits, planes, origin)
+
+  // No stage after the screen loses one.
+  claim every start in 0..planes.size - @length + 1 {
+    if @is_hit(planes, start)
+        and (@method is :exhaustive or @screen.run(planes, @example, @limit).starts.has(start)) {
+      has_hit(result.hits, origin + start)
+    }
+  }
+
   if planes.size < @length { return Findings { hits: [], tally: Tally.new() } }
 
   var scan = Scan.new(self, planes)
@@ -133,6 +177,8 @@ pub fn Query.scan(self, planes: Planes, origin: Size) -> Findings {
 
 // Returns the starts of the windows that the screen doesn't settle.
 fn Scan.screen(edit self) -> List<Size> {
+  claim result == @query.screen.run(@planes, @query.example, @query.limit).starts
+
   screened = @query.screen.run(@planes, @query.example, @query.limit)
   @tally.counts[Int(Fate.motionless)] += screened.settled - screened.moving
   @tally.counts[Int(Fate.endpoints)] += screened.moving - screened.near
@@ -143,22 +189,38 @@ fn Scan.screen(edit self) -> List<Size> {
 // Returns the windows that no bound rules out, of those with these starts.
 simd fn Scan.bound(edit self, starts: [Size]) -> List<Candidate> {
   claim are_true(result, @planes, @query.length)
+  claim @query.keeps(starts, starts.size, result, @planes)
 
   var candidates = List<Candidate>()
   candidates.reserve_exact(starts.size)
-  for group in starts.chunks(lanes) {
+  for number in 0..starts.size.ceil_div(lanes) {
     invariant are_true(candidates, @planes, @query.length)
+    invariant @query.keeps(starts, number * lanes, candidates, @planes)
 
-    batch = Batch.starting_at(@planes, group, @query.length)
-    var alive = @tally.sift(:motionless, batch.occupied, batch.scales.moving())
-    var missed: Mask = 0
-    if alive != 0 and @query.method is :pruned { (alive, missed) = @prune(batch, alive) }
-    add_candidates(edit candidates, batch, group, alive)
-    add_candidates(edit @far_misses, batch, group, missed)
+    first = number * lanes
+    @bound_batch(starts[first..min(first + lanes, starts.size)], edit candidates)
     if @has_enough_misses() { @count_misses() }
   }
 
   candidates
+}
+
+inline fn Scan.bound_batch(edit self, starts: [Size], edit candidates: List<Candidate>) {
+  proved require are_true(candidates, @planes, @query.length)
+  claim are_true(candidates, @planes, @query.length)
+  claim every candidate in old candidates { candidates.has(candidate) }
+  claim @query.keeps(starts, starts.size, candidates, @planes)
+
+  batch = Batch.starting_at(@planes, starts, @query.length)
+  var alive = @tally.sift(:motionless, batch.occupied, batch.scales.moving())
+  var missed: Mask = 0
+  if alive != 0 and @query.method is :pruned { (alive, missed) = @prune(batch, alive) }
+  prove every k in 0..starts.size {
+    if @query.is_hit(@planes, starts[k]) { has_lane(alive, k) }
+  }
+
+  add_candidates(edit candidates, batch, starts, alive)
+  add_candidates(edit @far_misses, batch, starts, missed)
 }
 
 // Adds the batch's windows that are in the chosen lanes.
@@ -169,6 +231,11 @@ inline fn add_candidates(
   chosen: Mask,
 ) {
   proved require chosen < 1 << lanes
+  claim every candidate in old candidates { candidates.has(candidate) }
+  claim every k in 0..min(starts.size, lanes) {
+    if has_lane(chosen, k) { has_candidate(candidates, starts[k]) }
+  }
+
   claim every candidate in candidates {
     (old candidates).has(candidate) or any k in 0..min(starts.size, lanes) {
       has_lane(chosen, k)
@@ -179,6 +246,10 @@ inline fn add_candidates(
 
   var left = chosen
   while left != 0 {
+    invariant every k in 0..min(starts.size, lanes) {
+      if has_lane(chosen, k) { has_lane(left, k) or has_candidate(candidates, starts[k]) }
+    }
+
     invariant left <= chosen,
       every k in 0..lanes {
         if has_lane(left, k) { has_lane(chosen, k) }
@@ -193,6 +264,12 @@ inline fn add_candidates(
 inline fn Scan.prune(edit self, batch: Batch, moving: Mask) -> (Mask, Mask) {
   proved require batch.suits(@query.length)
   claim result.0 <= moving, result.1 <= moving
+  claim every k in 0..lanes {
+    if has_lane(moving, k) and warping_of(batch, @query.example, k).cost() <= @query.limit {
+      has_lane(result.0, k)
+    }
+  }
+
   claim every k in 0..lanes {
     if has_lane(result.0, k) or has_lane(result.1, k) { has_lane(moving, k) }
   }
@@ -219,6 +296,14 @@ const many_misses = 10
 
 inline fn Scan.sift_by_own_envelope(edit self, alive: Mask) -> Mask {
   proved require are_normal(@window)
+  claim every k in 0..lanes {
+    if has_lane(alive, k)
+        and @query.example.warping(series_of(old @window, k)).cost() <= @query.limit {
+      has_lane(result, k)
+    }
+  }
+
+  claim @window == old @window
 
   bound = window_envelope_bound(@window, @query.example, edit @spans)
   @tally.sift(:window_envelope, alive, within(bound, @query.limit))
@@ -227,29 +312,48 @@ inline fn Scan.sift_by_own_envelope(edit self, alive: Mask) -> Mask {
 // Returns the candidates that are hits.
 simd fn Scan.warp(edit self, candidates: [Candidate], origin: Size) -> List<Hit> {
   proved require are_true(candidates, @planes, @query.length)
+  claim @query.are_hits(result, @planes, origin)
+  claim @query.finds(candidates, candidates.size, result, @planes, origin)
 
-  is_pruned = @query.method is :pruned
-  abandon_above = if is_pruned { @query.limit } else { i32.max_value() }
   var hits = List<Hit>()
   hits.reserve_exact(candidates.size)
-  for group in candidates.chunks(lanes) {
-    batch = Batch.of(@planes, group, proof_only(@query.length))
-    batch.write_window(edit @window)
-    warped = quick_warp(@window, @query.example, batch.occupied, abandon_above, edit @row)
-    close = common(warped.finished, within(warped.costs, @query.limit))
-    _ = @tally.sift(:hit, close, 0)
-    add_hits(edit hits, group, close, warped.costs, origin)
-    if is_pruned {
-      add_misses(edit @far_misses, group, without(batch.occupied, warped.finished))
-      add_misses(edit @near_misses, group, without(warped.finished, close))
-      if @has_enough_misses() { @count_misses() }
-    } else {
-      _ = @tally.sift(:too_far, batch.occupied, close)
-    }
+  for number in 0..candidates.size.ceil_div(lanes) {
+    invariant @query.are_hits(hits, @planes, origin)
+    invariant @query.finds(candidates, number * lanes, hits, @planes, origin)
+
+    first = number * lanes
+    @warp_batch(candidates[first..min(first + lanes, candidates.size)], origin, edit hits)
+    if @has_enough_misses() { @count_misses() }
   }
 
   hits.shrink_to_fit()
   hits
+}
+
+inline fn Scan.warp_batch(edit self, group: [Candidate], origin: Size, edit hits: List<Hit>) {
+  proved require are_true(group, @planes, @query.length), @query.are_hits(hits, @planes, origin)
+  claim @query.are_hits(hits, @planes, origin), every hit in old hits { hits.has(hit) }
+  claim @query.finds(group, group.size, hits, @planes, origin)
+
+  is_pruned = @query.method is :pruned
+  abandon_above = if is_pruned { @query.limit } else { i32.max_value() }
+  batch = Batch.of(@planes, group, proof_only(@query.length))
+  batch.write_window(edit @window)
+  warped = quick_warp(@window, @query.example, batch.occupied, abandon_above, edit @row)
+  close = common(warped.finished, within(warped.costs, @query.limit))
+  prove every k in 0..group.size {
+    has_lane(close, k) == @query.is_hit(@planes, group[k].start)
+      and if has_lane(close, k) { warped.costs[k] == @query.cost_at(@planes, group[k].start) }
+  }
+
+  _ = @tally.sift(:hit, close, 0)
+  add_hits(edit hits, group, close, warped.costs, origin)
+  if is_pruned {
+    add_misses(edit @far_misses, group, without(batch.occupied, warped.finished))
+    add_misses(edit @near_misses, group, without(warped.finished, close))
+  } else {
+    _ = @tally.sift(:too_far, batch.occupied, close)
+  }
 }
 
 inline fn add_misses(edit misses: List<Candidate>, group: [Candidate], chosen: Mask) {
@@ -268,9 +372,30 @@ inline fn add_hits(
   origin: Size,
 ) {
   proved require chosen < 1 << lanes
+  claim every hit in old hits { hits.has(hit) }
+  claim every k in 0..min(group.size, lanes) {
+    if has_lane(chosen, k) { has_hit(hits, origin + group[k].start) }
+  }
+
+  claim every hit in hits {
+    (old hits).has(hit) or is_chosen(hit, group, chosen, costs, origin)
+  }
 
   var left = chosen
   while left != 0 {
+    invariant left <= chosen,
+      every k in 0..lanes {
+        if has_lane(left, k) { has_lane(chosen, k) }
+      }
+
+    invariant every k in 0..min(group.size, lanes) {
+      if has_lane(chosen, k) { has_lane(left, k) or has_hit(hits, origin + group[k].start) }
+    }
+
+    invariant every hit in hits {
+      (old hits).has(hit) or is_chosen(hit, group, chosen, costs, origin)
+    }
+
     lane = take_lane(edit left)
     hits.push(Hit { start: origin + group[lane].start, distance: distance_of(costs[lane]) })
   }
