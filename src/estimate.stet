@@ -25,6 +25,7 @@ pub type Estimator {
   least_energy: F32,
   threshold: F32,
   mean_slack: F32,
+  ends_error: F32 = ends_error,
 }
 
 pub fn Estimator.new(example: Example, limit: i32) -> Estimator {
@@ -105,7 +106,7 @@ pub inline fn Estimator.judge(self, sums: Sums, ends: Ends) -> Verdict {
     excess = energy.mul_add(@ends_power - @threshold * @threshold, size.mul_add(shared, centred))
 
     slack = size.mul_add(gain_error, twelve_halves / F32(unit)).mul_add(size, @mean_slack)
-    margin = size.mul_add(2.0 * @threshold, slack).mul_add(slack, squares * ends_error)
+    margin = size.mul_add(2.0 * @threshold, slack).mul_add(slack, squares * @ends_error)
     is_unsure = ((energy - @least_energy).abs() <= doubt) | (is_moving & (excess.abs() <= margin))
     unsure |= if is_unsure { u32(1) << k } else { 0 }
     moving[k] = if is_moving { 1 } else { 0 }

@@ -10,16 +10,21 @@ pub fn means(window: [Sample]) -> List<Int> {
   })
 }
 
-// Returns none for a motionless window.
-pub fn gain(window: [Sample]) -> Int? {
+pub fn energy(window: [Sample]) -> Int {
   centre = means(window)
-  var energy = 0
+  var sum = 0
   for sample in window {
-    for channel in 0..6 { energy += (sample[channel] - centre[channel]).pow(2) }
+    for channel in 0..6 { sum += (sample[channel] - centre[channel]).pow(2) }
   }
 
-  if energy < 2500 * window.size { return none }
-  (8000.0 * 32_768.0 / F64(energy).sqrt()).to_int()
+  sum
+}
+
+// Returns none for a motionless window.
+pub fn gain(window: [Sample]) -> Int? {
+  squares = energy(window)
+  if squares < 2500 * window.size { return none }
+  (8000.0 * 32_768.0 / F64(squares).sqrt()).to_int()
 }
 
 pub fn levels(window: [Sample]) -> Levels? {
@@ -81,7 +86,7 @@ pub fn hits(samples: [Sample], example: [Sample], band: Int, threshold: Int) -> 
 }
 
 // Returns how far each of the series's samples is outside the other's envelope, squared.
-fn outside_envelope(series: Levels, other: Levels, band: Int) -> List<Int> {
+pub fn outside_envelope(series: Levels, other: Levels, band: Int) -> List<Int> {
   List.filled_by(series.size, at => {
     reach = other[max(at - band, 0)..min(at + band + 1, other.size)]
     var sum = 0

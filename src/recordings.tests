@@ -56,3 +56,18 @@ pub fn near(edit rng: random.Rng, centre: Sample, counts: Int) -> Sample {
 
   sample
 }
+
+// This saturates too.
+pub fn sample_of(counts: fn(Int) -> Int) -> Sample {
+  var sample: Sample = [0; 6]
+  for channel, edit reading in sample {
+    reading = Reading(counts(channel).clamp(-max_reading, max_reading))
+  }
+
+  sample
+}
+
+// Returns 1 or -1 for each channel.
+pub fn signs(edit rng: random.Rng) -> List<Int> {
+  List.filled_by(6, _ => 2 * rng.between(0, 1) - 1)
+}
