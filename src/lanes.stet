@@ -182,7 +182,14 @@ pub inline fn products(sums: Costs, a: Frame, b: Frame) -> Costs {
   row_products(row_products(row_products(sums, a[0], b[0]), a[1], b[1]), a[2], b[2])
 }
 
-pub inline fn sum_of(a: Frame, b: Frame) -> Frame { zip(a, b, (x, y) => x +% y) }
+pub inline fn sum_of(a: Frame, b: Frame) -> Frame {
+  claim every k in 0..lanes {
+    exact = lane_of(a, k).plus(lane_of(b, k))
+    if exact.is_within(i16.max_value()) { lane_of(result, k) == exact }
+  }
+
+  zip(a, b, (x, y) => x +% y)
+}
 
 pub inline fn differences(a: Frame, b: Frame) -> Frame {
   claim every k in 0..lanes {

@@ -6,23 +6,27 @@
 // - A block may be anywhere in the envelope for any of the windows.
 // - It may take any of their means, and it takes the greatest of their energies. That can only
 //   bring it nearer, because the envelope is stretched to take in zero.
-import ./estimate { Estimator, Floats, Verdict, gain_error }
+import ./estimate { Estimator, Floats, Verdict, gain_error, root_loses_little }
 import ./example { Example }
 import ./lanes { Costs, Mask, channel_of, lanes, no_costs, pairs }
 import ./lanes { plus }
-import ./motion { channels }
+import ./model { rounded }
+import ./motion { channels, max_reading }
 import ./normalise { unit }
 import ./planes { Planes }
 import ./slider { Slider }
-import ./strips { Strips }
-import ./sums { Sums, add_frame }
+import ./strips { Strips, is_frame }
+import ./sums { Length, Sums, Totals, add_frame, totals_in }
 
 // Where the mean of a block's levels can be at no cost, with levels divided by `unit`.
 data Probe { low: [F32; channels], high: [F32; channels] }
 
+// The longest example has groups of 44.
+type Width = Int where 1 <= it < 64
+
 // A group has `width` windows, and a block has `width` samples. The first probe is for the block
 // that begins just after the group's last window does.
-pub type Screen { width: Size, probes: List<Probe> } where width > 0
+pub type Screen { width: Width, probes: List<Probe> }
 
 // Narrower blocks would cost more than the few extra windows that they'd settle.
 const probes_per_window = 3
@@ -77,6 +81,7 @@ pub simd fn Screen.run(self, planes: Planes, example: Example, limit: i32) -> Sc
   var strip_starts = no_costs
   for k in 0..lanes { strip_starts[k] = i32(k * groups * width) }
   estimator = Estimator.new(example, limit)
+  reach = reach_of(limit, length)
 
   strips.load(length)
   var slider = Slider.new(strips, length)
@@ -110,8 +115,6 @@ pub simd fn Screen.run(self, planes: Planes, example: Example, limit: i32) -> Sc
     oldest = if oldest + 1 == blocks.size { 0 } else { oldest + 1 }
     bound = @bound(group, blocks, oldest, length)
 
-    // Rounding its levels moves a window by at most half a level in each of them.
-    reach = (F32(limit).sqrt() + 0.5 * F32(channels * length).sqrt() + 2.0) / F32(unit)
     last_whole = i32(window_count - width - first)
     var left: Mask = 0
     for k in 0..lanes {
@@ -134,6 +137,17 @@ pub simd fn Screen.run(self, planes: Planes, example: Example, limit: i32) -> Sc
     near: near.sum(count => Int(count)),
     starts,
   }
+}
+
+// Returns how far from the envelope a hit can be before its levels are rounded, as a share of
+// `unit`. Rounding moves each level by at most a half, and the rest is for what the floats lose.
+fn reach_of(limit: i32, length: Length) -> F32 {
+  require limit >= 0
+  claim F64(result) * 8000.0 >= F64(limit).sqrt() + 0.5 * F64(6 * length).sqrt() + 1.9
+
+  proof root_loses_little(limit)
+  proof root_loses_little(6 * length)
+  (F32(limit).sqrt() + 0.5 * F32(channels * length).sqrt() + 2.0) / F32(unit)
 }
 
 inline fn Group.add(edit self, verdict: Verdict) {
@@ -161,17 +175,32 @@ inline fn greater(a: F32, b: F32) -> F32 {
   if a > b { a } else { b }
 }
 
-// Returns the totals that a window would have if all of it had this block's mean.
-inline fn block_totals(strips: Strips, start: Size, width: Size, length: Size) -> Table {
+inline fn totals_of_block(strips: Strips, start: Size, width: Width) -> Totals {
   proved require strips.hold(start, start + width)
-
-  var totals = Sums.new().totals, cursor = strips.cursor(start)
-  for at in start..start + width {
-    invariant cursor.is_at(strips, at)
-
-    totals = add_frame(totals, strips.next(edit cursor))
+  claim every k in 0..lanes {
+    totals_in(result, k) == strips.planes.moments(k * strips.stride + start, width).total
   }
 
+  var totals = Sums.new().totals, cursor = strips.cursor(start)
+  for done in 0..width {
+    invariant cursor.is_at(strips, start + done)
+    invariant every k in 0..lanes {
+      totals_in(totals, k) == strips.planes.moments(k * strips.stride + start, done).total
+    }
+
+    frame = strips.next(edit cursor)
+    proof unfold is_frame(frame, strips.planes, strips.stride, start + done)
+    totals = add_frame(totals, frame)
+  }
+
+  totals
+}
+
+// Returns the totals that a window would have if all of it had this block's mean.
+inline fn block_totals(strips: Strips, start: Size, width: Width, length: Size) -> Table {
+  proved require strips.hold(start, start + width)
+
+  totals = totals_of_block(strips, start, width)
   var stretched: Table = [[0.0; lanes]; channels]
   for channel in 0..channels {
     for k in 0..lanes {
@@ -182,18 +211,31 @@ inline fn block_totals(strips: Strips, start: Size, width: Size, length: Size) -
   stretched
 }
 
+// A mean is rounded by up to half a count, and the rest is for what the floats lose.
+const mean_error: F32 = 0.6
+
+pub proof fn mean_error_is_enough(total: i32, length: Length) {
+  require -max_reading * length <= total <= max_reading * length
+
+  spec stretched = rounded(total, length) * length
+  claim F64(F32(total) - mean_error * F32(length)) <= F64(stretched) - 0.05 * F64(length)
+  claim F64(F32(total) + mean_error * F32(length)) >= F64(stretched) + 0.05 * F64(length)
+
+  prove -100_000_000 <= total <= 100_000_000, -length <= 2 * (stretched - total) <= length
+  prove (F64(stretched) - F64(total)).abs() <= 0.501 * F64(length)
+}
+
 // Returns the squared distance from the group's blocks to the envelope, in counts, where the
 // envelope is stretched to the group's greatest energy.
 inline fn Screen.bound(self, group: Group, blocks: [Table], oldest: Size, length: Size) -> Floats {
   var stretch = [F32(0); lanes]
   for k in 0..lanes { stretch[k] = group.most_energy[k].sqrt() * F32(length) }
 
-  // A mean is rounded by up to half a count.
   var lowest = copy group.lowest, highest = copy group.highest
   for channel in 0..channels {
     for k in 0..lanes {
-      lowest[channel][k] -= 0.6 * F32(length)
-      highest[channel][k] += 0.6 * F32(length)
+      lowest[channel][k] -= mean_error * F32(length)
+      highest[channel][k] += mean_error * F32(length)
     }
   }
 

@@ -1,12 +1,22 @@
 // Slides a window along each of the strips, and keeps its running sums.
 import ./lanes { Costs, Frame, blank_frame, differences, lane_of, lanes, minus, no_costs }
-import ./model { no_moments }
-import ./planes { Planes, moments_slide }
+import ./model { energy_for, moments_give_scaling, no_moments }
+import ./planes { Planes, moments_are_the_windows, moments_slide }
 import ./strips { Cursor, Strips, is_frame }
 import ./sums { Length, Sums, power_of }
 
 // The first and last samples of each lane's window. Each power is a sample's squares.
 pub data Ends { first: Frame, last: Frame, first_power: Costs, last_power: Costs }
+
+pub spec fn Ends.are_readings(self) -> Bool {
+  every k in 0..lanes {
+    (first, last) = (lane_of(@first, k).moments(), lane_of(@last, k).moments())
+    first.suit(1)
+      and last.suit(1)
+      and @first_power[k] == first.power
+      and @last_power[k] == last.power
+  }
+}
 
 // Each slide adds a window's last sample, and takes away the one before its first, which is
 // `leaving`.
@@ -65,6 +75,12 @@ pub inline fn Slider.slide(edit self, strips: Strips) -> Ends {
 
   claim is_frame(result.first, strips.planes, strips.stride, start)
   claim is_frame(result.last, strips.planes, strips.stride, start + @length - 1)
+  claim result.are_readings()
+  claim every k in 0..lanes { energy_for(@sums.lane(k), @length) >= 0 } by {
+    moments_are_the_windows(strips.planes, k * strips.stride + start, @length)
+    moments_give_scaling(strips.planes.window(k * strips.stride + start, @length))
+  }
+
   claim @follows(strips, old @length, start + 1)
   claim every k in 0..lanes { 0 <= @sums.low[k] - (old @sums).low[k] <= 0xffff }
 

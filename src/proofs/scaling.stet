@@ -48,7 +48,7 @@ proof fn moments_give_energy(window: [Vector], centre: Vector) {
   }
 }
 
-proof fn mean_is_limited(total: Int, length: Int) {
+pub proof fn mean_is_limited(total: Int, length: Int) {
   require 2 <= length <= 6000, total.abs() <= 16_383 * length
   claim rounded(total, length).abs() <= 16_383
   claim centring(total, rounded(total, length), length) <= 5_000_000_000_000
