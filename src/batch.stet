@@ -21,7 +21,7 @@ pub data Candidate { start: Size, scale: Scale }
 
 pub spec fn Candidate.is_true_of(self, planes: Planes, length: Int) -> Bool {
   window = planes.window(@start, length)
-  @scale.scaling() == scaling_of(window) and is_moving(window)
+  @start + length <= planes.size and @scale.scaling() == scaling_of(window) and is_moving(window)
 }
 
 pub spec fn are_true(candidates: [Candidate], planes: Planes, length: Int) -> Bool {

@@ -103,6 +103,15 @@ pub spec fn is_moving(window: [Vector]) -> Bool {
   energy_of(window) >= 50 * 50 * window.size
 }
 
+// However it's tilted, a racket whose readings stay within 20 counts of rest is motionless.
+pub proof fn lying_still_is_motionless(window: [Vector], rest: Vector) {
+  require window.size > 0, every sample in window { sample.minus(rest).is_within(20) }
+  claim not is_moving(window)
+
+  tremor_has_little_energy(window, rest)
+  energy_is_least_about_the_mean(window, rest)
+}
+
 // The gain, in 32,768ths, that stretches a moving window to a size of 8,000.
 pub spec fn gain_for(energy: Int) -> Int {
   opaque

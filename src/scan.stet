@@ -70,7 +70,8 @@ spec fn Query.is_hit(self, planes: Planes, start: Int) -> Bool {
 
 spec fn Query.are_hits(self, hits: [Hit], planes: Planes, origin: Int) -> Bool {
   every hit in hits {
-    @is_hit(planes, hit.start - origin)
+    0 <= hit.start - origin <= planes.size - @length
+      and @is_hit(planes, hit.start - origin)
       and is_distance(hit.distance, @cost_at(planes, hit.start - origin))
   }
 }
@@ -177,6 +178,7 @@ pub fn Query.scan(self, planes: Planes, origin: Size) -> Findings {
 
 // Returns the starts of the windows that the screen doesn't settle.
 fn Scan.screen(edit self) -> List<Size> {
+  claim every start in result { start + @query.length <= @planes.size }
   claim result == @query.screen.run(@planes, @query.example, @query.limit).starts
 
   screened = @query.screen.run(@planes, @query.example, @query.limit)
@@ -188,6 +190,7 @@ fn Scan.screen(edit self) -> List<Size> {
 
 // Returns the windows that no bound rules out, of those with these starts.
 simd fn Scan.bound(edit self, starts: [Size]) -> List<Candidate> {
+  proved require every start in starts { start + @query.length <= @planes.size }
   claim are_true(result, @planes, @query.length)
   claim @query.keeps(starts, starts.size, result, @planes)
 
@@ -207,6 +210,7 @@ simd fn Scan.bound(edit self, starts: [Size]) -> List<Candidate> {
 
 inline fn Scan.bound_batch(edit self, starts: [Size], edit candidates: List<Candidate>) {
   proved require are_true(candidates, @planes, @query.length)
+  proved require every start in starts { start + @query.length <= @planes.size }
   claim are_true(candidates, @planes, @query.length)
   claim every candidate in old candidates { candidates.has(candidate) }
   claim @query.keeps(starts, starts.size, candidates, @planes)

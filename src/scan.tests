@@ -273,6 +273,9 @@ test "lone spikes don't overflow the sums" {
   band = each(0, 3, 20)
   expect hits_of(samples, example, band, max_distance)
     == plain.hits(samples, example, band, max_distance)
+  for threshold in [1400, 1420, 1990] {
+    expect_plain_tally(samples, example, band, Distance(threshold))
+  }
 }
 
 // A path that stays on the spike would cost more than 32 bits can hold.
@@ -282,6 +285,11 @@ test "a spike at the start of a window doesn't overflow a wide band" {
   example = bump(80, each(0, 40), 1000)
   expect hits_of(samples, example, 80, max_distance)
     == plain.hits(samples, example, 80, max_distance)
+
+  // Only a near miss is given to the slow warp.
+  for (_, distance) in plain.hits(samples, example, 80, max_distance) {
+    expect_plain_tally(samples, example, 80, Distance(distance - 1))
+  }
 }
 
 test "the longest example finds itself" {

@@ -73,6 +73,7 @@ data Group {
 
 pub simd fn Screen.run(self, planes: Planes, example: Example, limit: i32) -> Screened {
   require planes.size >= example.length, (@probes.size + 1) * @width <= example.length
+  claim every start in result.starts { start + example.length <= planes.size }
 
   (length, width) = (example.length, @width)
   window_count = planes.size - length + 1
@@ -263,6 +264,8 @@ inline fn Screen.bound(self, group: Group, blocks: [Table], oldest: Size, length
 
 // `unsettled` has a mask for each group of a strip, with a bit for each strip.
 fn starts_of(unsettled: [Mask], width: Size, window_count: Size) -> List<Size> {
+  claim every start in result { start < window_count }
+
   var starts = List<Size>()
   starts.reserve_exact(width * unsettled.sum(mask => mask.count_ones()))
   for strip in 0..lanes {

@@ -202,3 +202,40 @@ pub proof fn no_gain_is_normal(window: [Vector], scaling: Scaling) {
 
   window_is_limited(window, scaling)
 }
+
+proof fn mean_is_the_best_centre(total: Int, centre: Int, length: Int) {
+  require length >= 1
+  claim centring(total, rounded(total, length), length) <= centring(total, centre, length)
+
+  mean = rounded(total, length)
+  (away, error) = (centre - mean, 2 * (mean * length - total))
+  prove -length <= error <= length
+  prove away * (away * length + error) >= 0 by { cases away > 0, away < 0 }
+  unfold centring(total, mean, length)
+  unfold centring(total, centre, length)
+}
+
+proof fn tremor_has_little_energy(window: [Vector], rest: Vector) {
+  require every sample in window { sample.minus(rest).is_within(20) }
+  claim energy_about(window, rest) <= 2400 * window.size
+
+  if window.last() is some(last) {
+    tremor_has_little_energy(window[..window.size - 1], rest)
+    prove gap(last, rest) <= 2400
+  }
+}
+
+proof fn energy_is_least_about_the_mean(window: [Vector], centre: Vector) {
+  require window.size > 0
+  claim energy_of(window) <= energy_about(window, centre)
+
+  moments_give_energy(window, centre)
+  moments_give_energy(window, mean_of(window))
+  total = moments_of(window).total
+  mean_is_the_best_centre(total.a, centre.a, window.size)
+  mean_is_the_best_centre(total.b, centre.b, window.size)
+  mean_is_the_best_centre(total.c, centre.c, window.size)
+  mean_is_the_best_centre(total.d, centre.d, window.size)
+  mean_is_the_best_centre(total.e, centre.e, window.size)
+  mean_is_the_best_centre(total.f, centre.f, window.size)
+}
