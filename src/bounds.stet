@@ -3,7 +3,7 @@
 part proofs/bounds
 
 import ./batch { Batch, levels_are_exact, window_is_exact }
-import ./envelope { Span, write_spans }
+import ./envelope { Span, write_suffixes }
 import ./example { Example, range_is_below_floor }
 import ./lanes {
   Costs, Frame, Lane, Mask, Row, are_normal, common, cost_between, first_of, has_lane,
@@ -150,7 +150,8 @@ pub simd fn window_envelope_bound(window: [Frame], example: Example, edit spans:
   bound
 }
 
-// Adds one pair's terms, for as many positions as there are spans.
+// Adds one pair's terms, for as many positions as there are spans. This does what `write_spans`
+// does, but uses each span without storing it.
 inline fn add_block(
   earlier: Costs,
   window: [Frame],
@@ -160,7 +161,7 @@ inline fn add_block(
   edit spans: [Span],
 ) -> Costs {
   spec end = min(middle + (old spans).size, window.size)
-  require window.size == example.length
+  require window.size == example.length, middle < window.size, spans.size == 2 * example.band + 1
   proved require are_normal(window)
   proved require every k in 0..lanes {
     earlier[k] + pair_floors(flipped(window, example, k), pair, middle, end) < 1 << 28
@@ -171,15 +172,24 @@ inline fn add_block(
   }
 
   var bound = earlier
-  count = write_spans(window, pair, middle, example.band, edit spans)
+  band = example.band
+  last = min(middle + band, window.size - 1)
+  write_suffixes(window, pair, middle - band, last, edit spans)
+  count = min(spans.size, window.size - middle)
   levels = example.levels[middle..middle + count]
-  for at, span in spans[..count] {
+  var prefix = Span.of(window[last][pair])
+  for at, suffix in spans[..count] {
+    invariant prefix.covers(window, pair, last, middle + at + band - 1)
     invariant every k in 0..lanes {
       0
         <= bound[k] - earlier[k]
         <= pair_floors(flipped(window, example, k), pair, middle, middle + at)
     }
 
+    prefix.reach(window, pair, proof_only(last), middle + at + band)
+    var span = Span { low: suffix.low, high: suffix.high }
+    span.widen(prefix)
+    prove span.covers(window, pair, middle + at - band, middle + at + band)
     gaps = span.gaps_to(levels[at][pair])
     prove every k in 0..lanes {
       0 <= row_dot(gaps, gaps, k) <= pair_floor(flipped(window, example, k), pair, middle + at)

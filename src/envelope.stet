@@ -22,19 +22,27 @@ pub spec fn Span.covers(self, series: [Frame], pair: Int, first: Int, last: Int)
     and every at in max(first, 0)..min(last + 1, series.size) { @has(series[at][pair]) }
 }
 
-inline fn Span.of(levels: Row) -> Span {
+pub inline fn Span.of(levels: Row) -> Span {
   claim result.has(levels)
 
   Span { low: levels, high: levels }
 }
 
-inline fn Span.widen(edit self, other: Span) {
+pub inline fn Span.widen(edit self, other: Span) {
   claim every levels: Row {
     if (old self).has(levels) or other.has(levels) { @has(levels) }
   }
 
   @low = lower(@low, other.low)
   @high = higher(@high, other.high)
+}
+
+// Takes in one more sample, unless the series has run out.
+pub inline fn Span.reach(edit self, series: [Frame], pair: Int, first: ProofOnly<Int>, last: Size) {
+  proved require @covers(series, pair, first, last - 1)
+  claim @covers(series, pair, first, last)
+
+  @widen(Span.of(series[min(last, series.size - 1)][pair]))
 }
 
 // Assigning a whole span would copy it by way of the stack.
@@ -82,13 +90,10 @@ pub inline fn write_spans(
 
   last = min(middle + band, series.size - 1)
   write_suffixes(series, pair, middle - band, last, edit spans)
-
-  // Each span reaches one sample further than the one before, until the series runs out.
   count = min(spans.size, series.size - middle)
-  newest = series[last..min(last + count, series.size)]
   var prefix = Span.of(series[last][pair])
-  for k, frame in newest {
-    invariant prefix.covers(series, pair, last, last + k - 1)
+  for k in 0..count {
+    invariant prefix.covers(series, pair, last, middle + k + band - 1)
     invariant every done in 0..k {
       spans[done].covers(series, pair, middle + done - band, middle + done + band)
     }
@@ -97,19 +102,7 @@ pub inline fn write_spans(
       spans[left].covers(series, pair, middle - band + left, last)
     }
 
-    prefix.widen(Span.of(frame[pair]))
-    spans[k].widen(prefix)
-  }
-
-  for k in newest.size..count {
-    invariant every done in 0..k {
-      spans[done].covers(series, pair, middle + done - band, middle + done + band)
-    }
-
-    invariant every left in k..count {
-      spans[left].covers(series, pair, middle - band + left, last)
-    }
-
+    prefix.reach(series, pair, proof_only(last), middle + k + band)
     spans[k].widen(prefix)
   }
 
@@ -117,7 +110,13 @@ pub inline fn write_spans(
 }
 
 // Writes the span from each position of a block to its last. It may begin before the series does.
-inline fn write_suffixes(series: [Frame], pair: Int, first: Int, last: Size, edit spans: [Span]) {
+pub inline fn write_suffixes(
+  series: [Frame],
+  pair: Int,
+  first: Int,
+  last: Size,
+  edit spans: [Span],
+) {
   require 0 <= pair < pairs, first <= last < series.size, last - first < spans.size
   claim every k in 0..last - first + 1 { spans[k].covers(series, pair, first + k, last) }
 

@@ -183,7 +183,7 @@ pub inline fn Planes.column(self, pair: Int, at: Int) -> Pairs {
 pub inline fn Planes.far_column(self, pair: Int, at: Size) -> Pairs {
   claim 0 <= pair < pairs and every k in 0..lanes { result[k] == @pair_at(pair, at + k) }
 
-  column_at(@by_pair[pair], min(@first + at, @by_pair[pair].size - margin))
+  column_at(@by_pair[pair], min(@first + at, Size(@by_pair[pair].size - margin)))
 }
 
 // Lane k gets sample `at + k`.
