@@ -19,7 +19,7 @@ The spec leaves these open. Each says what the program does today.
 1. The shortcuts never cost me a match. I get the same strokes, at the same distances, as if every
    window had been warped in full.
 2. Each stroke is listed once. No two listed strokes overlap, and a hit is only left out because it
-   overlaps a listed stroke that's at least as close.
+   overlaps a listed stroke that's closer, or as close and earlier.
 3. I get the same report however many threads run, and however the recording is cut into pieces.
 4. A stroke at the end of the longest recording is judged exactly as it would be at the start.
 5. A racket that's lying still never matches anything, at any threshold.

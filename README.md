@@ -71,22 +71,43 @@ Of hits that overlap, the closest is the stroke (src/collapse.stet).
 the same random draws as one generator would (src/draws.stet), so a seed always gives the same file.
 
 ## What's proved
-- Collapsing a session's hits gives strokes that are real hits, in order, and never overlap. Every
-  hit overlaps a stroke that's at least as close, and at most 2,001 hits are held meanwhile. Which
-  of two equally close hits wins, and handing over every piece's hits, are only tested.
+src/model.stet says what a window's levels, its motion and its warping cost are, in exact arithmetic.
+The claims compare the code that a search runs with that, for calls that return. The longer reasons
+are in src/proofs/.
+
+- **Every hit is real.** It's a moving window within the threshold, at the distance that a full warp
+  gives (`Query.scan`).
+- **No stage after the screen loses a hit,** and `--exhaustive` finds them all. The endpoint bound,
+  both envelopes and the peaks are at most the warping cost, and skipping cells and abandoning change
+  no hit's cost. That the screen passes every hit on is only tested.
+- **The running sums are exact,** however far a window slides, both in the screen (`Slider.slide`)
+  and after it (`Sums.of_windows`). The levels that are made from them are the model's.
+- **A motionless window is never a hit,** at any threshold, and a motionless example is refused. A
+  racket that stays within 20 counts of rest is motionless. The screen's floats never misjudge
+  whether a window moves.
+- The wrapping arithmetic gives exact answers in the sums, the levels, the bounds, the quick warp
+  and the screen's products and blocks.
+- `energy_error` is enough. `gain_error`, `mean_slack`, `twelve_halves`, `mean_error` and the reach
+  each cover the one rounding that they're for. That they add up rightly is only tested.
+- Each piece takes its windows from those that no piece has had, in order, until none is left.
+- Collapsing a session's hits gives strokes that are real hits, in order, and never overlap, wherever
+  the pieces were cut. Every hit overlaps a stroke that's closer, or as close and no later, and only
+  one set of strokes does that. At most 2,001 hits are held meanwhile.
 - No bytes can make the checks of a header or a block panic, and a block only passes if its checksum
   matches. That a search checks every block, and unpacks its readings rightly, is only tested.
 - Every reading that a search is given is in the sensor's range, whatever the file holds.
 
 ## What's only tested
-- **Pruning loses no match.** The hits, and each stage's count, are compared with a plain version
-  (src/plain.tests), including at thresholds that a window only just meets. The screen is compared
-  with the exact stages, and the built program with `--exhaustive`.
-- However far a window slides, its running sums are exactly those of the samples in it, and its
-  levels are the plain version's.
-- The results are the same for any number of threads and any size of piece.
-- A motionless racket matches nothing, at any threshold.
-- The vector arithmetic doesn't overflow, and distances agree with unrounded ones.
+- **The screen loses no match.** It's compared with the exact stages, and the built program with
+  `--exhaustive`. Each margin is tried on windows that are made to round badly, at a limit that they
+  only just meet (src/estimate.tests, src/screen.tests). `ends_error` has no proof, so the estimate's
+  tests have to pass with a 32nd of it.
+- The hits, and each stage's count, are a plain version's (src/plain.tests). Nothing is proved of the
+  counts, or of the slow warp and its wrapping arithmetic, which only decide counts.
+- The results are the same for any number of threads and any size of piece. No proof covers reading
+  a piece's samples from the file, or bringing the pieces' hits together. That hits reach the
+  collapse in order, and once each, is checked at run time.
+- Distances agree with unrounded ones.
 - A generated archive is that of a plain simulator (src/plain_simulator.tests), however the work is
   divided.
 - An archive reads back as it was written, damage is reported, and a failed `generate` leaves the
