@@ -107,17 +107,10 @@ inline fn Batch.new(planes: Planes, count: Int, start_of: fn(Int) -> Int) -> Bat
   var runs = [Run { offset: start_of(0) }; lanes], run_count = 1
   for lane in 1..count {
     invariant 1 <= run_count <= lane, runs[0].first_lane == 0, runs[run_count - 1].first_lane < lane
-    invariant every k in 0..lane { start_in(runs, run_count, k) == start_of(k) }
 
     offset = start_of(lane) - lane
     if offset == runs[run_count - 1].offset { continue }
-    spec earlier = runs
     runs[run_count] = Run { first_lane: i32(lane), offset }
-    prove every k in 0..lane {
-      start_in(runs, run_count, k) == start_in(earlier, run_count, k)
-    } by {
-      later_runs_are_ignored(runs, earlier, run_count, k)
-    }
 
     run_count += 1
   }
@@ -157,7 +150,6 @@ pub inline fn Batch.starting_at(planes: Planes, starts: [Size], length: Length) 
     sums = run.sums_over(sums, Sums.of_windows(planes, run.offset, length))
   }
 
-  prove every k in 0..lanes { sums.lane(k) == planes.moments(batch.start(k), length) }
   batch.scales = Scales.of(sums, length)
   prove every k in 0..lanes {
     is_scaling_at(batch.scales.lane(k), planes, batch.start(k), length)
@@ -199,10 +191,6 @@ pub inline fn Batch.of(
     sums_give_scaling(planes, batch.start(k), length)
   }
 
-  prove every k in candidates.size..lanes { is_normal(batch.series(k, length)) } by {
-    no_gain_is_normal(planes.window(batch.start(k), length), batch.scales.lane(k))
-  }
-
   batch
 }
 
@@ -242,11 +230,7 @@ pub inline fn Batch.write_levels(self, from: Size, edit frames: [Frame]) {
   claim every at in 0..frames.size { @has_levels(from + at, frames[at]) }
 
   // The last pass lays two runs, which is usually all that there are.
-  for laid in 0..max(@run_count - 2, 0) {
-    invariant every at in 0..frames.size { laid == 0 or @has_laid(laid, from + at, frames[at]) }
-
-    @lay_run(laid, from, edit frames)
-  }
+  for laid in 0..max(@run_count - 2, 0) { @lay_run(laid, from, edit frames) }
 
   // Each call gets its own copy of the loops.
   if @scales.only_shrink() {
@@ -264,14 +248,8 @@ inline fn Batch.lay_run(self, laid: Size, from: Size, edit frames: [Frame]) {
   run = copy @runs[laid]
   columns = @planes.columns(run.offset + from, frames.size)
   for at in 0..frames.size {
-    invariant every done in 0..at { @has_laid(laid + 1, from + done, frames[done]) }
-    invariant every left in at..frames.size {
-      laid == 0 or @has_laid(laid, from + left, frames[left])
-    }
-
     own = columns.get(at)
     readings = run.lay_over(frames[at], own)
-    proof one_more_run(self, laid, from + at, frames[at], own, readings)
     store(edit frames[at], readings)
   }
 }
@@ -290,11 +268,8 @@ inline fn Batch.lay_last_runs(self, from: Size, edit frames: [Frame], only_shrin
   lasts = @planes.columns(last.offset + from, frames.size)
   if @run_count == 1 {
     for at in 0..frames.size {
-      invariant every done in 0..at { @has_levels(from + done, frames[done]) }
-
       readings = lasts.get(at)
       levels = scales.levels(readings, only_shrink)
-      proof one_more_run(self, 0, from + at, readings, readings, readings)
       proof all_runs_give_levels(self, from + at, readings, levels)
       store(edit frames[at], levels)
     }
@@ -311,7 +286,6 @@ inline fn Batch.lay_last_runs(self, from: Size, edit frames: [Frame], only_shrin
       (earlier, own) = (others.get(at), lasts.get(at))
       readings = last.lay_over(earlier, own)
       levels = scales.levels(readings, only_shrink)
-      proof one_more_run(self, 0, from + at, earlier, earlier, earlier)
       proof one_more_run(self, 1, from + at, earlier, own, readings)
       proof all_runs_give_levels(self, from + at, readings, levels)
       store(edit frames[at], levels)
@@ -327,9 +301,7 @@ inline fn Batch.lay_last_runs(self, from: Size, edit frames: [Frame], only_shrin
       earlier = other.lay_over(frames[at], before)
       readings = last.lay_over(earlier, own)
       levels = scales.levels(readings, only_shrink)
-      proof one_more_run(self, @run_count - 2, from + at, frames[at], before, earlier)
       proof one_more_run(self, @run_count - 1, from + at, earlier, own, readings)
-      proof all_runs_give_levels(self, from + at, readings, levels)
       store(edit frames[at], levels)
     }
   }

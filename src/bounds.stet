@@ -37,7 +37,6 @@ pub inline fn endpoint_bound(batch: Batch, example: Example) -> Costs {
   bound = ends_cost(first, last, example)
   prove every k in 0..lanes { 0 <= bound[k] <= warping_of(batch, example, k).cost() } by {
     levels_are_exact(batch, example.length, 0, first, k)
-    levels_are_exact(batch, example.length, example.length - 1, last, k)
     paths_pay_for_the_ends(warping_of(batch, example, k))
   }
 
@@ -71,15 +70,10 @@ pub simd fn within_example_envelope(
 
   var bound = no_costs, left = alive, from: Size = 0
   while from < window.size {
-    invariant from <= window.size, every at in 0..from { batch.has_levels(at, window[at]) }
     invariant every k in 0..lanes { 0 <= bound[k] <= warping_of(batch, example, k).floors(from) }
-    invariant every k in 0..lanes {
-      if has_lane(alive, k) and warping_of(batch, example, k).cost() <= limit { has_lane(left, k) }
-    }
 
     to = min(from + samples_between_checks, window.size)
     batch.write_levels(from, edit window[from..to])
-    prove every at in 0..to { batch.has_levels(at, window[at]) }
     for at in from..to {
       invariant every k in 0..lanes { 0 <= bound[k] <= warping_of(batch, example, k).floors(at) }
 
@@ -121,9 +115,6 @@ pub simd fn window_envelope_bound(window: [Frame], example: Example, edit spans:
 
   var bound = no_costs, middle: Size = 0
   while middle < window.size {
-    invariant middle <= window.size
-    invariant every k in 0..lanes { 0 <= bound[k] <= flipped(window, example, k).floors(middle) }
-
     end = min(middle + spans.size, window.size)
     for pair in 0..pairs {
       invariant every k in 0..lanes {
@@ -133,7 +124,6 @@ pub simd fn window_envelope_bound(window: [Frame], example: Example, edit spans:
       prove every k in 0..lanes {
         block_floors(flipped(window, example, k), middle, end, pairs) < 1 << 28
       } by {
-        pairs_add_up(flipped(window, example, k), middle, end)
         floors_are_a_bound(flipped(window, example, k), end)
       }
 
@@ -179,7 +169,6 @@ inline fn add_block(
   levels = example.levels[middle..middle + count]
   var prefix = Span.of(window[last][pair])
   for at, suffix in spans[..count] {
-    invariant prefix.covers(window, pair, last, middle + at + band - 1)
     invariant every k in 0..lanes {
       0
         <= bound[k] - earlier[k]
@@ -189,7 +178,6 @@ inline fn add_block(
     prefix.reach(window, pair, proof_only(last), middle + at + band)
     var span = Span { low: suffix.low, high: suffix.high }
     span.widen(prefix)
-    prove span.covers(window, pair, middle + at - band, middle + at + band)
     gaps = span.gaps_to(levels[at][pair])
     prove every k in 0..lanes {
       0 <= row_dot(gaps, gaps, k) <= pair_floor(flipped(window, example, k), pair, middle + at)

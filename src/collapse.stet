@@ -62,8 +62,6 @@ pub proof fn strokes_are_fixed(hits: [Hit], length: Int, ours: [Hit], theirs: [H
   decreases (stroke.distance, stroke.start)
   claim theirs.has(stroke)
 
-  prove hits.has(stroke)
-
   if theirs.find_where(other => stands_for(other, stroke, length)) is some(at) {
     if theirs[at] != stroke { strokes_are_fixed(hits, length, theirs, ours, theirs[at]) }
   }

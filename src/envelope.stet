@@ -93,6 +93,7 @@ pub inline fn write_spans(
   count = min(spans.size, series.size - middle)
   var prefix = Span.of(series[last][pair])
   for k in 0..count {
+    // The spans before k are whole, and the others still have only their suffixes.
     invariant prefix.covers(series, pair, last, middle + k + band - 1)
     invariant every done in 0..k {
       spans[done].covers(series, pair, middle + done - band, middle + done + band)

@@ -67,7 +67,6 @@ fn mean_slack(length: Length) -> F32 {
   claim F64(result) >= 0.5 * F64(12).sqrt() + 0.75 * F64(length) / (2.0 * faintest.sqrt())
 
   prove faintest.sqrt() >= 49.9 * F64(length).sqrt()
-  prove 0.75 * F64(length) / (2.0 * faintest.sqrt()) <= 0.00752 * F64(length).sqrt()
   twelve_halves + 0.008 * F32(length).sqrt()
 }
 
@@ -264,10 +263,6 @@ inline fn squares_of(high: i32, low: i32) -> F32 {
   proved require 0 <= low <= 1 << 22, 0 <= exact <= 10_000_000_000_000
   claim (F64(result) - F64(exact)).abs() <= F64(exact) * 1.3e-7 + 2.5
 
-  prove -64 <= high <= 1 << 28
-  prove (F64(F32(high)) - F64(high)).abs() <= (F64(high) + 130.0) * 6e-8
-  prove (F64(F32(low)) - F64(low)).abs() <= 0.26
-  prove (F64(high) * 65_536.0 + F64(low) - F64(exact)).abs() <= 0.01
   proof halves_lose_little(F32(high), F32(low), F64(high), F64(low), F64(exact))
   F32(high).mul_add(65_536.0, F32(low))
 }

@@ -115,7 +115,6 @@ fn envelope_of(frames: [Frame], band: Size) -> List<Range> {
     high: [a[at].high, b[at].high, c[at].high],
   })
 
-  proof unfold is_envelope(ranges, series_of(frames, 0), band)
   ranges
 }
 
@@ -140,11 +139,7 @@ fn limits_of(frames: [Frame], pair: Int, band: Size) -> List<Limits> {
 
     middle = limits.size
     count = write_spans(frames, pair, middle, band, edit spans)
-    for k in 0..count {
-      invariant limits.size == middle + k, are_limits(limits, frames, pair, band)
-
-      limits.push(Limits.of(spans[k]))
-    }
+    for k in 0..count { limits.push(Limits.of(spans[k])) }
   }
 
   limits

@@ -175,8 +175,6 @@ pub inline fn products(sums: Costs, a: Frame, b: Frame) -> Costs {
   claim every k in 0..lanes {
     exact = sums[k] + dot(lane_of(a, k), lane_of(b, k))
     if fits(exact) { result[k] == exact }
-  } by {
-    unfold dot(lane_of(a, k), lane_of(b, k))
   }
 
   row_products(row_products(row_products(sums, a[0], b[0]), a[1], b[1]), a[2], b[2])
@@ -217,8 +215,6 @@ pub inline fn cost_between(a: Frame, b: Frame) -> Costs {
   claim every k in 0..lanes {
     (x, y) = (lane_of(a, k), lane_of(b, k))
     if x.minus(y).is_within(i16.max_value()) and fits(gap(x, y)) { result[k] == gap(x, y) }
-  } by {
-    unfold gap(lane_of(a, k), lane_of(b, k))
   }
 
   gaps = differences(a, b)

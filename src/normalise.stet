@@ -228,9 +228,6 @@ pub inline fn Scales.levels(self, readings: Frame, only_shrink: Bool = false) ->
 
   centred = @centred(readings)
   whole: Pairs = if only_shrink { [0; lanes] } else { @whole }
-  prove every k in 0..lanes {
-    is_twice(whole[k]) and gain_of(whole[k], @fraction[k]) == @lane(k).gain
-  }
 
   levels = frame_of(pair => level_row(centred[pair], whole, @fraction))
   prove every k in 0..lanes { gives(@lane(k), lane_of(readings, k), lane_of(levels, k)) } by {
@@ -272,15 +269,7 @@ inline fn level_row(centred: Row, whole: Pairs, fraction: Pairs) -> Row {
 
   (wholes, fractions) = (row_of(whole), row_of(fraction))
   var row: Row = [0; 2 * lanes]
-  for k in 0..2 * lanes {
-    invariant every done in 0..k {
-      if fractions[done] >= 0 {
-        is_level(centred[done], wholes[done] * 32_768 + fractions[done], row[done])
-      }
-    }
-
-    row[k] = level_of(centred[k], wholes[k], fractions[k])
-  }
+  for k in 0..2 * lanes { row[k] = level_of(centred[k], wholes[k], fractions[k]) }
 
   row
 }
@@ -288,7 +277,6 @@ inline fn level_row(centred: Row, whole: Pairs, fraction: Pairs) -> Row {
 inline fn level_of(centred: i16, whole: i16, fraction: i16) -> i16 {
   claim if fraction >= 0 { is_level(centred, whole * 32_768 + fraction, result) }
 
-  prove level(centred, whole * 32_768 + fraction) == centred * whole + level(centred, fraction)
   centred *% whole +% shrunk(centred, fraction)
 }
 

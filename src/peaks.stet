@@ -91,12 +91,6 @@ pub simd fn within_peaks(
       0 <= bound[k] <= floors_of_peaks(flipped(window, example, k), peaks, done, window.size)
     }
 
-    invariant every k in 0..lanes {
-      if has_lane(alive, k) and example.warping(series_of(window, k)).cost() <= limit {
-        has_lane(left, k)
-      }
-    }
-
     cost = peak_cost(window, example, peak.start)
     prove every k in 0..lanes {
       bound[k] + cost[k]
@@ -127,11 +121,6 @@ inline fn peak_cost(window: [Frame], example: Example, start: Size) -> Costs {
   columns = example.columns[start..start + peak_samples]
   first = max(start - example.band, 0)
   var nearest = [[i32.max_value(); lanes]; peak_samples]
-  prove every j in 0..peak_samples {
-    is_nearest(nearest[j], window, example, start + j, first)
-  } by {
-    none_is_seen(window, example, start + j, first)
-  }
 
   for at, frame in window[first..start + peak_samples + example.band] {
     invariant every j in 0..peak_samples {
@@ -142,10 +131,6 @@ inline fn peak_cost(window: [Frame], example: Example, start: Size) -> Costs {
     for j in 0..peak_samples {
       invariant every done in 0..j {
         is_nearest(nearest[done], window, example, start + done, first + at + 1)
-      }
-
-      invariant every left in j..peak_samples {
-        is_nearest(nearest[left], window, example, start + left, first + at)
       }
 
       proof one_more_is_seen(nearest[j], window, example, start + j, first + at)

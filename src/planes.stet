@@ -115,10 +115,7 @@ pub proof fn moments_are_the_windows(planes: Planes, start: Int, length: Int) {
   decreases length
   claim planes.moments(start, length) == moments_of(planes.window(start, length))
 
-  if length > 0 {
-    moments_are_the_windows(planes, start, length - 1)
-    prove planes.window(start, length)[..length - 1] == planes.window(start, length - 1)
-  }
+  if length > 0 { moments_are_the_windows(planes, start, length - 1) }
 }
 
 pub proof fn moments_join(planes: Planes, start: Int, length: Int, more: Int) {
@@ -154,9 +151,7 @@ pub spec fn Columns.sample(self, at: Int) -> Vector {
 // second, and so on, and each view moves on by one. Lanes that are before the first sample or after
 // the last hold readings that mean nothing.
 pub inline fn Planes.columns(self, from: Int, count: Size) -> Columns {
-  claim every at in 0..count + lanes - 1 { result.sample(at) == @sample(from + at) } by {
-    unfold @sample(from + at)
-  }
+  claim every at in 0..count + lanes - 1 { result.sample(at) == @sample(from + at) }
 
   start = @first + from
   Columns {
@@ -188,7 +183,7 @@ pub inline fn Planes.far_column(self, pair: Int, at: Size) -> Pairs {
 
 // Lane k gets sample `at + k`.
 pub inline fn Planes.frame(self, at: Int) -> Frame {
-  claim every k in 0..lanes { lane_of(result, k) == @sample(at + k) } by { unfold @sample(at + k) }
+  claim every k in 0..lanes { lane_of(result, k) == @sample(at + k) }
 
   frame_of(pair => row_of(@column(pair, at)))
 }

@@ -72,6 +72,7 @@ pub simd fn quick_warp(
   row[0] = no_costs
   proof front_starts(front, row)
   while front.done <= last {
+    // Every cell that a hit's path can use is exact, and no hit has been abandoned.
     invariant front.job == job, front.describes(row), front.done <= last + 1
     invariant finished <= alive,
       every k in 0..lanes {

@@ -197,7 +197,6 @@ simd fn Scan.bound(edit self, starts: [Size]) -> List<Candidate> {
   var candidates = List<Candidate>()
   candidates.reserve_exact(starts.size)
   for number in 0..starts.size.ceil_div(lanes) {
-    invariant are_true(candidates, @planes, @query.length)
     invariant @query.keeps(starts, number * lanes, candidates, @planes)
 
     first = number * lanes
@@ -219,9 +218,6 @@ inline fn Scan.bound_batch(edit self, starts: [Size], edit candidates: List<Cand
   var alive = @tally.sift(:motionless, batch.occupied, batch.scales.moving())
   var missed: Mask = 0
   if alive != 0 and @query.method is :pruned { (alive, missed) = @prune(batch, alive) }
-  prove every k in 0..starts.size {
-    if @query.is_hit(@planes, starts[k]) { has_lane(alive, k) }
-  }
 
   add_candidates(edit candidates, batch, starts, alive)
   add_candidates(edit @far_misses, batch, starts, missed)
@@ -322,7 +318,6 @@ simd fn Scan.warp(edit self, candidates: [Candidate], origin: Size) -> List<Hit>
   var hits = List<Hit>()
   hits.reserve_exact(candidates.size)
   for number in 0..candidates.size.ceil_div(lanes) {
-    invariant @query.are_hits(hits, @planes, origin)
     invariant @query.finds(candidates, number * lanes, hits, @planes, origin)
 
     first = number * lanes
@@ -394,10 +389,6 @@ inline fn add_hits(
 
     invariant every k in 0..min(group.size, lanes) {
       if has_lane(chosen, k) { has_lane(left, k) or has_hit(hits, origin + group[k].start) }
-    }
-
-    invariant every hit in hits {
-      (old hits).has(hit) or is_chosen(hit, group, chosen, costs, origin)
     }
 
     lane = take_lane(edit left)

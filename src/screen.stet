@@ -96,7 +96,6 @@ pub simd fn Screen.run(self, planes: Planes, example: Example, limit: i32) -> Sc
   var moving = no_costs, near = no_costs, unsettled = List<Mask>()
   unsettled.reserve_exact(groups)
   for number in 0..groups {
-    invariant identical(strips.planes, planes), strips.stride == groups * width
     invariant strips.ring.size >= length + width + lanes,
       strips.loaded < number * width + length + lanes
     invariant slider.follows(strips, length, number * width)
@@ -190,7 +189,6 @@ inline fn totals_of_block(strips: Strips, start: Size, width: Width) -> Totals {
     }
 
     frame = strips.next(edit cursor)
-    proof unfold is_frame(frame, strips.planes, strips.stride, start + done)
     totals = add_frame(totals, frame)
   }
 

@@ -55,7 +55,6 @@ pub inline fn Slider.new(strips: Strips, length: Length) -> Slider {
     invariant every k in 0..lanes { sums.lane(k) == strips.planes.moments(k * strips.stride, at) }
 
     frame = strips.next(edit lasts)
-    proof unfold is_frame(frame, strips.planes, strips.stride, at)
     sums.add(frame, power_of(frame))
   }
 

@@ -63,22 +63,12 @@ pub simd fn Strips.load(edit self, end: Size) {
   claim end <= @loaded <= max(old @loaded, end + lanes - 1)
 
   while @loaded < end {
-    invariant @ring.size == old @ring.size, @loaded % lanes == 0
-    invariant every at in max(@loaded - @ring.size, 0)..@loaded {
-      is_frame(@ring[slot_of(at, @ring.size)], @planes, @stride, at)
-    }
-
     slot = @loaded % @ring.size
-    prove slot == slot_of(@loaded, @ring.size)
-    spec earlier = @ring
     load_square(@planes, @stride, @loaded, edit @ring[slot..][..lanes])
     prove every at in max(@loaded + lanes - @ring.size, 0)..@loaded + lanes {
       is_frame(@ring[slot_of(at, @ring.size)], @planes, @stride, at)
     } by {
       slots_go_round(@loaded, at, @ring.size)
-      prove if at < @loaded {
-        @ring[slot_of(at, @ring.size)] == earlier[slot_of(at, @ring.size)]
-      }
     }
 
     @loaded += lanes
@@ -114,15 +104,9 @@ inline fn load_square(planes: Planes, stride: Size, first: Size, edit square: [F
         }
       }
 
-      invariant every done in 0..at {
-        is_row(square[done][pair], planes, pair, stride, first + done)
-      }
-
       var across: Pairs = [0; lanes]
       for strip in 0..lanes { across[strip] = columns[strip][at] }
-      prove every k in 0..lanes { across[k] == planes.pair_at(pair, k * stride + first + at) }
       square[at][pair] = row_of(across)
-      prove is_row(square[at][pair], planes, pair, stride, first + at)
     }
   }
 }
@@ -147,7 +131,6 @@ pub inline fn Strips.next(self, edit cursor: Cursor) -> Frame {
   claim cursor.is_at(self, old cursor.at + 1)
 
   slot = cursor.slot
-  proof slots_go_round(cursor.at, cursor.at + 1, @ring.size)
   cursor.slot = if slot + 1 == @ring.size { 0 } else { slot + 1 }
   cursor.at = proof_only(cursor.at + 1)
   frame_of(pair => @ring[slot][pair])

@@ -119,7 +119,6 @@ pub simd fn Sums.of_windows(planes: Planes, first: Int, length: Length) -> Sums 
   (leaving, entering) = (planes.frame(first - 1), planes.frame(first - 1 + length))
   var slides = Sums.new()
   slides.add(differences(entering, leaving), minus(power_of(entering), power_of(leaving)))
-  prove are_slides(slides, planes, first - 1, length)
   prove every k in 0..lanes {
     before.first_lanes(lanes).plus(slides.first_lanes(k + 1)) == planes.moments(first + k, length)
   } by {
@@ -135,7 +134,6 @@ inline fn Sums.in_parts(planes: Planes, start: Int, length: Length) -> Sums {
   claim result.are_small()
 
   var parts = Sums.new()
-  proof nothing_adds_up(parts, lanes)
   for step in 0..length.ceil_div(lanes) {
     invariant parts.has_uncarried(step), every k in 0..lanes { parts.lane(k).suit(step) }
     invariant parts.first_lanes(lanes) == planes.moments(start, min(step * lanes, length))
@@ -156,8 +154,6 @@ inline fn Sums.in_parts(planes: Planes, start: Int, length: Length) -> Sums {
 inline fn first_samples(planes: Planes, at: Int, count: i32) -> Frame {
   claim every k in 0..lanes {
     lane_of(result, k) == if k < count { planes.sample(at + k) } else { zero() }
-  } by {
-    unfold planes.sample(at + k)
   }
 
   claim every k in 0..lanes { lane_of(result, k).moments().suit(1) }

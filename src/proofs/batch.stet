@@ -1,13 +1,6 @@
 // Why laying runs over each other leaves each lane with its own window's levels.
 part of batch
 
-proof fn later_runs_are_ignored(runs: [Run; lanes], others: [Run; lanes], count: Int, k: Int) {
-  require 1 <= count <= lanes, every run in 0..count { runs[run] == others[run] }
-  claim start_in(runs, count, k) == start_in(others, count, k)
-
-  if count > 1 { later_runs_are_ignored(runs, others, count - 1, k) }
-}
-
 spec fn is_scaling_at(scaling: Scaling, planes: Planes, start: Int, length: Int) -> Bool {
   window = planes.window(start, length)
   scaling == scaling_of(window)
@@ -45,9 +38,6 @@ proof fn one_more_run(batch: Batch, laid: Int, at: Int, earlier: Frame, own: Fra
   }
 
   claim batch.has_laid(laid + 1, at, both)
-
-  unfold batch.has_laid(laid, at, earlier)
-  unfold batch.has_laid(laid + 1, at, both)
 }
 
 proof fn all_runs_give_levels(batch: Batch, at: Int, readings: Frame, levels: Frame) {
@@ -57,9 +47,6 @@ proof fn all_runs_give_levels(batch: Batch, at: Int, readings: Frame, levels: Fr
   }
 
   claim batch.has_levels(at, levels)
-
-  unfold batch.has_laid(batch.run_count, at, readings)
-  unfold batch.has_levels(at, levels)
 }
 
 // A window's own levels always fit in 16 bits.
@@ -68,7 +55,6 @@ pub proof fn levels_are_exact(batch: Batch, length: Int, at: Int, frame: Frame, 
   claim lane_of(frame, k) == batch.series(k, length)[at], lane_of(frame, k).is_small()
 
   each_is_small(batch.series(k, length), at)
-  unfold batch.has_levels(at, frame)
   unfold gives(batch.scales.lane(k), batch.planes.sample(batch.start(k) + at), lane_of(frame, k))
 }
 

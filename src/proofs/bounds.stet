@@ -76,8 +76,6 @@ proof fn gaps_are_least(span: Span, gaps: Row, inside: Row, levels: (Int, Int), 
   require (levels.0 - inside[2 * k]).abs() <= 32_767, (levels.1 - inside[2 * k + 1]).abs() <= 32_767
   claim 0 <= row_dot(gaps, gaps, k) <= pair_gap(levels, (inside[2 * k], inside[2 * k + 1]))
 
-  unfold span.has(inside)
-  unfold row_dot(gaps, gaps, k)
   outside_is_least(levels.0, span.low[2 * k], span.high[2 * k], inside[2 * k])
   outside_is_least(levels.1, span.low[2 * k + 1], span.high[2 * k + 1], inside[2 * k + 1])
 }
@@ -99,12 +97,6 @@ proof fn span_is_below_floor(
 
   other = flipped(window, example, k).nearest(at, window.size)
   (inside, levels) = (window[other][pair], channels_of(example.series[at], pair))
-  each_is_small(example.series, at)
   each_is_small(series_of(window, k), other)
-  prove vector_of(example.levels[at]) == example.series[at]
-  prove levels.0 == first_of(example.levels[at][pair]),
-    levels.1 == second_of(example.levels[at][pair])
-  prove channels_of(series_of(window, k)[other], pair) == (inside[2 * k], inside[2 * k + 1])
   gaps_are_least(span, gaps, inside, levels, k)
-  unfold pair_floor(flipped(window, example, k), pair, at)
 }

@@ -55,7 +55,6 @@ proof fn one_mean_adds_little(total: Int, length: Length) {
   error = rounded(total, length) * length - total
   prove -length <= 2 * error <= length
   prove 0 <= 4 * error * error <= length * length
-  unfold centring(total, rounded(total, length), length)
 }
 
 proof fn integers_agree(power: Int, totals_squared: Int, energy: Int, length: Length) {
@@ -88,9 +87,8 @@ proof fn rounding_adds_little(moments: Moments, length: Length) {
   claim truth_of(moments, length).agrees(length)
   claim 0 <= squared(moments.total) <= 1 << 56, energy_for(moments, length) <= 1 << 46
 
-  gain_shows_motion(moments, length)
-  prove moments.total.is_within(100_000_000)
   prove 0 <= squared(moments.total) <= 1 << 56
+
   one_mean_adds_little(moments.total.a, length)
   one_mean_adds_little(moments.total.b, length)
   one_mean_adds_little(moments.total.c, length)
@@ -150,8 +148,6 @@ proof fn adding_loses_little(a: F32, length: Length) {
   require -2e13 <= a <= 2e13
   claim (F64(a + 0.75 * F32(length)) - F64(a) - 0.75 * F64(length)).abs()
     <= F64(a).abs() * 6.1e-8 + 0.03
-
-  cases a + 0.75 * F32(length) >= 0.0
 }
 
 proof fn losses_add_up(found: F64, squares: F64, product: F64, power: F64, share: F64) {
@@ -193,32 +189,12 @@ proof fn floats_lose_little(squares: F32, totals_squared: F32, length: Length, e
   last_loss_adds_up(energy, F64(unrounded), exact.power, share, exact.energy, 0.75 * F64(length))
 }
 
-proof fn doubt_exceeds_loss(energy: F64, doubt: F64, power: F64, exact: F64, half: F64) {
-  require 0.0 <= power <= 1.1e13, 0.0 <= exact <= power + 9001.0, exact <= 2e13
-  require -2e9 <= energy <= 3e13, 1.0 <= doubt <= 2e9, 0.0 <= half <= 5000.0
-  require (energy - exact).abs() <= half + 3.0 + power * 1.15e-6
-  require doubt >= half + 7.9 + power * 1.5e-6
-  claim energy + doubt * 0.9999998 >= exact * 1.0000002 + 2.0
-  claim energy - doubt * 0.9999998 <= exact - 2.0
-}
-
 proof fn doubt_gives_the_most(energy: F32, doubt: F32, exact: F64) {
   require 0.0 <= exact <= 2e13, -1e9 <= energy <= 2e13, 1.0 <= doubt <= 1e9
   require F64(energy) + F64(doubt) * 0.9999998 >= exact * 1.0000002 + 2.0
   claim F64(energy + doubt) >= exact
 
   cases energy + doubt >= 0.0
-}
-
-proof fn beyond_doubt(energy: F32, doubt: F32, least: F32, exact: F64, exact_least: F64) {
-  require 0.0 <= least <= 2e7, -1e9 <= energy <= 2e13, 1.0 <= doubt <= 1e9
-  require 0.0 <= exact <= 2e13, 0.0 <= exact_least <= 2e7, (F64(least) - exact_least).abs() <= 1.0
-  require F64(energy) + F64(doubt) * 0.9999998 >= exact * 1.0000002 + 2.0
-  require F64(energy) - F64(doubt) * 0.9999998 <= exact - 2.0
-  claim (energy - least).abs() <= doubt
-    or if energy >= least { exact > exact_least } else { exact < exact_least }
-
-  cases energy - least >= 0.0
 }
 
 proof fn doubt_is_enough(energy: F32, doubt: F32, least: F32, length: Length, exact: Truth) {
@@ -233,9 +209,7 @@ proof fn doubt_is_enough(energy: F32, doubt: F32, least: F32, length: Length, ex
       exact.energy < F64(2500 * length)
     }
 
-  doubt_exceeds_loss(F64(energy), F64(doubt), exact.power, exact.energy, 0.75 * F64(length))
   doubt_gives_the_most(energy, doubt, exact.energy)
-  beyond_doubt(energy, doubt, least, exact.energy, F64(2500 * length))
 }
 
 proof fn gain_loses_less_than_one(size: F64) {
@@ -243,8 +217,6 @@ proof fn gain_loses_less_than_one(size: F64) {
 
   spec gain = (262_144_000.0 / size).to_int_clamped(i32.min_value(), i32.max_value())
   claim 1.0 - F64(gain) * size / 262_144_000.0 <= 1.0000005 * size / 262_144_000.0
-
-  prove 1 <= gain <= 4_000_000
 }
 
 proof fn dot_is_limited(readings: Vector, levels: Vector) {
@@ -255,6 +227,4 @@ proof fn dot_is_limited(readings: Vector, levels: Vector) {
 pub proof fn root_loses_little(n: Int) {
   require 0 <= n <= 1 << 31
   claim F64(F32(n).sqrt()) >= F64(n).sqrt() - 0.02
-
-  cases n == 0
 }

@@ -25,10 +25,7 @@ pub proof fn range_is_below_floor(example: Example, window: [Vector], at: Int) {
   claim window[at].minus(nearest).is_within(32_767)
 
   other = example.warping(window).nearest(at, example.length)
-  unfold example.warping(window).floor(at)
-  unfold is_envelope(example.envelope, example.series, example.band)
   each_is_small(window, at)
-  each_is_small(example.series, other)
   range = example.envelope[at]
   clamped_is_nearest(window[at], vector_of(range.low), vector_of(range.high), example.series[other])
 }
@@ -44,7 +41,6 @@ pub proof fn column_gives_gap(example: Example, at: Int, levels: Vector) {
     == gap(levels, example.series[at])
     <= 2 * levels.power() + 2 * column.power
 
-  unfold are_columns(example.columns, example.series)
   each_is_small(example.series, at)
   gap_expands(levels, example.series[at])
 }

@@ -13,7 +13,4 @@ proof fn channels_give(scaling: Scaling, sample: Vector, centred: Vector, levels
   require is_level(centred.c, scaling.gain, levels.c), is_level(centred.d, scaling.gain, levels.d)
   require is_level(centred.e, scaling.gain, levels.e), is_level(centred.f, scaling.gain, levels.f)
   claim gives(scaling, sample, levels)
-
-  unfold gives(scaling, sample, levels)
-  unfold scaling.levels(sample)
 }

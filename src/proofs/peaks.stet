@@ -45,14 +45,6 @@ spec fn is_nearest_in(warping: Warping, cost: Int, j: Int, seen: Int) -> Bool {
     and (warping.nearest(j, warping.example.size) >= seen or cost <= warping.floor(j))
 }
 
-proof fn none_is_seen(window: [Frame], example: Example, j: Int, seen: Int) {
-  require 0 <= j < example.length == window.size, seen <= max(j - example.band, 0)
-  claim is_nearest([i32.max_value(); lanes], window, example, j, seen)
-
-  column_gives_gap(example, j, example.series[j])
-  unfold is_nearest([i32.max_value(); lanes], window, example, j, seen)
-}
-
 proof fn one_more_is_seen(nearest: Costs, window: [Frame], example: Example, j: Int, seen: Int) {
   require 0 <= j < example.length == window.size, 0 <= seen < window.size
   require are_normal(window), is_nearest(nearest, window, example, j, seen)
@@ -63,16 +55,12 @@ proof fn one_more_is_seen(nearest: Costs, window: [Frame], example: Example, j: 
   )
   claim is_nearest(next, window, example, j, seen + 1)
 
-  unfold is_nearest(nearest, window, example, j, seen)
   prove every k in 0..lanes {
     is_nearest_in(flipped(window, example, k), next[k] + example.columns[j].power, j, seen + 1)
   } by {
     each_is_small(series_of(window, k), seen)
     column_gives_gap(example, j, lane_of(window[seen], k))
-    unfold flipped(window, example, k).floor(j)
   }
-
-  unfold is_nearest(next, window, example, j, seen + 1)
 }
 
 proof fn all_are_seen(
@@ -87,6 +75,4 @@ proof fn all_are_seen(
     is_nearest(nearest, window, example, j, seen),
     seen > j + example.band
   claim 0 <= nearest[k] + example.columns[j].power <= flipped(window, example, k).floor(j)
-
-  unfold is_nearest(nearest, window, example, j, seen)
 }

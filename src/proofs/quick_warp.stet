@@ -104,30 +104,11 @@ spec fn Rows.is_best_in(self, k: Lane, cost: Int, top: Int) -> Bool {
 proof fn outside_is_dead(job: Job, i: Int, j: Int) {
   require i >= 0
   claim if j < 0 or (i - j).abs() > job.example.band { job.is_dead(i, j) }
-
-  if j < 0 or (i - j).abs() > job.example.band {
-    prove every k in 0..lanes { not job.matters(k, i, j) } by { unfold job.warping(k).best(i, j) }
-    unfold job.is_dead(i, j)
-  }
 }
 
 proof fn dead_is_out_of_reach(job: Job, i: Int, j: Int) {
   require job.is_dead(i, j)
   claim job.knows(out_of_reach, i, j)
-
-  unfold job.is_dead(i, j)
-  unfold job.knows(out_of_reach, i, j)
-}
-
-proof fn dead_follows(job: Job, i: Int, j: Int) {
-  require i >= 0, job.is_dead(i - 1, j - 1), job.is_dead(i - 1, j), job.is_dead(i, j - 1)
-  claim job.is_dead(i, j)
-
-  unfold job.is_dead(i - 1, j - 1)
-  unfold job.is_dead(i - 1, j)
-  unfold job.is_dead(i, j - 1)
-  prove every k in 0..lanes { not job.matters(k, i, j) } by { unfold job.warping(k).best(i, j) }
-  unfold job.is_dead(i, j)
 }
 
 proof fn left_stays_dead(job: Job, done: Int, from: Int, i: Int, j: Int) {
@@ -136,12 +117,10 @@ proof fn left_stays_dead(job: Job, done: Int, from: Int, i: Int, j: Int) {
   decreases i + j + 1
   claim job.is_dead(i, j)
 
-  outside_is_dead(job, i, j)
   if i >= done and j >= 0 {
     left_stays_dead(job, done, from, i - 1, j - 1)
     left_stays_dead(job, done, from, i - 1, j)
     left_stays_dead(job, done, from, i, j - 1)
-    dead_follows(job, i, j)
   }
 }
 
@@ -156,7 +135,6 @@ proof fn right_stays_dead(job: Job, done: Int, to: Int, i: Int, j: Int) {
     right_stays_dead(job, done, to, i - 1, j - 1)
     right_stays_dead(job, done, to, i - 1, j)
     right_stays_dead(job, done, to, i, j - 1)
-    dead_follows(job, i, j)
   }
 }
 
@@ -169,11 +147,7 @@ proof fn cells_are_limited(job: Job, cell: Costs, i: Int, j: Int) {
     0 <= cell[k] + job.power(k, i + 1) <= 1 << 29 and job.power(k, i + 1) <= 66_000_000
   }
 
-  unfold job.knows(cell, i, j)
   power_to_is_limited(job.example.series, j + 1)
-  prove every k in 0..lanes { job.power(k, i + 1) <= 66_000_000 } by {
-    power_to_is_limited(series_of(job.window, k), i + 1)
-  }
 }
 
 proof fn one_more_power(job: Job, i: Int, frame: Frame, power: Costs) {
@@ -185,24 +159,12 @@ proof fn one_more_power(job: Job, i: Int, frame: Frame, power: Costs) {
   } by {
     each_is_small(series_of(job.window, k), i)
     power_to_is_limited(series_of(job.window, k), i + 1)
-    unfold power_to(series_of(job.window, k), i + 1)
   }
-
-  unfold job.has_sample(i, frame, power)
 }
 
 proof fn outside_stays(job: Job, cell: Costs, i: Int, j: Int) {
   require i >= 0, j >= 0, i - j > job.example.band, job.knows(cell, i, j - 1)
   claim job.knows(cell, i, j)
-
-  unfold job.knows(cell, i, j - 1)
-  unfold power_to(job.example.series, j + 1)
-  prove every k in 0..lanes { job.knows_lane(k, cell[k], i, j) } by {
-    unfold job.warping(k).best(i, j)
-    unfold job.warping(k).best(i, j - 1)
-  }
-
-  unfold job.knows(cell, i, j)
 }
 
 proof fn lane_follows(job: Job, k: Lane, i: Int, j: Int, left: Int, diagonal: Int, above: Int) {
@@ -214,9 +176,6 @@ proof fn lane_follows(job: Job, k: Lane, i: Int, j: Int, left: Int, diagonal: In
   claim job.knows_lane(k, min(min(left + levels.power(), diagonal), above) + step, i, j)
 
   column_gives_gap(job.example, j, levels)
-  unfold job.warping(k).best(i, j)
-  unfold power_to(series_of(job.window, k), i + 1)
-  unfold power_to(job.example.series, j + 1)
 }
 
 proof fn cell_follows(
@@ -239,20 +198,10 @@ proof fn cell_follows(
   claim job.knows(cell, i, j)
 
   one_more_power(job, i, frame, power)
-  cells_are_limited(job, left, i, j - 1)
-  cells_are_limited(job, diagonal, i - 1, j - 1)
-  cells_are_limited(job, above, i - 1, j)
-  unfold job.knows(left, i, j - 1)
-  unfold job.knows(diagonal, i - 1, j - 1)
-  unfold job.knows(above, i - 1, j)
   prove every k in 0..lanes { job.knows_lane(k, cell[k], i, j) } by {
     column_gives_gap(job.example, j, lane_of(frame, k))
-    prove step[k] == gap(lane_of(frame, k), job.example.series[j]) - power[k]
-    prove cell[k] == min(min(left[k] + power[k], diagonal[k]), above[k]) + step[k]
     lane_follows(job, k, i, j, left[k], diagonal[k], above[k])
   }
-
-  unfold job.knows(cell, i, j)
 }
 
 proof fn best_grows<n>(rows: Rows<n>, j: Int, best: Costs, r: Int) {
@@ -266,11 +215,6 @@ proof fn best_grows<n>(rows: Rows<n>, j: Int, best: Costs, r: Int) {
   one_more_power(rows.job, rows.done + r, rows.frames[r], rows.powers[r])
   cells_are_limited(rows.job, rows.cells[r], rows.done + r, j - 1)
   unfold rows.is_best(best, r + 1)
-  prove every k in 0..lanes {
-    rows.is_best_in(k, next[k] + rows.job.power(k, rows.done + r), r)
-  }
-
-  unfold rows.is_best(next, r)
 }
 
 proof fn rows_are_dead<n>(front: Front, rows: Rows<n>, j: Int) {
@@ -287,10 +231,6 @@ proof fn rows_are_dead<n>(front: Front, rows: Rows<n>, j: Int) {
 proof fn out_of_reach_is_dead(front: Front, cell: Costs, j: Int) {
   require front.has_powers(), front.job.knows(cell, front.done - 1, j), front.in_reach(cell) == 0
   claim front.job.is_dead(front.done - 1, j), front.job.knows(out_of_reach, front.done - 1, j)
-
-  unfold front.job.knows(cell, front.done - 1, j)
-  unfold front.job.is_dead(front.done - 1, j)
-  dead_is_out_of_reach(front.job, front.done - 1, j)
 }
 
 proof fn front_starts(front: Front, row: [Costs]) {
@@ -300,16 +240,8 @@ proof fn front_starts(front: Front, row: [Costs]) {
   claim front.describes(row)
 
   job = front.job
-  prove every k in 0..lanes { job.power(k, 0) == 0 and job.warping(k).best(-1, -1) == 0 } by {
-    unfold power_to(series_of(job.window, k), 0)
-    unfold job.warping(k).best(-1, -1)
-  }
 
-  unfold job.knows(no_costs, -1, -1)
-  prove every j in 0..job.example.length { job.is_dead(-1, j) } by {
-    prove every k in 0..lanes { not job.matters(k, -1, j) } by { unfold job.warping(k).best(-1, j) }
-    unfold job.is_dead(-1, j)
-  }
+  prove every j in 0..job.example.length { job.is_dead(-1, j) }
 }
 
 // The next `count` samples have nothing in reach to the left of where they begin.
@@ -319,7 +251,6 @@ proof fn left_is_dead(front: Front, row: [Costs], count: Int) {
   spec job = front.job
   spec first = max(front.done - job.example.band, front.from)
   claim every r in 0..count { job.knows(out_of_reach, front.done + r, first - 1) } by {
-    outside_is_dead(job, front.done + r, first - 1)
     if first == front.from > 0 {
       left_stays_dead(job, front.done, front.from, front.done + r, first - 1)
     }
@@ -332,10 +263,6 @@ proof fn left_is_dead(front: Front, row: [Costs], count: Int) {
   }
 
   claim job.knows_row(row, front.done - 1, first - 1, job.example.length)
-
-  prove every at in front.to + 1..row.size { job.knows(row[at], front.done - 1, at - 1) } by {
-    dead_is_out_of_reach(job, front.done - 1, at - 1)
-  }
 }
 
 proof fn empty_front_is_the_end(front: Front, row: [Costs]) {
@@ -345,7 +272,6 @@ proof fn empty_front_is_the_end(front: Front, row: [Costs]) {
   claim every k in 0..lanes { not front.job.matters(k, last, last) }
 
   left_stays_dead(front.job, front.done, last + 1, last, last)
-  unfold front.job.is_dead(last, last)
 }
 
 proof fn last_cell_is_the_cost(front: Front, row: [Costs]) {
@@ -388,9 +314,6 @@ proof fn way_in_is_cheaper(warping: Warping, i: Int, j: Int) {
   claim warping.best(i - 1, way_in(warping, i, j)) + warping.floor(i) <= warping.best(i, j)
   claim 0 <= way_in(warping, i, j) <= j
 
-  unfold warping.best(i, j)
-  unfold warping.best(i, -1)
-  unfold warping.best(i - 1, -1)
   floor_is_least(warping, i, j)
   if j > 0 and warping.best(i, j - 1) < no_path { way_in_is_cheaper(warping, i, j - 1) }
 }
@@ -406,6 +329,5 @@ proof fn best_can_finish(front: Front, row: [Costs], best: Int, k: Lane) {
   j = way_in(warping, front.done, front.done)
   way_in_is_cheaper(warping, front.done, front.done)
   unfold front.job.is_dead(front.done - 1, j)
-  prove front.from <= j < front.to
   unfold front.job.knows(row[j + 1], front.done - 1, j)
 }

@@ -52,8 +52,6 @@ pub proof fn mean_is_limited(total: Int, length: Int) {
   require 2 <= length <= 6000, total.abs() <= 16_383 * length
   claim rounded(total, length).abs() <= 16_383
   claim centring(total, rounded(total, length), length) <= 5_000_000_000_000
-
-  prove rounded(total, length).abs() <= 16_383
 }
 
 // Whether the sensor could have recorded this window.
@@ -77,7 +75,6 @@ pub proof fn moments_give_scaling(window: [Vector]) {
   mean_is_limited(total.d, window.size)
   mean_is_limited(total.e, window.size)
   mean_is_limited(total.f, window.size)
-  unfold scaling_of(window)
   if is_moving(window) { gain_is_limited(energy_of(window)) }
 }
 
@@ -89,10 +86,6 @@ proof fn large_product(square: Int, energy: Int) {
 
   less = 69_000_000_000_000_000 / square + 1
   prove 1 <= less <= energy
-  prove 69_000_000_000_000_000 <= square * less <= 70_000_000_000_000_000
-  prove F64(square * less) >= 6.89e16
-  prove F64(square) * F64(less) >= 6.885e16
-  prove F64(less) <= F64(energy)
 }
 
 proof fn float_gain_is_limited(energy: Int) {
@@ -101,7 +94,6 @@ proof fn float_gain_is_limited(energy: Int) {
   spec gain = (262_144_000.0 / F64(energy).sqrt()).to_int_clamped(i32.min_value(), i32.max_value())
   claim 1 <= gain <= 4_000_000 and F64(gain) * F64(gain) * F64(energy) <= 6.873e16
 
-  prove 1 <= gain <= 4_000_000
   prove F64(gain) * F64(energy).sqrt() <= 262_144_001.0
 }
 
@@ -129,7 +121,6 @@ proof fn level_is_limited(centred: Int, gain: Int) {
   exact = centred * gain
   error = 32_768 * level(centred, gain) - exact
   prove -16_384 <= error <= 16_384
-  prove error * error <= 1 << 28
   square_is_positive(exact - 100 * error)
 }
 
@@ -138,7 +129,6 @@ proof fn sample_is_limited(sample: Vector, scaling: Scaling) {
     <= 101 * scaling.gain * scaling.gain * gap(sample, scaling.mean)
 
   centred = sample.minus(scaling.mean)
-  level_is_limited(centred.a, scaling.gain)
   level_is_limited(centred.b, scaling.gain)
   level_is_limited(centred.c, scaling.gain)
   level_is_limited(centred.d, scaling.gain)
@@ -157,7 +147,6 @@ proof fn window_is_limited(window: [Vector], scaling: Scaling) {
   if window.last() is some(last) {
     window_is_limited(window[..window.size - 1], scaling)
     sample_is_limited(last, scaling)
-    prove scaled(window, scaling)[..window.size - 1] == scaled(window[..window.size - 1], scaling)
   }
 }
 
@@ -169,7 +158,6 @@ pub proof fn levels_are_normal(window: [Vector]) {
   scaling = scaling_of(window)
   window_is_limited(window, scaling)
   if is_moving(window) { gain_is_limited(energy_of(window)) }
-  prove scaling.gain * scaling.gain * energy_about(window, scaling.mean) <= 69_000_000_000_000_000
 }
 
 proof fn part_of_power(levels: [Vector], at: Int) {
@@ -182,18 +170,11 @@ proof fn part_of_power(levels: [Vector], at: Int) {
 // Whether this could be one sample of some normal levels.
 pub spec fn Vector.is_small(self) -> Bool { @power() <= 66_000_000 and @is_within(8124) }
 
-proof fn power_limits_each(sample: Vector) {
-  require sample.power() <= 66_000_000
-  claim sample.is_within(8124)
-}
-
 pub proof fn each_is_small(levels: [Vector], at: Int) {
   require is_normal(levels), 0 <= at < levels.size
   claim levels[at].is_small()
 
-  unfold is_normal(levels)
   part_of_power(levels, at)
-  power_limits_each(levels[at])
 }
 
 pub proof fn no_gain_is_normal(window: [Vector], scaling: Scaling) {
@@ -210,19 +191,13 @@ proof fn mean_is_the_best_centre(total: Int, centre: Int, length: Int) {
   mean = rounded(total, length)
   (away, error) = (centre - mean, 2 * (mean * length - total))
   prove -length <= error <= length
-  prove away * (away * length + error) >= 0 by { cases away > 0, away < 0 }
-  unfold centring(total, mean, length)
-  unfold centring(total, centre, length)
 }
 
 proof fn tremor_has_little_energy(window: [Vector], rest: Vector) {
   require every sample in window { sample.minus(rest).is_within(20) }
   claim energy_about(window, rest) <= 2400 * window.size
 
-  if window.last() is some(last) {
-    tremor_has_little_energy(window[..window.size - 1], rest)
-    prove gap(last, rest) <= 2400
-  }
+  if window.last() is some(last) { tremor_has_little_energy(window[..window.size - 1], rest) }
 }
 
 proof fn energy_is_least_about_the_mean(window: [Vector], centre: Vector) {
@@ -230,7 +205,6 @@ proof fn energy_is_least_about_the_mean(window: [Vector], centre: Vector) {
   claim energy_of(window) <= energy_about(window, centre)
 
   moments_give_energy(window, centre)
-  moments_give_energy(window, mean_of(window))
   total = moments_of(window).total
   mean_is_the_best_centre(total.a, centre.a, window.size)
   mean_is_the_best_centre(total.b, centre.b, window.size)

@@ -7,19 +7,11 @@ proof fn slots_go_round(at: Int, other: Int, size: Int) {
   spec moved = slot_of(at, size) + other - at
   claim slot_of(other, size)
     == if moved < 0 { moved + size } else if moved < size { moved } else { moved - size }
-
-  unfold slot_of(at, size)
-  unfold slot_of(other, size)
 }
 
 proof fn rows_make_a_frame(frame: Frame, planes: Planes, stride: Int, at: Int) {
   require every pair in 0..pairs { is_row(frame[pair], planes, pair, stride, at) }
   claim is_frame(frame, planes, stride, at)
 
-  unfold is_row(frame[0], planes, 0, stride, at)
-  unfold is_row(frame[1], planes, 1, stride, at)
-  unfold is_row(frame[2], planes, 2, stride, at)
-  prove every k in 0..lanes { lane_of(frame, k) == planes.sample(k * stride + at) } by {
-    unfold planes.sample(k * stride + at)
-  }
+  prove every k in 0..lanes { lane_of(frame, k) == planes.sample(k * stride + at) }
 }

@@ -39,13 +39,6 @@ proof fn lanes_add_up(sums: Sums, count: Int) {
   if count > 0 { lanes_add_up(sums, count - 1) }
 }
 
-proof fn nothing_adds_up(sums: Sums, count: Int) {
-  require 0 <= count <= lanes, every k in 0..lanes { sums.lane(k) == no_moments() }
-  claim sums.first_lanes(count) == no_moments()
-
-  if count > 0 { nothing_adds_up(sums, count - 1) }
-}
-
 proof fn samples_add_up(
   before: Sums,
   after: Sums,

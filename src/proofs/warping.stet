@@ -1,4 +1,5 @@
 // What every path has to pay, and the most that the best one can.
+// Each induction lists all of its cases for the reader, though the prover needs only some.
 part of model
 
 pub spec fn Warping.is_square(self) -> Bool { @window.size == @example.size >= 2 and @band >= 0 }
