@@ -176,6 +176,17 @@ test "a search stops at a damaged block, and gives no summary" with scenarios {
   })
 }
 
+// The last block is damaged. The backhand at 0:49.32 runs into it, and the others are clear of it.
+test "a search lists the strokes that come before a damaged block" with scenarios {
+  with_archive(() => {
+    sound = run_command(backhands).stdout
+    var bytes = saved("a")
+    bytes[bytes.size - 100] ^= 1
+    write_file("a", bytes)
+    expect run_command(backhands).stdout == sound.cut_text("      2  2021-01-12      0:49.32").0
+  })
+}
+
 test "a session lists its swings" with scenarios {
   with_archive(() => {
     lines = run_command("swings a --session 1").stdout.lines().map(line => copy line)
