@@ -1,6 +1,8 @@
 import system { FakeDisk }
+import ./archive { Damage }
 import ./archives { archive_of }
 import ./distance { Distance }
+import ./layout { block_bytes }
 import ./motion { Sample }
 import ./plain
 import ./recordings { Stretch, recording }
@@ -54,6 +56,60 @@ test "a stroke is found at either end of a session, but never across two" {
   gap = List<Sample>.filled(6000 - 18, [0; 6])
   stored = archive_of([example + gap + example[..6], example[6..] + gap + example])
   expect outcome_of(stored, example, 300, 1000).listing == [(0, 0, 0), (1, 5988, 0)]
+}
+
+// A search that fails returns no listing, so these strokes are kept outside it.
+port Listed {
+  add(start: Int, distance: Int)
+}
+
+shared type Strokes { found: List<(Int, Int)> = [] }
+
+Strokes is Listed {
+  fn add(edit self, start: Int, distance: Int) { @found.push((start, distance)) }
+}
+
+test "wherever the damage is, a search lists what it can't have changed" with Listed = Strokes {} {
+  set_time_limit(120s)
+  (samples, length, threshold) = (busy_minute(1), 8, each(500, 2000))
+  hits = plain.hits(samples, samples[..length], 2, threshold)
+  strokes = plain.strokes(hits, length)
+  query = Query.new(Planes.of(samples[..length]), Tolerance { band: 2, threshold })
+    else panic("the example has to move")
+
+  // These beat every hit that they overlap, so only the windows that overlap them matter.
+  unrivalled = strokes.filter(((start, distance)) => {
+    hits.all(hit => (hit.0 - start).abs() >= length or (distance, start) <= (hit.1, hit.0))
+  })
+
+  expect unrivalled.size > 20
+  for place in 0..6 {
+    _ = archive_of([samples])
+    edit bytes = Fs.files.get("a") else panic("the archive was saved")
+    bytes[bytes.size - (6 - place) * block_bytes] ^= 1
+    bytes[bytes.size - 1] ^= 1  // Later damage mustn't be reported in its place.
+    (stored, damage_start) = (Archive.open("a"), place * block_samples)
+
+    var listings = List<List<(Int, Int)>>()
+    for piece_size in [37, 992, 993, 994, 1000, 2500, 6000] {
+      Listed.found.clear()
+      var reported: Damage? = none
+      _ = search(stored, query, (), (edit _, stroke) => {
+        Listed.add(stroke.hit.start, stroke.hit.distance)
+      }, PieceSize(piece_size)) catch Damage(damage) {
+        reported = damage
+      }
+
+      expect reported == Damage.bad_block(0, damage_start)
+      listings.push(Listed.found)
+    }
+
+    expect listings.all(listing => listing == listings[0])
+    expect listings[0] == strokes.first_items(listings[0].size)
+    for (start, distance) in unrivalled {
+      expect listings[0].has((start, distance)) == (start + 2 * length - 1 <= damage_start)
+    }
+  }
 }
 
 test "the pieces hold each window once" (counts: List<u8>, size: u8) {
