@@ -40,6 +40,7 @@ The spec leaves these open. Each says what the program does today.
 - A window is counted at the first stage that rules it out. "Abandoned early" means before its last
   sample.
 - Strokes are printed as they're found. If a block is damaged, the search stops there with exit code
-  1, and prints no table of stages. `sessions` checks only the header and the file's size.
+  1, and prints no table of stages. It lists the strokes before the block, apart from any that are
+  still waiting on a window that runs into it. `sessions` checks only the header and the file's size.
 - `generate` replaces a file that's already there. Sessions start on 2021-01-04, 4 to 10 days apart,
   or further if they last longer than that.

@@ -83,23 +83,37 @@ spec fn is_chain(hits: [Hit]) -> Bool {
 
 pub fn Collapser.new(length: Length) -> Collapser { Collapser { length } }
 
+// Notes that no more hits start before `start`, and returns the strokes that this settles.
+pub fn Collapser.advance(edit self, start: Int) -> List<Hit> {
+  require start >= @next_start
+  claim @hits == old @hits, @next_start == start
+  claim @strokes == old @strokes + result
+
+  // Hits are only held back while one that's still to come could overlap the closest of them.
+  claim if @pending.last() is some(closest) { start < closest.start + @length }
+
+  var settled = List<Hit>()
+  if @pending.last() is some(closest) and start >= closest.start + @length {
+    settled = settle(@pending, @length)
+    @pending.clear()
+  }
+
+  @next_start = start
+  @strokes = proof_only(@strokes + settled)
+  settled
+}
+
 // Takes the next hit, and returns the strokes that no later hit can change.
 pub fn Collapser.add(edit self, hit: Hit) -> List<Hit> {
   require hit.start >= @next_start
   claim @hits == old @hits + [hit]
   claim @strokes == old @strokes + result
 
-  var settled = List<Hit>()
-  if @pending.last() is some(closest) and hit.start >= closest.start + @length {
-    settled = settle(@pending, @length)
-    @pending.clear()
-  }
-
+  settled = @advance(hit.start)
   is_closer = @pending.last().map(closest => hit.distance < closest.distance) else true
   if is_closer { @pending.push(hit) }
   @next_start = hit.start + 1
   @hits = proof_only(@hits + [hit])
-  @strokes = proof_only(@strokes + settled)
   settled
 }
 

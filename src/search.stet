@@ -3,7 +3,7 @@
 // Each window belongs to exactly one piece, and its fate depends only on its own samples. The hits
 // are then collapsed in order, in one place, so the way that the work was divided can't show.
 import cores
-import ./archive { Archive, samples_in }
+import ./archive { Archive, Damage, samples_in }
 import ./collapse { Collapser, are_strokes_of }
 import ./motion { block_samples }
 import ./scan { Findings, Hit, Query, Tally }
@@ -66,7 +66,8 @@ pub data Stroke { session: Size, hit: Hit }
 
 pub data Outcome<S> { listing: S, tally: Tally, strokes: Int }
 
-// Passes each stroke to `list` as soon as it's settled, in order of session and time.
+// Passes each stroke to `list` as soon as it's settled, in order of session and time. At a damaged
+// block it fails, once it has passed on the strokes that the windows before that block settle.
 pub fn search<S: Owned>(
   stored: Archive,
   query: Query,
@@ -82,28 +83,44 @@ pub fn search<S: Owned>(
     Pieces.next,
     :in_order,
     (Outcome { listing, tally: Tally.new(), strokes: 0 }, Collapser.new(query.length)),
-    piece => (piece, scan_piece(stored, query, piece)),
+    piece => scan_until_damage(stored, query, piece),
     (edit state, take scanned) => {
-      (piece, findings) = scanned
+      Scanned { piece, findings, damage } = take scanned
       state.0.tally.add(findings.tally)
-      for hit in settled_by(edit state.1, findings.hits, piece.ends_session) {
+      for hit in settled_by(edit state.1, findings.hits, piece) {
         list(edit state.0.listing, Stroke { session: piece.session, hit })
         state.0.strokes += 1
       }
+
+      if damage is some(reason) { fail reason }
     },
   )
 
   outcome
 }
 
+// If there's `damage`, the piece has been cut short at the first window that reaches it.
+data Scanned { piece: Piece, findings: Findings, damage: Damage? }
+
+fn scan_until_damage(stored: Archive, query: Query, piece: Piece) -> Scanned {
+  findings = scan_piece(stored, query, piece) catch Damage.bad_block(session, start) {
+    sound = Piece { ..piece, to: max(start - query.length + 1, piece.from), ends_session: false }
+    damage = Damage.bad_block(session, start)
+    return Scanned { piece: sound, findings: scan_piece(stored, query, sound), damage }
+  }
+
+  Scanned { piece, findings, damage: none }
+}
+
 fn scan_piece(stored: Archive, query: Query, piece: Piece) -> Findings {
+  if piece.from == piece.to { return Findings { hits: [], tally: Tally.new() } }
   query.scan(stored.planes(piece.session, piece.from, piece.to + query.length - 1), piece.from)
 }
 
 // Returns the strokes that a piece's hits settle. Each session starts afresh.
-fn settled_by(edit collapser: Collapser, hits: [Hit], ends_session: Bool) -> List<Hit> {
+fn settled_by(edit collapser: Collapser, hits: [Hit], piece: Piece) -> List<Hit> {
   // Wherever its pieces were cut, a session's strokes are those of all of its hits.
-  claim if ends_session {
+  claim if piece.ends_session {
     are_strokes_of(old collapser.strokes + result, old collapser.hits + hits, collapser.length)
       and collapser.hits == []
       and collapser.strokes == []
@@ -122,9 +139,11 @@ fn settled_by(edit collapser: Collapser, hits: [Hit], ends_session: Bool) -> Lis
     strokes.append(collapser.add(hit))
   }
 
-  if ends_session {
+  if piece.ends_session {
     strokes.append(collapser.finish())
     collapser = Collapser.new(collapser.length)
+  } else {
+    strokes.append(collapser.advance(piece.to))
   }
 
   strokes
