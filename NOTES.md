@@ -44,3 +44,5 @@ The spec leaves these open. Each says what the program does today.
   still waiting on a window that runs into it. `sessions` checks only the header and the file's size.
 - `generate` replaces a file that's already there. Sessions start on 2021-01-04, 4 to 10 days apart,
   or further if they last longer than that.
+- Ctrl-C, SIGTERM or SIGHUP stops `generate`, which removes its unfinished file and leaves the old
+  one. Once every block has been written, it finishes instead.

@@ -1,6 +1,7 @@
 // Finds every tennis stroke that resembles a coach's example, in years of simulated racket motion.
 import cli
 import io
+import sockets
 import system
 import ./archive { Archive, Damage, blocks_in }
 import ./layout { Minutes }
@@ -46,7 +47,17 @@ Search is cli.Cli {
 
 fn generate(path: Path, options: Generate) {
   sessions = practice.schedule(options.seed, options.sessions, options.minutes)
-  practice.generate(path, options.seed, sessions)
+
+  // Ending at once would leave the unfinished file behind, and that can be gigabytes.
+  // `until_signal` would do too, but it makes the save a third slower.
+  sockets.receive_signals([:int, :term, :hup], signals => {
+    practice.generate(path, options.seed, sessions, () => {
+      signal = signals.next(wait: 0s) else return false
+      Signals.exit_with_signal(signal)  // This takes effect once main returns.
+      true
+    })
+  })
+
   Console.print("Saved {report.contents(sessions)}.")
 }
 

@@ -1,5 +1,6 @@
 // Fills an archive with simulated practice.
 import cores
+import io
 import parallel
 import random
 import time { Date }
@@ -107,14 +108,23 @@ fn Stints.next(edit self) -> Stint? {
 }
 
 // The archive is the same however the work is divided. One core writes a set of stints and plans
-// their successors, while the others perform a second set.
-pub fn generate(path: Path, seed: Int, sessions: [Session], division: Division = Division {}) {
+// their successors, while the others perform a second set. `should_stop` is asked between sets, and
+// stopping leaves the old file as it was.
+pub fn generate(
+  path: Path,
+  seed: Int,
+  sessions: [Session],
+  should_stop: fn() -> Bool,
+  division: Division = Division {},
+) {
   var stints = Stints { seed, block_counts: sessions.map(blocks_in), division }
   performers = (cores.count() - 1).clamp(3, most_performers)
   var planned = List.filled_by(performers, _ => Slot { stint: stints.next() else Stint {} })
   var performed = List.filled(performers, Slot {}), footwork = Footwork {}
   archive.save(path, sessions, (edit draft) => {
     while not (planned[0].stint.plans.is_empty() and performed[0].stint.plans.is_empty()) {
+      if should_stop() { fail io.error(path, :canceled) }
+
       _ = parallel.both_complete(
         () => for edit slot in performed {
           if not slot.stint.begins_session and slot.first_footwork != footwork {
