@@ -42,3 +42,13 @@ test "a damaged block is reported by any read that touches it" {
   expect stored.planes(2, 0, 2001) fails Damage.bad_block(2, 2000)
   expect stored.planes(2, 2999, 6000) fails Damage.bad_block(2, 2000)
 }
+
+test "a file that's cut short after it's opened is reported" {
+  stored = marked_archive()
+  file = io.open_to_write("a")
+  file.resize(file.size() - 1)
+
+  expect stored.planes(2, 0, 5000).size == 5000
+  expect stored.planes(2, 0, 6000) fails Damage.wrong_size
+  expect stored.block(2, 5) fails Damage.wrong_size
+}

@@ -1,6 +1,8 @@
 // These tests run the real main on a simulated machine.
 import server/scenarios { CommandResult, check_all_or_nothing, check_concurrent }
 import server/scenarios { read_file_bytes, run_command, write_file }
+import ./plain
+import ./plain_simulator
 
 // Runs a test's commands on a machine whose file "a" is a small archive.
 fn with_archive(scene: fn()) {
@@ -133,6 +135,23 @@ test "an exhaustive search lists the same strokes" with scenarios {
   })
 }
 
+// The example has 11 samples, and the band is rounded down.
+test "a search lists the plain version's strokes for the options that it's given" with scenarios {
+  set_time_limit(120s)
+  (percent, band) = each((9, 0), (18, 1), (19, 2), (100, 11))
+  samples = plain_simulator.session(1, 1, 6).flat_map(block => block.samples())
+  expected = plain.strokes(plain.hits(samples, samples[2255..2266], band, 1100), 11)
+  lines = expected.map(((start, distance)) => {
+    time = "0:{((start + 5) / 100).zero_pad(2)}.{((start + 5) % 100).zero_pad(2)}"
+    "      1  2021-01-04      {time}     {distance / 1000}.{(distance % 1000).zero_pad(3)}"
+  })
+
+  with_archive(() => {
+    report = run_command("{backhands} --length 0.11 --band {percent} --threshold 1.1").stdout
+    expect report.lines().filter(line => line.contains("2021-01-04")).join("\n") == lines.join("\n")
+  })
+}
+
 test "an example matches itself exactly, up to either end of its session" with scenarios {
   with_archive(() => {
     for (example, time) in [("--at 0.6", "0:00.60"), ("--at 59.39 --length 1.21", "0:59.39")] {
@@ -164,11 +183,15 @@ test "an example that's missing or motionless is refused" with scenarios {
   })
 }
 
+fn damage_last_block() {
+  var bytes = saved("a")
+  bytes[bytes.size - 100] ^= 1
+  write_file("a", bytes)
+}
+
 test "a search stops at a damaged block, and gives no summary" with scenarios {
   with_archive(() => {
-    var bytes = saved("a")
-    bytes[bytes.size - 100] ^= 1
-    write_file("a", bytes)
+    damage_last_block()
     ended = run_command(backhands)
     expect ended.exit_code == 1 and not ended.stdout.contains("stage")
     expect ended.stderr
@@ -180,9 +203,7 @@ test "a search stops at a damaged block, and gives no summary" with scenarios {
 test "a search lists the strokes that come before a damaged block" with scenarios {
   with_archive(() => {
     sound = run_command(backhands).stdout
-    var bytes = saved("a")
-    bytes[bytes.size - 100] ^= 1
-    write_file("a", bytes)
+    damage_last_block()
     expect run_command(backhands).stdout == sound.cut_text("      2  2021-01-12      0:49.32").0
   })
 }
@@ -195,5 +216,15 @@ test "a session lists its swings" with scenarios {
     expect lines[8] == "    0:22.60  backhand    93%    84%"
     expect run_command("swings a --session 3")
       == refusal(2, "there's no such session, as the archive has 2 sessions")
+  })
+}
+
+test "a session's swings stop at a damaged block" with scenarios {
+  with_archive(() => {
+    damage_last_block()
+    ended = run_command("swings a --session 2")
+    expect ended.exit_code == 1
+    expect ended.stderr
+      == "strokes: can't use the archive: session 2 is damaged in the ten seconds from 0:50.00\n"
   })
 }

@@ -58,6 +58,14 @@ test "a stroke is found at either end of a session, but never across two" {
   expect outcome_of(stored, example, 300, 1000).listing == [(0, 0, 0), (1, 5988, 0)]
 }
 
+test "sessions of different lengths are each searched to their own end" {
+  example = recording([], 1)
+  starts = [11_988, 5988, 17_988]
+  stored = archive_of(starts.map(start => List<Sample>.filled(start, [0; 6]) + example))
+  expect outcome_of(stored, example, 300, 5000).listing
+    == [(0, starts[0], 0), (1, starts[1], 0), (2, starts[2], 0)]
+}
+
 // A search that fails returns no listing, so these strokes are kept outside it.
 port Listed {
   add(start: Int, distance: Int)
