@@ -14,6 +14,10 @@ The spec leaves these open. Each says what the program does today.
   root mean square with the six channels added together. That's about 0.1 g, or 12 degrees a second.
 - **How long can things be?** An example lasts up to a minute, a session up to 1,000 hours, and an
   archive has up to 65,535 sessions. The format and the 16-bit arithmetic need some limit.
+- **Should a block from another archive count as damage?** It doesn't, if it's in the same place. So
+  a copy over an older archive of the same size, stopped just between two blocks, is searched as if
+  it were sound. Catching that needs an archive's own id in each checksum, which is a new format.
+- **May `generate` replace a file that isn't an archive?** It does, without asking. It could refuse.
 
 ## Rules that must always hold
 1. The shortcuts never cost me a match. I get the same strokes, at the same distances, as if every
@@ -33,10 +37,12 @@ The spec leaves these open. Each says what the program does today.
 - A distance is the root of the least sum of squared differences along a path, with both windows
   scaled to size 1. It's rounded up to three places, and a window at the threshold is a hit.
 - Levels are rounded to 1/8,000 of that size, with or without `--exhaustive`. That moves a distance
-  by about 0.001 for a stroke, and by up to about 0.02 for a minute-long or barely moving window.
+  by about 0.001 for a stroke, and by up to about 0.02 for a minute-long window. Means are rounded to
+  whole counts, which can put two barely moving windows of the same shape about 0.05 apart.
 - The band is rounded down to whole samples.
 - An example that's motionless, or runs past either end of its session, is refused.
-- The example is listed among the matches, at distance 0.
+- The example is listed among the matches, at distance 0, unless an earlier stroke at distance 0
+  overlaps it.
 - A window is counted at the first stage that rules it out. "Abandoned early" means before its last
   sample.
 - Strokes are printed as they're found. If a block is damaged, the search stops there with exit code

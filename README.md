@@ -39,15 +39,15 @@ That example is a backhand, and the search lists all of the archive's backhands 
 | `--exhaustive` | | Warps every moving window in full. It lists the same strokes, more slowly. |
 
 `generate` takes `--sessions` (up to 65,535), `--minutes` (up to 60,000) and `--seed`. The exit code
-is 1 if a file can't be used, and 2 for a request that makes no sense. To limit the threads, set
-`STET_CORES`.
+is 1 if a file can't be used, 2 for a request that makes no sense, and 101 if the report can't be
+written. To limit the threads, set `STET_CORES`.
 
-On four cores with AVX-512 the search above takes about 0.06 s, or 0.7 s with `--exhaustive`. Ten
-years of practice (520 sessions of 90 minutes, 3.4 GB) take 3 to 5 s to generate and 1 to 2.5 s to
-search, or 5 s for a two-second example with a band of 20. Each of those needs less than 10 MB, and
-the loosest threshold about 20 MB. With only AVX2 a search takes about twice as long. Warping costs
-the length times the band, so a minute-long example can take a minute and 20 MB on ten million
-samples, and far longer with a wide band.
+On four cores with AVX-512 the search above takes about 0.08 s, or 1 s with `--exhaustive`. Ten
+years of practice (520 sessions of 90 minutes, 3.4 GB) take 3 to 5 s to generate and 1.5 to 2.5 s to
+search. Each of those needs less than 10 MB. A two-second example with a band of 20 takes about 10 s
+and 15 MB on the ten years, and the loosest threshold 35 s and 25 MB. With only AVX2 a search takes
+about twice as long. Warping costs the length times the band, so a minute-long example can take a
+minute and 20 MB on ten million samples, and far longer with a wide band.
 
 ## How it works
 The racket has six channels, sampled 100 times a second (src/motion.stet), and stored in blocks with
@@ -94,14 +94,17 @@ are in src/proofs/.
   the pieces were cut. Every hit overlaps a stroke that's closer, or as close and no later, and only
   one set of strokes does that. At most 2,001 hits are held meanwhile.
 - No bytes can make the checks of a header or a block panic, and a block only passes if its checksum
-  matches. That a search checks every block, and unpacks its readings rightly, is only tested.
+  matches. That the checksum covers the whole block, and that a search checks every block and
+  unpacks its readings rightly, is only tested.
 - Every reading that a search is given is in the sensor's range, whatever the file holds.
 
 ## What's only tested
 - **The screen loses no match.** It's compared with the exact stages, and the built program with
   `--exhaustive`. Each margin is tried on windows that are made to round badly, at a limit that they
   only just meet (src/estimate.tests, src/screen.tests). `ends_error` has no proof, so the estimate's
-  tests have to pass with a 32nd of it.
+  tests have to pass with a 32nd of it. Copies of the example are tried at every place in a group.
+- The options choose the right example, band and threshold, and the report shows the strokes that
+  were found. The proofs begin at `Query.new` and end at the collapse.
 - The hits, and each stage's count, are a plain version's (src/plain.tests). Nothing is proved of the
   counts, or of the slow warp and its wrapping arithmetic, which only decide counts.
 - The results are the same for any number of threads and any size of piece. No proof covers reading
@@ -111,7 +114,8 @@ are in src/proofs/.
 - A generated archive is that of a plain simulator (src/plain_simulator.tests), however the work is
   divided.
 - An archive reads back as it was written, damage is reported, and a failed `generate` leaves the
-  old file or the new one.
+  old file or the new one. An interrupted one removes its unfinished file.
+- A search that meets a damaged block lists the strokes before it, however the work is divided.
 
 Time and memory were measured by hand. The scripts in slow/ repeat the checks on ten million samples
 and on the longest session.
