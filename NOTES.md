@@ -1,23 +1,7 @@
 # Notes
 
 ## Open questions
-The spec leaves these open. Each says what the program does today.
-
-- **Which of several overlapping hits is the stroke?** The closest one, at the three decimal places
-  that the report shows, and the earliest if they tie. It rules out the hits that overlap it, and
-  the same is done with those that are left. A hit that was ruled out rules out nothing itself, so
-  two strokes in quick succession are both listed.
-- **Are channels normalised together or separately?** Each channel has its own mean taken away, but
-  all six share one scale. Scaling each separately would blow up the noise on a quiet axis until it
-  counted as much as the swing.
-- **When is a racket motionless?** When its window strays from its mean by less than 50 counts, as a
-  root mean square with the six channels added together. That's about 0.1 g, or 12 degrees a second.
-- **How long can things be?** An example lasts up to a minute, a session up to 1,000 hours, and an
-  archive has up to 65,535 sessions. The format and the 16-bit arithmetic need some limit.
-- **Should a block from another archive count as damage?** It doesn't, if it's in the same place. So
-  a copy over an older archive of the same size, stopped just between two blocks, is searched as if
-  it were sound. Catching that needs an archive's own id in each checksum, which is a new format.
-- **May `generate` replace a file that isn't an archive?** It does, without asking. It could refuse.
+None.
 
 ## Rules that must always hold
 1. The shortcuts never cost me a match. I get the same strokes, at the same distances, as if every
@@ -27,11 +11,24 @@ The spec leaves these open. Each says what the program does today.
 3. I get the same report however many threads run, and however the recording is cut into pieces.
 4. A stroke at the end of the longest recording is judged exactly as it would be at the start.
 5. A racket that's lying still never matches anything, at any threshold.
-6. A damaged archive is reported, and is never searched as if it were sound.
+6. A damaged archive is reported, and is never searched as if it were sound. The one exception is a
+   sound block from another archive, in the same place, which needn't be noticed.
 7. A longer recording doesn't need more memory.
-8. The same seed gives the same archive, however many threads run.
+8. The same seed gives the same archive, however many threads run. It's the one that earlier releases
+   gave, byte for byte, and it comes as quickly.
+9. `generate` never changes a file that, when it starts, holds something other than an archive.
 
 ## Other rules
+- Of several overlapping hits, the stroke is the closest one, at the three decimal places that the
+  report shows, and the earliest if they tie. It rules out the hits that overlap it, and the same is
+  done with those that are left. A hit that was ruled out rules out nothing itself, so two strokes in
+  quick succession are both listed.
+- Each channel has its own mean taken away, but all six share one scale. Scaling each separately
+  would blow up the noise on a quiet axis until it counted as much as the swing.
+- A racket is motionless when its window strays from its mean by less than 50 counts, as a root mean
+  square with the six channels added together. That's about 0.1 g, or 12 degrees a second.
+- An example lasts up to a minute, a session up to 1,000 hours, and an archive has up to 65,535
+  sessions.
 - A window is as long as the example, and never spans two sessions. Two windows overlap if they share
   a sample.
 - A distance is the root of the least sum of squared differences along a path, with both windows
@@ -48,7 +45,11 @@ The spec leaves these open. Each says what the program does today.
 - Strokes are printed as they're found. If a block is damaged, the search stops there with exit code
   1, and prints no table of stages. It lists the strokes before the block, apart from any that are
   still waiting on a window that runs into it. `sessions` checks only the header and the file's size.
-- `generate` replaces a file that's already there. Sessions start on 2021-01-04, 4 to 10 days apart,
-  or further if they last longer than that.
+- `generate` replaces an ordinary file only if it's empty or begins with `RACKET01`. It refuses any
+  other, and any that it can't read, with exit code 1, before it simulates or writes anything. No
+  option forces it. A link is judged by the file that it leads to.
+- A request that makes no sense gets exit code 2, whatever the file holds.
+- `generate` reads only from an ordinary file, so it never waits to read a pipe or a terminal.
+- Sessions start on 2021-01-04, 4 to 10 days apart, or further if they last longer than that.
 - Ctrl-C, SIGTERM or SIGHUP stops `generate`, which removes its unfinished file and leaves the old
   one. Once every block has been written, it finishes instead.

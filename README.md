@@ -42,6 +42,10 @@ That example is a backhand, and the search lists all of the archive's backhands 
 is 1 if a file can't be used, 2 for a request that makes no sense, and 101 if the report can't be
 written. To limit the threads, set `STET_CORES`.
 
+Checksums catch damage to an archive, with one limit: a sound block from another archive, in the
+same place, isn't noticed. So a copy over an older archive of the same size, stopped just between two
+blocks, is searched as if it were sound.
+
 On four cores with AVX-512 the search above takes about 0.08 s, or 1 s with `--exhaustive`. Ten
 years of practice (520 sessions of 90 minutes, 3.4 GB) take 3 to 5 s to generate and 1.5 to 2.5 s to
 search. Each of those needs less than 10 MB. A two-second example with a band of 20 takes about 10 s
