@@ -42,6 +42,11 @@ That example is a backhand, and the search lists all of the archive's backhands 
 is 1 if a file can't be used, 2 for a request that makes no sense, and 101 if the report can't be
 written. To limit the threads, set `STET_CORES`.
 
+`generate` replaces a file only if it's empty or begins with `RACKET01`, as an archive does, even a
+damaged one. It refuses any other, and any that it can't read, with exit code 1. A link is judged by
+the file that it leads to. It looks once, when it starts, so it doesn't protect what another program
+puts there while it runs.
+
 Checksums catch damage to an archive, with one limit: a sound block from another archive, in the
 same place, isn't noticed. So a copy over an older archive of the same size, stopped just between two
 blocks, is searched as if it were sound.

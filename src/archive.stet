@@ -2,7 +2,7 @@
 import file_changes { Writer }
 import io
 import ./layout { Session, block_bytes, decode_block, decode_header, encode_header }
-import ./layout { header_bytes, preamble_bytes, sound_readings }
+import ./layout { header_bytes, magic, preamble_bytes, sound_readings }
 import ./motion { Block, block_samples, blocks_per_minute }
 import ./planes { Loader, Planes }
 
@@ -12,6 +12,20 @@ pub type Damage = not_an_archive | bad_header | wrong_size | bad_block(session: 
 pub fn blocks_in(session: Session) -> Size { session.minutes * blocks_per_minute }
 
 pub fn samples_in(session: Session) -> Size { session.minutes * blocks_per_minute * block_samples }
+
+// A file that holds something other than an archive.
+pub data ForeignFile { name: Text }
+
+// Fails for an ordinary file, or a link to one, unless it's empty or begins as an archive does.
+// Anything else is left for `save` to judge, since reading a pipe or a terminal could wait forever.
+pub fn check_replaceable(path: Path) {
+  if io.stat(path)?.kind != :file { return }
+
+  file = io.open(path)
+  var start = [u8(0); magic.size]
+  size = file.read_at(0, edit start)
+  if size > 0 and start[..size] != magic.bytes { fail ForeignFile { name: file.name } }
+}
 
 // An archive whose header has been written.
 pub type Draft { writer: Writer }

@@ -14,7 +14,7 @@ import time { Date, DayNumber }
 import ./motion { Block, Kind, Reading, Swing, block_readings, block_samples, channels }
 import ./motion { max_block_swings, max_reading }
 
-const magic = "RACKET01"
+pub const magic = "RACKET01"
 
 pub const max_sessions = 65_535
 pub const max_minutes = 60_000

@@ -3,7 +3,7 @@ import cli
 import io
 import sockets
 import system
-import ./archive { Archive, Damage, blocks_in }
+import ./archive { Archive, Damage, ForeignFile, blocks_in }
 import ./layout { Minutes }
 import ./practice { SessionCount }
 import ./report
@@ -46,6 +46,7 @@ Search is cli.Cli {
 }
 
 fn generate(path: Path, options: Generate) {
+  archive.check_replaceable(path)
   sessions = practice.schedule(options.seed, options.sessions, options.minutes)
 
   // Ending at once would leave the unfinished file behind, and that can be gigabytes.
@@ -115,6 +116,7 @@ fn main() -> u8 {
     return match failure {
       io.Error(error) => stop(1, "{error}")
       Refusal(reason) => stop(2, report.refusal(reason))
+      ForeignFile(file) => stop(1, report.foreign_file(file))
       Damage(damage) => stop(1, "can't use the archive: {report.damage(damage)}")
     }
   }

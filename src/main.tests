@@ -1,5 +1,6 @@
 // These tests run the real main on a simulated machine.
-import server/scenarios { CommandResult, check_all_or_nothing, check_concurrent }
+import file_details
+import server/scenarios { CommandResult, check_all_or_nothing, check_concurrent, main_host }
 import server/scenarios { read_file_bytes, run_command, write_file }
 import ./plain
 import ./plain_simulator
@@ -67,6 +68,102 @@ test "sizes that an archive can't hold are refused" with scenarios {
     }
 
     expect read_file_bytes("b") is none
+  })
+}
+
+const notes = "Work on the backhand.\n"
+
+fn generate_over(name: Str) -> CommandResult {
+  run_command("generate {name} --sessions 1 --minutes 1")
+}
+
+fn not_replaced(name: Str) -> CommandResult {
+  refusal(1, "\"{name}\": it isn't an archive of strokes, so it won't be replaced")
+}
+
+fn disk_changes() -> Int { main_host().edit_disk(disk => disk.changes_tried) }
+
+test "generate refuses a file that isn't an archive, and writes nothing" with scenarios {
+  with_archive(() => {
+    for (name, contents) in [
+      ("notes.txt", copy notes.bytes),
+      ("short.rkt", copy "RACKET0".bytes),
+      ("other.rkt", copy "RACKET02 is newer than RACKET01\n".bytes),
+      ("lower.rkt", copy "racket01".bytes),
+      ("blank.txt", copy "\n".bytes),
+      ("zeros", List<u8>.filled(8, 0)),
+      ("shifted.rkt", concat([" ", saved("a")])),
+    ] {
+      write_file(name, contents)
+      changes = disk_changes()
+      expect generate_over(name) == not_replaced(name)
+      expect saved(name) == contents and disk_changes() == changes
+      expect run_command("sessions {name}")
+        == refusal(1, "can't use the archive: it isn't an archive of strokes")
+    }
+  })
+}
+
+test "generate refuses an archive with any of its first eight bytes changed" with scenarios {
+  with_archive(() => {
+    for at in 0..8 {
+      var bytes = saved("a")
+      bytes[at] ^= 1
+      write_file("b", bytes)
+      expect generate_over("b") == not_replaced("b")
+      expect saved("b") == bytes
+    }
+  })
+}
+
+test "generate replaces an empty file" with scenarios {
+  with_archive(() => {
+    write_file("empty.rkt", "")
+    expect generate_over("empty.rkt")
+      == CommandResult { stdout: "Saved 1 session, 6,000 samples.\n" }
+    expect run_command("sessions empty.rkt").exit_code == 0
+  })
+}
+
+test "generate replaces an archive that's damaged after its first eight bytes" with scenarios {
+  contents = each("RACKET01", "RACKET01 and then anything")
+  with_archive(() => {
+    write_file("damaged.rkt", contents)
+    expect run_command("generate damaged.rkt --sessions 2 --minutes 1")
+      == CommandResult { stdout: "Saved 2 sessions, 12,000 samples.\n" }
+    expect saved("damaged.rkt") == saved("a")
+    expect run_command("sessions damaged.rkt") == run_command("sessions a")
+  })
+}
+
+test "generate refuses a file that it may write but can't read" with scenarios {
+  with_archive(() => {
+    for contents in [notes, "", "RACKET01"] {
+      write_file("b", contents)
+      file_details.chmod("b", 0o200)
+      changes = disk_changes()
+      expect generate_over("b") == refusal(1, "\"b\": access is denied")
+      expect disk_changes() == changes
+    }
+  })
+}
+
+test "a request that makes no sense is refused as such, whatever the file holds" with scenarios {
+  with_archive(() => {
+    write_file("notes.txt", notes)
+    ended = run_command("generate notes.txt --sessions 0")
+    expect ended.exit_code == 2 and ended.stdout == "" and ended.stderr.contains("--sessions")
+    expect saved("notes.txt") == notes.bytes
+  })
+}
+
+test "whichever disk call fails, a file that isn't an archive keeps its bytes" with scenarios {
+  failing_call = each(0..8)
+  scenarios.run(main, autostart: false, files: [("notes.txt", notes)], () => {
+    main_host().edit_disk(disk => { disk.failing_calls = [failing_call] })
+    ended = generate_over("notes.txt")
+    expect ended.exit_code == 1 and ended.stdout == ""
+    expect saved("notes.txt") == notes.bytes
   })
 }
 

@@ -1,6 +1,6 @@
 // The text that the commands print.
 import unicode
-import ./archive { Damage, samples_in }
+import ./archive { Damage, ForeignFile, samples_in }
 import ./layout { Session }
 import ./motion { Swing }
 import ./request { Refusal, Thousandths, Time, middle_of }
@@ -79,6 +79,10 @@ pub fn refusal(reason: Refusal) -> Text {
     :motionless_example =>
       "the racket is motionless in the example, so there's no stroke to look for"
   }
+}
+
+pub fn foreign_file(file: ForeignFile) -> Text {
+  "\"{file.name}\": it isn't an archive of strokes, so it won't be replaced"
 }
 
 pub fn damage(problem: Damage) -> Text {
