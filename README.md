@@ -124,6 +124,8 @@ are in src/proofs/.
   divided.
 - An archive reads back as it was written, damage is reported, and a failed `generate` leaves the
   old file or the new one. An interrupted one removes its unfinished file.
+- `generate` refuses a file that isn't an archive or can't be read, and writes nothing. Links, pipes,
+  devices and a 100 GB file are tried on the built program (test/replace.sh).
 - A search that meets a damaged block lists the strokes before it, however the work is divided.
 
 Time and memory were measured by hand. The scripts in slow/ repeat the checks on ten million samples
