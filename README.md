@@ -106,6 +106,8 @@ are in src/proofs/.
   matches. That the checksum covers the whole block, and that a search checks every block and
   unpacks its readings rightly, is only tested.
 - Every reading that a search is given is in the sensor's range, whatever the file holds.
+- `generate` writes only by saving, and only saves to a name that has passed its check, which changes
+  no file. That the check refuses the right files is only tested.
 
 ## What's only tested
 - **The screen loses no match.** It's compared with the exact stages, and the built program with

@@ -19,6 +19,8 @@ pub data ForeignFile { name: Text }
 // Fails for an ordinary file, or a link to one, unless it's empty or begins as an archive does.
 // Anything else is left for `save` to judge, since reading a pipe or a terminal could wait forever.
 pub fn check_replaceable(path: Path) {
+  claim never uses files except [files.read]
+
   if io.stat(path)?.kind != :file { return }
 
   file = io.open(path)

@@ -46,6 +46,10 @@ Search is cli.Cli {
 }
 
 fn generate(path: Path, options: Generate) {
+  // A file is only written by a save, and only once it has passed the check.
+  claim before archive.save(target, _, _) { archive.check_replaceable(target) returned _ }
+  claim never uses files except [archive.check_replaceable, archive.save, archive.Draft.add]
+
   archive.check_replaceable(path)
   sessions = practice.schedule(options.seed, options.sessions, options.minutes)
 
