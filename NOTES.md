@@ -1,28 +1,37 @@
 # Notes
 
 ## Open questions
-None.
+- At a damaged block, should `classify` list a stroke that's still waiting on a damaged window, if no
+  such window could change it? A stroke at distance 0 just before the block is one. `search` leaves
+  those out, and one example has to find just what `search` finds, so `classify` leaves them out too.
 
 ## Rules that must always hold
 1. The shortcuts never cost me a match. I get the same strokes, at the same distances, as if every
-   window had been warped in full.
+   window had been warped in full against every example.
 2. Each stroke is listed once. No two listed strokes overlap, and a hit is only left out because it
-   overlaps a listed stroke that's closer, or as close and earlier.
+   overlaps a listed stroke that's closer, or as close and earlier, or the same window and as close
+   to an example that was given earlier.
 3. I get the same report however many threads run, and however the recording is cut into pieces.
 4. A stroke at the end of the longest recording is judged exactly as it would be at the start.
 5. A racket that's lying still never matches anything, at any threshold.
 6. A damaged archive is reported, and is never searched as if it were sound. The one exception is a
    sound block from another archive, in the same place, which needn't be noticed.
-7. A longer recording doesn't need more memory.
+7. A longer recording doesn't need more memory, even with `--by-session`.
 8. The same seed gives the same archive, however many threads run. It's the one that earlier releases
    gave, byte for byte, and it comes as quickly.
 9. `generate` never changes a file that, when it starts, holds something other than an archive.
+10. `classify` lists each stroke under its closest example. Reordering the examples never changes a
+    stroke's time or distance.
+11. The session lines and the totals of `classify` always agree with its list of strokes, and one
+    example finds just what `search` finds.
 
 ## Other rules
 - Of several overlapping hits, the stroke is the closest one, at the three decimal places that the
   report shows, and the earliest if they tie. It rules out the hits that overlap it, and the same is
   done with those that are left. A hit that was ruled out rules out nothing itself, so two strokes in
   quick succession are both listed.
+- In `classify` a hit is a window and an example. All the examples' hits collapse together, whatever
+  their names, and a tie in both distance and time goes to the example given first.
 - Each channel has its own mean taken away, but all six share one scale. Scaling each separately
   would blow up the noise on a quiet axis until it counted as much as the swing.
 - A racket is motionless when its window strays from its mean by less than 50 counts, as a root mean
@@ -45,6 +54,14 @@ None.
 - Strokes are printed as they're found. If a block is damaged, the search stops there with exit code
   1, and prints no table of stages. It lists the strokes before the block, apart from any that are
   still waiting on a window that runs into it. `sessions` checks only the header and the file's size.
+- At a damaged block, `classify` lists strokes as `search` does, and prints no totals. With
+  `--by-session` it prints every session before the damaged one, and nothing of that one.
+- `classify` checks the form and the number of its examples before it opens the archive, and quotes
+  the first malformed one, even if there are also too many. An argument after the file that begins
+  with a dash, and isn't an option, is a malformed example.
+- It then checks the examples in order, and the first that can't be used decides the refusal: exit
+  code 2 with its text as given and the reason that `search` gives, or 1 if it's in a damaged block.
+  A refusal prints nothing on standard output.
 - `generate` replaces an ordinary file only if it's empty or begins with `RACKET01`. It refuses any
   other, and any that it can't read, with exit code 1, before it simulates or writes anything. No
   option forces it. A link is judged by the file that it leads to.
