@@ -3,8 +3,8 @@
 // The closest hit is a stroke, or the earliest of the closest. It rules out the hits that overlap
 // it, and the same is done with those that are left. That rule looks at a whole session, but it's
 // followed here as the hits arrive, in bounded memory.
+import ./closest { Match }
 import ./distance { max_distance }
-import ./scan { Hit }
 import ./sums { Length }
 
 // `pending` has the hits that may yet turn out to be strokes. Each overlaps the one before it and
@@ -13,10 +13,10 @@ import ./sums { Length }
 // stroke, or a later stroke rules out both.
 pub type Collapser {
   pub readonly length: Length,
-  pub readonly pending: List<Hit> = [],
+  pub readonly pending: List<Match> = [],
   pub readonly next_start: Int = 0,  // No hit may start before this.
-  pub readonly hits: ProofOnly<List<Hit>> = proof_only([]),
-  pub readonly strokes: ProofOnly<List<Hit>> = proof_only([]),
+  pub readonly hits: ProofOnly<List<Match>> = proof_only([]),
+  pub readonly strokes: ProofOnly<List<Match>> = proof_only([]),
 }
   claim is_chain(@pending)
   claim @pending.size <= max_distance + 1
@@ -39,15 +39,14 @@ pub type Collapser {
       or (any held in @pending { held.start <= hit.start and stands_for(held, hit, @length) })
   }
 
-// Whether the stroke overlaps the hit, and is closer, or as close and no later.
-spec fn stands_for(stroke: Hit, hit: Hit, length: Int) -> Bool {
+// Whether the stroke overlaps the hit, and comes no later by distance, then start, then example.
+spec fn stands_for(stroke: Match, hit: Match, length: Int) -> Bool {
   (stroke.start - hit.start).abs() < length
-    and stroke.distance <= hit.distance
-    and (stroke.distance < hit.distance or stroke.start <= hit.start)
+    and (stroke.distance, stroke.start, stroke.example) <= (hit.distance, hit.start, hit.example)
 }
 
 // The whole rule, for one session's hits.
-pub spec fn are_strokes_of(strokes: [Hit], hits: [Hit], length: Int) -> Bool {
+pub spec fn are_strokes_of(strokes: [Match], hits: [Match], length: Int) -> Bool {
   (every stroke in strokes { hits.has(stroke) })
     and are_apart(strokes, length)
     and every hit in hits {
@@ -56,10 +55,16 @@ pub spec fn are_strokes_of(strokes: [Hit], hits: [Hit], length: Int) -> Bool {
 }
 
 // The rule leaves no choice: a stroke in one answer is in any other.
-pub proof fn strokes_are_fixed(hits: [Hit], length: Int, ours: [Hit], theirs: [Hit], stroke: Hit) {
+pub proof fn strokes_are_fixed(
+  hits: [Match],
+  length: Int,
+  ours: [Match],
+  theirs: [Match],
+  stroke: Match,
+) {
   require are_strokes_of(ours, hits, length), are_strokes_of(theirs, hits, length)
   require ours.has(stroke)
-  decreases (stroke.distance, stroke.start)
+  decreases (stroke.distance, stroke.start, stroke.example)
   claim theirs.has(stroke)
 
   if theirs.find_where(other => stands_for(other, stroke, length)) is some(at) {
@@ -67,13 +72,13 @@ pub proof fn strokes_are_fixed(hits: [Hit], length: Int, ours: [Hit], theirs: [H
   }
 }
 
-spec fn are_apart(strokes: [Hit], length: Int) -> Bool {
+spec fn are_apart(strokes: [Match], length: Int) -> Bool {
   every i in 0..strokes.size {
     every j in i + 1..strokes.size { strokes[i].start + length <= strokes[j].start }
   }
 }
 
-spec fn is_chain(hits: [Hit]) -> Bool {
+spec fn is_chain(hits: [Match]) -> Bool {
   every i in 0..hits.size {
     every j in i + 1..hits.size {
       hits[i].start < hits[j].start and hits[i].distance > hits[j].distance
@@ -84,7 +89,7 @@ spec fn is_chain(hits: [Hit]) -> Bool {
 pub fn Collapser.new(length: Length) -> Collapser { Collapser { length } }
 
 // Notes that no more hits start before `start`, and returns the strokes that this settles.
-pub fn Collapser.advance(edit self, start: Int) -> List<Hit> {
+pub fn Collapser.advance(edit self, start: Int) -> List<Match> {
   require start >= @next_start
   claim @hits == old @hits, @next_start == start
   claim @strokes == old @strokes + result
@@ -92,7 +97,7 @@ pub fn Collapser.advance(edit self, start: Int) -> List<Hit> {
   // Hits are only held back while one that's still to come could overlap the closest of them.
   claim if @pending.last() is some(closest) { start < closest.start + @length }
 
-  var settled = List<Hit>()
+  var settled = List<Match>()
   if @pending.last() is some(closest) and start >= closest.start + @length {
     settled = settle(@pending, @length)
     @pending.clear()
@@ -104,7 +109,7 @@ pub fn Collapser.advance(edit self, start: Int) -> List<Hit> {
 }
 
 // Takes the next hit, and returns the strokes that no later hit can change.
-pub fn Collapser.add(edit self, hit: Hit) -> List<Hit> {
+pub fn Collapser.add(edit self, hit: Match) -> List<Match> {
   require hit.start >= @next_start
   claim @hits == old @hits + [hit]
   claim @strokes == old @strokes + result
@@ -118,14 +123,14 @@ pub fn Collapser.add(edit self, hit: Hit) -> List<Hit> {
 }
 
 // Returns the session's last strokes.
-pub fn Collapser.finish(self) -> List<Hit> {
+pub fn Collapser.finish(self) -> List<Match> {
   claim are_strokes_of(@strokes + result, @hits, @length)
 
   settle(@pending, @length)
 }
 
 // The chain's last hit is its closest, so working backward takes them from the closest down.
-fn settle(chain: [Hit], length: Length) -> List<Hit> {
+fn settle(chain: [Match], length: Length) -> List<Match> {
   proved require is_chain(chain)
   claim every stroke in result { chain.has(stroke) }
   claim are_apart(result, length)
@@ -135,7 +140,7 @@ fn settle(chain: [Hit], length: Length) -> List<Hit> {
     }
   }
 
-  var strokes = List<Hit>()
+  var strokes = List<Match>()
   for at, hit in reverse chain {
     invariant every stroke in strokes { chain[at..].has(stroke) }
 

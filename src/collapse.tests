@@ -5,9 +5,10 @@ import ./plain
 type Small = Int where 1 <= it <= 6
 
 fn collapsed(hits: [(Int, Int)], length: Length) -> List<(Int, Int)> {
-  var collapser = Collapser.new(length), strokes = List<Hit>()
+  var collapser = Collapser.new(length), strokes = List<Match>()
   for (start, distance) in hits {
-    strokes.append(collapser.add(Hit { start: Size(start), distance: Distance(distance) }))
+    hit = Match { start: Size(start), distance: Distance(distance), example: 0 }
+    strokes.append(collapser.add(hit))
   }
 
   (strokes + collapser.finish()).map(stroke => (Int(stroke.start), Int(stroke.distance)))

@@ -91,7 +91,7 @@ fn list_strokes(stored: Archive, options: Search) {
   }.query(stored)
 
   Console.print(report.strokes_heading)
-  outcome = search(stored, query, (), (edit _, stroke) => {
+  outcome = search(stored, [query], (), (edit _, stroke) => {
     Console.print(report.stroke_line(stroke, stored.sessions, query.length))
   })
 

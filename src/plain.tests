@@ -154,3 +154,19 @@ pub fn strokes(all_hits: [(Int, Int)], length: Int) -> List<(Int, Int)> {
 
   chosen.sorted()
 }
+
+// The same for each example's hits, all together. A stroke also has its example's position.
+pub fn classified(by_example: [List<(Int, Int)>], length: Int) -> List<(Int, Int, Int)> {
+  var ranked = List<(Int, Int, Int)>(), chosen = List<(Int, Int, Int)>()
+  for example, found in by_example {
+    for (start, distance) in found { ranked.push((distance, start, example)) }
+  }
+
+  for (distance, start, example) in ranked.sorted() {
+    if chosen.all(stroke => (stroke.0 - start).abs() >= length) {
+      chosen.push((start, distance, example))
+    }
+  }
+
+  chosen.sorted()
+}

@@ -4,9 +4,13 @@
 // are then collapsed in order, in one place, so the way that the work was divided can't show.
 import cores
 import ./archive { Archive, Damage, samples_in }
+import ./closest { Match, Matches, scan_for_all }
 import ./collapse { Collapser, are_strokes_of }
 import ./motion { block_samples }
-import ./scan { Findings, Hit, Query, Tally }
+import ./scan { Query, Tally }
+
+// One for each example.
+pub type Queries = List<Query> where it.size > 0 and it.all(query => query.length == it[0].length)
 
 pub type PieceSize = Size where it >= 1
 
@@ -62,7 +66,7 @@ fn Pieces.next(edit self) -> Piece? {
   piece
 }
 
-pub data Stroke { session: Size, hit: Hit }
+pub data Stroke { session: Size, hit: Match }
 
 pub data Outcome<S> { listing: S, tally: Tally, strokes: Int }
 
@@ -70,20 +74,22 @@ pub data Outcome<S> { listing: S, tally: Tally, strokes: Int }
 // block it fails, once it has passed on the strokes that the windows before that block settle.
 pub fn search<S: Owned>(
   stored: Archive,
-  query: Query,
+  queries: Queries,
   take listing: S,
   list: concurrent fn(edit S, Stroke),
   piece_size: PieceSize = usual_piece_size,
 ) -> Outcome<S> {
+  length = queries[0].length
+
   // No window is longer than the shortest session, so each session has a piece.
-  window_counts = stored.sessions.map(session => Size(samples_in(session) - query.length + 1))
+  window_counts = stored.sessions.map(session => Size(samples_in(session) - length + 1))
 
   ((outcome, _), _) = cores.fold_stream(
     Pieces { window_counts, size: piece_size },
     Pieces.next,
     :in_order,
-    (Outcome { listing, tally: Tally.new(), strokes: 0 }, Collapser.new(query.length)),
-    piece => scan_until_damage(stored, query, piece),
+    (Outcome { listing, tally: Tally.new(), strokes: 0 }, Collapser.new(length)),
+    piece => scan_until_damage(stored, queries, piece),
     (edit state, take scanned) => {
       Scanned { piece, findings, damage } = take scanned
       state.0.tally.add(findings.tally)
@@ -100,25 +106,31 @@ pub fn search<S: Owned>(
 }
 
 // If there's `damage`, the piece has been cut short at the first window that reaches it.
-data Scanned { piece: Piece, findings: Findings, damage: Damage? }
+data Scanned { piece: Piece, findings: Matches, damage: Damage? }
 
-fn scan_until_damage(stored: Archive, query: Query, piece: Piece) -> Scanned {
-  findings = scan_piece(stored, query, piece) catch Damage.bad_block(session, start) {
-    sound = Piece { ..piece, to: max(start - query.length + 1, piece.from), ends_session: false }
+fn scan_until_damage(stored: Archive, queries: Queries, piece: Piece) -> Scanned {
+  findings = scan_piece(stored, queries, piece) catch Damage.bad_block(session, start) {
+    sound = Piece {
+      ..piece,
+      to: max(start - queries[0].length + 1, piece.from),
+      ends_session: false,
+    }
+
     damage = Damage.bad_block(session, start)
-    return Scanned { piece: sound, findings: scan_piece(stored, query, sound), damage }
+    return Scanned { piece: sound, findings: scan_piece(stored, queries, sound), damage }
   }
 
   Scanned { piece, findings, damage: none }
 }
 
-fn scan_piece(stored: Archive, query: Query, piece: Piece) -> Findings {
-  if piece.from == piece.to { return Findings { hits: [], tally: Tally.new() } }
-  query.scan(stored.planes(piece.session, piece.from, piece.to + query.length - 1), piece.from)
+fn scan_piece(stored: Archive, queries: Queries, piece: Piece) -> Matches {
+  if piece.from == piece.to { return Matches {} }
+  planes = stored.planes(piece.session, piece.from, piece.to + queries[0].length - 1)
+  scan_for_all(queries, planes, piece.from)
 }
 
 // Returns the strokes that a piece's hits settle. Each session starts afresh.
-fn settled_by(edit collapser: Collapser, hits: [Hit], piece: Piece) -> List<Hit> {
+fn settled_by(edit collapser: Collapser, hits: [Match], piece: Piece) -> List<Match> {
   // Wherever its pieces were cut, a session's strokes are those of all of its hits.
   claim if piece.ends_session {
     are_strokes_of(old collapser.strokes + result, old collapser.hits + hits, collapser.length)
@@ -131,7 +143,7 @@ fn settled_by(edit collapser: Collapser, hits: [Hit], piece: Piece) -> List<Hit>
 
   claim collapser.length == old collapser.length
 
-  var strokes = List<Hit>()
+  var strokes = List<Match>()
   for at, hit in hits {
     invariant collapser.hits == old collapser.hits + hits[..at]
     invariant collapser.strokes == old collapser.strokes + strokes

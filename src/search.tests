@@ -7,7 +7,7 @@ import ./motion { Sample }
 import ./plain
 import ./recordings { Stretch, recording }
 import ./planes { Planes }
-import ./scan { Tolerance }
+import ./scan { Method, Tolerance }
 
 with Fs, Disk, FileInfo, FileControl = FakeDisk.new()
 
@@ -23,7 +23,7 @@ fn outcome_of(
 ) -> Outcome<List<(Int, Int, Int)>> {
   query = Query.new(Planes.of(example), Tolerance { band: 2, threshold })
     else panic("the example has to move")
-  search(stored, query, List<(Int, Int, Int)>(), (edit found, stroke) => {
+  search(stored, [query], List<(Int, Int, Int)>(), (edit found, stroke) => {
     found.push((stroke.session, stroke.hit.start, stroke.hit.distance))
   }, piece_size)
 }
@@ -49,6 +49,69 @@ test "the strokes are the plain search's, however the work is divided" {
   for piece_size in [37, 999, 1000, 5992, 5993] {
     expect outcome_of(stored, example, threshold, PieceSize(piece_size)) == whole
   }
+}
+
+// Each stroke is a session, a start, a distance and an example.
+fn outcome_of_all(
+  stored: Archive,
+  examples: [List<Sample>],
+  threshold: Distance,
+  piece_size: PieceSize,
+  method: Method = :pruned,
+) -> Outcome<List<(Int, Int, Int, Int)>> {
+  queries = examples.map(example => {
+    Query.new(Planes.of(example), Tolerance { band: 2, threshold }, method)
+      else panic("the example has to move")
+  })
+
+  search(stored, Queries(queries), List<(Int, Int, Int, Int)>(), (edit found, stroke) => {
+    found.push((stroke.session, stroke.hit.start, stroke.hit.distance, stroke.hit.example))
+  }, piece_size)
+}
+
+// These overlap, so they compete for strokes, and the last ties with the first at every window.
+fn rivals(samples: [Sample]) -> List<List<Sample>> {
+  [0, 1, 4, 0].map(start => copy samples[start..start + 8])
+}
+
+test "several examples' strokes are the plain version's, however the work is divided" {
+  set_time_limit(120s)
+  sessions = [busy_minute(1), busy_minute(2)]
+  (stored, examples) = (archive_of(sessions), rivals(sessions[0]))
+  threshold = each(900, 2000)
+
+  var expected = List<(Int, Int, Int, Int)>()
+  for session, samples in sessions {
+    hits = examples.map(example => plain.hits(samples, example, 2, threshold))
+    for (start, distance, example) in plain.classified(hits, 8) {
+      expected.push((session, start, distance, example))
+    }
+  }
+
+  whole = outcome_of_all(stored, examples, threshold, 6000)
+  expect whole.listing == expected and whole.strokes == expected.size
+  expect Set.of(expected.map(stroke => stroke.3)) == Set.of([0, 1, 2])
+  expect outcome_of_all(stored, examples, threshold, 6000, :exhaustive).listing == expected
+  for piece_size in [37, 1000, 5992] {
+    expect outcome_of_all(stored, examples, threshold, PieceSize(piece_size)) == whole
+  }
+
+  var separate = Tally.new()
+  for example in examples {
+    separate.add(outcome_of(stored, example, threshold, 6000).tally)
+  }
+
+  expect whole.tally == separate
+}
+
+test "reordering the examples changes no stroke's time or distance" {
+  samples = busy_minute(3)
+  (stored, examples) = (archive_of([samples]), rivals(samples))
+  order = each([3, 2, 1, 0], [1, 0, 3, 2], [2, 0, 1, 3])
+  given = outcome_of_all(stored, examples, 1200, 1000).listing
+  reordered = outcome_of_all(stored, order.map(at => examples[at]), 1200, 1000).listing
+  expect given.size > 50
+  expect reordered.map(stroke => (stroke.1, stroke.2)) == given.map(stroke => (stroke.1, stroke.2))
 }
 
 test "a stroke is found at either end of a session, but never across two" {
@@ -102,7 +165,7 @@ test "wherever the damage is, a search lists what it can't have changed" with Li
     for piece_size in [37, 992, 993, 994, 1000, 2500, 6000] {
       Listed.found.clear()
       var reported: Damage? = none
-      _ = search(stored, query, (), (edit _, stroke) => {
+      _ = search(stored, [query], (), (edit _, stroke) => {
         Listed.add(stroke.hit.start, stroke.hit.distance)
       }, PieceSize(piece_size)) catch Damage(damage) {
         reported = damage
