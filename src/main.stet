@@ -5,17 +5,22 @@ import sockets
 import system
 import ./archive { Archive, Damage, ForeignFile, blocks_in }
 import ./layout { Minutes }
+import ./named { BadExamples, NamedExample, Names }
 import ./practice { SessionCount }
 import ./report
 import ./request { Percent, Refusal, Request, Span, Threshold, Time }
-import ./search { search }
+import ./scan { Query }
+import ./search { Queries, search }
 
 // Finds every tennis stroke that resembles an example, in years of simulated racket motion.
 type Command =
   | generate(file: cli.File, Generate)  // simulate practice, and save it as an archive
   | sessions(file: cli.File)            // list an archive's sessions
   | swings(file: cli.File, Swings)      // list what was played in a session, to pick an example
-  | search(file: cli.File, Search)      // list the strokes that resemble an example
+  // list the strokes that resemble an example
+  | search(file: cli.File, Search, Matching)
+  // list every stroke under the closest of 1 to 20 examples, each NAME=SESSION@TIME
+  | classify(file: cli.File, examples: List<cli.AnyText>, Matching)
 
 data Generate {
   sessions: SessionCount = 167,  // how many sessions, about a week apart
@@ -28,8 +33,11 @@ data Swings {
 }
 
 data Search {
-  session: Int,                // the session that has the example
-  at: Time,                    // the middle of the example, such as 2:07.35
+  session: Int,  // the session that has the example
+  at: Time,      // the middle of the example, such as 2:07.35
+}
+
+data Matching {
   length: Span = 1.2,          // how long the example lasts
   band: Percent = 10,          // how far a stroke may run ahead or behind, as a share of the length
   threshold: Threshold = 0.4,  // the greatest distance to list, from 0 to 2
@@ -38,11 +46,10 @@ data Search {
 
 Command is cli.Cli
 
-Search is cli.Cli {
-  at as "--at TIME",
-  length as "--length SECONDS",
-  band as "--band PERCENT",
-  threshold as "--threshold DISTANCE"
+Search is cli.Cli { at as "--at TIME" }
+
+Matching is cli.Cli {
+  length as "--length SECONDS", band as "--band PERCENT", threshold as "--threshold DISTANCE"
 }
 
 fn generate(path: Path, options: Generate) {
@@ -80,25 +87,48 @@ fn list_swings(stored: Archive, options: Swings) {
   }
 }
 
-fn list_strokes(stored: Archive, options: Search) {
-  query = Request {
-    session: options.session,
-    at: options.at,
-    length: options.length,
-    band: options.band,
-    threshold: options.threshold,
-    method: if options.exhaustive { :exhaustive } else { :pruned },
+fn Matching.query(self, stored: Archive, session: Int, at: Time) -> Query {
+  Request {
+    session,
+    at,
+    length: @length,
+    band: @band,
+    threshold: @threshold,
+    method: if @exhaustive { :exhaustive } else { :pruned },
   }.query(stored)
+}
 
+fn list_strokes(stored: Archive, options: Search, matching: Matching) {
+  query = matching.query(stored, options.session, options.at)
   Console.print(report.strokes_heading)
   outcome = search(stored, [query], (), (edit _, stroke) => {
     Console.print(report.stroke_line(stroke, stored.sessions, query.length))
   })
 
-  Console.print("\n{report.stages(outcome.tally, outcome.strokes)}")
-  Console.print(
-    "{outcome.strokes.with_noun("stroke", "strokes")} in {report.contents(stored.sessions)}"
-  )
+  Console.print("\n{report.ending(outcome.tally, outcome.strokes, stored.sessions)}")
+}
+
+data RefusedExample { text: Text, reason: Refusal }
+
+fn classify(stored: Archive, examples: [NamedExample], matching: Matching) {
+  queries = Queries(examples.map(example => {
+    matching.query(stored, example.session, example.at) catch Refusal(reason) {
+      fail RefusedExample { text: example.text, reason }
+    }
+  }))
+
+  (names, length) = (Names.of(examples), queries[0].length)
+  Console.print(report.with_name(report.strokes_heading, "name"))
+  outcome = search(stored, queries, List.filled(names.distinct.size, 0), (edit totals, stroke) => {
+    name = names.by_example[stroke.hit.example]
+    totals[name] += 1
+    line = report.stroke_line(stroke, stored.sessions, length)
+    Console.print(report.with_name(line, names.distinct[name]))
+  })
+
+  Console.print("")
+  for at, name in names.distinct { Console.print(report.total_line(name, outcome.listing[at])) }
+  Console.print("\n{report.ending(outcome.tally, outcome.strokes, stored.sessions)}")
 }
 
 fn run(command: Command) {
@@ -106,7 +136,12 @@ fn run(command: Command) {
     :generate(file, options) => generate(file.path(), options)
     :sessions(file) => list_sessions(Archive.open(file.path()))
     :swings(file, options) => list_swings(Archive.open(file.path()), options)
-    :search(file, options) => list_strokes(Archive.open(file.path()), options)
+    :search(file, options, matching) => list_strokes(Archive.open(file.path()), options, matching)
+    :classify(file, texts, matching) => {
+      // These are read here and not by cli, whose messages don't quote what was given.
+      examples = named.read_examples(texts.map(text => text.text()))
+      classify(Archive.open(file.path()), examples, matching)
+    }
   }
 }
 
@@ -120,6 +155,8 @@ fn main() -> u8 {
     return match failure {
       io.Error(error) => stop(1, "{error}")
       Refusal(reason) => stop(2, report.refusal(reason))
+      BadExamples(problem) => stop(2, report.bad_examples(problem))
+      RefusedExample(example) => stop(2, "\"{example.text}\": {report.refusal(example.reason)}")
       ForeignFile(file) => stop(1, report.foreign_file(file))
       Damage(damage) => stop(1, "can't use the archive: {report.damage(damage)}")
     }

@@ -325,3 +325,200 @@ test "a session's swings stop at a damaged block" with scenarios {
       == "strokes: can't use the archive: session 2 is damaged in the ten seconds from 0:50.00\n"
   })
 }
+
+// Runs a test's commands on a machine whose file "club.rkt" has three sessions of a minute.
+fn with_club(scene: fn()) {
+  scenarios.run(main, autostart: false, () => {
+    expect run_command("generate club.rkt --sessions 3 --minutes 1 --seed 7")
+      == CommandResult { stdout: "Saved 3 sessions, 18,000 samples.\n" }
+    scene()
+  })
+}
+
+fn classify_club(arguments: Str) -> CommandResult { run_command("classify club.rkt {arguments}") }
+
+test "classify lists each stroke once, under its closest example" with scenarios {
+  with_club(() => {
+    stdout = """
+      session  date               time  distance  name
+            1  2021-01-04      0:17.74     0.000  backhand
+            1  2021-01-04      0:24.05     0.000  slice
+            2  2021-01-12      0:28.61     0.203  slice
+            2  2021-01-12      0:38.06     0.238  backhand
+            2  2021-01-12      0:40.10     0.214  backhand
+            2  2021-01-12      0:54.85     0.230  slice
+            2  2021-01-12      0:58.31     0.236  slice
+            3  2021-01-17      0:18.36     0.221  backhand
+            3  2021-01-17      0:23.68     0.193  slice
+            3  2021-01-17      0:26.44     0.255  backhand
+            3  2021-01-17      0:49.53     0.240  slice
+            3  2021-01-17      0:52.57     0.223  backhand
+
+      backhand: 6 strokes
+      slice: 6 strokes
+
+      stage                  removed   share    left
+      every window                            35,286
+      motionless racket        7,684  21.78%  27,602
+      endpoint bound               0   0.00%  27,602
+      example's envelope      21,029  59.60%   6,573
+      window's envelope        2,351   6.66%   4,222
+      warp, abandoned early    3,508   9.94%     714
+      warp, run to the end         1   0.00%     713
+      overlap with a stroke      701   1.99%      12
+
+      12 strokes in 3 sessions, 18,000 samples
+
+      """
+    arguments = "backhand=1@0:17.74 slice=1@0:24.05 --threshold 0.8"
+    expect classify_club(arguments) == CommandResult { stdout }
+  })
+}
+
+test "a tie goes to the example given first, and a name with no strokes has a total"
+    with scenarios {
+  with_club(() => {
+    stdout = """
+      session  date               time  distance  name
+            1  2021-01-04      0:05.80     0.174  kick-2
+            2  2021-01-12      0:05.78     0.000  kick-2
+            2  2021-01-12      0:23.02     0.186  kick-2
+            2  2021-01-12      0:48.17     0.153  kick-2
+            3  2021-01-17      0:06.53     0.192  kick-2
+            3  2021-01-17      0:46.75     0.177  kick-2
+
+      kick-2: 6 strokes
+      Flat: 0 strokes
+
+      stage                  removed   share    left
+      every window                            35,286
+      motionless racket        7,684  21.78%  27,602
+      endpoint bound               0   0.00%  27,602
+      example's envelope           0   0.00%  27,602
+      window's envelope            0   0.00%  27,602
+      warp, abandoned early        0   0.00%  27,602
+      warp, run to the end    27,260  77.25%     342
+      overlap with a stroke      336   0.95%       6
+
+      6 strokes in 3 sessions, 18,000 samples
+
+      """
+    arguments = "kick-2=2@5.78 Flat=2@0:05.78 --exhaustive"
+    expect classify_club(arguments) == CommandResult { stdout }
+  })
+}
+
+test "classify takes the options of a search" with scenarios {
+  with_club(() => {
+    stdout = """
+      session  date               time  distance  name
+            1  2021-01-04      0:20.69     0.250  volley
+            3  2021-01-17      0:20.43     0.271  volley
+            3  2021-01-17      0:55.22     0.000  volley
+
+      volley: 3 strokes
+
+      stage                  removed   share    left
+      every window                            17,823
+      motionless racket        3,956  22.20%  13,867
+      endpoint bound              57   0.32%  13,810
+      example's envelope      13,328  74.78%     482
+      window's envelope           38   0.21%     444
+      warp, abandoned early      361   2.03%      83
+      warp, run to the end         1   0.01%      82
+      overlap with a stroke       79   0.44%       3
+
+      3 strokes in 3 sessions, 18,000 samples
+
+      """
+    arguments = "volley=3@0:55.22 --length 0.6 --band 20 --threshold 0.5"
+    expect classify_club(arguments) == CommandResult { stdout }
+  })
+}
+
+test "one example finds just what a search finds" with scenarios {
+  options = each("", "--threshold 0", "--length 0.11 --band 19 --threshold 2")
+  with_club(() => {
+    (strokes, some(ending)) = run_command("search club.rkt --session 1 --at 17.74 {options}").stdout
+        .cut_text("\n\n")
+      else panic("the search ends with its stages")
+    lines = strokes.lines()[1..].map(line => "{line}  b\n")
+    total = if lines.size == 1 { "b: 1 stroke" } else { "b: {lines.size.with_commas()} strokes" }
+    expect classify_club("b=1@17.74 {options}") == CommandResult {
+      stdout: "{strokes.lines()[0]}  name\n{lines.join("")}\n{total}\n\n{ending}",
+    }
+  })
+}
+
+test "classify takes 1 to 20 examples, whatever the file holds" with scenarios {
+  with_club(() => {
+    wrong_count = refusal(2, "classify takes 1 to 20 examples, such as backhand=1@0:22.60")
+    twenty = List.filled_by(20, at => "n{at}=1@5.90").join(" ")
+    for file in ["club.rkt", "missing.rkt"] {
+      expect run_command("classify {file}") == wrong_count
+      expect run_command("classify {file} {twenty} more=1@5.90") == wrong_count
+    }
+
+    expect classify_club(twenty).stdout.contains("\nn18: 0 strokes\nn19: 0 strokes\n\n")
+  })
+}
+
+test "a malformed example is quoted, whatever the file holds" with scenarios {
+  with_club(() => {
+    form = "an example must be NAME=SESSION@TIME, such as backhand=1@0:22.60, with a name of 1 to "
+      + "20 ASCII letters, digits and hyphens that begins with a letter"
+    for text in ["2nd=1@0:08.67", "-kick=1@5", "--kick=1@5", "kick", "kick=1@1:60"] {
+      expected = refusal(2, "\"{text}\": {form}")
+      expect run_command("classify missing.rkt serve=1@0:05.90 {text}") == expected
+      expect classify_club("lob=4@0:10 {text} 3rd=1@5") == expected
+    }
+
+    expect run_command("classify missing.rkt serve=1@0:05.90")
+      == refusal(1, "\"missing.rkt\": no such file or folder")
+  })
+}
+
+test "the first example that can't be used is refused, as a search refuses it" with scenarios {
+  with_club(() => {
+    no_session = "there's no such session, as the archive has 3 sessions"
+    outside = "the example doesn't fit in its session, which runs from 0:00.00 to 1:00.00"
+    motionless = "the racket is motionless in the example, so there's no stroke to look for"
+    for (examples, message) in [
+      ("serve=1@0:05.90 bench=1@0:50 lob=4@0:10", "\"bench=1@0:50\": {motionless}"),
+      ("serve=1@0:05.90 lob=4@0:10 bench=1@0:50", "\"lob=4@0:10\": {no_session}"),
+      ("lob=-1@10", "\"lob=-1@10\": {no_session}"),
+      ("serve=1@0:05.90 late=3@0:59.41", "\"late=3@0:59.41\": {outside}"),
+    ] {
+      expect classify_club(examples) == refusal(2, message)
+    }
+  })
+}
+
+// Each session has six blocks. Sessions are counted from 1, and their blocks from 0.
+fn damage_club(session: Int, place: Int) -> CommandResult {
+  var bytes = saved("club.rkt")
+  bytes[bytes.size - ((4 - session) * 6 - place) * layout.block_bytes] ^= 1
+  write_file("club.rkt", bytes)
+  reason = "session {session} is damaged in the ten seconds from 0:{place}0.00"
+  refusal(1, "can't use the archive: {reason}")
+}
+
+test "an example in a damaged block is refused in its turn" with scenarios {
+  with_club(() => {
+    damaged = damage_club(2, 1)
+    expect classify_club("serve=1@5.90 forehand=2@11.74 lob=4@10") == damaged
+    expect classify_club("serve=1@5.90 lob=4@10 forehand=2@11.74").exit_code == 2
+  })
+}
+
+const two_kinds = "backhand=1@0:17.74 slice=1@0:24.05 --threshold 0.8"
+
+// The backhand at 0:40.10 runs into the damaged block.
+test "classify lists the strokes before a damaged block, and nothing more" with scenarios {
+  with_club(() => {
+    stdout = classify_club(two_kinds).stdout.cut_text("      2  2021-01-12      0:40.10").0
+    damaged = damage_club(2, 4)
+    expect stdout.ends_with("0:38.06     0.238  backhand\n")
+    expect classify_club(two_kinds) == CommandResult { ..damaged, stdout }
+  })
+}

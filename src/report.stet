@@ -3,6 +3,7 @@ import unicode
 import ./archive { Damage, ForeignFile, samples_in }
 import ./layout { Session }
 import ./motion { Swing }
+import ./named { BadExamples, max_examples, max_name_size }
 import ./request { Refusal, Thousandths, Time, middle_of }
 import ./scan { Fate, Tally }
 import ./search { Stroke }
@@ -39,6 +40,12 @@ pub fn stroke_line(stroke: Stroke, sessions: [Session], length: Length) -> Text 
   "{column(stroke.session + 1, 7)}  {sessions[stroke.session].date}  {time}  {distance}"
 }
 
+pub fn with_name(line: Str, name: Str) -> Text { "{line}  {name}" }
+
+pub fn total_line(name: Str, strokes: Int) -> Text {
+  "{name}: {strokes.with_noun("stroke", "strokes")}"
+}
+
 // Names the stage that removes the windows with this fate. Nothing removes a hit.
 table stage_name(fate: Fate) -> Str? {
   :motionless       => "motionless racket"
@@ -51,7 +58,7 @@ table stage_name(fate: Fate) -> Str? {
 }
 
 // Shows how many candidates each stage removed, and how many that left.
-pub fn stages(tally: Tally, strokes: Int) -> Text {
+fn stages(tally: Tally, strokes: Int) -> Text {
   var removals =
     Fate.all.filter_map(fate => stage_name(fate).map(name => (name, tally.count(fate))))
   removals.push(("overlap with a stroke", tally.count(:hit) - strokes))
@@ -68,6 +75,19 @@ pub fn stages(tally: Tally, strokes: Int) -> Text {
   }
 
   unicode.format_table(rows, [:left, :right, :right, :right])
+}
+
+pub fn ending(tally: Tally, strokes: Int, sessions: [Session]) -> Text {
+  "{stages(tally, strokes)}\n{strokes.with_noun("stroke", "strokes")} in {contents(sessions)}"
+}
+
+pub fn bad_examples(problem: BadExamples) -> Text {
+  match problem {
+    :wrong_count => "classify takes 1 to {max_examples} examples, such as backhand=1@0:22.60"
+    :malformed(text) =>
+      "\"{text}\": an example must be NAME=SESSION@TIME, such as backhand=1@0:22.60, with a name "
+        + "of 1 to {max_name_size} ASCII letters, digits and hyphens that begins with a letter"
+  }
 }
 
 pub fn refusal(reason: Refusal) -> Text {
