@@ -11,6 +11,7 @@ import ./report
 import ./request { Percent, Refusal, Request, Span, Threshold, Time }
 import ./scan { Query }
 import ./search { Queries, search }
+import ./summary { Scorecard }
 
 // Finds every tennis stroke that resembles an example, in years of simulated racket motion.
 type Command =
@@ -20,7 +21,7 @@ type Command =
   // list the strokes that resemble an example
   | search(file: cli.File, Search, Matching)
   // list every stroke under the closest of 1 to 20 examples, each NAME=SESSION@TIME
-  | classify(file: cli.File, examples: List<cli.AnyText>, Matching)
+  | classify(file: cli.File, examples: List<cli.AnyText>, Classify, Matching)
 
 data Generate {
   sessions: SessionCount = 167,  // how many sessions, about a week apart
@@ -35,6 +36,10 @@ data Swings {
 data Search {
   session: Int,  // the session that has the example
   at: Time,      // the middle of the example, such as 2:07.35
+}
+
+data Classify {
+  by_session: Bool,  // sum up each session, in place of listing the strokes
 }
 
 data Matching {
@@ -101,16 +106,22 @@ fn Matching.query(self, stored: Archive, session: Int, at: Time) -> Query {
 fn list_strokes(stored: Archive, options: Search, matching: Matching) {
   query = matching.query(stored, options.session, options.at)
   Console.print(report.strokes_heading)
-  outcome = search(stored, [query], (), (edit _, stroke) => {
-    Console.print(report.stroke_line(stroke, stored.sessions, query.length))
-  })
+  outcome = search(
+    stored,
+    [query],
+    (),
+    (edit _, stroke) => {
+      Console.print(report.stroke_line(stroke, stored.sessions, query.length))
+    },
+    (edit _, _) => {},
+  )
 
   Console.print("\n{report.ending(outcome.tally, outcome.strokes, stored.sessions)}")
 }
 
 data RefusedExample { text: Text, reason: Refusal }
 
-fn classify(stored: Archive, examples: [NamedExample], matching: Matching) {
+fn classify(stored: Archive, examples: [NamedExample], options: Classify, matching: Matching) {
   queries = Queries(examples.map(example => {
     matching.query(stored, example.session, example.at) catch Refusal(reason) {
       fail RefusedExample { text: example.text, reason }
@@ -118,16 +129,34 @@ fn classify(stored: Archive, examples: [NamedExample], matching: Matching) {
   }))
 
   (names, length) = (Names.of(examples), queries[0].length)
-  Console.print(report.with_name(report.strokes_heading, "name"))
-  outcome = search(stored, queries, List.filled(names.distinct.size, 0), (edit totals, stroke) => {
-    name = names.by_example[stroke.hit.example]
-    totals[name] += 1
-    line = report.stroke_line(stroke, stored.sessions, length)
-    Console.print(report.with_name(line, names.distinct[name]))
-  })
+  heading = if options.by_session { report.summaries_heading } else { report.strokes_heading }
+  Console.print(report.with_name(heading, "name"))
+  outcome = search(
+    stored,
+    queries,
+    Scorecard.new(names.distinct.size),
+    (edit card, stroke) => {
+      name = names.by_example[stroke.hit.example]
+      card.add(name, stroke.hit)
+      if options.by_session { return }
+      line = report.stroke_line(stroke, stored.sessions, length)
+      Console.print(report.with_name(line, names.distinct[name]))
+    },
+    (edit card, session) => {
+      summaries = card.end_session()
+      if not options.by_session { return }
+      for name, summary in summaries {
+        line = report.summary_line(session, summary, stored.sessions, length)
+        Console.print(report.with_name(line, names.distinct[name]))
+      }
+    },
+  )
 
   Console.print("")
-  for at, name in names.distinct { Console.print(report.total_line(name, outcome.listing[at])) }
+  for name, total in outcome.listing.totals {
+    Console.print(report.total_line(names.distinct[name], total))
+  }
+
   Console.print("\n{report.ending(outcome.tally, outcome.strokes, stored.sessions)}")
 }
 
@@ -137,10 +166,10 @@ fn run(command: Command) {
     :sessions(file) => list_sessions(Archive.open(file.path()))
     :swings(file, options) => list_swings(Archive.open(file.path()), options)
     :search(file, options, matching) => list_strokes(Archive.open(file.path()), options, matching)
-    :classify(file, texts, matching) => {
+    :classify(file, texts, options, matching) => {
       // These are read here and not by cli, whose messages don't quote what was given.
       examples = named.read_examples(texts.map(text => text.text()))
-      classify(Archive.open(file.path()), examples, matching)
+      classify(Archive.open(file.path()), examples, options, matching)
     }
   }
 }

@@ -487,7 +487,7 @@ test "the first example that can't be used is refused, as a search refuses it" w
       ("serve=1@0:05.90 bench=1@0:50 lob=4@0:10", "\"bench=1@0:50\": {motionless}"),
       ("serve=1@0:05.90 lob=4@0:10 bench=1@0:50", "\"lob=4@0:10\": {no_session}"),
       ("lob=-1@10", "\"lob=-1@10\": {no_session}"),
-      ("serve=1@0:05.90 late=3@0:59.41", "\"late=3@0:59.41\": {outside}"),
+      ("serve=1@0:05.90 late=3@0:59.41 --by-session", "\"late=3@0:59.41\": {outside}"),
     ] {
       expect classify_club(examples) == refusal(2, message)
     }
@@ -520,5 +520,84 @@ test "classify lists the strokes before a damaged block, and nothing more" with 
     damaged = damage_club(2, 4)
     expect stdout.ends_with("0:38.06     0.238  backhand\n")
     expect classify_club(two_kinds) == CommandResult { ..damaged, stdout }
+  })
+}
+
+test "--by-session sums up each session and name, and examples may share a name" with scenarios {
+  with_club(() => {
+    stdout = """
+      session  date        strokes  median  closest         time  name
+            1  2021-01-04        1   0.000    0.000      0:05.90  serve
+            1  2021-01-04        1   0.000    0.000      0:20.77  volley
+            1  2021-01-04        4   0.171    0.156      0:11.54  forehand
+            2  2021-01-12        3   0.172    0.166      0:23.08  serve
+            2  2021-01-12        0       -        -            -  volley
+            2  2021-01-12        7   0.155    0.000      0:11.74  forehand
+            3  2021-01-17        2   0.186    0.186      0:06.57  serve
+            3  2021-01-17        2   0.000    0.000      0:20.42  volley
+            3  2021-01-17        4   0.170    0.169      0:12.14  forehand
+
+      serve: 6 strokes
+      volley: 3 strokes
+      forehand: 15 strokes
+
+      stage                  removed   share    left
+      every window                            70,572
+      motionless racket       15,368  21.78%  55,204
+      endpoint bound             900   1.28%  54,304
+      example's envelope      53,009  75.11%   1,295
+      window's envelope           62   0.09%   1,233
+      warp, abandoned early      509   0.72%     724
+      warp, run to the end        19   0.03%     705
+      overlap with a stroke      681   0.96%      24
+
+      24 strokes in 3 sessions, 18,000 samples
+
+      """
+    arguments = "serve=1@0:05.90 volley=1@0:20.77 forehand=2@0:11.74 volley=3@0:20.42 --by-session"
+    expect classify_club(arguments) == CommandResult { stdout }
+  })
+}
+
+// Works out a session's line for a name, as words, from the words of the list of strokes.
+fn summed_up(strokes: [List<Text>], session: Str, date: Str, name: Str) -> Text {
+  own = strokes.filter(row => row[0] == session and row[4] == name).sorted_by(row => row[3][..])
+  closest = own.first() else return "{session} {date} 0 - - - {name}"
+  "{session} {date} {own.size} {own[(own.size - 1) / 2][3]} {closest[3]} {closest[2]} {name}"
+}
+
+fn rows(report: Str) -> List<List<Text>> {
+  listing(report).lines()[1..].map(line => line.words().map(word => copy word))
+}
+
+test "the session lines and the totals agree with the list of strokes" with scenarios {
+  options = each("--threshold 0", "--threshold 0.8", "--length 0.02 --threshold 2")
+  arguments = "b=1@17.74 a=1@24.05 b=2@11.74 B=1@17.74 {options}"
+  with_club(() => {
+    listed = classify_club(arguments).stdout
+    summed = classify_club("{arguments} --by-session").stdout
+    strokes = rows(listed)
+    var expected = List<Text>(), totals = ""
+    for (session, date) in [("1", "2021-01-04"), ("2", "2021-01-12"), ("3", "2021-01-17")] {
+      for name in ["b", "a", "B"] { expected.push(summed_up(strokes, session, date, name)) }
+    }
+
+    for name in ["b", "a", "B"] {
+      totals.add("{name}: {strokes.count(row => row[4] == name).with_noun("stroke", "strokes")}\n")
+    }
+
+    expect rows(summed).map(row => row.join(" ")) == expected
+    expect listed.contains("\n\n{totals}\n")
+    expect summed.cut_text("\n\n").1 == listed.cut_text("\n\n").1
+  })
+}
+
+test "--by-session prints the sessions before a damaged one, and nothing of it" with scenarios {
+  (session, place) = each((1, 5), (2, 0), (2, 4), (3, 0), (3, 5))
+  with_club(() => {
+    sound = classify_club("{two_kinds} --by-session").stdout
+    damaged = damage_club(session, place)
+    expect classify_club("{two_kinds} --by-session")
+      == CommandResult { ..damaged, stdout: sound.cut_text("      {session}  2021").0 }
   })
 }

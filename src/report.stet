@@ -1,18 +1,24 @@
 // The text that the commands print.
 import unicode
 import ./archive { Damage, ForeignFile, samples_in }
+import ./distance { Distance }
 import ./layout { Session }
 import ./motion { Swing }
 import ./named { BadExamples, max_examples, max_name_size }
 import ./request { Refusal, Thousandths, Time, middle_of }
 import ./scan { Fate, Tally }
 import ./search { Stroke }
+import ./summary { Summary }
 import ./sums { Length }
 
 fn column(value: Int, width: Size) -> Text { "{value}".pad_start(width) }
 
 // Lines are printed as they're found, so this has room for the end of the longest session.
-fn time_column(time: Time) -> Text { "{time}".pad_start("59999:59.99".size) }
+const time_width = "59999:59.99".size
+
+fn time_column(time: Time) -> Text { "{time}".pad_start(time_width) }
+
+fn distance_text(distance: Distance) -> Text { "{Thousandths.units(distance)}" }
 
 pub const sessions_heading = "session  date        minutes"
 
@@ -36,8 +42,18 @@ pub const strokes_heading = "session  date               time  distance"
 
 pub fn stroke_line(stroke: Stroke, sessions: [Session], length: Length) -> Text {
   time = time_column(middle_of(stroke.hit.start, length))
-  distance = "{Thousandths.units(stroke.hit.distance)}".pad_start(8)
+  distance = distance_text(stroke.hit.distance).pad_start(8)
   "{column(stroke.session + 1, 7)}  {sessions[stroke.session].date}  {time}  {distance}"
+}
+
+pub const summaries_heading = "session  date        strokes  median  closest         time"
+
+pub fn summary_line(session: Size, summary: Summary, sessions: [Session], length: Length) -> Text {
+  median = summary.median().map(distance_text) else "-"
+  closest = summary.closest.map(stroke => distance_text(stroke.distance)) else "-"
+  time = summary.closest.map(stroke => "{middle_of(stroke.start, length)}") else "-"
+  "{column(session + 1, 7)}  {sessions[session].date}  {column(summary.count, 7)}  "
+    + "{median.pad_start(6)}  {closest.pad_start(7)}  {time.pad_start(time_width)}"
 }
 
 pub fn with_name(line: Str, name: Str) -> Text { "{line}  {name}" }

@@ -70,13 +70,15 @@ pub data Stroke { session: Size, hit: Match }
 
 pub data Outcome<S> { listing: S, tally: Tally, strokes: Int }
 
-// Passes each stroke to `list` as soon as it's settled, in order of session and time. At a damaged
-// block it fails, once it has passed on the strokes that the windows before that block settle.
+// Passes each stroke to `list` as soon as it's settled, in order of session and time, and each
+// session to `end_session` once it has no more. At a damaged block it fails, once it has passed on
+// the strokes that the windows before that block settle. That block's session never ends.
 pub fn search<S: Owned>(
   stored: Archive,
   queries: Queries,
   take listing: S,
   list: concurrent fn(edit S, Stroke),
+  end_session: concurrent fn(edit S, Size),
   piece_size: PieceSize = usual_piece_size,
 ) -> Outcome<S> {
   length = queries[0].length
@@ -98,6 +100,7 @@ pub fn search<S: Owned>(
         state.0.strokes += 1
       }
 
+      if piece.ends_session { end_session(edit state.0.listing, piece.session) }
       if damage is some(reason) { fail reason }
     },
   )

@@ -23,9 +23,16 @@ fn outcome_of(
 ) -> Outcome<List<(Int, Int, Int)>> {
   query = Query.new(Planes.of(example), Tolerance { band: 2, threshold })
     else panic("the example has to move")
-  search(stored, [query], List<(Int, Int, Int)>(), (edit found, stroke) => {
-    found.push((stroke.session, stroke.hit.start, stroke.hit.distance))
-  }, piece_size)
+  search(
+    stored,
+    [query],
+    List<(Int, Int, Int)>(),
+    (edit found, stroke) => {
+      found.push((stroke.session, stroke.hit.start, stroke.hit.distance))
+    },
+    (edit _, _) => {},
+    piece_size,
+  )
 }
 
 test "the strokes are the plain search's, however the work is divided" {
@@ -64,9 +71,16 @@ fn outcome_of_all(
       else panic("the example has to move")
   })
 
-  search(stored, Queries(queries), List<(Int, Int, Int, Int)>(), (edit found, stroke) => {
-    found.push((stroke.session, stroke.hit.start, stroke.hit.distance, stroke.hit.example))
-  }, piece_size)
+  search(
+    stored,
+    Queries(queries),
+    List<(Int, Int, Int, Int)>(),
+    (edit found, stroke) => {
+      found.push((stroke.session, stroke.hit.start, stroke.hit.distance, stroke.hit.example))
+    },
+    (edit _, _) => {},
+    piece_size,
+  )
 }
 
 // These overlap, so they compete for strokes, and the last ties with the first at every window.
@@ -165,9 +179,14 @@ test "wherever the damage is, a search lists what it can't have changed" with Li
     for piece_size in [37, 992, 993, 994, 1000, 2500, 6000] {
       Listed.found.clear()
       var reported: Damage? = none
-      _ = search(stored, [query], (), (edit _, stroke) => {
-        Listed.add(stroke.hit.start, stroke.hit.distance)
-      }, PieceSize(piece_size)) catch Damage(damage) {
+      _ = search(
+        stored,
+        [query],
+        (),
+        (edit _, stroke) => { Listed.add(stroke.hit.start, stroke.hit.distance) },
+        (edit _, _) => {},
+        PieceSize(piece_size),
+      ) catch Damage(damage) {
         reported = damage
       }
 
@@ -181,6 +200,28 @@ test "wherever the damage is, a search lists what it can't have changed" with Li
       expect listings[0].has((start, distance)) == (start + 2 * length - 1 <= damage_start)
     }
   }
+}
+
+// A session's end is noted as a stroke that starts at -1.
+test "a session ends after its last stroke, unless it's damaged" with Listed = Strokes {} {
+  example = recording([], 1)
+  (still, played) = (List<Sample>.filled(6000, [0; 6]), List<Sample>.filled(5988, [0; 6]) + example)
+  query = Query.new(Planes.of(example), Tolerance { band: 2, threshold: 300 })
+    else panic("the example has to move")
+  (place, piece_size) = (each(0, 3, 5), each(37, 1000, 5988, 6000))
+  _ = archive_of([still, played, played, played])
+  edit bytes = Fs.files.get("a") else panic("the archive was saved")
+  bytes[bytes.size - (12 - place) * block_bytes] ^= 1
+
+  expect search(
+    Archive.open("a"),
+    [query],
+    (),
+    (edit _, stroke) => Listed.add(stroke.hit.start, stroke.session),
+    (edit _, session) => Listed.add(-1, session),
+    PieceSize(piece_size),
+  ) fails Damage.bad_block(2, _)
+  expect Listed.found == [(-1, 0), (5988, 1), (-1, 1)]
 }
 
 test "the pieces hold each window once" (counts: List<u8>, size: u8) {
