@@ -13,3 +13,7 @@ last=$(tail -n 1 played)
 grep -q " $last  *0.000$" report
 [ "$(sed '1d; /^$/,$d' report | wc -l)" -eq "$(wc -l < played)" ]
 tail -n 11 report
+
+# One example sums that session up with the same strokes.
+"$PROGRAM" classify longest "backhand=1@$last" --by-session > summary
+[ "$(awk 'NR == 2 { print $3, $5, $6 }' summary)" = "$(wc -l < played) 0.000 $last" ]
