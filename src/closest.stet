@@ -13,10 +13,42 @@ pub data Match { start: Size, distance: Distance, example: Size }
 // The hits are in order of their starts. The tally counts a window once for each example.
 pub data Matches { hits: List<Match> = [], tally: Tally = Tally.new() }
 
+spec fn match_of(hit: Hit, example: Size) -> Match {
+  Match { start: hit.start, distance: hit.distance, example }
+}
+
+spec fn Match.hit(self) -> Hit { Hit { start: @start, distance: @distance } }
+
+// Whether a kept hit is for this hit's window, and is closer, or as close to an example no later.
+pub spec fn is_covered(hit: Match, kept: [Match]) -> Bool {
+  any best in kept {
+    best.start == hit.start and (best.distance, best.example) <= (hit.distance, hit.example)
+  }
+}
+
 // Judges every window that fits in `planes`, which begin at sample `origin` of their session.
 pub fn scan_for_all(queries: [Query], planes: Planes, origin: Size) -> Matches {
+  // Each hit is one that a scan for its example alone finds, and none of those is closer.
+  claim every hit in result.hits {
+    hit.example < queries.size and queries[hit.example].scan(planes, origin).hits.has(hit.hit())
+  }
+
+  claim every example, query in queries {
+    every hit in query.scan(planes, origin).hits { is_covered(match_of(hit, example), result.hits) }
+  }
+
   var found = Matches {}
   for example, query in queries {
+    invariant every hit in found.hits {
+      hit.example < example and queries[hit.example].scan(planes, origin).hits.has(hit.hit())
+    }
+
+    invariant every done in 0..example {
+      every hit in queries[done].scan(planes, origin).hits {
+        is_covered(match_of(hit, done), found.hits)
+      }
+    }
+
     findings = query.scan(planes, origin)
     found.hits = merged(found.hits, findings.hits, example)
     found.tally.add(findings.tally)
@@ -27,10 +59,24 @@ pub fn scan_for_all(queries: [Query], planes: Planes, origin: Size) -> Matches {
 
 // Adds one more example's hits. It only takes a window from an earlier example by being closer.
 fn merged(earlier: [Match], hits: [Hit], example: Size) -> List<Match> {
+  proved require every hit in earlier { hit.example < example }
+  claim every hit in result {
+    earlier.has(hit) or (hit.example == example and hits.has(hit.hit()))
+  }
+
+  claim every hit in earlier { is_covered(hit, result) }
+  claim every hit in hits { is_covered(match_of(hit, example), result) }
+
   var kept = List<Match>(), next: Size = 0
   kept.reserve_exact(max(earlier.size, hits.size))
-  for hit in hits {
+  for at, hit in hits {
+    invariant every done in 0..next { is_covered(earlier[done], kept) }
+    invariant every done in 0..at { is_covered(match_of(hits[done], example), kept) }
+
     while next < earlier.size and earlier[next].start < hit.start {
+      invariant every done in 0..next { is_covered(earlier[done], kept) }
+      invariant every done in 0..at { is_covered(match_of(hits[done], example), kept) }
+
       kept.push(earlier[next])
       next += 1
     }

@@ -3,7 +3,7 @@
 // The closest hit is a stroke, or the earliest of the closest. It rules out the hits that overlap
 // it, and the same is done with those that are left. That rule looks at a whole session, but it's
 // followed here as the hits arrive, in bounded memory.
-import ./closest { Match }
+import ./closest { Match, is_covered }
 import ./distance { max_distance }
 import ./sums { Length }
 
@@ -69,6 +69,44 @@ pub proof fn strokes_are_fixed(
 
   if theirs.find_where(other => stands_for(other, stroke, length)) is some(at) {
     if theirs[at] != stroke { strokes_are_fixed(hits, length, theirs, ours, theirs[at]) }
+  }
+}
+
+// Collapsing only each window's closest hit gives the strokes of all the examples' hits.
+pub proof fn closest_are_enough(hits: [Match], kept: [Match], strokes: [Match], length: Int) {
+  require every hit in kept { hits.has(hit) }, every hit in hits { is_covered(hit, kept) }
+  require are_strokes_of(strokes, kept, length)
+  claim are_strokes_of(strokes, hits, length)
+}
+
+// Whether one of the hits has this one's start and distance, for any example.
+spec fn has_like(hits: [Match], hit: Match) -> Bool {
+  any other in hits { other.start == hit.start and other.distance == hit.distance }
+}
+
+// Reordering the examples renumbers the hits, and that changes no stroke's start or distance.
+pub proof fn order_is_ignored(
+  hits: [Match],
+  renumbered: [Match],
+  length: Int,
+  ours: [Match],
+  theirs: [Match],
+  stroke: Match,
+) {
+  require every hit in hits { has_like(renumbered, hit) }
+  require every hit in renumbered { has_like(hits, hit) }
+  require are_strokes_of(ours, hits, length), are_strokes_of(theirs, renumbered, length)
+  require ours.has(stroke)
+  decreases (stroke.distance, stroke.start)
+  claim has_like(theirs, stroke)
+
+  if renumbered.find_where(hit => hit.start == stroke.start and hit.distance == stroke.distance)
+      is some(like) {
+    if theirs.find_where(other => stands_for(other, renumbered[like], length)) is some(at) {
+      if (theirs[at].distance, theirs[at].start) < (stroke.distance, stroke.start) {
+        order_is_ignored(renumbered, hits, length, theirs, ours, theirs[at])
+      }
+    }
   }
 }
 

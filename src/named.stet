@@ -37,6 +37,10 @@ fn is_name(text: Str) -> Bool {
 pub data Names { distinct: List<Text>, by_example: List<Size> }
 
 pub fn Names.of(examples: [NamedExample]) -> Names {
+  claim result.by_example.size == examples.size
+  claim every at, example in examples { result.distinct.get(result.by_example[at]) == example.name }
+  claim every name in result.distinct { result.distinct.count(other => other == name) == 1 }
+
   var names = Names { distinct: [], by_example: [] }
   for example in examples {
     names.by_example.push(names.distinct.find(example.name) else names.distinct.size)

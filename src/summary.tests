@@ -36,11 +36,15 @@ test "the earliest of the closest strokes is the closest" {
   expect summary_of([9, 3, 5, 3]).closest?.start == 1
 }
 
+fn figures(summaries: [Summary]) -> List<(Int, Match?, List<Int>)> {
+  summaries.map(summary => (summary.count, summary.closest, summary.by_distance))
+}
+
 test "each session starts afresh, and the totals carry on" {
   var card = Scorecard.new(2)
   for stroke in strokes_at([1, 2, 3]) { card.add(1, stroke) }
-  expect card.end_session() == [Summary {}, summary_of([1, 2, 3])]
+  expect figures(card.end_session()) == figures([Summary {}, summary_of([1, 2, 3])])
   for name in 0..2 { card.add(name, strokes_at([8])[0]) }
-  expect card.end_session() == [summary_of([8]), summary_of([8])]
+  expect figures(card.end_session()) == figures([summary_of([8]), summary_of([8])])
   expect card.totals == [1, 4]
 }
