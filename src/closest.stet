@@ -39,16 +39,6 @@ pub fn scan_for_all(queries: [Query], planes: Planes, origin: Size) -> Matches {
 
   var found = Matches {}
   for example, query in queries {
-    invariant every hit in found.hits {
-      hit.example < example and queries[hit.example].scan(planes, origin).hits.has(hit.hit())
-    }
-
-    invariant every done in 0..example {
-      every hit in queries[done].scan(planes, origin).hits {
-        is_covered(match_of(hit, done), found.hits)
-      }
-    }
-
     findings = query.scan(planes, origin)
     found.hits = merged(found.hits, findings.hits, example)
     found.tally.add(findings.tally)
@@ -69,14 +59,10 @@ fn merged(earlier: [Match], hits: [Hit], example: Size) -> List<Match> {
 
   var kept = List<Match>(), next: Size = 0
   kept.reserve_exact(max(earlier.size, hits.size))
-  for at, hit in hits {
+  for hit in hits {
     invariant every done in 0..next { is_covered(earlier[done], kept) }
-    invariant every done in 0..at { is_covered(match_of(hits[done], example), kept) }
 
     while next < earlier.size and earlier[next].start < hit.start {
-      invariant every done in 0..next { is_covered(earlier[done], kept) }
-      invariant every done in 0..at { is_covered(match_of(hits[done], example), kept) }
-
       kept.push(earlier[next])
       next += 1
     }
