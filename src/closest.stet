@@ -58,7 +58,7 @@ fn merged(earlier: [Match], hits: [Hit], example: Size) -> List<Match> {
   claim every hit in hits { is_covered(match_of(hit, example), result) }
 
   var kept = List<Match>(), next: Size = 0
-  kept.reserve_exact(max(earlier.size, hits.size))
+  kept.reserve_exact(earlier.size + hits.size)
   for hit in hits {
     invariant every done in 0..next { is_covered(earlier[done], kept) }
 
