@@ -8,8 +8,9 @@ strokes match too.
     tmp/main sessions practice.rkt
     tmp/main swings practice.rkt --session 1     # what was played, to pick an example from
     tmp/main search practice.rkt --session 1 --at 0:22.60
+    tmp/main classify practice.rkt backhand=1@0:22.60 slice=1@0:04.08
 
-That example is a backhand, and the search lists all of the archive's backhands and nothing else:
+The search's example is a backhand, and it lists all of the archive's backhands and nothing else:
 
     session  date               time  distance
           1  2021-01-04      0:22.60     0.000
@@ -58,6 +59,39 @@ and 15 MB on the ten years, and the loosest threshold 35 s and 25 MB. With only 
 about twice as long. Warping costs the length times the band, so a minute-long example can take a
 minute and 20 MB on ten million samples, and far longer with a wide band.
 
+## Sorting strokes by example
+`classify` takes 1 to 20 examples, each `NAME=SESSION@TIME`, and lists each stroke once, under its
+closest example. A name is 1 to 20 ASCII letters, digits and hyphens, beginning with a letter, and
+case matters. Examples may share a name, and their strokes then count together. `--length`, `--band`,
+`--threshold` and `--exhaustive` work as in `search`, for every example.
+
+    tmp/main classify practice.rkt backhand=1@0:22.60 slice=1@0:04.08 --threshold 0.8
+
+    session  date               time  distance  name
+          1  2021-01-04      0:04.08     0.000  slice
+          1  2021-01-04      0:11.23     0.259  slice
+    ...
+
+    backhand: 6,161 strokes
+    slice: 4,699 strokes
+
+The table of stages and the last line follow, as in a search. The table counts a window once for each
+example. Of hits that overlap, the stroke is the closest, then the earliest, then the one whose
+example was given first.
+
+`--by-session` replaces the list with a line for each session and name. It has the number of strokes,
+their median distance (the lower of two middle ones), and the distance and time of the closest:
+
+    session  date        strokes  median  closest         time  name
+          1  2021-01-04       31   0.176    0.000      0:22.60  backhand
+          1  2021-01-04       25   0.259    0.000      0:04.08  slice
+          2  2021-01-12       34   0.179    0.108      0:18.46  backhand
+
+The archive is read once, but each example still goes through every stage. On the ten years, five
+examples take about 7 s, where their five searches take 8 s. At threshold 0.8 reading is a small part
+of the work, and both take about 46 s. Memory rises over the first seconds of a run, and levels off
+at about 16 MB, or 25 MB at 0.8.
+
 ## How it works
 The racket has six channels, sampled 100 times a second (src/motion.stet), and stored in blocks with
 checksums (src/layout.stet). Each core takes four minutes of a session at a time (src/search.stet).
@@ -74,7 +108,9 @@ and bounds are exact. Windows go through the stages sixteen at a time, in the la
    envelope, which every hit would pass, and a near miss is warped again, more slowly
    (src/warp.stet).
 
-Of hits that overlap, the closest is the stroke (src/collapse.stet).
+With several examples, a piece is scanned for each, and a window keeps only its closest
+(src/closest.stet). Of hits that overlap, the closest is the stroke (src/collapse.stet). A session's
+medians come from a count of its strokes at each distance (src/summary.stet).
 
 `generate` simulates stretches of a session on several cores at once (src/practice.stet). It makes
 the same random draws as one generator would (src/draws.stet), so a seed always gives the same file.
@@ -102,6 +138,14 @@ are in src/proofs/.
 - Collapsing a session's hits gives strokes that are real hits, in order, and never overlap, wherever
   the pieces were cut. Every hit overlaps a stroke that's closer, or as close and no later, and only
   one set of strokes does that. At most 2,001 hits are held meanwhile.
+- **A stroke goes under its closest example,** or the first of those that tie. Each hit that's kept
+  is one that its example's own scan finds, and every hit that's dropped loses to a kept one for the
+  same window (`scan_for_all`). Collapsing those gives the strokes of all the examples' hits
+  (`closest_are_enough`), and renumbering the examples changes no stroke's time or distance
+  (`order_is_ignored`). That the search joins these steps rightly is only tested.
+- A session's count, median and closest stroke are those of the strokes that were added for that
+  name, and a total is the sum of the sessions' counts. Each example leads to its own name, and no
+  name appears twice. That each stroke is added once, and how the lines are printed, is only tested.
 - No bytes can make the checks of a header or a block panic, and a block only passes if its checksum
   matches. That the checksum covers the whole block, and that a search checks every block and
   unpacks its readings rightly, is only tested.
@@ -129,6 +173,10 @@ are in src/proofs/.
 - `generate` refuses a file that isn't an archive or can't be read, and writes nothing. Links, pipes,
   devices and a 100 GB file are tried on the built program (test/replace.sh).
 - A search that meets a damaged block lists the strokes before it, however the work is divided.
+  `classify --by-session` prints just the sessions before it.
+- `classify` reads and refuses examples as it should, gives the plain version's strokes, and with one
+  example gives those of `search`. Its session lines and totals agree with its list, and its stages
+  with the separate searches'. The built program is compared with what was played (test/classify.sh).
 
 Time and memory were measured by hand. The scripts in slow/ repeat the checks on ten million samples
 and on the longest session.
