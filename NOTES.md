@@ -1,16 +1,16 @@
 # Notes
 
 ## Open questions
-- At a damaged block, should `classify` list a stroke that's still waiting on a damaged window, if no
-  such window could change it? A stroke at distance 0 just before the block is one. `search` leaves
-  those out, and one example has to find just what `search` finds, so `classify` leaves them out too.
+- Should an `--apart` that's shorter than `--length` list strokes that overlap? Read alone, its ticket
+  would: at `--length 1.2 --apart 0.1`, one swing could get several lines. Rule 2 forbids that, and
+  the ticket doesn't lift it. So such a value is accepted, and gives the same report as no `--apart`.
 
 ## Rules that must always hold
 1. The shortcuts never cost me a match. I get the same strokes, at the same distances, as if every
    window had been warped in full against every example.
-2. Each stroke is listed once. No two listed strokes overlap, and a hit is only left out because it
-   overlaps a listed stroke that's closer, or as close and earlier, or the same window and as close
-   to an example that was given earlier.
+2. Each stroke is listed once. No two listed strokes overlap, and no two of a session are less than
+   `--apart` apart. A hit is only left out because it's that near a listed stroke that's closer, or
+   as close and earlier, or the same window and as close to an example that was given earlier.
 3. I get the same report however many threads run, and however the recording is cut into pieces.
 4. A stroke at the end of the longest recording is judged exactly as it would be at the start.
 5. A racket that's lying still never matches anything, at any threshold.
@@ -26,10 +26,11 @@
     example finds just what `search` finds.
 
 ## Other rules
-- Of several overlapping hits, the stroke is the closest one, at the three decimal places that the
-  report shows, and the earliest if they tie. It rules out the hits that overlap it, and the same is
-  done with those that are left. A hit that was ruled out rules out nothing itself, so two strokes in
-  quick succession are both listed.
+- Two hits of a session are too near if they overlap, or their times are less than `--apart` apart.
+  The closest hit is a stroke, at the three decimal places that the report shows, and the earliest if
+  they tie. It rules out the hits that are too near it, and the same is done with those that are
+  left. A hit that was ruled out rules out nothing itself, so two strokes in quick succession are
+  both listed.
 - In `classify` a hit is a window and an example. All the examples' hits collapse together, whatever
   their names, and a tie in both distance and time goes to the example given first.
 - Each channel has its own mean taken away, but all six share one scale. Scaling each separately
@@ -48,12 +49,14 @@
 - The band is rounded down to whole samples.
 - An example that's motionless, or runs past either end of its session, is refused.
 - The example is listed among the matches, at distance 0, unless an earlier stroke at distance 0
-  overlaps it.
+  is too near it.
 - A window is counted at the first stage that rules it out. "Abandoned early" means before its last
   sample.
 - Strokes are printed as they're found. If a block is damaged, the search stops there with exit code
   1, and prints no table of stages. It lists the strokes before the block, apart from any that are
   still waiting on a window that runs into it. `sessions` checks only the header and the file's size.
+- A stroke waits on every later window that's too near it, even if the stroke is at distance 0. It
+  also waits while a chain of ever closer hits, each too near the last, leads to one that's waiting.
 - At a damaged block, `classify` lists strokes as `search` does, and prints no totals. With
   `--by-session` it prints every session before the damaged one, and nothing of that one.
 - `classify` checks the form and the number of its examples before it opens the archive, and quotes
