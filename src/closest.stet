@@ -1,6 +1,6 @@
 // Scans some samples for several examples, and keeps the closest example for each window.
 //
-// All the examples are one length, so a window's hits overlap each other and the same other hits.
+// All the examples are one length, so a window's hits are near each other and the same other hits.
 // Only the closest of them can be a stroke. Dropping the rest here, on every core, leaves the
 // collapse at most one hit for each window, however many examples there are.
 import ./distance { Distance }

@@ -1,18 +1,19 @@
 // Collapses the hits of one session into strokes.
 //
-// The closest hit is a stroke, or the earliest of the closest. It rules out the hits that overlap
-// it, and the same is done with those that are left. That rule looks at a whole session, but it's
-// followed here as the hits arrive, in bounded memory.
+// The closest hit is a stroke, or the earliest of the closest. It rules out the hits that are near
+// it, which start less than `spacing` samples from it, and the same is done with those that are
+// left. That rule looks at a whole session, but it's followed here as the hits arrive, in bounded
+// memory.
 import ./closest { Match, is_covered }
 import ./distance { max_distance }
 import ./sums { Length }
 
-// `pending` has the hits that may yet turn out to be strokes. Each overlaps the one before it and
+// `pending` has the hits that may yet turn out to be strokes. Each is near the one before it and
 // is closer, so which of them are strokes depends on where that chain ends. A hit that's no closer
-// than the chain's last, and overlaps it, can be dropped at once: either that last hit becomes a
+// than the chain's last, and is near it, can be dropped at once: either that last hit becomes a
 // stroke, or a later stroke rules out both.
 pub type Collapser {
-  pub readonly length: Length,
+  pub readonly spacing: Length,
   pub readonly pending: List<Match> = [],
   pub readonly next_start: Int = 0,  // No hit may start before this.
   pub readonly hits: ProofOnly<List<Match>> = proof_only([]),
@@ -24,59 +25,59 @@ pub type Collapser {
     hit.distance <= max_distance - at and hit.start < @next_start
   }
 
-  // The strokes are real hits, in order, and no two of them overlap.
+  // The strokes are real hits, in order, and no two of them are near each other.
   claim every stroke in @strokes { @hits.has(stroke) }
-  claim are_apart(@strokes, @length)
+  claim are_apart(@strokes, @spacing)
   claim every hit in @pending { @hits.has(hit) }
   claim every stroke in @strokes {
-    stroke.start + @length <= @next_start
-      and @pending.all(hit => stroke.start + @length <= hit.start)
+    stroke.start + @spacing <= @next_start
+      and @pending.all(hit => stroke.start + @spacing <= hit.start)
   }
 
   // No hit is lost.
   claim every hit in @hits {
-    (any stroke in @strokes { stands_for(stroke, hit, @length) })
-      or (any held in @pending { held.start <= hit.start and stands_for(held, hit, @length) })
+    (any stroke in @strokes { stands_for(stroke, hit, @spacing) })
+      or (any held in @pending { held.start <= hit.start and stands_for(held, hit, @spacing) })
   }
 
-// Whether the stroke overlaps the hit, and comes no later by distance, then start, then example.
-spec fn stands_for(stroke: Match, hit: Match, length: Int) -> Bool {
-  (stroke.start - hit.start).abs() < length
+// Whether the stroke is near the hit, and comes no later by distance, then start, then example.
+spec fn stands_for(stroke: Match, hit: Match, spacing: Int) -> Bool {
+  (stroke.start - hit.start).abs() < spacing
     and (stroke.distance, stroke.start, stroke.example) <= (hit.distance, hit.start, hit.example)
 }
 
 // The whole rule, for one session's hits.
-pub spec fn are_strokes_of(strokes: [Match], hits: [Match], length: Int) -> Bool {
+pub spec fn are_strokes_of(strokes: [Match], hits: [Match], spacing: Int) -> Bool {
   (every stroke in strokes { hits.has(stroke) })
-    and are_apart(strokes, length)
+    and are_apart(strokes, spacing)
     and every hit in hits {
-      any stroke in strokes { stands_for(stroke, hit, length) }
+      any stroke in strokes { stands_for(stroke, hit, spacing) }
     }
 }
 
 // The rule leaves no choice: a stroke in one answer is in any other.
 pub proof fn strokes_are_fixed(
   hits: [Match],
-  length: Int,
+  spacing: Int,
   ours: [Match],
   theirs: [Match],
   stroke: Match,
 ) {
-  require are_strokes_of(ours, hits, length), are_strokes_of(theirs, hits, length)
+  require are_strokes_of(ours, hits, spacing), are_strokes_of(theirs, hits, spacing)
   require ours.has(stroke)
   decreases (stroke.distance, stroke.start, stroke.example)
   claim theirs.has(stroke)
 
-  if theirs.find_where(other => stands_for(other, stroke, length)) is some(at) {
-    if theirs[at] != stroke { strokes_are_fixed(hits, length, theirs, ours, theirs[at]) }
+  if theirs.find_where(other => stands_for(other, stroke, spacing)) is some(at) {
+    if theirs[at] != stroke { strokes_are_fixed(hits, spacing, theirs, ours, theirs[at]) }
   }
 }
 
 // Collapsing only each window's closest hit gives the strokes of all the examples' hits.
-pub proof fn closest_are_enough(hits: [Match], kept: [Match], strokes: [Match], length: Int) {
+pub proof fn closest_are_enough(hits: [Match], kept: [Match], strokes: [Match], spacing: Int) {
   require every hit in kept { hits.has(hit) }, every hit in hits { is_covered(hit, kept) }
-  require are_strokes_of(strokes, kept, length)
-  claim are_strokes_of(strokes, hits, length)
+  require are_strokes_of(strokes, kept, spacing)
+  claim are_strokes_of(strokes, hits, spacing)
 }
 
 // Whether one of the hits has this one's start and distance, for any example.
@@ -88,31 +89,31 @@ spec fn has_like(hits: [Match], hit: Match) -> Bool {
 pub proof fn order_is_ignored(
   hits: [Match],
   renumbered: [Match],
-  length: Int,
+  spacing: Int,
   ours: [Match],
   theirs: [Match],
   stroke: Match,
 ) {
   require every hit in hits { has_like(renumbered, hit) }
   require every hit in renumbered { has_like(hits, hit) }
-  require are_strokes_of(ours, hits, length), are_strokes_of(theirs, renumbered, length)
+  require are_strokes_of(ours, hits, spacing), are_strokes_of(theirs, renumbered, spacing)
   require ours.has(stroke)
   decreases (stroke.distance, stroke.start)
   claim has_like(theirs, stroke)
 
   if renumbered.find_where(hit => hit.start == stroke.start and hit.distance == stroke.distance)
       is some(like) {
-    if theirs.find_where(other => stands_for(other, renumbered[like], length)) is some(at) {
+    if theirs.find_where(other => stands_for(other, renumbered[like], spacing)) is some(at) {
       if (theirs[at].distance, theirs[at].start) < (stroke.distance, stroke.start) {
-        order_is_ignored(renumbered, hits, length, theirs, ours, theirs[at])
+        order_is_ignored(renumbered, hits, spacing, theirs, ours, theirs[at])
       }
     }
   }
 }
 
-spec fn are_apart(strokes: [Match], length: Int) -> Bool {
+spec fn are_apart(strokes: [Match], spacing: Int) -> Bool {
   every i in 0..strokes.size {
-    every j in i + 1..strokes.size { strokes[i].start + length <= strokes[j].start }
+    every j in i + 1..strokes.size { strokes[i].start + spacing <= strokes[j].start }
   }
 }
 
@@ -124,7 +125,7 @@ spec fn is_chain(hits: [Match]) -> Bool {
   }
 }
 
-pub fn Collapser.new(length: Length) -> Collapser { Collapser { length } }
+pub fn Collapser.new(spacing: Length) -> Collapser { Collapser { spacing } }
 
 // Notes that no more hits start before `start`, and returns the strokes that this settles.
 pub fn Collapser.advance(edit self, start: Int) -> List<Match> {
@@ -132,12 +133,12 @@ pub fn Collapser.advance(edit self, start: Int) -> List<Match> {
   claim @hits == old @hits, @next_start == start
   claim @strokes == old @strokes + result
 
-  // Hits are only held back while one that's still to come could overlap the closest of them.
-  claim if @pending.last() is some(closest) { start < closest.start + @length }
+  // Hits are only held back while one that's still to come could be near the closest of them.
+  claim if @pending.last() is some(closest) { start < closest.start + @spacing }
 
   var settled = List<Match>()
-  if @pending.last() is some(closest) and start >= closest.start + @length {
-    settled = settle(@pending, @length)
+  if @pending.last() is some(closest) and start >= closest.start + @spacing {
+    settled = settle(@pending, @spacing)
     @pending.clear()
   }
 
@@ -162,19 +163,19 @@ pub fn Collapser.add(edit self, hit: Match) -> List<Match> {
 
 // Returns the session's last strokes.
 pub fn Collapser.finish(self) -> List<Match> {
-  claim are_strokes_of(@strokes + result, @hits, @length)
+  claim are_strokes_of(@strokes + result, @hits, @spacing)
 
-  settle(@pending, @length)
+  settle(@pending, @spacing)
 }
 
 // The chain's last hit is its closest, so working backward takes them from the closest down.
-fn settle(chain: [Match], length: Length) -> List<Match> {
+fn settle(chain: [Match], spacing: Length) -> List<Match> {
   proved require is_chain(chain)
   claim every stroke in result { chain.has(stroke) }
-  claim are_apart(result, length)
+  claim are_apart(result, spacing)
   claim every hit in chain {
     any stroke in result {
-      hit.start <= stroke.start and stands_for(stroke, hit, length)
+      hit.start <= stroke.start and stands_for(stroke, hit, spacing)
     }
   }
 
@@ -182,7 +183,7 @@ fn settle(chain: [Match], length: Length) -> List<Match> {
   for at, hit in reverse chain {
     invariant every stroke in strokes { chain[at..].has(stroke) }
 
-    if strokes.first() is some(next) and hit.start + length > next.start { continue }
+    if strokes.first() is some(next) and hit.start + spacing > next.start { continue }
     strokes.insert(0, hit)
   }
 

@@ -4,8 +4,8 @@ import ./plain
 // Small numbers, so that hits often overlap and tie.
 type Small = Int where 1 <= it <= 6
 
-fn collapsed(hits: [(Int, Int)], length: Length) -> List<(Int, Int)> {
-  var collapser = Collapser.new(length), strokes = List<Match>()
+fn collapsed(hits: [(Int, Int)], spacing: Length) -> List<(Int, Int)> {
+  var collapser = Collapser.new(spacing), strokes = List<Match>()
   for (start, distance) in hits {
     hit = Match { start: Size(start), distance: Distance(distance), example: 0 }
     strokes.append(collapser.add(hit))
@@ -28,12 +28,12 @@ test "the strokes are those from taking the closest hit first" (
 }
 
 test "every pattern of seven windows follows the rule" {
-  length = each(2, 3, 4)
+  spacing = each(2, 3, 4)
   for pattern in 0..4.pow(7) {
     // A window whose digit is 0 isn't a hit.
     hits =
       List.filled_by(7, start => (Int(start), pattern / 4.pow(start) % 4)).filter(hit => hit.1 > 0)
-    expect collapsed(hits, length) == plain.strokes(hits, length)
+    expect collapsed(hits, spacing) == plain.strokes(hits, spacing)
   }
 }
 

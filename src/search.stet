@@ -136,7 +136,7 @@ fn scan_piece(stored: Archive, queries: Queries, piece: Piece) -> Matches {
 fn settled_by(edit collapser: Collapser, hits: [Match], piece: Piece) -> List<Match> {
   // Wherever its pieces were cut, a session's strokes are those of all of its hits.
   claim if piece.ends_session {
-    are_strokes_of(old collapser.strokes + result, old collapser.hits + hits, collapser.length)
+    are_strokes_of(old collapser.strokes + result, old collapser.hits + hits, collapser.spacing)
       and collapser.hits == []
       and collapser.strokes == []
   } else {
@@ -144,7 +144,7 @@ fn settled_by(edit collapser: Collapser, hits: [Match], piece: Piece) -> List<Ma
       and collapser.strokes == old collapser.strokes + result
   }
 
-  claim collapser.length == old collapser.length
+  claim collapser.spacing == old collapser.spacing
 
   var strokes = List<Match>()
   for at, hit in hits {
@@ -156,7 +156,7 @@ fn settled_by(edit collapser: Collapser, hits: [Match], piece: Piece) -> List<Ma
 
   if piece.ends_session {
     strokes.append(collapser.finish())
-    collapser = Collapser.new(collapser.length)
+    collapser = Collapser.new(collapser.spacing)
   } else {
     strokes.append(collapser.advance(piece.to))
   }
