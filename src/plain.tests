@@ -145,25 +145,38 @@ pub fn real_distance(window: [Sample], example: [Sample], band: Int) -> F64 {
   best[a.size][a.size].sqrt()
 }
 
+// Whether the windows at two starts share no sample, and their middles are far enough apart.
+fn are_clear(first: Int, second: Int, length: Int, apart: Int?) -> Bool {
+  if max(first, second) < min(first, second) + length { return false }
+  least = apart else return true
+  ((first + length / 2) - (second + length / 2)).abs() >= least
+}
+
 // Takes the closest hit that's left, again and again. Each is a start and a distance.
-pub fn strokes(all_hits: [(Int, Int)], length: Int) -> List<(Int, Int)> {
+pub fn strokes(all_hits: [(Int, Int)], length: Int, apart: Int? = none) -> List<(Int, Int)> {
   var chosen = List<(Int, Int)>()
   for (start, distance) in all_hits.sorted_by(hit => (hit.1, hit.0)) {
-    if chosen.all(stroke => (stroke.0 - start).abs() >= length) { chosen.push((start, distance)) }
+    if chosen.all(stroke => are_clear(stroke.0, start, length, apart)) {
+      chosen.push((start, distance))
+    }
   }
 
   chosen.sorted()
 }
 
 // The same for each example's hits, all together. A stroke also has its example's position.
-pub fn classified(by_example: [List<(Int, Int)>], length: Int) -> List<(Int, Int, Int)> {
+pub fn classified(
+  by_example: [List<(Int, Int)>],
+  length: Int,
+  apart: Int? = none,
+) -> List<(Int, Int, Int)> {
   var ranked = List<(Int, Int, Int)>(), chosen = List<(Int, Int, Int)>()
   for example, found in by_example {
     for (start, distance) in found { ranked.push((distance, start, example)) }
   }
 
   for (distance, start, example) in ranked.sorted() {
-    if chosen.all(stroke => (stroke.0 - start).abs() >= length) {
+    if chosen.all(stroke => are_clear(stroke.0, start, length, apart)) {
       chosen.push((start, distance, example))
     }
   }

@@ -8,6 +8,7 @@ import ./closest { Match, Matches, scan_for_all }
 import ./collapse { Collapser, are_strokes_of }
 import ./motion { block_samples }
 import ./scan { Query, Tally }
+import ./sums { Length }
 
 // One for each example.
 pub type Queries = List<Query> where it.size > 0 and it.all(query => query.length == it[0].length)
@@ -70,6 +71,10 @@ pub data Stroke { session: Size, hit: Match }
 
 pub data Outcome<S> { listing: S, tally: Tally, strokes: Int }
 
+// Returns the fewest samples from one stroke to the next. Strokes never overlap, however small
+// `apart` is.
+fn spacing(length: Length, apart: Length?) -> Length { max(length, apart else length) }
+
 // Passes each stroke to `list` as soon as it's settled, in order of session and time, and each
 // session to `end_session` once it has no more. At a damaged block it fails, once it has passed on
 // the strokes that the windows before that block settle. That block's session never ends.
@@ -80,6 +85,7 @@ pub fn search<S: Owned>(
   list: concurrent fn(edit S, Stroke),
   end_session: concurrent fn(edit S, Size),
   piece_size: PieceSize = usual_piece_size,
+  apart: Length? = none,
 ) -> Outcome<S> {
   length = queries[0].length
 
@@ -90,7 +96,7 @@ pub fn search<S: Owned>(
     Pieces { window_counts, size: piece_size },
     Pieces.next,
     :in_order,
-    (Outcome { listing, tally: Tally.new(), strokes: 0 }, Collapser.new(length)),
+    (Outcome { listing, tally: Tally.new(), strokes: 0 }, Collapser.new(spacing(length, apart))),
     piece => scan_until_damage(stored, queries, piece),
     (edit state, take scanned) => {
       Scanned { piece, findings, damage } = take scanned

@@ -65,6 +65,7 @@ fn outcome_of_all(
   threshold: Distance,
   piece_size: PieceSize,
   method: Method = :pruned,
+  apart: Length? = none,
 ) -> Outcome<List<(Int, Int, Int, Int)>> {
   queries = examples.map(example => {
     Query.new(Planes.of(example), Tolerance { band: 2, threshold }, method)
@@ -80,6 +81,7 @@ fn outcome_of_all(
     },
     (edit _, _) => {},
     piece_size,
+    apart,
   )
 }
 
@@ -116,6 +118,50 @@ test "several examples' strokes are the plain version's, however the work is div
   }
 
   expect whole.tally == separate
+}
+
+// The examples have 8 samples, and a session has 6,000.
+test "strokes that are kept apart are the plain version's, however the work is divided" {
+  set_time_limit(120s)
+  sessions = [busy_minute(1), busy_minute(2)]
+  (stored, examples) = (archive_of(sessions), rivals(sessions[0]))
+  threshold = each(900, 2000)
+  hits =
+    sessions.map(samples => examples.map(example => plain.hits(samples, example, 2, threshold)))
+  usual = outcome_of_all(stored, examples, threshold, 6000)
+
+  for apart in [2, 7, 8, 9, 45, 1001, 6000].map(samples => Length(samples)) {
+    var expected = List<(Int, Int, Int, Int)>()
+    for session, by_example in hits {
+      for (start, distance, example) in plain.classified(by_example, 8, apart) {
+        expected.push((session, start, distance, example))
+      }
+    }
+
+    whole = outcome_of_all(stored, examples, threshold, 6000, apart: apart)
+    expect whole.listing == expected and whole.strokes == expected.size
+    expect whole.tally == usual.tally and (whole == usual) == (apart <= 8)
+    expect outcome_of_all(stored, examples, threshold, 6000, :exhaustive, apart).listing == expected
+    for piece_size in [37, 1000] {
+      expect outcome_of_all(stored, examples, threshold, PieceSize(piece_size), apart: apart)
+        == whole
+    }
+  }
+}
+
+// A session whose racket is still, but for a copy of the example at each start.
+fn with_copies(example: [Sample], starts: [Int], minutes: Int) -> List<Sample> {
+  var samples = List<Sample>.filled(minutes * 6000, [0; 6])
+  for start in starts { samples[start..start + example.size].copy_from(example) }
+  samples
+}
+
+test "a stroke rules out hits in its own session that are less than a minute away" {
+  example = recording([], 1)
+  starts: List<List<Int>> = [[0, 6000], [0, 5999, 11_988], [0]]
+  stored = archive_of(starts.map(at => with_copies(example, at, 2)))
+  expect outcome_of_all(stored, [example], 300, 1000, apart: 6000).listing
+    == [(0, 0, 0, 0), (0, 6000, 0, 0), (1, 0, 0, 0), (1, 11_988, 0, 0), (2, 0, 0, 0)]
 }
 
 test "reordering the examples changes no stroke's time or distance" {
@@ -158,13 +204,14 @@ test "wherever the damage is, a search lists what it can't have changed" with Li
   set_time_limit(120s)
   (samples, length, threshold) = (busy_minute(1), 8, each(500, 2000))
   hits = plain.hits(samples, samples[..length], 2, threshold)
-  strokes = plain.strokes(hits, length)
+  (apart, reach) = each((none, 8), (some(Length(3)), 8), (some(Length(45)), 45))
+  strokes = plain.strokes(hits, length, apart)
   query = Query.new(Planes.of(samples[..length]), Tolerance { band: 2, threshold })
     else panic("the example has to move")
 
-  // These beat every hit that they overlap, so only the windows that overlap them matter.
+  // These beat every hit within their reach, so only the windows within it matter.
   unrivalled = strokes.filter(((start, distance)) => {
-    hits.all(hit => (hit.0 - start).abs() >= length or (distance, start) <= (hit.1, hit.0))
+    hits.all(hit => (hit.0 - start).abs() >= reach or (distance, start) <= (hit.1, hit.0))
   })
 
   expect unrivalled.size > 20
@@ -186,6 +233,7 @@ test "wherever the damage is, a search lists what it can't have changed" with Li
         (edit _, stroke) => { Listed.add(stroke.hit.start, stroke.hit.distance) },
         (edit _, _) => {},
         PieceSize(piece_size),
+        apart,
       ) catch Damage(damage) {
         reported = damage
       }
@@ -197,9 +245,34 @@ test "wherever the damage is, a search lists what it can't have changed" with Li
     expect listings.all(listing => listing == listings[0])
     expect listings[0] == strokes.first_items(listings[0].size)
     for (start, distance) in unrivalled {
-      expect listings[0].has((start, distance)) == (start + 2 * length - 1 <= damage_start)
+      expect listings[0].has((start, distance)) == (start + reach + length - 1 <= damage_start)
     }
   }
+}
+
+// The last block is damaged. The example has 12 samples, so the window at 10,989 is the first to
+// run into it.
+test "a stroke at distance 0 waits on a damaged window that's too near" with Listed = Strokes {} {
+  example = recording([], 1)
+  query = Query.new(Planes.of(example), Tolerance { band: 2, threshold: 0 })
+    else panic("the example has to move")
+  (apart, reach) =
+    each((none, 12), (some(Length(2)), 12), (some(Length(13)), 13), (some(Length(6000)), 6000))
+  (gap, piece_size) = (each(reach - 1, reach), each(37, 1000, 12_000))
+  _ = archive_of([with_copies(example, [10_989 - gap], 2)])
+  edit bytes = Fs.files.get("a") else panic("the archive was saved")
+  bytes[bytes.size - 1] ^= 1
+
+  expect search(
+    Archive.open("a"),
+    [query],
+    (),
+    (edit _, stroke) => Listed.add(stroke.hit.start, stroke.hit.distance),
+    (edit _, _) => {},
+    PieceSize(piece_size),
+    apart,
+  ) fails Damage.bad_block(0, 11_000)
+  expect Listed.found == if gap == reach { [(10_989 - gap, 0)] } else { [] }
 }
 
 // A session's end is noted as a stroke that starts at -1.
