@@ -12,6 +12,7 @@ import ./request { Percent, Refusal, Request, Span, Threshold, Time }
 import ./scan { Query }
 import ./search { Queries, search }
 import ./summary { Scorecard }
+import ./sums { Length }
 
 // Finds every tennis stroke that resembles an example, in years of simulated racket motion.
 type Command =
@@ -46,6 +47,7 @@ data Matching {
   length: Span = 1.2,          // how long the example lasts
   band: Percent = 10,          // how far a stroke may run ahead or behind, as a share of the length
   threshold: Threshold = 0.4,  // the greatest distance to list, from 0 to 2
+  apart: Span?,                // the least time between strokes, 0.02 to 60; they never overlap
   exhaustive: Bool,            // warp every window in full, which only takes longer
 }
 
@@ -54,7 +56,10 @@ Command is cli.Cli
 Search is cli.Cli { at as "--at TIME" }
 
 Matching is cli.Cli {
-  length as "--length SECONDS", band as "--band PERCENT", threshold as "--threshold DISTANCE"
+  length as "--length SECONDS",
+  band as "--band PERCENT",
+  threshold as "--threshold DISTANCE",
+  apart as "--apart SECONDS"
 }
 
 fn generate(path: Path, options: Generate) {
@@ -103,6 +108,8 @@ fn Matching.query(self, stored: Archive, session: Int, at: Time) -> Query {
   }.query(stored)
 }
 
+fn Matching.samples_apart(self) -> Length? { @apart.map(span => Length(span.units)) }
+
 fn list_strokes(stored: Archive, options: Search, matching: Matching) {
   query = matching.query(stored, options.session, options.at)
   Console.print(report.strokes_heading)
@@ -114,6 +121,7 @@ fn list_strokes(stored: Archive, options: Search, matching: Matching) {
       Console.print(report.stroke_line(stroke, stored.sessions, query.length))
     },
     (edit _, _) => {},
+    apart: matching.samples_apart(),
   )
 
   Console.print("\n{report.ending(outcome.tally, outcome.strokes, stored.sessions)}")
@@ -150,6 +158,7 @@ fn classify(stored: Archive, examples: [NamedExample], options: Classify, matchi
         Console.print(report.with_name(line, names.distinct[name]))
       }
     },
+    apart: matching.samples_apart(),
   )
 
   Console.print("")
