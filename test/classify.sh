@@ -43,6 +43,30 @@ done | removals > separate
 [ "$(wc -l < separate)" -eq 6 ]
 removals < report | cmp - separate
 
+# Short examples give some swings two lines. --apart keeps every stroke its distance, on any number
+# of threads and without pruning, and changes no removal but the overlaps.
+crowded() {
+  listing "$1" | tr -d . | awk '
+    { split($3, part, ":"); time = 6000 * part[1] + part[2] }
+    $1 == session && time - last < 150 { count++ }
+    { session = $1; last = time }
+    END { print count + 0 }'
+}
+short="$examples --length 0.3"
+classify $short > together
+classify $short --apart 1.5 > apart
+[ "$(crowded together)" -gt 0 ]
+[ "$(crowded apart)" -eq 0 ]
+for threads in 1 3 8; do
+  (export STET_CORES=$threads; classify $short --apart 1.5) | cmp - apart
+done
+listing apart > spaced
+[ -s spaced ]
+classify $short --apart 1.5 --exhaustive > exhaustive
+listing exhaustive | cmp - spaced
+removals < together > usual
+removals < apart | cmp - usual
+
 # Each swing that the simulator played is listed once within 0.25 s of its contact, under its kind.
 # A few other movements come within 0.8 of an example too, as a search shows, but none within 0.6.
 for session in $(seq "$sessions"); do
