@@ -7,6 +7,7 @@ import ./archive { Archive, Damage, samples_in }
 import ./closest { Match, Matches, scan_for_all }
 import ./collapse { Collapser, are_strokes_of }
 import ./motion { block_samples }
+import ./request { middle_of }
 import ./scan { Query, Tally }
 import ./sums { Length }
 
@@ -74,6 +75,30 @@ pub data Outcome<S> { listing: S, tally: Tally, strokes: Int }
 // Returns the fewest samples from one stroke to the next. Strokes never overlap, however small
 // `apart` is.
 fn spacing(length: Length, apart: Length?) -> Length { max(length, apart else length) }
+
+// Whether two hits share no sample, and the times that they're listed at are far enough apart.
+spec fn are_clear(first: Match, second: Match, length: Length, apart: Length?) -> Bool {
+  (first.start + length <= second.start or second.start + length <= first.start)
+    and if apart is some(least) {
+      (middle_of(first.start, length).sample - middle_of(second.start, length).sample).abs()
+        >= least
+    }
+}
+
+// A session's strokes are clear of each other, and a hit is only lost to one that's too near it and
+// at least as close.
+pub proof fn strokes_keep_apart(strokes: [Match], hits: [Match], length: Length, apart: Length?) {
+  require are_strokes_of(strokes, hits, spacing(length, apart))
+  claim every i in 0..strokes.size {
+    every j in i + 1..strokes.size { are_clear(strokes[i], strokes[j], length, apart) }
+  }
+
+  claim every hit in hits {
+    any stroke in strokes {
+      not are_clear(stroke, hit, length, apart) and stroke.distance <= hit.distance
+    }
+  }
+}
 
 // Passes each stroke to `list` as soon as it's settled, in order of session and time, and each
 // session to `end_session` once it has no more. At a damaged block it fails, once it has passed on
