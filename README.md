@@ -37,6 +37,7 @@ The search's example is a backhand, and it lists all of the archive's backhands 
 | `--length` | 1.2 | The example's length in seconds, up to 60. |
 | `--band` | 10 | How far a stroke may run ahead or behind, as a percentage of the length. |
 | `--threshold` | 0.4 | The greatest distance to list. The same shape is 0, and its mirror image about 2. |
+| `--apart` | | The least time between a session's strokes, from 0.02 to 60 seconds. |
 | `--exhaustive` | | Warps every moving window in full. It lists the same strokes, more slowly. |
 
 `generate` takes `--sessions` (up to 65,535), `--minutes` (up to 60,000) and `--seed`. The exit code
@@ -63,7 +64,7 @@ minute and 20 MB on ten million samples, and far longer with a wide band.
 `classify` takes 1 to 20 examples, each `NAME=SESSION@TIME`, and lists each stroke once, under its
 closest example. A name is 1 to 20 ASCII letters, digits and hyphens, beginning with a letter, and
 case matters. Examples may share a name, and their strokes then count together. `--length`, `--band`,
-`--threshold` and `--exhaustive` work as in `search`, for every example.
+`--threshold`, `--apart` and `--exhaustive` work as in `search`, for every example.
 
     tmp/main classify practice.rkt backhand=1@0:22.60 slice=1@0:04.08 --threshold 0.8
 
@@ -92,6 +93,20 @@ examples take about 7 s, where their five searches take 8 s. At threshold 0.8 re
 of the work, and both take about 46 s. Memory rises over the first seconds of a run, and levels off
 at about 16 MB, or 25 MB at 0.8.
 
+## Keeping strokes apart
+A short example can match one swing twice. With `--apart SECONDS`, a stroke also rules out the hits in
+its session that are less than SECONDS from it, whatever their names. Exactly SECONDS is far enough.
+The table counts them under "overlap with a stroke". Strokes never overlap, so a value that's no more
+than `--length` changes nothing.
+
+    tmp/main classify practice.rkt backhand=1@0:22.60 slice=1@0:04.08 --length 0.3 --apart 1.5
+
+On the default archive, five examples at `--length 0.3 --threshold 0.8` give 2,499 of the 23,221
+swings more than one line within a second of contact. With `--apart 1.5`, each has just one.
+
+At a damaged block, a stroke is left out if it's still waiting on a damaged window that's near enough
+to rule it out, even at distance 0. So a greater `--apart` can end the list sooner.
+
 ## How it works
 The racket has six channels, sampled 100 times a second (src/motion.stet), and stored in blocks with
 checksums (src/layout.stet). Each core takes four minutes of a session at a time (src/search.stet).
@@ -109,8 +124,9 @@ and bounds are exact. Windows go through the stages sixteen at a time, in the la
    (src/warp.stet).
 
 With several examples, a piece is scanned for each, and a window keeps only its closest
-(src/closest.stet). Of hits that overlap, the closest is the stroke (src/collapse.stet). A session's
-medians come from a count of its strokes at each distance (src/summary.stet).
+(src/closest.stet). Of hits that are too near each other, the closest is the stroke
+(src/collapse.stet). A session's medians come from a count of its strokes at each distance
+(src/summary.stet).
 
 `generate` simulates stretches of a session on several cores at once (src/practice.stet). It makes
 the same random draws as one generator would (src/draws.stet), so a seed always gives the same file.
@@ -135,9 +151,12 @@ are in src/proofs/.
 - `energy_error` is enough. `gain_error`, `mean_slack`, `twelve_halves`, `mean_error` and the reach
   each cover the one rounding that they're for. That they add up rightly is only tested.
 - Each piece takes its windows from those that no piece has had, in order, until none is left.
-- Collapsing a session's hits gives strokes that are real hits, in order, and never overlap, wherever
-  the pieces were cut. Every hit overlaps a stroke that's closer, or as close and no later, and only
-  one set of strokes does that. At most 2,001 hits are held meanwhile.
+- Collapsing a session's hits gives strokes that are real hits, in order, and never too near each
+  other, wherever the pieces were cut. Every hit is too near a stroke that's closer, or as close and
+  no later, and only one set of strokes does that. At most 2,001 hits are held meanwhile.
+- **Those strokes never overlap, and their times are at least `--apart` apart.** A hit is only lost to
+  a stroke that overlaps it or is less than `--apart` from it (`strokes_keep_apart`). That the
+  collapse is given the right length and `--apart` is only tested.
 - **A stroke goes under its closest example,** or the first of those that tie. Each hit that's kept
   is one that its example's own scan finds, and every hit that's dropped loses to a kept one for the
   same window (`scan_for_all`). Collapsing those gives the strokes of all the examples' hits
@@ -173,7 +192,10 @@ are in src/proofs/.
 - `generate` refuses a file that isn't an archive or can't be read, and writes nothing. Links, pipes,
   devices and a 100 GB file are tried on the built program (test/replace.sh).
 - A search that meets a damaged block lists the strokes before it, however the work is divided.
+  It leaves out those that wait on a damaged window, with or without `--apart`.
   `classify --by-session` prints just the sessions before it.
+- `--apart` refuses bad values, gives the plain version's strokes on any number of threads and with
+  `--exhaustive`, and changes only the table's last line.
 - `classify` reads and refuses examples as it should, gives the plain version's strokes, and with one
   example gives those of `search`. Its session lines and totals agree with its list, and its stages
   with the separate searches'. The built program is compared with what was played (test/classify.sh).
