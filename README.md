@@ -57,8 +57,8 @@ On four cores with AVX-512 the search above takes about 0.08 s, or 1 s with `--e
 years of practice (520 sessions of 90 minutes, 3.4 GB) take 3 to 5 s to generate and 1.5 to 2.5 s to
 search. Each of those needs less than 10 MB. A two-second example with a band of 20 takes about 10 s
 and 15 MB on the ten years, and the loosest threshold 35 s and 25 MB. With only AVX2 a search takes
-about twice as long. Warping costs the length times the band, so a minute-long example can take a
-minute and 20 MB on ten million samples, and far longer with a wide band.
+about twice as long. Warping costs the length times the band, so a minute-long example can take four
+minutes and 20 MB on ten million samples, and far longer with a wide band.
 
 ## Sorting strokes by example
 `classify` takes 1 to 20 examples, each `NAME=SESSION@TIME`, and lists each stroke once, under its
@@ -132,59 +132,64 @@ With several examples, a piece is scanned for each, and a window keeps only its 
 the same random draws as one generator would (src/draws.stet), so a seed always gives the same file.
 
 ## What's proved
-src/model.stet says what a window's levels, its motion and its warping cost are, in exact arithmetic.
-The claims compare the code that a search runs with that, for calls that return. The longer reasons
-are in src/proofs/.
+A *window* is any stretch of a session that's as long as the example. A *hit* is a moving window
+within the threshold. A *stroke* is a hit that's listed, once those too near each other have been
+collapsed. The claims compare the code with src/model.stet, which defines motion and distance,
+rounding included. The longer reasons are in src/proofs/.
 
-- **Every hit is real.** It's a moving window within the threshold, at the distance that a full warp
-  gives (`Query.scan`).
-- **No stage after the screen loses a hit,** and `--exhaustive` finds them all. The endpoint bound,
-  both envelopes and the peaks are at most the warping cost, and skipping cells and abandoning change
-  no hit's cost. That the screen passes every hit on is only tested.
-- **The running sums are exact,** however far a window slides, both in the screen (`Slider.slide`)
-  and after it (`Sums.of_windows`). The levels that are made from them are the model's.
+Two gaps apply to all of the rules about searching:
+- **The steps are proved one by one, and joining them up is only tested.** That includes reading the
+  options and the samples, counting a session's windows, passing each step's results to the next,
+  stopping at a damaged block, and printing.
+- **That the screen, the first quick filter, loses no hit is only tested.** If it lost one, a stroke
+  could be missed, or listed at another time or under another example. `--exhaustive` doesn't use it.
+
+Finding hits:
+- **Every hit is real,** and has the distance that a full warp gives (`Query.scan`).
+- **No stage after the screen loses a hit,** and `--exhaustive` finds them all.
+- **The running sums are exact,** however far a window slides (`Slider.slide`, `Sums.of_windows`). No
+  overflow can change a hit's distance.
 - **A motionless window is never a hit,** at any threshold, and a motionless example is refused. A
-  racket that stays within 20 counts of rest is motionless. The screen's floats never misjudge
-  whether a window moves.
-- The wrapping arithmetic gives exact answers in the sums, the levels, the bounds, the quick warp
-  and the screen's products and blocks.
-- `energy_error` is enough. `gain_error`, `mean_slack`, `twelve_halves`, `mean_error` and the reach
-  each cover the one rounding that they're for. That they add up rightly is only tested.
-- Each piece takes its windows from those that no piece has had, in order, until none is left.
-- Collapsing a session's hits gives strokes that are real hits, in order, and never too near each
-  other, wherever the pieces were cut. Every hit is too near a stroke that's closer, or as close and
-  no later, and only one set of strokes does that. At most 2,001 hits are held meanwhile.
-- **Those strokes never overlap, and their times are at least `--apart` apart.** A hit is only lost to
-  a stroke that overlaps it or is less than `--apart` from it (`strokes_keep_apart`). That the
-  collapse is given the right length and `--apart` is only tested.
-- **A stroke goes under its closest example,** or the first of those that tie. Each hit that's kept
-  is one that its example's own scan finds, and every hit that's dropped loses to a kept one for the
-  same window (`scan_for_all`). Collapsing those gives the strokes of all the examples' hits
-  (`closest_are_enough`), and renumbering the examples changes no stroke's time or distance
-  (`order_is_ignored`). That the search joins these steps rightly is only tested.
-- A session's count, median and closest stroke are those of the strokes that were added for that
-  name, and a total is the sum of the sessions' counts. Each example leads to its own name, and no
-  name appears twice. That each stroke is added once, and how the lines are printed, is only tested.
-- No bytes can make the checks of a header or a block panic, and a block only passes if its checksum
-  matches. That the checksum covers the whole block, and that a search checks every block and
-  unpacks its readings rightly, is only tested.
+  racket whose readings stay within 20 counts of rest is motionless.
+- The screen never misjudges whether a window moves. Its other margins for rounding are only partly
+  proved.
+- Dividing a session's windows into pieces for the threads skips none and repeats none.
+
+Choosing strokes, in a session that's searched to its end:
+- **Strokes are real hits, in order of time. They never overlap, and are at least `--apart` apart**
+  (`strokes_keep_apart`).
+- **A hit is only left out for a stroke that's too near it,** and is closer to its example, or as close
+  and no later. Too near means overlapping, or less than `--apart` away.
+- Only one list of strokes meets those two rules, so it doesn't matter where the pieces were cut. At
+  most 2,001 hits wait to be collapsed at a time.
+- **A stroke goes under the closest example that it's a hit for,** or the first of those that tie
+  (`scan_for_all`, `closest_are_enough`). Reordering the examples changes no stroke's time or distance
+  (`order_is_ignored`).
+- A session's count, median and closest stroke are right for the strokes that it's given, and a
+  name's total is the sum of its sessions' counts. Examples that share a name count together.
+
+Files:
+- No bytes can crash the checks of a header or a block, and a block only passes if its checksum
+  matches. That the checksum covers the whole block, and that a search checks every block, is only
+  tested. So is the header's checksum.
 - Every reading that a search is given is in the sensor's range, whatever the file holds.
-- `generate` writes only by saving, and only saves to a name that has passed its check, which changes
-  no file. That the check refuses the right files is only tested.
+- `generate` checks the file that you name before it writes anything, and the check changes no file.
+  That the check refuses the right files, and that the archive then goes to that name, is only tested.
 
 ## What's only tested
 - **The screen loses no match.** It's compared with the exact stages, and the built program with
   `--exhaustive`. Each margin is tried on windows that are made to round badly, at a limit that they
-  only just meet (src/estimate.tests, src/screen.tests). `ends_error` has no proof, so the estimate's
-  tests have to pass with a 32nd of it. Copies of the example are tried at every place in a group.
+  only just meet (src/estimate.tests, src/screen.tests). Most margins are proved to cover their own
+  rounding, but not to add up rightly. `ends_error` has no proof, so the estimate's tests have to
+  pass with a 32nd of it. Copies of the example are tried at every place in a group.
 - The options choose the right example, band and threshold, and the report shows the strokes that
-  were found. The proofs begin at `Query.new` and end at the collapse.
+  were found.
 - The hits, and each stage's count, are a plain version's (src/plain.tests). Nothing is proved of the
   counts, or of the slow warp and its wrapping arithmetic, which only decide counts.
 - The results are the same for any number of threads and any size of piece. No proof covers reading
   a piece's samples from the file, or bringing the pieces' hits together. That hits reach the
   collapse in order, and once each, is checked at run time.
-- Distances agree with unrounded ones.
+- Distances are close to unrounded ones. NOTES.md says how close.
 - A generated archive is that of a plain simulator (src/plain_simulator.tests), however the work is
   divided.
 - An archive reads back as it was written, damage is reported, and a failed `generate` leaves the
