@@ -35,3 +35,33 @@ The documents name each of these gaps, and each was seen.
    report the damage. Should there be a way to go on past it?
 5. **An `--apart` below `--length` is accepted and does nothing.** `--apart 0.1` gives the same report
    as no `--apart`. This is the open question in NOTES.md.
+
+## 2027-01-07, at ca9f289, a second review: no bug found
+
+### What was tried
+- **The screen, where it has the least room.** About 14,600 searches of 667 hand-made archives, each
+  with the threshold set to exactly a stroke's distance. They had stepped shapes, faint motion on a
+  large offset, and bands from 0 to 10. Each had the same strokes and number of hits as `--exhaustive`.
+- **Every kind of stroke as the example,** 40 of each, against what was played. No search listed a
+  swing of another kind, or one swing twice. Each found at least 99% of its kind, apart from volleys
+  (see below). 1,000 listed distances were within 0.0012 of unrounded ones.
+- **Other builds and processors.** The untuned program (4314aff) gave the same six archives, and the
+  same five reports, as did the one before `--apart`. One archive and five reports were also the same
+  under valgrind, which has no AVX-512. One of each was the same on 1, 64 and 256 threads.
+- **Failing system calls:** a full disk, and failed reads, writes, syncs, renames and thread starts.
+  Each gave an error or the right result, and left a whole archive. After SIGKILL or SIGQUIT,
+  `generate` leaves a hidden unfinished file, which the next `generate` to that name removes.
+- **Files and output:** blocks that are blanked, repeated or swapped, swapped sessions, two archives
+  joined, headers with no sessions or extreme dates, a partly cached archive, output sent into the
+  archive itself, closed streams, and a reader that stalls for 40 s, which took no more memory.
+
+### For the owner to decide
+The five questions above still stand. This one is new, and no document mentions it.
+
+6. **With the default options, a volley misses many of the other volleys.** The default archive has
+   2,286. `search --session 1 --at 5:26.90`, a volley at the usual tempo and power, lists 1,876.
+   `search --session 62 --at 6:54.60`, a soft one, lists 8. Of 200 volleys tried as the example, the
+   median found 1,281, and `classify` undercounts them too. It isn't counted as a bug, since the rest
+   are over the threshold, and `--exhaustive` agrees. But a coach who has seen the defaults find every
+   backhand would trust these totals. With `--threshold 0.7`, each of the 200 found at least 2,210,
+   and nothing else. Should the default change, or README.md say what a volley needs?
