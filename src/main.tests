@@ -337,6 +337,116 @@ fn with_club(scene: fn()) {
 
 fn classify_club(arguments: Str) -> CommandResult { run_command("classify club.rkt {arguments}") }
 
+const volleys = "search club.rkt --session 1 --at 0:20.77"
+
+test "the default threshold finds all three of the club's volleys" with scenarios {
+  with_club(() => {
+    stdout = """
+      session  date               time  distance
+            1  2021-01-04      0:20.77     0.000
+            3  2021-01-17      0:20.36     0.421
+            3  2021-01-17      0:55.33     0.385
+
+      stage                  removed   share    left
+      every window                            17,643
+      motionless racket        3,842  21.78%  13,801
+      endpoint bound               0   0.00%  13,801
+      example's envelope      13,268  75.20%     533
+      window's envelope           22   0.12%     511
+      warp, abandoned early      422   2.39%      89
+      warp, run to the end         0   0.00%      89
+      overlap with a stroke       86   0.49%       3
+
+      3 strokes in 3 sessions, 18,000 samples
+
+      """
+    expect run_command(volleys) == CommandResult { stdout }
+  })
+}
+
+test "a threshold that's given is used in place of the default" with scenarios {
+  with_club(() => {
+    stdout = """
+      session  date               time  distance
+            1  2021-01-04      0:20.77     0.000
+            3  2021-01-17      0:55.33     0.385
+
+      stage                  removed   share    left
+      every window                            17,643
+      motionless racket        3,842  21.78%  13,801
+      endpoint bound             238   1.35%  13,563
+      example's envelope      13,470  76.35%      93
+      window's envelope            5   0.03%      88
+      warp, abandoned early       28   0.16%      60
+      warp, run to the end        16   0.09%      44
+      overlap with a stroke       42   0.24%       2
+
+      2 strokes in 3 sessions, 18,000 samples
+
+      """
+    expect run_command("{volleys} --threshold 0.4") == CommandResult { stdout }
+  })
+}
+
+test "an exhaustive search has the same default threshold" with scenarios {
+  with_club(() => {
+    stdout = """
+      session  date               time  distance
+            1  2021-01-04      0:20.77     0.000
+            3  2021-01-17      0:20.36     0.421
+            3  2021-01-17      0:55.33     0.385
+
+      stage                  removed   share    left
+      every window                            17,643
+      motionless racket        3,842  21.78%  13,801
+      endpoint bound               0   0.00%  13,801
+      example's envelope           0   0.00%  13,801
+      window's envelope            0   0.00%  13,801
+      warp, abandoned early        0   0.00%  13,801
+      warp, run to the end    13,712  77.72%      89
+      overlap with a stroke       86   0.49%       3
+
+      3 strokes in 3 sessions, 18,000 samples
+
+      """
+    expect run_command("{volleys} --apart 0.1 --exhaustive") == CommandResult { stdout }
+  })
+}
+
+test "classify has the same default threshold" with scenarios {
+  with_club(() => {
+    stdout = """
+      session  date        strokes  median  closest         time  name
+            1  2021-01-04        1   0.418    0.418      0:20.69  volley
+            1  2021-01-04        1   0.000    0.000      0:17.74  backhand
+            2  2021-01-12        0       -        -            -  volley
+            2  2021-01-12        2   0.214    0.214      0:40.10  backhand
+            3  2021-01-17        2   0.000    0.000      0:20.42  volley
+            3  2021-01-17        3   0.223    0.221      0:18.36  backhand
+
+      volley: 3 strokes
+      backhand: 6 strokes
+
+      stage                  removed   share    left
+      every window                            35,286
+      motionless racket        7,684  21.78%  27,602
+      endpoint bound               0   0.00%  27,602
+      example's envelope      26,479  75.04%   1,123
+      window's envelope          262   0.74%     861
+      warp, abandoned early      566   1.60%     295
+      warp, run to the end         2   0.01%     293
+      overlap with a stroke      284   0.80%       9
+
+      9 strokes in 3 sessions, 18,000 samples
+
+      """
+    expect classify_club("volley=3@0:20.42 backhand=1@0:17.74 --by-session")
+      == CommandResult { stdout }
+    expect run_command("generate club.rkt --sessions 2 --minutes 1")
+      == CommandResult { stdout: "Saved 2 sessions, 12,000 samples.\n" }
+  })
+}
+
 test "classify lists each stroke once, under its closest example" with scenarios {
   with_club(() => {
     stdout = """

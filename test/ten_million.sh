@@ -9,3 +9,13 @@ tail -n 11 report
 grep -q ' 0:22.60  *0.000$' report
 grep -q '^every window  *10,000,127$' report
 grep -q ' in 167 sessions, 10,020,000 samples$' report
+
+# Expects a search with the default options to list this many strokes.
+expect_strokes() {
+  last_line=$("$PROGRAM" search practice --session "$2" --at "$3" | tail -n 1)
+  [ "${last_line%% *}" = "$1" ] || { echo "$2@$3: expected $1 strokes, but got $last_line"; exit 1; }
+}
+
+# 2,286 volleys were played. The second example is a soft one.
+expect_strokes 2,286 1 5:26.90
+expect_strokes 1,904 62 6:54.60
