@@ -22,12 +22,12 @@ The search's example is a backhand, and it lists all of the archive's backhands 
     stage                    removed   share        left
     every window                              10,000,127
     motionless racket      1,839,958  18.40%   8,160,169
-    endpoint bound           110,314   1.10%   8,049,855
-    example's envelope     7,771,537  77.71%     278,318
-    window's envelope         30,189   0.30%     248,129
-    warp, abandoned early     60,955   0.61%     187,174
-    warp, run to the end         514   0.01%     186,660
-    overlap with a stroke    180,505   1.81%       6,155
+    endpoint bound                 0   0.00%   8,160,169
+    example's envelope     7,698,239  76.98%     461,930
+    window's envelope         18,118   0.18%     443,812
+    warp, abandoned early    225,883   2.26%     217,929
+    warp, run to the end         525   0.01%     217,404
+    overlap with a stroke    211,249   2.11%       6,155
 
     6,155 strokes in 167 sessions, 10,020,000 samples
 
@@ -36,7 +36,7 @@ The search's example is a backhand, and it lists all of the archive's backhands 
 | `--session`, `--at` | | Where the middle of the example is. Matches are listed by their middles too. |
 | `--length` | 1.2 | The example's length in seconds, up to 60. |
 | `--band` | 10 | How far a stroke may run ahead or behind, as a percentage of the length. |
-| `--threshold` | 0.4 | The greatest distance to list. The same shape is 0, and its mirror image about 2. |
+| `--threshold` | 0.6 | The greatest distance to list. The same shape is 0, and its mirror image about 2. |
 | `--apart` | | The least time between a session's strokes, from 0.02 to 60 seconds. |
 | `--exhaustive` | | Warps every moving window in full. It lists the same strokes, more slowly. |
 
@@ -53,12 +53,31 @@ Checksums catch damage to an archive, with one limit: a sound block from another
 same place, isn't noticed. So a copy over an older archive of the same size, stopped just between two
 blocks, is searched as if it were sound.
 
-On four cores with AVX-512 the search above takes about 0.08 s, or 1 s with `--exhaustive`. Ten
-years of practice (520 sessions of 90 minutes, 3.4 GB) take 3 to 5 s to generate and 1.5 to 2.5 s to
-search. Each of those needs less than 10 MB. A two-second example with a band of 20 takes about 10 s
-and 15 MB on the ten years, and the loosest threshold 35 s and 25 MB. With only AVX2 a search takes
-about twice as long. Warping costs the length times the band, so a minute-long example can take four
-minutes and 20 MB on ten million samples, and far longer with a wide band.
+On four cores with AVX-512 the search above takes about 0.17 s, or 1 s with `--exhaustive`. Ten
+years of practice (520 sessions of 90 minutes, 3.4 GB) take 3 to 5 s and 8 MB to generate, and 2.5 to
+4.5 s and up to 16 MB to search. A two-second example with a band of 20 takes about 22 s and 16 MB on
+the ten years. At threshold 0.4 those searches take half as long, and the loosest threshold takes 35 s
+and 35 MB. With only AVX2 a search takes about twice as long. Warping costs the length times the band,
+so a minute-long example can take eleven minutes and 20 MB on ten million samples, and far longer with
+a wide band.
+
+## Choosing a threshold
+No threshold suits every example, and the report can't tell you what it missed.
+
+- **A soft volley can miss other volleys at the default of 0.6, and 0.7 finds more.** The default
+  archive has 2,286. `--session 1 --at 5:26.90` lists them all. The soft one at `--session 62 --at
+  6:54.60` lists 1,904, or 2,260 with `--threshold 0.7`.
+- **For other strokes, 0.7 usually lists swings of another kind, as 0.6 occasionally does.** The
+  backhand above lists 6,188 strokes at 0.7, though only 6,155 backhands were played.
+
+These are the results for 100 random examples of each kind, on the default archive:
+
+| Example | Threshold | Share of its kind that it found | Examples that listed another kind |
+|-|-|-|-|
+| A volley | 0.6 | 77% at worst, and under 99% for a third of them | None |
+| A volley | 0.7 | 98% at worst | None |
+| Any other stroke | 0.6 | All | 2%, with up to 15 swings each |
+| Any other stroke | 0.7 | All | 97%, some with thousands of swings |
 
 ## Sorting strokes by example
 `classify` takes 1 to 20 examples, each `NAME=SESSION@TIME`, and lists each stroke once, under its
@@ -89,9 +108,8 @@ their median distance (the lower of two middle ones), and the distance and time 
           2  2021-01-12       34   0.179    0.108      0:18.46  backhand
 
 The archive is read once, but each example still goes through every stage. On the ten years, five
-examples take about 7 s, where their five searches take 8 s. At threshold 0.8 reading is a small part
-of the work, and both take about 46 s. Memory rises over the first seconds of a run, and levels off
-at about 16 MB, or 25 MB at 0.8.
+examples take about 17 s, or 48 s at threshold 0.8, which is about as long as their five searches.
+Memory rises over the first seconds of a run, and levels off at about 20 MB, or 25 MB at 0.8.
 
 ## Keeping strokes apart
 A short example can match one swing twice. With `--apart SECONDS`, a stroke also rules out the hits in
@@ -184,6 +202,8 @@ Files:
   pass with a 32nd of it. Copies of the example are tried at every place in a group.
 - The options choose the right example, band and threshold, and the report shows the strokes that
   were found.
+- With the default options, examples of every kind find most of the swings of their kind, and little
+  else (test/defaults.sh).
 - The hits, and each stage's count, are a plain version's (src/plain.tests). Nothing is proved of the
   counts, or of the slow warp and its wrapping arithmetic, which only decide counts.
 - The results are the same for any number of threads and any size of piece. No proof covers reading

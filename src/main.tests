@@ -507,8 +507,8 @@ test "a tie goes to the example given first, and a name with no strokes has a to
       example's envelope           0   0.00%  27,602
       window's envelope            0   0.00%  27,602
       warp, abandoned early        0   0.00%  27,602
-      warp, run to the end    27,260  77.25%     342
-      overlap with a stroke      336   0.95%       6
+      warp, run to the end    27,228  77.16%     374
+      overlap with a stroke      368   1.04%       6
 
       6 strokes in 3 sessions, 18,000 samples
 
@@ -654,12 +654,12 @@ test "--by-session sums up each session and name, and examples may share a name"
       stage                  removed   share    left
       every window                            70,572
       motionless racket       15,368  21.78%  55,204
-      endpoint bound             900   1.28%  54,304
-      example's envelope      53,009  75.11%   1,295
-      window's envelope           62   0.09%   1,233
-      warp, abandoned early      509   0.72%     724
-      warp, run to the end        19   0.03%     705
-      overlap with a stroke      681   0.96%      24
+      endpoint bound               0   0.00%  55,204
+      example's envelope      52,408  74.26%   2,796
+      window's envelope          320   0.45%   2,476
+      warp, abandoned early    1,595   2.26%     881
+      warp, run to the end         1   0.00%     880
+      overlap with a stroke      856   1.21%      24
 
       24 strokes in 3 sessions, 18,000 samples
 
@@ -952,10 +952,11 @@ test "--apart leaves out a stroke that a damaged window could rule out" with sce
   })
 }
 
-test "the help shows --apart" with scenarios {
+test "the help shows --apart, and the default threshold" with scenarios {
   scenarios.run(main, autostart: false, () => {
     for command in ["search", "classify"] {
-      expect run_command("{command} --help").stdout.contains("--apart SECONDS")
+      help = run_command("{command} --help").stdout
+      expect help.contains("--apart SECONDS") and help.contains("from 0 to 2 (0.600 by default)")
     }
   })
 }

@@ -22,7 +22,7 @@ for threads in 1 3 8; do
 done
 
 # Pruning loses nothing, whether the threshold is tight or loose.
-for threshold in 0.15 0.4 0.9; do
+for threshold in 0.15 0.4 0.6 0.9; do
   find_backhands --threshold $threshold > pruned
   find_backhands --threshold $threshold --exhaustive > exhaustive
   listing pruned > pruned_strokes
