@@ -305,6 +305,20 @@ test "a search lists the strokes that come before a damaged block" with scenario
   })
 }
 
+test "a search goes on to the session after a damaged one" with scenarios {
+  with_archive(() => {
+    sound = listing(run_command(backhands).stdout).lines().map(line => "{line}\n")
+    var bytes = saved("a")
+    bytes[bytes.size - 8 * layout.block_bytes] ^= 1
+    write_file("a", bytes)
+
+    // Three of the first session's six backhands come before 0:40.
+    message = "can't use the archive: session 1 is damaged in the ten seconds from 0:40.00"
+    expect run_command(backhands)
+      == CommandResult { ..refusal(1, message), stdout: (sound[..4] + sound[7..]).join("") }
+  })
+}
+
 test "a session lists its swings" with scenarios {
   with_archive(() => {
     lines = run_command("swings a --session 1").stdout.lines().map(line => copy line)

@@ -19,3 +19,13 @@ expect_strokes() {
 # 2,286 volleys were played. The second example is a soft one.
 expect_strokes 2,286 1 5:26.90
 expect_strokes 1,904 62 6:54.60
+
+# A bad byte in session 2 hides only the rest of that session.
+"$PROGRAM" search practice --session 1 --at 0:22.60 > sound
+printf X | dd of=practice bs=1 seek=800000 conv=notrunc 2> /dev/null
+code=0
+"$PROGRAM" search practice --session 1 --at 0:22.60 > report 2> err || code=$?
+[ "$code" = 1 ]
+echo "strokes: can't use the archive: session 2 is damaged in the ten seconds from 1:00.00" | cmp - err
+sed '/^$/,$d' sound | awk 'NR <= 1 + 38 || $1 >= 3' | cmp - report
+[ "$(wc -l < report)" -eq $((1 + 6128)) ]
