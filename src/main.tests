@@ -726,6 +726,74 @@ test "--by-session prints the sessions before a damaged one, and nothing of it" 
   })
 }
 
+type ClubSession = Int where 1 <= it <= 3
+type ClubPlace = Int where 0 <= it <= 5
+type ClubBlocks = List<(ClubSession, ClubPlace)> where 1 <= it.size <= 6
+
+// All of their examples are in block 1 of session 1.
+table Listing | arguments: Str {
+  search      | "search club.rkt --session 1 --at 17.74 --threshold 0.8"
+  far_apart   | "search club.rkt --session 1 --at 17.74 --length 0.3 --threshold 1 --apart 15"
+  classify    | "classify club.rkt b=1@17.74 f=1@14.43"
+  by_session  | "classify club.rkt b=1@17.74 f=1@14.43 --by-session"
+}
+
+fn session_lines(report: Str, session: Int) -> Text {
+  own = listing(report).lines().filter(line => line.words().first() == "{session}")
+  own.map(line => "{line}\n").join("")
+}
+
+// Expects each session to get the lines and the message that it would if the others were sound, and
+// only its first damaged block were damaged.
+fn expect_sessions_stand_alone(command: Listing, blocks: [(Int, Int)]) {
+  (sound_bytes, sound) = (saved("club.rkt"), run_command(command.arguments).stdout)
+  var expected = CommandResult { exit_code: 1, stdout: "{sound.lines()[0]}\n" }
+  for session in 1..=3 {
+    first = blocks.filter(block => block.0 == session).min() else {
+      expected.stdout.add(session_lines(sound, session))
+      continue
+    }
+
+    expected.stderr.add(damage_club(session, first.1).stderr)
+    lines = session_lines(run_command(command.arguments).stdout, session)
+    expect session_lines(sound, session).starts_with(lines)
+    if command != :by_session { expected.stdout.add(lines) }
+    write_file("club.rkt", sound_bytes)
+  }
+
+  for (session, place) in Set.of(blocks) {
+    refused = damage_club(session, place)
+    if (session, place) == (1, 1) { expected = refused }
+  }
+
+  expect run_command(command.arguments) == expected
+}
+
+test "damage in one session changes no other, and each is reported" with scenarios {
+  set_time_limit(120s)
+  command = each(Listing.all)
+  blocks: List<(Int, Int)> = each(
+    [(1, 0)],
+    [(1, 5), (3, 0)],
+    [(1, 5), (2, 0)],
+    [(2, 4), (3, 5)],
+    [(2, 2), (2, 5)],
+    [(1, 3), (2, 4), (3, 2)],
+    [(1, 0), (1, 1), (3, 2)],
+  )
+  with_club(() => expect_sessions_stand_alone(command, blocks))
+}
+
+test "whichever blocks are damaged, no session changes another" (
+  command: Listing,
+  blocks: ClubBlocks,
+) with scenarios {
+  set_time_limit(120s)
+  with_club(() => {
+    expect_sessions_stand_alone(command, blocks.map(block => (Int(block.0), Int(block.1))))
+  })
+}
+
 test "--apart lists the closest hit, and counts those that it rules out as overlaps"
     with scenarios {
   with_club(() => {
