@@ -1,9 +1,7 @@
 # Notes
 
 ## Open questions
-- Should an `--apart` that's shorter than `--length` list strokes that overlap? Read alone, its ticket
-  would: at `--length 1.2 --apart 0.1`, one swing could get several lines. Rule 2 forbids that, and
-  the ticket doesn't lift it. So such a value is accepted, and gives the same report as no `--apart`.
+None.
 
 ## Rules that must always hold
 1. The shortcuts never cost me a match. I get the same strokes, at the same distances, as if every
@@ -11,7 +9,8 @@
 2. Each stroke is listed once. No two listed strokes overlap, and no two of a session are less than
    `--apart` apart. A hit is only left out because it's that near a listed stroke that's closer, or
    as close and earlier, or the same window and as close to an example that was given earlier.
-3. I get the same report however many threads run, and however the recording is cut into pieces.
+3. I get the same report, and the same messages about damage, however many threads run, and however
+   the recording is cut into pieces.
 4. A stroke at the end of the longest recording is judged exactly as it would be at the start.
 5. A racket that's lying still never matches anything, at any threshold.
 6. A damaged archive is reported, and is never searched as if it were sound. The one exception is a
@@ -24,6 +23,8 @@
     stroke's time or distance.
 11. The session lines and the totals of `classify` always agree with its list of strokes, and one
     example finds just what `search` finds.
+12. Damage in one session never changes or hides another session's strokes, so long as the examples
+    are sound. Every damaged session is reported.
 
 ## Other rules
 - Two hits of a session are too near if they overlap, or their times are less than `--apart` apart.
@@ -48,17 +49,15 @@
   whole counts, which can put two barely moving windows of the same shape about 0.05 apart.
 - The band is rounded down to whole samples.
 - An example that's motionless, or runs past either end of its session, is refused.
-- The example is listed among the matches, at distance 0, unless an earlier stroke at distance 0
-  is too near it.
+- In a sound session, the example is listed among the matches, at distance 0, unless an earlier
+  stroke at distance 0 is too near it.
 - A window is counted at the first stage that rules it out. "Abandoned early" means before its last
   sample.
-- Strokes are printed as they're found. If a block is damaged, the search stops there with exit code
-  1, and prints no table of stages. It lists the strokes before the block, apart from any that are
-  still waiting on a window that runs into it. `sessions` checks only the header and the file's size.
+- Strokes are printed as they're found, and a damaged session's message comes where its list ends.
+  `swings` stops at a damaged block, and `sessions` checks only the header and the file's size.
+- An example may come from any sound block of a damaged session, even one in the part that's skipped.
 - A stroke waits on every later window that's too near it, even if the stroke is at distance 0. It
   also waits while a chain of ever closer hits, each too near the last, leads to one that's waiting.
-- At a damaged block, `classify` lists strokes as `search` does, and prints no totals. With
-  `--by-session` it prints every session before the damaged one, and nothing of that one.
 - `classify` checks the form and the number of its examples before it opens the archive, and quotes
   the first malformed one, even if there are also too many. An argument after the file that begins
   with a dash, and isn't an option, is a malformed example.

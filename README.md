@@ -49,10 +49,6 @@ damaged one. It refuses any other, and any that it can't read, with exit code 1.
 the file that it leads to. It looks once, when it starts, so it doesn't protect what another program
 puts there while it runs.
 
-Checksums catch damage to an archive, with one limit: a sound block from another archive, in the
-same place, isn't noticed. So a copy over an older archive of the same size, stopped just between two
-blocks, is searched as if it were sound.
-
 On four cores with AVX-512 the search above takes about 0.17 s, or 1 s with `--exhaustive`. Ten
 years of practice (520 sessions of 90 minutes, 3.4 GB) take 3 to 5 s and 8 MB to generate, and 2.5 to
 4.5 s and up to 16 MB to search. A two-second example with a band of 20 takes about 22 s and 16 MB on
@@ -122,8 +118,19 @@ than `--length` changes nothing.
 On the default archive, five examples at `--length 0.3 --threshold 0.8` give 2,499 of the 23,221
 swings more than one line within a second of contact. With `--apart 1.5`, each has just one.
 
-At a damaged block, a stroke is left out if it's still waiting on a damaged window that's near enough
-to rule it out, even at distance 0. So a greater `--apart` can end the list sooner.
+## Damaged archives
+`search` and `classify` list a damaged session's strokes as far as its first damaged block. They name
+that block on standard error, skip the rest of the session, and go on with the next. The exit code is
+then 1, and there are no totals, table of stages or last line. `--by-session` prints every sound
+session, and nothing of a damaged one. An example in a damaged block, a damaged header, a file of the
+wrong size or a read that fails stops the command.
+
+A stroke is left out if it's still waiting on a damaged window that's near enough to rule it out, even
+at distance 0. So a greater `--apart` can end a damaged session's list sooner.
+
+Checksums catch damage, with one limit: a sound block from another archive, in the same place, isn't
+noticed. So a copy over an older archive of the same size, stopped just between two blocks, is
+searched as if it were sound.
 
 ## How it works
 The racket has six channels, sampled 100 times a second (src/motion.stet), and stored in blocks with
@@ -158,7 +165,7 @@ rounding included. The longer reasons are in src/proofs/.
 Two gaps apply to all of the rules about searching:
 - **The steps are proved one by one, and joining them up is only tested.** That includes reading the
   options and the samples, counting a session's windows, passing each step's results to the next,
-  stopping at a damaged block, and printing.
+  ending a session at a damaged block, starting the next afresh, and printing.
 - **That the screen, the first quick filter, loses no hit is only tested.** If it lost one, a stroke
   could be missed, or listed at another time or under another example. `--exhaustive` doesn't use it.
 
@@ -171,7 +178,8 @@ Finding hits:
   racket whose readings stay within 20 counts of rest is motionless.
 - The screen never misjudges whether a window moves. Its other margins for rounding are only partly
   proved.
-- Dividing a session's windows into pieces for the threads skips none and repeats none.
+- Dividing a session's windows into pieces for the threads skips none and repeats none. Skipping the
+  rest of a damaged session takes no window from any other (`Pieces.skip`).
 
 Choosing strokes, in a session that's searched to its end:
 - **Strokes are real hits, in order of time. They never overlap, and are at least `--apart` apart**
@@ -216,9 +224,10 @@ Files:
   old file or the new one. An interrupted one removes its unfinished file.
 - `generate` refuses a file that isn't an archive or can't be read, and writes nothing. Links, pipes,
   devices and a 100 GB file are tried on the built program (test/replace.sh).
-- A search that meets a damaged block lists the strokes before it, however the work is divided.
+- A damaged session lists the strokes before its first damaged block, however the work is divided.
   It leaves out those that wait on a damaged window, with or without `--apart`.
-  `classify --by-session` prints just the sessions before it.
+- Damage in one session changes no other session's lines, and each damaged session is reported once,
+  in order, on any number of threads (src/main.tests, test/damage.sh).
 - `--apart` refuses bad values, gives the plain version's strokes on any number of threads and with
   `--exhaustive`, and changes only the table's last line.
 - `classify` reads and refuses examples as it should, gives the plain version's strokes, and with one

@@ -10,7 +10,7 @@ import ./practice { SessionCount }
 import ./report
 import ./request { Percent, Refusal, Request, Span, Threshold, Time }
 import ./scan { Query }
-import ./search { Queries, search }
+import ./search { Incomplete, Queries, search }
 import ./summary { Scorecard }
 import ./sums { Length }
 
@@ -120,7 +120,7 @@ fn list_strokes(stored: Archive, options: Search, matching: Matching) {
     (edit _, stroke) => {
       Console.print(report.stroke_line(stroke, stored.sessions, query.length))
     },
-    (edit _, _) => {},
+    (edit _, _, damage) => if damage is some(found) { complain(report.damage(found)) },
     apart: matching.samples_apart(),
   )
 
@@ -150,8 +150,9 @@ fn classify(stored: Archive, examples: [NamedExample], options: Classify, matchi
       line = report.stroke_line(stroke, stored.sessions, length)
       Console.print(report.with_name(line, names.distinct[name]))
     },
-    (edit card, session) => {
+    (edit card, session, damage) => {
       summaries = card.end_session()
+      if damage is some(found) { return complain(report.damage(found)) }
       if not options.by_session { return }
       for name, summary in summaries {
         line = report.summary_line(session, summary, stored.sessions, length)
@@ -183,8 +184,11 @@ fn run(command: Command) {
   }
 }
 
+fn complain(message: Str) { Log.line("strokes: {system.unquoted_line(message)}") }
+
 fn stop(exit_code: u8, message: Str) -> u8 {
-  io.report(exit_code, "strokes: {system.unquoted_line(message)}")
+  complain(message)
+  exit_code
 }
 
 fn main() -> u8 {
@@ -196,7 +200,8 @@ fn main() -> u8 {
       BadExamples(problem) => stop(2, report.bad_examples(problem))
       RefusedExample(example) => stop(2, "\"{example.text}\": {report.refusal(example.reason)}")
       ForeignFile(file) => stop(1, report.foreign_file(file))
-      Damage(damage) => stop(1, "can't use the archive: {report.damage(damage)}")
+      Damage(damage) => stop(1, report.damage(damage))
+      Incomplete(_) => 1  // Each damaged session has had its message.
     }
   }
 

@@ -286,7 +286,7 @@ fn damage_last_block() {
   write_file("a", bytes)
 }
 
-test "a search stops at a damaged block, and gives no summary" with scenarios {
+test "a search reports a damaged block, and gives no summary" with scenarios {
   with_archive(() => {
     damage_last_block()
     ended = run_command(backhands)
@@ -638,12 +638,15 @@ test "an example in a damaged block is refused in its turn" with scenarios {
 const two_kinds = "backhand=1@0:17.74 slice=1@0:24.05 --threshold 0.8"
 
 // The backhand at 0:40.10 runs into the damaged block.
-test "classify lists the strokes before a damaged block, and nothing more" with scenarios {
+test "classify lists the strokes before a damaged block, then the next session's, and no totals"
+    with scenarios {
   with_club(() => {
-    stdout = classify_club(two_kinds).stdout.cut_text("      2  2021-01-12      0:40.10").0
+    sound = classify_club(two_kinds).stdout
+    before = sound.cut_text("      2  2021-01-12      0:40.10").0
     damaged = damage_club(2, 4)
-    expect stdout.ends_with("0:38.06     0.238  backhand\n")
-    expect classify_club(two_kinds) == CommandResult { ..damaged, stdout }
+    expect before.ends_with("0:38.06     0.238  backhand\n")
+    expect classify_club(two_kinds)
+      == CommandResult { ..damaged, stdout: before + session_lines(sound, 3) }
   })
 }
 
@@ -716,13 +719,14 @@ test "the session lines and the totals agree with the list of strokes" with scen
   })
 }
 
-test "--by-session prints the sessions before a damaged one, and nothing of it" with scenarios {
+test "--by-session prints every sound session, and nothing of a damaged one" with scenarios {
   (session, place) = each((1, 5), (2, 0), (2, 4), (3, 0), (3, 5))
   with_club(() => {
     sound = classify_club("{two_kinds} --by-session").stdout
     damaged = damage_club(session, place)
+    kept = listing(sound).lines().filter(line => not line.starts_with("      {session}  2021"))
     expect classify_club("{two_kinds} --by-session")
-      == CommandResult { ..damaged, stdout: sound.cut_text("      {session}  2021").0 }
+      == CommandResult { ..damaged, stdout: "{kept.join("\n")}\n" }
   })
 }
 
@@ -1030,7 +1034,8 @@ test "--apart leaves out a stroke that a damaged window could rule out" with sce
     (before, some(_)) = sound.cut_text("      2  2021-01-12      {first_lost}")
       else panic("the sound archive has that stroke")
     damaged = damage_club(2, 4)
-    expect run_command("{command} --apart {apart}") == CommandResult { ..damaged, stdout: before }
+    expect run_command("{command} --apart {apart}")
+      == CommandResult { ..damaged, stdout: before + session_lines(sound, 3) }
   })
 }
 

@@ -122,11 +122,13 @@ pub fn foreign_file(file: ForeignFile) -> Text {
 }
 
 pub fn damage(problem: Damage) -> Text {
-  match problem {
+  reason = match problem {
     :not_an_archive => "it isn't an archive of strokes"
     :bad_header => "its list of sessions is damaged"
     :wrong_size => "it's been cut short or added to"
     :bad_block(session, start) =>
       "session {session + 1} is damaged in the ten seconds from {Time { sample: start }}"
   }
+
+  "can't use the archive: {reason}"
 }

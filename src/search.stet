@@ -3,6 +3,7 @@
 // Each window belongs to exactly one piece, and its fate depends only on its own samples. The hits
 // are then collapsed in order, in one place, so the way that the work was divided can't show.
 import cores
+import io
 import ./archive { Archive, Damage, samples_in }
 import ./closest { Match, Matches, scan_for_all }
 import ./collapse { Collapser, are_strokes_of }
@@ -68,6 +69,30 @@ fn Pieces.next(edit self) -> Piece? {
   piece
 }
 
+// Gives up whatever is left of a session that has begun.
+fn Pieces.skip(edit self, skipped: Size) {
+  require skipped <= @session
+
+  // Every other session keeps its windows.
+  claim every session: Int {
+    every start: Int {
+      @has_left(session, start) == (session != skipped and (old self).has_left(session, start))
+    }
+  }
+
+  if @session == skipped { (@session, @from) = (@session + 1, 0) }
+}
+
+// The latest session that was found to be damaged. The cores share it, so that they stop taking
+// that session's pieces.
+locked type LatestDamage { session: Size? = none }
+
+locked port Damaged = LatestDamage { note, latest }
+
+fn LatestDamage.note(edit self, session: Size) { @session = session }
+
+fn LatestDamage.latest(self) -> Size? { @session }
+
 pub data Stroke { session: Size, hit: Match }
 
 pub data Outcome<S> { listing: S, tally: Tally, strokes: Int }
@@ -100,15 +125,20 @@ pub proof fn strokes_keep_apart(strokes: [Match], hits: [Match], length: Length,
   }
 }
 
+// The search reached the archive's end, but had to skip part of a damaged session.
+pub data Incomplete {}
+
 // Passes each stroke to `list` as soon as it's settled, in order of session and time, and each
-// session to `end_session` once it has no more. At a damaged block it fails, once it has passed on
-// the strokes that the windows before that block settle. That block's session never ends.
+// session to `end_session` once it has no more. A session ends early at its first damaged block,
+// which `end_session` is given, with just the strokes that the windows before that block settle.
+// The search goes on with the next session, but then fails with `Incomplete`, as its totals are
+// short.
 pub fn search<S: Owned>(
   stored: Archive,
   queries: Queries,
   take listing: S,
   list: concurrent fn(edit S, Stroke),
-  end_session: concurrent fn(edit S, Size),
+  end_session: concurrent fn(edit S, Size, Damage?),
   piece_size: PieceSize = usual_piece_size,
   apart: Length? = none,
 ) -> Outcome<S> {
@@ -117,44 +147,67 @@ pub fn search<S: Owned>(
   // No window is longer than the shortest session, so each session has a piece.
   window_counts = stored.sessions.map(session => Size(samples_in(session) - length + 1))
 
-  ((outcome, _), _) = cores.fold_stream(
-    Pieces { window_counts, size: piece_size },
-    Pieces.next,
-    :in_order,
-    (Outcome { listing, tally: Tally.new(), strokes: 0 }, Collapser.new(spacing(length, apart))),
-    piece => scan_until_damage(stored, queries, piece),
-    (edit state, take scanned) => {
-      Scanned { piece, findings, damage } = take scanned
-      state.0.tally.add(findings.tally)
-      for hit in settled_by(edit state.1, findings.hits, piece) {
-        list(edit state.0.listing, Stroke { session: piece.session, hit })
-        state.0.strokes += 1
-      }
+  with Damaged = LatestDamage {} {
+    ((outcome, _), _) = cores.fold_stream(
+      Pieces { window_counts, size: piece_size },
+      (edit pieces) => {
+        if Damaged.latest() is some(session) { pieces.skip(session) }
+        pieces.next()
+      },
+      :in_order,
+      (Outcome { listing, tally: Tally.new(), strokes: 0 }, Collapser.new(spacing(length, apart))),
+      piece => scan_until_fault(stored, queries, piece),
+      (edit state, take scanned) => {
+        Scanned { piece, findings, fault } = take scanned
 
-      if piece.ends_session { end_session(edit state.0.listing, piece.session) }
-      if damage is some(reason) { fail reason }
-    },
-  )
+        // A core may have taken this piece before the damage was found. Nothing in it counts, not
+        // even a fault, since that would depend on the number of cores.
+        if Damaged.latest() == piece.session { return }
 
-  outcome
+        state.0.tally.add(findings.tally)
+        for hit in settled_by(edit state.1, findings.hits, piece) {
+          list(edit state.0.listing, Stroke { session: piece.session, hit })
+          state.0.strokes += 1
+        }
+
+        match fault {
+          none => if piece.ends_session { end_session(edit state.0.listing, piece.session, none) }
+          some(:bad_block(start)) => {
+            Damaged.note(piece.session)
+            state.1 = Collapser.new(state.1.spacing)
+            end_session(edit state.0.listing, piece.session, Damage.bad_block(piece.session, start))
+          }
+          some(:bad_archive(damage)) => fail damage
+          some(:unreadable(error)) => fail error
+        }
+      },
+    )
+
+    if Damaged.latest() is not none { fail Incomplete {} }
+    outcome
+  }
 }
 
-// If there's `damage`, the piece has been cut short at the first window that reaches it.
-data Scanned { piece: Piece, findings: Matches, damage: Damage? }
+// A bad block only ends its session. The others end the search.
+type Fault = bad_block(start: Size) | bad_archive(Damage) | unreadable(io.Error)
 
-fn scan_until_damage(stored: Archive, queries: Queries, piece: Piece) -> Scanned {
-  findings = scan_piece(stored, queries, piece) catch Damage.bad_block(session, start) {
-    sound = Piece {
-      ..piece,
-      to: max(start - queries[0].length + 1, piece.from),
-      ends_session: false,
+// If there's a `fault`, the piece has been cut short before any window that reaches it.
+data Scanned { piece: Piece, findings: Matches, fault: Fault? }
+
+fn scan_until_fault(stored: Archive, queries: Queries, piece: Piece) -> Scanned {
+  findings = scan_piece(stored, queries, piece) catch failure {
+    (fault, sound_until) = match failure {
+      Damage(:bad_block(_, start)) => (Fault.bad_block(start), start)
+      Damage(damage) => (Fault.bad_archive(damage), piece.from)
+      io.Error(error) => (Fault.unreadable(error), piece.from)
     }
 
-    damage = Damage.bad_block(session, start)
-    return Scanned { piece: sound, findings: scan_piece(stored, queries, sound), damage }
+    to = max(sound_until - queries[0].length + 1, piece.from)
+    sound = scan_until_fault(stored, queries, Piece { ..piece, to, ends_session: false })
+    return Scanned { ..sound, fault: sound.fault else fault }
   }
 
-  Scanned { piece, findings, damage: none }
+  Scanned { piece, findings, fault: none }
 }
 
 fn scan_piece(stored: Archive, queries: Queries, piece: Piece) -> Matches {

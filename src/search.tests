@@ -30,7 +30,7 @@ fn outcome_of(
     (edit found, stroke) => {
       found.push((stroke.session, stroke.hit.start, stroke.hit.distance))
     },
-    (edit _, _) => {},
+    (edit _, _, _) => {},
     piece_size,
   )
 }
@@ -79,7 +79,7 @@ fn outcome_of_all(
     (edit found, stroke) => {
       found.push((stroke.session, stroke.hit.start, stroke.hit.distance, stroke.hit.example))
     },
-    (edit _, _) => {},
+    (edit _, _, _) => {},
     piece_size,
     apart,
   )
@@ -192,12 +192,17 @@ test "sessions of different lengths are each searched to their own end" {
 // A search that fails returns no listing, so these strokes are kept outside it.
 port Listed {
   add(start: Int, distance: Int)
+  report(damage: Damage?)
 }
 
-shared type Strokes { found: List<(Int, Int)> = [] }
+shared type Strokes { found: List<(Int, Int)> = [], damage: List<Damage> = [] }
 
 Strokes is Listed {
   fn add(edit self, start: Int, distance: Int) { @found.push((start, distance)) }
+
+  fn report(edit self, damage: Damage?) {
+    if damage is some(reported) { @damage.push(reported) }
+  }
 }
 
 test "wherever the damage is, a search lists what it can't have changed" with Listed = Strokes {} {
@@ -225,20 +230,17 @@ test "wherever the damage is, a search lists what it can't have changed" with Li
     var listings = List<List<(Int, Int)>>()
     for piece_size in [37, 992, 993, 994, 1000, 2500, 6000] {
       Listed.found.clear()
-      var reported: Damage? = none
-      _ = search(
+      Listed.damage.clear()
+      expect search(
         stored,
         [query],
         (),
         (edit _, stroke) => { Listed.add(stroke.hit.start, stroke.hit.distance) },
-        (edit _, _) => {},
+        (edit _, _, damage) => Listed.report(damage),
         PieceSize(piece_size),
         apart,
-      ) catch Damage(damage) {
-        reported = damage
-      }
-
-      expect reported == Damage.bad_block(0, damage_start)
+      ) fails Incomplete {}
+      expect Listed.damage == [Damage.bad_block(0, damage_start)]
       listings.push(Listed.found)
     }
 
@@ -268,33 +270,95 @@ test "a stroke at distance 0 waits on a damaged window that's too near" with Lis
     [query],
     (),
     (edit _, stroke) => Listed.add(stroke.hit.start, stroke.hit.distance),
-    (edit _, _) => {},
+    (edit _, _, damage) => Listed.report(damage),
     PieceSize(piece_size),
     apart,
-  ) fails Damage.bad_block(0, 11_000)
+  ) fails Incomplete {}
+  expect Listed.damage == [Damage.bad_block(0, 11_000)]
   expect Listed.found == if gap == reach { [(10_989 - gap, 0)] } else { [] }
 }
 
-// A session's end is noted as a stroke that starts at -1.
-test "a session ends after its last stroke, unless it's damaged" with Listed = Strokes {} {
-  example = recording([], 1)
-  (still, played) = (List<Sample>.filled(6000, [0; 6]), List<Sample>.filled(5988, [0; 6]) + example)
-  query = Query.new(Planes.of(example), Tolerance { band: 2, threshold: 300 })
+// Lists the copies of the example as their starts and sessions. A session's end is noted as a
+// stroke that starts at -1, or at -2 if it's damaged.
+fn list_copies(stored: Archive, piece_size: Int) {
+  query = Query.new(Planes.of(recording([], 1)), Tolerance { band: 2, threshold: 300 })
     else panic("the example has to move")
-  (place, piece_size) = (each(0, 3, 5), each(37, 1000, 5988, 6000))
-  _ = archive_of([still, played, played, played])
-  edit bytes = Fs.files.get("a") else panic("the archive was saved")
-  bytes[bytes.size - (12 - place) * block_bytes] ^= 1
-
-  expect search(
-    Archive.open("a"),
+  _ = search(
+    stored,
     [query],
     (),
     (edit _, stroke) => Listed.add(stroke.hit.start, stroke.session),
-    (edit _, session) => Listed.add(-1, session),
+    (edit _, session, damage) => {
+      Listed.add(if damage is none { -1 } else { -2 }, session)
+      Listed.report(damage)
+    },
     PieceSize(piece_size),
-  ) fails Damage.bad_block(2, _)
-  expect Listed.found == [(-1, 0), (5988, 1), (-1, 1)]
+  )
+}
+
+// Saves sessions of a minute, with copies of the example at these starts. Then it damages some
+// blocks, each given by its session and place.
+fn damaged_copies(starts: [List<Int>], blocks: [(Int, Int)]) -> Archive {
+  _ = archive_of(starts.map(at => with_copies(recording([], 1), at, 1)))
+  edit bytes = Fs.files.get("a") else panic("the archive was saved")
+  for (session, place) in blocks {
+    bytes[bytes.size - ((starts.size - session) * 6 - place) * block_bytes] ^= 1
+  }
+
+  Archive.open("a")
+}
+
+test "a session ends after its last stroke, or at its damage" with Listed = Strokes {} {
+  (place, piece_size) = (each(0, 3, 5), each(37, 1000, 5988, 6000))
+  stored = damaged_copies([[], [5988], [5988], [5988]], [(2, place)])
+  expect list_copies(stored, piece_size) fails Incomplete {}
+  expect Listed.found == [(-1, 0), (5988, 1), (-1, 1), (-2, 2), (5988, 3), (-1, 3)]
+  expect Listed.damage == [Damage.bad_block(2, place * block_samples)]
+}
+
+// The copy at 1,985 is still waiting when block 2 turns out to be damaged.
+test "whichever core is first, nothing of a damaged session is listed after its damage"
+    with Listed = Strokes {} {
+  set_time_limit(120s)
+  piece_size = each(700, 2500)
+  starts: List<Int> = [0, 1985, 3500, 5988]
+  stored = damaged_copies(List.filled(4, starts), [(0, 2), (0, 4), (1, 0), (3, 5)])
+  simulate(only: [], () => { expect list_copies(stored, piece_size) fails Incomplete {} })
+  expect Listed.found[..3] == [(0, 0), (-2, 0), (-2, 1)]
+  expect Listed.found[3..8] == [(0, 2), (1985, 2), (3500, 2), (5988, 2), (-1, 2)]
+  expect Listed.found[8..] == [(0, 3), (1985, 3), (3500, 3), (-2, 3)]
+  expect Listed.damage == [Damage.bad_block(0, 2000), :bad_block(1, 0), :bad_block(3, 5000)]
+}
+
+test "a file that's cut short during a search stops it, unless that part is skipped"
+    with Listed = Strokes {} {
+  damaged_session = each(0, 1)
+  stored = damaged_copies([[], []], [(damaged_session, 3)])
+  file = io.open_to_write("a")
+  file.resize(file.size() - 1)
+
+  simulate(only: [], () => {
+    if damaged_session == 1 {
+      expect list_copies(stored, 1000) fails Incomplete {}
+    } else {
+      expect list_copies(stored, 1000) fails Damage.wrong_size
+    }
+  })
+
+  expect Listed.damage == [Damage.bad_block(damaged_session, 3000)]
+}
+
+test "a read that fails stops the search" with Listed = Strokes {} {
+  stored = damaged_copies([[0], [0]], [])
+  Disk.read_at_yielding.answer_next(:failed(:other))
+  expect list_copies(stored, 6000) fails io.Error { reason: :other, .. }
+}
+
+// The session has 600 pieces.
+test "the rest of a damaged session isn't read" with Listed = Strokes {} {
+  stored = damaged_copies([[]], [(0, 0)])
+  expect list_copies(stored, 10) fails Incomplete {}
+  expect 0 < Disk.read_at_yielding.calls.size < 100
 }
 
 test "the pieces hold each window once" (counts: List<u8>, size: u8) {
