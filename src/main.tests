@@ -1,7 +1,8 @@
 // These tests run the real main on a simulated machine.
 import file_details
+import sim
 import server/scenarios { CommandResult, check_all_or_nothing, check_concurrent, main_host }
-import server/scenarios { read_file_bytes, run_command, write_file }
+import server/scenarios { read_file_bytes, remove_file, run_command, write_file }
 import ./plain
 import ./plain_simulator
 
@@ -164,6 +165,37 @@ test "whichever disk call fails, a file that isn't an archive keeps its bytes" w
     ended = generate_over("notes.txt")
     expect ended.exit_code == 1 and ended.stdout == ""
     expect saved("notes.txt") == notes.bytes
+  })
+}
+
+fn file_names() -> List<Text> { main_host().edit_disk(disk => disk.files.keys().sorted()) }
+
+// Pauses a run of generate before this file operation, and calls `meddle`. Returns how the run
+// ended, and what `meddle` returned, or none if the run ended first.
+fn generate_with<T>(
+  name: Str,
+  operation: Int,
+  meddle: concurrent fn() -> T,
+) -> (CommandResult, T?) {
+  sim.pause_at_file_operation(operation, 1m, () => generate_over(name), _ => meddle())
+}
+
+// Returns the first file operation of a run that comes after its unfinished file was made.
+fn first_while_writing() -> Int {
+  for operation in 1..100 {
+    (_, names) = generate_with("trial", operation, file_names)
+    remove_file("trial")
+    if (names else panic("the run made an unfinished file")) != file_names() { return operation }
+  }
+
+  panic("the run made an unfinished file")
+}
+
+test "notes that are saved while generate runs are kept" with scenarios {
+  with_archive(() => {
+    (ended, _) = generate_with("r.rkt", first_while_writing(), () => write_file("r.rkt", notes))
+    expect ended == not_replaced("r.rkt")
+    expect saved("r.rkt") == notes.bytes and file_names() == ["a", "r.rkt"]
   })
 }
 
