@@ -199,6 +199,46 @@ test "notes that are saved while generate runs are kept" with scenarios {
   })
 }
 
+// The unfinished file's size, or 0 if there's none. Its name is the only one that's hidden.
+fn bytes_written() -> Int {
+  file_names().filter(name => name.starts_with(".")).sum(name => saved(name).size)
+}
+
+test "whenever a file appears before the last block is written, it's judged as at the start"
+    with scenarios {
+  set_time_limit(120s)
+  (contents, is_replaceable) =
+    each((notes, false), ("RACKET0", false), ("", true), ("RACKET01", true))
+  had_archive = each(false, true)
+  with_archive(() => {
+    success = generate_over("new")
+    archive_bytes = saved("new")
+    for operation in 1..100 {
+      if had_archive { write_file("b", saved("a")) } else { remove_file("b") }
+      (ended, is_late) = generate_with("b", operation, () => {
+        is_written = bytes_written() == archive_bytes.size or read_file_bytes("b") == archive_bytes
+        write_file("b", contents)
+        is_written
+      })
+
+      expect file_names() == ["a", "b", "new"]
+      match is_late {
+        none => return
+        some(false) if is_replaceable => expect ended == success and saved("b") == archive_bytes
+        some(false) => expect ended == not_replaced("b") and saved("b") == contents.bytes
+
+        // It may come before the last look, between that and the rename, or after both.
+        some(true) if ended == success =>
+          expect saved("b") == archive_bytes or saved("b") == contents.bytes
+        some(true) =>
+          expect not is_replaceable and ended == not_replaced("b") and saved("b") == contents.bytes
+      }
+    }
+
+    panic("a run has fewer than 100 file operations")
+  })
+}
+
 test "whatever fails, the archive is the old one or the new one" with scenarios {
   with_archive(() => check_all_or_nothing("generate a --sessions 1 --minutes 1"))
 }
