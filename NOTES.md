@@ -1,7 +1,8 @@
 # Notes
 
 ## Open questions
-None.
+- Is it enough that rule 9 has one gap? If the archive's folder can be written in but not listed, and
+  is itself moved during a run, `generate` can't see a file that then appears in it under that name.
 
 ## Rules that must always hold
 1. The shortcuts never cost me a match. I get the same strokes, at the same distances, as if every
@@ -18,7 +19,8 @@ None.
 7. A longer recording doesn't need more memory, even with `--by-session`.
 8. The same seed gives the same archive, however many threads run. It's the one that earlier releases
    gave, byte for byte, and it comes as quickly.
-9. `generate` never changes a file that, when it starts, holds something other than an archive.
+9. `generate` never changes a file that holds something other than an archive, either when it starts
+   or when its last block has been written.
 10. `classify` lists each stroke under its closest example. Reordering the examples never changes a
     stroke's time or distance.
 11. The session lines and the totals of `classify` always agree with its list of strokes, and one
@@ -67,6 +69,9 @@ None.
 - `generate` replaces an ordinary file only if it's empty or begins with `RACKET01`. It refuses any
   other, and any that it can't read, with exit code 1, before it simulates or writes anything. No
   option forces it. A link is judged by the file that it leads to.
+- Its second look is by the same rule, with the same messages, so a pipe, a device or a folder that
+  appears is refused too. The archive goes where the name led at the start. If a link or a folder has
+  been moved since, the file in that place has to pass as well as the one that now has the name.
 - A request that makes no sense gets exit code 2, whatever the file holds.
 - `generate` reads only from an ordinary file, so it never waits to read a pipe or a terminal.
 - Sessions start on 2021-01-04, 4 to 10 days apart, or further if they last longer than that.

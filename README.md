@@ -46,8 +46,13 @@ written. To limit the threads, set `STET_CORES`.
 
 `generate` replaces a file only if it's empty or begins with `RACKET01`, as an archive does, even a
 damaged one. It refuses any other, and any that it can't read, with exit code 1. A link is judged by
-the file that it leads to. It looks once, when it starts, so it doesn't protect what another program
-puts there while it runs.
+the file that it leads to. It looks when it starts, and again once every block has been written and
+synced, so it also keeps a file that appears while it runs. A refusal leaves no unfinished file.
+
+**One moment remains unprotected:** a file that's saved between that last look and the rename that
+follows it is replaced. That's usually about a millisecond, but longer if the disk is busy or
+`generate` is paused just then. It also can't look in a folder that was moved during the run, if it
+may not list that folder.
 
 On four cores with AVX-512 the search above takes about 0.17 s, or 1 s with `--exhaustive`. Ten
 years of practice (520 sessions of 90 minutes, 3.4 GB) take 3 to 5 s and 8 MB to generate, and 2.5 to
@@ -200,7 +205,8 @@ Files:
   tested. So is the header's checksum.
 - Every reading that a search is given is in the sensor's range, whatever the file holds.
 - `generate` checks the file that you name before it writes anything, and the check changes no file.
-  That the check refuses the right files, and that the archive then goes to that name, is only tested.
+  That the check refuses the right files, that it's made again after the last block, and that the
+  archive then goes to that name, is only tested.
 
 ## What's only tested
 - **The screen loses no match.** It's compared with the exact stages, and the built program with
@@ -224,6 +230,8 @@ Files:
   old file or the new one. An interrupted one removes its unfinished file.
 - `generate` refuses a file that isn't an archive or can't be read, and writes nothing. Links, pipes,
   devices and a 100 GB file are tried on the built program (test/replace.sh).
+- It also refuses one that appears while it runs, at any file operation before the last block is
+  written. Pipes, links and moved folders are tried on the built program (test/appear.sh).
 - A damaged session lists the strokes before its first damaged block, however the work is divided.
   It leaves out those that wait on a damaged window, with or without `--apart`.
 - Damage in one session changes no other session's lines, and each damaged session is reported once,

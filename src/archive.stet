@@ -1,5 +1,6 @@
 // An archive of practice sessions, in one file.
 import file_changes { Writer }
+import file_details
 import io
 import ./layout { Session, block_bytes, decode_block, decode_header, encode_header }
 import ./layout { header_bytes, magic, preamble_bytes, sound_readings }
@@ -21,12 +22,47 @@ pub data ForeignFile { name: Text }
 pub fn check_replaceable(path: Path) {
   claim never uses files except [files.read]
 
-  if io.stat(path)?.kind != :file { return }
+  if io.stat(path)?.kind == :file { check_contents(io.open(path)) }
+}
 
-  file = io.open(path)
+fn check_contents(file: io.File) {
   var start = [u8(0); magic.size]
   size = file.read_at(0, edit start)
   if size > 0 and start[..size] != magic.bytes { fail ForeignFile { name: file.name } }
+}
+
+// Judges a name as it was judged before its save began.
+fn check_again(path: Path) {
+  check_replaceable(path)
+
+  // A save only refuses a folder, a pipe or a device as it begins, so begin one that can't succeed.
+  if io.stat(path) is some(found) and found.kind != :file {
+    file_changes.save_by_writer(path, _ => fail io.error(path, :changed))
+  }
+}
+
+// Runs `write`, and then checks the file in the place that `path` led to beforehand. A save that
+// has begun replaces that one, even if a link or a folder is moved so that `path` leads elsewhere.
+fn check_destination_after<E>(path: Path, write: fn() fails E) {
+  target = file_details.resolve_link(path)
+
+  // A folder that can't be listed can be saved in, but can't be held open.
+  can_hold_folder = file_details.with_parent(
+    target,
+    (_, _) => true,
+  ) catch io.Error { reason: :denied, .. } {
+    false
+  }
+
+  if not can_hold_folder {
+    write()
+    return check_replaceable(target)
+  }
+
+  file_details.with_parent(target, (folder, name) => {
+    write()
+    if folder.stat(name)?.kind == :file { check_contents(folder.open(name)) }
+  })
 }
 
 // An archive whose header has been written.
@@ -34,7 +70,8 @@ pub type Draft { writer: Writer }
 
 pub fn Draft.add(edit self, blocks: [u8]) { @writer.add(blocks) }
 
-// Replaces the file, all at once. `add_blocks` has to add every block's bytes, in order.
+// Replaces the file, all at once, unless by then it holds something other than an archive.
+// `add_blocks` has to add every block's bytes, in order.
 pub fn save(path: Path, sessions: [Session], add_blocks: fn(edit Draft) fails io.Error) {
   // A Writer refuses every device, but /dev/null has to be accepted. It keeps nothing.
   if io.stat(path)?.kind == :char_device {
@@ -42,10 +79,16 @@ pub fn save(path: Path, sessions: [Session], add_blocks: fn(edit Draft) fails io
   }
 
   file_changes.save_by_writer(path, (edit writer) => {
-    writer.add(encode_header(sessions))
-    var draft = Draft { writer: writer.take() }
-    add_blocks(edit draft)
-    writer = take draft.writer
+    check_destination_after(path, () => {
+      writer.add(encode_header(sessions))
+      var draft = Draft { writer: writer.take() }
+      add_blocks(edit draft)
+      writer = take draft.writer
+
+      // A sync can take seconds, which mustn't pass between the checks and the rename.
+      writer.sync()
+      check_again(path)
+    })
   })
 }
 

@@ -239,6 +239,15 @@ test "whenever a file appears before the last block is written, it's judged as a
   })
 }
 
+test "generate saves in a folder that it may write in but can't list" with scenarios {
+  with_archive(() => {
+    write_file("inbox/b", "")
+    file_details.chmod("inbox", 0o300)
+    expect generate_over("inbox/b") == generate_over("b")
+    expect saved("inbox/b") == saved("b")
+  })
+}
+
 test "whatever fails, the archive is the old one or the new one" with scenarios {
   with_archive(() => check_all_or_nothing("generate a --sessions 1 --minutes 1"))
 }
