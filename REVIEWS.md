@@ -65,3 +65,6 @@ The five questions above still stand. This one is new, and no document mentions 
    are over the threshold, and `--exhaustive` agrees. But a coach who has seen the defaults find every
    backhand would trust these totals. With `--threshold 0.7`, each of the 200 found at least 2,210,
    and nothing else. Should the default change, or README.md say what a volley needs?
+
+## 2027-01-07: the owner's answers
+Questions 1, 4 and 6 were faults, and have been fixed. For 2, 3 and 5, the program stays as it is.
