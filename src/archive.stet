@@ -41,11 +41,9 @@ fn check_again(path: Path) {
   }
 }
 
-// Runs `write`, and then checks the file in the place that `path` led to beforehand. A save that
-// has begun replaces that one, even if a link or a folder is moved so that `path` leads elsewhere.
-fn check_destination_after<E>(path: Path, write: fn() fails E) {
-  target = file_details.resolve_link(path)
-
+// Runs `write`, and then checks the file at `target`, in the folder that it was in beforehand. A
+// save that has begun replaces that one, even if the folder is moved.
+fn check_target_after<E>(target: Path, write: fn() fails E) {
   // A folder that can't be listed can be saved in, but can't be held open.
   can_hold_folder = file_details.with_parent(
     target,
@@ -78,8 +76,14 @@ pub fn save(path: Path, sessions: [Session], add_blocks: fn(edit Draft) fails io
     return io.save_with(path, _ => {})
   }
 
-  file_changes.save_by_writer(path, (edit writer) => {
-    check_destination_after(path, () => {
+  // A link is followed just once, so the file that's replaced is checked even if the link changes.
+  // A save says why it can't follow one.
+  target = file_details.resolve_link(path) catch error {
+    return file_changes.save_by_writer(path, _ => fail error)
+  }
+
+  file_changes.save_by_writer(target, (edit writer) => {
+    check_target_after(target, () => {
       writer.add(encode_header(sessions))
       var draft = Draft { writer: writer.take() }
       add_blocks(edit draft)

@@ -239,6 +239,30 @@ test "whenever a file appears before the last block is written, it's judged as a
   })
 }
 
+test "whenever a link is removed before the last block is written, notes where it led are kept"
+    with scenarios {
+  set_time_limit(120s)
+  with_archive(() => {
+    _ = generate_over("new")
+    archive_bytes = saved("new")
+    for operation in 1..100 {
+      for name in ["b", "link"] { io.remove("./{name}") }
+      file_details.make_symlink("b", "link")
+      (_, is_late) = generate_with("link", operation, () => {
+        is_written = bytes_written() == archive_bytes.size
+        io.remove("link")
+        write_file("b", notes)
+        is_written
+      })
+
+      if is_late != false { return }
+      expect saved("b") == notes.bytes
+    }
+
+    panic("a run has fewer than 100 file operations")
+  })
+}
+
 test "generate saves in a folder that it may write in but can't list" with scenarios {
   with_archive(() => {
     write_file("inbox/b", "")

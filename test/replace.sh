@@ -50,6 +50,9 @@ for name in empty cut_short missing; do
   cmp archive folder/$name
 done
 
+ln -s nowhere/archive folder/to_nowhere
+expect_refused folder/to_nowhere "it's a link that this program can't follow"
+
 # A long file is judged by its start alone. This one is a hole, and takes no space.
 truncate -s 100G folder/long
 expect_refused folder/long "$refusal"
