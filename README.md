@@ -52,7 +52,7 @@ synced, so it also keeps a file that appears while it runs. A refusal leaves no 
 **One moment remains unprotected:** a file that's saved between that last look and the rename that
 follows it is replaced. That's usually about a millisecond, but longer if the disk is busy or
 `generate` is paused just then. It also can't look in a folder that was moved during the run, if it
-may not list that folder.
+may not list that folder, and it misses a folder that's swapped for another just as the save begins.
 
 On four cores with AVX-512 the search above takes about 0.17 s, or 1 s with `--exhaustive`. Ten
 years of practice (520 sessions of 90 minutes, 3.4 GB) take 3 to 5 s and 8 MB to generate, and 2.5 to
