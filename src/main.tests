@@ -1,25 +1,40 @@
 // These tests run the real main on a simulated machine.
-import file_details
 import sim
 import server/scenarios { CommandResult, check_all_or_nothing, check_concurrent, main_host }
 import server/scenarios { read_file_bytes, remove_file, run_command, write_file }
 import ./plain
 import ./plain_simulator
 
+// Runs a test's commands on a machine that starts with these files.
+pub fn with_machine(files: [(Str, [u8])] = [], scene: fn()) {
+  scenarios.run(main, autostart: false, files: files, scene)
+}
+
 // Runs a test's commands on a machine whose file "a" is a small archive.
-fn with_archive(scene: fn()) {
-  scenarios.run(main, autostart: false, () => {
+pub fn with_archive(scene: fn()) {
+  with_machine(() => {
     expect run_command("generate a --sessions 2 --minutes 1")
       == CommandResult { stdout: "Saved 2 sessions, 12,000 samples.\n" }
     scene()
   })
 }
 
-fn saved(path: Str) -> List<u8> { read_file_bytes(path) else panic("the file was saved") }
+// Runs a test's commands on a machine whose file "club.rkt" has three sessions of a minute.
+pub fn with_club(scene: fn()) {
+  with_machine(() => {
+    expect run_command("generate club.rkt --sessions 3 --minutes 1 --seed 7")
+      == CommandResult { stdout: "Saved 3 sessions, 18,000 samples.\n" }
+    scene()
+  })
+}
 
-fn refusal(exit_code: u8, message: Str) -> CommandResult {
+pub fn saved(path: Str) -> List<u8> { read_file_bytes(path) else panic("the file was saved") }
+
+pub fn refusal(exit_code: u8, message: Str) -> CommandResult {
   CommandResult { exit_code, stderr: "strokes: {message}\n" }
 }
+
+pub const notes = "Work on the backhand.\n"
 
 test "an archive lists its sessions" with scenarios {
   with_archive(() => {
@@ -31,15 +46,6 @@ test "an archive lists its sessions" with scenarios {
       2 sessions, 12,000 samples
 
       """
-  })
-}
-
-test "the seed decides the archive" with scenarios {
-  with_archive(() => {
-    _ = run_command("generate same --sessions 2 --minutes 1 --seed 1")
-    _ = run_command("generate other --sessions 2 --minutes 1 --seed -1")
-    expect saved("same") == saved("a")
-    expect saved("other") != saved("a")
   })
 }
 
@@ -60,229 +66,6 @@ test "a file that's missing, foreign or damaged is refused" with scenarios {
       expect run_command("sessions b") == refusal(1, "can't use the archive: {reason}")
     }
   })
-}
-
-test "sizes that an archive can't hold are refused" with scenarios {
-  with_archive(() => {
-    for option in ["--sessions 0", "--sessions 65536", "--minutes 0", "--minutes 60001"] {
-      expect run_command("generate b {option}").exit_code == 2
-    }
-
-    expect read_file_bytes("b") is none
-  })
-}
-
-const notes = "Work on the backhand.\n"
-
-fn generate_over(name: Str) -> CommandResult {
-  run_command("generate {name} --sessions 1 --minutes 1")
-}
-
-fn not_replaced(name: Str) -> CommandResult {
-  refusal(1, "\"{name}\": it isn't an archive of strokes, so it won't be replaced")
-}
-
-fn disk_changes() -> Int { main_host().edit_disk(disk => disk.changes_tried) }
-
-test "generate refuses a file that isn't an archive, and writes nothing" with scenarios {
-  with_archive(() => {
-    for (name, contents) in [
-      ("notes.txt", copy notes.bytes),
-      ("short.rkt", copy "RACKET0".bytes),
-      ("other.rkt", copy "RACKET02 is newer than RACKET01\n".bytes),
-      ("lower.rkt", copy "racket01".bytes),
-      ("blank.txt", copy "\n".bytes),
-      ("zeros", List<u8>.filled(8, 0)),
-      ("shifted.rkt", concat([" ", saved("a")])),
-    ] {
-      write_file(name, contents)
-      changes = disk_changes()
-      expect generate_over(name) == not_replaced(name)
-      expect saved(name) == contents and disk_changes() == changes
-      expect run_command("sessions {name}")
-        == refusal(1, "can't use the archive: it isn't an archive of strokes")
-    }
-  })
-}
-
-test "generate refuses an archive with any of its first eight bytes changed" with scenarios {
-  with_archive(() => {
-    for at in 0..8 {
-      var bytes = saved("a")
-      bytes[at] ^= 1
-      write_file("b", bytes)
-      expect generate_over("b") == not_replaced("b")
-      expect saved("b") == bytes
-    }
-  })
-}
-
-test "generate replaces an empty file" with scenarios {
-  with_archive(() => {
-    write_file("empty.rkt", "")
-    expect generate_over("empty.rkt")
-      == CommandResult { stdout: "Saved 1 session, 6,000 samples.\n" }
-    expect run_command("sessions empty.rkt").exit_code == 0
-  })
-}
-
-test "generate replaces an archive that's damaged after its first eight bytes" with scenarios {
-  contents = each("RACKET01", "RACKET01 and then anything")
-  with_archive(() => {
-    write_file("damaged.rkt", contents)
-    expect run_command("generate damaged.rkt --sessions 2 --minutes 1")
-      == CommandResult { stdout: "Saved 2 sessions, 12,000 samples.\n" }
-    expect saved("damaged.rkt") == saved("a")
-    expect run_command("sessions damaged.rkt") == run_command("sessions a")
-  })
-}
-
-test "generate refuses a file that it may write but can't read" with scenarios {
-  with_archive(() => {
-    for contents in [notes, "", "RACKET01"] {
-      write_file("b", contents)
-      file_details.chmod("b", 0o200)
-      changes = disk_changes()
-      expect generate_over("b") == refusal(1, "\"b\": access is denied")
-      expect disk_changes() == changes
-    }
-  })
-}
-
-test "a request that makes no sense is refused as such, whatever the file holds" with scenarios {
-  with_archive(() => {
-    write_file("notes.txt", notes)
-    ended = run_command("generate notes.txt --sessions 0")
-    expect ended.exit_code == 2 and ended.stdout == "" and ended.stderr.contains("--sessions")
-    expect saved("notes.txt") == notes.bytes
-  })
-}
-
-test "whichever disk call fails, a file that isn't an archive keeps its bytes" with scenarios {
-  failing_call = each(0..8)
-  scenarios.run(main, autostart: false, files: [("notes.txt", notes)], () => {
-    main_host().edit_disk(disk => { disk.failing_calls = [failing_call] })
-    ended = generate_over("notes.txt")
-    expect ended.exit_code == 1 and ended.stdout == ""
-    expect saved("notes.txt") == notes.bytes
-  })
-}
-
-fn file_names() -> List<Text> { main_host().edit_disk(disk => disk.files.keys().sorted()) }
-
-// Pauses a run of generate before this file operation, and calls `meddle`. Returns how the run
-// ended, and what `meddle` returned, or none if the run ended first.
-fn generate_with<T>(
-  name: Str,
-  operation: Int,
-  meddle: concurrent fn() -> T,
-) -> (CommandResult, T?) {
-  sim.pause_at_file_operation(operation, 1m, () => generate_over(name), _ => meddle())
-}
-
-// Returns the first file operation of a run that comes after its unfinished file was made.
-fn first_while_writing() -> Int {
-  for operation in 1..100 {
-    (_, names) = generate_with("trial", operation, file_names)
-    remove_file("trial")
-    if (names else panic("the run made an unfinished file")) != file_names() { return operation }
-  }
-
-  panic("the run made an unfinished file")
-}
-
-test "notes that are saved while generate runs are kept" with scenarios {
-  with_archive(() => {
-    (ended, _) = generate_with("r.rkt", first_while_writing(), () => write_file("r.rkt", notes))
-    expect ended == not_replaced("r.rkt")
-    expect saved("r.rkt") == notes.bytes and file_names() == ["a", "r.rkt"]
-  })
-}
-
-// The unfinished file's size, or 0 if there's none. Its name is the only one that's hidden.
-fn bytes_written() -> Int {
-  file_names().filter(name => name.starts_with(".")).sum(name => saved(name).size)
-}
-
-test "whenever a file appears before the last block is written, it's judged as at the start"
-    with scenarios {
-  set_time_limit(120s)
-  (contents, is_replaceable) =
-    each((notes, false), ("RACKET0", false), ("", true), ("RACKET01", true))
-  had_archive = each(false, true)
-  with_archive(() => {
-    success = generate_over("new")
-    archive_bytes = saved("new")
-    for operation in 1..100 {
-      if had_archive { write_file("b", saved("a")) } else { remove_file("b") }
-      (ended, is_late) = generate_with("b", operation, () => {
-        is_written = bytes_written() == archive_bytes.size or read_file_bytes("b") == archive_bytes
-        write_file("b", contents)
-        is_written
-      })
-
-      expect file_names() == ["a", "b", "new"]
-      match is_late {
-        none => return
-        some(false) if is_replaceable => expect ended == success and saved("b") == archive_bytes
-        some(false) => expect ended == not_replaced("b") and saved("b") == contents.bytes
-
-        // It may come before the last look, between that and the rename, or after both.
-        some(true) if ended == success =>
-          expect saved("b") == archive_bytes or saved("b") == contents.bytes
-        some(true) =>
-          expect not is_replaceable and ended == not_replaced("b") and saved("b") == contents.bytes
-      }
-    }
-
-    panic("a run has fewer than 100 file operations")
-  })
-}
-
-test "whenever a link is removed before the last block is written, notes where it led are kept"
-    with scenarios {
-  set_time_limit(120s)
-  with_archive(() => {
-    _ = generate_over("new")
-    archive_bytes = saved("new")
-    for operation in 1..100 {
-      for name in ["b", "link"] { io.remove("./{name}") }
-      file_details.make_symlink("b", "link")
-      (_, is_late) = generate_with("link", operation, () => {
-        is_written = bytes_written() == archive_bytes.size
-        io.remove("link")
-        write_file("b", notes)
-        is_written
-      })
-
-      if is_late != false { return }
-      expect saved("b") == notes.bytes
-    }
-
-    panic("a run has fewer than 100 file operations")
-  })
-}
-
-test "generate saves in a folder that it may write in but can't list" with scenarios {
-  with_archive(() => {
-    write_file("inbox/b", "")
-    file_details.chmod("inbox", 0o300)
-    expect generate_over("inbox/b") == generate_over("b")
-    expect saved("inbox/b") == saved("b")
-  })
-}
-
-test "whatever fails, the archive is the old one or the new one" with scenarios {
-  with_archive(() => check_all_or_nothing("generate a --sessions 1 --minutes 1"))
-}
-
-table Concurrent | arguments: Str {
-  replace        | "generate a --sessions 1 --minutes 1 --seed 2"
-  list           | "sessions a"
-}
-
-test "two commands at once act as if one ran after the other" with scenarios {
-  with_archive(() => check_concurrent(Concurrent.replace.arguments, each(Concurrent.all).arguments))
 }
 
 // Session 1 has a backhand at 0:22.60, and the racket lies on the bench at 0:58.
@@ -445,15 +228,6 @@ test "a session's swings stop at a damaged block" with scenarios {
   })
 }
 
-// Runs a test's commands on a machine whose file "club.rkt" has three sessions of a minute.
-fn with_club(scene: fn()) {
-  scenarios.run(main, autostart: false, () => {
-    expect run_command("generate club.rkt --sessions 3 --minutes 1 --seed 7")
-      == CommandResult { stdout: "Saved 3 sessions, 18,000 samples.\n" }
-    scene()
-  })
-}
-
 fn classify_club(arguments: Str) -> CommandResult { run_command("classify club.rkt {arguments}") }
 
 const volleys = "search club.rkt --session 1 --at 0:20.77"
@@ -561,8 +335,6 @@ test "classify has the same default threshold" with scenarios {
       """
     expect classify_club("volley=3@0:20.42 backhand=1@0:17.74 --by-session")
       == CommandResult { stdout }
-    expect run_command("generate club.rkt --sessions 2 --minutes 1")
-      == CommandResult { stdout: "Saved 2 sessions, 12,000 samples.\n" }
   })
 }
 
@@ -1145,7 +917,7 @@ test "--apart leaves out a stroke that a damaged window could rule out" with sce
 }
 
 test "the help shows --apart, and the default threshold" with scenarios {
-  scenarios.run(main, autostart: false, () => {
+  with_machine(() => {
     for command in ["search", "classify"] {
       help = run_command("{command} --help").stdout
       expect help.contains("--apart SECONDS") and help.contains("from 0 to 2 (0.600 by default)")
