@@ -1,8 +1,6 @@
 // Runs the real main on a simulated machine. The tests of each subject are in src/commands/, and
 // this has what they share.
-import sim
-import server/scenarios { CommandResult, check_all_or_nothing, check_concurrent, main_host }
-import server/scenarios { read_file_bytes, remove_file, run_command, write_file }
+import server/scenarios { CommandResult, read_file_bytes, run_command }
 
 // Runs a test's commands on a machine that starts with these files.
 pub fn with_machine(files: [(Str, [u8])] = [], scene: fn()) {
@@ -23,6 +21,15 @@ pub fn with_club(scene: fn()) {
   with_machine(() => {
     expect run_command("generate club.rkt --sessions 3 --minutes 1 --seed 7")
       == CommandResult { stdout: "Saved 3 sessions, 18,000 samples.\n" }
+    scene()
+  })
+}
+
+// The same for "court.rkt", which has two sessions of a minute, from a negative seed.
+pub fn with_court(scene: fn()) {
+  with_machine(() => {
+    expect run_command("generate court.rkt --sessions 2 --minutes 1 --seed -3")
+      == CommandResult { stdout: "Saved 2 sessions, 12,000 samples.\n" }
     scene()
   })
 }

@@ -1,6 +1,6 @@
 // What --apart does in `search` and `classify`. Its part in a damaged session is in damage.tests.
 import server/scenarios { CommandResult, run_command, write_file }
-import ../main { classify_club, notes, two_kinds, with_club }
+import ../main { classify_club, notes, two_kinds, with_club, with_court }
 
 test "--apart lists the closest hit, and counts those that it rules out as overlaps"
     with scenarios {
@@ -160,6 +160,38 @@ test "--apart rules out hits whatever their names" with scenarios {
       """
     arguments = "{three_contacts} --apart 4"
     expect classify_club(arguments) == CommandResult { stdout }
+  })
+}
+
+test "at the loosest threshold, --apart alone thins out the hits" with scenarios {
+  with_court(() => {
+    stdout = """
+      session  date               time  distance  name
+            1  2021-01-04      0:09.00     0.000  volley
+            1  2021-01-04      0:38.21     0.848  volley
+            1  2021-01-04      0:56.65     0.890  volley
+            2  2021-01-11      0:05.81     0.151  volley
+            2  2021-01-11      0:30.25     0.000  serve
+            2  2021-01-11      0:46.30     0.824  volley
+
+      volley: 5 strokes
+      serve: 1 stroke
+
+      stage                  removed   share    left
+      every window                            23,880
+      motionless racket            0   0.00%  23,880
+      endpoint bound               0   0.00%  23,880
+      example's envelope           0   0.00%  23,880
+      window's envelope            0   0.00%  23,880
+      warp, abandoned early        0   0.00%  23,880
+      warp, run to the end         0   0.00%  23,880
+      overlap with a stroke   23,874  99.97%       6
+
+      6 strokes in 2 sessions, 12,000 samples
+
+      """
+    arguments = "volley=1@9 serve=2@30.25 --length 0.31 --threshold 2 --apart 15"
+    expect run_command("classify court.rkt {arguments}") == CommandResult { stdout }
   })
 }
 

@@ -222,6 +222,7 @@ test "classify takes 1 to 20 examples, whatever the file holds" with scenarios {
     twenty = List.filled_by(20, at => "n{at}=1@5.90").join(" ")
     for file in ["club.rkt", "missing.rkt"] {
       expect run_command("classify {file}") == wrong_count
+      expect run_command("classify {file} --by-session") == wrong_count
       expect run_command("classify {file} {twenty} more=1@5.90") == wrong_count
     }
 

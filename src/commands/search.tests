@@ -1,6 +1,6 @@
 // What `search` lists, with each of its options, and which examples it refuses.
 import server/scenarios { CommandResult, run_command }
-import ../main { backhands, listing, refusal, with_archive, with_club }
+import ../main { backhands, listing, refusal, with_archive, with_club, with_court }
 import ../plain
 import ../plain_simulator
 
@@ -74,6 +74,60 @@ test "an example matches itself exactly, up to either end of its session" with s
       expect listing(run_command("search a --session 2 {example} --threshold 0").stdout)
         == "session  date               time  distance\n      2  2021-01-12      {time}     0.000"
     }
+  })
+}
+
+test "a session's last window finds only itself at threshold 0" with scenarios {
+  with_court(() => {
+    stdout = """
+      session  date               time  distance
+            2  2021-01-11      0:59.84     0.000
+
+      stage                  removed   share    left
+      every window                            11,940
+      motionless racket            0   0.00%  11,940
+      endpoint bound               0   0.00%  11,940
+      example's envelope           0   0.00%  11,940
+      window's envelope            0   0.00%  11,940
+      warp, abandoned early        0   0.00%  11,940
+      warp, run to the end    11,939  99.99%       1
+      overlap with a stroke        0   0.00%       1
+
+      1 stroke in 2 sessions, 12,000 samples
+
+      """
+    arguments = "--session 2 --at 59.84 --length 0.31 --band 0 --threshold 0 --exhaustive"
+    expect run_command("search court.rkt {arguments}") == CommandResult { stdout }
+  })
+}
+
+test "the band may be as long as the example" with scenarios {
+  with_court(() => {
+    stdout = """
+      session  date               time  distance
+            1  2021-01-04      0:20.60     0.000
+            1  2021-01-04      0:26.10     0.198
+            1  2021-01-04      0:44.37     0.262
+            1  2021-01-04      0:50.69     0.188
+            2  2021-01-11      0:22.78     0.129
+            2  2021-01-11      0:32.41     0.118
+            2  2021-01-11      0:37.87     0.210
+
+      stage                  removed   share    left
+      every window                            11,920
+      motionless racket            0   0.00%  11,920
+      endpoint bound          11,313  94.91%     607
+      example's envelope         134   1.12%     473
+      window's envelope           21   0.18%     452
+      warp, abandoned early      372   3.12%      80
+      warp, run to the end         8   0.07%      72
+      overlap with a stroke       65   0.55%       7
+
+      7 strokes in 2 sessions, 12,000 samples
+
+      """
+    arguments = "--session 1 --at 0:20.60 --length 0.41 --band 100 --threshold 0.3"
+    expect run_command("search court.rkt {arguments}") == CommandResult { stdout }
   })
 }
 
