@@ -1,6 +1,6 @@
 import file_details
 import system { FakeDisk }
-import ./archives { archive_of }
+import ./made_up_archives { archive_of, damage_saved }
 import ./motion { Reading, Sample }
 import ./recordings { samples_of }
 
@@ -52,8 +52,7 @@ test "a file that a link led to is kept, whether or not its folder can be listed
 
 test "a damaged block is reported by any read that touches it" {
   _ = marked_archive()
-  edit bytes = Fs.files.get("a") else panic("the archive was saved")
-  bytes[bytes.size - 4 * block_bytes] ^= 1
+  damage_saved(2, 2)
 
   stored = Archive.open("a")
   expect stored.planes(2, 0, 2000).size == 2000

@@ -1,6 +1,6 @@
 import system { FakeDisk }
 import ./archive { Damage }
-import ./archives { archive_of }
+import ./made_up_archives { archive_of, damage_saved }
 import ./distance { Distance }
 import ./layout { block_bytes }
 import ./motion { Sample }
@@ -222,9 +222,8 @@ test "wherever the damage is, a search lists what it can't have changed" with Li
   expect unrivalled.size > 20
   for place in 0..6 {
     _ = archive_of([samples])
-    edit bytes = Fs.files.get("a") else panic("the archive was saved")
-    bytes[bytes.size - (6 - place) * block_bytes] ^= 1
-    bytes[bytes.size - 1] ^= 1  // Later damage mustn't be reported in its place.
+    damage_saved(0, place)
+    damage_saved(0, 5, at: block_bytes - 1)  // Later damage mustn't be reported in its place.
     (stored, damage_start) = (Archive.open("a"), place * block_samples)
 
     var listings = List<List<(Int, Int)>>()
@@ -262,8 +261,7 @@ test "a stroke at distance 0 waits on a damaged window that's too near" with Lis
     each((none, 12), (some(Length(2)), 12), (some(Length(13)), 13), (some(Length(6000)), 6000))
   (gap, piece_size) = (each(reach - 1, reach), each(37, 1000, 12_000))
   _ = archive_of([with_copies(example, [10_989 - gap], 2)])
-  edit bytes = Fs.files.get("a") else panic("the archive was saved")
-  bytes[bytes.size - 1] ^= 1
+  damage_saved(0, 11, at: block_bytes - 1)
 
   expect search(
     Archive.open("a"),
@@ -300,11 +298,7 @@ fn list_copies(stored: Archive, piece_size: Int) {
 // blocks, each given by its session and place.
 fn damaged_copies(starts: [List<Int>], blocks: [(Int, Int)]) -> Archive {
   _ = archive_of(starts.map(at => with_copies(recording([], 1), at, 1)))
-  edit bytes = Fs.files.get("a") else panic("the archive was saved")
-  for (session, place) in blocks {
-    bytes[bytes.size - ((starts.size - session) * 6 - place) * block_bytes] ^= 1
-  }
-
+  for (session, place) in blocks { damage_saved(session, place) }
   Archive.open("a")
 }
 

@@ -1,24 +1,22 @@
 // What each command does with a damaged archive.
 import server/scenarios { CommandResult, run_command, write_file }
 import ../layout
+import ../made_up_archives { damage_block }
 import ../main {
   backhands, classify_club, listing, refusal, saved, two_kinds, with_archive, with_club,
 }
 
-fn damage_last_block() {
-  var bytes = saved("a")
-  bytes[bytes.size - 100] ^= 1
-  write_file("a", bytes)
-}
-
-// Each session has six blocks. Sessions are counted from 1, and their blocks from 0.
-fn damage_club(session: Int, place: Int) -> CommandResult {
-  var bytes = saved("club.rkt")
-  bytes[bytes.size - ((4 - session) * 6 - place) * layout.block_bytes] ^= 1
-  write_file("club.rkt", bytes)
+// Damages a block of a session of a minute, and returns how a command that meets it ends. Sessions
+// are counted from 1, as in a report, and their six blocks from 0.
+fn damage(file: Str, session: Int, place: Int, at: Int = 0) -> CommandResult {
+  var bytes = saved(file)
+  damage_block(edit bytes, session - 1, place, at)
+  write_file(file, bytes)
   reason = "session {session} is damaged in the ten seconds from 0:{place}0.00"
   refusal(1, "can't use the archive: {reason}")
 }
+
+fn damage_last_block() { _ = damage("a", 2, 5, at: layout.block_bytes - 100) }
 
 fn session_lines(report: Str, session: Int) -> Text {
   own = listing(report).lines().filter(line => line.words().first() == "{session}")
@@ -76,20 +74,17 @@ test "a search lists the strokes that come before a damaged block" with scenario
 test "a search goes on to the session after a damaged one" with scenarios {
   with_archive(() => {
     sound = listing(run_command(backhands).stdout).lines().map(line => "{line}\n")
-    var bytes = saved("a")
-    bytes[bytes.size - 8 * layout.block_bytes] ^= 1
-    write_file("a", bytes)
+    damaged = damage("a", 1, 4)
 
     // Three of the first session's six backhands come before 0:40.
-    message = "can't use the archive: session 1 is damaged in the ten seconds from 0:40.00"
     expect run_command(backhands)
-      == CommandResult { ..refusal(1, message), stdout: (sound[..4] + sound[7..]).join("") }
+      == CommandResult { ..damaged, stdout: (sound[..4] + sound[7..]).join("") }
   })
 }
 
 test "an example in a damaged block is refused in its turn" with scenarios {
   with_club(() => {
-    damaged = damage_club(2, 1)
+    damaged = damage("club.rkt", 2, 1)
     expect classify_club("serve=1@5.90 forehand=2@11.74 lob=4@10") == damaged
     expect classify_club("serve=1@5.90 lob=4@10 forehand=2@11.74").exit_code == 2
   })
@@ -101,7 +96,7 @@ test "classify lists the strokes before a damaged block, then the next session's
   with_club(() => {
     sound = classify_club(two_kinds).stdout
     before = sound.cut_text("      2  2021-01-12      0:40.10").0
-    damaged = damage_club(2, 4)
+    damaged = damage("club.rkt", 2, 4)
     expect before.ends_with("0:38.06     0.238  backhand\n")
     expect classify_club(two_kinds)
       == CommandResult { ..damaged, stdout: before + session_lines(sound, 3) }
@@ -112,7 +107,7 @@ test "--by-session prints every sound session, and nothing of a damaged one" wit
   (session, place) = each((1, 5), (2, 0), (2, 4), (3, 0), (3, 5))
   with_club(() => {
     sound = classify_club("{two_kinds} --by-session").stdout
-    damaged = damage_club(session, place)
+    damaged = damage("club.rkt", session, place)
     kept = listing(sound).lines().filter(line => not line.starts_with("      {session}  2021"))
     expect classify_club("{two_kinds} --by-session")
       == CommandResult { ..damaged, stdout: "{kept.join("\n")}\n" }
@@ -127,7 +122,7 @@ test "--apart leaves out a stroke that a damaged window could rule out" with sce
     sound = run_command("{command} --apart {apart}").stdout
     (before, some(_)) = sound.cut_text("      2  2021-01-12      {first_lost}")
       else panic("the sound archive has that stroke")
-    damaged = damage_club(2, 4)
+    damaged = damage("club.rkt", 2, 4)
     expect run_command("{command} --apart {apart}")
       == CommandResult { ..damaged, stdout: before + session_lines(sound, 3) }
   })
@@ -156,7 +151,7 @@ fn expect_sessions_stand_alone(command: Listing, blocks: [(Int, Int)]) {
       continue
     }
 
-    expected.stderr.add(damage_club(session, first.1).stderr)
+    expected.stderr.add(damage("club.rkt", session, first.1).stderr)
     lines = session_lines(run_command(command.arguments).stdout, session)
     expect session_lines(sound, session).starts_with(lines)
     if command != :by_session { expected.stdout.add(lines) }
@@ -164,7 +159,7 @@ fn expect_sessions_stand_alone(command: Listing, blocks: [(Int, Int)]) {
   }
 
   for (session, place) in Set.of(blocks) {
-    refused = damage_club(session, place)
+    refused = damage("club.rkt", session, place)
     if (session, place) == (1, 1) { expected = refused }
   }
 
