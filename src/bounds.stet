@@ -3,8 +3,8 @@
 part proofs/bounds
 
 import ./batch { Batch, levels_are_exact, window_is_exact }
-import ./envelope { Span, write_suffixes }
-import ./example { Example, range_is_below_floor }
+import ./envelope { RowSpan, write_suffixes }
+import ./example { Example, point_span_is_below_floor }
 import ./lanes {
   Costs, Frame, Lane, Mask, Row, are_normal, common, cost_between, first_of, has_lane,
 }
@@ -82,7 +82,7 @@ pub simd fn within_example_envelope(
         0 <= term[k] <= warping_of(batch, example, k).floor(at) and bound[k] + term[k] < 1 << 28
       } by {
         levels_are_exact(batch, example.length, at, window[at], k)
-        range_is_below_floor(example, batch.series(k, example.length), at)
+        point_span_is_below_floor(example, batch.series(k, example.length), at)
         floors_are_a_bound(warping_of(batch, example, k), at + 1)
       }
 
@@ -104,7 +104,11 @@ pub simd fn within_example_envelope(
 
 // Likewise, every path pairs each of the example's samples with something in the window's envelope.
 // `spans` is scratch space.
-pub simd fn window_envelope_bound(window: [Frame], example: Example, edit spans: [Span]) -> Costs {
+pub simd fn window_envelope_bound(
+  window: [Frame],
+  example: Example,
+  edit spans: [RowSpan],
+) -> Costs {
   require window.size == example.length
   proved require are_normal(window)
   claim every k in 0..lanes {
@@ -148,7 +152,7 @@ inline fn add_block(
   example: Example,
   pair: Int,
   middle: Size,
-  edit spans: [Span],
+  edit spans: [RowSpan],
 ) -> Costs {
   spec end = min(middle + (old spans).size, window.size)
   require window.size == example.length, middle < window.size, spans.size == 2 * example.band + 1
@@ -167,7 +171,7 @@ inline fn add_block(
   write_suffixes(window, pair, middle - band, last, edit spans)
   count = min(spans.size, window.size - middle)
   levels = example.levels[middle..middle + count]
-  var prefix = Span.of(window[last][pair])
+  var prefix = RowSpan.of(window[last][pair])
   for at, suffix in spans[..count] {
     invariant every k in 0..lanes {
       0
@@ -176,7 +180,7 @@ inline fn add_block(
     }
 
     prefix.reach(window, pair, proof_only(last), middle + at + band)
-    var span = Span { low: suffix.low, high: suffix.high }
+    var span = RowSpan { low: suffix.low, high: suffix.high }
     span.widen(prefix)
     gaps = span.gaps_to(levels[at][pair])
     prove every k in 0..lanes {

@@ -1,34 +1,34 @@
-// An envelope holds, for each sample of a series, the lowest and highest levels within the band
+// An envelope has a span for each sample of a series: the lowest and highest levels within the band
 // around it. Whatever a path pairs with that position, it pairs it with something in that span.
 import ./lanes {
   Frame, Pair, Row, first_of, higher, lanes, lower, pairs, row_of, second_of, zip_rows,
 }
 import ./model { outside }
 
-// The envelope of one pair of channels at one position.
-pub data Span { low: Row, high: Row }
+// The span of one pair of channels, in every lane.
+pub data RowSpan { low: Row, high: Row }
 
-pub const blank_span = Span { low: [0; 2 * lanes], high: [0; 2 * lanes] }
+pub const blank_span = RowSpan { low: [0; 2 * lanes], high: [0; 2 * lanes] }
 
-pub spec fn Span.has(self, levels: Row) -> Bool {
+pub spec fn RowSpan.has(self, levels: Row) -> Bool {
   opaque
 
   every k in 0..2 * lanes { @low[k] <= levels[k] <= @high[k] }
 }
 
 // Whether it has every sample of the series from `first` to `last`.
-pub spec fn Span.covers(self, series: [Frame], pair: Int, first: Int, last: Int) -> Bool {
+pub spec fn RowSpan.covers(self, series: [Frame], pair: Int, first: Int, last: Int) -> Bool {
   0 <= pair < pairs
     and every at in max(first, 0)..min(last + 1, series.size) { @has(series[at][pair]) }
 }
 
-pub inline fn Span.of(levels: Row) -> Span {
+pub inline fn RowSpan.of(levels: Row) -> RowSpan {
   claim result.has(levels)
 
-  Span { low: levels, high: levels }
+  RowSpan { low: levels, high: levels }
 }
 
-pub inline fn Span.widen(edit self, other: Span) {
+pub inline fn RowSpan.widen(edit self, other: RowSpan) {
   claim every levels: Row {
     if (old self).has(levels) or other.has(levels) { @has(levels) }
   }
@@ -38,15 +38,21 @@ pub inline fn Span.widen(edit self, other: Span) {
 }
 
 // Takes in one more sample, unless the series has run out.
-pub inline fn Span.reach(edit self, series: [Frame], pair: Int, first: ProofOnly<Int>, last: Size) {
+pub inline fn RowSpan.reach(
+  edit self,
+  series: [Frame],
+  pair: Int,
+  first: ProofOnly<Int>,
+  last: Size,
+) {
   proved require @covers(series, pair, first, last - 1)
   claim @covers(series, pair, first, last)
 
-  @widen(Span.of(series[min(last, series.size - 1)][pair]))
+  @widen(RowSpan.of(series[min(last, series.size - 1)][pair]))
 }
 
 // Assigning a whole span would copy it by way of the stack.
-inline fn Span.set(edit self, other: Span) {
+inline fn RowSpan.set(edit self, other: RowSpan) {
   claim self == other
 
   @low = other.low
@@ -54,7 +60,7 @@ inline fn Span.set(edit self, other: Span) {
 }
 
 // Returns how far the pair's levels are from the nearest point of each lane's span.
-pub inline fn Span.gaps_to(self, pair: Pair) -> Row {
+pub inline fn RowSpan.gaps_to(self, pair: Pair) -> Row {
   claim every k in 0..lanes {
     @has_gap(2 * k, first_of(pair), result) and @has_gap(2 * k + 1, second_of(pair), result)
   }
@@ -63,7 +69,7 @@ pub inline fn Span.gaps_to(self, pair: Pair) -> Row {
   zip_rows(levels, lower(higher(levels, @low), @high), (level, nearest) => level -% nearest)
 }
 
-pub spec fn Span.has_gap(self, at: Int, level: Int, gaps: Row) -> Bool {
+pub spec fn RowSpan.has_gap(self, at: Int, level: Int, gaps: Row) -> Bool {
   require 0 <= at < 2 * lanes
 
   exact = outside(level, @low[at], @high[at])
@@ -80,7 +86,7 @@ pub inline fn write_spans(
   pair: Int,
   middle: Size,
   band: Size,
-  edit spans: [Span],
+  edit spans: [RowSpan],
 ) -> Size {
   require 0 <= pair < pairs, middle < series.size, spans.size == 2 * band + 1
   claim result == min(spans.size, series.size - middle)
@@ -91,7 +97,7 @@ pub inline fn write_spans(
   last = min(middle + band, series.size - 1)
   write_suffixes(series, pair, middle - band, last, edit spans)
   count = min(spans.size, series.size - middle)
-  var prefix = Span.of(series[last][pair])
+  var prefix = RowSpan.of(series[last][pair])
   for k in 0..count {
     // The spans before k are whole, and the others still have only their suffixes.
     invariant prefix.covers(series, pair, last, middle + k + band - 1)
@@ -116,21 +122,21 @@ pub inline fn write_suffixes(
   pair: Int,
   first: Int,
   last: Size,
-  edit spans: [Span],
+  edit spans: [RowSpan],
 ) {
   require 0 <= pair < pairs, first <= last < series.size, last - first < spans.size
   claim every k in 0..last - first + 1 { spans[k].covers(series, pair, first + k, last) }
 
   missing = max(-first, 0)
   block = series[first + missing..last + 1]
-  var suffix = Span.of(series[last][pair])
+  var suffix = RowSpan.of(series[last][pair])
   for k, frame in reverse block {
     invariant suffix.covers(series, pair, first + missing + k, last)
     invariant every done in missing + k..last - first + 1 {
       spans[done].covers(series, pair, first + done, last)
     }
 
-    suffix.widen(Span.of(frame[pair]))
+    suffix.widen(RowSpan.of(frame[pair]))
     spans[missing + k].set(suffix)
   }
 

@@ -2,7 +2,7 @@
 part proofs/example
 
 import ./batch { Batch }
-import ./envelope { Span, blank_span, write_spans }
+import ./envelope { RowSpan, blank_span, write_spans }
 import ./lanes { Frame, Point, first_lane, first_of, pair_of, pairs, products, second_of, spread }
 import ./lanes {
   Costs, Pair, Row, blank_frame, cost_between, fits, frame_of, higher, lane_of, lanes, lower,
@@ -15,11 +15,11 @@ import ./model {
 import ./planes { Planes }
 import ./sums { Length }
 
-// The example's envelope at one position.
-pub data Range { low: Point, high: Point }
+// The span of all six channels, at one position of the example's envelope.
+pub data PointSpan { low: Point, high: Point }
 
-// Returns the squared distance from the frame to the nearest point of the range.
-pub inline fn Range.cost_to(self, frame: Frame) -> Costs {
+// Returns the squared distance from the frame to the nearest point of the span.
+pub inline fn PointSpan.cost_to(self, frame: Frame) -> Costs {
   claim every k in 0..lanes {
     x = lane_of(frame, k)
     nearest = x.clamped(vector_of(@low), vector_of(@high))
@@ -39,12 +39,12 @@ inline fn clamped(frame: Frame, low: Frame, high: Frame) -> Frame {
   frame_of(pair => lower(higher(frame[pair], low[pair]), high[pair]))
 }
 
-pub spec fn is_envelope(ranges: [Range], series: [Vector], band: Int) -> Bool {
+pub spec fn is_envelope(spans: [PointSpan], series: [Vector], band: Int) -> Bool {
   opaque
 
-  every at in 0..ranges.size {
+  every at in 0..spans.size {
     every other in max(at - band, 0)..min(at + band + 1, series.size) {
-      series[other].is_between(vector_of(ranges[at].low), vector_of(ranges[at].high))
+      series[other].is_between(vector_of(spans[at].low), vector_of(spans[at].high))
     }
   }
 }
@@ -68,7 +68,7 @@ pub type Example {
   pub readonly length: Length,
   pub readonly band: Size,
   pub readonly levels: List<Point>,
-  pub readonly envelope: List<Range>,
+  pub readonly envelope: List<PointSpan>,
   pub readonly columns: List<Column>,
   pub readonly series: ProofOnly<List<Vector>>,
 } where levels.size == length and envelope.size == length and columns.size == length
@@ -106,43 +106,44 @@ pub fn Example.new(planes: Planes, band: Size) -> Example? {
 }
 
 // Returns the envelope of the first lane.
-fn envelope_of(frames: [Frame], band: Size) -> List<Range> {
+fn envelope_of(frames: [Frame], band: Size) -> List<PointSpan> {
   claim result.size == frames.size, is_envelope(result, series_of(frames, 0), band)
 
-  (a, b, c) = (limits_of(frames, 0, band), limits_of(frames, 1, band), limits_of(frames, 2, band))
-  ranges = List.filled_by(frames.size, at => Range {
+  (a, b, c) =
+    (pair_spans_of(frames, 0, band), pair_spans_of(frames, 1, band), pair_spans_of(frames, 2, band))
+  spans = List.filled_by(frames.size, at => PointSpan {
     low: [a[at].low, b[at].low, c[at].low],
     high: [a[at].high, b[at].high, c[at].high],
   })
 
-  ranges
+  spans
 }
 
-// The first lane of a Span.
-data Limits { low: Pair, high: Pair }
+// The first lane of a RowSpan.
+data PairSpan { low: Pair, high: Pair }
 
-fn Limits.of(span: Span) -> Limits {
+fn PairSpan.of(span: RowSpan) -> PairSpan {
   claim every levels: Row {
     if span.has(levels) { result.has(levels) }
   }
 
-  Limits { low: pair_of(span.low[0], span.low[1]), high: pair_of(span.high[0], span.high[1]) }
+  PairSpan { low: pair_of(span.low[0], span.low[1]), high: pair_of(span.high[0], span.high[1]) }
 }
 
-fn limits_of(frames: [Frame], pair: Int, band: Size) -> List<Limits> {
+fn pair_spans_of(frames: [Frame], pair: Int, band: Size) -> List<PairSpan> {
   require 0 <= pair < pairs
-  claim result.size == frames.size, are_limits(result, frames, pair, band)
+  claim result.size == frames.size, are_pair_spans(result, frames, pair, band)
 
-  var limits = List<Limits>(), spans = List.filled(2 * band + 1, blank_span)
-  while limits.size < frames.size {
-    invariant limits.size <= frames.size, are_limits(limits, frames, pair, band)
+  var spans = List<PairSpan>(), row_spans = List.filled(2 * band + 1, blank_span)
+  while spans.size < frames.size {
+    invariant spans.size <= frames.size, are_pair_spans(spans, frames, pair, band)
 
-    middle = limits.size
-    count = write_spans(frames, pair, middle, band, edit spans)
-    for k in 0..count { limits.push(Limits.of(spans[k])) }
+    middle = spans.size
+    count = write_spans(frames, pair, middle, band, edit row_spans)
+    for k in 0..count { spans.push(PairSpan.of(row_spans[k])) }
   }
 
-  limits
+  spans
 }
 
 fn columns_of(frames: [Frame]) -> List<Column> {

@@ -8,7 +8,7 @@ import ./layout { Minutes }
 import ./named { BadExamples, NamedExample, Names }
 import ./practice { SessionCount }
 import ./report
-import ./request { Percent, Refusal, Request, Span, Threshold, Time }
+import ./request { Percent, Refusal, Request, UpToAMinute, Threshold, Time }
 import ./scan { Query }
 import ./search { Incomplete, Queries, search }
 import ./summary { Scorecard }
@@ -44,10 +44,10 @@ data Classify {
 }
 
 data Matching {
-  length: Span = 1.2,          // how long the example lasts
+  length: UpToAMinute = 1.2,   // how long the example lasts
   band: Percent = 10,          // how far a stroke may run ahead or behind, as a share of the length
   threshold: Threshold = 0.6,  // the greatest distance to list, from 0 to 2
-  apart: Span?,                // the least time between strokes, 0.02 to 60; they never overlap
+  apart: UpToAMinute?,         // the least time between strokes, 0.02 to 60; they never overlap
   exhaustive: Bool,            // warp every window in full, which only takes longer
 }
 

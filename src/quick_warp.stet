@@ -8,7 +8,7 @@
 // `out_of_reach`, and a diagonal takes each sample once, so that's under 2^30.
 part proofs/quick_warp
 
-import ./example { Column, Example, column_gives_gap, range_is_below_floor }
+import ./example { Column, Example, column_gives_gap, point_span_is_below_floor }
 import ./lanes {
   Costs, Frame, Lane, Mask, are_normal, common, has_lane, lane_of, lanes, least, no_costs, pairs,
   plus, products, series_of, spread, store, within,
@@ -142,7 +142,7 @@ inline fn Front.may_finish(self, window: [Frame], example: Example, row: [Costs]
   prove every k in 0..lanes {
     if @job.matters(k, @done, @done) { has_lane(finishing, k) }
   } by {
-    range_is_below_floor(example, series_of(window, k), @done)
+    point_span_is_below_floor(example, series_of(window, k), @done)
     if @job.matters(k, @done, @done) { best_can_finish(self, row, best[k], k) }
   }
 

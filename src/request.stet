@@ -9,7 +9,7 @@ import ./sums { Length }
 pub type Seconds = Decimal(2)
 pub type Thousandths = Decimal(3)
 
-pub type Span = Seconds where 0.02 <= it <= 60, "must be from 0.02 to 60 seconds"
+pub type UpToAMinute = Seconds where 0.02 <= it <= 60, "must be from 0.02 to 60 seconds"
 pub type Threshold = Thousandths where 0 <= it <= 2, "must be from 0 to 2"
 pub type Percent = Int where 0 <= it <= 100
 
@@ -49,7 +49,7 @@ pub fn middle_of(start: Size, length: Length) -> Time { Time { sample: start + l
 pub data Request {
   session: Int,
   at: Time,
-  length: Span,
+  length: UpToAMinute,
   band: Percent,
   threshold: Threshold,
   method: Method,

@@ -4,7 +4,7 @@ part proofs/scan
 import ./batch { Batch, Candidate, are_true }
 import ./bounds { endpoint_bound, warping_of, window_envelope_bound, within_example_envelope }
 import ./distance { Distance, cost_limit, distance_of }
-import ./envelope { Span, blank_span }
+import ./envelope { RowSpan, blank_span }
 import ./example { Example }
 import ./lanes {
   Costs, Frame, Mask, are_normal, blank_frame, common, has_lane, lanes, no_costs, series_of,
@@ -127,7 +127,7 @@ type Scan {
   far_misses: List<Candidate> = [],
   near_misses: List<Candidate> = [],
   window: List<Frame>,
-  spans: List<Span>,
+  spans: List<RowSpan>,
   row: List<Costs>,
 }
   claim are_true(@far_misses, @planes, @query.length),

@@ -43,10 +43,10 @@ pub fn Screen.new(example: Example) -> Screen {
 fn probe_at(example: Example, start: Size, width: Size) -> Probe {
   var probe = Probe { low: [0.0; channels], high: [0.0; channels] }
   for window in 0..width {
-    ranges = example.envelope[start - window..][..width]
+    spans = example.envelope[start - window..][..width]
     for channel in 0..channels {
-      low = F32(ranges.sum(range => Int(channel_of(range.low, channel)))) / F32(width * unit)
-      high = F32(ranges.sum(range => Int(channel_of(range.high, channel)))) / F32(width * unit)
+      low = F32(spans.sum(span => Int(channel_of(span.low, channel)))) / F32(width * unit)
+      high = F32(spans.sum(span => Int(channel_of(span.high, channel)))) / F32(width * unit)
       probe.low[channel] = min(probe.low[channel], low)
       probe.high[channel] = max(probe.high[channel], high)
     }

@@ -3,7 +3,7 @@
 // A path pairs the first samples of the window and the example, steps on in one or both, and ends
 // by pairing their last samples. It never pairs samples that are more than `band` apart. The
 // window's cost is the least sum of squared distances along any path.
-import ./envelope { Span, write_spans }
+import ./envelope { RowSpan, write_spans }
 import ./example { Example }
 import ./lanes {
   Costs, Frame, Mask, cost_between, greatest, lanes, least, minus, no_costs, pairs, plus,
@@ -18,7 +18,7 @@ pub const out_of_reach: Costs = [1 << 28; lanes]
 // These are the terms of the two envelope bounds.
 data Floors { window: List<Costs>, example: List<Costs> }
 
-inline fn Floors.of(window: [Frame], example: Example, edit spans: [Span]) -> Floors {
+inline fn Floors.of(window: [Frame], example: Example, edit spans: [RowSpan]) -> Floors {
   var floors = Floors { window: [], example: List.filled(window.size, no_costs) }
   floors.window.reserve(window.size)
   for at, frame in window { floors.window.push(example.envelope[at].cost_to(frame)) }
@@ -53,7 +53,7 @@ pub simd fn warp(
   example: Example,
   alive: Mask,
   limit: i32,
-  edit spans: [Span],
+  edit spans: [RowSpan],
   edit row: [Costs],
 ) -> Warped {
   require window.size == example.length, row.size == example.length + 1

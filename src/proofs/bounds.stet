@@ -69,7 +69,7 @@ proof fn pairs_add_up(warping: Warping, from: Int, to: Int) {
   }
 }
 
-proof fn gaps_are_least(span: Span, gaps: Row, inside: Row, levels: (Int, Int), k: Lane) {
+proof fn gaps_are_least(span: RowSpan, gaps: Row, inside: Row, levels: (Int, Int), k: Lane) {
   require span.has(inside),
     span.has_gap(2 * k, levels.0, gaps),
     span.has_gap(2 * k + 1, levels.1, gaps)
@@ -83,7 +83,7 @@ proof fn gaps_are_least(span: Span, gaps: Row, inside: Row, levels: (Int, Int), 
 proof fn span_is_below_floor(
   window: [Frame],
   example: Example,
-  span: Span,
+  span: RowSpan,
   gaps: Row,
   pair: Int,
   at: Int,

@@ -1,22 +1,22 @@
 // Why the example's envelope is no further from a sample than any path is.
 part of example
 
-spec fn Limits.has(self, levels: Row) -> Bool {
+spec fn PairSpan.has(self, levels: Row) -> Bool {
   first_of(@low) <= levels[0] <= first_of(@high)
     and second_of(@low) <= levels[1] <= second_of(@high)
 }
 
-spec fn are_limits(limits: [Limits], frames: [Frame], pair: Int, band: Int) -> Bool {
+spec fn are_pair_spans(spans: [PairSpan], frames: [Frame], pair: Int, band: Int) -> Bool {
   require 0 <= pair < pairs
 
-  every at in 0..limits.size {
+  every at in 0..spans.size {
     every other in max(at - band, 0)..min(at + band + 1, frames.size) {
-      limits[at].has(frames[other][pair])
+      spans[at].has(frames[other][pair])
     }
   }
 }
 
-pub proof fn range_is_below_floor(example: Example, window: [Vector], at: Int) {
+pub proof fn point_span_is_below_floor(example: Example, window: [Vector], at: Int) {
   require is_normal(window), window.size == example.length, 0 <= at < window.size
 
   spec nearest =
@@ -26,8 +26,8 @@ pub proof fn range_is_below_floor(example: Example, window: [Vector], at: Int) {
 
   other = example.warping(window).nearest(at, example.length)
   each_is_small(window, at)
-  range = example.envelope[at]
-  clamped_is_nearest(window[at], vector_of(range.low), vector_of(range.high), example.series[other])
+  span = example.envelope[at]
+  clamped_is_nearest(window[at], vector_of(span.low), vector_of(span.high), example.series[other])
 }
 
 pub proof fn column_gives_gap(example: Example, at: Int, levels: Vector) {
