@@ -6,13 +6,13 @@ import ./sums { Length }
 type Small = Int where 1 <= it <= 4
 
 fn classified(by_example: [List<(Int, Int)>], length: Length) -> List<(Int, Int, Int)> {
-  var kept = List<Match>()
+  var kept = List<TaggedHit>()
   for example, found in by_example {
     hits = found.map(hit => Hit { start: Size(hit.0), distance: Distance(hit.1) })
     kept = merged(kept, hits, example)
   }
 
-  var collapser = Collapser.new(length), strokes = List<Match>()
+  var collapser = Collapser.new(length), strokes = List<TaggedHit>()
   for hit in kept { strokes.append(collapser.add(hit)) }
   (strokes + collapser.finish()).map(hit => (Int(hit.start), Int(hit.distance), Int(hit.example)))
 }

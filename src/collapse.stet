@@ -4,7 +4,7 @@
 // it, which start less than `spacing` samples from it, and the same is done with those that are
 // left. That rule looks at a whole session, but it's followed here as the hits arrive, in bounded
 // memory.
-import ./closest { Match, is_covered }
+import ./closest { TaggedHit, is_covered }
 import ./distance { max_distance }
 import ./sums { Length }
 
@@ -14,10 +14,10 @@ import ./sums { Length }
 // stroke, or a later stroke rules out both.
 pub type Collapser {
   pub readonly spacing: Length,
-  pub readonly pending: List<Match> = [],
+  pub readonly pending: List<TaggedHit> = [],
   pub readonly next_start: Int = 0,  // No hit may start before this.
-  pub readonly hits: ProofOnly<List<Match>> = proof_only([]),
-  pub readonly strokes: ProofOnly<List<Match>> = proof_only([]),
+  pub readonly hits: ProofOnly<List<TaggedHit>> = proof_only([]),
+  pub readonly strokes: ProofOnly<List<TaggedHit>> = proof_only([]),
 }
   claim is_chain(@pending)
   claim @pending.size <= max_distance + 1
@@ -41,13 +41,13 @@ pub type Collapser {
   }
 
 // Whether the stroke is near the hit, and comes no later by distance, then start, then example.
-spec fn stands_for(stroke: Match, hit: Match, spacing: Int) -> Bool {
+spec fn stands_for(stroke: TaggedHit, hit: TaggedHit, spacing: Int) -> Bool {
   (stroke.start - hit.start).abs() < spacing
     and (stroke.distance, stroke.start, stroke.example) <= (hit.distance, hit.start, hit.example)
 }
 
 // The whole rule, for one session's hits.
-pub spec fn are_strokes_of(strokes: [Match], hits: [Match], spacing: Int) -> Bool {
+pub spec fn are_strokes_of(strokes: [TaggedHit], hits: [TaggedHit], spacing: Int) -> Bool {
   (every stroke in strokes { hits.has(stroke) })
     and are_apart(strokes, spacing)
     and every hit in hits {
@@ -57,11 +57,11 @@ pub spec fn are_strokes_of(strokes: [Match], hits: [Match], spacing: Int) -> Boo
 
 // The rule leaves no choice: a stroke in one answer is in any other.
 pub proof fn strokes_are_fixed(
-  hits: [Match],
+  hits: [TaggedHit],
   spacing: Int,
-  ours: [Match],
-  theirs: [Match],
-  stroke: Match,
+  ours: [TaggedHit],
+  theirs: [TaggedHit],
+  stroke: TaggedHit,
 ) {
   require are_strokes_of(ours, hits, spacing), are_strokes_of(theirs, hits, spacing)
   require ours.has(stroke)
@@ -74,25 +74,30 @@ pub proof fn strokes_are_fixed(
 }
 
 // Collapsing only each window's closest hit gives the strokes of all the examples' hits.
-pub proof fn closest_are_enough(hits: [Match], kept: [Match], strokes: [Match], spacing: Int) {
+pub proof fn closest_are_enough(
+  hits: [TaggedHit],
+  kept: [TaggedHit],
+  strokes: [TaggedHit],
+  spacing: Int,
+) {
   require every hit in kept { hits.has(hit) }, every hit in hits { is_covered(hit, kept) }
   require are_strokes_of(strokes, kept, spacing)
   claim are_strokes_of(strokes, hits, spacing)
 }
 
 // Whether one of the hits has this one's start and distance, for any example.
-spec fn has_like(hits: [Match], hit: Match) -> Bool {
+spec fn has_like(hits: [TaggedHit], hit: TaggedHit) -> Bool {
   any other in hits { other.start == hit.start and other.distance == hit.distance }
 }
 
 // Reordering the examples renumbers the hits, and that changes no stroke's start or distance.
 pub proof fn order_is_ignored(
-  hits: [Match],
-  renumbered: [Match],
+  hits: [TaggedHit],
+  renumbered: [TaggedHit],
   spacing: Int,
-  ours: [Match],
-  theirs: [Match],
-  stroke: Match,
+  ours: [TaggedHit],
+  theirs: [TaggedHit],
+  stroke: TaggedHit,
 ) {
   require every hit in hits { has_like(renumbered, hit) }
   require every hit in renumbered { has_like(hits, hit) }
@@ -111,13 +116,13 @@ pub proof fn order_is_ignored(
   }
 }
 
-spec fn are_apart(strokes: [Match], spacing: Int) -> Bool {
+spec fn are_apart(strokes: [TaggedHit], spacing: Int) -> Bool {
   every i in 0..strokes.size {
     every j in i + 1..strokes.size { strokes[i].start + spacing <= strokes[j].start }
   }
 }
 
-spec fn is_chain(hits: [Match]) -> Bool {
+spec fn is_chain(hits: [TaggedHit]) -> Bool {
   every i in 0..hits.size {
     every j in i + 1..hits.size {
       hits[i].start < hits[j].start and hits[i].distance > hits[j].distance
@@ -128,7 +133,7 @@ spec fn is_chain(hits: [Match]) -> Bool {
 pub fn Collapser.new(spacing: Length) -> Collapser { Collapser { spacing } }
 
 // Notes that no more hits start before `start`, and returns the strokes that this settles.
-pub fn Collapser.advance(edit self, start: Int) -> List<Match> {
+pub fn Collapser.advance(edit self, start: Int) -> List<TaggedHit> {
   require start >= @next_start
   claim @hits == old @hits, @next_start == start
   claim @strokes == old @strokes + result
@@ -136,7 +141,7 @@ pub fn Collapser.advance(edit self, start: Int) -> List<Match> {
   // Hits are only held back while one that's still to come could be near the closest of them.
   claim if @pending.last() is some(closest) { start < closest.start + @spacing }
 
-  var settled = List<Match>()
+  var settled = List<TaggedHit>()
   if @pending.last() is some(closest) and start >= closest.start + @spacing {
     settled = settle(@pending, @spacing)
     @pending.clear()
@@ -148,7 +153,7 @@ pub fn Collapser.advance(edit self, start: Int) -> List<Match> {
 }
 
 // Takes the next hit, and returns the strokes that no later hit can change.
-pub fn Collapser.add(edit self, hit: Match) -> List<Match> {
+pub fn Collapser.add(edit self, hit: TaggedHit) -> List<TaggedHit> {
   require hit.start >= @next_start
   claim @hits == old @hits + [hit]
   claim @strokes == old @strokes + result
@@ -162,14 +167,14 @@ pub fn Collapser.add(edit self, hit: Match) -> List<Match> {
 }
 
 // Returns the session's last strokes.
-pub fn Collapser.finish(self) -> List<Match> {
+pub fn Collapser.finish(self) -> List<TaggedHit> {
   claim are_strokes_of(@strokes + result, @hits, @spacing)
 
   settle(@pending, @spacing)
 }
 
 // The chain's last hit is its closest, so working backward takes them from the closest down.
-fn settle(chain: [Match], spacing: Length) -> List<Match> {
+fn settle(chain: [TaggedHit], spacing: Length) -> List<TaggedHit> {
   proved require is_chain(chain)
   claim every stroke in result { chain.has(stroke) }
   claim are_apart(result, spacing)
@@ -179,7 +184,7 @@ fn settle(chain: [Match], spacing: Length) -> List<Match> {
     }
   }
 
-  var strokes = List<Match>()
+  var strokes = List<TaggedHit>()
   for at, hit in reverse chain {
     invariant every stroke in strokes { chain[at..].has(stroke) }
 

@@ -5,9 +5,9 @@ import ./plain
 type Small = Int where 1 <= it <= 6
 
 fn collapsed(hits: [(Int, Int)], spacing: Length) -> List<(Int, Int)> {
-  var collapser = Collapser.new(spacing), strokes = List<Match>()
+  var collapser = Collapser.new(spacing), strokes = List<TaggedHit>()
   for (start, distance) in hits {
-    hit = Match { start: Size(start), distance: Distance(distance), example: 0 }
+    hit = TaggedHit { start: Size(start), distance: Distance(distance), example: 0 }
     strokes.append(collapser.add(hit))
   }
 

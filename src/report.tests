@@ -1,4 +1,4 @@
-import ./closest { Match }
+import ./closest { TaggedHit }
 import ./practice
 import ./summary { Scorecard }
 
@@ -10,7 +10,7 @@ test "a count has no commas, and one that's too wide pushes the rest along" {
   )
   var card = Scorecard.new(1)
   for at in 0..count {
-    card.add(0, Match { start: 2 * at, distance: 250, example: 0 })
+    card.add(0, TaggedHit { start: 2 * at, distance: 250, example: 0 })
   }
 
   expect summary_line(0, card.end_session()[0], practice.schedule(1, 1, 60_000), 2) == line

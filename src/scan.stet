@@ -57,6 +57,7 @@ pub fn Query.new(planes: Planes, tolerance: Tolerance, method: Method = :pruned)
   }
 }
 
+// A moving window that's within the threshold of one example.
 pub data Hit { start: Size, distance: Distance }
 
 spec fn Query.cost_at(self, planes: Planes, start: Int) -> Int {
@@ -111,7 +112,7 @@ inline fn Tally.sift(edit self, fate: Fate, alive: Mask, passed: Mask) -> Mask {
   common(alive, passed)
 }
 
-// The hits are in order of their starts.
+// What a scan for one example found. The hits are in order of their starts.
 pub data Findings { hits: List<Hit>, tally: Tally }
 
 // The work on one stretch of samples. `window`, `spans` and `row` are space that each batch

@@ -5,7 +5,7 @@
 import cores
 import io
 import ./archive { Archive, Damage, samples_in }
-import ./closest { Match, Matches, scan_for_all }
+import ./closest { TaggedHit, TaggedFindings, scan_for_all }
 import ./collapse { Collapser, are_strokes_of }
 import ./motion { block_samples }
 import ./request { middle_of }
@@ -93,7 +93,7 @@ fn LatestDamage.note(edit self, session: Size) { @session = session }
 
 fn LatestDamage.latest(self) -> Size? { @session }
 
-pub data Stroke { session: Size, hit: Match }
+pub data Stroke { session: Size, hit: TaggedHit }
 
 pub data Outcome<S> { listing: S, tally: Tally, strokes: Int }
 
@@ -102,7 +102,7 @@ pub data Outcome<S> { listing: S, tally: Tally, strokes: Int }
 fn spacing(length: Length, apart: Length?) -> Length { max(length, apart else length) }
 
 // Whether two hits share no sample, and the times that they're listed at are far enough apart.
-spec fn are_clear(first: Match, second: Match, length: Length, apart: Length?) -> Bool {
+spec fn are_clear(first: TaggedHit, second: TaggedHit, length: Length, apart: Length?) -> Bool {
   (first.start + length <= second.start or second.start + length <= first.start)
     and if apart is some(least) {
       (middle_of(first.start, length).sample - middle_of(second.start, length).sample).abs()
@@ -112,7 +112,12 @@ spec fn are_clear(first: Match, second: Match, length: Length, apart: Length?) -
 
 // A session's strokes are clear of each other, and a hit is only lost to one that's too near it and
 // at least as close.
-pub proof fn strokes_keep_apart(strokes: [Match], hits: [Match], length: Length, apart: Length?) {
+pub proof fn strokes_keep_apart(
+  strokes: [TaggedHit],
+  hits: [TaggedHit],
+  length: Length,
+  apart: Length?,
+) {
   require are_strokes_of(strokes, hits, spacing(length, apart))
   claim every i in 0..strokes.size {
     every j in i + 1..strokes.size { are_clear(strokes[i], strokes[j], length, apart) }
@@ -192,7 +197,7 @@ pub fn search<S: Owned>(
 type Fault = bad_block(start: Size) | bad_archive(Damage) | unreadable(io.Error)
 
 // If there's a `fault`, the piece has been cut short before any window that reaches it.
-data Scanned { piece: Piece, findings: Matches, fault: Fault? }
+data Scanned { piece: Piece, findings: TaggedFindings, fault: Fault? }
 
 fn scan_until_fault(stored: Archive, queries: Queries, piece: Piece) -> Scanned {
   findings = scan_piece(stored, queries, piece) catch failure {
@@ -210,14 +215,14 @@ fn scan_until_fault(stored: Archive, queries: Queries, piece: Piece) -> Scanned 
   Scanned { piece, findings, fault: none }
 }
 
-fn scan_piece(stored: Archive, queries: Queries, piece: Piece) -> Matches {
-  if piece.from == piece.to { return Matches {} }
+fn scan_piece(stored: Archive, queries: Queries, piece: Piece) -> TaggedFindings {
+  if piece.from == piece.to { return TaggedFindings {} }
   planes = stored.planes(piece.session, piece.from, piece.to + queries[0].length - 1)
   scan_for_all(queries, planes, piece.from)
 }
 
 // Returns the strokes that a piece's hits settle. Each session starts afresh.
-fn settled_by(edit collapser: Collapser, hits: [Match], piece: Piece) -> List<Match> {
+fn settled_by(edit collapser: Collapser, hits: [TaggedHit], piece: Piece) -> List<TaggedHit> {
   // Wherever its pieces were cut, a session's strokes are those of all of its hits.
   claim if piece.ends_session {
     are_strokes_of(old collapser.strokes + result, old collapser.hits + hits, collapser.spacing)
@@ -230,7 +235,7 @@ fn settled_by(edit collapser: Collapser, hits: [Match], piece: Piece) -> List<Ma
 
   claim collapser.spacing == old collapser.spacing
 
-  var strokes = List<Match>()
+  var strokes = List<TaggedHit>()
   for at, hit in hits {
     invariant collapser.hits == old collapser.hits + hits[..at]
     invariant collapser.strokes == old collapser.strokes + strokes

@@ -1,14 +1,14 @@
 // Sums up each name's strokes, for a session and for the whole archive.
-import ./closest { Match }
+import ./closest { TaggedHit }
 import ./distance { Distance, max_distance }
 
 // One name's strokes in one session. It counts those at each distance, and doesn't keep them, so a
 // longer session needs no more memory.
 pub type Summary {
   pub readonly count: Int = 0,
-  pub readonly closest: Match? = none,
+  pub readonly closest: TaggedHit? = none,
   by_distance: List<Int> = List.filled(max_distance + 1, 0),
-  pub readonly strokes: ProofOnly<List<Match>> = proof_only([]),
+  pub readonly strokes: ProofOnly<List<TaggedHit>> = proof_only([]),
 } where by_distance.size == max_distance + 1
   claim @count == @strokes.size
   claim every distance, count in @by_distance {
@@ -23,7 +23,7 @@ pub type Summary {
     none => @strokes == []
   }
 
-fn Summary.add(edit self, stroke: Match) {
+fn Summary.add(edit self, stroke: TaggedHit) {
   claim @strokes == old @strokes + [stroke]
 
   @strokes = proof_only(@strokes + [stroke])
@@ -36,11 +36,11 @@ fn Summary.add(edit self, stroke: Match) {
   @closest = stroke
 }
 
-spec fn closer_than(strokes: [Match], distance: Int) -> Int {
+spec fn closer_than(strokes: [TaggedHit], distance: Int) -> Int {
   strokes.count(stroke => stroke.distance < distance)
 }
 
-proof fn one_further(strokes: [Match], distance: Int) {
+proof fn one_further(strokes: [TaggedHit], distance: Int) {
   claim closer_than(strokes, distance + 1)
     == closer_than(strokes, distance) + strokes.count(stroke => stroke.distance == distance)
 }
@@ -79,7 +79,7 @@ pub fn Scorecard.new(names: Size) -> Scorecard {
   Scorecard { totals: List.filled(names, 0), session: List.filled(names, Summary {}) }
 }
 
-pub fn Scorecard.add(edit self, name: Size, stroke: Match) {
+pub fn Scorecard.add(edit self, name: Size, stroke: TaggedHit) {
   claim @totals == old @totals
   claim every at, summary in @session {
     summary.strokes == (old @session)[at].strokes + if at == name { [stroke] } else { [] }

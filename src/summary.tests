@@ -6,8 +6,8 @@ table Gap | distance: Distance {
   mirror  | 2000
 }
 
-fn strokes_at(distances: [Distance]) -> List<Match> {
-  List.filled_by(distances.size, at => Match { start: at, distance: distances[at], example: 0 })
+fn strokes_at(distances: [Distance]) -> List<TaggedHit> {
+  List.filled_by(distances.size, at => TaggedHit { start: at, distance: distances[at], example: 0 })
 }
 
 fn summary_of(distances: [Distance]) -> Summary {
@@ -36,7 +36,7 @@ test "the earliest of the closest strokes is the closest" {
   expect summary_of([9, 3, 5, 3]).closest?.start == 1
 }
 
-fn figures(summaries: [Summary]) -> List<(Int, Match?, List<Int>)> {
+fn figures(summaries: [Summary]) -> List<(Int, TaggedHit?, List<Int>)> {
   summaries.map(summary => (summary.count, summary.closest, summary.by_distance))
 }
 
