@@ -68,7 +68,7 @@ fn generate(path: Path, options: Generate) {
   claim never uses files except [archive.check_replaceable, archive.save, archive.Draft.add]
 
   archive.check_replaceable(path)
-  sessions = practice.schedule(options.seed, options.sessions, options.minutes)
+  sessions = practice.dated_sessions(options.seed, options.sessions, options.minutes)
 
   // Ending at once would leave the unfinished file behind, and that can be gigabytes.
   // `until_signal` would do too, but it makes the save a third slower.

@@ -7,20 +7,20 @@ import time { Date }
 import ./archive { blocks_in }
 import ./layout { Minutes, Session, block_bytes, encode_block, max_sessions }
 import ./motion { Block }
-import ./simulator { Footwork, Plan, Planner, Stage }
+import ./simulator { Footwork, Plan, Planner, Workspace }
 
 pub type SessionCount = Int where 1 <= it <= max_sessions
 
 const minutes_per_day = 24 * 60
 
 // The player practises about once a week, and finishes one session before starting the next.
-pub fn schedule(seed: Int, count: SessionCount, minutes: Minutes) -> List<Session> {
+pub fn dated_sessions(seed: Int, count: SessionCount, minutes: Minutes) -> List<Session> {
   var rng = random.stream(seed, 0), sessions = List<Session>()
   var date = Date.of(2021, 1, 4) else panic("that's a real date")
   for _ in 0..count {
     sessions.push(Session { date, minutes })
     days = max(rng.between(4, 10), minutes.ceil_div(minutes_per_day))
-    date = date.plus_days(days) else panic("the fullest schedule ends before the year 9999")
+    date = date.plus_days(days) else panic("the largest archive ends before the year 9999")
   }
 
   sessions
@@ -59,14 +59,14 @@ fn Slot.perform(edit self, known_footwork: Footwork?) {
   @bytes.truncate(@stint.plans.size * block_bytes)
   if @stint.plans.is_empty() { return }
 
-  var stage = Stage.new(), block = Block.blank(), footwork = known_footwork else Footwork {}
+  var workspace = Workspace.new(), block = Block.blank(), footwork = known_footwork else Footwork {}
   if known_footwork is none {
-    for plan in @stint.warm_up { stage.rehearse(plan, edit footwork) }
+    for plan in @stint.warm_up { workspace.rehearse(plan, edit footwork) }
   }
 
   @first_footwork = footwork
   for place, plan in @stint.plans {
-    stage.perform(plan, edit footwork, edit block)
+    workspace.perform(plan, edit footwork, edit block)
     encode_block(block, @stint.first_number + place, edit @bytes.chunk(place, block_bytes))
   }
 
@@ -143,6 +143,6 @@ pub fn generate(
   })
 }
 
-test "the fullest schedule fits the calendar" {
-  expect schedule(1, max_sessions, layout.max_minutes).size == max_sessions
+test "the largest archive fits the calendar" {
+  expect dated_sessions(1, max_sessions, layout.max_minutes).size == max_sessions
 }

@@ -9,7 +9,11 @@ test "an archive is the plain simulator's, however the work is divided" {
   set_time_limit(120s)
   expected = [plain_simulator.session(4, 1, 6), plain_simulator.session(4, 2, 6)]
   for (stint_blocks, warm_up_blocks) in [(24, 2), (4, 2), (1, 1), (2, 0)] {
-    generate("a", 4, schedule(4, 2, 1), () => false, Division { stint_blocks, warm_up_blocks })
+    generate("a", 4, dated_sessions(4, 2, 1), () => false, Division {
+      stint_blocks,
+      warm_up_blocks,
+    })
+
     stored = Archive.open("a")
     for session, blocks in expected {
       for place, block in blocks { expect stored.block(session, place) == block }

@@ -13,5 +13,5 @@ test "a count has no commas, and one that's too wide pushes the rest along" {
     card.add(0, TaggedHit { start: 2 * at, distance: 250, example: 0 })
   }
 
-  expect summary_line(0, card.end_session()[0], practice.schedule(1, 1, 60_000), 2) == line
+  expect summary_line(0, card.end_session()[0], practice.dated_sessions(1, 1, 60_000), 2) == line
 }

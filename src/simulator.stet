@@ -52,10 +52,10 @@ pub data Footwork {
 }
 
 // Space that each block uses in turn. Each list has a number for each reading.
-pub type Stage { words: List<u64>, pushes: List<F32>, noises: List<F32>, counts: List<F64> }
+pub type Workspace { words: List<u64>, pushes: List<F32>, noises: List<F32>, counts: List<F64> }
 
-pub fn Stage.new() -> Stage {
-  Stage {
+pub fn Workspace.new() -> Workspace {
+  Workspace {
     words: List.filled(padded_draws, 0),
     pushes: List.filled(padded_draws, 0.0),
     noises: List.filled(padded_draws, 0.0),
@@ -64,7 +64,7 @@ pub fn Stage.new() -> Stage {
 }
 
 // Moves the footwork on to the block's end.
-pub simd fn Stage.rehearse(edit self, plan: Plan, edit footwork: Footwork) {
+pub simd fn Workspace.rehearse(edit self, plan: Plan, edit footwork: Footwork) {
   plan.draws.write_words(edit @words)
 
   // In most blocks the grip has settled in the hand, and needn't be worked out for each sample.
@@ -82,7 +82,7 @@ pub simd fn Stage.rehearse(edit self, plan: Plan, edit footwork: Footwork) {
 }
 
 // Also replaces the block's contents.
-pub fn Stage.perform(edit self, plan: Plan, edit footwork: Footwork, edit block: Block) {
+pub fn Workspace.perform(edit self, plan: Plan, edit footwork: Footwork, edit block: Block) {
   @rehearse(plan, edit footwork)
   for played in plan.events.swings { add_swing(edit @counts, plan.events.start, played) }
   sense(@counts, edit block.readings)
@@ -97,7 +97,7 @@ const batch_samples = 8
 const draws_ahead = 3 * batch_samples * channels
 
 // Writes the counts that come from gravity, footwork and the sensor's noise.
-inline fn Stage.background(
+inline fn Workspace.background(
   edit self,
   first_grip: F64,
   edit footwork: Footwork,

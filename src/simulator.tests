@@ -4,10 +4,12 @@ import ./planes { Planes }
 import ./scan { Query, Tolerance }
 
 fn performed(seed: Int, number: Int, blocks: Size) -> List<Block> {
-  var planner = Planner.new(seed, number, blocks), stage = Stage.new(), footwork = Footwork {}
+  var planner = Planner.new(seed, number, blocks)
+  var workspace = Workspace.new()
+  var footwork = Footwork {}
   List.filled_by(blocks, _ => {
     var block = Block.blank()
-    stage.perform(planner.next_plan(), edit footwork, edit block)
+    workspace.perform(planner.next_plan(), edit footwork, edit block)
     block
   })
 }
