@@ -1,18 +1,17 @@
-import ./collapse { Collapser }
+import ./collapse { Collapser, Spacing }
 import ./plain
-import ./sums { Length }
 
 // Small numbers, so that hits often share a window, overlap and tie.
 type Small = Int where 1 <= it <= 4
 
-fn classified(by_example: [List<(Int, Int)>], length: Length) -> List<(Int, Int, Int)> {
+fn classified(by_example: [List<(Int, Int)>], spacing: Spacing) -> List<(Int, Int, Int)> {
   var kept = List<TaggedHit>()
   for example, found in by_example {
     hits = found.map(hit => Hit { start: Size(hit.0), distance: Distance(hit.1) })
     kept = merged(kept, hits, example)
   }
 
-  var collapser = Collapser.new(length), strokes = List<TaggedHit>()
+  var collapser = Collapser.new(spacing), strokes = List<TaggedHit>()
   for hit in kept { strokes.append(collapser.add(hit)) }
   (strokes + collapser.finish()).map(hit => (Int(hit.start), Int(hit.distance), Int(hit.example)))
 }

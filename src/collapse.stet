@@ -6,14 +6,17 @@
 // memory.
 import ./closest { TaggedHit, is_covered }
 import ./distance { max_distance }
-import ./sums { Length }
+import ./motion { samples_per_minute }
+
+// The fewest samples from one stroke to the next.
+pub type Spacing = Int where 2 <= it <= samples_per_minute
 
 // `pending` has the hits that may yet turn out to be strokes. Each is near the one before it and
 // is closer, so which of them are strokes depends on where that chain ends. A hit that's no closer
 // than the chain's last, and is near it, can be dropped at once: either that last hit becomes a
 // stroke, or a later stroke rules out both.
 pub type Collapser {
-  pub readonly spacing: Length,
+  pub readonly spacing: Spacing,
   pub readonly pending: List<TaggedHit> = [],
   pub readonly next_start: Int = 0,  // No hit may start before this.
   pub readonly hits: ProofOnly<List<TaggedHit>> = proof_only([]),
@@ -130,7 +133,7 @@ spec fn is_chain(hits: [TaggedHit]) -> Bool {
   }
 }
 
-pub fn Collapser.new(spacing: Length) -> Collapser { Collapser { spacing } }
+pub fn Collapser.new(spacing: Spacing) -> Collapser { Collapser { spacing } }
 
 // Notes that no more hits start before `start`, and returns the strokes that this settles.
 pub fn Collapser.advance(edit self, start: Int) -> List<TaggedHit> {
@@ -174,7 +177,7 @@ pub fn Collapser.finish(self) -> List<TaggedHit> {
 }
 
 // The chain's last hit is its closest, so working backward takes them from the closest down.
-fn settle(chain: [TaggedHit], spacing: Length) -> List<TaggedHit> {
+fn settle(chain: [TaggedHit], spacing: Spacing) -> List<TaggedHit> {
   proved require is_chain(chain)
   claim every stroke in result { chain.has(stroke) }
   claim are_apart(result, spacing)

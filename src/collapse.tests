@@ -4,7 +4,7 @@ import ./plain
 // Small numbers, so that hits often overlap and tie.
 type Small = Int where 1 <= it <= 6
 
-fn collapsed(hits: [(Int, Int)], spacing: Length) -> List<(Int, Int)> {
+fn collapsed(hits: [(Int, Int)], spacing: Spacing) -> List<(Int, Int)> {
   var collapser = Collapser.new(spacing), strokes = List<TaggedHit>()
   for (start, distance) in hits {
     hit = TaggedHit { start: Size(start), distance: Distance(distance), example: 0 }

@@ -4,6 +4,7 @@ import io
 import sockets
 import system
 import ./archive { Archive, Damage, ForeignFile, blocks_in }
+import ./collapse { Spacing }
 import ./layout { Minutes }
 import ./named { BadExamples, NamedExample, Names }
 import ./practice { SessionCount }
@@ -12,7 +13,6 @@ import ./request { Percent, Refusal, Request, UpToAMinute, Threshold, Time }
 import ./scan { Query }
 import ./search { Incomplete, Queries, search }
 import ./summary { Scorecard }
-import ./sums { Length }
 
 // Finds every tennis stroke that resembles an example, in years of simulated racket motion.
 type Command =
@@ -108,7 +108,7 @@ fn Matching.query(self, stored: Archive, session: Int, at: Time) -> Query {
   }.query(stored)
 }
 
-fn Matching.samples_apart(self) -> Length? { @apart.map(span => Length(span.units)) }
+fn Matching.samples_apart(self) -> Spacing? { @apart.map(seconds => Spacing(seconds.units)) }
 
 fn list_strokes(stored: Archive, options: Search, matching: Matching) {
   query = matching.query(stored, options.session, options.at)

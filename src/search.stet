@@ -6,7 +6,7 @@ import cores
 import io
 import ./archive { Archive, Damage, samples_in }
 import ./closest { TaggedHit, TaggedFindings, scan_for_all }
-import ./collapse { Collapser, are_strokes_of }
+import ./collapse { Collapser, Spacing, are_strokes_of }
 import ./motion { block_samples }
 import ./request { middle_of }
 import ./scan { Query, Tally }
@@ -99,10 +99,10 @@ pub data Outcome<S> { listing: S, tally: Tally, strokes: Int }
 
 // Returns the fewest samples from one stroke to the next. Strokes never overlap, however small
 // `apart` is.
-fn spacing(length: Length, apart: Length?) -> Length { max(length, apart else length) }
+fn spacing(length: Length, apart: Spacing?) -> Spacing { max(length, apart else length) }
 
 // Whether two hits share no sample, and the times that they're listed at are far enough apart.
-spec fn are_clear(first: TaggedHit, second: TaggedHit, length: Length, apart: Length?) -> Bool {
+spec fn are_clear(first: TaggedHit, second: TaggedHit, length: Length, apart: Spacing?) -> Bool {
   (first.start + length <= second.start or second.start + length <= first.start)
     and if apart is some(least) {
       (middle_of(first.start, length).sample - middle_of(second.start, length).sample).abs()
@@ -116,7 +116,7 @@ pub proof fn strokes_keep_apart(
   strokes: [TaggedHit],
   hits: [TaggedHit],
   length: Length,
-  apart: Length?,
+  apart: Spacing?,
 ) {
   require are_strokes_of(strokes, hits, spacing(length, apart))
   claim every i in 0..strokes.size {
@@ -145,7 +145,7 @@ pub fn search<S: Owned>(
   list: concurrent fn(edit S, Stroke),
   end_session: concurrent fn(edit S, Size, Damage?),
   piece_size: PieceSize = usual_piece_size,
-  apart: Length? = none,
+  apart: Spacing? = none,
 ) -> Outcome<S> {
   length = queries[0].length
 

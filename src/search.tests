@@ -65,7 +65,7 @@ fn outcome_of_all(
   threshold: Distance,
   piece_size: PieceSize,
   method: Method = :pruned,
-  apart: Length? = none,
+  apart: Spacing? = none,
 ) -> Outcome<List<(Int, Int, Int, Int)>> {
   queries = examples.map(example => {
     Query.new(Planes.of(example), Tolerance { band: 2, threshold }, method)
@@ -130,7 +130,7 @@ test "strokes that are kept apart are the plain version's, however the work is d
     sessions.map(samples => examples.map(example => plain.hits(samples, example, 2, threshold)))
   usual = outcome_of_all(stored, examples, threshold, 6000)
 
-  for apart in [2, 7, 8, 9, 45, 1001, 6000].map(samples => Length(samples)) {
+  for apart in [2, 7, 8, 9, 45, 1001, 6000].map(samples => Spacing(samples)) {
     var expected = List<(Int, Int, Int, Int)>()
     for session, by_example in hits {
       for (start, distance, example) in plain.classified(by_example, 8, apart) {
@@ -209,7 +209,7 @@ test "wherever the damage is, a search lists what it can't have changed" with Li
   set_time_limit(120s)
   (samples, length, threshold) = (busy_minute(1), 8, each(500, 2000))
   hits = plain.hits(samples, samples[..length], 2, threshold)
-  (apart, reach) = each((none, 8), (some(Length(3)), 8), (some(Length(45)), 45))
+  (apart, reach) = each((none, 8), (some(Spacing(3)), 8), (some(Spacing(45)), 45))
   strokes = plain.strokes(hits, length, apart)
   query = Query.new(Planes.of(samples[..length]), Tolerance { band: 2, threshold })
     else panic("the example has to move")
@@ -258,7 +258,7 @@ test "a stroke at distance 0 waits on a damaged window that's too near" with Lis
   query = Query.new(Planes.of(example), Tolerance { band: 2, threshold: 0 })
     else panic("the example has to move")
   (apart, reach) =
-    each((none, 12), (some(Length(2)), 12), (some(Length(13)), 13), (some(Length(6000)), 6000))
+    each((none, 12), (some(Spacing(2)), 12), (some(Spacing(13)), 13), (some(Spacing(6000)), 6000))
   (gap, piece_size) = (each(reach - 1, reach), each(37, 1000, 12_000))
   _ = archive_of([with_copies(example, [10_989 - gap], 2)])
   damage_saved(0, 11, at: block_bytes - 1)
