@@ -15,23 +15,30 @@ fn busy_minute(seed: Int) -> List<Sample> {
   copy recording(List.filled_by(1200, at => Stretch.all[at % Stretch.all.size]), seed)[..6000]
 }
 
+fn queries_for(examples: [List<Sample>], threshold: Distance, method: Method = :pruned) -> Queries {
+  Queries(examples.map(example => {
+    Query.new(Planes.of(example), Tolerance { band: 2, threshold }, method)
+      else panic("the example has to move")
+  }))
+}
+
+// Each stroke is a session, a start, a distance and an example.
 fn outcome_of(
   stored: Archive,
-  example: [Sample],
-  threshold: Distance,
+  queries: Queries,
   piece_size: PieceSize,
-) -> Outcome<List<(Int, Int, Int)>> {
-  query = Query.new(Planes.of(example), Tolerance { band: 2, threshold })
-    else panic("the example has to move")
+  apart: Spacing? = none,
+) -> Outcome<List<(Int, Int, Int, Int)>> {
   search(
     stored,
-    [query],
-    List<(Int, Int, Int)>(),
+    queries,
+    List<(Int, Int, Int, Int)>(),
     (edit found, stroke) => {
-      found.push((stroke.session, stroke.hit.start, stroke.hit.distance))
+      found.push((stroke.session, stroke.hit.start, stroke.hit.distance, stroke.hit.example))
     },
     (edit _, _, _) => {},
     piece_size,
+    apart,
   )
 }
 
@@ -41,48 +48,22 @@ test "the strokes are the plain search's, however the work is divided" {
   stored = archive_of(sessions)
   example = sessions[0][..8]
   threshold = each(900, 2000)
+  queries = queries_for([example], threshold)
 
-  var expected = List<(Int, Int, Int)>()
+  var expected = List<(Int, Int, Int, Int)>()
   for session, samples in sessions {
     for (start, distance) in plain.strokes(plain.hits(samples, example, 2, threshold), 8) {
-      expected.push((session, start, distance))
+      expected.push((session, start, distance, 0))
     }
   }
 
-  whole = outcome_of(stored, example, threshold, 6000)
+  whole = outcome_of(stored, queries, 6000)
   expect whole.listing == expected
   expect whole.strokes == expected.size > 50
   expect whole.tally.windows() == 2 * 5993
   for piece_size in [37, 999, 1000, 5992, 5993] {
-    expect outcome_of(stored, example, threshold, PieceSize(piece_size)) == whole
+    expect outcome_of(stored, queries, PieceSize(piece_size)) == whole
   }
-}
-
-// Each stroke is a session, a start, a distance and an example.
-fn outcome_of_all(
-  stored: Archive,
-  examples: [List<Sample>],
-  threshold: Distance,
-  piece_size: PieceSize,
-  method: Method = :pruned,
-  apart: Spacing? = none,
-) -> Outcome<List<(Int, Int, Int, Int)>> {
-  queries = examples.map(example => {
-    Query.new(Planes.of(example), Tolerance { band: 2, threshold }, method)
-      else panic("the example has to move")
-  })
-
-  search(
-    stored,
-    Queries(queries),
-    List<(Int, Int, Int, Int)>(),
-    (edit found, stroke) => {
-      found.push((stroke.session, stroke.hit.start, stroke.hit.distance, stroke.hit.example))
-    },
-    (edit _, _, _) => {},
-    piece_size,
-    apart,
-  )
 }
 
 // These overlap, so they compete for strokes, and the last ties with the first at every window.
@@ -95,6 +76,8 @@ test "several examples' strokes are the plain version's, however the work is div
   sessions = [busy_minute(1), busy_minute(2)]
   (stored, examples) = (archive_of(sessions), rivals(sessions[0]))
   threshold = each(900, 2000)
+  queries = queries_for(examples, threshold)
+  exhaustive = queries_for(examples, threshold, :exhaustive)
 
   var expected = List<(Int, Int, Int, Int)>()
   for session, samples in sessions {
@@ -104,17 +87,17 @@ test "several examples' strokes are the plain version's, however the work is div
     }
   }
 
-  whole = outcome_of_all(stored, examples, threshold, 6000)
+  whole = outcome_of(stored, queries, 6000)
   expect whole.listing == expected and whole.strokes == expected.size
   expect Set.of(expected.map(stroke => stroke.3)) == Set.of([0, 1, 2])
-  expect outcome_of_all(stored, examples, threshold, 6000, :exhaustive).listing == expected
+  expect outcome_of(stored, exhaustive, 6000).listing == expected
   for piece_size in [37, 1000, 5992] {
-    expect outcome_of_all(stored, examples, threshold, PieceSize(piece_size)) == whole
+    expect outcome_of(stored, queries, PieceSize(piece_size)) == whole
   }
 
   var separate = Tally.new()
   for example in examples {
-    separate.add(outcome_of(stored, example, threshold, 6000).tally)
+    separate.add(outcome_of(stored, queries_for([example], threshold), 6000).tally)
   }
 
   expect whole.tally == separate
@@ -126,9 +109,11 @@ test "strokes that are kept apart are the plain version's, however the work is d
   sessions = [busy_minute(1), busy_minute(2)]
   (stored, examples) = (archive_of(sessions), rivals(sessions[0]))
   threshold = each(900, 2000)
+  queries = queries_for(examples, threshold)
+  exhaustive = queries_for(examples, threshold, :exhaustive)
   hits =
     sessions.map(samples => examples.map(example => plain.hits(samples, example, 2, threshold)))
-  usual = outcome_of_all(stored, examples, threshold, 6000)
+  usual = outcome_of(stored, queries, 6000)
 
   for apart in [2, 7, 8, 9, 45, 1001, 6000].map(samples => Spacing(samples)) {
     var expected = List<(Int, Int, Int, Int)>()
@@ -138,13 +123,12 @@ test "strokes that are kept apart are the plain version's, however the work is d
       }
     }
 
-    whole = outcome_of_all(stored, examples, threshold, 6000, apart: apart)
+    whole = outcome_of(stored, queries, 6000, apart)
     expect whole.listing == expected and whole.strokes == expected.size
     expect whole.tally == usual.tally and (whole == usual) == (apart <= 8)
-    expect outcome_of_all(stored, examples, threshold, 6000, :exhaustive, apart).listing == expected
+    expect outcome_of(stored, exhaustive, 6000, apart).listing == expected
     for piece_size in [37, 1000] {
-      expect outcome_of_all(stored, examples, threshold, PieceSize(piece_size), apart: apart)
-        == whole
+      expect outcome_of(stored, queries, PieceSize(piece_size), apart) == whole
     }
   }
 }
@@ -160,7 +144,7 @@ test "a stroke rules out hits in its own session that are less than a minute awa
   example = recording([], 1)
   starts: List<List<Int>> = [[0, 6000], [0, 5999, 11_988], [0]]
   stored = archive_of(starts.map(at => with_copies(example, at, 2)))
-  expect outcome_of_all(stored, [example], 300, 1000, apart: 6000).listing
+  expect outcome_of(stored, queries_for([example], 300), 1000, apart: 6000).listing
     == [(0, 0, 0, 0), (0, 6000, 0, 0), (1, 0, 0, 0), (1, 11_988, 0, 0), (2, 0, 0, 0)]
 }
 
@@ -168,8 +152,8 @@ test "reordering the examples changes no stroke's time or distance" {
   samples = busy_minute(3)
   (stored, examples) = (archive_of([samples]), rivals(samples))
   order = each([3, 2, 1, 0], [1, 0, 3, 2], [2, 0, 1, 3])
-  given = outcome_of_all(stored, examples, 1200, 1000).listing
-  reordered = outcome_of_all(stored, order.map(at => examples[at]), 1200, 1000).listing
+  given = outcome_of(stored, queries_for(examples, 1200), 1000).listing
+  reordered = outcome_of(stored, queries_for(order.map(at => examples[at]), 1200), 1000).listing
   expect given.size > 50
   expect reordered.map(stroke => (stroke.1, stroke.2)) == given.map(stroke => (stroke.1, stroke.2))
 }
@@ -178,15 +162,16 @@ test "a stroke is found at either end of a session, but never across two" {
   example = recording([], 1)
   gap = List<Sample>.filled(6000 - 18, [0; 6])
   stored = archive_of([example + gap + example[..6], example[6..] + gap + example])
-  expect outcome_of(stored, example, 300, 1000).listing == [(0, 0, 0), (1, 5988, 0)]
+  expect outcome_of(stored, queries_for([example], 300), 1000).listing
+    == [(0, 0, 0, 0), (1, 5988, 0, 0)]
 }
 
 test "sessions of different lengths are each searched to their own end" {
   example = recording([], 1)
   starts = [11_988, 5988, 17_988]
   stored = archive_of(starts.map(start => List<Sample>.filled(start, [0; 6]) + example))
-  expect outcome_of(stored, example, 300, 5000).listing
-    == [(0, starts[0], 0), (1, starts[1], 0), (2, starts[2], 0)]
+  expect outcome_of(stored, queries_for([example], 300), 5000).listing
+    == [(0, starts[0], 0, 0), (1, starts[1], 0, 0), (2, starts[2], 0, 0)]
 }
 
 // A search that fails returns no listing, so these strokes are kept outside it.
@@ -211,8 +196,7 @@ test "wherever the damage is, a search lists what it can't have changed" with Li
   hits = plain.hits(samples, samples[..length], 2, threshold)
   (apart, reach) = each((none, 8), (some(Spacing(3)), 8), (some(Spacing(45)), 45))
   strokes = plain.strokes(hits, length, apart)
-  query = Query.new(Planes.of(samples[..length]), Tolerance { band: 2, threshold })
-    else panic("the example has to move")
+  queries = queries_for([samples[..length]], threshold)
 
   // These beat every hit within their reach, so only the windows within it matter.
   unrivalled = strokes.filter(((start, distance)) => {
@@ -232,7 +216,7 @@ test "wherever the damage is, a search lists what it can't have changed" with Li
       Listed.damage.clear()
       expect search(
         stored,
-        [query],
+        queries,
         (),
         (edit _, stroke) => { Listed.add(stroke.hit.start, stroke.hit.distance) },
         (edit _, _, damage) => Listed.report(damage),
@@ -255,8 +239,7 @@ test "wherever the damage is, a search lists what it can't have changed" with Li
 // run into it.
 test "a stroke at distance 0 waits on a damaged window that's too near" with Listed = Strokes {} {
   example = recording([], 1)
-  query = Query.new(Planes.of(example), Tolerance { band: 2, threshold: 0 })
-    else panic("the example has to move")
+  queries = queries_for([example], 0)
   (apart, reach) =
     each((none, 12), (some(Spacing(2)), 12), (some(Spacing(13)), 13), (some(Spacing(6000)), 6000))
   (gap, piece_size) = (each(reach - 1, reach), each(37, 1000, 12_000))
@@ -265,7 +248,7 @@ test "a stroke at distance 0 waits on a damaged window that's too near" with Lis
 
   expect search(
     Archive.open("a"),
-    [query],
+    queries,
     (),
     (edit _, stroke) => Listed.add(stroke.hit.start, stroke.hit.distance),
     (edit _, _, damage) => Listed.report(damage),
@@ -279,11 +262,10 @@ test "a stroke at distance 0 waits on a damaged window that's too near" with Lis
 // Lists the copies of the example as their starts and sessions. A session's end is noted as a
 // stroke that starts at -1, or at -2 if it's damaged.
 fn list_copies(stored: Archive, piece_size: Int) {
-  query = Query.new(Planes.of(recording([], 1)), Tolerance { band: 2, threshold: 300 })
-    else panic("the example has to move")
+  queries = queries_for([recording([], 1)], 300)
   _ = search(
     stored,
-    [query],
+    queries,
     (),
     (edit _, stroke) => Listed.add(stroke.hit.start, stroke.session),
     (edit _, session, damage) => {
