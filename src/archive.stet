@@ -7,8 +7,12 @@ import ./layout { header_bytes, magic, preamble_bytes, sound_readings }
 import ./motion { Block, block_samples, blocks_per_minute }
 import ./planes { Loader, Planes }
 
-// Sessions are counted from 0 here. Reports count them from 1.
-pub type Damage = not_an_archive | bad_header | wrong_size | bad_block(session: Size, start: Size)
+// Damage that leaves none of the archive fit to use.
+pub type BadArchive = not_an_archive | bad_header | wrong_size
+
+// Damage to one block, which spoils no other session. `start` is the block's first sample. Sessions
+// are counted from 0 here, though reports count them from 1.
+pub data BadBlock { session: Size, start: Size }
 
 pub fn blocks_in(session: Session) -> Size { session.minutes * blocks_per_minute }
 
@@ -106,10 +110,10 @@ pub type Archive {
 // Checks the header and the file's size. Each block is checked when it's read.
 pub fn Archive.open(path: Path) -> Archive {
   file = io.open(path)
-  preamble = file.read_exact(0, preamble_bytes) else fail Damage.not_an_archive
-  header_size = header_bytes(preamble) else fail Damage.not_an_archive
-  header = file.read_exact(0, header_size) else fail Damage.bad_header
-  sessions = decode_header(header) else fail Damage.bad_header
+  preamble = file.read_exact(0, preamble_bytes) else fail BadArchive.not_an_archive
+  header_size = header_bytes(preamble) else fail BadArchive.not_an_archive
+  header = file.read_exact(0, header_size) else fail BadArchive.bad_header
+  sessions = decode_header(header) else fail BadArchive.bad_header
 
   var first_blocks = List<Size>(), block_count: Size = 0
   for session in sessions {
@@ -117,7 +121,7 @@ pub fn Archive.open(path: Path) -> Archive {
     block_count += blocks_in(session)
   }
 
-  if file.size() != header_size + block_count * block_bytes { fail Damage.wrong_size }
+  if file.size() != header_size + block_count * block_bytes { fail BadArchive.wrong_size }
   Archive { sessions, file, header_size, first_blocks }
 }
 
@@ -126,9 +130,9 @@ pub fn Archive.block(self, session: Size, place: Size) -> Block {
 
   number = @first_blocks[session] + place
   start = place * block_samples
-  bytes =
-    @file.read_exact(@header_size + number * block_bytes, block_bytes) else fail Damage.wrong_size
-  decode_block(bytes, number, u32(start)) else fail Damage.bad_block(session, start)
+  bytes = @file.read_exact(@header_size + number * block_bytes, block_bytes)
+    else fail BadArchive.wrong_size
+  decode_block(bytes, number, u32(start)) else fail BadBlock { session, start }
 }
 
 // Fewer would mean more calls to the system, and more would push the planes out of a core's cache.
@@ -146,9 +150,9 @@ pub fn Archive.planes(self, session: Size, from: Size, to: Size) -> Planes {
     count = min(end - place, blocks_per_read)
     size = @file.read_at(@header_size + number * block_bytes, edit buffer[..count * block_bytes])
     for k in 0..count {
-      if size < (k + 1) * block_bytes { fail Damage.wrong_size }
+      if size < (k + 1) * block_bytes { fail BadArchive.wrong_size }
       readings = sound_readings(buffer.chunk(k, block_bytes), number + k)
-        else fail Damage.bad_block(session, (place + k) * block_samples)
+        else fail BadBlock { session, start: (place + k) * block_samples }
       loader.add_block(readings)
     }
   }

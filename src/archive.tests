@@ -56,8 +56,8 @@ test "a damaged block is reported by any read that touches it" {
 
   stored = Archive.open("a")
   expect stored.planes(2, 0, 2000).size == 2000
-  expect stored.planes(2, 0, 2001) fails Damage.bad_block(2, 2000)
-  expect stored.planes(2, 2999, 6000) fails Damage.bad_block(2, 2000)
+  expect stored.planes(2, 0, 2001) fails BadBlock { session: 2, start: 2000 }
+  expect stored.planes(2, 2999, 6000) fails BadBlock { session: 2, start: 2000 }
 }
 
 test "a file that's cut short after it's opened is reported" {
@@ -66,6 +66,6 @@ test "a file that's cut short after it's opened is reported" {
   file.resize(file.size() - 1)
 
   expect stored.planes(2, 0, 5000).size == 5000
-  expect stored.planes(2, 0, 6000) fails Damage.wrong_size
-  expect stored.block(2, 5) fails Damage.wrong_size
+  expect stored.planes(2, 0, 6000) fails BadArchive.wrong_size
+  expect stored.block(2, 5) fails BadArchive.wrong_size
 }

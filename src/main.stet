@@ -3,7 +3,7 @@ import cli
 import io
 import sockets
 import system
-import ./archive { Archive, Damage, ForeignFile, blocks_in }
+import ./archive { Archive, BadArchive, BadBlock, ForeignFile, blocks_in }
 import ./collapse { Spacing }
 import ./layout { Minutes }
 import ./named { BadExamples, NamedExample, Names }
@@ -120,7 +120,7 @@ fn list_strokes(stored: Archive, options: Search, matching: Matching) {
     (edit _, stroke) => {
       Console.print(report.stroke_line(stroke, stored.sessions, query.length))
     },
-    (edit _, _, damage) => if damage is some(found) { complain(report.damage(found)) },
+    (edit _, _, damage) => if damage is some(found) { complain(report.bad_block(found)) },
     apart: matching.samples_apart(),
   )
 
@@ -152,7 +152,7 @@ fn classify(stored: Archive, examples: [NamedExample], options: Classify, matchi
     },
     (edit card, session, damage) => {
       summaries = card.end_session()
-      if damage is some(found) { return complain(report.damage(found)) }
+      if damage is some(found) { return complain(report.bad_block(found)) }
       if not options.by_session { return }
       for name, summary in summaries {
         line = report.summary_line(session, summary, stored.sessions, length)
@@ -200,7 +200,8 @@ fn main() -> u8 {
       BadExamples(problem) => stop(2, report.bad_examples(problem))
       RefusedExample(example) => stop(2, "\"{example.text}\": {report.refusal(example.reason)}")
       ForeignFile(file) => stop(1, report.foreign_file(file))
-      Damage(damage) => stop(1, report.damage(damage))
+      BadArchive(problem) => stop(1, report.bad_archive(problem))
+      BadBlock(block) => stop(1, report.bad_block(block))
       Incomplete(_) => 1  // Each damaged session has had its message.
     }
   }

@@ -1,6 +1,6 @@
 // The text that the commands print.
 import unicode
-import ./archive { Damage, ForeignFile, samples_in }
+import ./archive { BadArchive, BadBlock, ForeignFile, samples_in }
 import ./distance { Distance }
 import ./layout { Session }
 import ./motion { Swing }
@@ -121,14 +121,17 @@ pub fn foreign_file(file: ForeignFile) -> Text {
   "\"{file.name}\": it isn't an archive of strokes, so it won't be replaced"
 }
 
-pub fn damage(problem: Damage) -> Text {
-  reason = match problem {
+fn unusable(reason: Str) -> Text { "can't use the archive: {reason}" }
+
+pub fn bad_archive(problem: BadArchive) -> Text {
+  unusable(match problem {
     :not_an_archive => "it isn't an archive of strokes"
     :bad_header => "its list of sessions is damaged"
     :wrong_size => "it's been cut short or added to"
-    :bad_block(session, start) =>
-      "session {session + 1} is damaged in the ten seconds from {Time { sample: start }}"
-  }
+  })
+}
 
-  "can't use the archive: {reason}"
+pub fn bad_block(block: BadBlock) -> Text {
+  start = Time { sample: block.start }
+  unusable("session {block.session + 1} is damaged in the ten seconds from {start}")
 }

@@ -3,8 +3,7 @@
 // Each window belongs to exactly one piece, and its fate depends only on its own samples. The hits
 // are then collapsed in order, in one place, so the way that the work was divided can't show.
 import cores
-import io
-import ./archive { Archive, Damage, samples_in }
+import ./archive { Archive, BadBlock, samples_in }
 import ./closest { TaggedHit, TaggedFindings, scan_for_all }
 import ./collapse { Collapser, Spacing, are_strokes_of }
 import ./motion { block_samples }
@@ -143,7 +142,7 @@ pub fn search<S: Owned>(
   queries: Queries,
   take listing: S,
   list: concurrent fn(edit S, Stroke),
-  end_session: concurrent fn(edit S, Size, Damage?),
+  end_session: concurrent fn(edit S, Size, BadBlock?),
   piece_size: PieceSize = usual_piece_size,
   apart: Spacing? = none,
 ) -> Outcome<S> {
@@ -161,29 +160,26 @@ pub fn search<S: Owned>(
       },
       :in_order,
       (Outcome { listing, tally: Tally.new(), strokes: 0 }, Collapser.new(spacing(length, apart))),
-      piece => scan_until_fault(stored, queries, piece),
-      (edit state, take scanned) => {
-        Scanned { piece, findings, fault } = take scanned
-
+      piece => (piece.session, attempt(() => scan_until_damage(stored, queries, piece))),
+      (edit state, take attempted) => {
         // A core may have taken this piece before the damage was found. Nothing in it counts, not
-        // even a fault, since that would depend on the number of cores.
-        if Damaged.latest() == piece.session { return }
+        // even a failure, since that would depend on the number of cores.
+        if Damaged.latest() == attempted.0 { return }
 
+        Scanned { piece, findings, damage } = (take attempted.1).or_fail()
         state.0.tally.add(findings.tally)
         for hit in settled_by(edit state.1, findings.hits, piece) {
           list(edit state.0.listing, Stroke { session: piece.session, hit })
           state.0.strokes += 1
         }
 
-        match fault {
-          none => if piece.ends_session { end_session(edit state.0.listing, piece.session, none) }
-          some(:bad_block(start)) => {
-            Damaged.note(piece.session)
-            state.1 = Collapser.new(state.1.spacing)
-            end_session(edit state.0.listing, piece.session, Damage.bad_block(piece.session, start))
-          }
-          some(:bad_archive(damage)) => fail damage
-          some(:unreadable(error)) => fail error
+        if damage is not none {
+          Damaged.note(piece.session)
+          state.1 = Collapser.new(state.1.spacing)
+        }
+
+        if piece.ends_session or damage is not none {
+          end_session(edit state.0.listing, piece.session, damage)
         }
       },
     )
@@ -193,26 +189,31 @@ pub fn search<S: Owned>(
   }
 }
 
-// A bad block only ends its session. The others end the search.
-type Fault = bad_block(start: Size) | bad_archive(Damage) | unreadable(io.Error)
+// If there's `damage`, the piece has been cut short before any window that reaches it.
+data Scanned { piece: Piece, findings: TaggedFindings, damage: BadBlock? }
 
-// If there's a `fault`, the piece has been cut short before any window that reaches it.
-data Scanned { piece: Piece, findings: TaggedFindings, fault: Fault? }
-
-fn scan_until_fault(stored: Archive, queries: Queries, piece: Piece) -> Scanned {
-  findings = scan_piece(stored, queries, piece) catch failure {
-    (fault, sound_until) = match failure {
-      Damage(:bad_block(_, start)) => (Fault.bad_block(start), start)
-      Damage(damage) => (Fault.bad_archive(damage), piece.from)
-      io.Error(error) => (Fault.unreadable(error), piece.from)
-    }
-
-    to = max(sound_until - queries[0].length + 1, piece.from)
-    sound = scan_until_fault(stored, queries, Piece { ..piece, to, ends_session: false })
-    return Scanned { ..sound, fault: sound.fault else fault }
+fn scan_until_damage(stored: Archive, queries: Queries, piece: Piece) -> Scanned {
+  findings = scan_piece(stored, queries, piece) catch BadBlock(block) {
+    to = max(block.start - queries[0].length + 1, piece.from)
+    sound = scan_until_damage(stored, queries, Piece { ..piece, to, ends_session: false })
+    return Scanned { ..sound, damage: sound.damage else block }
   }
 
-  Scanned { piece, findings, fault: none }
+  Scanned { piece, findings, damage: none }
+}
+
+// A result, or a failure that's held back until it's known to matter.
+type Attempt<T, E> = succeeded(T) | failed(E)
+
+fn attempt<T, E>(work: fn() -> T fails E) -> Attempt<T, E> {
+  :succeeded(work() catch failure { return :failed(failure) })
+}
+
+fn Attempt.or_fail(take self) -> T fails E {
+  match take self {
+    :succeeded(value) => value
+    :failed(failure) => fail failure
+  }
 }
 
 fn scan_piece(stored: Archive, queries: Queries, piece: Piece) -> TaggedFindings {

@@ -1,5 +1,6 @@
+import io
 import system { FakeDisk }
-import ./archive { Damage }
+import ./archive { BadArchive }
 import ./made_up_archives { archive_of, damage_saved }
 import ./distance { Distance }
 import ./layout { block_bytes }
@@ -177,15 +178,15 @@ test "sessions of different lengths are each searched to their own end" {
 // A search that fails returns no listing, so these strokes are kept outside it.
 port Listed {
   add(start: Int, distance: Int)
-  report(damage: Damage?)
+  report(damage: BadBlock?)
 }
 
-shared type Strokes { found: List<(Int, Int)> = [], damage: List<Damage> = [] }
+shared type Strokes { found: List<(Int, Int)> = [], damage: List<BadBlock> = [] }
 
 Strokes is Listed {
   fn add(edit self, start: Int, distance: Int) { @found.push((start, distance)) }
 
-  fn report(edit self, damage: Damage?) {
+  fn report(edit self, damage: BadBlock?) {
     if damage is some(reported) { @damage.push(reported) }
   }
 }
@@ -223,7 +224,7 @@ test "wherever the damage is, a search lists what it can't have changed" with Li
         PieceSize(piece_size),
         apart,
       ) fails Incomplete {}
-      expect Listed.damage == [Damage.bad_block(0, damage_start)]
+      expect Listed.damage == [BadBlock { session: 0, start: damage_start }]
       listings.push(Listed.found)
     }
 
@@ -255,7 +256,7 @@ test "a stroke at distance 0 waits on a damaged window that's too near" with Lis
     PieceSize(piece_size),
     apart,
   ) fails Incomplete {}
-  expect Listed.damage == [Damage.bad_block(0, 11_000)]
+  expect Listed.damage == [BadBlock { session: 0, start: 11_000 }]
   expect Listed.found == if gap == reach { [(10_989 - gap, 0)] } else { [] }
 }
 
@@ -289,7 +290,7 @@ test "a session ends after its last stroke, or at its damage" with Listed = Stro
   stored = damaged_copies([[], [5988], [5988], [5988]], [(2, place)])
   expect list_copies(stored, piece_size) fails Incomplete {}
   expect Listed.found == [(-1, 0), (5988, 1), (-1, 1), (-2, 2), (5988, 3), (-1, 3)]
-  expect Listed.damage == [Damage.bad_block(2, place * block_samples)]
+  expect Listed.damage == [BadBlock { session: 2, start: place * block_samples }]
 }
 
 // The copy at 1,985 is still waiting when block 2 turns out to be damaged.
@@ -303,7 +304,11 @@ test "whichever core is first, nothing of a damaged session is listed after its 
   expect Listed.found[..3] == [(0, 0), (-2, 0), (-2, 1)]
   expect Listed.found[3..8] == [(0, 2), (1985, 2), (3500, 2), (5988, 2), (-1, 2)]
   expect Listed.found[8..] == [(0, 3), (1985, 3), (3500, 3), (-2, 3)]
-  expect Listed.damage == [Damage.bad_block(0, 2000), :bad_block(1, 0), :bad_block(3, 5000)]
+  expect Listed.damage == [
+    BadBlock { session: 0, start: 2000 },
+    BadBlock { session: 1, start: 0 },
+    BadBlock { session: 3, start: 5000 },
+  ]
 }
 
 test "a file that's cut short during a search stops it, unless that part is skipped"
@@ -317,11 +322,11 @@ test "a file that's cut short during a search stops it, unless that part is skip
     if damaged_session == 1 {
       expect list_copies(stored, 1000) fails Incomplete {}
     } else {
-      expect list_copies(stored, 1000) fails Damage.wrong_size
+      expect list_copies(stored, 1000) fails BadArchive.wrong_size
     }
   })
 
-  expect Listed.damage == [Damage.bad_block(damaged_session, 3000)]
+  expect Listed.damage == [BadBlock { session: damaged_session, start: 3000 }]
 }
 
 test "a read that fails stops the search" with Listed = Strokes {} {
