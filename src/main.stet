@@ -11,35 +11,35 @@ import ./practice { SessionCount }
 import ./report
 import ./request { Percent, Refusal, Request, UpToAMinute, Threshold, Time }
 import ./scan { Query }
-import ./search { Incomplete, Queries, search }
+import ./search { Incomplete, Queries, Search }
 import ./summary { Scorecard }
 
 // Finds every tennis stroke that resembles an example, in years of simulated racket motion.
 type Command =
-  | generate(file: cli.File, Generate)  // simulate practice, and save it as an archive
-  | sessions(file: cli.File)            // list an archive's sessions
-  | swings(file: cli.File, Swings)      // list what was played in a session, to pick an example
+  | generate(file: cli.File, GenerateOptions)  // simulate practice, and save it as an archive
+  | sessions(file: cli.File)  // list an archive's sessions
+  | swings(file: cli.File, SwingsOptions)  // list what was played in a session, to pick an example
   // list the strokes that resemble an example
-  | search(file: cli.File, Search, Matching)
+  | search(file: cli.File, SearchOptions, Matching)
   // list every stroke under the closest of 1 to 20 examples, each NAME=SESSION@TIME
-  | classify(file: cli.File, examples: List<cli.AnyText>, Classify, Matching)
+  | classify(file: cli.File, examples: List<cli.AnyText>, ClassifyOptions, Matching)
 
-data Generate {
+data GenerateOptions {
   sessions: SessionCount = 167,  // how many sessions, about a week apart
   minutes: Minutes = 10,         // how long each one lasts
   seed: Int = 1,                 // the same seed gives the same archive
 }
 
-data Swings {
+data SwingsOptions {
   session: Int,  // the session to list
 }
 
-data Search {
+data SearchOptions {
   session: Int,  // the session that has the example
   at: Time,      // the middle of the example, such as 2:07.35
 }
 
-data Classify {
+data ClassifyOptions {
   by_session: Bool,  // sum up each session, in place of listing the strokes
 }
 
@@ -53,7 +53,7 @@ data Matching {
 
 Command is cli.Cli
 
-Search is cli.Cli { at as "--at TIME" }
+SearchOptions is cli.Cli { at as "--at TIME" }
 
 Matching is cli.Cli {
   length as "--length SECONDS",
@@ -62,7 +62,7 @@ Matching is cli.Cli {
   apart as "--apart SECONDS"
 }
 
-fn generate(path: Path, options: Generate) {
+fn generate(path: Path, options: GenerateOptions) {
   // A file is only written by a save, and only once it has passed the check.
   claim before archive.save(target, _, _) { archive.check_replaceable(target) returned _ }
   claim never uses files except [archive.check_replaceable, archive.save, archive.Draft.add]
@@ -89,7 +89,7 @@ fn list_sessions(stored: Archive) {
   Console.print("\n{report.contents(stored.sessions)}")
 }
 
-fn list_swings(stored: Archive, options: Swings) {
+fn list_swings(stored: Archive, options: SwingsOptions) {
   session = request.session_index(stored, options.session)
   Console.print(report.swings_heading)
   for place in 0..blocks_in(stored.sessions[session]) {
@@ -110,26 +110,27 @@ fn Matching.query(self, stored: Archive, session: Int, at: Time) -> Query {
 
 fn Matching.samples_apart(self) -> Spacing? { @apart.map(seconds => Spacing(seconds.units)) }
 
-fn list_strokes(stored: Archive, options: Search, matching: Matching) {
+fn list_strokes(stored: Archive, options: SearchOptions, matching: Matching) {
   query = matching.query(stored, options.session, options.at)
   Console.print(report.strokes_heading)
-  outcome = search(
-    stored,
-    [query],
-    (),
-    (edit _, stroke) => {
-      Console.print(report.stroke_line(stroke, stored.sessions, query.length))
-    },
-    (edit _, _, damage) => if damage is some(found) { complain(report.bad_block(found)) },
-    apart: matching.samples_apart(),
-  )
+  job = Search { queries: [query], apart: matching.samples_apart() }
+  outcome = job.run(stored, (), (edit _, event) => match event {
+    :stroke(stroke) => Console.print(report.stroke_line(stroke, stored.sessions, query.length))
+    :session_end(_) => {}
+    :damage(block) => complain(report.bad_block(block))
+  })
 
   Console.print("\n{report.ending(outcome.tally, outcome.strokes, stored.sessions)}")
 }
 
 data RefusedExample { text: Text, reason: Refusal }
 
-fn classify(stored: Archive, examples: [NamedExample], options: Classify, matching: Matching) {
+fn classify(
+  stored: Archive,
+  examples: [NamedExample],
+  options: ClassifyOptions,
+  matching: Matching,
+) {
   queries = Queries(examples.map(example => {
     matching.query(stored, example.session, example.at) catch Refusal(reason) {
       fail RefusedExample { text: example.text, reason }
@@ -139,28 +140,28 @@ fn classify(stored: Archive, examples: [NamedExample], options: Classify, matchi
   (names, length) = (Names.of(examples), queries[0].length)
   heading = if options.by_session { report.summaries_heading } else { report.strokes_heading }
   Console.print(report.with_name(heading, "name"))
-  outcome = search(
-    stored,
-    queries,
-    Scorecard.new(names.distinct.size),
-    (edit card, stroke) => {
+  job = Search { queries, apart: matching.samples_apart() }
+  outcome = job.run(stored, Scorecard.new(names.distinct.size), (edit card, event) => match event {
+    :stroke(stroke) => {
       name = names.by_example[stroke.hit.example]
       card.add(name, stroke.hit)
       if options.by_session { return }
       line = report.stroke_line(stroke, stored.sessions, length)
       Console.print(report.with_name(line, names.distinct[name]))
-    },
-    (edit card, session, damage) => {
+    }
+    :session_end(session) => {
       summaries = card.end_session()
-      if damage is some(found) { return complain(report.bad_block(found)) }
       if not options.by_session { return }
       for name, summary in summaries {
         line = report.summary_line(session, summary, stored.sessions, length)
         Console.print(report.with_name(line, names.distinct[name]))
       }
-    },
-    apart: matching.samples_apart(),
-  )
+    }
+    :damage(block) => {
+      _ = card.end_session()
+      complain(report.bad_block(block))
+    }
+  })
 
   Console.print("")
   for name, total in outcome.listing.totals {

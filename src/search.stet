@@ -92,10 +92,6 @@ fn LatestDamage.note(edit self, session: Size) { @session = session }
 
 fn LatestDamage.latest(self) -> Size? { @session }
 
-pub data Stroke { session: Size, hit: TaggedHit }
-
-pub data Outcome<S> { listing: S, tally: Tally, strokes: Int }
-
 // Returns the fewest samples from one stroke to the next. Strokes never overlap, however small
 // `apart` is.
 fn spacing(length: Length, apart: Spacing?) -> Spacing { max(length, apart else length) }
@@ -129,77 +125,83 @@ pub proof fn strokes_keep_apart(
   }
 }
 
+// What to search for, and how to divide the work.
+pub data Search {
+  queries: Queries,
+  apart: Spacing? = none,
+  piece_size: PieceSize = usual_piece_size,
+}
+
+pub fn Search.length(self) -> Length { @queries[0].length }
+
+pub data Stroke { session: Size, hit: TaggedHit }
+
+// A session has its strokes, in order of time, and then one of the other two. If it's damaged, it
+// has just the strokes that the windows before its first damaged block settle.
+pub type Event = stroke(Stroke) | session_end(session: Size) | damage(BadBlock)
+
+pub data Outcome<S> { listing: S, tally: Tally = Tally.new(), strokes: Int = 0 }
+
 // The search reached the archive's end, but had to skip part of a damaged session.
 pub data Incomplete {}
 
-// Passes each stroke to `list` as soon as it's settled, in order of session and time, and each
-// session to `end_session` once it has no more. A session ends early at its first damaged block,
-// which `end_session` is given, with just the strokes that the windows before that block settle.
-// The search goes on with the next session, but then fails with `Incomplete`, as its totals are
-// short.
-pub fn search<S: Owned>(
+// Passes each event to `list` as soon as it's settled, a session at a time. After damage it goes on
+// with the next session, but in the end it fails with `Incomplete`, as its totals are short.
+pub fn Search.run<S: Owned>(
+  self,
   stored: Archive,
-  queries: Queries,
   take listing: S,
-  list: concurrent fn(edit S, Stroke),
-  end_session: concurrent fn(edit S, Size, BadBlock?),
-  piece_size: PieceSize = usual_piece_size,
-  apart: Spacing? = none,
+  list: concurrent fn(edit S, Event),
 ) -> Outcome<S> {
-  length = queries[0].length
-
   // No window is longer than the shortest session, so each session has a piece.
-  window_counts = stored.sessions.map(session => Size(samples_in(session) - length + 1))
+  window_counts = stored.sessions.map(session => Size(samples_in(session) - @length() + 1))
+  collapser = Collapser.new(spacing(@length(), @apart))
 
   with Damaged = LatestDamage {} {
-    ((outcome, _), _) = cores.fold_stream(
-      Pieces { window_counts, size: piece_size },
+    (gathered, _) = cores.fold_stream(
+      Pieces { window_counts, size: @piece_size },
       (edit pieces) => {
         if Damaged.latest() is some(session) { pieces.skip(session) }
         pieces.next()
       },
       :in_order,
-      (Outcome { listing, tally: Tally.new(), strokes: 0 }, Collapser.new(spacing(length, apart))),
-      piece => (piece.session, attempt(() => scan_until_damage(stored, queries, piece))),
-      (edit state, take attempted) => {
+      Gatherer { outcome: Outcome { listing }, collapser },
+      piece => (piece.session, attempt(() => @scan_until_damage(stored, piece))),
+      (edit gatherer, take result) => {
+        (session, attempted) = take result
+
         // A core may have taken this piece before the damage was found. Nothing in it counts, not
         // even a failure, since that would depend on the number of cores.
-        if Damaged.latest() == attempted.0 { return }
+        if Damaged.latest() == session { return }
 
-        Scanned { piece, findings, damage } = (take attempted.1).or_fail()
-        state.0.tally.add(findings.tally)
-        for hit in settled_by(edit state.1, findings.hits, piece) {
-          list(edit state.0.listing, Stroke { session: piece.session, hit })
-          state.0.strokes += 1
-        }
-
-        if damage is not none {
-          Damaged.note(piece.session)
-          state.1 = Collapser.new(state.1.spacing)
-        }
-
-        if piece.ends_session or damage is not none {
-          end_session(edit state.0.listing, piece.session, damage)
-        }
+        scanned = attempted.or_fail()
+        if scanned.damage is not none { Damaged.note(session) }
+        gatherer.add(scanned, list)
       },
     )
 
     if Damaged.latest() is not none { fail Incomplete {} }
-    outcome
+    take gathered.outcome
   }
 }
 
 // If there's `damage`, the piece has been cut short before any window that reaches it.
 data Scanned { piece: Piece, findings: TaggedFindings, damage: BadBlock? }
 
-fn scan_until_damage(stored: Archive, queries: Queries, piece: Piece) -> Scanned {
-  findings = scan_piece(stored, queries, piece) catch BadBlock(block) {
-    to = max(block.start - queries[0].length + 1, piece.from)
-    sound = scan_until_damage(stored, queries, Piece { ..piece, to, ends_session: false })
+fn Search.scan_until_damage(self, stored: Archive, piece: Piece) -> Scanned {
+  findings = @scan(stored, piece) catch BadBlock(block) {
+    to = max(block.start - @length() + 1, piece.from)
+    sound = @scan_until_damage(stored, Piece { ..piece, to, ends_session: false })
     return Scanned { ..sound, damage: sound.damage else block }
   }
 
   Scanned { piece, findings, damage: none }
+}
+
+fn Search.scan(self, stored: Archive, piece: Piece) -> TaggedFindings {
+  if piece.from == piece.to { return TaggedFindings {} }
+  planes = stored.planes(piece.session, piece.from, piece.to + @length() - 1)
+  scan_for_all(@queries, planes, piece.from)
 }
 
 // A result, or a failure that's held back until it's known to matter.
@@ -216,10 +218,24 @@ fn Attempt.or_fail(take self) -> T fails E {
   }
 }
 
-fn scan_piece(stored: Archive, queries: Queries, piece: Piece) -> TaggedFindings {
-  if piece.from == piece.to { return TaggedFindings {} }
-  planes = stored.planes(piece.session, piece.from, piece.to + queries[0].length - 1)
-  scan_for_all(queries, planes, piece.from)
+// Brings the scanned pieces together, in order.
+type Gatherer<S> { outcome: Outcome<S>, collapser: Collapser }
+
+fn Gatherer.add(edit self, scanned: Scanned, list: fn(edit S, Event)) {
+  session = scanned.piece.session
+  @outcome.tally.add(scanned.findings.tally)
+  for hit in settled_by(edit @collapser, scanned.findings.hits, scanned.piece) {
+    list(edit @outcome.listing, :stroke(Stroke { session, hit }))
+    @outcome.strokes += 1
+  }
+
+  if scanned.damage is some(block) {
+    // The hits that are still waiting can never be settled.
+    @collapser = Collapser.new(@collapser.spacing)
+    list(edit @outcome.listing, :damage(block))
+  } else if scanned.piece.ends_session {
+    list(edit @outcome.listing, :session_end(session))
+  }
 }
 
 // Returns the strokes that a piece's hits settle. Each session starts afresh.

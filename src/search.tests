@@ -30,16 +30,13 @@ fn outcome_of(
   piece_size: PieceSize,
   apart: Spacing? = none,
 ) -> Outcome<List<(Int, Int, Int, Int)>> {
-  search(
+  Search { queries, apart, piece_size }.run(
     stored,
-    queries,
     List<(Int, Int, Int, Int)>(),
-    (edit found, stroke) => {
+    (edit found, event) => {
+      :stroke(stroke) = event else return
       found.push((stroke.session, stroke.hit.start, stroke.hit.distance, stroke.hit.example))
     },
-    (edit _, _, _) => {},
-    piece_size,
-    apart,
   )
 }
 
@@ -175,23 +172,39 @@ test "sessions of different lengths are each searched to their own end" {
     == [(0, starts[0], 0, 0), (1, starts[1], 0, 0), (2, starts[2], 0, 0)]
 }
 
-// A search that fails returns no listing, so these strokes are kept outside it.
+// A search that fails returns no listing, so these events are kept outside it.
 port Listed {
-  add(start: Int, distance: Int)
-  report(damage: BadBlock?)
+  add(event: Event)
 }
 
-shared type Strokes { found: List<(Int, Int)> = [], damage: List<BadBlock> = [] }
+shared type EventLog { events: List<Event> = [] }
 
-Strokes is Listed {
-  fn add(edit self, start: Int, distance: Int) { @found.push((start, distance)) }
-
-  fn report(edit self, damage: BadBlock?) {
-    if damage is some(reported) { @damage.push(reported) }
-  }
+EventLog is Listed {
+  fn add(edit self, event: Event) { @events.push(event) }
 }
 
-test "wherever the damage is, a search lists what it can't have changed" with Listed = Strokes {} {
+fn list_events(stored: Archive, search: Search) {
+  _ = search.run(stored, (), (edit _, event) => Listed.add(event))
+}
+
+// Returns each stroke's start and distance.
+fn strokes_in(events: [Event]) -> List<(Int, Int)> {
+  events.filter_map(event => {
+    :stroke(stroke) = event else return none
+    (Int(stroke.hit.start), Int(stroke.hit.distance))
+  })
+}
+
+fn damage_in(events: [Event]) -> List<Event> { events.filter(event => event is :damage(_)) }
+
+fn damage_at(session: Size, start: Size) -> Event { :damage(BadBlock { session, start }) }
+
+// The stroke that an exact copy of the only example gives.
+fn copy_at(session: Size, start: Size) -> Event {
+  :stroke(Stroke { session, hit: TaggedHit { start, distance: 0, example: 0 } })
+}
+
+test "wherever the damage is, a search lists what it can't have changed" with Listed = EventLog {} {
   set_time_limit(120s)
   (samples, length, threshold) = (busy_minute(1), 8, each(500, 2000))
   hits = plain.hits(samples, samples[..length], 2, threshold)
@@ -213,19 +226,15 @@ test "wherever the damage is, a search lists what it can't have changed" with Li
 
     var listings = List<List<(Int, Int)>>()
     for piece_size in [37, 992, 993, 994, 1000, 2500, 6000] {
-      Listed.found.clear()
-      Listed.damage.clear()
-      expect search(
-        stored,
+      Listed.events.clear()
+      expect list_events(stored, Search {
         queries,
-        (),
-        (edit _, stroke) => { Listed.add(stroke.hit.start, stroke.hit.distance) },
-        (edit _, _, damage) => Listed.report(damage),
-        PieceSize(piece_size),
         apart,
-      ) fails Incomplete {}
-      expect Listed.damage == [BadBlock { session: 0, start: damage_start }]
-      listings.push(Listed.found)
+        piece_size: PieceSize(piece_size),
+      }) fails Incomplete {}
+
+      expect damage_in(Listed.events) == [damage_at(0, damage_start)]
+      listings.push(strokes_in(Listed.events))
     }
 
     expect listings.all(listing => listing == listings[0])
@@ -238,7 +247,7 @@ test "wherever the damage is, a search lists what it can't have changed" with Li
 
 // The last block is damaged. The example has 12 samples, so the window at 10,989 is the first to
 // run into it.
-test "a stroke at distance 0 waits on a damaged window that's too near" with Listed = Strokes {} {
+test "a stroke at distance 0 waits on a damaged window that's too near" with Listed = EventLog {} {
   example = recording([], 1)
   queries = queries_for([example], 0)
   (apart, reach) =
@@ -247,34 +256,14 @@ test "a stroke at distance 0 waits on a damaged window that's too near" with Lis
   _ = archive_of([with_copies(example, [10_989 - gap], 2)])
   damage_saved(0, 11, at: block_bytes - 1)
 
-  expect search(
-    Archive.open("a"),
+  expect list_events(Archive.open("a"), Search {
     queries,
-    (),
-    (edit _, stroke) => Listed.add(stroke.hit.start, stroke.hit.distance),
-    (edit _, _, damage) => Listed.report(damage),
-    PieceSize(piece_size),
     apart,
-  ) fails Incomplete {}
-  expect Listed.damage == [BadBlock { session: 0, start: 11_000 }]
-  expect Listed.found == if gap == reach { [(10_989 - gap, 0)] } else { [] }
-}
+    piece_size: PieceSize(piece_size),
+  }) fails Incomplete {}
 
-// Lists the copies of the example as their starts and sessions. A session's end is noted as a
-// stroke that starts at -1, or at -2 if it's damaged.
-fn list_copies(stored: Archive, piece_size: Int) {
-  queries = queries_for([recording([], 1)], 300)
-  _ = search(
-    stored,
-    queries,
-    (),
-    (edit _, stroke) => Listed.add(stroke.hit.start, stroke.session),
-    (edit _, session, damage) => {
-      Listed.add(if damage is none { -1 } else { -2 }, session)
-      Listed.report(damage)
-    },
-    PieceSize(piece_size),
-  )
+  settled: List<Event> = if gap == reach { [copy_at(0, 10_989 - gap)] } else { [] }
+  expect Listed.events == settled + [damage_at(0, 11_000)]
 }
 
 // Saves sessions of a minute, with copies of the example at these starts. Then it damages some
@@ -285,34 +274,41 @@ fn damaged_copies(starts: [List<Int>], blocks: [(Int, Int)]) -> Archive {
   Archive.open("a")
 }
 
-test "a session ends after its last stroke, or at its damage" with Listed = Strokes {} {
+fn list_copies(stored: Archive, piece_size: Int) {
+  queries = queries_for([recording([], 1)], 300)
+  list_events(stored, Search { queries, piece_size: PieceSize(piece_size) })
+}
+
+test "a session ends after its last stroke, or at its damage" with Listed = EventLog {} {
   (place, piece_size) = (each(0, 3, 5), each(37, 1000, 5988, 6000))
   stored = damaged_copies([[], [5988], [5988], [5988]], [(2, place)])
   expect list_copies(stored, piece_size) fails Incomplete {}
-  expect Listed.found == [(-1, 0), (5988, 1), (-1, 1), (-2, 2), (5988, 3), (-1, 3)]
-  expect Listed.damage == [BadBlock { session: 2, start: place * block_samples }]
+  expect Listed.events == [
+    Event.session_end(0),
+    copy_at(1, 5988),
+    :session_end(1),
+    damage_at(2, place * block_samples),
+    copy_at(3, 5988),
+    :session_end(3),
+  ]
 }
 
 // The copy at 1,985 is still waiting when block 2 turns out to be damaged.
 test "whichever core is first, nothing of a damaged session is listed after its damage"
-    with Listed = Strokes {} {
+    with Listed = EventLog {} {
   set_time_limit(120s)
   piece_size = each(700, 2500)
   starts: List<Int> = [0, 1985, 3500, 5988]
   stored = damaged_copies(List.filled(4, starts), [(0, 2), (0, 4), (1, 0), (3, 5)])
   simulate(only: [], () => { expect list_copies(stored, piece_size) fails Incomplete {} })
-  expect Listed.found[..3] == [(0, 0), (-2, 0), (-2, 1)]
-  expect Listed.found[3..8] == [(0, 2), (1985, 2), (3500, 2), (5988, 2), (-1, 2)]
-  expect Listed.found[8..] == [(0, 3), (1985, 3), (3500, 3), (-2, 3)]
-  expect Listed.damage == [
-    BadBlock { session: 0, start: 2000 },
-    BadBlock { session: 1, start: 0 },
-    BadBlock { session: 3, start: 5000 },
-  ]
+  expect Listed.events[..3] == [copy_at(0, 0), damage_at(0, 2000), damage_at(1, 0)]
+  expect Listed.events[3..8] == starts.map(start => copy_at(2, start)) + [Event.session_end(2)]
+  expect Listed.events[8..]
+    == [copy_at(3, 0), copy_at(3, 1985), copy_at(3, 3500), damage_at(3, 5000)]
 }
 
 test "a file that's cut short during a search stops it, unless that part is skipped"
-    with Listed = Strokes {} {
+    with Listed = EventLog {} {
   damaged_session = each(0, 1)
   stored = damaged_copies([[], []], [(damaged_session, 3)])
   file = io.open_to_write("a")
@@ -326,17 +322,17 @@ test "a file that's cut short during a search stops it, unless that part is skip
     }
   })
 
-  expect Listed.damage == [BadBlock { session: damaged_session, start: 3000 }]
+  expect damage_in(Listed.events) == [damage_at(damaged_session, 3000)]
 }
 
-test "a read that fails stops the search" with Listed = Strokes {} {
+test "a read that fails stops the search" with Listed = EventLog {} {
   stored = damaged_copies([[0], [0]], [])
   Disk.read_at_yielding.answer_next(:failed(:other))
   expect list_copies(stored, 6000) fails io.Error { reason: :other, .. }
 }
 
 // The session has 600 pieces.
-test "the rest of a damaged session isn't read" with Listed = Strokes {} {
+test "the rest of a damaged session isn't read" with Listed = EventLog {} {
   stored = damaged_copies([[]], [(0, 0)])
   expect list_copies(stored, 10) fails Incomplete {}
   expect 0 < Disk.read_at_yielding.calls.size < 100
