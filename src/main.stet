@@ -6,13 +6,13 @@ import system
 import ./archive { Archive, BadArchive, BadBlock, ForeignFile, blocks_in }
 import ./collapse { Spacing }
 import ./layout { Minutes }
+import ./listing { Classification, Listing, StrokeList }
 import ./named { BadExamples, NamedExample, Names }
 import ./practice { SessionCount }
 import ./report
 import ./request { Percent, Refusal, Request, UpToAMinute, Threshold, Time }
 import ./scan { Query }
 import ./search { Incomplete, Queries, Search }
-import ./summary { Scorecard }
 
 // Finds every tennis stroke that resembles an example, in years of simulated racket motion.
 type Command =
@@ -108,19 +108,26 @@ fn Matching.query(self, stored: Archive, session: Int, at: Time) -> Query {
   }.query(stored)
 }
 
-fn Matching.samples_apart(self) -> Spacing? { @apart.map(seconds => Spacing(seconds.units)) }
+fn Matching.search(self, take queries: Queries) -> Search {
+  Search { queries, apart: @apart.map(seconds => Spacing(seconds.units)) }
+}
+
+// A damaged session's message comes where its list ends. The search then ends with a failure, so
+// there are no totals.
+fn print_search<L: Listing + Owned>(stored: Archive, search: Search, take listing: L) {
+  Console.print(listing.heading())
+  outcome = search.run(stored, listing, (edit so_far, event) => {
+    so_far.print(event, stored.sessions, search.length())
+    if event is :damage(block) { complain(report.bad_block(block)) }
+  })
+
+  outcome.listing.print_totals()
+  Console.print("\n{report.ending(outcome.tally, outcome.strokes, stored.sessions)}")
+}
 
 fn list_strokes(stored: Archive, options: SearchOptions, matching: Matching) {
   query = matching.query(stored, options.session, options.at)
-  Console.print(report.strokes_heading)
-  job = Search { queries: [query], apart: matching.samples_apart() }
-  outcome = job.run(stored, (), (edit _, event) => match event {
-    :stroke(stroke) => Console.print(report.stroke_line(stroke, stored.sessions, query.length))
-    :session_end(_) => {}
-    :damage(block) => complain(report.bad_block(block))
-  })
-
-  Console.print("\n{report.ending(outcome.tally, outcome.strokes, stored.sessions)}")
+  print_search(stored, matching.search([query]), StrokeList {})
 }
 
 data RefusedExample { text: Text, reason: Refusal }
@@ -137,38 +144,8 @@ fn classify(
     }
   }))
 
-  (names, length) = (Names.of(examples), queries[0].length)
-  heading = if options.by_session { report.summaries_heading } else { report.strokes_heading }
-  Console.print(report.with_name(heading, "name"))
-  job = Search { queries, apart: matching.samples_apart() }
-  outcome = job.run(stored, Scorecard.new(names.distinct.size), (edit card, event) => match event {
-    :stroke(stroke) => {
-      name = names.by_example[stroke.hit.example]
-      card.add(name, stroke.hit)
-      if options.by_session { return }
-      line = report.stroke_line(stroke, stored.sessions, length)
-      Console.print(report.with_name(line, names.distinct[name]))
-    }
-    :session_end(session) => {
-      summaries = card.end_session()
-      if not options.by_session { return }
-      for name, summary in summaries {
-        line = report.summary_line(session, summary, stored.sessions, length)
-        Console.print(report.with_name(line, names.distinct[name]))
-      }
-    }
-    :damage(block) => {
-      _ = card.end_session()
-      complain(report.bad_block(block))
-    }
-  })
-
-  Console.print("")
-  for name, total in outcome.listing.totals {
-    Console.print(report.total_line(names.distinct[name], total))
-  }
-
-  Console.print("\n{report.ending(outcome.tally, outcome.strokes, stored.sessions)}")
+  listing = Classification.new(Names.of(examples), options.by_session)
+  print_search(stored, matching.search(queries), listing)
 }
 
 fn run(command: Command) {
