@@ -4,14 +4,12 @@ import io
 import sockets
 import system
 import ./archive { Archive, BadArchive, BadBlock, ForeignFile, blocks_in }
-import ./collapse { Spacing }
 import ./layout { Minutes }
 import ./listing { Classification, Listing, StrokeList }
 import ./named { BadExamples, NamedExample, Names }
 import ./practice { SessionCount }
 import ./report
-import ./request { Percent, Refusal, Request, UpToAMinute, Threshold, Time }
-import ./scan { Query }
+import ./request { Matching, Refusal, Time }
 import ./search { Incomplete, Queries, Search }
 
 // Finds every tennis stroke that resembles an example, in years of simulated racket motion.
@@ -43,24 +41,9 @@ data ClassifyOptions {
   by_session: Bool,  // sum up each session, in place of listing the strokes
 }
 
-data Matching {
-  length: UpToAMinute = 1.2,   // how long the example lasts
-  band: Percent = 10,          // how far a stroke may run ahead or behind, as a share of the length
-  threshold: Threshold = 0.6,  // the greatest distance to list, from 0 to 2
-  apart: UpToAMinute?,         // the least time between strokes, 0.02 to 60; they never overlap
-  exhaustive: Bool,            // warp every window in full, which only takes longer
-}
-
 Command is cli.Cli
 
 SearchOptions is cli.Cli { at as "--at TIME" }
-
-Matching is cli.Cli {
-  length as "--length SECONDS",
-  band as "--band PERCENT",
-  threshold as "--threshold DISTANCE",
-  apart as "--apart SECONDS"
-}
 
 fn generate(path: Path, options: GenerateOptions) {
   // A file is only written by a save, and only once it has passed the check.
@@ -97,24 +80,15 @@ fn list_swings(stored: Archive, options: SwingsOptions) {
   }
 }
 
-fn Matching.query(self, stored: Archive, session: Int, at: Time) -> Query {
-  Request {
-    session,
-    at,
-    length: @length,
-    band: @band,
-    threshold: @threshold,
-    method: if @exhaustive { :exhaustive } else { :pruned },
-  }.query(stored)
-}
-
-fn Matching.search(self, take queries: Queries) -> Search {
-  Search { queries, apart: @apart.map(seconds => Spacing(seconds.units)) }
-}
-
 // A damaged session's message comes where its list ends. The search then ends with a failure, so
 // there are no totals.
-fn print_search<L: Listing + Owned>(stored: Archive, search: Search, take listing: L) {
+fn print_search<L: Listing + Owned>(
+  stored: Archive,
+  take queries: Queries,
+  matching: Matching,
+  take listing: L,
+) {
+  search = Search { queries, apart: matching.samples_apart() }
   Console.print(listing.heading())
   outcome = search.run(stored, listing, (edit so_far, event) => {
     so_far.print(event, stored.sessions, search.length())
@@ -127,7 +101,7 @@ fn print_search<L: Listing + Owned>(stored: Archive, search: Search, take listin
 
 fn list_strokes(stored: Archive, options: SearchOptions, matching: Matching) {
   query = matching.query(stored, options.session, options.at)
-  print_search(stored, matching.search([query]), StrokeList {})
+  print_search(stored, [query], matching, StrokeList {})
 }
 
 data RefusedExample { text: Text, reason: Refusal }
@@ -145,7 +119,7 @@ fn classify(
   }))
 
   listing = Classification.new(Names.of(examples), options.by_session)
-  print_search(stored, matching.search(queries), listing)
+  print_search(stored, queries, matching, listing)
 }
 
 fn run(command: Command) {

@@ -1,5 +1,7 @@
 // What a coach asks for, in the coach's units, and the query that it comes to.
+import cli
 import ./archive { Archive, samples_in }
+import ./collapse { Spacing }
 import ./distance { Distance }
 import ./motion { samples_per_minute, samples_per_second }
 import ./scan { Method, Query, Tolerance }
@@ -9,9 +11,9 @@ import ./sums { Length }
 pub type Seconds = Decimal(2)
 pub type Thousandths = Decimal(3)
 
-pub type UpToAMinute = Seconds where 0.02 <= it <= 60, "must be from 0.02 to 60 seconds"
-pub type Threshold = Thousandths where 0 <= it <= 2, "must be from 0 to 2"
-pub type Percent = Int where 0 <= it <= 100
+type UpToAMinute = Seconds where 0.02 <= it <= 60, "must be from 0.02 to 60 seconds"
+type Threshold = Thousandths where 0 <= it <= 2, "must be from 0 to 2"
+type Percent = Int where 0 <= it <= 100
 
 // A time within a session. It's written as minutes and seconds, such as 2:07.35, or just as
 // seconds.
@@ -45,15 +47,22 @@ pub Time is FromText {
 // ball. So the time of a swing or a match can be given back as an example.
 pub fn middle_of(start: Size, length: Length) -> Time { Time { sample: start + length / 2 } }
 
-// `session` is counted from 1, and `band` is a percentage of the length.
-pub data Request {
-  session: Int,
-  at: Time,
-  length: UpToAMinute,
-  band: Percent,
-  threshold: Threshold,
-  method: Method,
+pub data Matching {
+  length: UpToAMinute = 1.2,   // how long the example lasts
+  band: Percent = 10,          // how far a stroke may run ahead or behind, as a share of the length
+  threshold: Threshold = 0.6,  // the greatest distance to list, from 0 to 2
+  apart: UpToAMinute?,         // the least time between strokes, 0.02 to 60; they never overlap
+  exhaustive: Bool,            // warp every window in full, which only takes longer
 }
+
+pub Matching is cli.Cli {
+  length as "--length SECONDS",
+  band as "--band PERCENT",
+  threshold as "--threshold DISTANCE",
+  apart as "--apart SECONDS"
+}
+
+pub fn Matching.samples_apart(self) -> Spacing? { @apart.map(seconds => Spacing(seconds.units)) }
 
 pub type Refusal = no_such_session(sessions: Size) | outside_session(end: Time) | motionless_example
 
@@ -63,15 +72,17 @@ pub fn session_index(stored: Archive, number: Int) -> Size {
   number - 1
 }
 
-pub fn Request.query(self, stored: Archive) -> Query {
-  session = session_index(stored, @session)
+// The example has its middle at `at`, in the session with this number.
+pub fn Matching.query(self, stored: Archive, number: Int, at: Time) -> Query {
+  session = session_index(stored, number)
   length = Length(@length.units)
-  start = @at.sample - length / 2
+  start = at.sample - length / 2
   end = samples_in(stored.sessions[session])
   if start < 0 or start + length > end { fail Refusal.outside_session(Time { sample: end }) }
 
   tolerance = Tolerance { band: length * @band / 100, threshold: Distance(@threshold.units) }
-  Query.new(stored.planes(session, start, start + length), tolerance, @method)
+  method: Method = if @exhaustive { :exhaustive } else { :pruned }
+  Query.new(stored.planes(session, start, start + length), tolerance, method)
     else fail Refusal.motionless_example
 }
 
