@@ -1,4 +1,6 @@
-// An archive of practice sessions, in one file.
+// An archive of practice sessions, in one file. This reads one, and src/saving.stet writes one.
+part saving
+
 import file_changes { Writer }
 import file_details
 import io
@@ -17,88 +19,6 @@ pub data BadBlock { session: Size, start: Size }
 pub fn blocks_in(session: Session) -> Size { session.minutes * blocks_per_minute }
 
 pub fn samples_in(session: Session) -> Size { session.minutes * blocks_per_minute * block_samples }
-
-// A file that holds something other than an archive.
-pub data ForeignFile { name: Text }
-
-// Fails for an ordinary file, or a link to one, unless it's empty or begins as an archive does.
-// Anything else is left for `save` to judge, since reading a pipe or a terminal could wait forever.
-pub fn check_replaceable(path: Path) {
-  claim never uses files except [files.read]
-
-  if io.stat(path)?.kind == :file { check_contents(io.open(path)) }
-}
-
-fn check_contents(file: io.File) {
-  var start = [u8(0); magic.size]
-  size = file.read_at(0, edit start)
-  if size > 0 and start[..size] != magic.bytes { fail ForeignFile { name: file.name } }
-}
-
-// Judges a name as it was judged before its save began.
-fn check_again(path: Path) {
-  check_replaceable(path)
-
-  // A save only refuses a folder, a pipe or a device as it begins, so begin one that can't succeed.
-  if io.stat(path) is some(found) and found.kind != :file {
-    file_changes.save_by_writer(path, _ => fail io.error(path, :changed))
-  }
-}
-
-// Runs `write`, and then checks the file at `target`, in the folder that it was in beforehand. A
-// save that has begun replaces that one, even if the folder is moved.
-fn check_target_after<E>(target: Path, write: fn() fails E) {
-  // A folder that can't be listed can be saved in, but can't be held open.
-  can_hold_folder = file_details.with_parent(
-    target,
-    (_, _) => true,
-  ) catch io.Error { reason: :denied, .. } {
-    false
-  }
-
-  if not can_hold_folder {
-    write()
-    return check_replaceable(target)
-  }
-
-  file_details.with_parent(target, (folder, name) => {
-    write()
-    if folder.stat(name)?.kind == :file { check_contents(folder.open(name)) }
-  })
-}
-
-// An archive whose header has been written.
-pub type Draft { writer: Writer }
-
-pub fn Draft.add(edit self, blocks: [u8]) { @writer.add(blocks) }
-
-// Replaces the file, all at once, unless by then it holds something other than an archive.
-// `add_blocks` has to add every block's bytes, in order.
-pub fn save(path: Path, sessions: [Session], add_blocks: fn(edit Draft) fails io.Error) {
-  // A Writer refuses every device, but /dev/null has to be accepted. It keeps nothing.
-  if io.stat(path)?.kind == :char_device {
-    return io.save_with(path, _ => {})
-  }
-
-  // A link is followed just once, so the file that's replaced is checked even if the link changes.
-  // A save says why it can't follow one.
-  target = file_details.resolve_link(path) catch error {
-    return file_changes.save_by_writer(path, _ => fail error)
-  }
-
-  file_changes.save_by_writer(target, (edit writer) => {
-    check_target_after(target, () => {
-      writer.add(encode_header(sessions))
-      var draft = Draft { writer: writer.take() }
-      add_blocks(edit draft)
-      writer = take draft.writer
-
-      // A sync can take seconds, which mustn't pass between the checks and the rename.
-      writer.sync()
-      check_again(path)
-    })
-  })
-}
 
 pub type Archive {
   pub readonly sessions: List<Session>,

@@ -1,4 +1,3 @@
-import file_details
 import system { FakeDisk }
 import ./made_up_archives { archive_of, damage_saved }
 import ./motion { Reading, Sample }
@@ -31,23 +30,6 @@ test "any stretch of any session reads back" {
         == List.filled_by(to - from, at => marked(session, from + at))
     }
   }
-}
-
-test "the blocks are synced before the last look, which leaves little to do after it" {
-  expect save("a", [], (edit _) => { Fs.files["a"] = copy "notes".bytes }) fails ForeignFile { .. }
-  expect Disk.sync_yielding called
-}
-
-test "a file that a link led to is kept, whether or not its folder can be listed" {
-  io.make_folders("inbox")
-  file_details.chmod("inbox", each(0o700, 0o300))
-  file_details.make_symlink("inbox/a", "link")
-  expect save("link", [], (edit _) => {
-    io.remove("link")
-    io.save("inbox/a", "notes")
-  }) fails ForeignFile { .. }
-
-  expect io.read("inbox/a") == "notes".bytes
 }
 
 test "a damaged block is reported by any read that touches it" {

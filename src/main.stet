@@ -47,10 +47,10 @@ SearchOptions is cli.Cli { at as "--at TIME" }
 
 fn generate(path: Path, options: GenerateOptions) {
   // A file is only written by a save, and only once it has passed the check.
-  claim before archive.save(target, _, _) { archive.check_replaceable(target) returned _ }
-  claim never uses files except [archive.check_replaceable, archive.save, archive.Draft.add]
+  claim before archive.save(target, _, _) { archive.check_name_before_writing(target) returned _ }
+  claim never uses files except [archive.check_name_before_writing, archive.save, archive.Draft.add]
 
-  archive.check_replaceable(path)
+  archive.check_name_before_writing(path)
   sessions = practice.dated_sessions(options.seed, options.sessions, options.minutes)
 
   // Ending at once would leave the unfinished file behind, and that can be gigabytes.
