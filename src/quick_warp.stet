@@ -1,8 +1,12 @@
-// Dynamic time warping in seven instructions a cell, where src/warp.stet takes eleven. It also
-// skips the cells that are over the limit in every lane, at either side of the band.
+// Dynamic time warping within a band, which gives every hit its distance.
 //
-// A hit gets exactly the same cost here. But this doesn't weigh what's to come at each sample, so
-// it can't always tell which stage a miss is to be counted at.
+// A path pairs the first samples of the window and the example, steps on in one or both, and ends
+// by pairing their last samples. It never pairs samples that are more than `band` apart. The
+// window's cost is the least sum of squared distances along any path.
+//
+// This takes seven instructions a cell, and skips the cells that are over the limit in every lane,
+// at either side of the band. It doesn't weigh what's to come at each sample, so it can't always
+// tell which stage a miss is to be counted at. src/near_miss.stet settles that.
 //
 // No cell needs a cap. It costs no more than the diagonal that leads to it from one that's
 // `out_of_reach`, and a diagonal takes each sample once, so that's under 2^30.
@@ -18,7 +22,13 @@ import ./model {
   power_to, power_to_is_limited,
 }
 import ./sums { power_of }
-import ./warp { Warped, out_of_reach }
+
+// This is above every threshold's limit. A path that costs more is only known to cost at least this
+// much, which keeps the sums within 32 bits.
+pub const out_of_reach: Costs = [1 << 28; lanes]
+
+// Only the lanes that were warped to the end have a cost.
+pub data Warped { finished: Mask, costs: Costs }
 
 // This many of the window's samples go across the band together, and share each column's loads.
 const rows_together = 4
@@ -39,8 +49,8 @@ type Front {
   job: ProofOnly<Job>,
 }
 
-// A lane that isn't finished is one that `warp` abandons. It may also abandon a finished one whose
-// cost is over the limit. `row` is scratch space.
+// A lane that isn't finished counts as abandoned early. A finished one whose cost is over the limit
+// is a near miss, which may count at either stage. `row` is scratch space.
 pub simd fn quick_warp(
   window: [Frame],
   example: Example,

@@ -11,12 +11,12 @@ import ./lanes {
   take_lane, within, without,
 }
 import ./model { is_distance, is_moving, levels_of, scaling_of }
+import ./near_miss { run_to_the_end }
 import ./peaks { Peak, are_separate, peaks_of, within_peaks }
 import ./planes { Planes }
 import ./quick_warp { quick_warp }
 import ./screen { Screen }
 import ./sums { Length }
-import ./warp { warp }
 
 // `band` is how many samples a window may run ahead of the example, or behind it.
 pub data Tolerance { band: Size, threshold: Distance }
@@ -418,7 +418,7 @@ simd fn Scan.count_misses(edit self) {
     batch = Batch.of(@planes, group, proof_only(@query.length))
     batch.write_window(edit @window)
     alive = @sift_by_own_envelope(batch.occupied)
-    warped = warp(@window, @query.example, alive, @query.limit, edit @spans, edit @row)
-    _ = @tally.sift(:too_far, @tally.sift(:abandoned, alive, warped.finished), 0)
+    finished = run_to_the_end(@window, @query.example, alive, @query.limit, edit @spans, edit @row)
+    _ = @tally.sift(:too_far, @tally.sift(:abandoned, alive, finished), 0)
   }
 }

@@ -1,18 +1,15 @@
-// Dynamic time warping within a band.
+// Picks the stage at which a near miss is counted: abandoned early, or run to the end.
 //
-// A path pairs the first samples of the window and the example, steps on in one or both, and ends
-// by pairing their last samples. It never pairs samples that are more than `band` apart. The
-// window's cost is the least sum of squared distances along any path.
+// This decides no hit and no distance. Those come from src/quick_warp.stet, which can't always tell
+// the two stages apart. So a near miss is warped again here, more slowly, weighing at each sample
+// what's still to come.
 import ./envelope { RowSpan, write_spans }
 import ./example { Example }
 import ./lanes {
   Costs, Frame, Mask, cost_between, greatest, lanes, least, minus, no_costs, pairs, plus,
   row_products, spread, within,
 }
-
-// This is above every threshold's limit. A path that costs more is only known to cost at least this
-// much, which keeps the sums within 32 bits.
-pub const out_of_reach: Costs = [1 << 28; lanes]
+import ./quick_warp { out_of_reach }
 
 // The least that any path pays for each sample of the window, and for each sample of the example.
 // These are the terms of the two envelope bounds.
@@ -36,26 +33,23 @@ inline fn Floors.of(window: [Frame], example: Example, edit spans: [RowSpan]) ->
   floors
 }
 
-// Only the lanes that were warped to the end have a cost.
-pub data Warped { finished: Mask, costs: Costs }
-
 inline fn total(terms: [Costs]) -> Costs {
   var sum = no_costs
   for term in terms { sum = plus(sum, term) }
   sum
 }
 
-// Warps the lanes of `alive`. A lane is abandoned once its best path so far, plus the floors of the
-// samples that no path has reached yet, is over the limit. `spans` and `row` are scratch
-// space.
-pub simd fn warp(
+// Returns the lanes of `alive` that aren't abandoned. A lane is abandoned once its best path so
+// far, plus the floors of the samples that no path has reached yet, is over the limit. `spans` and
+// `row` are scratch space.
+pub simd fn run_to_the_end(
   window: [Frame],
   example: Example,
   alive: Mask,
   limit: i32,
   edit spans: [RowSpan],
   edit row: [Costs],
-) -> Warped {
+) -> Mask {
   require window.size == example.length, row.size == example.length + 1
 
   band = example.band
@@ -90,5 +84,5 @@ pub simd fn warp(
     if finished == 0 { break }
   }
 
-  Warped { finished, costs: row[example.length] }
+  finished
 }
