@@ -16,8 +16,12 @@ const stretch_draws = block_draws / stretches
 // A stretch is made in whole squares of 8 by 8, so it runs a little way into the next.
 const squares = stretch_draws.ceil_div(stretches)
 
-// This has room for the last square, and is a whole number of any vector.
-pub const padded_draws = block_draws.round_up(32)
+// Normal numbers are made in rows of two vectors, of 16 F32s each, so that one can go on while the
+// other waits.
+pub const row_draws = 32
+
+// This has room for the last square, and is a whole number of rows.
+pub const padded_draws = block_draws.round_up(row_draws)
 
 type State = [u64; 4]
 

@@ -12,7 +12,7 @@ must not panic
 import crc
 import time { Date, DayNumber }
 import ./motion { Block, Kind, Reading, Swing, block_readings, block_samples, channels }
-import ./motion { max_block_swings, max_reading }
+import ./motion { max_block_swings, max_reading, vector_readings }
 
 pub const magic = "RACKET01"
 
@@ -118,21 +118,24 @@ pub spec fn holds_readings(bytes: [u8]) -> Bool {
   every at in 0..bytes.size / 2 { i16.wrap(bytes.load_le16(2 * at)).abs() <= max_reading }
 }
 
+const vector_bytes = 2 * vector_readings
+
 inline fn are_in_range(readings: [u8]) -> Bool {
   require readings.size == swings_at
   claim if result { holds_readings(readings) }
 
-  // The last row overlaps the one before it.
-  var furthest = [u16(0); 32]
-  for row in 0..swings_at.ceil_div(64) {
-    at = min(64 * row, swings_at - 64)
-    for k in 0..32 {
+  // A row fills a vector. The readings aren't a whole number of rows, so the last overlaps the one
+  // before it.
+  var furthest = [u16(0); vector_readings]
+  for row in 0..swings_at.ceil_div(vector_bytes) {
+    at = min(vector_bytes * row, swings_at - vector_bytes)
+    for k in 0..vector_readings {
       furthest[k] = max(furthest[k], i16.wrap(readings.load_le16(at + 2 * k)).abs())
     }
   }
 
   var greatest: u16 = 0
-  for k in 0..32 { greatest = max(greatest, furthest[k]) }
+  for k in 0..vector_readings { greatest = max(greatest, furthest[k]) }
   greatest <= max_reading
 }
 

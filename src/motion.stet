@@ -11,6 +11,10 @@ pub const max_reading = 16_383
 pub type Reading = i16 where -max_reading <= it <= max_reading
 pub type Sample = [Reading; channels]
 
+// The widest vector has 64 bytes. A loop that takes this many readings at a time is compiled to
+// work on whole vectors.
+pub const vector_readings = 32
+
 pub const samples_per_second = 100
 pub const samples_per_minute = 60 * samples_per_second
 

@@ -3,9 +3,9 @@
 // Each block is first planned, which is quick and has to be done in order. Performing the plan is
 // nearly all of the work.
 import random
-import ./draws { Draws, block_draws, normal_pair, padded_draws }
+import ./draws { Draws, block_draws, normal_pair, padded_draws, row_draws }
 import ./motion { Block, Reading, block_samples, channels, max_reading }
-import ./motion { samples_per_second }
+import ./motion { samples_per_second, vector_readings }
 import ./schedule { Events, Played, Schedule, swing_reach }
 
 // A vector has room for eight floats. The two after the channels are never used.
@@ -88,9 +88,6 @@ pub fn Workspace.perform(edit self, plan: Plan, edit footwork: Footwork, edit bl
   sense(@counts, edit block.readings)
   block.swings = plan.events.contacts()
 }
-
-// Normal numbers are made two vectors at a time, so that one can go on while the other waits.
-const row_draws = 32
 
 // The samples of a batch are unrolled, and their numbers are made this far ahead of them.
 const batch_samples = 8
@@ -181,14 +178,15 @@ inline fn swing_sample(seconds: F64) -> Int {
 simd fn sense(counts: [F64], edit readings: [Reading]) {
   require counts.size >= block_draws, readings.size == block_draws
 
-  // The last row overlaps the one before it.
-  for step in 0..block_draws.ceil_div(32) {
-    at = min(32 * step, block_draws - 32)
-    var row: [Reading; 32] = [0; 32]
-    for k in 0..32 {
+  // A row fills a vector. The readings aren't a whole number of rows, so the last overlaps the one
+  // before it.
+  for step in 0..block_draws.ceil_div(vector_readings) {
+    at = min(vector_readings * step, block_draws - vector_readings)
+    var row: [Reading; vector_readings] = [0; vector_readings]
+    for k in 0..vector_readings {
       row[k] = Reading(counts[at + k].round().to_int_clamped(-max_reading, max_reading))
     }
 
-    for k in 0..32 { readings[at + k] = row[k] }
+    for k in 0..vector_readings { readings[at + k] = row[k] }
   }
 }
