@@ -83,16 +83,6 @@ const ends_error: F32 = 1.0 / F32(1 << 16)
 // Rounding a gain down moves a window's distance by less than this times the root of its energy.
 pub const gain_error: F32 = 1.0 / F32(unit << gain_bits)
 
-pub proof fn gain_error_is_enough(energy: Int) {
-  require 5000 <= energy <= 1 << 46
-
-  spec size = F64(energy).sqrt()
-  claim 1.0 - F64(gain_for(energy)) * size / 262_144_000.0 <= 1.000001 * F64(gain_error) * size
-
-  unfold gain_for(energy)
-  gain_loses_less_than_one(size)
-}
-
 // `moving` and `near` are 1 in the lanes that pass the first stage and both stages, and
 // otherwise 0. No window's energy is above `most_energy`.
 pub data Verdict { moving: Costs, near: Costs, totals: [Floats; channels], most_energy: Floats }

@@ -1,7 +1,7 @@
 // What a search means, in exact arithmetic. Claims compare the code with this. None of it is built,
 // and it shares nothing with the code, not even a constant.
 
-part proofs/scaling, proofs/warping
+part proofs/scaling, proofs/warping, proofs/rules/motionless
 
 // One sample's readings, or its levels.
 pub spec data Vector { a: Int, b: Int, c: Int, d: Int, e: Int, f: Int }
@@ -101,15 +101,6 @@ pub spec fn is_moving(window: [Vector]) -> Bool {
   opaque
 
   energy_of(window) >= 50 * 50 * window.size
-}
-
-// However it's tilted, a racket whose readings stay within 20 counts of rest is motionless.
-pub proof fn lying_still_is_motionless(window: [Vector], rest: Vector) {
-  require window.size > 0, every sample in window { sample.minus(rest).is_within(20) }
-  claim not is_moving(window)
-
-  tremor_has_little_energy(window, rest)
-  energy_is_least_about_the_mean(window, rest)
 }
 
 // The gain, in 32,768ths, that stretches a moving window to a size of 8,000.

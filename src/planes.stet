@@ -1,5 +1,7 @@
 // A stretch of a recording, in one list for each pair of channels, so that the same pair of
 // sixteen neighbouring samples is a single load.
+part proofs/planes
+
 import ./layout { holds_readings }
 import ./lanes { Frame, Pair, Pairs, first_of, frame_of, lanes, pair_of, pairs, row_of, second_of }
 import ./lanes { lane_of, unpacked }
@@ -109,30 +111,6 @@ pub spec fn Planes.moments(self, start: Int, length: Int) -> Moments {
 
   if length <= 0 { return no_moments() }
   @moments(start, length - 1).plus(@sample(start + length - 1).moments())
-}
-
-pub proof fn moments_are_the_windows(planes: Planes, start: Int, length: Int) {
-  decreases length
-  claim planes.moments(start, length) == moments_of(planes.window(start, length))
-
-  if length > 0 { moments_are_the_windows(planes, start, length - 1) }
-}
-
-pub proof fn moments_join(planes: Planes, start: Int, length: Int, more: Int) {
-  require length >= 0, more >= 0
-  decreases more
-  claim planes.moments(start, length + more)
-    == planes.moments(start, length).plus(planes.moments(start + length, more))
-
-  if more > 0 { moments_join(planes, start, length, more - 1) }
-}
-
-pub proof fn moments_slide(planes: Planes, start: Int, length: Int) {
-  require length >= 0
-  claim planes.moments(start, length + 1)
-    == planes.sample(start).moments().plus(planes.moments(start + 1, length))
-
-  moments_join(planes, start, 1, length)
 }
 
 // Returns one pair of channels of every sample.

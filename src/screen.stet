@@ -6,6 +6,8 @@
 // - A block may be anywhere in the envelope for any of the windows.
 // - It may take any of their means, and it takes the greatest of their energies. That can only
 //   bring it nearer, because the envelope is stretched to take in zero.
+part proofs/screen
+
 import ./estimate { Estimator, Floats, Verdict, gain_error, root_loses_little }
 import ./example { Example }
 import ./lanes { Costs, Mask, channel_of, lanes, no_costs, pairs }
@@ -212,17 +214,6 @@ inline fn block_totals(strips: Strips, start: Size, width: Width, length: Size) 
 
 // A mean is rounded by up to half a count, and the rest is for what the floats lose.
 const mean_error: F32 = 0.6
-
-pub proof fn mean_error_is_enough(total: i32, length: Length) {
-  require -max_reading * length <= total <= max_reading * length
-
-  spec stretched = rounded(total, length) * length
-  claim F64(F32(total) - mean_error * F32(length)) <= F64(stretched) - 0.05 * F64(length)
-  claim F64(F32(total) + mean_error * F32(length)) >= F64(stretched) + 0.05 * F64(length)
-
-  prove -100_000_000 <= total <= 100_000_000, -length <= 2 * (stretched - total) <= length
-  prove (F64(stretched) - F64(total)).abs() <= 0.501 * F64(length)
-}
 
 // Returns the squared distance from the group's blocks to the envelope, in counts, where the
 // envelope is stretched to the group's greatest energy.

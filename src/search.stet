@@ -2,6 +2,8 @@
 //
 // Each window belongs to exactly one piece, and its fate depends only on its own samples. The hits
 // are then collapsed in order, in one place, so the way that the work was divided can't show.
+part proofs/rules/apart
+
 import cores
 import ./archive { Archive, BadBlock, samples_in }
 import ./closest { TaggedHit, TaggedFindings, scan_for_all }
@@ -95,35 +97,6 @@ fn LatestDamage.latest(self) -> Size? { @session }
 // Returns the fewest samples from one stroke to the next. Strokes never overlap, however small
 // `apart` is.
 fn spacing(length: Length, apart: Spacing?) -> Spacing { max(length, apart else length) }
-
-// Whether two hits share no sample, and the times that they're listed at are far enough apart.
-spec fn are_clear(first: TaggedHit, second: TaggedHit, length: Length, apart: Spacing?) -> Bool {
-  (first.start + length <= second.start or second.start + length <= first.start)
-    and if apart is some(least) {
-      (middle_of(first.start, length).sample - middle_of(second.start, length).sample).abs()
-        >= least
-    }
-}
-
-// A session's strokes are clear of each other, and a hit is only lost to one that's too near it and
-// at least as close.
-pub proof fn strokes_keep_apart(
-  strokes: [TaggedHit],
-  hits: [TaggedHit],
-  length: Length,
-  apart: Spacing?,
-) {
-  require are_strokes_of(strokes, hits, spacing(length, apart))
-  claim every i in 0..strokes.size {
-    every j in i + 1..strokes.size { are_clear(strokes[i], strokes[j], length, apart) }
-  }
-
-  claim every hit in hits {
-    any stroke in strokes {
-      not are_clear(stroke, hit, length, apart) and stroke.distance <= hit.distance
-    }
-  }
-}
 
 // What to search for, and how to divide the work.
 pub data Search {

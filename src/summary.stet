@@ -1,4 +1,6 @@
 // Sums up each name's strokes, for a session and for the whole archive.
+part proofs/summary
+
 import ./closest { TaggedHit }
 import ./distance { Distance, max_distance }
 
@@ -38,11 +40,6 @@ fn Summary.add(edit self, stroke: TaggedHit) {
 
 spec fn closer_than(strokes: [TaggedHit], distance: Int) -> Int {
   strokes.count(stroke => stroke.distance < distance)
-}
-
-proof fn one_further(strokes: [TaggedHit], distance: Int) {
-  claim closer_than(strokes, distance + 1)
-    == closer_than(strokes, distance) + strokes.count(stroke => stroke.distance == distance)
 }
 
 // Of two middle distances, this is the lower. It's none if there are no strokes.

@@ -1,4 +1,4 @@
-// How much the floats can lose from a window's energy.
+// How much the floats can lose from a window's energy, and rounding from its gain.
 part of estimate
 
 // This is 1 if the window moves, and otherwise 0.
@@ -227,4 +227,14 @@ proof fn dot_is_limited(readings: Vector, levels: Vector) {
 pub proof fn root_loses_little(n: Int) {
   require 0 <= n <= 1 << 31
   claim F64(F32(n).sqrt()) >= F64(n).sqrt() - 0.02
+}
+
+pub proof fn gain_error_is_enough(energy: Int) {
+  require 5000 <= energy <= 1 << 46
+
+  spec size = F64(energy).sqrt()
+  claim 1.0 - F64(gain_for(energy)) * size / 262_144_000.0 <= 1.000001 * F64(gain_error) * size
+
+  unfold gain_for(energy)
+  gain_loses_less_than_one(size)
 }
