@@ -1,4 +1,5 @@
-import ./collapse { Collapser, Spacing }
+import ./collapse { Spacing }
+import ./made_up_hits { hits_from, strokes_of }
 import ./plain
 
 // Small numbers, so that hits often share a window, overlap and tie.
@@ -11,25 +12,14 @@ fn classified(by_example: [List<(Int, Int)>], spacing: Spacing) -> List<(Int, In
     kept = merged(kept, hits, example)
   }
 
-  var collapser = Collapser.new(spacing), strokes = List<TaggedHit>()
-  for hit in kept { strokes.append(collapser.add(hit)) }
-  (strokes + collapser.finish()).map(hit => (Int(hit.start), Int(hit.distance), Int(hit.example)))
+  strokes_of(kept, spacing).map(hit => (Int(hit.start), Int(hit.distance), Int(hit.example)))
 }
 
 test "keeping each window's closest example gives the strokes of all the hits" (
   examples: List<List<(Small, Small)>>,
   extra: Small,
 ) {
-  by_example = examples.map(steps => {
-    var hits = List<(Int, Int)>(), start = -1
-    for (gap, distance) in steps {
-      start += gap
-      hits.push((start, distance))
-    }
-
-    hits
-  })
-
+  by_example = examples.map(steps => hits_from(steps.map(step => (Int(step.0), Int(step.1)))))
   expect classified(by_example, extra + 1) == plain.classified(by_example, extra + 1)
 }
 

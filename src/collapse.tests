@@ -1,29 +1,23 @@
 import ./distance { Distance }
+import ./made_up_hits { hits_from, strokes_of }
 import ./plain
 
 // Small numbers, so that hits often overlap and tie.
 type Small = Int where 1 <= it <= 6
 
 fn collapsed(hits: [(Int, Int)], spacing: Spacing) -> List<(Int, Int)> {
-  var collapser = Collapser.new(spacing), strokes = List<TaggedHit>()
-  for (start, distance) in hits {
-    hit = TaggedHit { start: Size(start), distance: Distance(distance), example: 0 }
-    strokes.append(collapser.add(hit))
-  }
+  tagged = hits.map(((start, distance)) => {
+    TaggedHit { start: Size(start), distance: Distance(distance), example: 0 }
+  })
 
-  (strokes + collapser.finish()).map(stroke => (Int(stroke.start), Int(stroke.distance)))
+  strokes_of(tagged, spacing).map(stroke => (Int(stroke.start), Int(stroke.distance)))
 }
 
 test "the strokes are those from taking the closest hit first" (
   steps: List<(Small, Small)>,
   extra: Small,
 ) {
-  var hits = List<(Int, Int)>(), start = -1
-  for (gap, distance) in steps {
-    start += gap
-    hits.push((start, distance))
-  }
-
+  hits = hits_from(steps.map(step => (Int(step.0), Int(step.1))))
   expect collapsed(hits, extra + 1) == plain.strokes(hits, extra + 1)
 }
 

@@ -4,6 +4,7 @@ import ./lanes { blank_frame, first_of, minus, second_of }
 import ./motion { Reading, Sample, max_reading }
 import ./plain
 import ./planes { Planes }
+import ./recordings { near }
 import ./sums { max_length, power_of }
 
 // Returns the gain and means of a lane's window, or none if it's motionless.
@@ -24,12 +25,6 @@ fn plain_scale(window: [Sample]) -> (Int, List<Int>)? {
   plain.gain(window).map(gain => (gain, plain.means(window)))
 }
 
-fn noise(edit rng: random.Rng, rest: Int, counts: Int) -> Sample {
-  var sample: Sample = [0; channels]
-  for edit reading in sample { reading = Reading(rest + rng.between(-counts, counts)) }
-  sample
-}
-
 test "a window that has slid has the scale of one that's worked out afresh" (
   samples: List<Sample>,
   extra: u8,
@@ -46,8 +41,8 @@ test "a window that has slid has the scale of one that's worked out afresh" (
 
 test "a long and violent recording leaves no trace in the sums" {
   var rng = random.new(1)
-  var samples = List.filled_by(200_000, _ => noise(edit rng, 0, max_reading))
-  samples.append(List.filled_by(100, _ => noise(edit rng, 16_000, 60)))
+  var samples = List.filled_by(200_000, _ => near(edit rng, [0; channels], max_reading))
+  samples.append(List.filled_by(100, _ => near(edit rng, [16_000; channels], 60)))
   samples.grow_by(100, [-max_reading; channels])
 
   planes = Planes.of(samples)
