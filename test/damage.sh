@@ -2,6 +2,7 @@
 # Searches damaged archives with the built program, $PROGRAM, on several numbers of threads. Each
 # session has 60 blocks, so it's searched in three pieces. It runs in an empty folder.
 set -e
+. "$(dirname "$0")/helpers.sh"
 
 "$PROGRAM" generate sound --sessions 4 --minutes 10
 block_bytes=12030
@@ -19,7 +20,7 @@ damage() {
 search() { "$PROGRAM" search practice --session 1 --at 0:22.60 --threshold 0.3; }
 classify() { "$PROGRAM" classify practice b=1@0:22.60 --threshold 0.3; }
 by_session() { "$PROGRAM" classify practice b=1@0:22.60 --threshold 0.3 --by-session; }
-session_lines() { sed '/^$/,$d' "$1" | awk -v session="$2" '$1 == session'; }
+session_lines() { list_of "$1" | awk -v session="$2" '$1 == session'; }
 
 for command in search classify by_session; do
   damage
@@ -45,9 +46,9 @@ for command in search classify by_session; do
 
     # With both streams in one file, each message comes where its session's list ends.
     damage $blocks
-    for threads in 1 3 8; do
+    for threads in $thread_counts; do
       code=0
-      (export STET_CORES=$threads; $command) > report 2>&1 || code=$?
+      on_threads $threads $command > report 2>&1 || code=$?
       if [ $code != 1 ] || ! cmp -s expected report; then
         echo "$command with $blocks damaged, on $threads threads, has exit code $code and differs:"
         diff expected report | head

@@ -2,15 +2,11 @@
 # Checks that a coach can trust the default options of the built program, $PROGRAM, whichever swing
 # is the example. It runs in an empty folder.
 set -e
+. "$(dirname "$0")/helpers.sh"
 
 sessions=${SESSIONS:-6}
 "$PROGRAM" generate practice --sessions "$sessions"
-
-# Each line has a swing's session, time, kind, tempo and power.
-for session in $(seq "$sessions"); do
-  "$PROGRAM" swings practice --session "$session" > swings
-  awk -v session="$session" 'NR > 1 { print session, $1, $2, $3 + 0, $4 + 0 }' swings
-done > played
+swings_played practice "$sessions" > played
 
 # The examples of each kind are its slowest, quickest, softest and hardest swings, and four more
 # from across the archive.
@@ -24,7 +20,7 @@ done > examples
 # A listed stroke is a swing's if it's within 0.25 s of the contact. No threshold suits every
 # example, so a list may miss one swing in 100, or one volley in 4, and 1 in 100 may be wrong.
 check() {
-  sed '1d; /^$/,$d' report | awk -v kind="$1" -v request="$2" '
+  list_of report | awk -v kind="$1" -v request="$2" '
     function sample(time) {
       split(time, part, /[:.]/)
       return 6000 * part[1] + 100 * part[2] + part[3]

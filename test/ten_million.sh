@@ -1,6 +1,7 @@
 #!/bin/sh
 # Searches ten million samples with the built program, $PROGRAM. It runs in an empty folder.
 set -e
+. "$(dirname "$0")/helpers.sh"
 
 "$PROGRAM" generate practice --sessions 167 --minutes 10
 "$PROGRAM" search practice --session 1 --at 0:22.60 --threshold 0.1 > report
@@ -27,5 +28,5 @@ code=0
 "$PROGRAM" search practice --session 1 --at 0:22.60 > report 2> err || code=$?
 [ "$code" = 1 ]
 echo "strokes: can't use the archive: session 2 is damaged in the ten seconds from 1:00.00" | cmp - err
-sed '/^$/,$d' sound | awk 'NR <= 1 + 38 || $1 >= 3' | cmp - report
+{ head -n 1 sound; list_of sound | awk 'NR <= 38 || $1 >= 3'; } | cmp - report
 [ "$(wc -l < report)" -eq $((1 + 6128)) ]
