@@ -33,7 +33,7 @@ pub fn Classification.new(take names: Names, by_session: Bool) -> Classification
   Classification { card: Scorecard.new(names.distinct.size), names, by_session }
 }
 
-fn Classification.print_named(self, line: Str, name: Size) {
+fn Classification.print_named(self, take line: Text, name: Size) {
   Console.print(report.with_name(line, @names.distinct[name]))
 }
 

@@ -56,7 +56,12 @@ pub fn summary_line(session: Size, summary: Summary, sessions: [Session], length
     + "{median.pad_start(6)}  {closest.pad_start(7)}  {time.pad_start(time_width)}"
 }
 
-pub fn with_name(line: Str, name: Str) -> Text { "{line}  {name}" }
+// Adds to the line in place, since a loose search can print millions.
+pub fn with_name(take line: Text, name: Str) -> Text {
+  line.add("  ")
+  line.add(name)
+  line
+}
 
 pub fn total_line(name: Str, strokes: Int) -> Text {
   "{name}: {strokes.with_noun("stroke", "strokes")}"
