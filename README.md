@@ -1,23 +1,25 @@
 # strokes
-Finds every tennis stroke that resembles a coach's example, in years of simulated racket motion. It
-slides the example along each session with dynamic time warping, so quicker, slower and softer
-strokes match too.
+A coach picks one good tennis stroke, and this program finds every stroke like it in years of
+simulated racket motion. It slides the example along each practice session with dynamic time warping,
+so quicker, slower and softer strokes match too.
+
+## Finding strokes
+These commands build the program, simulate an archive of 167 sessions (ten million samples, 120 MB),
+show what was played, and search for the backhand at 0:22.60 in session 1.
 
     stet build
-    tmp/main generate practice.rkt               # 167 sessions: ten million samples, 120 MB
+    tmp/main generate practice.rkt
     tmp/main sessions practice.rkt
-    tmp/main swings practice.rkt --session 1     # what was played, to pick an example from
+    tmp/main swings practice.rkt --session 1
     tmp/main search practice.rkt --session 1 --at 0:22.60
-    tmp/main classify practice.rkt backhand=1@0:22.60 slice=1@0:04.08
 
-The search's example is a backhand, and it lists all of the archive's backhands and nothing else:
+The search lists all of the archive's backhands and nothing else. A *window* is any stretch of a
+session that's as long as the example, and the table counts each at the first stage that rules it out.
 
     session  date               time  distance
           1  2021-01-04      0:22.60     0.000
           1  2021-01-04      0:25.12     0.142
-          1  2021-01-04      0:28.39     0.211
     ...
-        167  2024-03-21      9:34.84     0.185
 
     stage                    removed   share        left
     every window                              10,000,127
@@ -31,36 +33,40 @@ The search's example is a backhand, and it lists all of the archive's backhands 
 
     6,155 strokes in 167 sessions, 10,020,000 samples
 
-| Option of `search` | Default | Meaning |
+| Option | Default | Meaning |
 |-|-|-|
-| `--session`, `--at` | | Where the middle of the example is. Matches are listed by their middles too. |
-| `--length` | 1.2 | The example's length in seconds, up to 60. |
-| `--band` | 10 | How far a stroke may run ahead or behind, as a percentage of the length. |
-| `--threshold` | 0.6 | The greatest distance to list. The same shape is 0, and its mirror image about 2. |
-| `--apart` | | The least time between a session's strokes, from 0.02 to 60 seconds. |
-| `--exhaustive` | | Warps every moving window in full. It lists the same strokes, more slowly. |
+| `--session`, `--at` | | These give the example's middle. Strokes are listed by their middles too. |
+| `--length` | 1.2 | The example lasts this many seconds, from 0.02 to 60. |
+| `--band` | 10 | A stroke may run ahead or behind by this percentage of the length. |
+| `--threshold` | 0.6 | No greater distance is listed. The same shape is 0, and its mirror image about 2. |
+| `--apart` | | A session's strokes are at least this many seconds apart, from 0.02 to 60. |
+| `--exhaustive` | | Every moving window is warped in full, which lists the same strokes more slowly. |
 
-`generate` takes `--sessions` (up to 65,535), `--minutes` (up to 60,000) and `--seed`. The exit code
-is 1 if a file can't be used, 2 for a request that makes no sense, and 101 if the report can't be
-written. To limit the threads, set `STET_CORES`.
+If a short example matches one swing twice, try `--apart 1.5`. The hits that it rules out count as
+overlaps. Strokes never overlap, so a value that's no more than `--length` changes nothing.
 
-`generate` replaces a file only if it's empty or begins with `RACKET01`, as an archive does, even a
-damaged one. It refuses any other, and any that it can't read, with exit code 1. A link is judged by
-the file that it leads to. It looks when it starts, and again once every block has been written and
-synced, so it also keeps a file that appears while it runs. A refusal leaves no unfinished file.
+The exit code is 1 if a file can't be used, 2 for a request that makes no sense, and 101 if the report
+can't be written. To limit the threads, set `STET_CORES`.
 
-**One moment remains unprotected:** a file that's saved between that last look and the rename that
-follows it is replaced. That's usually about a millisecond, but longer if the disk is busy or
-`generate` is paused just then. It also can't look in a folder that was moved during the run, if it
-may not list that folder, and it misses a folder that's swapped for another just as the save begins.
+## Sorting strokes by example
+`classify` takes 1 to 20 examples, each `NAME=SESSION@TIME`, and lists each stroke once, under its
+closest example. It takes the other options of `search`, and ends with the same table, which counts a
+window once for each example.
 
-On four cores with AVX-512 the search above takes about 0.17 s, or 1 s with `--exhaustive`. Ten
-years of practice (520 sessions of 90 minutes, 3.4 GB) take 3 to 5 s and 8 MB to generate, and 2.5 to
-4.5 s and up to 16 MB to search. A two-second example with a band of 20 takes about 22 s and 16 MB on
-the ten years. At threshold 0.4 those searches take half as long, and the loosest threshold takes 35 s
-and 35 MB. With only AVX2 a search takes about twice as long. Warping costs the length times the band,
-so a minute-long example can take eleven minutes and 20 MB on ten million samples, and far longer with
-a wide band.
+    tmp/main classify practice.rkt backhand=1@0:22.60 slice=1@0:04.08 --threshold 0.8
+
+    session  date               time  distance  name
+          1  2021-01-04      0:04.08     0.000  slice
+          1  2021-01-04      0:11.23     0.259  slice
+    ...
+
+    backhand: 6,161 strokes
+    slice: 4,699 strokes
+
+A name is 1 to 20 ASCII letters, digits and hyphens, beginning with a letter, and case matters.
+Examples may share a name, and their strokes then count together. `--by-session` replaces the list
+with a line for each session and name. It has the number of strokes, their median distance (the lower
+of two middle ones), and the distance and time of the closest.
 
 ## Choosing a threshold
 No threshold suits every example, and the report can't tell you what it missed.
@@ -80,167 +86,109 @@ These are the results for 100 random examples of each kind, on the default archi
 | Any other stroke | 0.6 | All | 2%, with up to 15 swings each |
 | Any other stroke | 0.7 | All | 97%, some with thousands of swings |
 
-## Sorting strokes by example
-`classify` takes 1 to 20 examples, each `NAME=SESSION@TIME`, and lists each stroke once, under its
-closest example. A name is 1 to 20 ASCII letters, digits and hyphens, beginning with a letter, and
-case matters. Examples may share a name, and their strokes then count together. `--length`, `--band`,
-`--threshold`, `--apart` and `--exhaustive` work as in `search`, for every example.
+## Archives
+`generate` takes `--sessions` (up to 65,535), `--minutes` (up to 60,000) and `--seed`. It replaces a
+file only if it's empty or begins with `RACKET01`, as even a damaged archive does. It refuses any
+other, and any that it can't read, even one that appears while it runs, and leaves no unfinished file.
+A link is judged by the file that it leads to.
 
-    tmp/main classify practice.rkt backhand=1@0:22.60 slice=1@0:04.08 --threshold 0.8
-
-    session  date               time  distance  name
-          1  2021-01-04      0:04.08     0.000  slice
-          1  2021-01-04      0:11.23     0.259  slice
-    ...
-
-    backhand: 6,161 strokes
-    slice: 4,699 strokes
-
-The table of stages and the last line follow, as in a search. The table counts a window once for each
-example. Of hits that overlap, the stroke is the closest, then the earliest, then the one whose
-example was given first.
-
-`--by-session` replaces the list with a line for each session and name. It has the number of strokes,
-their median distance (the lower of two middle ones), and the distance and time of the closest:
-
-    session  date        strokes  median  closest         time  name
-          1  2021-01-04       31   0.176    0.000      0:22.60  backhand
-          1  2021-01-04       25   0.259    0.000      0:04.08  slice
-          2  2021-01-12       34   0.179    0.108      0:18.46  backhand
-
-The archive is read once, but each example still goes through every stage. On the ten years, five
-examples take about 17 s, or 48 s at threshold 0.8, which is about as long as their five searches.
-Memory rises over the first seconds of a run, and levels off at about 20 MB, or 25 MB at 0.8.
-
-## Keeping strokes apart
-A short example can match one swing twice. With `--apart SECONDS`, a stroke also rules out the hits in
-its session that are less than SECONDS from it, whatever their names. Exactly SECONDS is far enough.
-The table counts them under "overlap with a stroke". Strokes never overlap, so a value that's no more
-than `--length` changes nothing.
-
-    tmp/main classify practice.rkt backhand=1@0:22.60 slice=1@0:04.08 --length 0.3 --apart 1.5
-
-On the default archive, five examples at `--length 0.3 --threshold 0.8` give 2,499 of the 23,221
-swings more than one line within a second of contact. With `--apart 1.5`, each has just one.
-
-## Damaged archives
 `search` and `classify` list a damaged session's strokes as far as its first damaged block. They name
-that block on standard error, skip the rest of the session, and go on with the next. The exit code is
-then 1, and there are no totals, table of stages or last line. `--by-session` prints every sound
-session, and nothing of a damaged one. An example in a damaged block, a damaged header, a file of the
-wrong size or a read that fails stops the command.
+that block on standard error, and go on with the next session. The exit code is then 1, and the report
+has no totals, table or last line. `--by-session` prints nothing of a damaged session. A stroke is
+left out, even at distance 0, if it waits on a damaged window that's near enough to rule it out, so a
+greater `--apart` can end the list sooner. An example in a damaged block, a damaged header, a file of
+the wrong size or a read that fails stops the command.
 
-A stroke is left out if it's still waiting on a damaged window that's near enough to rule it out, even
-at distance 0. So a greater `--apart` can end a damaged session's list sooner.
+## Limits
+- `generate` replaces a file that's saved between its last look and the rename that follows. That's
+  usually about a millisecond, but longer if the disk is busy or `generate` is paused just then.
+- It can't see a file that appears in a folder that was moved during the run, if it may not list that
+  folder. It also misses a folder that's swapped for another just as the save begins.
+- The checksums don't notice a sound block from another archive, in the same place. So a copy over an
+  older archive of the same size, stopped just between two blocks, is searched as if it were sound.
+- Warping costs the length times the band. A minute-long example can take eleven minutes and 20 MB on
+  ten million samples, and far longer with a wide band.
 
-Checksums catch damage, with one limit: a sound block from another archive, in the same place, isn't
-noticed. So a copy over an older archive of the same size, stopped just between two blocks, is
-searched as if it were sound.
+On four cores with AVX-512, the first search above takes about 0.17 s, or 1 s with `--exhaustive`.
+With only AVX2 a search takes about twice as long. These figures were measured by hand, on ten years
+of practice (520 sessions of 90 minutes, 3.4 GB):
 
-## How it works
-The racket has six channels, sampled 100 times a second (src/motion.stet), and stored in blocks with
-checksums (src/layout.stet). Each core takes four minutes of a session at a time (src/search.stet).
-Running sums normalise each window to integer levels (src/sums.stet, src/normalise.stet), so costs
-and bounds are exact. Windows go through the stages sixteen at a time, in the lanes of a vector
-(src/scan.stet):
+| Job | Time | Memory |
+|-|-|-|
+| Generating | 3 to 5 s | 8 MB |
+| Searching | 2.5 to 4.5 s, or half that at threshold 0.4 | 16 MB |
+| Searching with `--length 2 --band 20` | 22 s, or half that at threshold 0.4 | 16 MB |
+| Searching at the loosest threshold | 35 s | 35 MB |
+| Classifying with five examples | 17 s, or 48 s at threshold 0.8 | 20 MB, or 25 MB |
 
-1. A screen settles nearly all of them, by estimates in floats and a bound on a group of neighbours
-   (src/screen.stet). It leaves to the exact stages whatever rounding could change.
-2. The rest face the endpoint bound and the example's envelope (src/bounds.stet), and then a bound
-   from the example's strongest samples, which counts as abandoning the warp (src/peaks.stet).
-3. Survivors are warped (src/quick_warp.stet).
-4. A miss is counted at the first stage in the table that rules it out. So it faces the window's
-   envelope, which every hit would pass, and a near miss is warped again, more slowly
-   (src/warp.stet).
+## What's proved, and what's only tested
+A *hit* is a moving window within the threshold, and a *stroke* is a hit that's listed. The claims
+compare the code with src/model.stet, which defines motion and distance, rounding included. A name in
+parentheses is where a proof is stated. The tests compare the code with a plain search and a plain
+simulator, and the scripts in test/ and slow/ try the built program, up to the longest session.
 
-With several examples, a piece is scanned for each, and a window keeps only its closest
-(src/closest.stet). Of hits that are too near each other, the closest is the stroke
-(src/collapse.stet). A session's medians come from a count of its strokes at each distance
-(src/summary.stet).
+**The steps are proved one by one, and joining them up is only tested.** That includes reading the
+options and the samples, counting a session's windows, passing each step's results to the next, and
+printing.
 
-`generate` simulates stretches of a session on several cores at once (src/practice.stet). It makes
-the same random draws as one generator would (src/draws.stet), so a seed always gives the same file.
+### Hits
+- *Proved:* Every hit is real, and has the distance that a full warp gives. No stage after the
+  screen, which is the first quick filter, loses a hit, and `--exhaustive` finds them all
+  (`Query.scan`).
+- *Only tested:* **The screen loses no hit.** If it did, a stroke could be missed, or listed at
+  another time or under another example. Its margins for rounding are only partly proved, and
+  `ends_error` has no proof. `--exhaustive` doesn't use it.
 
-## What's proved
-A *window* is any stretch of a session that's as long as the example. A *hit* is a moving window
-within the threshold. A *stroke* is a hit that's listed, once those too near each other have been
-collapsed. The claims compare the code with src/model.stet, which defines motion and distance,
-rounding included. The longer reasons are in src/proofs/.
+### Numbers
+- *Proved:* The running sums are exact however far a window slides (`Slider.slide`,
+  `Sums.of_windows`), and no overflow can change a hit's distance.
+- *Only tested:* Distances are close to unrounded ones, as NOTES.md says. The counts in the table of
+  stages are right.
 
-Two gaps apply to all of the rules about searching:
-- **The steps are proved one by one, and joining them up is only tested.** That includes reading the
-  options and the samples, counting a session's windows, passing each step's results to the next,
-  ending a session at a damaged block, starting the next afresh, and printing.
-- **That the screen, the first quick filter, loses no hit is only tested.** If it lost one, a stroke
-  could be missed, or listed at another time or under another example. `--exhaustive` doesn't use it.
+### A still racket
+- *Proved:* A motionless window is never a hit, and a motionless example is refused. The screen
+  never misjudges whether a window moves. A racket that stays within 20 counts of rest is motionless
+  (`lying_still_is_motionless`).
+- *Only tested:* A racket on the simulator's bench is motionless, and one in a swing never is.
 
-Finding hits:
-- **Every hit is real,** and has the distance that a full warp gives (`Query.scan`).
-- **No stage after the screen loses a hit,** and `--exhaustive` finds them all.
-- **The running sums are exact,** however far a window slides (`Slider.slide`, `Sums.of_windows`). No
-  overflow can change a hit's distance.
-- **A motionless window is never a hit,** at any threshold, and a motionless example is refused. A
-  racket whose readings stay within 20 counts of rest is motionless.
-- The screen never misjudges whether a window moves. Its other margins for rounding are only partly
-  proved.
-- Dividing a session's windows into pieces for the threads skips none and repeats none. Skipping the
-  rest of a damaged session takes no window from any other (`Pieces.skip`).
+### Strokes
+- *Proved:* In a session that's searched to its end, strokes are real hits, in order of time, that
+  never overlap and are at least `--apart` apart. A hit is only left out for a stroke that's nearer
+  to it than that, and is closer to its example, or as close and no later (`settled_by`,
+  `strokes_keep_apart`). Only one list meets those rules (`strokes_are_fixed`). At most 2,001 hits
+  wait to be settled.
+- *Only tested:* With the default options, an example of any kind finds most swings of its kind, and
+  little else. That hits arrive in order, once each, is checked at run time.
 
-Choosing strokes, in a session that's searched to its end:
-- **Strokes are real hits, in order of time. They never overlap, and are at least `--apart` apart**
-  (`strokes_keep_apart`).
-- **A hit is only left out for a stroke that's too near it,** and is closer to its example, or as close
-  and no later. Too near means overlapping, or less than `--apart` away.
-- Only one list of strokes meets those two rules, so it doesn't matter where the pieces were cut. At
-  most 2,001 hits wait to be collapsed at a time.
-- **A stroke goes under the closest example that it's a hit for,** or the first of those that tie
-  (`scan_for_all`, `closest_are_enough`). Reordering the examples changes no stroke's time or distance
-  (`order_is_ignored`).
-- A session's count, median and closest stroke are right for the strokes that it's given, and a
-  name's total is the sum of its sessions' counts. Examples that share a name count together.
+### Sorting by example
+- *Proved:* A stroke goes under the closest example that it's a hit for, or the first of those that
+  tie (`scan_for_all`, `closest_are_enough`). Reordering the examples changes no time or distance
+  (`order_is_ignored`). A session's count, median and closest stroke are right for the strokes that
+  it's given, and a name's total is the sum of its sessions' counts (`Summary`, `Scorecard`).
+- *Only tested:* One example finds what `search` finds, and the session lines and totals agree with
+  the list. Bad examples and options are refused.
 
-Files:
-- No bytes can crash the checks of a header or a block, and a block only passes if its checksum
-  matches. That the checksum covers the whole block, and that a search checks every block, is only
-  tested. So is the header's checksum.
-- Every reading that a search is given is in the sensor's range, whatever the file holds.
-- `generate` checks the file that you name before it writes anything, and the check changes no file.
-  That the check refuses the right files, that it's made again after the last block, and that the
-  archive then goes to that name, is only tested.
-
-## What's only tested
-- **The screen loses no match.** It's compared with the exact stages, and the built program with
-  `--exhaustive`. Each margin is tried on windows that are made to round badly, at a limit that they
-  only just meet (src/estimate.tests, src/screen.tests). Most margins are proved to cover their own
-  rounding, but not to add up rightly. `ends_error` has no proof, so the estimate's tests have to
-  pass with a 32nd of it. Copies of the example are tried at every place in a group.
-- The options choose the right example, band and threshold, and the report shows the strokes that
-  were found.
-- With the default options, examples of every kind find most of the swings of their kind, and little
-  else (test/defaults.sh).
-- The hits, and each stage's count, are a plain version's (src/plain.tests). Nothing is proved of the
-  counts, or of the slow warp and its wrapping arithmetic, which only decide counts.
-- The results are the same for any number of threads and any size of piece. No proof covers reading
-  a piece's samples from the file, or bringing the pieces' hits together. That hits reach the
-  collapse in order, and once each, is checked at run time.
-- Distances are close to unrounded ones. NOTES.md says how close.
-- A generated archive is that of a plain simulator (src/plain_simulator.tests), however the work is
+### Threads
+- *Proved:* Dividing a session's windows into pieces skips none and repeats none (`Pieces.next`).
+- *Only tested:* Reports and archives are the same on any number of threads, however the work is
   divided.
-- An archive reads back as it was written, damage is reported, and a failed `generate` leaves the
-  old file or the new one. An interrupted one removes its unfinished file.
-- `generate` refuses a file that isn't an archive or can't be read, and writes nothing. Links, pipes,
-  devices and a 100 GB file are tried on the built program (test/replace.sh).
-- It also refuses one that appears while it runs, at any file operation before the last block is
-  written. Pipes, links and moved folders are tried on the built program (test/appear.sh).
-- A damaged session lists the strokes before its first damaged block, however the work is divided.
-  It leaves out those that wait on a damaged window, with or without `--apart`.
-- Damage in one session changes no other session's lines, and each damaged session is reported once,
-  in order, on any number of threads (src/main.tests, test/damage.sh).
-- `--apart` refuses bad values, gives the plain version's strokes on any number of threads and with
-  `--exhaustive`, and changes only the table's last line.
-- `classify` reads and refuses examples as it should, gives the plain version's strokes, and with one
-  example gives those of `search`. Its session lines and totals agree with its list, and its stages
-  with the separate searches'. The built program is compared with what was played (test/classify.sh).
 
-Time and memory were measured by hand. The scripts in slow/ repeat the checks on ten million samples
-and on the longest session.
+### Damage
+- *Proved:* No bytes can crash the checks of a header or a block. A block only passes if its
+  checksum matches and its readings are in the sensor's range (`sound_readings`). Skipping the rest
+  of a session takes no window from another (`Pieces.skip`).
+- *Only tested:* The checksums cover the header and the whole of each block, and a search checks
+  every block. A damaged session ends where it should, is reported once, and changes no other.
+
+### Generating
+- *Proved:* `generate` checks the file that you name before it writes anything, and that check
+  changes no file (`generate`).
+- *Only tested:* The check refuses the right files, and is made again after the last block. The
+  archive goes to that name and reads back. A failed or interrupted run leaves the old file or the
+  new one.
+
+## Finding your way in the code
+src/simulator.stet makes the motion, and src/layout.stet stores it. src/search.stet gives each core
+four minutes of a session at a time. src/scan.stet takes the windows through the screen, the bounds and
+the warp, sixteen at a time, and src/collapse.stet turns the hits into strokes. AGENTS.md says where
+the proofs and the tests are.
