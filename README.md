@@ -153,10 +153,10 @@ printing.
 
 ### Strokes
 - *Proved:* In a session that's searched to its end, strokes are real hits, in order of time, that
-  never overlap and are at least `--apart` apart. A hit is only left out for a stroke that's nearer
-  to it than that, and is closer to its example, or as close and no later (`settled_by`,
-  `strokes_keep_apart`). Only one list meets those rules (`strokes_are_fixed`). At most 2,001 hits
-  wait to be settled.
+  never overlap and are at least `--apart` apart. A hit is only left out for a stroke that overlaps
+  it or is less than `--apart` away, and is closer to its example, or as close and no later
+  (`settled_by`, `strokes_keep_apart`). Only one list meets those rules (`strokes_are_fixed`). At most
+  2,001 hits wait to be settled.
 - *Only tested:* With the default options, an example of any kind finds most swings of its kind, and
   little else. That hits arrive in order, once each, is checked at run time.
 
